@@ -1,0 +1,28 @@
+// The Go side of go_source.stet. The work is done by the packages in go/, and this file converts
+// between their types and the port's.
+package main
+
+import (
+	"strings"
+
+	"habits/go/load"
+)
+
+func Analyze(files []SourceFile, tags []string, goRoot string) Codebase {
+	program := load.Load(
+		convertAll(files, func(file SourceFile) load.File { return load.File(file) }),
+		load.Config{Tags: tags, GoRoot: goRoot},
+	)
+	return Codebase{Problems: convertAll(program.Problems, validText)}
+}
+
+func convertAll[From, To any](items []From, convert func(From) To) []To {
+	converted := make([]To, len(items))
+	for i, item := range items {
+		converted[i] = convert(item)
+	}
+	return converted
+}
+
+// A parser's message may quote bytes that aren't UTF-8.
+func validText(text string) string { return strings.ToValidUTF8(text, "\uFFFD") }
