@@ -5,6 +5,7 @@ package main
 import (
 	"strings"
 
+	"habits/go/calls"
 	"habits/go/load"
 )
 
@@ -13,7 +14,25 @@ func Analyze(files []SourceFile, tags []string, goRoot string) Codebase {
 		convertAll(files, func(file SourceFile) load.File { return load.File(file) }),
 		load.Config{Tags: tags, GoRoot: goRoot},
 	)
-	return Codebase{Problems: convertAll(program.Problems, validText)}
+	found := calls.Collect(program)
+	return Codebase{
+		Functions: convertAll(found.Functions, convertFunction),
+		Variables: convertAll(found.Variables, func(v calls.Variable) Variable { return Variable(v) }),
+		Methods:   found.Methods,
+		Problems:  convertAll(program.Problems, validText),
+	}
+}
+
+func convertFunction(f calls.Function) Function {
+	return Function{Name: f.Name, File: f.File, Steps: convertAll(f.Steps, convertStep)}
+}
+
+func convertStep(step calls.Step) Step {
+	converted := Step{Line: step.Line}
+	if call := step.Call; call != nil {
+		converted.Call = &MethodCall{Object: Object(call.Object), Method: call.Method}
+	}
+	return converted
 }
 
 func convertAll[From, To any](items []From, convert func(From) To) []To {

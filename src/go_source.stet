@@ -4,7 +4,29 @@ import grants
 // A .go or go.mod file. Its path starts at the codebase's folder.
 pub data SourceFile { path: Text, contents: List<u8> }
 
+pub data Variable {
+  name: Text,
+  function: Size?,  // the function that declares it, unless its package does
+  is_receiver: Bool,
+}
+
+// A variable, or something inside one, whose path is then like ".slots[0].fixture".
+pub data Object { variable: Size, path: Text, type_name: Text }
+
+pub data MethodCall { object: Object, method: Size }
+
+// One call expression.
+pub data Step { line: Size, call: MethodCall? }
+
+// The steps are in source order, except that deferred calls come last, as they run.
+pub data Function { name: Text, file: Text, steps: List<Step> }
+
+// Functions, variables and methods are numbered by their positions in these lists.
 pub data Codebase {
+  functions: List<Function>,
+  variables: List<Variable>,
+  methods: List<Text>,
+
   // What couldn't be parsed or type-checked. Calls in that code may be left out.
   problems: List<Text>,
 }

@@ -1,0 +1,107 @@
+package calls
+
+import (
+	"go/ast"
+	"go/token"
+	"go/types"
+)
+
+// objectOf returns the object that an expression names, or nil if it's a temporary.
+func (c *collector) objectOf(expr ast.Expr) *Object {
+	switch expr := ast.Unparen(expr).(type) {
+	case *ast.Ident:
+		if v, ok := c.Info.ObjectOf(expr).(*types.Var); ok {
+			return c.objectNamed(v)
+		}
+	case *ast.SelectorExpr:
+		selection := c.Info.Selections[expr]
+		if selection == nil { // It's a name in another package.
+			return c.objectOf(expr.Sel)
+		}
+		if selection.Kind() == types.FieldVal {
+			return c.fieldOf(expr.X, selection.Index())
+		}
+	case *ast.IndexExpr:
+		if index := c.Info.Types[expr.Index].Value; index != nil {
+			return c.extend(c.objectOf(expr.X), "["+index.ExactString()+"]", c.Info.TypeOf(expr))
+		}
+		return c.extend(c.objectOf(expr.X), "[]", c.Info.TypeOf(expr))
+	case *ast.StarExpr:
+		return c.objectOf(expr.X)
+	case *ast.UnaryExpr:
+		if expr.Op == token.AND {
+			return c.objectOf(expr.X)
+		}
+	case *ast.TypeAssertExpr:
+		return c.extend(c.objectOf(expr.X), "", c.Info.TypeOf(expr.Type))
+	}
+	return nil
+}
+
+// objectNamed returns the variable's own object, unless it's only ever another name for one.
+func (c *collector) objectNamed(v *types.Var) *Object {
+	if c.named[v] == nil {
+		// This is stored first, so that a variable that's defined by itself ends the search.
+		c.named[v] = &Object{Variable: c.variableID(v), TypeName: typeName(v.Type())}
+		if other := c.objectIn(c.onlyValue(v), v.Type()); other != nil {
+			c.named[v] = other
+		}
+	}
+	return c.named[v]
+}
+
+func (c *collector) objectIn(v value, t types.Type) *Object {
+	if v.isElement {
+		return c.extend(c.objectOf(v.expr), "[]", t)
+	}
+	if v.index > 0 {
+		return nil
+	}
+	return c.objectOf(v.expr)
+}
+
+// fieldOf follows a path of field numbers, which includes the embedded fields that code leaves out.
+func (c *collector) fieldOf(expr ast.Expr, path []int) *Object {
+	object, t := c.objectOf(expr), c.Info.TypeOf(expr)
+	for _, index := range path {
+		if t == nil {
+			return nil
+		}
+		fields, ok := pointee(t).Underlying().(*types.Struct)
+		if !ok || index >= fields.NumFields() {
+			return nil
+		}
+		t = fields.Field(index).Type()
+		object = c.extend(object, "."+fields.Field(index).Name(), t)
+	}
+	return object
+}
+
+func (c *collector) extend(object *Object, path string, t types.Type) *Object {
+	if object == nil || t == nil {
+		return nil
+	}
+	return &Object{object.Variable, object.Path + path, typeName(t)}
+}
+
+func pointee(t types.Type) types.Type {
+	if pointer, ok := t.Underlying().(*types.Pointer); ok {
+		t = pointer.Elem()
+	}
+	return types.Unalias(t)
+}
+
+// typeName gives T, *T and every instance of a generic T the same name, since they share habits.
+func typeName(t types.Type) string {
+	switch t := pointee(t).(type) {
+	case *types.TypeParam:
+		return types.TypeString(t.Constraint(), nil)
+	case *types.Named:
+		if pkg := t.Obj().Pkg(); pkg != nil && pkg.Path() != "." {
+			return pkg.Path() + "." + t.Obj().Name()
+		}
+		return t.Obj().Name()
+	default:
+		return types.TypeString(t, nil)
+	}
+}

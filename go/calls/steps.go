@@ -1,0 +1,83 @@
+package calls
+
+import (
+	"go/ast"
+	"go/types"
+	"slices"
+)
+
+// A walker lists one function's steps.
+type walker struct {
+	*collector
+	steps    []Step
+	deferred [][]Step
+}
+
+func (c *collector) stepsOf(b *body) []Step {
+	w := &walker{collector: c}
+	w.walk(b.block)
+	slices.Reverse(w.deferred)
+	return append(w.steps, slices.Concat(w.deferred...)...)
+}
+
+func (w *walker) walk(root ast.Node) {
+	ast.Inspect(root, func(node ast.Node) bool {
+		switch node := node.(type) {
+		case *ast.DeferStmt:
+			w.call(node.Call, true)
+		case *ast.CallExpr:
+			w.call(node, false)
+		case *ast.FuncLit:
+		default:
+			return true
+		}
+		return false
+	})
+}
+
+func (w *walker) call(call *ast.CallExpr, isDeferred bool) {
+	w.walk(call.Fun)
+	for _, arg := range call.Args {
+		w.walk(arg)
+	}
+	steps := w.invoke(call.Fun, call.Args)
+	if isDeferred {
+		w.deferred = append(w.deferred, steps)
+	} else {
+		w.steps = append(w.steps, steps...)
+	}
+}
+
+// invoke returns the step for a call of fun, or nothing if it can't affect an object.
+func (w *walker) invoke(fun ast.Expr, args []ast.Expr) []Step {
+	target := w.targetOf(fun, args)
+	if target.receiver == nil {
+		return nil
+	}
+	line := w.Positions.PositionFor(fun.End(), false).Line
+	return []Step{{Line: line, Call: &MethodCall{*target.receiver, w.methodID(target.method)}}}
+}
+
+// A target is what a call runs, and on what.
+type target struct {
+	method   string
+	receiver *Object
+	args     []ast.Expr
+}
+
+func (c *collector) targetOf(fun ast.Expr, args []ast.Expr) target {
+	t := target{args: args}
+	selector, _ := ast.Unparen(fun).(*ast.SelectorExpr)
+	selection := c.Info.Selections[selector]
+	if selection == nil || selection.Kind() == types.FieldVal {
+		return t
+	}
+	t.method = selector.Sel.Name
+	embedded := selection.Index()[:len(selection.Index())-1]
+	if selection.Kind() == types.MethodVal {
+		t.receiver = c.fieldOf(selector.X, embedded)
+	} else if len(args) > 0 { // It's written as Type.Method(receiver, ...).
+		t.receiver, t.args = c.fieldOf(args[0], embedded), args[1:]
+	}
+	return t
+}

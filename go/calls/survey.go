@@ -1,0 +1,116 @@
+package calls
+
+import (
+	"go/ast"
+	"go/types"
+)
+
+// A value is something that's assigned or returned. The zero value stands for an unknown one.
+type value struct {
+	expr      ast.Expr
+	index     int  // which of the expression's results
+	isElement bool // an element of the expression, as a range loop gives
+}
+
+// valueAt returns the value that exprs has for the target at index.
+func valueAt(exprs []ast.Expr, index int) value {
+	if len(exprs) == 1 {
+		return value{expr: exprs[0], index: index}
+	}
+	if index < len(exprs) {
+		return value{expr: exprs[index]}
+	}
+	return value{}
+}
+
+// survey records the functions, variables and assignments below root, which is inside owner.
+func (c *collector) survey(root ast.Node, owner *body) {
+	ast.Inspect(root, func(node ast.Node) bool {
+		if node != root {
+			if inner := c.addBody(node, owner); inner != nil {
+				c.survey(node, inner)
+				return false
+			}
+		}
+		switch node := node.(type) {
+		case *ast.Field: // A parameter starts with its caller's value.
+			for _, name := range node.Names {
+				c.assign(name, value{}, owner)
+			}
+		case *ast.CaseClause: // Each clause of a type switch has its own variable.
+			if v, ok := c.Info.Implicits[node].(*types.Var); ok {
+				c.owners[v] = owner
+			}
+		case *ast.Ident:
+			c.declare(node, owner)
+		case *ast.ValueSpec:
+			for i := 0; i < len(node.Names) && len(node.Values) > 0; i++ {
+				c.assign(node.Names[i], valueAt(node.Values, i), owner)
+			}
+		case *ast.AssignStmt:
+			for i, target := range node.Lhs {
+				c.assign(target, valueAt(node.Rhs, i), owner)
+			}
+		case *ast.RangeStmt:
+			c.assign(node.Key, value{}, owner)
+			c.assign(node.Value, value{expr: node.X, isElement: true}, owner)
+		}
+		return true
+	})
+}
+
+// addBody returns nil unless node is a function that has a body.
+func (c *collector) addBody(node ast.Node, owner *body) *body {
+	var name string
+	var block *ast.BlockStmt
+	var signature *types.Signature
+	switch node := node.(type) {
+	case *ast.FuncDecl:
+		name, block = node.Name.Name, node.Body
+		signature, _ = c.Info.TypeOf(node.Name).(*types.Signature)
+	case *ast.FuncLit:
+		name, block = "func", node.Body
+		signature, _ = c.Info.TypeOf(node).(*types.Signature)
+	}
+	if block == nil || signature == nil {
+		return nil
+	}
+	if owner != nil {
+		name = owner.name + "." + name
+	} else if receiver := signature.Recv(); receiver != nil {
+		if named, ok := pointee(receiver.Type()).(*types.Named); ok {
+			name = named.Obj().Name() + "." + name
+		}
+	}
+	b := &body{id: len(c.bodies), name: name, block: block, signature: signature}
+	c.bodies = append(c.bodies, b)
+	return b
+}
+
+func (c *collector) declare(name *ast.Ident, owner *body) {
+	if v, ok := c.Info.Defs[name].(*types.Var); ok {
+		c.owners[v] = owner
+	}
+}
+
+func (c *collector) assign(target ast.Expr, assigned value, owner *body) {
+	name, ok := ast.Unparen(target).(*ast.Ident)
+	if !ok {
+		return
+	}
+	c.declare(name, owner)
+	if v, ok := c.Info.ObjectOf(name).(*types.Var); ok {
+		if c.owners[v] != owner { // The value may be named in a way that only the assigner can see.
+			assigned = value{}
+		}
+		c.assignments[v] = append(c.assignments[v], assigned)
+	}
+}
+
+// onlyValue returns the value of a variable that's assigned just once.
+func (c *collector) onlyValue(v *types.Var) value {
+	if assigned := c.assignments[v]; len(assigned) == 1 {
+		return assigned[0]
+	}
+	return value{}
+}
