@@ -32,6 +32,12 @@ func convertStep(step calls.Step) Step {
 	if call := step.Call; call != nil {
 		converted.Call = &MethodCall{Object: Object(call.Object), Method: call.Method}
 	}
+	if helper := step.Helper; helper != nil {
+		bindings := convertAll(helper.Bindings, func(b calls.Binding) Binding {
+			return Binding{Inner: Object(b.Inner), Outer: Object(b.Outer)}
+		})
+		converted.Helper = &HelperCall{Function: helper.Function, Bindings: bindings}
+	}
 	return converted
 }
 

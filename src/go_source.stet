@@ -15,8 +15,14 @@ pub data Object { variable: Size, path: Text, type_name: Text }
 
 pub data MethodCall { object: Object, method: Size }
 
-// One call expression.
-pub data Step { line: Size, call: MethodCall? }
+// What a helper knows as `inner` is what its caller knows as `outer`.
+pub data Binding { inner: Object, outer: Object }
+
+// A helper is any function of the codebase.
+pub data HelperCall { function: Size, bindings: List<Binding> }
+
+// One call expression. A call of one of the codebase's own methods has both parts.
+pub data Step { line: Size, call: MethodCall?, helper: HelperCall? }
 
 // The steps are in source order, except that deferred calls come last, as they run.
 pub data Function { name: Text, file: Text, steps: List<Step> }

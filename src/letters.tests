@@ -10,3 +10,7 @@ pub const off: Method = Int('o')
 pub fn calls_of(word: Str) -> List<Call> {
   List.filled_by(word.size, step => Call { method: Int(word[step]), line: step + 1, step })
 }
+
+pub type Letter = p | s | m | o
+
+pub fn spell(word: [Letter]) -> Text { word.map(letter => letter.name).join("") }

@@ -32,14 +32,22 @@ type Object struct {
 }
 
 type Step struct {
-	Line int
-	Call *MethodCall
+	Line   int
+	Call   *MethodCall
+	Helper *HelperCall
 }
 
 type MethodCall struct {
 	Object Object
 	Method int
 }
+
+type HelperCall struct {
+	Function int
+	Bindings []Binding
+}
+
+type Binding struct{ Inner, Outer Object }
 
 // A body is a declared function or a function literal.
 type body struct {
@@ -52,22 +60,24 @@ type body struct {
 type collector struct {
 	*load.Program
 	Codebase
-	bodies      []*body
-	owners      map[*types.Var]*body
-	assignments map[*types.Var][]value
-	variableIDs map[*types.Var]int
-	methodIDs   map[string]int
-	named       map[*types.Var]*Object
+	bodies          []*body
+	bodyBySignature map[*types.Signature]*body
+	owners          map[*types.Var]*body
+	assignments     map[*types.Var][]value
+	variableIDs     map[*types.Var]int
+	methodIDs       map[string]int
+	named           map[*types.Var]*Object
 }
 
 func Collect(program *load.Program) Codebase {
 	c := &collector{
-		Program:     program,
-		owners:      map[*types.Var]*body{},
-		assignments: map[*types.Var][]value{},
-		variableIDs: map[*types.Var]int{},
-		methodIDs:   map[string]int{},
-		named:       map[*types.Var]*Object{},
+		Program:         program,
+		bodyBySignature: map[*types.Signature]*body{},
+		owners:          map[*types.Var]*body{},
+		assignments:     map[*types.Var][]value{},
+		variableIDs:     map[*types.Var]int{},
+		methodIDs:       map[string]int{},
+		named:           map[*types.Var]*Object{},
 	}
 	for _, file := range program.Files {
 		c.survey(file, nil)

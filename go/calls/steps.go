@@ -40,7 +40,7 @@ func (w *walker) call(call *ast.CallExpr, isDeferred bool) {
 	for _, arg := range call.Args {
 		w.walk(arg)
 	}
-	steps := w.invoke(call.Fun, call.Args)
+	steps := w.invoke(call)
 	if isDeferred {
 		w.deferred = append(w.deferred, steps)
 	} else {
@@ -48,25 +48,34 @@ func (w *walker) call(call *ast.CallExpr, isDeferred bool) {
 	}
 }
 
-// invoke returns the step for a call of fun, or nothing if it can't affect an object.
-func (w *walker) invoke(fun ast.Expr, args []ast.Expr) []Step {
-	target := w.targetOf(fun, args)
-	if target.receiver == nil {
+// invoke returns the step for a call, or nothing if it can't affect an object.
+func (w *walker) invoke(call *ast.CallExpr) []Step {
+	target := w.targetOf(call)
+	if target.receiver == nil && target.body == nil {
 		return nil
 	}
-	line := w.Positions.PositionFor(fun.End(), false).Line
-	return []Step{{Line: line, Call: &MethodCall{*target.receiver, w.methodID(target.method)}}}
+	step := Step{Line: w.Positions.PositionFor(call.Lparen, false).Line}
+	if target.receiver != nil {
+		step.Call = &MethodCall{*target.receiver, w.methodID(target.method)}
+	}
+	if target.body != nil {
+		step.Helper = &HelperCall{target.body.id, w.inputs(target)}
+	}
+	return []Step{step}
 }
 
 // A target is what a call runs, and on what.
 type target struct {
+	body     *body
 	method   string
 	receiver *Object
 	args     []ast.Expr
+	isSpread bool
 }
 
-func (c *collector) targetOf(fun ast.Expr, args []ast.Expr) target {
-	t := target{args: args}
+func (c *collector) targetOf(call *ast.CallExpr) target {
+	fun, args := call.Fun, call.Args
+	t := target{body: c.bodyOf(fun), args: args, isSpread: call.Ellipsis.IsValid()}
 	selector, _ := ast.Unparen(fun).(*ast.SelectorExpr)
 	selection := c.Info.Selections[selector]
 	if selection == nil || selection.Kind() == types.FieldVal {

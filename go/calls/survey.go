@@ -84,6 +84,7 @@ func (c *collector) addBody(node ast.Node, owner *body) *body {
 	}
 	b := &body{id: len(c.bodies), name: name, block: block, signature: signature}
 	c.bodies = append(c.bodies, b)
+	c.bodyBySignature[signature] = b
 	return b
 }
 

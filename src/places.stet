@@ -1,0 +1,167 @@
+// Works out all the calls that each function makes on each object, including through its helpers.
+import graph
+import ./go_source { Codebase, Function, HelperCall, Object }
+import ./rules { Call, Method, PlaceId }
+
+// One function's use of one object.
+pub data Place { function: Size, object: Object, calls: List<Call> }
+
+pub fn find(codebase: Codebase) -> List<Place> {
+  var finder = Finder {
+    codebase,
+    path_endings: path_endings(codebase),
+    by_function: List.filled(codebase.functions.size, Map<ObjectKey, PlaceId>()),
+  }
+
+  call_graph = graph.Graph.of(codebase.functions, (edges, function) => {
+    for step in function.steps {
+      if step.helper is some(helper) { edges.add(helper.function) }
+    }
+  })
+
+  // Helpers come before their callers. Functions that call each other are gone over until none of
+  // them gains a method.
+  components = call_graph.strongly_connected_components()
+  for functions in components.to_lists() {
+    loop {
+      var has_grown = false
+      for function in functions {
+        if finder.update(function) { has_grown = true }
+      }
+
+      if not (has_grown and call_graph.is_on_cycle(components, functions[0])) { break }
+    }
+  }
+
+  take finder.places
+}
+
+// An object is the same one whatever type it's seen as.
+data ObjectKey { variable: Size, path: Text }
+
+fn key_of(object: Object) -> ObjectKey {
+  ObjectKey { variable: object.variable, path: object.path }
+}
+
+type Finder {
+  codebase: read Codebase,
+  path_endings: Set<Text>,
+  by_function: List<Map<ObjectKey, PlaceId>>,
+  places: List<Place> = [],
+  outlines: List<List<Call>> = [],  // one for each place
+}
+
+// Returns whether any of the function's places has gained a method.
+fn Finder.update(edit self, function: Size) -> Bool {
+  var has_grown = false
+  for (key, place) in take @places_in(function).into_list() {
+    summary = outline(place.calls)
+    id = @by_function[function].get(key) else @places.size
+    if id < @places.size {
+      if method_count(summary) > method_count(@outlines[id]) { has_grown = true }
+      @outlines[id] = summary
+      @places[id] = place
+    } else {
+      has_grown = true
+      @by_function[function][key] = id
+      @outlines.push(summary)
+      @places.push(place)
+    }
+  }
+
+  has_grown
+}
+
+fn method_count(calls: [Call]) -> Size { Set.of(calls.map(call => call.method)).size }
+
+fn Finder.places_in(self, function: Size) -> Map<ObjectKey, Place> {
+  var found = Map<ObjectKey, Place>()
+  for at, step in @codebase.functions[function].steps {
+    if step.call is some(call) {
+      record(edit found, function, call.object, [
+        Call { method: call.method, line: step.line, step: at },
+      ])
+    }
+
+    helper = step.helper else continue
+    for _, id in @by_function[helper.function] {
+      for object in @seen_by_caller(helper, @places[id].object) {
+        running = if step.call is some(call) and call.object == object {
+          some(call.method)
+        } else {
+          none
+        }
+
+        calls = @outlines[id].map(call => Call {
+          method: call.method,
+          line: step.line,
+          step: at,
+          helper: id,
+          within: running else call.within,
+        })
+
+        record(edit found, function, object, calls)
+      }
+    }
+  }
+
+  found
+}
+
+fn record(edit found: Map<ObjectKey, Place>, function: Size, object: Object, calls: [Call]) {
+  found
+    .get_or_insert_by(key_of(object), () => Place { function, object, calls: [] }).calls
+    .extend(calls)
+}
+
+// Returns the caller's objects that one of the helper's objects stands for. A variadic parameter
+// stands for several.
+fn Finder.seen_by_caller(self, helper: HelperCall, object: Object) -> List<Object> {
+  if @codebase.variables[object.variable].function != helper.function { return [object] }
+
+  helper.bindings.filter_map(binding => {
+    if binding.inner.variable != object.variable { return none }
+    rest = try object.path.strip_prefix(binding.inner.path)
+    if rest.is_empty() { return some(copy binding.outer) }
+    if not @path_endings.has(rest) { return none }
+    Object { ..object, variable: binding.outer.variable, path: binding.outer.path + rest }
+  })
+}
+
+// Returns the endings of every path that the code spells out. Only these are passed up from a
+// helper, so a walk along a linked list doesn't make up n.next, n.next.next and so on forever.
+fn path_endings(codebase: Codebase) -> Set<Text> {
+  var endings = Set<Text>()
+  for function in codebase.functions {
+    for step in function.steps {
+      if step.call is some(call) { add_endings(edit endings, call.object.path) }
+      helper = step.helper else continue
+      for binding in helper.bindings { add_endings(edit endings, binding.outer.path) }
+    }
+  }
+
+  endings
+}
+
+fn add_endings(edit endings: Set<Text>, path: Str) {
+  for at, byte in path.bytes {
+    if byte is '.' | '[' { endings.add(path[at..]) }
+  }
+}
+
+// Keeps the first and the last call of each method. That's all that a rule can see of a helper from
+// outside, and without it, layers of helpers would multiply their calls.
+fn outline(calls: [Call]) -> List<Call> {
+  var first = Map<Method, Size>(), last = Map<Method, Size>()
+  for at, call in calls {
+    if not first.has(call.method) { first[call.method] = at }
+    last[call.method] = at
+  }
+
+  var kept = List<Call>()
+  for at, call in calls {
+    if first[call.method] == at or last[call.method] == at { kept.push(call) }
+  }
+
+  kept
+}

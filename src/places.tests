@@ -1,0 +1,107 @@
+import ./letters { Letter }
+import ./rules { Rule, Trigger }
+import ./snippets
+
+// Spells out the places of the first function.
+fn spelled(lines: [Str]) -> Text {
+  codebase = snippets.codebase_of(lines)
+  find(codebase)
+    .filter(place => place.function == 0)
+    .map(place => {
+      methods = place.calls.map(call => copy codebase.methods[call.method]).join(" ")
+      "{codebase.variables[place.object.variable].name}{place.object.path}: {methods}"
+    })
+    .join("; ")
+}
+
+test "a helper's calls are made where it's called, however deep" {
+  expect spelled([
+    `func a(f *Fixture) { f.On(); b(1, f); f.Measure() }`,
+    `func b(_ int, g *Fixture) { c(g) }`,
+    `func c(h *Fixture) { h.Settle() }`,
+  ]) == "f: On Settle Measure"
+}
+
+test "a helper's calls on another object don't count" {
+  expect spelled([
+    `func a(f, g *Fixture) { f.On(); b(f, g) }`,
+    `func b(f, g *Fixture) { own := new(Fixture); own.Off(); g.Settle() }`,
+  ]) == "f: On; g: Settle"
+}
+
+test "an object's own methods are helpers" {
+  expect spelled([
+    `func a(f *Fixture) { f.Start() }`,
+    `func (f *Fixture) Start() { f.On(); f.Settle() }`,
+  ]) == "f: Start On Settle"
+}
+
+test "a helper reaches an object through a field or a package's variable" {
+  expect spelled([
+    `func a(s *Station) { s.left.On(); bench.On(); b(s) }`,
+    `func b(t *Station) { t.left.Settle(); bench.Off() }`,
+    `var bench Fixture`,
+  ]) == "s.left: On Settle; bench: On Off"
+}
+
+test "a helper may take an interface, a type parameter or several objects" {
+  expect spelled([
+    `func a(f *Fixture, g struct{ *Fixture }) { b(f); b(g); c(f); d(f, g.Fixture) }`,
+    `func b(s interface{ Settle() }) { s.Settle() }`,
+    `func c[T interface{ Measure() int }](m T) { m.Measure() }`,
+    `func d(all ...*Fixture) { for _, f := range all { f.Off() } }`,
+  ]) == "f: Settle Measure Off; g.Fixture: Settle Off"
+}
+
+test "helpers may call each other" {
+  expect spelled([
+    `func a(f *Fixture) { b(f) }`,
+    `func b(f *Fixture) { c(f) }`,
+    `func c(f *Fixture) { d(f) }`,
+    `func d(f *Fixture) { b(f); f.Settle() }`,
+  ]) == "f: Settle Settle"
+}
+
+test "a walk along a linked list ends" {
+  expect spelled([
+    `func a(n *Node) { n.f.On(); a(n.next) }`,
+    `type Node struct{ f *Fixture; next *Node }`,
+  ]) == "n.f: On; n.next.f: On"
+}
+
+test "layers of helpers don't multiply their calls" {
+  var source = ""
+  for n in 0..80 {
+    source.add("func h{n}(f *Fixture) \{ h{n + 1}(f); h{n + 1}(f) }\n")
+  }
+
+  expect spelled([source, `func h80(f *Fixture) { f.On() }`]) == "f: On On On On"
+}
+
+// The steps that the rule applies to, and whether each one breaks it.
+fn outcomes(rule: Rule, steps: [List<Call>]) -> Map<Size, Bool> {
+  var calls = List<Call>()
+  for step, made in steps { calls.append(made.map(call => Call { ..call, step })) }
+  var by_step = Map<Size, Bool>()
+  for occasion in rule.occasions(calls) {
+    edit is_broken = by_step.get_or_insert(calls[occasion.at].step, false)
+    if occasion.answer is none { is_broken = true }
+  }
+
+  by_step
+}
+
+test "no rule can tell a helper's outline from all its calls" (helpers: List<List<Letter>>) {
+  triggers: List<Trigger> = [
+    :together([letters.power, letters.measure]),
+    :before(letters.measure),
+    :after(letters.power),
+    :between(letters.power, letters.measure),
+  ]
+
+  steps = helpers.map(word => letters.calls_of(letters.spell(word)))
+  for trigger in triggers {
+    rule = Rule { expected: letters.settle, trigger }
+    expect outcomes(rule, steps.map(calls => outline(calls))) == outcomes(rule, steps)
+  }
+}
