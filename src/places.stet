@@ -119,9 +119,15 @@ fn record(edit found: Map<ObjectKey, Place>, function: Size, object: Object, cal
 fn Finder.seen_by_caller(self, helper: HelperCall, object: Object) -> List<Object> {
   if @codebase.variables[object.variable].function != helper.function { return [object] }
 
-  helper.bindings.filter_map(binding => {
-    if binding.inner.variable != object.variable { return none }
-    rest = try object.path.strip_prefix(binding.inner.path)
+  // A binding for a field wins over one for the struct that holds it.
+  matching = helper.bindings.filter(
+    binding => binding.inner.variable == object.variable
+      and object.path.starts_with(binding.inner.path)
+  )
+  longest = matching.map(binding => binding.inner.path.size).max() else return []
+  rest = object.path[longest..]
+  matching.filter_map(binding => {
+    if binding.inner.path.size < longest { return none }
     if rest.is_empty() { return some(copy binding.outer) }
     if not @path_endings.has(rest) { return none }
     Object { ..object, variable: binding.outer.variable, path: binding.outer.path + rest }

@@ -53,6 +53,52 @@ test "a helper may take an interface, a type parameter or several objects" {
   ]) == "f: Settle Measure Off; g.Fixture: Settle Off"
 }
 
+test "an object keeps the calls of the helper that made it" {
+  expect spelled([
+    `func a(s *Station) { f, _ := b(); f.Measure(); s.left, _ = c() }`,
+    `func b() (*Fixture, error) { return c() }`,
+    `func c() (f *Fixture, err error) { f = new(Fixture); if f.On() != nil { return nil, err }; return }`,
+  ]) == "f: On Measure; s.left: On"
+}
+
+test "a getter or a chained method gives back the same object" {
+  expect spelled([
+    `func a(s *Station) { f := b(s.Left()); b(f).Measure() }`,
+    `func b(f *Fixture) *Fixture { f.Settle(); return f }`,
+    `func (s *Station) Left() *Fixture { return s.left }`,
+  ]) == "s: Left; s.left: Settle Settle Measure"
+}
+
+test "two objects from one constructor stay apart" {
+  expect spelled([
+    `func a() { f, g := b(), b(); f.Settle(); g.Off() }`,
+    `func b() *Fixture { f := &Fixture{}; f.On(); return f }`,
+  ]) == "f: On Settle; g: On Off"
+}
+
+test "an object is followed into a struct literal" {
+  expect spelled([
+    `func a(f *Fixture) { s := &Station{left: f}; f.On(); b(s); s.left.Off(); t := c(); t.right.Off() }`,
+    `func b(s *Station) { s.left.Settle() }`,
+    `func c() Station { f := new(Fixture); f.On(); return Station{nil, f} }`,
+  ]) == "f: On Settle Off; t.right: On Off"
+}
+
+test "an object is followed into the struct that a constructor puts it in" {
+  expect spelled([
+    `func a(f *Fixture) { s := b(f); f.On(); s.settle() }`,
+    `func b(f *Fixture) *Station { return &Station{left: f} }`,
+    `func (s *Station) settle() { s.left.Settle() }`,
+  ]) == "f: On Settle; s: settle"
+}
+
+test "a value that's defined by itself is still an object" {
+  expect spelled([
+    `func a() { var s Station; s = Station{left: s.left}; s.left.On(); f := b(); f.Off() }`,
+    `func b() *Fixture { return b() }`,
+  ]) == "s.left: On; f: Off"
+}
+
 test "helpers may call each other" {
   expect spelled([
     `func a(f *Fixture) { b(f) }`,

@@ -51,10 +51,12 @@ type Binding struct{ Inner, Outer Object }
 
 // A body is a declared function or a function literal.
 type body struct {
-	id        int
-	name      string
-	block     *ast.BlockStmt
-	signature *types.Signature
+	id          int
+	name        string
+	block       *ast.BlockStmt
+	signature   *types.Signature
+	resultNames []ast.Expr
+	returns     []*ast.ReturnStmt
 }
 
 type collector struct {
@@ -67,6 +69,9 @@ type collector struct {
 	variableIDs     map[*types.Var]int
 	methodIDs       map[string]int
 	named           map[*types.Var]*Object
+	keepers         map[ast.Expr][]ast.Expr // where each of a call's results is assigned
+	results         map[result]*Object
+	parts           map[ast.Expr][]part
 }
 
 func Collect(program *load.Program) Codebase {
@@ -78,6 +83,9 @@ func Collect(program *load.Program) Codebase {
 		variableIDs:     map[*types.Var]int{},
 		methodIDs:       map[string]int{},
 		named:           map[*types.Var]*Object{},
+		keepers:         map[ast.Expr][]ast.Expr{},
+		results:         map[result]*Object{},
+		parts:           map[ast.Expr][]part{},
 	}
 	for _, file := range program.Files {
 		c.survey(file, nil)

@@ -34,6 +34,9 @@ func (c *collector) inputs(t target) []Binding {
 	}
 	signature := t.body.signature
 	bind(signature.Recv(), "", t.receiver)
+	for _, p := range t.receiverParts {
+		bind(signature.Recv(), p.path, p.object)
+	}
 	last := signature.Params().Len() - 1
 	for i, arg := range t.args {
 		if i > last && !signature.Variadic() {
@@ -45,6 +48,9 @@ func (c *collector) inputs(t target) []Binding {
 			bind(parameter, "["+strconv.Itoa(i-last)+"]", c.objectOf(arg))
 		}
 		bind(parameter, path, c.objectAs(arg, parameter.Type()))
+		for _, p := range c.partsOf(arg) {
+			bind(parameter, path+p.path, p.object)
+		}
 	}
 	return bindings
 }

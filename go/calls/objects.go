@@ -1,6 +1,7 @@
 package calls
 
 import (
+	"cmp"
 	"go/ast"
 	"go/token"
 	"go/types"
@@ -23,17 +24,19 @@ func (c *collector) objectOf(expr ast.Expr) *Object {
 		}
 	case *ast.IndexExpr:
 		if index := c.Info.Types[expr.Index].Value; index != nil {
-			return c.extend(c.objectOf(expr.X), "["+index.ExactString()+"]", c.Info.TypeOf(expr))
+			return extend(c.objectOf(expr.X), "["+index.ExactString()+"]", c.Info.TypeOf(expr))
 		}
-		return c.extend(c.objectOf(expr.X), "[]", c.Info.TypeOf(expr))
+		return extend(c.objectOf(expr.X), "[]", c.Info.TypeOf(expr))
 	case *ast.StarExpr:
 		return c.objectOf(expr.X)
 	case *ast.UnaryExpr:
 		if expr.Op == token.AND {
 			return c.objectOf(expr.X)
 		}
+	case *ast.CallExpr:
+		return c.objectIn(value{expr: expr}, nil)
 	case *ast.TypeAssertExpr:
-		return c.extend(c.objectOf(expr.X), "", c.Info.TypeOf(expr.Type))
+		return extend(c.objectOf(expr.X), "", c.Info.TypeOf(expr.Type))
 	}
 	return nil
 }
@@ -50,9 +53,16 @@ func (c *collector) objectNamed(v *types.Var) *Object {
 	return c.named[v]
 }
 
+// objectIn is like objectOf, for a value. If that's an element, t is its type.
 func (c *collector) objectIn(v value, t types.Type) *Object {
 	if v.isElement {
-		return c.extend(c.objectOf(v.expr), "[]", t)
+		return extend(c.objectOf(v.expr), "[]", t)
+	}
+	if call, ok := ast.Unparen(v.expr).(*ast.CallExpr); ok {
+		if object := c.resultOf(call, v.index); object != nil {
+			return object
+		}
+		return c.newResult(call, v.index)
 	}
 	if v.index > 0 {
 		return nil
@@ -63,7 +73,7 @@ func (c *collector) objectIn(v value, t types.Type) *Object {
 // fieldOf follows a path of field numbers, which includes the embedded fields that code leaves out.
 func (c *collector) fieldOf(expr ast.Expr, path []int) *Object {
 	object, t := c.objectOf(expr), c.Info.TypeOf(expr)
-	for _, index := range path {
+	for depth, index := range path {
 		if t == nil {
 			return nil
 		}
@@ -72,12 +82,16 @@ func (c *collector) fieldOf(expr ast.Expr, path []int) *Object {
 			return nil
 		}
 		t = fields.Field(index).Type()
-		object = c.extend(object, "."+fields.Field(index).Name(), t)
+		name := "." + fields.Field(index).Name()
+		object = extend(object, name, t)
+		if depth == 0 {
+			object = cmp.Or(c.partNamed(expr, name), object)
+		}
 	}
 	return object
 }
 
-func (c *collector) extend(object *Object, path string, t types.Type) *Object {
+func extend(object *Object, path string, t types.Type) *Object {
 	if object == nil || t == nil {
 		return nil
 	}

@@ -59,18 +59,19 @@ func (w *walker) invoke(call *ast.CallExpr) []Step {
 		step.Call = &MethodCall{*target.receiver, w.methodID(target.method)}
 	}
 	if target.body != nil {
-		step.Helper = &HelperCall{target.body.id, w.inputs(target)}
+		step.Helper = &HelperCall{target.body.id, append(w.inputs(target), w.outputs(call, target.body)...)}
 	}
 	return []Step{step}
 }
 
 // A target is what a call runs, and on what.
 type target struct {
-	body     *body
-	method   string
-	receiver *Object
-	args     []ast.Expr
-	isSpread bool
+	body          *body
+	method        string
+	receiver      *Object
+	receiverParts []part
+	args          []ast.Expr
+	isSpread      bool
 }
 
 func (c *collector) targetOf(call *ast.CallExpr) target {
@@ -85,6 +86,9 @@ func (c *collector) targetOf(call *ast.CallExpr) target {
 	embedded := selection.Index()[:len(selection.Index())-1]
 	if selection.Kind() == types.MethodVal {
 		t.receiver = c.fieldOf(selector.X, embedded)
+		if len(embedded) == 0 {
+			t.receiverParts = c.partsOf(selector.X)
+		}
 	} else if len(args) > 0 { // It's written as Type.Method(receiver, ...).
 		t.receiver, t.args = c.fieldOf(args[0], embedded), args[1:]
 	}

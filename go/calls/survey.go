@@ -51,6 +51,13 @@ func (c *collector) survey(root ast.Node, owner *body) {
 			for i, target := range node.Lhs {
 				c.assign(target, valueAt(node.Rhs, i), owner)
 			}
+		case *ast.ReturnStmt:
+			if owner != nil {
+				owner.returns = append(owner.returns, node)
+				for _, expr := range node.Results {
+					c.keepReturned(expr, owner)
+				}
+			}
 		case *ast.RangeStmt:
 			c.assign(node.Key, value{}, owner)
 			c.assign(node.Value, value{expr: node.X, isElement: true}, owner)
@@ -62,14 +69,15 @@ func (c *collector) survey(root ast.Node, owner *body) {
 // addBody returns nil unless node is a function that has a body.
 func (c *collector) addBody(node ast.Node, owner *body) *body {
 	var name string
+	var header *ast.FuncType
 	var block *ast.BlockStmt
 	var signature *types.Signature
 	switch node := node.(type) {
 	case *ast.FuncDecl:
-		name, block = node.Name.Name, node.Body
+		name, header, block = node.Name.Name, node.Type, node.Body
 		signature, _ = c.Info.TypeOf(node.Name).(*types.Signature)
 	case *ast.FuncLit:
-		name, block = "func", node.Body
+		name, header, block = "func", node.Type, node.Body
 		signature, _ = c.Info.TypeOf(node).(*types.Signature)
 	}
 	if block == nil || signature == nil {
@@ -83,6 +91,13 @@ func (c *collector) addBody(node ast.Node, owner *body) *body {
 		}
 	}
 	b := &body{id: len(c.bodies), name: name, block: block, signature: signature}
+	if header.Results != nil {
+		for _, field := range header.Results.List {
+			for _, name := range field.Names {
+				b.resultNames = append(b.resultNames, name)
+			}
+		}
+	}
 	c.bodies = append(c.bodies, b)
 	c.bodyBySignature[signature] = b
 	return b
@@ -95,6 +110,9 @@ func (c *collector) declare(name *ast.Ident, owner *body) {
 }
 
 func (c *collector) assign(target ast.Expr, assigned value, owner *body) {
+	if call, ok := ast.Unparen(assigned.expr).(*ast.CallExpr); ok && !assigned.isElement {
+		c.keepers[call] = append(c.keepers[call], ast.Unparen(target))
+	}
 	name, ok := ast.Unparen(target).(*ast.Ident)
 	if !ok {
 		return
@@ -114,4 +132,15 @@ func (c *collector) onlyValue(v *types.Var) value {
 		return assigned[0]
 	}
 	return value{}
+}
+
+// definitionOf replaces a variable that's assigned just once with the expression that it's given.
+func (c *collector) definitionOf(expr ast.Expr) ast.Expr {
+	expr = ast.Unparen(expr)
+	name, _ := expr.(*ast.Ident)
+	variable, _ := c.Info.Uses[name].(*types.Var)
+	if v := c.onlyValue(variable); v.expr != nil && v.index == 0 && !v.isElement {
+		return ast.Unparen(v.expr)
+	}
+	return expr
 }

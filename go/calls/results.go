@@ -1,0 +1,130 @@
+package calls
+
+import (
+	"go/ast"
+	"go/types"
+	"slices"
+)
+
+// returned lists what a function's return statements give for one of its results, apart from nil.
+func (c *collector) returned(b *body, index int) []value {
+	var values []value
+	for _, statement := range b.returns {
+		exprs := statement.Results
+		if len(exprs) == 0 {
+			exprs = b.resultNames
+		}
+		if v := valueAt(exprs, index); !c.Info.Types[v.expr].IsNil() {
+			values = append(values, v)
+		}
+	}
+	return values
+}
+
+type result struct {
+	body  *body
+	index int
+}
+
+// alwaysReturned returns the object that a function gives as a result, if there's only one.
+func (c *collector) alwaysReturned(r result) *Object {
+	if object, known := c.results[r]; known {
+		return object
+	}
+	c.results[r] = nil // A recursive call ends the search.
+	var only *Object
+	for _, v := range c.returned(r.body, r.index) {
+		object := c.objectIn(v, nil)
+		if object == nil || only != nil && *only != *object {
+			return nil
+		}
+		only = object
+	}
+	c.results[r] = only
+	return only
+}
+
+// resultOf returns the caller's object that a call hands back, as a getter or a chained method does.
+func (c *collector) resultOf(call *ast.CallExpr, index int) *Object {
+	b := c.bodyOf(call.Fun)
+	if b == nil {
+		return nil
+	}
+	return c.knownToCaller(call, b, c.alwaysReturned(result{b, index}))
+}
+
+// knownToCaller returns the caller's name for one of a helper's objects, or nil if it has none.
+func (c *collector) knownToCaller(call *ast.CallExpr, b *body, object *Object) *Object {
+	if object == nil {
+		return nil
+	}
+	if owner := c.Variables[object.Variable].Function; owner == nil || *owner != b.id {
+		return object
+	}
+	for _, binding := range c.inputs(c.targetOf(call)) {
+		if binding.Inner.Variable == object.Variable && binding.Inner.Path == "" {
+			return &Object{binding.Outer.Variable, binding.Outer.Path + object.Path, object.TypeName}
+		}
+	}
+	return nil
+}
+
+// outputs pairs the objects that a helper makes and returns with the names that its caller gives them.
+func (c *collector) outputs(call *ast.CallExpr, b *body) []Binding {
+	var bindings []Binding
+	for index := range b.signature.Results().Len() {
+		if c.resultOf(call, index) != nil {
+			continue // It's one of the inputs.
+		}
+		outer := c.objectIn(value{expr: call, index: index}, nil)
+		if outer == nil {
+			continue
+		}
+		for _, v := range c.returned(b, index) {
+			for _, p := range append(c.partsOf(v.expr), part{"", c.objectIn(v, nil)}) {
+				if p.object == nil {
+					continue
+				}
+				binding := Binding{*p.object, *outer}
+				if p.path != "" {
+					binding.Outer = Object{outer.Variable, outer.Path + p.path, p.object.TypeName}
+				}
+				if !slices.Contains(bindings, binding) {
+					bindings = append(bindings, binding)
+				}
+			}
+		}
+	}
+	return bindings
+}
+
+// newResult returns the object that keeps a call's result, or nil if nothing does.
+func (c *collector) newResult(call *ast.CallExpr, index int) *Object {
+	keepers := c.keepers[call]
+	if index >= len(keepers) {
+		return nil
+	}
+	if name, ok := keepers[index].(*ast.Ident); ok {
+		if v, ok := c.Info.ObjectOf(name).(*types.Var); ok && name.Name != "_" {
+			return &Object{Variable: c.variableID(v), TypeName: typeName(v.Type())}
+		}
+		return nil
+	}
+	return c.objectOf(keepers[index])
+}
+
+// keepReturned makes up variables for `return helper()`, as if its results were assigned first.
+func (c *collector) keepReturned(expr ast.Expr, owner *body) {
+	call, ok := ast.Unparen(expr).(*ast.CallExpr)
+	if !ok {
+		return
+	}
+	if signature, ok := c.Info.TypeOf(call.Fun).(*types.Signature); ok {
+		for i := range signature.Results().Len() {
+			name := ast.NewIdent("result")
+			c.Info.Defs[name] = types.NewVar(call.Pos(), nil, name.Name, signature.Results().At(i).Type())
+			c.declare(name, owner)
+			c.keepers[call] = append(c.keepers[call], name)
+		}
+	}
+}
