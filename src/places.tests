@@ -99,6 +99,23 @@ test "a value that's defined by itself is still an object" {
   ]) == "s.left: On; f: Off"
 }
 
+test "a closure or a method value runs where it's called, and not where it's written" {
+  expect spelled([
+    `func a(f *Fixture) {`,
+    `  defer func() { f.Off() }()`,
+    `  settle, measure := f.Settle, func(g *Fixture) { g.Measure() }`,
+    `  f.On(); settle(); measure(f)`,
+    `}`,
+  ]) == "f: On Settle Measure Off"
+}
+
+test "a callback runs amid the calls of the function that it's passed to" {
+  expect spelled([
+    `func a(f *Fixture, retry func(func())) { retry(f.Settle); b(f, func() { f.Measure() }) }`,
+    `func b(f *Fixture, work func()) { f.On(); work(); f.Off() }`,
+  ]) == "f: Settle On Off Measure On Off"
+}
+
 test "helpers may call each other" {
   expect spelled([
     `func a(f *Fixture) { b(f) }`,

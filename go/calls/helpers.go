@@ -6,19 +6,28 @@ import (
 	"strconv"
 )
 
-// bodyOf returns the function of the codebase that fun names, or nil.
+// bodyOf returns the function of the codebase that fun stands for, or nil.
 func (c *collector) bodyOf(fun ast.Expr) *body {
-	switch fun := ast.Unparen(fun).(type) {
+	fun = c.definitionOf(fun)
+	if literal, ok := fun.(*ast.FuncLit); ok {
+		signature, _ := c.Info.TypeOf(literal).(*types.Signature)
+		return c.bodyBySignature[signature]
+	}
+	return c.bodyNamed(fun)
+}
+
+func (c *collector) bodyNamed(fun ast.Expr) *body {
+	switch fun := fun.(type) {
 	case *ast.Ident:
 		if function, ok := c.Info.Uses[fun].(*types.Func); ok {
 			return c.bodyBySignature[function.Origin().Signature()]
 		}
 	case *ast.SelectorExpr:
-		return c.bodyOf(fun.Sel)
+		return c.bodyNamed(fun.Sel)
 	case *ast.IndexExpr:
-		return c.bodyOf(fun.X)
+		return c.bodyNamed(fun.X)
 	case *ast.IndexListExpr:
-		return c.bodyOf(fun.X)
+		return c.bodyNamed(fun.X)
 	}
 	return nil
 }

@@ -26,8 +26,8 @@ func (w *walker) walk(root ast.Node) {
 		case *ast.DeferStmt:
 			w.call(node.Call, true)
 		case *ast.CallExpr:
-			w.call(node, false)
-		case *ast.FuncLit:
+			w.call(node, w.isTestCleanup(node))
+		case *ast.FuncLit: // Its calls are made where it's called or passed.
 		default:
 			return true
 		}
@@ -37,15 +37,28 @@ func (w *walker) walk(root ast.Node) {
 
 func (w *walker) call(call *ast.CallExpr, isDeferred bool) {
 	w.walk(call.Fun)
+	var callbacks []Step
 	for _, arg := range call.Args {
 		w.walk(arg)
+		callbacks = append(callbacks, w.invoke(&ast.CallExpr{Fun: arg, Lparen: arg.Pos()})...)
 	}
 	steps := w.invoke(call)
+	if len(callbacks) > 0 {
+		// We don't know when a function runs its callbacks, so its own calls count on both sides.
+		steps = slices.Concat(steps, callbacks, steps)
+	}
 	if isDeferred {
 		w.deferred = append(w.deferred, steps)
 	} else {
 		w.steps = append(w.steps, steps...)
 	}
+}
+
+// isTestCleanup recognizes t.Cleanup, which is a test's defer.
+func (w *walker) isTestCleanup(call *ast.CallExpr) bool {
+	selector, _ := call.Fun.(*ast.SelectorExpr)
+	selection := w.Info.Selections[selector]
+	return selection != nil && selector.Sel.Name == "Cleanup" && selection.Obj().Pkg().Path() == "testing"
 }
 
 // invoke returns the step for a call, or nothing if it can't affect an object.
@@ -75,9 +88,9 @@ type target struct {
 }
 
 func (c *collector) targetOf(call *ast.CallExpr) target {
-	fun, args := call.Fun, call.Args
-	t := target{body: c.bodyOf(fun), args: args, isSpread: call.Ellipsis.IsValid()}
-	selector, _ := ast.Unparen(fun).(*ast.SelectorExpr)
+	args := call.Args
+	t := target{body: c.bodyOf(call.Fun), args: args, isSpread: call.Ellipsis.IsValid()}
+	selector, _ := c.definitionOf(call.Fun).(*ast.SelectorExpr)
 	selection := c.Info.Selections[selector]
 	if selection == nil || selection.Kind() == types.FieldVal {
 		return t
