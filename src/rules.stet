@@ -31,6 +31,8 @@ pub fn Trigger.methods(self) -> List<Method> {
   }
 }
 
+pub fn Rule.methods(self) -> List<Method> { @trigger.methods() + [@expected] }
+
 // The rule applies to the call at `at`, and `answer` is the position of the call that satisfies it.
 pub data Occasion { at: Size, answer: Size? }
 

@@ -1,0 +1,160 @@
+// Decides which places follow a rule, and which break it.
+//
+// A call shows up in its own function and in all of that function's callers, but it's counted in
+// only one: the innermost that isn't a fragment. A fragment is a helper that breaks the rule by
+// itself, and leaves the rest to its callers, as one that only measures leaves them the powering.
+import graph
+import ./places { Place }
+import ./rules { Call, Method, PlaceId, Rule }
+
+// The line is that of the expected call, or else of the call that wanted it.
+pub data Verdict { follows: Bool, line: Size }
+
+pub data Site { place: PlaceId, line: Size }
+
+// The counts and the lists all come from this one map, which can't hold a place twice.
+pub data Evidence { verdicts: Map<PlaceId, Verdict> }
+
+pub fn Evidence.support(self) -> Size { @verdicts.count((_, verdict) => verdict.follows) }
+
+pub fn Evidence.breaks(self) -> Size { @verdicts.count((_, verdict) => not verdict.follows) }
+
+pub fn Evidence.supporting(self) -> List<Site> {
+  claim result.size == @support()
+
+  @sites(true)
+}
+
+pub fn Evidence.breaking(self) -> List<Site> {
+  claim result.size == @breaks()
+
+  @sites(false)
+}
+
+fn Evidence.sites(self, follows: Bool) -> List<Site> {
+  claim result.size == @verdicts.count((_, verdict) => verdict.follows == follows)
+  claim every site in result {
+    @verdicts.get(site.place) == Verdict { follows, line: site.line }
+  }
+
+  claim every place, verdict in @verdicts {
+    if verdict.follows == follows { result.any(site => site.place == place) }
+  }
+
+  @verdicts.filter_map((place, verdict) => {
+    if verdict.follows == follows { some(Site { place, line: verdict.line }) } else { none }
+  })
+}
+
+// The places, indexed for weighing many rules.
+pub type Survey {
+  pub readonly places: List<Place>,
+  positions: List<Map<Method, List<Size>>>,
+  callers: List<List<PlaceId>>,
+}
+
+pub fn Survey.new(take places: List<Place>) -> Survey {
+  var positions = List.filled(places.size, Map<Method, List<Size>>())
+  var callers = List.filled(places.size, List<PlaceId>())
+  for id, place in places {
+    for at, call in place.calls {
+      positions[id].get_or_insert(call.method, []).push(at)
+      if call.helper is some(helper) and helper != id and callers[helper].last() != id {
+        callers[helper].push(id)
+      }
+    }
+  }
+
+  Survey { places, positions, callers }
+}
+
+// Returns a place's calls of these methods, in order.
+fn Survey.calls_of(self, place: PlaceId, methods: [Method]) -> List<Call> {
+  var found = List<Size>()
+  for method in methods {
+    if @positions[place].get(method) is some(positions) { found.extend(positions) }
+  }
+
+  found.sort()
+  found.map(at => @places[place].calls[at])
+}
+
+// A call that the rule applies to, and the call that satisfies it.
+data Demand { call: Call, answer: Call? }
+
+// The demands of each place that has any.
+type Demands = Map<PlaceId, List<Demand>>
+
+fn demands_of(rule: Rule, calls: [Call]) -> List<Demand> {
+  rule.occasions(calls).map(occasion => Demand {
+    call: calls[occasion.at],
+    answer: occasion.answer.map(at => calls[at]),
+  })
+}
+
+// Weighs a rule over the candidates, which are the places of the type that it's about.
+pub fn Survey.weigh(self, rule: Rule, candidates: [PlaceId]) -> Evidence {
+  methods = rule.methods()
+  var demands = Demands()
+  for place in candidates {
+    found = demands_of(rule, @calls_of(place, methods))
+    if not found.is_empty() { demands[place] = found }
+  }
+
+  // A gap between two calls only ever shows up in the function that can fill it.
+  is_gap = rule.trigger is :between(_, _)
+  fragments = if is_gap { Set<PlaceId>() } else { @fragments(rule, demands) }
+  var verdicts = Map<PlaceId, Verdict>()
+  for place, all in demands {
+    if fragments.has(place) { continue }
+
+    own = all.filter(demand => {
+      helper = demand.call.helper else return true
+      is_gap or fragments.has(helper) or not demands.has(helper)
+    })
+
+    if judge(own) is some(verdict) { verdicts[place] = verdict }
+  }
+
+  Evidence { verdicts }
+}
+
+fn judge(demands: [Demand]) -> Verdict? {
+  claim (result is none) == demands.is_empty()
+  claim if result is some(verdict) {
+    verdict.follows == demands.all(demand => demand.answer is not none)
+  }
+
+  telling = try (demands.first_where(demand => demand.answer is none) else demands.first())
+  Verdict { follows: telling.answer is not none, line: (telling.answer else telling.call).line }
+}
+
+fn Survey.fragments(self, rule: Rule, demands: Demands) -> Set<PlaceId> {
+  var broken = Set<PlaceId>(), callers = Set<PlaceId>()
+  for place, all in demands {
+    if all.any(demand => demand.answer is none) {
+      broken.add(place)
+      callers.extend(@callers[place])
+    }
+  }
+
+  methods = rule.methods()
+  var completed = List<PlaceId>()
+  for caller in callers {
+    // A helper that follows the rule by itself is left out. Otherwise a function that runs one test
+    // after another would let each good test excuse the bad ones.
+    calls = @calls_of(caller, methods).filter(call => {
+      helper = call.helper else return true
+      broken.has(helper) or not demands.has(helper)
+    })
+
+    answered = demands_of(rule, calls).filter(demand => demand.answer is not none)
+    completed.append(helpers_among(answered, broken))
+  }
+
+  graph.reachable(completed, fragment => helpers_among(demands[fragment], broken))
+}
+
+fn helpers_among(demands: [Demand], places: Set<PlaceId>) -> List<PlaceId> {
+  demands.filter_map(demand => demand.call.helper).filter(helper => places.has(helper))
+}

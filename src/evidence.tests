@@ -1,0 +1,71 @@
+import ./rules { Trigger }
+import ./snippets
+
+type Kind = settle_before | settle_between | off_after
+
+// Names the functions that follow a rule about fixtures, and those that break it.
+fn weighed(kind: Kind, lines: [Str]) -> (Text, Text) {
+  codebase = snippets.codebase_of(lines)
+  methods = Map.of(
+    codebase.methods,
+    name => (copy name, codebase.methods.find(name) else panic("it's listed")),
+  )
+  rule = match kind {
+    :settle_before => Rule { expected: methods["Settle"], trigger: :before(methods["Measure"]) }
+    :settle_between => Rule {
+      expected: methods["Settle"],
+      trigger: :between(methods["On"], methods["Measure"]),
+    }
+    :off_after => Rule { expected: methods["Off"], trigger: :after(methods["On"]) }
+  }
+
+  survey = Survey(places.find(codebase))
+  candidates = List<PlaceId>
+    .filled_by(survey.places.size, id => id)
+    .filter(id => survey.places[id].object.type_name == "Fixture")
+  found = survey.weigh(rule, candidates)
+  names = [found.supporting(), found.breaking()].map(
+    sites => sites
+      .map(site => copy codebase.functions[survey.places[site.place].function].name)
+      .sorted()
+      .join(" ")
+  )
+  (names[0], names[1])
+}
+
+test "a call through a helper is present" {
+  expect weighed(each(:settle_before, :settle_between), [
+    `func good(f *Fixture) { f.On(); wait(f); f.Measure() }`,
+    `func bad(f, g *Fixture) { f.On(); wait(g); f.Measure() }`,
+    `func wait(f *Fixture) { f.Settle() }`,
+  ]) == ("good", "bad")
+}
+
+test "a helper that does only part of the work leaves the rest to its callers" {
+  expect weighed(each(:settle_before, :settle_between), [
+    `func good(f *Fixture) { f.On(); f.Settle(); readAll(f) }`,
+    `func bad(f *Fixture) { f.On(); readAll(f) }`,
+    `func readAll(f *Fixture) { read(f); read(f) }`,
+    `func read(f *Fixture) { f.Measure() }`,
+  ]) == ("good", "bad")
+}
+
+test "a runner is neither counted for its tests nor lets one excuse another" {
+  expect weighed(each(Kind.all), [
+    `func good(f *Fixture) { f.On(); f.Settle(); f.Measure(); f.Off() }`,
+    `func bad(f *Fixture) { f.On(); f.Measure() }`,
+    `func run(f *Fixture) { good(f); bad(f); good(f) }`,
+  ]) == ("good", "bad")
+}
+
+test "a caller may complete a helper that sees the object as another type" {
+  expect weighed(:settle_before, [
+    `func good(s interface{ Settle() }) { s.Settle(); read(s) }`,
+    `func read(x any) { x.(*Fixture).Measure() }`,
+  ]) == ("", "")
+}
+
+test "a function doesn't excuse itself by calling itself" {
+  expect weighed(:settle_before, [`func bad(f *Fixture) { f.Measure(); f.Settle(); bad(f) }`])
+    == ("", "bad")
+}
