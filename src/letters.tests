@@ -1,5 +1,10 @@
 // Tests spell a run of calls as a word, with a letter for each method: "psmo" powers a fixture,
 // lets it settle, measures and turns it off.
+import ./evidence { Survey }
+import ./go_source { Object, Variable }
+import ./habits { Habit, Thresholds }
+import ./mining
+import ./places { Place }
 import ./rules { Call, Method }
 
 pub const power: Method = Int('p')
@@ -14,3 +19,31 @@ pub fn calls_of(word: Str) -> List<Call> {
 pub type Letter = p | s | m | o
 
 pub fn spell(word: [Letter]) -> Text { word.map(letter => letter.name).join("") }
+
+// Mines a codebase that has a function for each word.
+pub fn habits_of(
+  words: [Text],
+  thresholds: Thresholds,
+  max_calls: mining.RuleSize = 4,
+) -> List<Habit> {
+  object = Object { variable: 0, path: "", type_name: "Fixture" }
+  survey = Survey(List.filled_by(words.size, function => Place {
+    function,
+    object,
+    calls: calls_of(words[function]),
+  }))
+
+  mining.mine(
+    survey,
+    [Variable { name: "f", function: none, is_receiver: false }],
+    thresholds,
+    max_calls,
+  )
+}
+
+pub type SmallSupport = Int where 1 <= it <= 3
+pub type Tenths = Int where 0 <= it <= 10
+
+pub fn thresholds_of(support: SmallSupport, tenths: Tenths) -> Thresholds {
+  Thresholds { support, confidence: habits.Fraction.units(tenths * 100_000) }
+}

@@ -1,0 +1,120 @@
+// Finds the methods that are often called together, and tries every rule that they suggest.
+import ./evidence { Survey }
+import ./go_source { Variable }
+import ./habits { Habit, Thresholds }
+import ./rules { Method, PlaceId, Rule, Trigger }
+
+pub type RuleSize = Int where it >= 2, "must be at least 2"
+
+pub fn mine(
+  survey: Survey,
+  variables: [Variable],
+  thresholds: Thresholds,
+  max_calls: RuleSize,
+) -> List<Habit> {
+  claim every habit in result { thresholds.are_met_by(habit.evidence) }
+
+  var found = List<Habit>()
+  for type_name, places in places_by_type(survey) {
+    usage = Usage.of(survey, places, variables)
+    for rule in usage.likely_rules(thresholds.support, max_calls) {
+      weight = survey.weigh(rule, usage.places_calling(rule.trigger.methods()))
+      if Habit.of(type_name, rule, weight, thresholds) is some(habit) { found.push(habit) }
+    }
+  }
+
+  found
+}
+
+fn places_by_type(survey: Survey) -> Map<Text, List<PlaceId>> {
+  var by_type = Map<Text, List<PlaceId>>()
+  for id, place in survey.places { by_type.get_or_insert(place.object.type_name, []).push(id) }
+  by_type
+}
+
+// How the objects of one type are used.
+type Usage {
+  callers: Map<Method, Set<PlaceId>> = Map(),
+
+  // The same without plumbing, which is the calls that an object makes on itself of methods that
+  // nobody else calls. Otherwise each user of a fixture would seem to have habits about its
+  // insides.
+  knowing_callers: Map<Method, Set<PlaceId>> = Map(),
+
+  // Pairs of a method and another that it calls on the same object.
+  nested: Set<(Method, Method)> = Set(),
+}
+
+fn Usage.of(survey: Survey, places: [PlaceId], variables: [Variable]) -> Usage {
+  var used_outside = Set<Method>()
+  for id in places {
+    place = survey.places[id]
+    if variables[place.object.variable].is_receiver and place.object.path.is_empty() { continue }
+    for call in place.calls {
+      if call.within is none { used_outside.add(call.method) }
+    }
+  }
+
+  var usage = Usage {}
+  for id in places {
+    for call in survey.places[id].calls {
+      usage.callers.get_or_insert(call.method, Set()).add(id)
+      if call.within is some(outer) { usage.nested.add((outer, call.method)) }
+      if call.within is none or used_outside.has(call.method) {
+        usage.knowing_callers.get_or_insert(call.method, Set()).add(id)
+      }
+    }
+  }
+
+  usage
+}
+
+fn Usage.places_calling(self, methods: [Method]) -> List<PlaceId> {
+  rarest = methods.min_by(method => @callers[method].size) else panic("a rule has a trigger")
+  @callers[rarest].keys().filter(place => methods.all(method => @callers[method].has(place)))
+}
+
+// Some methods, in rising order, and the places that call them all.
+data Combination { methods: List<Method>, places: List<PlaceId> }
+
+// Grows the frequent combinations by one method at a time, since a rare one can only get rarer.
+fn Usage.likely_rules(self, min_support: Int, max_calls: RuleSize) -> List<Rule> {
+  frequent = @knowing_callers.filter((_, places) => places.size >= min_support)
+  var level =
+    frequent.map((method, places) => Combination { methods: [method], places: places.keys() })
+  var found = List<Rule>()
+  while level.first() is some(first) and first.methods.size < max_calls {
+    var larger = List<Combination>()
+    for combination in level {
+      for method, callers in frequent {
+        if combination.methods.any(earlier => earlier >= method) { continue }
+        places = combination.places.filter(place => callers.has(place))
+        if places.size >= min_support {
+          larger.push(Combination { methods: combination.methods + [method], places })
+        }
+      }
+    }
+
+    found.append(larger.flat_map(combination => rules_about(combination.methods)))
+    level = larger
+  }
+
+  // If a trigger makes the expected call itself, that call is never missing, so it's no habit.
+  found.filter(
+    rule => not rule.trigger.methods().any(method => @nested.has((method, rule.expected)))
+  )
+}
+
+fn rules_about(methods: [Method]) -> List<Rule> {
+  methods.flat_map(expected => {
+    others = methods.filter(method => method != expected)
+    var triggers: List<Trigger> = match others {
+      [only] => [:before(only), :after(only)]
+      [one, other] => [:between(one, other), :between(other, one)]
+      else => []
+    }
+
+    triggers.push(:together(others))
+    triggers.map(trigger => Rule { expected, trigger })
+  })
+}
