@@ -19,6 +19,10 @@ pub fn Evidence.support(self) -> Size { @verdicts.count((_, verdict) => verdict.
 
 pub fn Evidence.breaks(self) -> Size { @verdicts.count((_, verdict) => not verdict.follows) }
 
+pub fn Evidence.is_broken_at(self, place: PlaceId) -> Bool {
+  @verdicts.get(place) is some(verdict) and not verdict.follows
+}
+
 pub fn Evidence.supporting(self) -> List<Site> {
   claim result.size == @support()
 
