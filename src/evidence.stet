@@ -7,10 +7,10 @@ import graph
 import ./places { Place }
 import ./rules { Call, Method, PlaceId, Rule }
 
-// The line is that of the expected call, or else of the call that wanted it.
-pub data Verdict { follows: Bool, line: Size }
+// The call is the expected one, or else the one that wanted it.
+pub data Verdict { follows: Bool, call: Call }
 
-pub data Site { place: PlaceId, line: Size }
+pub data Site { place: PlaceId, call: Call }
 
 // The counts and the lists all come from this one map, which can't hold a place twice.
 pub data Evidence { verdicts: Map<PlaceId, Verdict> }
@@ -31,6 +31,7 @@ pub fn Evidence.supporting(self) -> List<Site> {
 
 pub fn Evidence.breaking(self) -> List<Site> {
   claim result.size == @breaks()
+  claim every site in result { @is_broken_at(site.place) }
 
   @sites(false)
 }
@@ -38,7 +39,7 @@ pub fn Evidence.breaking(self) -> List<Site> {
 fn Evidence.sites(self, follows: Bool) -> List<Site> {
   claim result.size == @verdicts.count((_, verdict) => verdict.follows == follows)
   claim every site in result {
-    @verdicts.get(site.place) == Verdict { follows, line: site.line }
+    @verdicts.get(site.place) == Verdict { follows, call: site.call }
   }
 
   claim every place, verdict in @verdicts {
@@ -46,7 +47,7 @@ fn Evidence.sites(self, follows: Bool) -> List<Site> {
   }
 
   @verdicts.filter_map((place, verdict) => {
-    if verdict.follows == follows { some(Site { place, line: verdict.line }) } else { none }
+    if verdict.follows == follows { some(Site { place, call: verdict.call }) } else { none }
   })
 }
 
@@ -130,7 +131,7 @@ fn judge(demands: [Demand]) -> Verdict? {
   }
 
   telling = try (demands.first_where(demand => demand.answer is none) else demands.first())
-  Verdict { follows: telling.answer is not none, line: (telling.answer else telling.call).line }
+  Verdict { follows: telling.answer is not none, call: telling.answer else telling.call }
 }
 
 fn Survey.fragments(self, rule: Rule, demands: Demands) -> Set<PlaceId> {

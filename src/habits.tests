@@ -1,10 +1,9 @@
 import ./evidence { Verdict }
 
 fn is_habit(follow: Size, broken: Size, thresholds: Thresholds) -> Bool {
+  call = rules.Call { method: 0, line: 1, step: 0 }
   var verdicts = Map<Size, Verdict>()
-  for place in 0..follow + broken {
-    verdicts[place] = Verdict { follows: place < follow, line: 1 }
-  }
+  for place in 0..follow + broken { verdicts[place] = Verdict { follows: place < follow, call } }
 
   Habit.of("T", Rule { expected: 0, trigger: :after(1) }, Evidence { verdicts }, thresholds)
     is not none

@@ -1,14 +1,26 @@
 // habits [OPTIONS] DIR
 import cli
 import grants
+import io
 import settings
 import system
-import ./go_source { GoSource }
+import ./evidence { Survey }
+import ./findings
+import ./go_source { Codebase, GoSource }
+import ./habits { Thresholds }
+import ./mining
+import ./places
+import ./pruning
+import ./report { Report }
 import ./sources
 
 // Learns which calls go together in Go code, and points out the functions that break the habit.
 data Options {
   folder: cli.File,  // the top of the codebase
+  min_support: habits.Support = 5,  // how many places have to follow a rule
+  min_confidence: habits.Confidence = 0.9,  // what share of its places have to follow it
+  max_calls: mining.RuleSize = 3,  // the most calls that one rule may name
+  examples: Size = 3,  // how many places that follow the rule to show with a finding
   tags: List<Text>,  // a build tag to set
 }
 
@@ -16,12 +28,24 @@ Options is cli.Cli { folder as "DIR", tags as "--tag NAME" }
 
 table Outcome | exit_code: u8 {
   clean       | 0
+  exceptions  | 1
   trouble     | 2
 }
 
 fn complain(message: Str) -> Outcome {
   Log.line("habits: {system.unquoted_line(message)}")
   :trouble
+}
+
+fn print_report(codebase: Codebase, options: Options) -> Outcome {
+  thresholds = Thresholds { support: options.min_support, confidence: options.min_confidence }
+  survey = Survey(places.find(codebase))
+  mined = mining.mine(survey, codebase.variables, thresholds, options.max_calls)
+  kept = pruning.strongest(mined)
+  found = findings.of(kept)
+  view = Report { codebase, places: survey.places, habits: kept }
+  io.write_stdout(view.findings(found, options.examples))
+  if found.is_empty() { :clean } else { :exceptions }
 }
 
 fn run(options: Options) -> Outcome {
@@ -32,7 +56,8 @@ fn run(options: Options) -> Outcome {
 
   go_root = settings.path("GOROOT") else "/usr/local/go"
   codebase = GoSource.analyze(files, options.tags, grants.readable(go_root))
-  if codebase.problems.is_empty() { return :clean }
+  outcome = print_report(codebase, options)
+  if codebase.problems.is_empty() { return outcome }
 
   for problem in codebase.problems { _ = complain(problem) }
   complain("some code couldn't be understood, so the report may be wrong or incomplete")

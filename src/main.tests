@@ -1,6 +1,7 @@
 // These tests run the real main, and the real Go code, on a simulated machine. That has no Go
 // standard library, so imports of it are tried in test/run.sh.
 import server/scenarios { CommandResult, run_command }
+import ./snippets
 
 fn with_files(files: [(Str, [u8])], scene: fn()) {
   scenarios.run(main, autostart: false, files: files, scene)
@@ -63,5 +64,51 @@ test "a folder that's missing, or has no Go code, is refused" with scenarios {
       == CommandResult { exit_code: 2, stderr: "habits: there are no Go files in code\n" }
     expect run_command("x")
       == CommandResult { exit_code: 2, stderr: "habits: \"x\": no such file or folder\n" }
+  })
+}
+
+// Nine functions let the fixture settle, one of them through a helper, and the tenth doesn't.
+fn with_one_exception(scene: fn()) {
+  var source = "package rig\n"
+  source.add("func bad(fx *Fixture) \{ fx.On(); fx.Measure() }\n")
+  source.add("func helped(f *Fixture) \{ f.On(); wait(f); f.Measure() }\n")
+  for n in 0..8 {
+    source.add("func good{n}(f *Fixture) \{ f.On(); f.Settle(); f.Measure() }\n")
+  }
+
+  source.add("func wait(f *Fixture) \{ f.Settle() }\n")
+  with_files([("code/a.go", source), ("code/fixture.go", snippets.fixture)], scene)
+}
+
+test "a finding shows the missing call and places that follow the custom" with scenarios {
+  stdout = """
+    a.go:2: bad: missing fx.Settle between On and Measure
+      habit of Fixture: 9 supporting, 1 breaking (90%)
+      follows a.go:3: helped: f (through wait)
+      follows a.go:4: good0: f
+      follows a.go:5: good1: f
+      and 6 more
+
+    1 exception to 5 habits in 16 functions
+
+    """
+  with_one_exception(() => {
+    expect run_command("code") == CommandResult { exit_code: 1, stdout }
+  })
+}
+
+test "nothing is reported below the user's thresholds" with scenarios {
+  option = each("--min-support 10", "--min-confidence 0.91")
+  with_one_exception(() => {
+    result = run_command("code {option}")
+    expect result.exit_code == 0 and result.stdout.starts_with("0 exceptions")
+  })
+}
+
+test "an option that's out of range is refused" with scenarios {
+  option = each("--min-support 0", "--min-confidence 90", "--max-calls 1", "--examples -1")
+  with_one_exception(() => {
+    result = run_command("code {option}")
+    expect result.exit_code == 2 and result.stdout.is_empty()
   })
 }

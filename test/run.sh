@@ -20,3 +20,21 @@ expect_text() {
 
 expect_exit 0 "$PROGRAM" --help
 expect_text out usage
+
+expect_exit 1 "$PROGRAM" "$(dirname "$0")/../example" --min-confidence 0.8
+expect_text out 'board/board.go:38: CheckBrownout: missing fx.Settle between PowerOn and Measure'
+expect_text out 'board/board.go:44: CheckBacklight: missing fx.PowerOff after Measure'
+expect_text out '2 exceptions'
+
+# Types come from the standard library, test files are read, and t.Cleanup runs last.
+mkdir files
+{
+  echo 'package files; import ("os"; "testing")'
+  echo 'func TestLeak(t *testing.T) { f, _ := os.Open("x"); f.Sync() }'
+  for n in 1 2 3 4 5 6 7 8 9; do
+    echo "func Test$n(t *testing.T) { f, _ := os.Open(\"x\"); t.Cleanup(func() { f.Close() }); f.Sync() }"
+  done
+} > files/a_test.go
+expect_exit 1 "$PROGRAM" files
+expect_text out 'a_test.go:2: TestLeak: missing f.Close after Sync'
+expect_text out 'habit of os.File: 9 supporting, 1 breaking'

@@ -1,0 +1,3 @@
+module acme/line
+
+go 1.23

@@ -1,0 +1,89 @@
+// Words the findings and the habits.
+import printf
+import ./evidence { Site }
+import ./findings { Finding }
+import ./go_source { Codebase }
+import ./habits { Habit }
+import ./places { Place }
+import ./rules { PlaceId, Rule }
+
+pub data Report { codebase: read Codebase, places: [Place], habits: [Habit] }
+
+pub fn Report.findings(self, found: [Finding], max_examples: Size) -> Text {
+  var text = "", customs = Map<Size, Text>()
+  for finding in found.sorted_by(finding => @position(finding.site)) {
+    habit = @habits[finding.habit]
+    text.add(
+      "{@heading(finding.site)}: missing {@object_name(finding.site.place)}.{@wording(habit.rule)}{@route(finding.site)}\n"
+    )
+    text.add(customs.get_or_insert_by(finding.habit, () => @custom(habit, max_examples)))
+  }
+
+  text + "{found.size.with_noun("exception", "exceptions")} to {@totals()}\n"
+}
+
+fn Report.custom(self, habit: Habit, max_examples: Size) -> Text {
+  supporting = @in_source_order(habit.evidence.supporting())
+  var text = "  habit of {habit.type_name}: {tally(habit)}\n"
+  text.add(@site_lines("follows", supporting.first_items(max_examples)))
+  if supporting.size > max_examples { text.add("  and {supporting.size - max_examples} more\n") }
+  text + "\n"
+}
+
+fn Report.totals(self) -> Text {
+  functions = @codebase.functions.size.with_noun("function", "functions")
+  "{@habits.size.with_noun("habit", "habits")} in {functions}"
+}
+
+// The percentage is rounded down, so that a habit with an exception never shows as 100%.
+fn tally(habit: Habit) -> Text {
+  (support, breaks) = (habit.evidence.support(), habit.evidence.breaks())
+  "{support} supporting, {breaks} breaking ({support * 100 / (support + breaks)}%)"
+}
+
+fn Report.wording(self, rule: Rule) -> Text {
+  names = @codebase.methods
+  when = match rule.trigger {
+    :together(methods) => "along with {methods.map(method => names[method][..]).join(" and ")}"
+    :before(method) => "before {names[method]}"
+    :after(method) => "after {names[method]}"
+    :between(first, second) => "between {names[first]} and {names[second]}"
+  }
+
+  "{names[rule.expected]} {when}"
+}
+
+fn Report.site_lines(self, label: Str, sites: [Site]) -> Text {
+  sites
+    .map(
+      site => "  {label.pad_end(7)} {@heading(site)}: {@object_name(site.place)}{@route(site)}\n"
+    )
+    .join("")
+}
+
+fn Report.in_source_order(self, sites: [Site]) -> List<Site> {
+  sites.sorted_by(site => @position(site))
+}
+
+fn Report.position(self, site: Site) -> (Str, Int) {
+  (@function_of(site.place).file, site.call.line)
+}
+
+fn Report.function_of(self, place: PlaceId) -> read go_source.Function {
+  @codebase.functions[@places[place].function]
+}
+
+fn Report.heading(self, site: Site) -> Text {
+  function = @function_of(site.place)
+  "{printf.replace_control_chars(function.file)}:{site.call.line}: {function.name}"
+}
+
+fn Report.object_name(self, place: PlaceId) -> Text {
+  object = @places[place].object
+  @codebase.variables[object.variable].name + object.path
+}
+
+fn Report.route(self, site: Site) -> Text {
+  helper = site.call.helper else return ""
+  " (through {@function_of(helper).name})"
+}
