@@ -21,6 +21,7 @@ data Options {
   min_confidence: habits.Confidence = 0.9,  // what share of its places have to follow it
   max_calls: mining.RuleSize = 3,  // the most calls that one rule may name
   examples: Size = 3,  // how many places that follow the rule to show with a finding
+  rules: Bool,  // list every rule with all its places, instead of the findings
   tags: List<Text>,  // a build tag to set
 }
 
@@ -44,7 +45,8 @@ fn print_report(codebase: Codebase, options: Options) -> Outcome {
   kept = pruning.strongest(mined)
   found = findings.of(kept)
   view = Report { codebase, places: survey.places, habits: kept }
-  io.write_stdout(view.findings(found, options.examples))
+  body = if options.rules { view.rules() } else { view.findings(found, options.examples) }
+  io.write_stdout(body + view.totals(found))
   if found.is_empty() { :clean } else { :exceptions }
 }
 

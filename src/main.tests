@@ -97,6 +97,24 @@ test "a finding shows the missing call and places that follow the custom" with s
   })
 }
 
+test "each rule's counts match the places that are listed for it" with scenarios {
+  with_one_exception(() => {
+    result = run_command("code --rules")
+    expect result.exit_code == 1
+    expect result.stdout.contains(
+      "Fixture: Settle between On and Measure: 9 supporting, 1 breaking (90%)\n  breaks  a.go:2: bad: fx\n"
+    )
+
+    blocks = result.stdout.split_text("\n\n").filter(block => block.starts_with("Fixture"))
+    expect blocks.size == 5
+    for block in blocks {
+      expect block.contains(
+        ": {block.count("\n  follows")} supporting, {block.count("\n  breaks")} breaking"
+      )
+    }
+  })
+}
+
 test "nothing is reported below the user's thresholds" with scenarios {
   option = each("--min-support 10", "--min-confidence 0.91")
   with_one_exception(() => {

@@ -19,7 +19,20 @@ pub fn Report.findings(self, found: [Finding], max_examples: Size) -> Text {
     text.add(customs.get_or_insert_by(finding.habit, () => @custom(habit, max_examples)))
   }
 
-  text + "{found.size.with_noun("exception", "exceptions")} to {@totals()}\n"
+  text
+}
+
+// Lists every habit with all of its places.
+pub fn Report.rules(self) -> Text {
+  var text = ""
+  for habit in @habits.sorted_by(habit => (habit.type_name[..], -habit.evidence.support())) {
+    text.add("{habit.type_name}: {@wording(habit.rule)}: {tally(habit)}\n")
+    text.add(@site_lines("breaks", @in_source_order(habit.evidence.breaking())))
+    text.add(@site_lines("follows", @in_source_order(habit.evidence.supporting())))
+    text.add("\n")
+  }
+
+  text
 }
 
 fn Report.custom(self, habit: Habit, max_examples: Size) -> Text {
@@ -30,9 +43,10 @@ fn Report.custom(self, habit: Habit, max_examples: Size) -> Text {
   text + "\n"
 }
 
-fn Report.totals(self) -> Text {
+pub fn Report.totals(self, found: [Finding]) -> Text {
+  exceptions = found.size.with_noun("exception", "exceptions")
   functions = @codebase.functions.size.with_noun("function", "functions")
-  "{@habits.size.with_noun("habit", "habits")} in {functions}"
+  "{exceptions} to {@habits.size.with_noun("habit", "habits")} in {functions}\n"
 }
 
 // The percentage is rounded down, so that a habit with an exception never shows as 100%.
