@@ -111,7 +111,7 @@ pub fn Survey.weigh(self, rule: Rule, candidates: [PlaceId]) -> Evidence {
   fragments = if is_gap { Set<PlaceId>() } else { @fragments(rule, demands) }
   var verdicts = Map<PlaceId, Verdict>()
   for place, all in demands {
-    if fragments.has(place) { continue }
+    if fragments.has(place) or not @places[place].is_counted() { continue }
 
     own = all.filter(demand => {
       helper = demand.call.helper else return true

@@ -69,3 +69,14 @@ test "a function doesn't excuse itself by calling itself" {
   expect weighed(:settle_before, [`func bad(f *Fixture) { f.Measure(); f.Settle(); bad(f) }`])
     == ("", "bad")
 }
+
+test "an object that's only named far below a function isn't counted there" {
+  expect weighed(:settle_between, [
+    `func far(s *Station) { on3(s); read3(s) }`,
+    `func near(s *Station) { on2(s); read3(s) }`,
+    `func good(s *Station) { on3(s); s.left.Settle(); read3(s) }`,
+    `func on3(s *Station) { on2(s) }; func read3(s *Station) { read2(s) }`,
+    `func on2(s *Station) { on1(s) }; func read2(s *Station) { read1(s) }`,
+    `func on1(s *Station) { s.left.On() }; func read1(s *Station) { s.left.Measure() }`,
+  ]) == ("good", "near")
+}

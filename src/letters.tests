@@ -1,7 +1,7 @@
 // Tests spell a run of calls as a word, with a letter for each method: "psmo" powers a fixture,
 // lets it settle, measures and turns it off.
 import ./evidence { Survey }
-import ./go_source { Object, Variable }
+import ./go_source { Codebase, Object, Variable }
 import ./habits { Habit, Thresholds }
 import ./mining
 import ./places { Place }
@@ -33,12 +33,14 @@ pub fn habits_of(
     calls: calls_of(words[function]),
   }))
 
-  mining.mine(
-    survey,
-    [Variable { name: "f", function: none, is_receiver: false }],
-    thresholds,
-    max_calls,
-  )
+  codebase = Codebase {
+    functions: [],
+    variables: [Variable { name: "f", function: none, is_receiver: false }],
+    methods: List.filled_by(128, code => "{Char(u8(code))}"),
+    problems: [],
+  }
+
+  mining.mine(survey, codebase, thresholds, max_calls)
 }
 
 pub type SmallSupport = Int where 1 <= it <= 3

@@ -41,7 +41,7 @@ fn complain(message: Str) -> Outcome {
 fn print_report(codebase: Codebase, options: Options) -> Outcome {
   thresholds = Thresholds { support: options.min_support, confidence: options.min_confidence }
   survey = Survey(places.find(codebase))
-  mined = mining.mine(survey, codebase.variables, thresholds, options.max_calls)
+  mined = mining.mine(survey, codebase, thresholds, options.max_calls)
   kept = pruning.strongest(mined)
   found = findings.of(kept)
   view = Report { codebase, places: survey.places, habits: kept }

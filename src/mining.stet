@@ -1,14 +1,15 @@
 // Finds the methods that are often called together, and tries every rule that they suggest.
+import parallel
 import ./evidence { Survey }
-import ./go_source { Variable }
+import ./go_source { Codebase }
 import ./habits { Habit, Thresholds }
-import ./rules { Method, PlaceId, Rule, Trigger }
+import ./rules { Call, Method, PlaceId, Rule, Trigger }
 
 pub type RuleSize = Int where it >= 2, "must be at least 2"
 
 pub fn mine(
   survey: Survey,
-  variables: [Variable],
+  codebase: Codebase,
   thresholds: Thresholds,
   max_calls: RuleSize,
 ) -> List<Habit> {
@@ -16,10 +17,14 @@ pub fn mine(
 
   var found = List<Habit>()
   for type_name, places in places_by_type(survey) {
-    usage = Usage.of(survey, places, variables)
-    for rule in usage.likely_rules(thresholds.support, max_calls) {
-      weight = survey.weigh(rule, usage.places_calling(rule.trigger.methods()))
-      if Habit.of(type_name, rule, weight, thresholds) is some(habit) { found.push(habit) }
+    usage = Usage.of(survey, places, api_of(survey, places, codebase))
+    tried = parallel.map(usage.likely_rules(thresholds.support, max_calls), rule => {
+      weighed = survey.weigh(rule, usage.places_calling(rule.trigger.methods()))
+      Habit.of(type_name, rule, weighed, thresholds)
+    })
+
+    for outcome in take tried {
+      if take outcome is some(habit) { found.push(habit) }
     }
   }
 
@@ -35,32 +40,43 @@ fn places_by_type(survey: Survey) -> Map<Text, List<PlaceId>> {
 // How the objects of one type are used.
 type Usage {
   callers: Map<Method, Set<PlaceId>> = Map(),
-
-  // The same without plumbing, which is the calls that an object makes on itself of methods that
-  // nobody else calls. Otherwise each user of a fixture would seem to have habits about its
-  // insides.
   knowing_callers: Map<Method, Set<PlaceId>> = Map(),
 
   // Pairs of a method and another that it calls on the same object.
   nested: Set<(Method, Method)> = Set(),
 }
 
-fn Usage.of(survey: Survey, places: [PlaceId], variables: [Variable]) -> Usage {
-  var used_outside = Set<Method>()
+// Returns the methods that the type's users know about: those that are called from outside its own
+// methods, and of those only the exported ones, if there are any.
+fn api_of(survey: Survey, places: [PlaceId], codebase: Codebase) -> Set<Method> {
+  var used = Set<Method>()
   for id in places {
     place = survey.places[id]
-    if variables[place.object.variable].is_receiver and place.object.path.is_empty() { continue }
+    is_inside =
+      codebase.variables[place.object.variable].is_receiver and place.object.path.is_empty()
     for call in place.calls {
-      if call.within is none { used_outside.add(call.method) }
+      if not is_inside and call.within is none { used.add(call.method) }
     }
   }
 
+  exported = used.filter(method => codebase.methods[method][0] is not 'a'..='z' | '_')
+  if exported.is_empty() { used } else { exported }
+}
+
+// Only calls that a function's author would know about suggest rules, though all of them count when
+// a rule is weighed. Otherwise each user of a fixture would seem to have habits about its insides,
+// and in a recursive parser, where every function reaches every call, everything would go together.
+fn is_knowing(call: Call, api: Set<Method>) -> Bool {
+  not call.is_via_recursion and (call.within is none or api.has(call.method))
+}
+
+fn Usage.of(survey: Survey, places: [PlaceId], api: Set<Method>) -> Usage {
   var usage = Usage {}
   for id in places {
     for call in survey.places[id].calls {
       usage.callers.get_or_insert(call.method, Set()).add(id)
       if call.within is some(outer) { usage.nested.add((outer, call.method)) }
-      if call.within is none or used_outside.has(call.method) {
+      if survey.places[id].is_counted() and is_knowing(call, api) {
         usage.knowing_callers.get_or_insert(call.method, Set()).add(id)
       }
     }

@@ -83,12 +83,7 @@ test "no rule has more calls than the user allows" {
 // The names of the methods that the habits of a snippet expect.
 fn expected_in(lines: [Str]) -> Text {
   codebase = snippets.codebase_of(lines)
-  found = mine(
-    Survey(places.find(codebase)),
-    codebase.variables,
-    Thresholds { support: 1, confidence: 1 },
-    3,
-  )
+  found = mine(Survey(places.find(codebase)), codebase, Thresholds { support: 1, confidence: 1 }, 3)
   Set.of(found.map(habit => copy codebase.methods[habit.rule.expected])).keys().sorted().join(" ")
 }
 
@@ -104,5 +99,12 @@ test "a call that a method always makes itself isn't a habit" {
   expect expected_in([
     `func a(f, g *Fixture) { f.Start(); g.On() }`,
     `func (f *Fixture) Start() { f.On() }`,
+  ]) == ""
+}
+
+test "no habit is learned from calls that only recursion brings together" {
+  expect expected_in([
+    `func a(f *Fixture) { f.On(); b(f) }`,
+    `func b(f *Fixture) { f.Off(); a(f) }`,
   ]) == ""
 }

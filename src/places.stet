@@ -4,24 +4,41 @@ import ./go_source { Codebase, Function, HelperCall, Object }
 import ./rules { Call, Method, PlaceId }
 
 // One function's use of one object.
-pub data Place { function: Size, object: Object, calls: List<Call> }
+pub data Place {
+  function: Size,
+  object: Object,
+  calls: List<Call>,
+
+  // How many helpers down the object is first named. It's 0 if this function calls it or passes it.
+  distance: Size = 0,
+}
+
+// Everything that calls a logger ends up using the logger's lock, but that's no habit of theirs. So
+// a rule counts a function only for the objects that it or its nearest helpers name.
+const max_counted_distance = 2
+
+pub fn Place.is_counted(self) -> Bool { @distance <= max_counted_distance }
 
 pub fn find(codebase: Codebase) -> List<Place> {
-  var finder = Finder {
-    codebase,
-    path_endings: path_endings(codebase),
-    by_function: List.filled(codebase.functions.size, Map<ObjectKey, PlaceId>()),
-  }
-
   call_graph = graph.Graph.of(codebase.functions, (edges, function) => {
     for step in function.steps {
       if step.helper is some(helper) { edges.add(helper.function) }
     }
   })
 
+  components = call_graph.strongly_connected_components()
+  var finder = Finder {
+    codebase,
+    path_endings: path_endings(codebase),
+    is_recursive: List.filled_by(
+      codebase.functions.size,
+      function => call_graph.is_on_cycle(components, function),
+    ),
+    by_function: List.filled(codebase.functions.size, Map<ObjectKey, PlaceId>()),
+  }
+
   // Helpers come before their callers. Functions that call each other are gone over until none of
   // them gains a method.
-  components = call_graph.strongly_connected_components()
   for functions in components.to_lists() {
     loop {
       var has_grown = false
@@ -29,7 +46,7 @@ pub fn find(codebase: Codebase) -> List<Place> {
         if finder.update(function) { has_grown = true }
       }
 
-      if not (has_grown and call_graph.is_on_cycle(components, functions[0])) { break }
+      if not (has_grown and finder.is_recursive[functions[0]]) { break }
     }
   }
 
@@ -46,6 +63,7 @@ fn key_of(object: Object) -> ObjectKey {
 type Finder {
   codebase: read Codebase,
   path_endings: Set<Text>,
+  is_recursive: List<Bool>,
   by_function: List<Map<ObjectKey, PlaceId>>,
   places: List<Place> = [],
   outlines: List<List<Call>> = [],  // one for each place
@@ -78,9 +96,8 @@ fn Finder.places_in(self, function: Size) -> Map<ObjectKey, Place> {
   var found = Map<ObjectKey, Place>()
   for at, step in @codebase.functions[function].steps {
     if step.call is some(call) {
-      record(edit found, function, call.object, [
-        Call { method: call.method, line: step.line, step: at },
-      ])
+      direct = Call { method: call.method, line: step.line, step: at }
+      merge(edit found, Place { function, object: call.object, calls: [direct] })
     }
 
     helper = step.helper else continue
@@ -98,9 +115,12 @@ fn Finder.places_in(self, function: Size) -> Map<ObjectKey, Place> {
           step: at,
           helper: id,
           within: running else call.within,
+          is_via_recursion: call.is_via_recursion or @is_recursive[helper.function],
         })
 
-        record(edit found, function, object, calls)
+        is_passed = helper.bindings.any(binding => binding.outer == object)
+        distance = if is_passed { 0 } else { @places[id].distance + 1 }
+        merge(edit found, Place { function, object, calls, distance })
       }
     }
   }
@@ -108,10 +128,14 @@ fn Finder.places_in(self, function: Size) -> Map<ObjectKey, Place> {
   found
 }
 
-fn record(edit found: Map<ObjectKey, Place>, function: Size, object: Object, calls: [Call]) {
-  found
-    .get_or_insert_by(key_of(object), () => Place { function, object, calls: [] }).calls
-    .extend(calls)
+fn merge(edit found: Map<ObjectKey, Place>, take later: Place) {
+  key = key_of(later.object)
+  if edit found.get(key) is some(place) {
+    place.calls.extend(later.calls)
+    place.distance = min(place.distance, later.distance)
+  } else {
+    found[key] = later
+  }
 }
 
 // Returns the caller's objects that one of the helper's objects stands for. A variadic parameter

@@ -16,6 +16,7 @@ pub data Call {
 
   // Set if the object made this call on itself, to the method that it was running.
   within: Method? = none,
+  is_via_recursion: Bool = false,
 }
 
 // The calls that make a rule apply, and where they want the expected call.
