@@ -99,15 +99,18 @@ fn demands_of(rule: Rule, calls: [Call]) -> List<Demand> {
 
 // Weighs a rule over the candidates, which are the places of the type that it's about.
 pub fn Survey.weigh(self, rule: Rule, candidates: [PlaceId]) -> Evidence {
+  // A gap between two calls only ever shows up in the function that can fill it, so its helpers and
+  // callers have no say.
+  is_gap = rule.trigger is :between(_, _)
   methods = rule.methods()
   var demands = Demands()
   for place in candidates {
+    if is_gap and not @places[place].is_counted() { continue }
+
     found = demands_of(rule, @calls_of(place, methods))
     if not found.is_empty() { demands[place] = found }
   }
 
-  // A gap between two calls only ever shows up in the function that can fill it.
-  is_gap = rule.trigger is :between(_, _)
   fragments = if is_gap { Set<PlaceId>() } else { @fragments(rule, demands) }
   var verdicts = Map<PlaceId, Verdict>()
   for place, all in demands {
