@@ -34,7 +34,7 @@ func convertStep(step calls.Step) Step {
 	}
 	if helper := step.Helper; helper != nil {
 		bindings := convertAll(helper.Bindings, func(b calls.Binding) Binding {
-			return Binding{Inner: Object(b.Inner), Outer: Object(b.Outer)}
+			return Binding{Inner: Object(b.Inner), Outer: Object(b.Outer), Method: b.Method}
 		})
 		converted.Helper = &HelperCall{Function: helper.Function, Bindings: bindings}
 	}

@@ -15,8 +15,9 @@ pub data Object { variable: Size, path: Text, type_name: Text }
 
 pub data MethodCall { object: Object, method: Size }
 
-// What a helper knows as `inner` is what its caller knows as `outer`.
-pub data Binding { inner: Object, outer: Object }
+// What a helper knows as `inner` is what its caller knows as `outer`. That may hold for just one
+// method, since an interface's methods may come from different embedded objects.
+pub data Binding { inner: Object, outer: Object, method: Size? }
 
 // A helper is any function of the codebase.
 pub data HelperCall { function: Size, bindings: List<Binding> }

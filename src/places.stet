@@ -1,6 +1,6 @@
 // Works out all the calls that each function makes on each object, including through its helpers.
 import graph
-import ./go_source { Codebase, Function, HelperCall, Object }
+import ./go_source { Codebase, Function, HelperCall, Object, Step }
 import ./rules { Call, Method, PlaceId }
 
 // One function's use of one object.
@@ -102,21 +102,10 @@ fn Finder.places_in(self, function: Size) -> Map<ObjectKey, Place> {
 
     helper = step.helper else continue
     for _, id in @by_function[helper.function] {
-      for object in @seen_by_caller(helper, @places[id].object) {
-        running = if step.call is some(call) and call.object == object {
-          some(call.method)
-        } else {
-          none
-        }
-
-        calls = @outlines[id].map(call => Call {
-          method: call.method,
-          line: step.line,
-          step: at,
-          helper: id,
-          within: running else call.within,
-          is_via_recursion: call.is_via_recursion or @is_recursive[helper.function],
-        })
+      for object, methods in @seen_by_caller(helper, @places[id].object) {
+        var calls = @calls_through(id, step, at, object)
+        if not methods.has(none) { calls.retain(call => methods.has(call.method)) }
+        if calls.is_empty() { continue }
 
         is_passed = helper.bindings.any(binding => binding.outer == object)
         distance = if is_passed { 0 } else { @places[id].distance + 1 }
@@ -126,6 +115,20 @@ fn Finder.places_in(self, function: Size) -> Map<ObjectKey, Place> {
   }
 
   found
+}
+
+// Returns a helper's calls as those of the step that runs it, which is at `at` in its function.
+fn Finder.calls_through(self, helper: PlaceId, step: Step, at: Size, object: Object) -> List<Call> {
+  running = if step.call is some(call) and call.object == object { some(call.method) } else { none }
+  is_recursive = @is_recursive[@places[helper].function]
+  @outlines[helper].map(call => Call {
+    method: call.method,
+    line: step.line,
+    step: at,
+    helper,
+    within: running else call.within,
+    is_via_recursion: call.is_via_recursion or is_recursive,
+  })
 }
 
 fn merge(edit found: Map<ObjectKey, Place>, take later: Place) {
@@ -138,24 +141,34 @@ fn merge(edit found: Map<ObjectKey, Place>, take later: Place) {
   }
 }
 
+// Objects, each with the methods whose calls go to it, where none stands for every method.
+type Views = Map<Object, List<Method?>>
+
 // Returns the caller's objects that one of the helper's objects stands for. A variadic parameter
 // stands for several.
-fn Finder.seen_by_caller(self, helper: HelperCall, object: Object) -> List<Object> {
-  if @codebase.variables[object.variable].function != helper.function { return [object] }
+fn Finder.seen_by_caller(self, helper: HelperCall, object: Object) -> Views {
+  if @codebase.variables[object.variable].function != helper.function {
+    return Map.of_pairs([(object, [none])])
+  }
 
   // A binding for a field wins over one for the struct that holds it.
   matching = helper.bindings.filter(
     binding => binding.inner.variable == object.variable
       and object.path.starts_with(binding.inner.path)
   )
-  longest = matching.map(binding => binding.inner.path.size).max() else return []
+  longest = matching.map(binding => binding.inner.path.size).max() else return Views()
   rest = object.path[longest..]
-  matching.filter_map(binding => {
-    if binding.inner.path.size < longest { return none }
-    if rest.is_empty() { return some(copy binding.outer) }
-    if not @path_endings.has(rest) { return none }
-    Object { ..object, variable: binding.outer.variable, path: binding.outer.path + rest }
-  })
+  var seen = Views()
+  for binding in matching {
+    if binding.inner.path.size < longest { continue }
+    if not (rest.is_empty() or @path_endings.has(rest)) { continue }
+
+    type_name = if rest.is_empty() { binding.outer.type_name } else { object.type_name }
+    outer = Object { variable: binding.outer.variable, path: binding.outer.path + rest, type_name }
+    seen.get_or_insert(outer, []).push(binding.method)
+  }
+
+  seen
 }
 
 // Returns the endings of every path that the code spells out. Only these are passed up from a

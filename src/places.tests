@@ -53,6 +53,22 @@ test "a helper may take an interface, a type parameter or several objects" {
   ]) == "f: Settle Measure Off; g.Fixture: Settle Off"
 }
 
+test "an interface's calls go to whichever object provides each method" {
+  expect spelled([
+    `func a(b Bench) { use(b) }`,
+    `func use(x interface{ On() error; Off(); Beep() }) { x.On(); x.Beep(); x.Off() }`,
+    `type Bench struct{ *Fixture }; func (Bench) Beep() {}`,
+  ]) == "b: Beep; b.Fixture: On Off"
+}
+
+test "a constructor's fields belong to its first result alone" {
+  expect spelled([
+    `func a() { s, err := b(); _, _ = s, err }`,
+    `func b() (*Station, error) { f := new(Fixture); f.On(); return c(f) }`,
+    `func c(f *Fixture) (*Station, error) { return &Station{left: f}, nil }`,
+  ]) == "s.left: On"
+}
+
 test "an object keeps the calls of the helper that made it" {
   expect spelled([
     `func a(s *Station) { f, _ := b(); f.Measure(); s.left, _ = c() }`,

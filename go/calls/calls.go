@@ -47,7 +47,10 @@ type HelperCall struct {
 	Bindings []Binding
 }
 
-type Binding struct{ Inner, Outer Object }
+type Binding struct {
+	Inner, Outer Object
+	Method       *int
+}
 
 // A body is a declared function or a function literal.
 type body struct {

@@ -56,7 +56,11 @@ func (c *collector) inputs(t target) []Binding {
 			path = "[]"
 			bind(parameter, "["+strconv.Itoa(i-last)+"]", c.objectOf(arg))
 		}
-		bind(parameter, path, c.objectAs(arg, parameter.Type()))
+		if promoted := c.promotedBindings(parameter, arg); promoted != nil {
+			bindings = append(bindings, promoted...)
+		} else {
+			bind(parameter, path, c.objectOf(arg))
+		}
 		for _, p := range c.partsOf(arg) {
 			bind(parameter, path+p.path, p.object)
 		}
@@ -64,26 +68,29 @@ func (c *collector) inputs(t target) []Binding {
 	return bindings
 }
 
-// objectAs returns the object that gets the calls when arg is passed as type t. For an interface,
-// that may be an object that's embedded in arg.
-func (c *collector) objectAs(arg ast.Expr, t types.Type) *Object {
-	object := c.objectOf(arg)
-	methods, ok := t.Underlying().(*types.Interface)
-	if !ok || object == nil || c.Info.TypeOf(arg) == nil {
-		return object
+// promotedBindings binds each method of an interface parameter to the object in arg that provides it.
+// It returns nil unless one of those is embedded.
+func (c *collector) promotedBindings(parameter *types.Var, arg ast.Expr) []Binding {
+	methods, ok := parameter.Type().Underlying().(*types.Interface)
+	if !ok || c.Info.TypeOf(arg) == nil {
+		return nil
 	}
-	provider := object
+	var bindings []Binding
+	isAnyPromoted := false
 	for i := range methods.NumMethods() {
 		method := methods.Method(i)
 		found, path, _ := types.LookupFieldOrMethod(c.Info.TypeOf(arg), true, method.Pkg(), method.Name())
 		if found == nil {
-			return object
+			return nil
 		}
-		embedded := c.fieldOf(arg, path[:len(path)-1])
-		if embedded == nil || i > 0 && *embedded != *provider {
-			return object
+		isAnyPromoted = isAnyPromoted || len(path) > 1
+		if provider := c.fieldOf(arg, path[:len(path)-1]); provider != nil {
+			id := c.methodID(method.Name())
+			bindings = append(bindings, Binding{Object{Variable: c.variableID(parameter)}, *provider, &id})
 		}
-		provider = embedded
 	}
-	return provider
+	if !isAnyPromoted {
+		return nil
+	}
+	return bindings
 }

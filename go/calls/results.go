@@ -81,11 +81,15 @@ func (c *collector) outputs(call *ast.CallExpr, b *body) []Binding {
 			continue
 		}
 		for _, v := range c.returned(b, index) {
-			for _, p := range append(c.partsOf(v.expr), part{"", c.objectIn(v, nil)}) {
+			parts := []part{{"", c.objectIn(v, nil)}}
+			if v.index == 0 { // The parts of a call are those of its first result.
+				parts = append(parts, c.partsOf(v.expr)...)
+			}
+			for _, p := range parts {
 				if p.object == nil {
 					continue
 				}
-				binding := Binding{*p.object, *outer}
+				binding := Binding{Inner: *p.object, Outer: *outer}
 				if p.path != "" {
 					binding.Outer = Object{outer.Variable, outer.Path + p.path, p.object.TypeName}
 				}
