@@ -80,3 +80,12 @@ test "an object that's only named far below a function isn't counted there" {
     `func on1(s *Station) { s.left.On() }; func read1(s *Station) { s.left.Measure() }`,
   ]) == ("good", "near")
 }
+
+test "a callback isn't blamed for what's done before it's handed the object" {
+  expect weighed(:settle_before, [
+    `func check() { ready(func(f *Fixture) { f.Measure() }) }`,
+    `func ready(work func(*Fixture)) { f := new(Fixture); f.Settle(); work(f) }`,
+    `func bad() { cold(func(f *Fixture) { f.Measure() }) }`,
+    `func cold(work func(*Fixture)) { f := new(Fixture); work(f) }`,
+  ]) == ("ready", "bad.func")
+}

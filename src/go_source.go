@@ -36,7 +36,7 @@ func convertStep(step calls.Step) Step {
 		bindings := convertAll(helper.Bindings, func(b calls.Binding) Binding {
 			return Binding{Inner: Object(b.Inner), Outer: Object(b.Outer), Method: b.Method}
 		})
-		converted.Helper = &HelperCall{Function: helper.Function, Bindings: bindings}
+		converted.Helper = &HelperCall{Function: helper.Function, Bindings: bindings, IsCallback: helper.IsCallback}
 	}
 	return converted
 }

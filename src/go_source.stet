@@ -20,7 +20,13 @@ pub data MethodCall { object: Object, method: Size }
 pub data Binding { inner: Object, outer: Object, method: Size? }
 
 // A helper is any function of the codebase.
-pub data HelperCall { function: Size, bindings: List<Binding> }
+pub data HelperCall {
+  function: Size,
+  bindings: List<Binding>,
+
+  // The helper was passed in, so it shares nothing with this caller but its arguments.
+  is_callback: Bool,
+}
 
 // One call expression. A call of one of the codebase's own methods has both parts.
 pub data Step { line: Size, call: MethodCall?, helper: HelperCall? }

@@ -148,7 +148,7 @@ type Views = Map<Object, List<Method?>>
 // stands for several.
 fn Finder.seen_by_caller(self, helper: HelperCall, object: Object) -> Views {
   if @codebase.variables[object.variable].function != helper.function {
-    return Map.of_pairs([(object, [none])])
+    return if helper.is_callback { Views() } else { Map.of_pairs([(object, [none])]) }
   }
 
   // A binding for a field wins over one for the struct that holds it.

@@ -125,6 +125,11 @@ test "a closure or a method value runs where it's called, and not where it's wri
   ]) == "f: On Settle Measure Off"
 }
 
+test "a closure that's stored counts where it's written" {
+  expect spelled([`func a(f *Fixture, hook *func()) { f.On(); *hook = func() { f.Off() } }`])
+    == "f: On Off"
+}
+
 test "a callback runs amid the calls of the function that it's passed to" {
   expect spelled([
     `func a(f *Fixture, retry func(func())) { retry(f.Settle); b(f, func() { f.Measure() }) }`,

@@ -43,8 +43,9 @@ type MethodCall struct {
 }
 
 type HelperCall struct {
-	Function int
-	Bindings []Binding
+	Function   int
+	Bindings   []Binding
+	IsCallback bool
 }
 
 type Binding struct {
@@ -65,34 +66,44 @@ type body struct {
 type collector struct {
 	*load.Program
 	Codebase
+	variableIDs map[*types.Var]int
+	methodIDs   map[string]int
+
+	// What the survey of the source finds.
 	bodies          []*body
 	bodyBySignature map[*types.Signature]*body
+	calls           []*ast.CallExpr
 	owners          map[*types.Var]*body
 	assignments     map[*types.Var][]value
-	variableIDs     map[*types.Var]int
-	methodIDs       map[string]int
-	named           map[*types.Var]*Object
 	keepers         map[ast.Expr][]ast.Expr // where each of a call's results is assigned
-	results         map[result]*Object
-	parts           map[ast.Expr][]part
+	isNamedLiteral  map[*ast.FuncLit]bool
+	callbacks       map[*types.Var][]*body
+
+	// Answers that have been worked out already.
+	named   map[*types.Var]*Object
+	results map[result]*Object
+	parts   map[ast.Expr][]part
 }
 
 func Collect(program *load.Program) Codebase {
 	c := &collector{
 		Program:         program,
+		variableIDs:     map[*types.Var]int{},
+		methodIDs:       map[string]int{},
 		bodyBySignature: map[*types.Signature]*body{},
 		owners:          map[*types.Var]*body{},
 		assignments:     map[*types.Var][]value{},
-		variableIDs:     map[*types.Var]int{},
-		methodIDs:       map[string]int{},
-		named:           map[*types.Var]*Object{},
 		keepers:         map[ast.Expr][]ast.Expr{},
+		isNamedLiteral:  map[*ast.FuncLit]bool{},
+		callbacks:       map[*types.Var][]*body{},
+		named:           map[*types.Var]*Object{},
 		results:         map[result]*Object{},
 		parts:           map[ast.Expr][]part{},
 	}
 	for _, file := range program.Files {
 		c.survey(file, nil)
 	}
+	c.traceFunctionValues()
 	for _, b := range c.bodies {
 		file := c.Positions.File(b.block.Pos()).Name()
 		c.Functions = append(c.Functions, Function{b.name, file, c.stepsOf(b)})

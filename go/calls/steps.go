@@ -27,7 +27,11 @@ func (w *walker) walk(root ast.Node) {
 			w.call(node.Call, true)
 		case *ast.CallExpr:
 			w.call(node, w.isTestCleanup(node))
-		case *ast.FuncLit: // Its calls are made where it's called or passed.
+		case *ast.FuncLit:
+			// We can't see where a literal that's stored or returned runs, so it counts where it's written.
+			if !w.isNamedLiteral[node] {
+				w.steps = append(w.steps, w.mention(node)...)
+			}
 		default:
 			return true
 		}
@@ -36,13 +40,13 @@ func (w *walker) walk(root ast.Node) {
 }
 
 func (w *walker) call(call *ast.CallExpr, isDeferred bool) {
-	w.walk(call.Fun)
+	w.walkOperand(call.Fun)
 	var callbacks []Step
 	for _, arg := range call.Args {
-		w.walk(arg)
-		callbacks = append(callbacks, w.invoke(&ast.CallExpr{Fun: arg, Lparen: arg.Pos()})...)
+		w.walkOperand(arg)
+		callbacks = append(callbacks, w.mention(arg)...)
 	}
-	steps := w.invoke(call)
+	steps := append(w.invoke(call), w.invokeCallbacks(call)...)
 	if len(callbacks) > 0 {
 		// We don't know when a function runs its callbacks, so its own calls count on both sides.
 		steps = slices.Concat(steps, callbacks, steps)
@@ -52,6 +56,17 @@ func (w *walker) call(call *ast.CallExpr, isDeferred bool) {
 	} else {
 		w.steps = append(w.steps, steps...)
 	}
+}
+
+func (w *walker) walkOperand(expr ast.Expr) {
+	if _, isLiteral := ast.Unparen(expr).(*ast.FuncLit); !isLiteral {
+		w.walk(expr)
+	}
+}
+
+// mention returns the step for running a function value, or nothing if expr isn't one that we know.
+func (w *walker) mention(expr ast.Expr) []Step {
+	return w.invoke(&ast.CallExpr{Fun: expr, Lparen: expr.Pos()})
 }
 
 // isTestCleanup recognizes t.Cleanup, which is a test's defer.
@@ -67,14 +82,19 @@ func (w *walker) invoke(call *ast.CallExpr) []Step {
 	if target.receiver == nil && target.body == nil {
 		return nil
 	}
-	step := Step{Line: w.Positions.PositionFor(call.Lparen, false).Line}
+	step := Step{Line: w.lineOf(call)}
 	if target.receiver != nil {
 		step.Call = &MethodCall{*target.receiver, w.methodID(target.method)}
 	}
 	if target.body != nil {
-		step.Helper = &HelperCall{target.body.id, append(w.inputs(target), w.outputs(call, target.body)...)}
+		bindings := append(w.inputs(target), w.outputs(call, target.body)...)
+		step.Helper = &HelperCall{Function: target.body.id, Bindings: bindings}
 	}
 	return []Step{step}
+}
+
+func (c *collector) lineOf(call *ast.CallExpr) int {
+	return c.Positions.PositionFor(call.Lparen, false).Line
 }
 
 // A target is what a call runs, and on what.
