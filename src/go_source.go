@@ -9,10 +9,10 @@ import (
 	"habits/go/load"
 )
 
-func Analyze(files []SourceFile, tags []string, goRoot string) Codebase {
+func Analyze(files []SourceFile, tags []string, goRoot, moduleCache string) Codebase {
 	program := load.Load(
 		convertAll(files, func(file SourceFile) load.File { return load.File(file) }),
-		load.Config{Tags: tags, GoRoot: goRoot},
+		load.Config{Tags: tags, GoRoot: goRoot, ModuleCache: moduleCache},
 	)
 	found := calls.Collect(program)
 	return Codebase{

@@ -45,5 +45,10 @@ pub data Codebase {
 }
 
 pub port GoSource {
-  analyze(files: [SourceFile], tags: [Text], go_root: grants.Readable) readonly -> Codebase
+  analyze(
+    files: [SourceFile],
+    tags: [Text],
+    go_root: grants.Readable,
+    module_cache: grants.Readable,
+  ) readonly -> Codebase
 }

@@ -57,7 +57,14 @@ fn run(options: Options) -> Outcome {
   }
 
   go_root = settings.path("GOROOT") else "/usr/local/go"
-  codebase = GoSource.analyze(files, options.tags, grants.readable(go_root))
+
+  // With no home there is no cache, and the fallback grants nothing new.
+  module_cache = settings.path("GOMODCACHE")
+    else settings.path("GOPATH/pkg/mod")
+    else settings.path("HOME/go/pkg/mod")
+    else go_root
+  codebase =
+    GoSource.analyze(files, options.tags, grants.readable(go_root), grants.readable(module_cache))
   outcome = print_report(codebase, options)
   if codebase.problems.is_empty() { return outcome }
 

@@ -21,7 +21,7 @@ pub fn codebase_of(lines: [Str]) -> Codebase {
     SourceFile { path: "a.go", contents: concat(["package rig; ", lines.join("\n")]) },
     SourceFile { path: "fixture.go", contents: copy fixture.bytes },
   ]
-  codebase = GoSource.analyze(files, [], grants.readable("no-go-root"))
+  codebase = GoSource.analyze(files, [], grants.readable("no-go-root"), grants.readable("no-cache"))
   expect codebase.problems == []
   codebase
 }

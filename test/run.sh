@@ -38,3 +38,13 @@ mkdir files
 expect_exit 1 "$PROGRAM" files
 expect_text out 'a_test.go:2: TestLeak: missing f.Close after Sync'
 expect_text out 'habit of os.File: 9 supporting, 1 breaking'
+
+# A dependency is found in the module cache, at the version that go.mod settles on.
+mkdir -p user 'cache/x.io/!acme@v1.3.0/dmm'
+echo 'package dmm; type Meter struct{}' > 'cache/x.io/!acme@v1.3.0/dmm/dmm.go'
+echo 'package user; import "x.io/Acme/dmm"; var _ dmm.Meter' > user/a.go
+printf 'module user\nrequire (\n\tx.io/Acme v1.2.0 // indirect\n)\n' > user/go.mod
+expect_exit 2 env GOMODCACHE="$PWD/cache" "$PROGRAM" user
+expect_text err 'could not import x.io/Acme/dmm'
+echo 'replace x.io/Acme => x.io/Acme v1.3.0' >> user/go.mod
+expect_exit 0 env GOMODCACHE="$PWD/cache" "$PROGRAM" user

@@ -87,10 +87,11 @@ func (l *loader) find(importPath string, from *module) *folder {
 	if f := l.tree.folders[path.Join(from.dir, "vendor", importPath)]; f != nil {
 		return f
 	}
-	dirs := []string{
-		path.Join(l.config.GoRoot, "src", importPath),
-		path.Join(l.config.GoRoot, "src", "vendor", importPath),
+	dirs := []string{path.Join(l.config.GoRoot, "src", importPath)}
+	for _, dir := range from.cachedFolders(importPath) {
+		dirs = append(dirs, path.Join(l.config.ModuleCache, dir))
 	}
+	dirs = append(dirs, path.Join(l.config.GoRoot, "src", "vendor", importPath))
 	for _, dir := range dirs {
 		if l.external[dir] == nil {
 			l.external[dir] = &folder{importPath: importPath, module: from, files: readPackage(dir)}

@@ -21,8 +21,8 @@ type File struct {
 }
 
 type Config struct {
-	Tags   []string
-	GoRoot string
+	Tags                []string
+	GoRoot, ModuleCache string
 }
 
 // Program is the codebase's own code. Its dependencies are read only for their types.
