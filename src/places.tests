@@ -108,6 +108,13 @@ test "an object is followed into the struct that a constructor puts it in" {
   ]) == "f: On Settle; s: settle"
 }
 
+test "an object may be made inside a struct literal" {
+  expect spelled([
+    `func a() { s := Station{left: b()}; s.left.Off() }`,
+    `func b() *Fixture { f := new(Fixture); f.On(); return f }`,
+  ]) == "result: On Off"
+}
+
 test "a value that's defined by itself is still an object" {
   expect spelled([
     `func a() { var s Station; s = Station{left: s.left}; s.left.On(); f := b(); f.Off() }`,

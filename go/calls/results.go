@@ -117,8 +117,8 @@ func (c *collector) newResult(call *ast.CallExpr, index int) *Object {
 	return c.objectOf(keepers[index])
 }
 
-// keepReturned makes up variables for `return helper()`, as if its results were assigned first.
-func (c *collector) keepReturned(expr ast.Expr, owner *body) {
+// keepUnnamed makes up variables for the results of a call that's returned or put in a literal.
+func (c *collector) keepUnnamed(expr ast.Expr, owner *body) {
 	call, ok := ast.Unparen(expr).(*ast.CallExpr)
 	if !ok {
 		return

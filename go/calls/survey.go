@@ -57,9 +57,15 @@ func (c *collector) survey(root ast.Node, owner *body) {
 			if owner != nil {
 				owner.returns = append(owner.returns, node)
 				for _, expr := range node.Results {
-					c.keepReturned(expr, owner)
+					c.keepUnnamed(expr, owner)
 				}
 			}
+		case *ast.CompositeLit:
+			for _, element := range node.Elts {
+				c.keepUnnamed(element, owner)
+			}
+		case *ast.KeyValueExpr:
+			c.keepUnnamed(node.Value, owner)
 		case *ast.RangeStmt:
 			c.assign(node.Key, value{}, owner)
 			c.assign(node.Value, value{expr: node.X, isElement: true}, owner)
