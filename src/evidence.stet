@@ -121,11 +121,16 @@ pub fn Survey.weigh(self, rule: Rule, candidates: [PlaceId]) -> Evidence {
       is_gap or fragments.has(helper) or not demands.has(helper)
     })
 
-    if judge(own) is some(verdict) { verdicts[place] = verdict }
+    // If a helper takes the blame, its caller still isn't an example to follow.
+    if judge(own) is some(verdict) and verdict.follows == are_answered(all) {
+      verdicts[place] = verdict
+    }
   }
 
   Evidence { verdicts }
 }
+
+fn are_answered(demands: [Demand]) -> Bool { demands.all(demand => demand.answer is not none) }
 
 fn judge(demands: [Demand]) -> Verdict? {
   claim (result is none) == demands.is_empty()
@@ -140,7 +145,7 @@ fn judge(demands: [Demand]) -> Verdict? {
 fn Survey.fragments(self, rule: Rule, demands: Demands) -> Set<PlaceId> {
   var broken = Set<PlaceId>(), callers = Set<PlaceId>()
   for place, all in demands {
-    if all.any(demand => demand.answer is none) {
+    if not are_answered(all) {
       broken.add(place)
       callers.extend(@callers[place])
     }

@@ -89,3 +89,10 @@ test "a callback isn't blamed for what's done before it's handed the object" {
     `func cold(work func(*Fixture)) { f := new(Fixture); work(f) }`,
   ]) == ("ready", "bad.func")
 }
+
+test "a function whose helper is blamed isn't counted as following the rule" {
+  expect weighed(:settle_before, [
+    `func mixed(f *Fixture) { early(f); f.Settle(); f.Measure() }`,
+    `func early(f *Fixture) { f.Measure() }`,
+  ]) == ("", "early")
+}

@@ -1,6 +1,9 @@
-// Turns the habits' exceptions into findings.
-import ./evidence { Site }
-import ./habits { Habit }
+// Mines a codebase's habits, and turns their exceptions into findings.
+import ./evidence { Site, Survey }
+import ./go_source { Codebase }
+import ./habits { Habit, Thresholds }
+import ./mining
+import ./pruning
 import ./rules { Method, PlaceId }
 
 // `habit` is a position in the list of habits.
@@ -10,9 +13,25 @@ pub spec fn Finding.is_exception_in(self, all: [Habit]) -> Bool {
   @habit < all.size and all[@habit].evidence.is_broken_at(@site.place)
 }
 
+pub data Analysis { habits: List<Habit>, findings: List<Finding> }
+
+pub fn analyze(
+  survey: Survey,
+  codebase: Codebase,
+  thresholds: Thresholds,
+  max_calls: mining.RuleSize,
+) -> Analysis {
+  claim every habit in result.habits { thresholds.are_met_by(habit.evidence) }
+  claim every finding in result.findings { finding.is_exception_in(result.habits) }
+
+  kept = pruning.strongest(mining.mine(survey, codebase, thresholds, max_calls))
+  findings = exceptions_to(kept).values()
+  Analysis { habits: kept, findings }
+}
+
 // One missing call often breaks several habits. It's reported once, by the most telling of them.
-pub fn of(all: [Habit]) -> List<Finding> {
-  claim every finding in result { finding.is_exception_in(all) }
+fn exceptions_to(all: [Habit]) -> Map<(PlaceId, Method), Finding> {
+  claim every _, finding in result { finding.is_exception_in(all) }
 
   var best = Map<(PlaceId, Method), Finding>()
   for at, habit in all {
@@ -27,7 +46,7 @@ pub fn of(all: [Habit]) -> List<Finding> {
     }
   }
 
-  best.values()
+  best
 }
 
 // A rule that says where the call goes is the most helpful, and then one that more places follow.

@@ -1,4 +1,5 @@
 import ./snippets
+import ./places
 
 fn calls_in(source: Str) -> List<(Text, Text)> {
   codebase = snippets.codebase_of([source])
@@ -46,4 +47,24 @@ test "values, pointers, aliases and assertions have one type" {
 
 test "a field that holds a function isn't a method" {
   expect spelled(`func a(s struct{ On func() }) { s.On() }`) == ""
+}
+
+// Every token stands apart, so that a test can swap one for another.
+const varied: List<Str> = [
+  `type F struct { } ; func ( f * F ) On ( ) * F { return f } ; type I interface { On ( ) * F } ;`,
+  `type S struct { * F ; n * S } ; func mk ( f * F ) ( s * S , e error ) { return & S { F : f } , nil } ;`,
+  `func all ( i I , r ... * F ) { for _ , f := range r { f . On ( ) } ; i . ( * F ) . On ( ) } ;`,
+  `func with ( w func ( * F ) ) { s , _ := mk ( nil ) ; w ( s . n . F ) ; all ( s , s . F ) } ;`,
+  `func a ( ) { g := func ( f * F ) { defer ( * F ) . On ( f . On ( ) ) } ; with ( g ) }`,
+]
+
+test "code with mistakes in it is read as far as it goes" (position: u16) {
+  var tokens = varied.flat_map(line => line.words().list())
+  for replacement in ["", "f", "s", "mk", "F", "nil", "unknown", "f , f", "mk ( f )"] {
+    tokens[Int(position) % tokens.size] = replacement
+    file = SourceFile { path: "a.go", contents: concat(["package a; ", tokens.join(" ")]) }
+    codebase =
+      GoSource.analyze([file], [], grants.readable("no-go-root"), grants.readable("no-cache"))
+    expect not places.find(codebase).is_empty() or not codebase.problems.is_empty()
+  }
 }

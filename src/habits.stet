@@ -33,6 +33,9 @@ pub fn Habit.of(
   claim (result is not none) == thresholds.are_met_by(old evidence)
   claim if result is some(habit) { thresholds.are_met_by(habit.evidence) }
 
+  // Nobody is blamed for breaking a rule that nobody follows.
+  claim if result is some(habit) { habit.evidence.support() > 0 }
+
   support = evidence.support()
   needed = thresholds.confidence * (support + evidence.breaks())
   if support < thresholds.support or certainty * support < needed { return none }

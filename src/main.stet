@@ -10,7 +10,6 @@ import ./go_source { Codebase, GoSource }
 import ./habits { Thresholds }
 import ./mining
 import ./places
-import ./pruning
 import ./report { Report }
 import ./sources
 
@@ -41,10 +40,9 @@ fn complain(message: Str) -> Outcome {
 fn print_report(codebase: Codebase, options: Options) -> Outcome {
   thresholds = Thresholds { support: options.min_support, confidence: options.min_confidence }
   survey = Survey(places.find(codebase))
-  mined = mining.mine(survey, codebase, thresholds, options.max_calls)
-  kept = pruning.strongest(mined)
-  found = findings.of(kept)
-  view = Report { codebase, places: survey.places, habits: kept }
+  analysis = findings.analyze(survey, codebase, thresholds, options.max_calls)
+  found = analysis.findings
+  view = Report { codebase, places: survey.places, habits: analysis.habits }
   body = if options.rules { view.rules() } else { view.findings(found, options.examples) }
   io.write_stdout(body + view.totals(found))
   if found.is_empty() { :clean } else { :exceptions }

@@ -1,0 +1,70 @@
+import ./letters { Letter, SmallSupport, Tenths }
+import ./places
+import ./snippets
+
+test "every call that any habit misses has its finding" (
+  functions: List<List<Letter>>,
+  support: SmallSupport,
+  tenths: Tenths,
+) {
+  all = letters.habits_of(
+    functions.map(word => letters.spell(word)),
+    letters.thresholds_of(support, tenths),
+  )
+  missed =
+    all.flat_map(habit => habit.evidence.breaking().map(site => (site.place, habit.rule.expected)))
+  kept = pruning.strongest(all)
+  reported = exceptions_to(kept)
+    .values()
+    .map(finding => (finding.site.place, kept[finding.habit].rule.expected))
+  expect reported.sorted() == Set.of(missed).keys().sorted()
+}
+
+// The ways to call the method M on s.left.
+table Route | code: Str {
+  direct    | `s.left.M()`
+  helper    | `passM(s.left)`
+  nested    | `s.stepM()`
+  interface | `anyM(s.left)`
+  closure   | `func() { s.left.M() }()`
+}
+
+const helpers: List<Str> = [
+  `func (*Fixture) M() {}`,
+  `func passM(f *Fixture) { f.M() }`,
+  `func (s *Station) stepM() { passM(s.left) }`,
+  `func anyM(x interface{ M() }) { x.M() }`,
+]
+
+// Returns the function and the missing method of each finding about a check's fixture.
+fn findings_for(functions: [List<(Letter, Route)>]) -> Set<(Text, Text)> {
+  var source = ""
+  for at, calls in functions {
+    body = calls.map(((letter, route)) => route.code.replace("M", letter.name)).join("; ")
+    source.add("func check{at}(s *Station) \{ {body} }\n")
+  }
+
+  for letter in Letter.all {
+    source.add(helpers.join("\n").replace("M", letter.name) + "\n")
+  }
+
+  codebase = snippets.codebase_of([source])
+  survey = Survey(places.find(codebase))
+  analysis = analyze(survey, codebase, Thresholds { support: 1, confidence: 0 }, 3)
+  Set.of(analysis.findings.filter_map(finding => {
+    habit = analysis.habits[finding.habit]
+    name = codebase.functions[survey.places[finding.site.place].function].name
+    if habit.type_name != "Fixture" or not name.starts_with("check") or name.ends_with(".func") {
+      return none
+    }
+
+    some((copy name, copy codebase.methods[habit.rule.expected]))
+  }))
+}
+
+test "moving calls into helpers never gets a function blamed" (
+  functions: List<List<(Letter, Route)>>,
+) {
+  inlined = functions.map(calls => calls.map(((letter, _)) => (letter, Route.direct)))
+  expect findings_for(inlined).has_all(findings_for(functions))
+}
