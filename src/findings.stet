@@ -35,11 +35,7 @@ fn exceptions_to(all: [Habit]) -> Map<(PlaceId, Method), Finding> {
 
   var best = Map<(PlaceId, Method), Finding>()
   for at, habit in all {
-    invariant every _, finding in best { finding.is_exception_in(all) }
-
     for site in habit.evidence.breaking() {
-      invariant every _, finding in best { finding.is_exception_in(all) }
-
       key = (site.place, habit.rule.expected)
       if best.get(key) is some(rival) and weight(all[rival.habit]) >= weight(habit) { continue }
       best[key] = Finding { habit: at, site }

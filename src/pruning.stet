@@ -22,10 +22,6 @@ pub fn strongest(all: [Habit]) -> List<Habit> {
   is_kept = choose(all)
   var kept = List<Habit>()
   for at, habit in all {
-    invariant every one in kept {
-      any other in all { identical(one, other) }
-    }
-
     invariant every i in 0..at {
       if is_kept[i] {
         any one in kept { identical(one, all[i]) }

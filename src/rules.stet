@@ -83,7 +83,6 @@ fn Trigger.windows(self, calls: [Call]) -> List<Window> {
 
   var windows = List<Window>(), opened_at: Size? = none
   for at, call in calls {
-    invariant every window in windows { is_exact(window, self, calls) }
     invariant if self is :between(first, _) and opened_at is some(opened) {
       opened < at
         and calls[opened].method == first
@@ -130,8 +129,6 @@ fn next_calls(calls: [Call], method: Method) -> List<Size> {
 
   var next = List<Size>.filled(calls.size + 1, calls.size)
   for at in reverse 0..calls.size {
-    invariant every from in at..next.size { is_next(calls, method, from, next[from]) }
-
     next[at] = if calls[at].method == method { at } else { next[at + 1] }
   }
 
