@@ -56,6 +56,10 @@ pub type Survey {
   pub readonly places: List<Place>,
   positions: List<Map<Method, List<Size>>>,
   callers: List<List<PlaceId>>,
+
+  // An uncounted place that reaches its object through recursion. In a compiler, nearly every
+  // function has one for every global. Its calls are present for its callers, but trigger nothing.
+  is_remote: List<Bool>,
 }
 
 pub fn Survey.new(take places: List<Place>) -> Survey {
@@ -70,7 +74,9 @@ pub fn Survey.new(take places: List<Place>) -> Survey {
     }
   }
 
-  Survey { places, positions, callers }
+  is_remote =
+    places.map(place => not place.is_counted() and place.calls.any(call => call.is_via_recursion))
+  Survey { places, positions, callers, is_remote }
 }
 
 // Returns a place's calls of these methods, in order.
@@ -105,7 +111,7 @@ pub fn Survey.weigh(self, rule: Rule, candidates: [PlaceId]) -> Evidence {
   methods = rule.methods()
   var demands = Demands()
   for place in candidates {
-    if is_gap and not @places[place].is_counted() { continue }
+    if @is_remote[place] or (is_gap and not @places[place].is_counted()) { continue }
 
     found = demands_of(rule, @calls_of(place, methods))
     if not found.is_empty() { demands[place] = found }
@@ -118,7 +124,7 @@ pub fn Survey.weigh(self, rule: Rule, candidates: [PlaceId]) -> Evidence {
 
     own = all.filter(demand => {
       helper = demand.call.helper else return true
-      is_gap or fragments.has(helper) or not demands.has(helper)
+      is_gap or fragments.has(helper) or not (demands.has(helper) or @is_remote[helper])
     })
 
     // If a helper takes the blame, its caller still isn't an example to follow.
@@ -147,7 +153,7 @@ fn Survey.fragments(self, rule: Rule, demands: Demands) -> Set<PlaceId> {
   for place, all in demands {
     if not are_answered(all) {
       broken.add(place)
-      callers.extend(@callers[place])
+      callers.extend(@callers[place].filter(caller => not @is_remote[caller]))
     }
   }
 

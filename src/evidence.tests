@@ -96,3 +96,12 @@ test "a function whose helper is blamed isn't counted as following the rule" {
     `func early(f *Fixture) { f.Measure() }`,
   ]) == ("", "early")
 }
+
+test "a call far down a recursion is present, but triggers nothing" {
+  expect weighed(:settle_before, [
+    `func good(s *Station) { a(s); s.left.Measure() }`,
+    `func unaware(s *Station) { s.right.On(); a(s) }`,
+    `func a(s *Station) { b(s) }; func b(s *Station) { c(s) }; func c(s *Station) { d(s) }`,
+    `func d(s *Station) { s.left.Settle(); s.right.Measure(); a(s) }`,
+  ]) == ("good", "d")
+}
