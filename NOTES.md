@@ -14,3 +14,35 @@
 4. I'm never told that a call is missing when it is there, where the rule wants it.
 5. Dropping a rule that a stronger one implies never hides an exception.
 6. If some of my code couldn't be understood, I'm told, and the run doesn't pass as clean.
+
+## Other rules
+Objects and calls:
+- Habits belong to a type. `T`, `*T` and the instances of a generic `T` share them. An interface has
+  its own.
+- An object is a variable, or a field or an element of one. A variable that's assigned just once,
+  from another object, is a second name for it, and so is a field of a struct literal. Assigning to a
+  field later, or appending to a list, doesn't join two objects.
+- Each constant index is its own object. All other indexes of a list, and loops over it, share one.
+- Deferred calls and `t.Cleanup` run last. A closure runs where it's called, or else where it's passed
+  or stored. The calls of a function that takes a callback count both before and after the callback.
+- A helper is any function or method of the codebase, at any depth. Calls aren't followed into a
+  dependency, into the implementations of an interface, or through a function kept in a field or a list.
+- Test files and generated files are mined. vendor, testdata, and names that start with `.` or `_`
+  aren't.
+
+Who is counted:
+- A call is counted in its own function, and not again in that function's callers.
+- If some caller supplies what a helper lacks, the helper is excused and its callers are judged
+  instead. Another helper that follows the rule by itself excuses nobody.
+- A function whose helper is blamed is not listed as following that rule.
+- A function is counted only for the objects that it names, or that a helper within two levels names.
+  A call that's farther than that down a recursion is present, but makes no rule apply.
+
+Which rules are tried and shown:
+- A combination has to be frequent without the calls that come through recursion, and without those
+  that an object makes on itself of methods outside its API. Those still count as present. The API is
+  the methods that other code calls, and of those only the exported ones, if there are any.
+- A rule isn't tried if one of its triggers makes the expected call itself.
+- A rule is dropped if another that expects the same call implies it, directly or by a chain of other
+  rules, and has all its exceptions.
+- A place gets one finding for each method that it misses, however many rules expect that method.
