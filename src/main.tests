@@ -130,3 +130,116 @@ test "an option that's out of range is refused" with scenarios {
     expect result.exit_code == 2 and result.stdout.is_empty()
   })
 }
+
+const line_fixture: List<Str> = [
+  `package line; type Fixture struct{}`,
+  `func (*Fixture) PowerOn() {}; func (*Fixture) Settle() {}`,
+  `func (*Fixture) Measure() {}; func (*Fixture) PowerOff() {}`,
+]
+
+// Returns the report on these lines, which start at line 2 of b.go, beside six plain checks.
+fn report_on(lines: [Str]) -> Text {
+  var plain = line_fixture.join("\n") + "\n", report = ""
+  for n in 0..6 {
+    plain.add(
+      "func Plain{n}(f *Fixture) \{ f.PowerOn(); defer f.PowerOff(); f.Settle(); f.Measure() }\n"
+    )
+  }
+
+  with_files(
+    [
+      ("code/a.go", plain),
+      ("code/b.go", "package line; import \"testing\"; var _ testing.T\n{lines.join("\n")}"),
+      ("code/testing/go.mod", "module testing"),
+      ("code/testing/testing.go", snippets.testing),
+    ],
+    () => {
+      result = run_command("code --min-support 3 --min-confidence 0.55 --examples 0")
+      expect result.stderr == ""
+      expect result.exit_code == if result.stdout.starts_with("0 exceptions") { 0 } else { 1 }
+      report = result.stdout
+    },
+  )
+
+  report
+}
+
+fn findings_on(lines: [Str]) -> List<Text> {
+  report_on(lines).lines().filter(line => line.starts_with("b.go")).map(line => copy line)
+}
+
+const leak = `func Leak(f *Fixture) { f.PowerOn(); f.Settle(); f.Measure() }`
+const setup = `func setup(t *testing.T) *Fixture { f := &Fixture{}; f.PowerOn(); t.Cleanup(f.PowerOff); f.Settle(); return f }`
+
+test "a check may leave powering off to a helper's cleanup" with scenarios {
+  expect report_on([
+    setup,
+    `func TestCore(t *testing.T) { f := setup(t); f.Measure() }`,
+    `func power(t testing.TB, f *Fixture) { f.PowerOn(); t.Cleanup(func() { f.PowerOff() }) }`,
+    `func ready(t *testing.T, f *Fixture) { power(t, f); f.Settle() }`,
+    `func TestRadio(t *testing.T) { f := &Fixture{}; ready(t, f); f.Measure() }`,
+  ]) == "0 exceptions to 8 habits in 16 functions\n"
+}
+
+test "checks that use a cleanup support the habit, however many there are" with scenarios {
+  count = each(2, 80)
+  tests = List.filled_by(count, n => "func Test{n}(t *testing.T) \{ f := setup(t); f.Measure() }")
+  following = count + 6
+  expect report_on([leak, setup, tests.join("\n")]) == """
+    b.go:2: Leak: missing f.PowerOff after Measure
+      habit of Fixture: {following} supporting, 1 breaking ({following * 100 / (following + 1)}%)
+      and {following} more
+
+    1 exception to 8 habits in {count + 12} functions
+
+    """
+}
+
+test "a cleanup powers off only its own fixture" with scenarios {
+  expect report_on([
+    `func TestPair(t *testing.T) { f := &Fixture{}; f.PowerOn(); f.Settle(); g := setup(t); f.Measure(); g.Measure() }`,
+    setup,
+  ]) == """
+    b.go:2: TestPair: missing f.PowerOff after Measure
+      habit of Fixture: 7 supporting, 1 breaking (87%)
+      and 7 more
+
+    1 exception to 8 habits in 12 functions
+
+    """
+}
+
+test "a helper's own defer runs when that helper returns" with scenarios {
+  expect report_on([
+    `func setup() *Fixture { f := &Fixture{}; f.PowerOn(); defer f.PowerOff(); f.Settle(); return f }`,
+    `func CheckCore() { f := setup(); f.Measure() }`,
+  ]) == """
+    b.go:2: setup: missing f.Measure between Settle and PowerOff
+      habit of Fixture: 6 supporting, 1 breaking (85%)
+      and 6 more
+
+    b.go:3: CheckCore: missing f.PowerOff after Measure
+      habit of Fixture: 6 supporting, 1 breaking (85%)
+      and 6 more
+
+    2 exceptions to 8 habits in 12 functions
+
+    """
+}
+
+test "a helper with a cleanup is excused by a caller that measures, and else blamed"
+    with scenarios {
+  idle = `func TestIdle(t *testing.T) { f := setup(t); _ = f }`
+  expect findings_on([setup, idle])
+    == ["b.go:2: setup: missing f.Measure between Settle and PowerOff"]
+  expect findings_on([setup, idle, `func TestCore(t *testing.T) { f := setup(t); f.Measure() }`])
+    == ["b.go:3: TestIdle: missing f.Measure between Settle and PowerOff (through setup)"]
+}
+
+test "a cleanup counts for other helpers, even if its own helper measures" with scenarios {
+  expect findings_on([
+    `func zero(t *testing.T, f *Fixture) { f.PowerOn(); t.Cleanup(f.PowerOff); f.Settle(); f.Measure() }`,
+    `func read(f *Fixture) { f.Measure() }`,
+    `func TestCore(t *testing.T) { f := &Fixture{}; zero(t, f); read(f) }`,
+  ]) == []
+}

@@ -16,10 +16,20 @@ pub const fixture = """
   type Station struct\{ left, right *Fixture }
   """
 
+// Stands in for Go's testing package. It has no function bodies, so it adds nothing to the totals.
+pub const testing = """
+  package testing
+
+  type TB interface\{ Cleanup(func()); Run(string, func(*T)) }
+  type T struct\{ TB }
+  """
+
 pub fn codebase_of(lines: [Str]) -> Codebase {
   files = [
     SourceFile { path: "a.go", contents: concat(["package rig; ", lines.join("\n")]) },
     SourceFile { path: "fixture.go", contents: copy fixture.bytes },
+    SourceFile { path: "testing/go.mod", contents: copy "module testing".bytes },
+    SourceFile { path: "testing/testing.go", contents: copy testing.bytes },
   ]
   codebase = GoSource.analyze(files, [], grants.readable("no-go-root"), grants.readable("no-cache"))
   expect codebase.problems == []
