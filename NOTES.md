@@ -9,7 +9,8 @@
 ## Rules that must always hold
 1. A rule's supporting and breaking counts match the places listed for it, and no place is listed
    twice.
-2. A call made through a helper on the same object counts as present.
+2. A call made through a helper on the same object counts as present, at the point where it really
+   runs.
 3. No exception is reported for a rule below my support and confidence thresholds.
 4. I'm never told that a call is missing when it is there, where the rule wants it.
 5. Dropping a rule that a stronger one implies never hides an exception.
@@ -23,7 +24,9 @@ Objects and calls:
   from another object, is a second name for it, and so is a field of a struct literal. Assigning to a
   field later, or appending to a list, doesn't join two objects.
 - Each constant index is its own object. All other indexes of a list, and loops over it, share one.
-- Deferred calls and `t.Cleanup` run last. A closure runs where it's called, or else where it's passed
+- A deferred call runs when its own function returns. A `t.Cleanup` runs when its test or subtest ends,
+  after the deferred calls, whichever helper registered it. The last one registered runs first.
+- A closure runs where it's called, or else where it's passed
   or stored. The calls of a function that takes a callback count both before and after the callback.
 - A helper is any function or method of the codebase, at any depth. Calls aren't followed into a
   dependency, into the implementations of an interface, or through a function kept in a field or a list.
@@ -33,7 +36,8 @@ Objects and calls:
 Who is counted:
 - A call is counted in its own function, and not again in that function's callers.
 - If some caller supplies what a helper lacks, the helper is excused and its callers are judged
-  instead. Another helper that follows the rule by itself excuses nobody.
+  instead. Another helper that follows the rule by itself excuses nobody, unless the two are under
+  way at once, as a helper is until its cleanups have run.
 - A function whose helper is blamed is not listed as following that rule.
 - A function is counted only for the objects that it names, or that a helper within two levels names.
   A call that's farther than that down a recursion is present, but makes no rule apply.

@@ -91,40 +91,64 @@ fn Survey.calls_of(self, place: PlaceId, methods: [Method]) -> List<Call> {
 }
 
 // A call that the rule applies to, and the call that satisfies it.
-data Demand { call: Call, answer: Call? }
+data Demand {
+  call: Call,
+  answer: Call?,
+
+  // The helper that all the triggering calls come from, so that it faces this demand too.
+  source: PlaceId?,
+
+  // Whether a caller could supply the answer. It can fill a gap only if that spans two parts.
+  is_open: Bool,
+}
 
 // The demands of each place that has any.
 type Demands = Map<PlaceId, List<Demand>>
 
-fn demands_of(rule: Rule, calls: [Call]) -> List<Demand> {
-  rule.occasions(calls).map(occasion => Demand {
-    call: calls[occasion.at],
-    answer: occasion.answer.map(at => calls[at]),
+fn demands_of(rule: Rule, place: Place, calls: [Call]) -> List<Demand> {
+  rule.occasions(calls).map(occasion => {
+    call = calls[occasion.at]
+    answer = occasion.answer.map(at => calls[at])
+    :between(first, _) = rule.trigger
+      else return Demand { call, answer, source: call.helper, is_open: true }
+
+    opening = calls[..occasion.at].last_where(earlier => earlier.method == first)
+      else panic("a gap has a start")
+    (start, end) = (place.timing_of(opening), place.timing_of(call))
+    is_one_run = opening.helper == call.helper and start.span == end.span
+    Demand {
+      call,
+      answer,
+      source: if is_one_run { call.helper } else { none },
+      is_open: start.part != end.part,
+    }
   })
 }
 
 // Weighs a rule over the candidates, which are the places of the type that it's about.
 pub fn Survey.weigh(self, rule: Rule, candidates: [PlaceId]) -> Evidence {
-  // A gap between two calls only ever shows up in the function that can fill it, so its helpers and
-  // callers have no say.
   is_gap = rule.trigger is :between(_, _)
   methods = rule.methods()
   var demands = Demands()
-  for place in candidates {
-    if @is_remote[place] or (is_gap and not @places[place].is_counted()) { continue }
+  for id in candidates {
+    // Where nothing runs in parts, a gap is no concern of the function's helpers or callers.
+    place = @places[id]
+    if @is_remote[id] or (is_gap and place.timings is none and not place.is_counted()) { continue }
 
-    found = demands_of(rule, @calls_of(place, methods))
-    if not found.is_empty() { demands[place] = found }
+    found = demands_of(rule, place, @calls_of(id, methods))
+    if not found.is_empty() { demands[id] = found }
   }
 
-  fragments = if is_gap { Set<PlaceId>() } else { @fragments(rule, demands) }
+  fragments = @fragments(rule, demands)
   var verdicts = Map<PlaceId, Verdict>()
   for place, all in demands {
-    if fragments.has(place) or not @places[place].is_counted() { continue }
+    if not @places[place].is_counted() { continue }
 
+    is_fragment = fragments.has(place)
     own = all.filter(demand => {
-      helper = demand.call.helper else return true
-      is_gap or fragments.has(helper) or not (demands.has(helper) or @is_remote[helper])
+      if is_fragment and demand.is_open { return false }
+      helper = demand.source else return true
+      fragments.has(helper) or not (demands.has(helper) or @is_remote[helper])
     })
 
     // If a helper takes the blame, its caller still isn't an example to follow.
@@ -151,27 +175,55 @@ fn judge(demands: [Demand]) -> Verdict? {
 fn Survey.fragments(self, rule: Rule, demands: Demands) -> Set<PlaceId> {
   var broken = Set<PlaceId>(), callers = Set<PlaceId>()
   for place, all in demands {
-    if not are_answered(all) {
+    if all.any(demand => demand.is_open and demand.answer is none) {
       broken.add(place)
       callers.extend(@callers[place].filter(caller => not @is_remote[caller]))
     }
   }
 
-  methods = rule.methods()
-  var completed = List<PlaceId>()
-  for caller in callers {
-    // A helper that follows the rule by itself is left out. Otherwise a function that runs one test
-    // after another would let each good test excuse the bad ones.
-    calls = @calls_of(caller, methods).filter(call => {
-      helper = call.helper else return true
-      broken.has(helper) or not demands.has(helper)
-    })
+  completed = callers.keys().flat_map(caller => @completed_by(caller, rule, demands, broken))
+  graph.reachable(
+    completed,
+    fragment => helpers_among(demands[fragment].filter(demand => demand.is_open), broken),
+  )
+}
 
-    answered = demands_of(rule, calls).filter(demand => demand.answer is not none)
-    completed.append(helpers_among(answered, broken))
+// Returns the broken helpers to which a caller supplies what they lack.
+fn Survey.completed_by(
+  self,
+  caller: PlaceId,
+  rule: Rule,
+  demands: Demands,
+  broken: Set<PlaceId>,
+) -> List<PlaceId> {
+  place = @places[caller]
+  calls = @calls_of(caller, rule.methods())
+
+  // A helper that follows the rule by itself is left out. Otherwise a function that runs one test
+  // after another would let each good test excuse the bad ones.
+  others = calls.filter(call => not is_self_contained(call, demands, broken))
+  var answered = demands_of(rule, place, others).filter(demand => demand.answer is not none)
+
+  // But it does count for a helper that's under way at the same time.
+  if place.timings is not none and others.size < calls.size {
+    wanting = others.filter(call => call.helper is some(helper) and broken.has(helper))
+    for span in Set.of(wanting.map(call => place.timing_of(call).span)) {
+      together = calls.filter(
+        call => place.timing_of(call).span.overlaps(span)
+          or not is_self_contained(call, demands, broken)
+      )
+      answered.extend(
+        demands_of(rule, place, together)
+          .filter(demand => demand.answer is not none and place.timing_of(demand.call).span == span)
+      )
+    }
   }
 
-  graph.reachable(completed, fragment => helpers_among(demands[fragment], broken))
+  helpers_among(answered, broken)
+}
+
+fn is_self_contained(call: Call, demands: Demands, broken: Set<PlaceId>) -> Bool {
+  call.helper is some(helper) and demands.has(helper) and not broken.has(helper)
 }
 
 fn helpers_among(demands: [Demand], places: Set<PlaceId>) -> List<PlaceId> {

@@ -28,7 +28,7 @@ func convertFunction(f calls.Function) Function {
 }
 
 func convertStep(step calls.Step) Step {
-	converted := Step{Line: step.Line}
+	converted := Step{Line: step.Line, Timing: Timing{Part: step.Timing.Part, Span: Range(step.Timing.Span)}}
 	if call := step.Call; call != nil {
 		converted.Call = &MethodCall{Object: Object(call.Object), Method: call.Method}
 	}
@@ -36,7 +36,7 @@ func convertStep(step calls.Step) Step {
 		bindings := convertAll(helper.Bindings, func(b calls.Binding) Binding {
 			return Binding{Inner: Object(b.Inner), Outer: Object(b.Outer), Method: b.Method}
 		})
-		converted.Helper = &HelperCall{Function: helper.Function, Bindings: bindings, IsCallback: helper.IsCallback}
+		converted.Helper = &HelperCall{Function: helper.Function, Parts: Range(helper.Parts), Bindings: bindings, IsCallback: helper.IsCallback}
 	}
 	return converted
 }

@@ -19,19 +19,36 @@ pub data MethodCall { object: Object, method: Size }
 // method, since an interface's methods may come from different embedded objects.
 pub data Binding { inner: Object, outer: Object, method: Size? }
 
+// Both ends are included.
+pub data Range { first: Size, last: Size }
+
+pub fn Range.has(self, n: Size) -> Bool { @first <= n <= @last }
+
+pub fn Range.overlaps(self, other: Range) -> Bool { @first <= other.last and other.first <= @last }
+
 // A helper is any function of the codebase.
 pub data HelperCall {
   function: Size,
+  parts: Range,  // those of the helper's parts that run in this step
   bindings: List<Binding>,
 
   // The helper was passed in, so it shares nothing with this caller but its arguments.
   is_callback: Bool,
 }
 
-// One call expression. A call of one of the codebase's own methods has both parts.
-pub data Step { line: Size, call: MethodCall?, helper: HelperCall? }
+pub data Timing {
+  // A function's steps are divided into parts wherever its caller's calls can come between them, as
+  // they do before its cleanups. The caller then has a step for each part.
+  part: Size,
 
-// The steps are in source order, except that deferred calls come last, as they run.
+  // The steps from where this step's helper begins to where the last of its work is done.
+  span: Range,
+}
+
+// A call of one of the codebase's own methods has both a call and a helper.
+pub data Step { line: Size, call: MethodCall?, helper: HelperCall?, timing: Timing }
+
+// The steps are in source order, then the deferred calls, and then the cleanups, as they run.
 pub data Function { name: Text, file: Text, steps: List<Step> }
 
 // Functions, variables and methods are numbered by their positions in these lists.

@@ -1,6 +1,6 @@
 // Works out all the calls that each function makes on each object, including through its helpers.
 import graph
-import ./go_source { Codebase, Function, HelperCall, Object, Step }
+import ./go_source { Codebase, Function, HelperCall, Object, Range, Step, Timing }
 import ./rules { Call, Method, PlaceId }
 
 // One function's use of one object.
@@ -11,6 +11,15 @@ pub data Place {
 
   // How many helpers down the object is first named. It's 0 if this function calls it or passes it.
   distance: Size = 0,
+
+  // One for each of the function's steps, if it or any helper that it calls runs in several parts.
+  timings: Frozen<List<Timing>>? = none,
+}
+
+pub fn Place.timing_of(self, call: Call) -> Timing {
+  timings = @timings
+    else return Timing { part: 0, span: Range { first: call.step, last: call.step } }
+  timings[call.step]
 }
 
 // Everything that calls a logger ends up using the logger's lock, but that's no habit of theirs. So
@@ -66,17 +75,20 @@ type Finder {
   is_recursive: List<Bool>,
   by_function: List<Map<ObjectKey, PlaceId>>,
   places: List<Place> = [],
-  outlines: List<List<Call>> = [],  // one for each place
+  outlines: List<List<Call>> = [],  // for each place, those of its parts one after another
 }
 
 // Returns whether any of the function's places has gained a method.
 fn Finder.update(edit self, function: Size) -> Bool {
   var has_grown = false
-  for (key, place) in take @places_in(function).into_list() {
-    summary = outline(place.calls)
+  timings = timings_of(@codebase.functions[function])
+  for (key, found) in take @places_in(function).into_list() {
+    place = Place { ..found, timings }
+    summary =
+      place.calls.chunks_by(call => place.timing_of(call).part).flat_map(part => outline(part))
     id = @by_function[function].get(key) else @places.size
     if id < @places.size {
-      if method_count(summary) > method_count(@outlines[id]) { has_grown = true }
+      if place.method_count(summary) > place.method_count(@outlines[id]) { has_grown = true }
       @outlines[id] = summary
       @places[id] = place
     } else {
@@ -90,11 +102,24 @@ fn Finder.update(edit self, function: Size) -> Bool {
   has_grown
 }
 
-fn method_count(calls: [Call]) -> Size { Set.of(calls.map(call => call.method)).size }
+// A method is counted once for each part that calls it.
+fn Place.method_count(self, calls: [Call]) -> Size {
+  Set.of(calls.map(call => (@timing_of(call).part, call.method))).size
+}
+
+fn timings_of(function: Function) -> Frozen<List<Timing>>? {
+  timings = function.steps.map(step => step.timing)
+  if timings.all(timing => timing.part == 0 and timing.span.first == timing.span.last) {
+    return none
+  }
+
+  Frozen.of(timings)
+}
 
 fn Finder.places_in(self, function: Size) -> Map<ObjectKey, Place> {
   var found = Map<ObjectKey, Place>()
-  for at, step in @codebase.functions[function].steps {
+  steps = @codebase.functions[function].steps
+  for at, step in steps {
     if step.call is some(call) {
       direct = Call { method: call.method, line: step.line, step: at }
       merge(edit found, Place { function, object: call.object, calls: [direct] })
@@ -103,7 +128,7 @@ fn Finder.places_in(self, function: Size) -> Map<ObjectKey, Place> {
     helper = step.helper else continue
     for _, id in @by_function[helper.function] {
       for object, methods in @seen_by_caller(helper, @places[id].object) {
-        var calls = @calls_through(id, step, at, object)
+        var calls = @calls_through(id, helper.parts, steps, at, object)
         if not methods.has(none) { calls.retain(call => methods.has(call.method)) }
         if calls.is_empty() { continue }
 
@@ -117,11 +142,26 @@ fn Finder.places_in(self, function: Size) -> Map<ObjectKey, Place> {
   found
 }
 
-// Returns a helper's calls as those of the step that runs it, which is at `at` in its function.
-fn Finder.calls_through(self, helper: PlaceId, step: Step, at: Size, object: Object) -> List<Call> {
-  running = if step.call is some(call) and call.object == object { some(call.method) } else { none }
-  is_recursive = @is_recursive[@places[helper].function]
-  @outlines[helper].map(call => Call {
+// Returns the calls in some parts of a helper as those of the step that runs them, `steps[at]`.
+fn Finder.calls_through(
+  self,
+  helper: PlaceId,
+  parts: Range,
+  steps: [Step],
+  at: Size,
+  object: Object,
+) -> List<Call> {
+  step = steps[at]
+  start = steps[step.timing.span.first]
+  running = if start.call is some(call) and call.object == object {
+    some(call.method)
+  } else {
+    none
+  }
+
+  place = @places[helper]
+  is_recursive = @is_recursive[place.function]
+  @outlines[helper].filter(call => parts.has(place.timing_of(call).part)).map(call => Call {
     method: call.method,
     line: step.line,
     step: at,

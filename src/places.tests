@@ -144,6 +144,33 @@ test "a callback runs amid the calls of the function that it's passed to" {
   ]) == "f: Settle On Off Measure On Off"
 }
 
+test "a cleanup that's registered down a recursion runs when the test ends" {
+  expect spelled([
+    `import "testing"; func a(t testing.TB, f, g *Fixture) { b(t, f); f.On(); c(t, g); g.On() }`,
+    `func b(t testing.TB, f *Fixture) { c(t, f) }`,
+    `func c(t testing.TB, f *Fixture) { t.Cleanup(f.Off); b(t, f) }`,
+  ]).ends_with("f: On Off Off Off; g: On Off Off Off")
+}
+
+test "a subtest's cleanup on its parent waits for the parent" {
+  expect spelled([
+    `import "testing"; func a(t *testing.T, f *Fixture) {`,
+    `  t.Run("", func(sub *testing.T) { b(t, f); sub.Cleanup(f.Settle); f.On() }); f.Measure()`,
+    `}`,
+    `func b(t *testing.T, f *Fixture) { t.Cleanup(f.Off) }`,
+  ]).contains("f: On Settle Measure Off")
+}
+
+test "layers of helpers don't multiply their cleanups" {
+  var source = `import "testing"; `
+  for n in 0..80 {
+    source.add("func h{n}(t testing.TB, f *Fixture) \{ h{n + 1}(t, f); h{n + 1}(t, f) }\n")
+  }
+
+  expect spelled([source, `func h80(t testing.TB, f *Fixture) { t.Cleanup(f.Off); f.On() }`])
+    .ends_with("f: On On On On Off Off Off Off")
+}
+
 test "helpers may call each other" {
   expect spelled([
     `func a(f *Fixture) { b(f) }`,

@@ -10,7 +10,7 @@ pub data Call {
   method: Method,
   line: Size,
 
-  // Which of the function's own call expressions led to this. A helper's calls share one step.
+  // Which of the function's steps led to this. The calls in one part of a helper share a step.
   step: Size,
   helper: PlaceId? = none,
 
@@ -98,7 +98,7 @@ fn Trigger.windows(self, calls: [Call]) -> List<Window> {
         windows.push(Window { at, start: at + 1, end: calls.size })
       }
       :between(first, second) => {
-        // A gap that lies inside one helper is that helper's business, since no caller can fill it.
+        // A gap inside one part of a helper is that helper's business, since no caller can fill it.
         if call.method == second and opened_at is some(opened) and calls[opened].step != call.step {
           windows.push(Window { at, start: opened + 1, end: at })
         }

@@ -39,6 +39,17 @@ expect_exit 1 "$PROGRAM" files
 expect_text out 'a_test.go:2: TestLeak: missing f.Close after Sync'
 expect_text out 'habit of os.File: 9 supporting, 1 breaking'
 
+# A cleanup that a helper registers with the real testing package runs when the test ends.
+cat > files/b_test.go <<'END'
+package files; import ("os"; "testing")
+func open(t testing.TB) *os.File { f, _ := os.Open("x"); t.Cleanup(func() { f.Close() }); return f }
+func TestHelped(t *testing.T) { f := open(t); f.Sync() }
+func TestSub(t *testing.T) { t.Run("", func(t *testing.T) { f := open(t); f.Sync() }) }
+END
+expect_exit 1 "$PROGRAM" files
+expect_text out 'habit of os.File: 11 supporting, 1 breaking'
+expect_text out '1 exception '
+
 # A dependency is found in the module cache, at the version that go.mod settles on.
 mkdir -p user 'cache/x.io/!acme@v1.3.0/dmm'
 echo 'package dmm; type Meter struct{}' > 'cache/x.io/!acme@v1.3.0/dmm/dmm.go'

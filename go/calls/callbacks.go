@@ -30,16 +30,14 @@ func (c *collector) traceFunctionValues() {
 
 // invokeCallbacks treats a call of a parameter as a call of each function that's passed for it. So a
 // callback isn't blamed for what a helper like withFixture does before it hands over the object.
-func (c *collector) invokeCallbacks(call *ast.CallExpr) []Step {
+func (r *runner) invokeCallbacks(call *ast.CallExpr) {
 	name, _ := ast.Unparen(call.Fun).(*ast.Ident)
-	parameter, _ := c.Info.Uses[name].(*types.Var)
-	var steps []Step
-	for _, callback := range c.callbacks[parameter] {
-		bindings := c.inputs(target{body: callback, args: call.Args, isSpread: call.Ellipsis.IsValid()})
+	parameter, _ := r.Info.Uses[name].(*types.Var)
+	for _, callback := range r.callbacks[parameter] {
+		bindings := r.inputs(target{body: callback, args: call.Args, isSpread: call.Ellipsis.IsValid()})
 		if len(bindings) > 0 {
-			helper := &HelperCall{Function: callback.id, Bindings: bindings, IsCallback: true}
-			steps = append(steps, Step{Line: c.lineOf(call), Helper: helper})
+			f := &frame{body: callback, caller: r.body, bindings: bindings, isCallback: true}
+			r.add(step{frame: f, parts: &callback.ownParts})
 		}
 	}
-	return steps
 }

@@ -35,7 +35,15 @@ type Step struct {
 	Line   int
 	Call   *MethodCall
 	Helper *HelperCall
+	Timing Timing
 }
+
+type Timing struct {
+	Part int
+	Span Range
+}
+
+type Range struct{ First, Last int }
 
 type MethodCall struct {
 	Object Object
@@ -44,6 +52,7 @@ type MethodCall struct {
 
 type HelperCall struct {
 	Function   int
+	Parts      Range
 	Bindings   []Binding
 	IsCallback bool
 }
@@ -61,11 +70,24 @@ type body struct {
 	signature   *types.Signature
 	resultNames []ast.Expr
 	returns     []*ast.ReturnStmt
+
+	// What the walk of each function finds.
+	sites       []*site
+	users       []*body
+	hasCleanups bool
+
+	// What it does when it runs.
+	isStarted              bool
+	steps                  []*step
+	stages                 []stage
+	partCount              int
+	ownParts, cleanupParts Range
 }
 
 type collector struct {
 	*load.Program
 	Codebase
+	variables   []*types.Var
 	variableIDs map[*types.Var]int
 	methodIDs   map[string]int
 
@@ -105,8 +127,19 @@ func Collect(program *load.Program) Codebase {
 	}
 	c.traceFunctionValues()
 	for _, b := range c.bodies {
+		b.sites = c.sitesOf(b)
+	}
+	for _, b := range c.bodies {
+		if b.hasCleanups {
+			markCleanups(b)
+		}
+	}
+	for _, b := range c.bodies {
+		c.expand(b)
+	}
+	for _, b := range c.bodies {
 		file := c.Positions.File(b.block.Pos()).Name()
-		c.Functions = append(c.Functions, Function{b.name, file, c.stepsOf(b)})
+		c.Functions = append(c.Functions, Function{b.name, file, b.exportedSteps()})
 	}
 	return c.Codebase
 }
@@ -120,6 +153,7 @@ func (c *collector) variableID(v *types.Var) int {
 		}
 		id = len(c.Variables)
 		c.variableIDs[v] = id
+		c.variables = append(c.variables, v)
 		c.Variables = append(c.Variables, variable)
 	}
 	return id

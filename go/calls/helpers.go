@@ -94,3 +94,36 @@ func (c *collector) promotedBindings(parameter *types.Var, arg ast.Expr) []Bindi
 	}
 	return bindings
 }
+
+// A target is what a call runs, and on what.
+type target struct {
+	body          *body
+	method        string
+	receiver      *Object
+	receiverParts []part
+	args          []ast.Expr
+	isSpread      bool
+	isCleanup     bool // It's t.Cleanup.
+}
+
+func (c *collector) targetOf(call *ast.CallExpr) target {
+	args := call.Args
+	t := target{body: c.bodyOf(call.Fun), args: args, isSpread: call.Ellipsis.IsValid()}
+	selector, _ := c.definitionOf(call.Fun).(*ast.SelectorExpr)
+	selection := c.Info.Selections[selector]
+	if selection == nil || selection.Kind() == types.FieldVal {
+		return t
+	}
+	t.method = selector.Sel.Name
+	t.isCleanup = t.method == "Cleanup" && selection.Obj().Pkg().Path() == "testing"
+	embedded := selection.Index()[:len(selection.Index())-1]
+	if selection.Kind() == types.MethodVal {
+		t.receiver = c.fieldOf(selector.X, embedded)
+		if len(embedded) == 0 {
+			t.receiverParts = c.partsOf(selector.X)
+		}
+	} else if len(args) > 0 { // It's written as Type.Method(receiver, ...).
+		t.receiver, t.args = c.fieldOf(args[0], embedded), args[1:]
+	}
+	return t
+}
