@@ -243,3 +243,59 @@ test "a cleanup counts for other helpers, even if its own helper measures" with 
     `func TestCore(t *testing.T) { f := &Fixture{}; zero(t, f); read(f) }`,
   ]) == []
 }
+
+const powered =
+  `func powered(f *Fixture, work func()) { f.PowerOn(); defer f.PowerOff(); f.Settle(); work() }`
+
+test "a check may hand its work to a wrapper that powers the fixture" with scenarios {
+  expect report_on([
+    powered,
+    `func CheckCore(f *Fixture) { powered(f, func() { f.Measure() }) }`,
+    `func CheckRadio(f *Fixture) { powered(f, f.Measure) }`,
+  ]) == "0 exceptions to 8 habits in 14 functions\n"
+}
+
+test "a wrapper that settles only after the work is reported" with scenarios {
+  expect findings_on([
+    `func late(f *Fixture, work func()) { f.PowerOn(); defer f.PowerOff(); work(); f.Settle() }`,
+    `func CheckCore(f *Fixture) { late(f, f.Measure) }`,
+  ]).has("b.go:3: CheckCore: missing f.Settle between PowerOn and Measure")
+}
+
+test "one caller's work doesn't count for another" with scenarios {
+  wrapper = each(
+    `func with(f *Fixture, work func(*Fixture)) { f.PowerOn(); f.Settle(); work(f) }`,
+    `func with(_ *Fixture, work func(*Fixture)) { f := &Fixture{}; f.PowerOn(); f.Settle(); work(f) }`,
+  )
+  expect findings_on([
+    wrapper,
+    `func CheckLeak(f *Fixture) { with(f, (*Fixture).Measure) }`,
+    `func CheckCore(f *Fixture) { with(f, func(g *Fixture) { g.Measure(); g.PowerOff() }) }`,
+  ]) == ["b.go:3: CheckLeak: missing f.PowerOff after Measure"]
+}
+
+test "a wrapper and its work complete each other, even if one follows the rule alone"
+    with scenarios {
+  expect findings_on([
+    powered,
+    `func CheckCore(f *Fixture) { powered(f, func() { f.Settle(); f.Measure() }) }`,
+    `func zeroed(f *Fixture, work func()) { f.PowerOn(); f.Settle(); f.Measure(); work(); f.PowerOff() }`,
+    `func CheckRadio(f *Fixture) { zeroed(f, func() { f.Measure() }) }`,
+  ]) == []
+}
+
+test "a wrapper doesn't excuse a check that runs before it" with scenarios {
+  expect findings_on([
+    leak,
+    powered,
+    `func CheckAll(f *Fixture) { Leak(f); powered(f, f.Measure) }`,
+  ]) == ["b.go:2: Leak: missing f.PowerOff after Settle"]
+}
+
+test "a check that takes a hook is blamed once, and not in each caller" with scenarios {
+  expect findings_on([
+    `func check(f *Fixture, hook func()) { f.PowerOn(); hook(); f.Measure(); f.PowerOff() }`,
+    `func CheckCore(f *Fixture) { check(f, func() {}) }`,
+    `func CheckRadio(f *Fixture) { check(f, nil) }`,
+  ]) == ["b.go:2: check: missing f.Settle between PowerOn and Measure"]
+}
