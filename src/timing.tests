@@ -7,10 +7,12 @@ import ./rules { Call, Method, PlaceId, Rule, Trigger }
 import ./snippets
 
 type When = now | deferred | cleanup
-type Form = helper | closure
 
-// What a function does. Each `call` is of a method of its own.
-type Act = call(When) | run(When, Form, List<Act>) | subtest(List<Act>)
+// A function value. `work` is the one that the enclosing helper was handed.
+type Value = method | closure(List<Act>) | work
+
+// What a function does. Each `method` is a different one.
+type Act = run(When, Value) | helper(When, List<Act>, Value) | subtest(List<Act>)
 
 // The calls that some code makes, and those that it leaves for the end of the test, in order.
 data Trace { calls: List<Size> = [], cleanups: List<Size> = [] }
@@ -50,29 +52,67 @@ fn Body.add(edit self, when: When, function: Str, trace: Trace, arguments: Str =
   }
 }
 
-data Writer { declarations: List<Text> = [], method_count: Size = 0 }
+// The code for a function value, and what running it does.
+data Function { code: Text, trace: Trace }
 
-fn Writer.body(edit self, acts: [Act]) -> Body {
+data Writer {
+  // Whether function values are passed the test and the fixture, or capture them.
+  takes_arguments: Bool,
+  declarations: List<Text> = [],
+}
+
+fn Writer.parameters(self) -> Str {
+  if @takes_arguments { "t *testing.T, f *Fixture" } else { "" }
+}
+
+fn Writer.arguments(self) -> Str {
+  if @takes_arguments { "t, f" } else { "" }
+}
+
+fn Writer.literal(self, body: Body) -> Function {
+  Function { code: "func({@parameters()}) \{ {body.code}}", trace: body.trace() }
+}
+
+fn Writer.function(edit self, value: Value, work: Function) -> Function {
+  match value {
+    :method => {
+      number = @declarations.size
+      @declarations.push("func (*Fixture) M{number}() \{}")
+      code = if @takes_arguments {
+        "func({@parameters()}) \{ f.M{number}() }"
+      } else {
+        "f.M{number}"
+      }
+
+      Function { code, trace: Trace { calls: [number] } }
+    }
+    :closure(acts) => {
+      body = @body(acts, work)
+      @literal(body)
+    }
+    :work => work
+  }
+}
+
+fn Writer.body(edit self, acts: [Act], work: Function) -> Body {
   var body = Body {}
   for act in acts {
     match act {
-      :call(when) => {
-        @declarations.push("func (*Fixture) M{@method_count}() \{}")
-        body.add(when, "f.M{@method_count}", Trace { calls: [@method_count] })
-        @method_count += 1
+      :run(when, value) => {
+        function = @function(value, work)
+        body.add(when, function.code, function.trace, @arguments())
       }
-      :run(when, :closure, inside) => {
-        closure = @body(inside)
-        body.add(when, "func() \{ {closure.code}}", closure.trace())
-      }
-      :run(when, :helper, inside) => {
-        helper = @body(inside)
+      :helper(when, inside, value) => {
+        handed = @function(value, work)
+        helper = @body(inside, Function { code: "work", trace: handed.trace })
         name = "h{@declarations.size}"
-        @declarations.push("func {name}(t *testing.T, f *Fixture) \{ {helper.code}}")
-        body.add(when, name, helper.trace(), "t, f")
+        @declarations.push(
+          "func {name}(t *testing.T, f *Fixture, work func({@parameters()})) \{ {helper.code}}"
+        )
+        body.add(when, name, helper.trace(), "t, f, {handed.code}")
       }
       :subtest(inside) => {
-        subtest = @body(inside)
+        subtest = @body(inside, @literal(Body {}))
         arguments = "\"\", func(t *testing.T) \{ {subtest.code}}"
         body.add(:now, "t.Run", Trace { calls: subtest.trace().to_end_of_test() }, arguments)
       }
@@ -82,12 +122,12 @@ fn Writer.body(edit self, acts: [Act]) -> Body {
   body
 }
 
-// A codebase whose first function is the test, and the methods that this calls as it runs.
+// A codebase, and the methods that its Test calls as it runs.
 data Drawn { codebase: Codebase, run: List<Method> }
 
-fn draw(acts: [Act]) -> Drawn {
-  var writer = Writer {}
-  body = writer.body(acts)
+fn draw(acts: [Act], takes_arguments: Bool) -> Drawn {
+  var writer = Writer { takes_arguments }
+  body = writer.body(acts, writer.literal(Body {}))
   codebase = snippets.codebase_of([
     "import \"testing\"; func Test(t *testing.T, f *Fixture) \{ {body.code}}",
     `func (*Fixture) Name() {}`,
@@ -105,13 +145,24 @@ fn fixture_places(survey: Survey) -> List<PlaceId> {
     .filter(id => survey.places[id].object.type_name == "Fixture")
 }
 
-test "each call counts at the point where it really runs" (acts: List<Act>) {
-  drawn = draw(acts)
-  seen = places.find(drawn.codebase)
-    .filter(place => place.function == 0 and place.object.type_name == "Fixture")
+// The drawn methods that the miner has a function call, in order.
+fn methods_seen(codebase: Codebase, function: Str) -> List<Method> {
+  places.find(codebase)
+    .filter(place => codebase.functions[place.function].name == function)
     .flat_map(place => place.calls.map(call => call.method))
-    .filter(method => drawn.codebase.methods[method] != "Name")
-  expect seen == drawn.run
+    .filter(method => codebase.methods[method].starts_with("M"))
+}
+
+// The order of each method's first call, and of its last. A helper's other calls aren't kept.
+fn ends(methods: [Method]) -> (List<Method>, List<Method>) {
+  (Set.of(methods).keys(), Set.of(methods.reversed()).keys())
+}
+
+test "each call counts at the point where it really runs" (acts: List<Act>, takes_arguments: Bool) {
+  drawn = draw(acts, takes_arguments)
+  seen = methods_seen(drawn.codebase, "Test")
+  expect ends(seen) == ends(drawn.run)
+  expect seen.size <= drawn.run.size
 }
 
 fn rules_among(methods: [Method]) -> List<Rule> {
@@ -132,19 +183,44 @@ fn rules_among(methods: [Method]) -> List<Rule> {
 
 test "a test is blamed just when its run breaks a rule, and is counted once" (
   acts: List<Act>,
+  takes_arguments: Bool,
   picks: [u8; 4],
 ) {
-  drawn = draw(acts)
-  if drawn.run.is_empty() { return }
+  drawn = draw(acts, takes_arguments)
+  once = drawn.run.filter(method => drawn.run.count(other => other == method) == 1)
+  if once.is_empty() { return }
 
   survey = Survey(places.find(drawn.codebase))
   real = List.filled_by(drawn.run.size, step => Call { method: drawn.run[step], line: 1, step })
-  picked = Set.of(picks.map(pick => drawn.run[Int(pick) % drawn.run.size])).keys()
+  picked = Set.of(picks.map(pick => once[Int(pick) % once.size])).keys()
   for rule in rules_among(picked) {
     occasions = rule.occasions(real)
     is_broken = occasions.any(occasion => occasion.answer is none)
     found = survey.weigh(rule, fixture_places(survey))
     expect found.breaks() == if is_broken { 1 } else { 0 }
     expect found.support() == if is_broken or occasions.is_empty() { 0 } else { 1 }
+  }
+}
+
+test "each caller of a wrapper gets its own work, and no other's" (
+  wrapper: List<Act>,
+  works: [Value; 2],
+  takes_arguments: Bool,
+) {
+  var writer = Writer { takes_arguments }
+  nothing = writer.literal(Body {})
+  handed = [writer.function(works[0], nothing), writer.function(works[1], nothing)]
+  shared = writer.body(wrapper + [:run(:now, :work)], Function { code: "work", trace: Trace {} })
+  codebase = snippets.codebase_of([
+    "import \"testing\"; func A(t *testing.T, f *Fixture) \{ wrap(t, f, {handed[0].code}) }",
+    "func B(t *testing.T, f *Fixture) \{ wrap(t, f, {handed[1].code}) }",
+    "func wrap(t *testing.T, f *Fixture, work func({writer.parameters()})) \{ {shared.code}}",
+    `func (*Fixture) Name() {}`,
+    writer.declarations.join("\n"),
+  ])
+  for at, caller in ["A", "B"] {
+    seen = methods_seen(codebase, caller).map(method => copy codebase.methods[method])
+    made = shared.trace().then(handed[at].trace).to_end_of_test().map(number => "M{number}")
+    expect Set.of(seen) == Set.of(made)
   }
 }
