@@ -15,6 +15,7 @@
 4. I'm never told that a call is missing when it is there, where the rule wants it.
 5. Dropping a rule that a stronger one implies never hides an exception.
 6. If some of my code couldn't be understood, I'm told, and the run doesn't pass as clean.
+7. One caller's work never counts as present for another caller.
 
 ## Other rules
 Objects and calls:
@@ -26,8 +27,12 @@ Objects and calls:
 - Each constant index is its own object. All other indexes of a list, and loops over it, share one.
 - A deferred call runs when its own function returns. A `t.Cleanup` runs when its test or subtest ends,
   after the deferred calls, whichever helper registered it. The last one registered runs first.
-- A closure runs where it's called, or else where it's passed
-  or stored. The calls of a function that takes a callback count both before and after the callback.
+- A closure or a method value runs where it's called. One that's handed to a helper runs where that
+  helper calls, defers or registers it, and counts for the caller that handed it over and for no other.
+- A local variable holds the function that it was last given. One that's given in a branch or a loop is
+  added to what it held, and a closure that captures the variable sees all that it's ever given.
+- If a function goes to a dependency's method, that method's call counts both before and after it.
+- A wrapper that calls itself with the same objects and the same work is read once, like a loop.
 - A helper is any function or method of the codebase, at any depth. Calls aren't followed into a
   dependency, into the implementations of an interface, or through a function kept in a field or a list.
 - Test files and generated files are mined. vendor, testdata, and names that start with `.` or `_`
@@ -37,7 +42,9 @@ Who is counted:
 - A call is counted in its own function, and not again in that function's callers.
 - If some caller supplies what a helper lacks, the helper is excused and its callers are judged
   instead. Another helper that follows the rule by itself excuses nobody, unless the two are under
-  way at once, as a helper is until its cleanups have run.
+  way at once, as a wrapper and its work are, and as a helper is until its cleanups have run.
+- An object that a wrapper makes and hands to its work belongs to the wrapper's caller too, under the
+  wrapper's name for it.
 - A function whose helper is blamed is not listed as following that rule.
 - A function is counted only for the objects that it names, or that a helper within two levels names.
   A call that's farther than that down a recursion is present, but makes no rule apply.

@@ -87,7 +87,7 @@ test "a callback isn't blamed for what's done before it's handed the object" {
     `func ready(work func(*Fixture)) { f := new(Fixture); f.Settle(); work(f) }`,
     `func bad() { cold(func(f *Fixture) { f.Measure() }) }`,
     `func cold(work func(*Fixture)) { f := new(Fixture); work(f) }`,
-  ]) == ("ready", "bad.func")
+  ]) == ("check", "bad.func")
 }
 
 test "a function whose helper is blamed isn't counted as following the rule" {

@@ -33,12 +33,18 @@ func convertStep(step calls.Step) Step {
 		converted.Call = &MethodCall{Object: Object(call.Object), Method: call.Method}
 	}
 	if helper := step.Helper; helper != nil {
-		bindings := convertAll(helper.Bindings, func(b calls.Binding) Binding {
-			return Binding{Inner: Object(b.Inner), Outer: Object(b.Outer), Method: b.Method}
-		})
-		converted.Helper = &HelperCall{Function: helper.Function, Parts: Range(helper.Parts), Bindings: bindings, IsCallback: helper.IsCallback}
+		converted.Helper = &HelperCall{
+			Function: helper.Function,
+			Parts:    Range(helper.Parts),
+			Bindings: convertAll(helper.Bindings, convertBinding),
+			Captured: convertAll(helper.Captured, convertBinding),
+		}
 	}
 	return converted
+}
+
+func convertBinding(b calls.Binding) Binding {
+	return Binding{Inner: Object(b.Inner), Outer: Object(b.Outer), Method: b.Method}
 }
 
 func convertAll[From, To any](items []From, convert func(From) To) []To {

@@ -32,13 +32,14 @@ pub data HelperCall {
   parts: Range,  // those of the helper's parts that run in this step
   bindings: List<Binding>,
 
-  // The helper was passed in, so it shares nothing with this caller but its arguments.
-  is_callback: Bool,
+  // For a closure that another helper made, the bindings of the variables that it captures.
+  captured: List<Binding>,
 }
 
 pub data Timing {
   // A function's steps are divided into parts wherever its caller's calls can come between them, as
-  // they do before its cleanups. The caller then has a step for each part.
+  // they do where it runs the work that it's handed, and before its cleanups. The caller then has a
+  // step for each part.
   part: Size,
 
   // The steps from where this step's helper begins to where the last of its work is done.

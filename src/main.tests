@@ -299,3 +299,16 @@ test "a check that takes a hook is blamed once, and not in each caller" with sce
     `func CheckRadio(f *Fixture) { check(f, nil) }`,
   ]) == ["b.go:2: check: missing f.Settle between PowerOn and Measure"]
 }
+
+test "layers of wrappers don't multiply their work" with scenarios {
+  var layers = ""
+  for n in 0..40 {
+    layers.add("func w{n}(f *Fixture, work func()) \{ w{n + 1}(f, work); w{n + 1}(f, work) }\n")
+  }
+
+  expect findings_on([
+    `func CheckCore(f *Fixture) { w0(f, f.Measure) }`,
+    layers,
+    powered.replace("powered", "w40"),
+  ]) == []
+}

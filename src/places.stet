@@ -1,6 +1,6 @@
 // Works out all the calls that each function makes on each object, including through its helpers.
 import graph
-import ./go_source { Codebase, Function, HelperCall, Object, Range, Step, Timing }
+import ./go_source { Binding, Codebase, Function, HelperCall, Object, Range, Step, Timing }
 import ./rules { Call, Method, PlaceId }
 
 // One function's use of one object.
@@ -187,12 +187,14 @@ type Views = Map<Object, List<Method?>>
 // Returns the caller's objects that one of the helper's objects stands for. A variadic parameter
 // stands for several.
 fn Finder.seen_by_caller(self, helper: HelperCall, object: Object) -> Views {
-  if @codebase.variables[object.variable].function != helper.function {
-    return if helper.is_callback { Views() } else { Map.of_pairs([(object, [none])]) }
+  is_own = @codebase.variables[object.variable].function == helper.function
+  if not is_own and helper.captured.all(binding => binding.inner.variable != object.variable) {
+    return Map.of_pairs([(object, [none])])
   }
 
   // A binding for a field wins over one for the struct that holds it.
-  matching = helper.bindings.filter(
+  bindings: [Binding] = if is_own { helper.bindings } else { helper.captured }
+  matching = bindings.filter(
     binding => binding.inner.variable == object.variable
       and object.path.starts_with(binding.inner.path)
   )
@@ -219,7 +221,9 @@ fn path_endings(codebase: Codebase) -> Set<Text> {
     for step in function.steps {
       if step.call is some(call) { add_endings(edit endings, call.object.path) }
       helper = step.helper else continue
-      for binding in helper.bindings { add_endings(edit endings, binding.outer.path) }
+      for binding in helper.bindings + helper.captured {
+        add_endings(edit endings, binding.outer.path)
+      }
     }
   }
 

@@ -137,11 +137,70 @@ test "a closure that's stored counts where it's written" {
     == "f: On Off"
 }
 
-test "a callback runs amid the calls of the function that it's passed to" {
+test "a callback runs where a helper calls it, or else where it's passed" {
   expect spelled([
     `func a(f *Fixture, retry func(func())) { retry(f.Settle); b(f, func() { f.Measure() }) }`,
     `func b(f *Fixture, work func()) { f.On(); work(); f.Off() }`,
-  ]) == "f: Settle On Off Measure On Off"
+  ]) == "f: Settle On Measure Off"
+}
+
+test "a callback is run amid a method that we can't see into" {
+  expect spelled([`func a(x interface{ Do(func()); Poll() }) { x.Do(x.Poll) }`]) == "x: Do Poll Do"
+}
+
+test "work may be passed to a method, as one of several, or as another type of function" {
+  expect spelled([
+    `func a(f *Fixture) { f.With(Work(f.Settle), func() { f.Measure() }) }`,
+    `func (f *Fixture) With(all ...Work) { f.On(); if len(all) > 0 { for _, w := range all { w() } }; f.Off() }`,
+    `type Work func()`,
+  ]) == "f: With On Settle Measure Off"
+}
+
+test "work that's only compared with nil isn't run" {
+  expect spelled([
+    `func a(f *Fixture) { b(f, f.Off) }`,
+    `func b(f *Fixture, work func()) { if work != nil { f.On() }; _ = work }`,
+  ]) == "f: On"
+}
+
+test "a wrapper may hand its work a field, or a function of its own" {
+  expect spelled([
+    `func a(f *Fixture) { b(&Station{left: f}, func(s *Station, off func()) { s.left.Measure(); off() }) }`,
+    `func b(s *Station, work func(*Station, func())) { s.left.On(); work(s, func() { s.left.Off() }) }`,
+  ]) == "f: On Measure Off"
+}
+
+test "each run of a wrapper that makes its own object has another one" {
+  expect spelled([
+    `func a() { b((*Fixture).Settle); b(func(g *Fixture) { g.Off() }) }`,
+    `func b(work func(*Fixture)) { f := new(Fixture); f.On(); work(f) }`,
+  ]) == "f: On Settle; f: On Off"
+}
+
+test "a variable runs the function that it was last given, or any that a branch gave it" {
+  expect spelled([
+    `func a(f *Fixture, x bool) { w := f.Settle; w = f.Off; if x { w = func() { f.Measure() } }; f.On(); w() }`,
+  ]) == "f: On Off Measure"
+  expect spelled([`func a(f *Fixture) { w := f.Off; w = func() { f.On(); w() }; w() }`])
+    == "f: On Off"
+}
+
+test "a wrapper that retries by calling itself is read once" {
+  expect spelled([
+    `func a(f *Fixture) { b(f, 3, f.Settle) }`,
+    `func b(f *Fixture, n int, work func()) { f.On(); work(); f.Off(); b(f, n-1, work) }`,
+  ]) == "f: On Settle Off"
+}
+
+test "the cleanups of work that a helper runs as a subtest end with that subtest" {
+  for run in [`t.Run("", work)`, `t.Run("", func(t *testing.T) { work(t) })`] {
+    expect spelled([
+      `import "testing"; func a(t *testing.T, f *Fixture) {`,
+      `  b(t, func(t *testing.T) { t.Cleanup(f.Off); f.On() }); f.Measure()`,
+      `}`,
+      "func b(t *testing.T, work func(*testing.T)) \{ {run} }",
+    ]).contains("f: On Off Measure")
+  }
 }
 
 test "a cleanup that's registered down a recursion runs when the test ends" {

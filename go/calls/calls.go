@@ -51,10 +51,9 @@ type MethodCall struct {
 }
 
 type HelperCall struct {
-	Function   int
-	Parts      Range
-	Bindings   []Binding
-	IsCallback bool
+	Function           int
+	Parts              Range
+	Bindings, Captured []Binding
 }
 
 type Binding struct {
@@ -73,12 +72,14 @@ type body struct {
 
 	// What the walk of each function finds.
 	sites       []*site
+	parameters  []*cell // nil for those that aren't functions
 	users       []*body
 	hasCleanups bool
 
 	// What it does when it runs.
 	isStarted              bool
 	steps                  []*step
+	captured               []int
 	stages                 []stage
 	partCount              int
 	ownParts, cleanupParts Range
@@ -94,12 +95,12 @@ type collector struct {
 	// What the survey of the source finds.
 	bodies          []*body
 	bodyBySignature map[*types.Signature]*body
-	calls           []*ast.CallExpr
 	owners          map[*types.Var]*body
 	assignments     map[*types.Var][]value
 	keepers         map[ast.Expr][]ast.Expr // where each of a call's results is assigned
-	isNamedLiteral  map[*ast.FuncLit]bool
-	callbacks       map[*types.Var][]*body
+
+	// The function values that the walks find in each variable.
+	everHeld map[*types.Var][]function
 
 	// Answers that have been worked out already.
 	named   map[*types.Var]*Object
@@ -116,8 +117,7 @@ func Collect(program *load.Program) Codebase {
 		owners:          map[*types.Var]*body{},
 		assignments:     map[*types.Var][]value{},
 		keepers:         map[ast.Expr][]ast.Expr{},
-		isNamedLiteral:  map[*ast.FuncLit]bool{},
-		callbacks:       map[*types.Var][]*body{},
+		everHeld:        map[*types.Var][]function{},
 		named:           map[*types.Var]*Object{},
 		results:         map[result]*Object{},
 		parts:           map[ast.Expr][]part{},
@@ -125,7 +125,6 @@ func Collect(program *load.Program) Codebase {
 	for _, file := range program.Files {
 		c.survey(file, nil)
 	}
-	c.traceFunctionValues()
 	for _, b := range c.bodies {
 		b.sites = c.sitesOf(b)
 	}

@@ -2,6 +2,7 @@ package calls
 
 import (
 	"cmp"
+	"go/ast"
 	"go/types"
 	"slices"
 	"strings"
@@ -11,9 +12,11 @@ import (
 type frame struct {
 	body, caller *body
 	bindings     []Binding
-	isCallback   bool
-	madeUp       []int  // the caller's variables for objects that only the helper names
-	span         *Range // the caller's steps, from the helper's first to its last
+	supplied     map[*cell][]function
+	origin       scope     // where the helper was made, if it's a closure that another helper handed over
+	captured     []Binding // for the variables that a closure captures
+	madeUp       []int     // the caller's variables for objects that only the helper names
+	span         *Range    // the caller's steps, from the helper's first to its last
 }
 
 func (f *frame) cover(step int) {
@@ -23,11 +26,84 @@ func (f *frame) cover(step int) {
 	f.span.Last = step
 }
 
+// bind pairs a helper's objects with its caller's. The arguments and the receiver each have a scope.
+func (c *collector) bind(f *frame, t target, call *ast.CallExpr, in, receiverScope scope) {
+	for _, b := range append(c.inputs(t), c.outputs(call, f.body)...) {
+		if c.variables[b.Inner.Variable] == f.body.signature.Recv() {
+			f.bindings = append(f.bindings, c.bindingsIn(receiverScope, b)...)
+		} else {
+			f.bindings = append(f.bindings, c.bindingsIn(in, b)...)
+		}
+	}
+	for _, id := range f.body.captured {
+		outer := Object{Variable: id, TypeName: typeName(c.variables[id].Type())}
+		f.captured = append(f.captured, c.bindingsIn(f.origin, Binding{Inner: Object{Variable: id}, Outer: outer})...)
+	}
+}
+
+// supply fills a helper's parameters, and returns the functions that are passed as some other type.
+func (f *frame) supply(args [][]function, in scope) (others []function) {
+	f.supplied = map[*cell][]function{}
+	for i, arg := range args {
+		parameters := f.body.parameters
+		if len(parameters) > 0 && parameters[min(i, len(parameters)-1)] != nil {
+			parameter := parameters[min(i, len(parameters)-1)]
+			f.supplied[parameter] = append(f.supplied[parameter], seenThrough(arg, in)...)
+		} else {
+			others = append(others, seenThrough(arg, in)...)
+		}
+	}
+	return others
+}
+
+// findCaptured lists the variables of enclosing functions that a closure's steps use.
+func (c *collector) findCaptured(b *body) {
+	note := func(object Object) {
+		owner := c.owners[c.variables[object.Variable]]
+		if owner != nil && owner != b && !slices.Contains(b.captured, object.Variable) {
+			b.captured = append(b.captured, object.Variable)
+		}
+	}
+	for _, s := range b.steps {
+		if s.call != nil {
+			note(s.call.Object)
+		}
+		if s.frame != nil {
+			for _, binding := range slices.Concat(s.frame.bindings, s.frame.captured) {
+				note(binding.Outer)
+			}
+		}
+	}
+}
+
+// objectsIn returns the objects that one of a scope stands for, at least as far as a method goes.
+func (c *collector) objectsIn(in scope, object Object, method *int) []Object {
+	var objects []Object
+	for _, b := range c.bindingsIn(in, Binding{Outer: object, Method: method}) {
+		if b.Inner.Path == "" {
+			objects = append(objects, b.Outer)
+		}
+	}
+	return objects
+}
+
+// bindingsIn takes a binding to an object of a scope, and returns the bindings to those outside it.
+func (c *collector) bindingsIn(in scope, b Binding) []Binding {
+	if len(in) == 0 {
+		return []Binding{b}
+	}
+	var bindings []Binding
+	for _, outer := range c.translate(b, in[0]) {
+		bindings = append(bindings, c.bindingsIn(in[1:], outer)...)
+	}
+	return bindings
+}
+
 // translate takes a binding to one of a helper's objects, and returns the bindings to its caller's.
 func (c *collector) translate(b Binding, f *frame) []Binding {
 	v := c.variables[b.Outer.Variable]
 	if c.owners[v] != f.body {
-		return []Binding{b}
+		return c.bindingsIn(f.origin, b)
 	}
 	var whole, fields []Binding
 	longest := 0

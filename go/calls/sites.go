@@ -2,28 +2,58 @@ package calls
 
 import (
 	"go/ast"
+	"go/token"
+	"go/types"
 	"slices"
 )
 
 // A site is a point at which a function runs another.
 type site struct {
-	call      *ast.CallExpr
-	callbacks []ast.Expr
+	call   *ast.CallExpr
+	line   int
+	callee []function
+	args   [][]function
 }
 
-// A walker lists one function's sites.
+// unseen stands for a call that's made by code that we can't see or follow.
+var unseen = &ast.CallExpr{}
+
+// A walker lists one function's sites, and follows function values through its variables.
 type walker struct {
 	*collector
 	body            *body
 	sites, deferred []*site
+	holdings        map[*types.Var]*cell // what each variable holds at this point
 }
 
 // sitesOf lists a function's sites in source order, except that the deferred ones come last.
 func (c *collector) sitesOf(b *body) []*site {
-	w := &walker{collector: c, body: b}
+	w := &walker{collector: c, body: b, holdings: map[*types.Var]*cell{}}
+	b.parameters = make([]*cell, b.signature.Params().Len())
+	for i := range b.parameters {
+		if takesFunctions(b.signature, i) {
+			b.parameters[i] = &cell{owner: b, isSupplied: true}
+			w.hold(b.signature.Params().At(i), b.parameters[i])
+		}
+	}
 	w.walk(b.block)
 	slices.Reverse(w.deferred)
 	return append(w.sites, w.deferred...)
+}
+
+func takesFunctions(signature *types.Signature, parameter int) bool {
+	t := signature.Params().At(parameter).Type()
+	if list, ok := t.(*types.Slice); ok && signature.Variadic() && parameter == signature.Params().Len()-1 {
+		t = list.Elem()
+	}
+	return is[*types.Signature](t)
+}
+
+func is[T types.Type](t types.Type) (ok bool) {
+	if t != nil {
+		_, ok = t.Underlying().(T)
+	}
+	return ok
 }
 
 func (w *walker) walk(root ast.Node) {
@@ -31,13 +61,25 @@ func (w *walker) walk(root ast.Node) {
 		switch node := node.(type) {
 		case *ast.DeferStmt:
 			w.call(node.Call, &w.deferred)
-		case *ast.CallExpr:
-			w.call(node, &w.sites)
-		case *ast.FuncLit:
-			// We can't see where a literal that's stored or returned runs, so it counts where it's written.
-			if !w.isNamedLiteral[node] {
-				w.call(mention(node), &w.sites)
+		case *ast.AssignStmt:
+			w.assignAll(node.Lhs, node.Rhs)
+		case *ast.ValueSpec:
+			var names []ast.Expr
+			for _, name := range node.Names {
+				names = append(names, name)
 			}
+			w.assignAll(names, node.Values)
+		case *ast.RangeStmt:
+			if node.Value == nil || !is[*types.Slice](w.Info.TypeOf(node.X)) {
+				return true
+			}
+			w.assignAll([]ast.Expr{node.Value}, []ast.Expr{node.X})
+			w.walk(node.Body)
+		case *ast.BinaryExpr: // Comparing a function with nil doesn't run it.
+			w.evaluate(node.X)
+			w.evaluate(node.Y)
+		case *ast.CallExpr, *ast.FuncLit, *ast.Ident:
+			w.store(w.evaluate(node.(ast.Expr)), node)
 		default:
 			return true
 		}
@@ -45,45 +87,131 @@ func (w *walker) walk(root ast.Node) {
 	})
 }
 
-func (w *walker) call(call *ast.CallExpr, sites *[]*site) {
-	s := &site{call: call}
-	w.walkOperand(call.Fun)
-	for _, arg := range call.Args {
-		w.walkOperand(arg)
-		if w.use(mention(arg)) {
-			s.callbacks = append(s.callbacks, arg)
+// evaluate lists the sites in an expression, and returns the functions that it may stand for. A
+// variadic parameter and its elements stand for all that were passed.
+func (w *walker) evaluate(expr ast.Expr) []function {
+	var held []function
+	switch expr := ast.Unparen(expr).(type) {
+	case *ast.FuncLit:
+	case *ast.Ident:
+		held = w.heldBy(expr)
+	case *ast.SelectorExpr:
+		w.walk(expr.X)
+	case *ast.IndexExpr:
+		held = w.evaluate(expr.X)
+		w.walk(expr.Index)
+	case *ast.CallExpr:
+		if w.Info.Types[expr.Fun].IsType() && len(expr.Args) == 1 {
+			return w.evaluate(expr.Args[0])
 		}
+		w.call(expr, &w.sites)
+	default:
+		w.walk(expr)
 	}
-	w.use(call)
+	if t := w.targetOf(&ast.CallExpr{Fun: expr}); t.body != nil || t.method != "" {
+		return []function{{expr: expr}}
+	}
+	return held
+}
+
+func (w *walker) evaluateAll(exprs []ast.Expr) [][]function {
+	var values [][]function
+	for _, expr := range exprs {
+		values = append(values, w.evaluate(expr))
+	}
+	return values
+}
+
+func (w *walker) call(call *ast.CallExpr, sites *[]*site) {
+	s := &site{call: call, line: w.lineOf(call.Lparen), callee: w.evaluate(call.Fun), args: w.evaluateAll(call.Args)}
+	if name, ok := call.Fun.(*ast.Ident); ok && w.Info.Uses[name] == types.Universe.Lookup("len") {
+		return
+	}
+	w.use(slices.Concat(s.args...))
+	w.use(s.callee)
 	*sites = append(*sites, s)
 }
 
-func (w *walker) walkOperand(expr ast.Expr) {
-	if _, isLiteral := ast.Unparen(expr).(*ast.FuncLit); !isLiteral {
-		w.walk(expr)
+// store is for functions that go where we can't follow, as into a field or a list. They count as run
+// here. A method value or a declared function that's put straight there doesn't count at all.
+func (w *walker) store(functions []function, at ast.Node) {
+	for _, f := range functions {
+		if _, isLiteral := w.definitionOf(f.expr).(*ast.FuncLit); isLiteral || f.cell != nil {
+			w.use([]function{f})
+			w.sites = append(w.sites, &site{call: unseen, line: w.lineOf(at.Pos()), callee: []function{f}})
+		}
 	}
 }
 
-// use notes what a call runs, and returns whether that's something we know.
-func (w *walker) use(call *ast.CallExpr) bool {
-	t := w.targetOf(call)
-	if t.receiver != nil {
-		w.methodID(t.method) // A rule lists its methods in the order that the source first has them.
+func (w *walker) assignAll(targets, exprs []ast.Expr) {
+	for _, target := range targets {
+		if _, isName := target.(*ast.Ident); !isName {
+			w.walk(target)
+		}
 	}
-	if t.body != nil {
-		t.body.users = append(t.body.users, w.body)
+	for i, functions := range w.evaluateAll(exprs) {
+		if i < len(targets) {
+			w.assignFunctions(targets[i], functions)
+		}
 	}
-	w.body.hasCleanups = w.body.hasCleanups || t.isCleanup
-	return t.receiver != nil || t.body != nil
 }
 
-// mention makes up a call for a function value whose real call we can't see.
-func mention(expr ast.Expr) *ast.CallExpr {
-	return &ast.CallExpr{Fun: expr, Lparen: expr.Pos()}
+func (w *walker) assignFunctions(target ast.Expr, functions []function) {
+	name, _ := target.(*ast.Ident)
+	if name != nil && name.Name == "_" {
+		return
+	}
+	v, _ := w.Info.ObjectOf(name).(*types.Var)
+	if w.owners[v] != w.body {
+		w.store(functions, target)
+		return
+	}
+	if earlier := w.holdings[v]; earlier != nil && v.Parent().Innermost(target.Pos()) != v.Parent() {
+		functions = append([]function{{cell: earlier}}, functions...) // This branch may not be taken.
+	}
+	if functions != nil || w.holdings[v] != nil {
+		w.hold(v, &cell{owner: w.body, functions: functions})
+	}
 }
 
-func isMention(call *ast.CallExpr) bool { return !call.Rparen.IsValid() }
+func (w *walker) hold(v *types.Var, held *cell) {
+	w.holdings[v] = held
+	w.everHeld[v] = append(w.everHeld[v], function{cell: held})
+}
 
-func (c *collector) lineOf(call *ast.CallExpr) int {
-	return c.Positions.PositionFor(call.Lparen, false).Line
+// heldBy returns what a variable holds. For a closure that captures it, that's all it's ever given.
+func (w *walker) heldBy(name *ast.Ident) []function {
+	v, _ := w.Info.Uses[name].(*types.Var)
+	if w.owners[v] != w.body {
+		return w.everHeld[v]
+	}
+	if held := w.holdings[v]; held != nil {
+		return []function{{cell: held}}
+	}
+	return nil
+}
+
+// use notes that some functions are run, or handed to code that may run them.
+func (w *walker) use(functions []function) {
+	for _, f := range functions {
+		if f.cell != nil {
+			if !f.cell.isUsed {
+				f.cell.isUsed = true
+				w.use(f.cell.functions)
+			}
+			continue
+		}
+		t := w.targetOf(&ast.CallExpr{Fun: f.expr})
+		if t.receiver != nil {
+			w.methodID(t.method) // A rule lists its methods in the order that the source first has them.
+		}
+		if t.body != nil && t.body != w.body {
+			t.body.users = append(t.body.users, w.body)
+		}
+		w.body.hasCleanups = w.body.hasCleanups || t.isCleanup
+	}
+}
+
+func (c *collector) lineOf(position token.Pos) int {
+	return c.Positions.PositionFor(position, false).Line
 }

@@ -1,11 +1,15 @@
 package calls
 
-import "slices"
+import (
+	"go/ast"
+	"slices"
+)
 
 // An event is one thing that a function does. Just one of its fields is set.
 type event struct {
 	step    *step
 	cleanup *cleanup
+	pause   *pause
 }
 
 // A step makes a method call, or runs some parts of a helper, or both.
@@ -17,43 +21,91 @@ type step struct {
 	part  int    // of the function that has this step
 }
 
-// A cleanup is work that's left for the end of a test.
-type cleanup struct {
-	test   *Object // This is nil if the source has no name for it.
-	events []event
-	stages []stage
+// A pause is a point that each caller fills in for itself. Either it calls a cell that the caller
+// supplies, or a subtest ends, on which the caller's work may have registered cleanups.
+type pause struct {
+	cell      *cell
+	site      *site
+	scope     scope // of the site
+	endedTest *Object
+}
+
+func hasPause(events []event) bool {
+	return slices.ContainsFunc(events, func(e event) bool {
+		return e.pause != nil || e.cleanup != nil && hasPause(e.cleanup.events)
+	})
 }
 
 // A stage is what a caller sees of a function: a part of its steps that nothing else can come between,
-// and the cleanups that it registers meanwhile.
+// the cleanups that it registers meanwhile, and any pause that comes next.
 type stage struct {
 	part     int
 	cleanups []*cleanup
+	pause    *pause
 }
+
+// isRecursing reports whether a function that's been called is still being worked out.
+func (b *body) isRecursing() bool { return b.stages == nil }
 
 // layOut puts a function's steps in the order that they run, and divides them into parts.
 func (b *body) layOut(events []event) {
 	b.stages = b.addStages(events)
 	b.ownParts = Range{0, b.partCount - 1}
-	for _, s := range slices.Backward(b.stages) {
-		for _, c := range slices.Backward(s.cleanups) {
-			c.stages = b.addStages(c.events)
-		}
-	}
+	b.addCleanups(b.stages)
 	b.cleanupParts = Range{b.ownParts.Last + 1, b.partCount - 1}
 }
 
 func (b *body) addStages(events []event) []stage {
-	current := stage{part: b.partCount}
-	b.partCount++
+	stages := []stage{b.newStage()}
 	for _, e := range events {
-		if e.cleanup != nil {
-			current.register(e.cleanup)
-		} else {
+		switch current := &stages[len(stages)-1]; {
+		case e.step != nil:
 			b.addStep(e.step, current.part)
+		case e.cleanup != nil:
+			current.register(e.cleanup)
+		default:
+			current.pause = e.pause
+			stages = append(stages, b.newStage())
 		}
 	}
-	return []stage{current}
+	dropRepeats(stages)
+	return stages
+}
+
+// Layers of wrappers that each run their work twice would double the pauses at each layer. So of
+// those that come from one call in the source, only the first few and the last are kept.
+const maxRepeats = 32
+
+func dropRepeats(stages []stage) {
+	type source struct {
+		cell *cell
+		call *ast.CallExpr
+	}
+	positions := map[source][]int{}
+	for at, s := range stages[:len(stages)-1] {
+		key := source{cell: s.pause.cell}
+		if s.pause.site != nil {
+			key.call = s.pause.site.call
+		}
+		if earlier := positions[key]; len(earlier) >= maxRepeats {
+			stages[earlier[len(earlier)-1]].pause = nil
+		}
+		positions[key] = append(positions[key], at)
+	}
+}
+
+func (b *body) newStage() stage {
+	b.partCount++
+	return stage{part: b.partCount - 1}
+}
+
+func (b *body) addCleanups(stages []stage) {
+	for _, s := range slices.Backward(stages) {
+		for _, c := range slices.Backward(s.cleanups) {
+			c.stages = b.addStages(c.events)
+			b.addCleanups(c.stages)
+		}
+	}
 }
 
 func (b *body) addStep(s *step, part int) {
@@ -64,47 +116,16 @@ func (b *body) addStep(s *step, part int) {
 	b.steps = append(b.steps, s)
 }
 
-// register joins cleanups that run back to back, so that layers of helpers don't multiply them.
-func (s *stage) register(c *cleanup) {
-	if n := len(s.cleanups); n > 0 && isSameTest(s.cleanups[n-1].test, c.test) {
-		s.cleanups[n-1].events = append(c.events, s.cleanups[n-1].events...)
-	} else {
-		s.cleanups = append(s.cleanups, c)
-	}
-}
-
-func isSameTest(a, b *Object) bool { return a == b || a != nil && b != nil && *a == *b }
-
-// endTests runs the cleanups of the tests that are over, the last one first, after the other events.
-func endTests(events []event, isOver func(test *Object) bool) []event {
-	var others, last []event
-	for _, e := range events {
-		if e.cleanup != nil && isOver(e.cleanup.test) {
-			last = append(e.cleanup.events, last...)
-		} else {
-			others = append(others, e)
-		}
-	}
-	return append(others, last...)
-}
-
-// markCleanups notes that a function may register a cleanup, and so may all that use it.
-func markCleanups(b *body) {
-	b.hasCleanups = true
-	for _, user := range b.users {
-		if !user.hasCleanups {
-			markCleanups(user)
-		}
-	}
-}
-
 func (b *body) exportedSteps() []Step {
 	steps := make([]Step, len(b.steps))
 	for at, s := range b.steps {
 		steps[at] = Step{Line: s.line, Call: s.call, Timing: Timing{Part: s.part, Span: Range{at, at}}}
 		if f := s.frame; f != nil {
 			steps[at].Timing.Span = *f.span
-			steps[at].Helper = &HelperCall{Function: f.body.id, Parts: *s.parts, Bindings: f.bindings, IsCallback: f.isCallback}
+			steps[at].Helper = &HelperCall{Function: f.body.id, Parts: *s.parts, Bindings: f.bindings}
+			if len(f.origin) > 0 {
+				steps[at].Helper.Captured = f.captured
+			}
 		}
 	}
 	return steps

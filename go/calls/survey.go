@@ -51,8 +51,6 @@ func (c *collector) survey(root ast.Node, owner *body) {
 			for i, target := range node.Lhs {
 				c.assign(target, valueAt(node.Rhs, i), owner)
 			}
-		case *ast.CallExpr:
-			c.calls = append(c.calls, node)
 		case *ast.ReturnStmt:
 			if owner != nil {
 				owner.returns = append(owner.returns, node)
