@@ -312,3 +312,73 @@ test "layers of wrappers don't multiply their work" with scenarios {
     powered.replace("powered", "w40"),
   ]) == []
 }
+
+const start =
+  `func start(f *Fixture) func() { f.PowerOn(); f.Settle(); return func() { f.PowerOff() } }`
+
+const check_core = `func CheckCore(f *Fixture) { stop := start(f); defer stop(); f.Measure() }`
+
+test "a check may leave powering off to a function that a helper returns" with scenarios {
+  expect report_on([
+    start,
+    check_core,
+    `func begin(f *Fixture) func() { f.PowerOn(); f.Settle(); return f.PowerOff }`,
+    `func CheckRadio(f *Fixture) { defer begin(f)(); f.Measure() }`,
+    `func open() (*Fixture, func()) { f := &Fixture{}; f.PowerOn(); f.Settle(); return f, func() { f.PowerOff() } }`,
+    `func CheckUSB() { f, done := open(); f.Measure(); done() }`,
+  ]) == "0 exceptions to 8 habits in 18 functions\n"
+}
+
+test "a check that defers a returned function supports the habit" with scenarios {
+  expect report_on([leak, start, check_core]) == """
+    b.go:2: Leak: missing f.PowerOff after Measure
+      habit of Fixture: 7 supporting, 1 breaking (87%)
+      and 7 more
+
+    1 exception to 8 habits in 14 functions
+
+    """
+}
+
+test "a caller that throws a returned function away is blamed, and nobody else" with scenarios {
+  opening = each("start(f)", "_ = start(f)", "stop := start(f); _ = stop")
+  other = each("", check_core)
+  expect findings_on(["func CheckLeak(f *Fixture) \{ {opening}; f.Measure() }", start, other])
+    == ["b.go:2: CheckLeak: missing f.PowerOff after Measure"]
+}
+
+test "a caller that throws it away is blamed even if the helper does all the rest" with scenarios {
+  expect findings_on([
+    `func CheckLeak() { whole() }`,
+    `func whole() func() { f := &Fixture{}; f.PowerOn(); f.Settle(); f.Measure(); return f.PowerOff }`,
+  ]) == ["b.go:2: CheckLeak: missing f.PowerOff after Measure (through whole)"]
+}
+
+test "a caller that calls a returned function before it measures is blamed" with scenarios {
+  expect findings_on([
+    `func CheckEarly(f *Fixture) { stop := start(f); stop(); f.Measure() }`,
+    start,
+    check_core,
+  ])
+    == [
+      "b.go:2: CheckEarly: missing f.Measure between Settle and PowerOff (through start.func)",
+      "b.go:2: CheckEarly: missing f.PowerOff after Measure",
+    ]
+}
+
+test "a helper and the function that it returns complete each other" with scenarios {
+  expect findings_on([
+    `func zero(f *Fixture) func() { f.PowerOn(); f.Settle(); f.Measure(); return func() { f.Measure(); f.PowerOff() } }`,
+    `func CheckCore(f *Fixture) { defer zero(f)() }`,
+    `func Uncalled(f *Fixture) func() { f.PowerOn(); f.Settle(); f.Measure(); return func() { f.PowerOff() } }`,
+  ]) == []
+}
+
+test "work that a wrapper never runs is missing, and isn't blamed itself" with scenarios {
+  found = findings_on([
+    `func CheckCore(f *Fixture) { skip(f, func() { f.Measure() }) }`,
+    `func skip(f *Fixture, work func()) { f.PowerOn(); f.Settle(); f.PowerOff() }`,
+  ])
+  expect found.has("b.go:3: skip: missing f.Measure between Settle and PowerOff")
+  expect found.all(finding => finding.contains("missing f.Measure"))
+}
