@@ -8,11 +8,15 @@ import ./snippets
 
 type When = now | deferred | cleanup
 
-// A function value. `work` is the one that the enclosing helper was handed.
+// A function value. `work` is the one that was last returned here, or else handed to this helper.
 type Value = method | closure(List<Act>) | work
 
 // What a function does. Each `method` is a different one.
-type Act = run(When, Value) | helper(When, List<Act>, Value) | subtest(List<Act>)
+type Act =
+  | run(When, Value)
+  | helper(When, List<Act>, Value)
+  | start(List<Act>, handed: Value, returned: Value)
+  | subtest(List<Act>)
 
 // The calls that some code makes, and those that it leaves for the end of the test, in order.
 data Trace { calls: List<Size> = [], cleanups: List<Size> = [] }
@@ -24,7 +28,12 @@ fn Trace.then(self, next: Trace) -> Trace {
 fn Trace.to_end_of_test(self) -> List<Size> { @calls + @cleanups }
 
 // A function's statements, and what running them does. It names the fixture, so it's counted.
-data Body { code: Text = "f.Name(); ", done: Trace = Trace {}, deferred: Trace = Trace {} }
+data Body {
+  code: Text = "f.Name(); ",
+  done: Trace = Trace {},
+  deferred: Trace = Trace {},
+  result: Trace = Trace {},  // what running the function that it returns does
+}
 
 fn Body.trace(self) -> Trace { @done.then(@deferred) }
 
@@ -94,8 +103,8 @@ fn Writer.function(edit self, value: Value, work: Function) -> Function {
   }
 }
 
-fn Writer.body(edit self, acts: [Act], work: Function) -> Body {
-  var body = Body {}
+fn Writer.body(edit self, acts: [Act], first_work: Function, result: Value? = none) -> Body {
+  var body = Body {}, work = first_work
   for act in acts {
     match act {
       :run(when, value) => {
@@ -111,12 +120,30 @@ fn Writer.body(edit self, acts: [Act], work: Function) -> Body {
         )
         body.add(when, name, helper.trace(), "t, f, {handed.code}")
       }
+      :start(inside, value, returned) => {
+        handed = @function(value, work)
+        helper = @body(inside, Function { code: "work", trace: handed.trace }, returned)
+        name = "h{@declarations.size}"
+        kind = "func({@parameters()})"
+        @declarations.push(
+          "func {name}(t *testing.T, f *Fixture, work {kind}) {kind} \{ {helper.code}}"
+        )
+        body.add(:now, "{name}s := {name}", helper.trace(), "t, f, {handed.code}")
+        body.code.add("_ = {name}s; ")
+        work = Function { code: "{name}s", trace: helper.result }
+      }
       :subtest(inside) => {
         subtest = @body(inside, @literal(Body {}))
         arguments = "\"\", func(t *testing.T) \{ {subtest.code}}"
         body.add(:now, "t.Run", Trace { calls: subtest.trace().to_end_of_test() }, arguments)
       }
     }
+  }
+
+  if result is some(value) {
+    function = @function(value, work)
+    body.code.add("return {function.code} ")
+    body.result = function.trace
   }
 
   body
@@ -165,7 +192,7 @@ test "each call counts at the point where it really runs" (acts: List<Act>, take
   expect seen.size <= drawn.run.size
 }
 
-fn rules_among(methods: [Method]) -> List<Rule> {
+fn rules_among(methods: [Method], also_expected: [Method]) -> List<Rule> {
   var triggers = List<Trigger>()
   for a in methods {
     triggers.extend([:before(a), :after(a), :together([a])])
@@ -174,7 +201,7 @@ fn rules_among(methods: [Method]) -> List<Rule> {
     }
   }
 
-  methods.flat_map(
+  (methods + also_expected).flat_map(
     expected => triggers
       .filter(trigger => not trigger.methods().has(expected))
       .map(trigger => Rule { expected, trigger })
@@ -193,7 +220,10 @@ test "a test is blamed just when its run breaks a rule, and is counted once" (
   survey = Survey(places.find(drawn.codebase))
   real = List.filled_by(drawn.run.size, step => Call { method: drawn.run[step], line: 1, step })
   picked = Set.of(picks.map(pick => once[Int(pick) % once.size])).keys()
-  for rule in rules_among(picked) {
+  never_run = List<Method>
+    .filled_by(drawn.codebase.methods.size, method => method)
+    .filter(method => drawn.codebase.methods[method].starts_with("M") and not drawn.run.has(method))
+  for rule in rules_among(picked, never_run.first_items(2)) {
     occasions = rule.occasions(real)
     is_broken = occasions.any(occasion => occasion.answer is none)
     found = survey.weigh(rule, fixture_places(survey))
@@ -210,7 +240,7 @@ test "each caller of a wrapper gets its own work, and no other's" (
   var writer = Writer { takes_arguments }
   nothing = writer.literal(Body {})
   handed = [writer.function(works[0], nothing), writer.function(works[1], nothing)]
-  shared = writer.body(wrapper + [:run(:now, :work)], Function { code: "work", trace: Trace {} })
+  shared = writer.body([Act.run(:now, :work)] + wrapper, Function { code: "work", trace: Trace {} })
   codebase = snippets.codebase_of([
     "import \"testing\"; func A(t *testing.T, f *Fixture) \{ wrap(t, f, {handed[0].code}) }",
     "func B(t *testing.T, f *Fixture) \{ wrap(t, f, {handed[1].code}) }",
