@@ -16,6 +16,8 @@
 5. Dropping a rule that a stronger one implies never hides an exception.
 6. If some of my code couldn't be understood, I'm told, and the run doesn't pass as clean.
 7. One caller's work never counts as present for another caller.
+8. A check that really leaves the fixture on is still reported, whether it's written with a cleanup, a
+   returned function or a wrapper.
 
 ## Other rules
 Objects and calls:
@@ -29,6 +31,8 @@ Objects and calls:
   after the deferred calls, whichever helper registered it. The last one registered runs first.
 - A closure or a method value runs where it's called. One that's handed to a helper runs where that
   helper calls, defers or registers it, and counts for the caller that handed it over and for no other.
+- A function that a helper returns runs where the caller calls, defers or registers it. If the helper
+  has several `return`s, each one's function runs, in source order.
 - A local variable holds the function that it was last given. One that's given in a branch or a loop is
   added to what it held, and a closure that captures the variable sees all that it's ever given.
 - If a function goes to a dependency's method, that method's call counts both before and after it.
@@ -43,8 +47,10 @@ Who is counted:
 - If some caller supplies what a helper lacks, the helper is excused and its callers are judged
   instead. Another helper that follows the rule by itself excuses nobody, unless the two are under
   way at once, as a wrapper and its work are, and as a helper is until its cleanups have run.
-- An object that a wrapper makes and hands to its work belongs to the wrapper's caller too, under the
-  wrapper's name for it.
+- A caller that throws away a returned function is blamed for what that would have supplied, and the
+  helper is excused. A function value that never runs isn't blamed for what its caller would have done.
+- An object that a helper makes, and hands to its work or keeps in a function that it returns, belongs
+  to the helper's caller too, under the helper's name for it.
 - A function whose helper is blamed is not listed as following that rule.
 - A function is counted only for the objects that it names, or that a helper within two levels names.
   A call that's farther than that down a recursion is present, but makes no rule apply.

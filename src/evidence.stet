@@ -66,8 +66,8 @@ pub fn Survey.new(take places: List<Place>) -> Survey {
   var positions = List.filled(places.size, Map<Method, List<Size>>())
   var callers = List.filled(places.size, List<PlaceId>())
   for id, place in places {
-    for at, call in place.calls {
-      positions[id].get_or_insert(call.method, []).push(at)
+    for at, call in place.calls { positions[id].get_or_insert(call.method, []).push(at) }
+    for call in place.calls + place.skipped {
       if call.helper is some(helper) and helper != id and callers[helper].last() != id {
         callers[helper].push(id)
       }
@@ -182,10 +182,19 @@ fn Survey.fragments(self, rule: Rule, demands: Demands) -> Set<PlaceId> {
   }
 
   completed = callers.keys().flat_map(caller => @completed_by(caller, rule, demands, broken))
-  graph.reachable(
+  var found = graph.reachable(
     completed,
     fragment => helpers_among(demands[fragment].filter(demand => demand.is_open), broken),
   )
+
+  // A function that's thrown away had no chance to be completed.
+  for caller in callers {
+    found.extend(
+      @places[caller].skipped.filter_map(call => call.helper).filter(helper => broken.has(helper))
+    )
+  }
+
+  found
 }
 
 // Returns the broken helpers to which a caller supplies what they lack.
@@ -197,7 +206,10 @@ fn Survey.completed_by(
   broken: Set<PlaceId>,
 ) -> List<PlaceId> {
   place = @places[caller]
-  calls = @calls_of(caller, rule.methods())
+  methods = rule.methods()
+
+  // It's the caller's fault, and not a helper's, if it throws away the function that would do that.
+  calls = @calls_of(caller, methods) + place.skipped.filter(call => methods.has(call.method))
 
   // A helper that follows the rule by itself is left out. Otherwise a function that runs one test
   // after another would let each good test excuse the bad ones.

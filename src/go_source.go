@@ -28,7 +28,7 @@ func convertFunction(f calls.Function) Function {
 }
 
 func convertStep(step calls.Step) Step {
-	converted := Step{Line: step.Line, Timing: Timing{Part: step.Timing.Part, Span: Range(step.Timing.Span)}}
+	converted := Step{Line: step.Line, Timing: Timing{Part: step.Timing.Part, Span: Range(step.Timing.Span)}, IsSkipped: step.IsSkipped}
 	if call := step.Call; call != nil {
 		converted.Call = &MethodCall{Object: Object(call.Object), Method: call.Method}
 	}

@@ -42,12 +42,21 @@ pub data Timing {
   // step for each part.
   part: Size,
 
-  // The steps from where this step's helper begins to where the last of its work is done.
+  // The steps from where this step's helper begins to where the last of its work is done, which
+  // includes any function that it returns.
   span: Range,
 }
 
 // A call of one of the codebase's own methods has both a call and a helper.
-pub data Step { line: Size, call: MethodCall?, helper: HelperCall?, timing: Timing }
+pub data Step {
+  line: Size,
+  call: MethodCall?,
+  helper: HelperCall?,
+  timing: Timing,
+
+  // It never runs, since it belongs to a function value that was thrown away. Such steps come last.
+  is_skipped: Bool,
+}
 
 // The steps are in source order, then the deferred calls, and then the cleanups, as they run.
 pub data Function { name: Text, file: Text, steps: List<Step> }

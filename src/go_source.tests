@@ -55,7 +55,9 @@ const varied: List<Str> = [
   `type S struct { * F ; n * S } ; func mk ( f * F ) ( s * S , e error ) { return & S { F : f } , nil } ;`,
   `func all ( i I , r ... * F ) { for _ , f := range r { f . On ( ) } ; i . ( * F ) . On ( ) } ;`,
   `func with ( w func ( * F ) ) { s , _ := mk ( nil ) ; w ( s . n . F ) ; all ( s , s . F ) } ;`,
-  `func a ( ) { g := func ( f * F ) { defer ( * F ) . On ( f . On ( ) ) } ; with ( g ) }`,
+  `func a ( ) { g := func ( f * F ) { defer ( * F ) . On ( f . On ( ) ) } ; with ( g ) } ;`,
+  `func up ( f * F , w ... func ( ) ) ( func ( ) , error ) { return func ( ) { w [ 0 ] ( ) } , nil } ;`,
+  `func b ( f * F ) { s , _ := up ( f , a ) ; if s != nil { s , _ = up ( f , s ) } ; defer s ( ) }`,
 ]
 
 test "code with mistakes in it is read as far as it goes" (position: u16) {

@@ -361,8 +361,8 @@ test "a caller that calls a returned function before it measures is blamed" with
     check_core,
   ])
     == [
-      "b.go:2: CheckEarly: missing f.Measure between Settle and PowerOff (through start.func)",
       "b.go:2: CheckEarly: missing f.PowerOff after Measure",
+      "b.go:2: CheckEarly: missing f.Measure between Settle and PowerOff (through start.func)",
     ]
 }
 

@@ -9,6 +9,9 @@ pub data Place {
   object: Object,
   calls: List<Call>,
 
+  // The calls that it would make too, if it ran the function values that it throws away.
+  skipped: List<Call> = [],
+
   // How many helpers down the object is first named. It's 0 if this function calls it or passes it.
   distance: Size = 0,
 
@@ -122,7 +125,7 @@ fn Finder.places_in(self, function: Size) -> Map<ObjectKey, Place> {
   for at, step in steps {
     if step.call is some(call) {
       direct = Call { method: call.method, line: step.line, step: at }
-      merge(edit found, Place { function, object: call.object, calls: [direct] })
+      merge(edit found, Place { function, object: call.object, calls: [direct] }, step.is_skipped)
     }
 
     helper = step.helper else continue
@@ -134,7 +137,7 @@ fn Finder.places_in(self, function: Size) -> Map<ObjectKey, Place> {
 
         is_passed = helper.bindings.any(binding => binding.outer == object)
         distance = if is_passed { 0 } else { @places[id].distance + 1 }
-        merge(edit found, Place { function, object, calls, distance })
+        merge(edit found, Place { function, object, calls, distance }, step.is_skipped)
       }
     }
   }
@@ -171,10 +174,12 @@ fn Finder.calls_through(
   })
 }
 
-fn merge(edit found: Map<ObjectKey, Place>, take later: Place) {
+fn merge(edit found: Map<ObjectKey, Place>, take later: Place, is_skipped: Bool) {
+  if is_skipped { swap(edit later.calls, edit later.skipped) }
   key = key_of(later.object)
   if edit found.get(key) is some(place) {
     place.calls.extend(later.calls)
+    place.skipped.extend(later.skipped)
     place.distance = min(place.distance, later.distance)
   } else {
     found[key] = later

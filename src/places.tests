@@ -185,6 +185,51 @@ test "a variable runs the function that it was last given, or any that a branch 
     == "f: On Off"
 }
 
+test "a returned function runs on the objects of the call that returned it" {
+  expect spelled([
+    `func a(f, g *Fixture) { x, y := b(f), c(&Station{left: g}); f.Settle(); g.Measure(); y(); x() }`,
+    `func b(f *Fixture) (off func()) { f.On(); off = f.Off; return }`,
+    `func c(s *Station) func() { off := b(s.left); return func() { off() } }`,
+  ]) == "f: On Settle Off; g: On Measure Off"
+}
+
+test "every function that a helper may return counts, in source order" {
+  expect spelled([
+    `func a(f *Fixture) { off, _ := b(f); defer off(); f.On() }`,
+    `func b(f *Fixture) (func(), error) { if f == nil { return func() {}, nil }; if f != nil { return f.Settle, nil }; return c(f) }`,
+    `func c(f *Fixture) (func(), error) { return f.Off, nil }`,
+  ]) == "f: On Settle Off"
+}
+
+test "a wrapper runs what its work returns" {
+  expect spelled([
+    `func a(f *Fixture) { b(f, func(g *Fixture) func() { g.On(); return g.Off }) }`,
+    `func b(f *Fixture, start func(*Fixture) func()) { defer start(f)(); f.Measure() }`,
+  ]) == "f: On Measure Off"
+}
+
+test "a returned function counts where it's stored, or at the end if there's no caller" {
+  expect spelled([
+    `func a(f *Fixture, hook *func()) func() { *hook = b(f); defer f.Measure(); return f.Off }`,
+    `func b(f *Fixture) func() { f.On(); return f.Settle }`,
+  ]) == "f: On Settle Measure Off"
+}
+
+test "a function may be returned from down a recursion" {
+  expect spelled([
+    `func a(f *Fixture) { defer b(f)(); f.On() }`,
+    `func b(f *Fixture) func() { return c(f) }`,
+    `func c(f *Fixture) func() { if f == nil { return b(f) }; return f.Off }`,
+  ]) == "f: On Off Off"
+}
+
+test "functions that are built from each other don't multiply without end" {
+  expect spelled([
+    "func a(f *Fixture) \{ w := f.Off; {"w = twice(w); ".repeat(60)}w() }",
+    `func twice(w func()) func() { return func() { w(); w() } }`,
+  ]).starts_with("f: Off Off")
+}
+
 test "a wrapper that retries by calling itself is read once" {
   expect spelled([
     `func a(f *Fixture) { b(f, 3, f.Settle) }`,

@@ -32,10 +32,11 @@ type Object struct {
 }
 
 type Step struct {
-	Line   int
-	Call   *MethodCall
-	Helper *HelperCall
-	Timing Timing
+	Line      int
+	Call      *MethodCall
+	Helper    *HelperCall
+	Timing    Timing
+	IsSkipped bool
 }
 
 type Timing struct {
@@ -72,7 +73,8 @@ type body struct {
 
 	// What the walk of each function finds.
 	sites       []*site
-	parameters  []*cell // nil for those that aren't functions
+	parameters  []*cell      // nil for those that aren't functions
+	results     [][]function // all that its return statements give for each result
 	users       []*body
 	hasCleanups bool
 

@@ -16,7 +16,7 @@ type frame struct {
 	origin       scope     // where the helper was made, if it's a closure that another helper handed over
 	captured     []Binding // for the variables that a closure captures
 	madeUp       []int     // the caller's variables for objects that only the helper names
-	span         *Range    // the caller's steps, from the helper's first to its last
+	span         *Range    // the caller's steps, from the helper's first to the last of its work
 }
 
 func (f *frame) cover(step int) {

@@ -20,8 +20,19 @@ func (f function) isSameAs(other function) bool {
 type cell struct {
 	owner      *body
 	functions  []function
-	isSupplied bool // It's filled by the owner's caller, as a parameter is.
+	isSupplied bool // It's filled by the owner's caller, as a parameter is, or a pause's result.
 	isUsed     bool
+}
+
+// heldIn returns the functions that each cell holds. Some cells may be nil.
+func heldIn(cells []*cell) [][]function {
+	held := make([][]function, len(cells))
+	for i, c := range cells {
+		if c != nil {
+			held[i] = []function{{cell: c}}
+		}
+	}
+	return held
 }
 
 // A scope lists the runs of helpers that something has come out of, from the innermost.
@@ -59,6 +70,8 @@ func (r *runner) resolve(functions []function) []function {
 func (f function) contents() []function {
 	inner, outer := f.scope[0], f.scope[1:]
 	switch {
+	case slices.Contains(outer, inner): // A recursion has come round again.
+		return nil
 	case f.cell.owner != inner.body: // A closure has captured it.
 		return seenThrough([]function{{cell: f.cell, scope: inner.origin}}, outer)
 	case f.cell.isSupplied:

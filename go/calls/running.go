@@ -14,6 +14,7 @@ type runner struct {
 	*collector
 	body     *body
 	events   []event
+	skipped  []event
 	site     *site
 	line     int
 	followed int
@@ -29,9 +30,20 @@ func (c *collector) expand(b *body) {
 	r := &runner{collector: c, body: b}
 	for _, s := range b.sites {
 		r.site, r.line, r.followed = s, s.line, 0
-		r.call(s.callee, s, nil)
+		results := r.call(s.callee, s, nil)
+		for i, result := range s.results {
+			if result != nil {
+				result.functions = results[i]
+				r.skipUnused(result, result.functions)
+			}
+		}
+	}
+	if len(b.users) == 0 { // No caller says when the functions that it returns are run.
+		r.line, r.followed = c.lineOf(b.block.Rbrace), 0
+		r.runUnseen(slices.Concat(b.results...))
 	}
 	b.layOut(r.events)
+	b.addSkipped(r.skipped)
 	c.findCaptured(b)
 }
 
@@ -41,19 +53,49 @@ func (r *runner) spend() bool {
 }
 
 // call runs each function that the callee may be, with the arguments of a site that's in some scope.
-func (r *runner) call(callee []function, s *site, in scope) {
+// It returns the functions in each of the site's results.
+func (r *runner) call(callee []function, s *site, in scope) [][]function {
 	found := r.resolve(callee)
 	if found == nil {
 		r.runUnseen(seenThrough(slices.Concat(s.args...), in))
 	}
+	results := make([][]function, len(s.results))
 	for _, f := range found {
+		var returned [][]function
 		if f.cell != nil {
-			r.events = append(r.events, event{pause: &pause{cell: f.cell, site: s, scope: in}})
+			returned = r.pause(f.cell, s, in)
 		} else if !slices.ContainsFunc(r.running, f.isSameAs) {
 			r.running = append(r.running, f)
-			r.run(f, s, in)
+			returned = r.run(f, s, in)
+			if s.call == unseen {
+				r.runUnseen(slices.Concat(returned...))
+			}
 			r.running = r.running[:len(r.running)-1]
 		}
+		for i := range min(len(results), len(returned)) {
+			results[i] = append(results[i], returned[i]...)
+		}
+	}
+	return results
+}
+
+// pause leaves a call to the function's callers, who also supply what it returns.
+func (r *runner) pause(callee *cell, s *site, in scope) [][]function {
+	p := &pause{cell: callee, site: s, scope: in, results: make([]*cell, len(s.results))}
+	for i, result := range s.results {
+		if result != nil {
+			p.results[i] = &cell{owner: r.body, isSupplied: true}
+		}
+	}
+	r.events = append(r.events, event{pause: p})
+	return heldIn(p.results)
+}
+
+// skipUnused notes what some functions would have done, if they're put in a cell that nothing uses.
+func (r *runner) skipUnused(c *cell, functions []function) {
+	if c != nil && !c.isUsed {
+		events := r.record(func() { r.runUnseen(functions) })
+		r.skipped = append(r.skipped, events...)
 	}
 }
 
@@ -64,7 +106,7 @@ func (r *runner) runUnseen(functions []function) {
 	}
 }
 
-func (r *runner) run(callee function, s *site, in scope) {
+func (r *runner) run(callee function, s *site, in scope) (results [][]function) {
 	if s != r.site && len(callee.scope) == 0 { // A callback is shown at the line where it's passed.
 		defer func(line int) { r.line = line }(r.line)
 		r.line = r.lineOf(callee.expr.Pos())
@@ -94,7 +136,13 @@ func (r *runner) run(callee function, s *site, in scope) {
 			perform = func() { r.enter(f, methods, s.call == unseen) }
 			if !t.body.isRecursing() {
 				callbacks = unfollowed
+				for _, parameter := range t.body.parameters {
+					r.skipUnused(parameter, f.supplied[parameter])
+				}
 			}
+		}
+		for _, returned := range t.body.results {
+			results = append(results, seenThrough(returned, scope{f}))
 		}
 	}
 	perform()
@@ -105,6 +153,7 @@ func (r *runner) run(callee function, s *site, in scope) {
 		r.runUnseen(callbacks)
 		perform()
 	}
+	return results
 }
 
 // isLoop reports whether a wrapper calls itself on the same objects with the same work, as a retry
@@ -169,7 +218,12 @@ func (r *runner) replay(f *frame, stages []stage, method *MethodCall) {
 		switch p := s.pause; {
 		case p == nil:
 		case p.cell != nil:
-			r.call([]function{{cell: p.cell, scope: scope{f}}}, p.site, slices.Concat(p.scope, scope{f}))
+			callee := []function{{cell: p.cell, scope: scope{f}}}
+			for i, returned := range r.call(callee, p.site, slices.Concat(p.scope, scope{f})) {
+				if p.results[i] != nil {
+					f.supplied[p.results[i]] = returned
+				}
+			}
 		case r.spend():
 			ended := r.testIn(f, p.endedTest)
 			r.endTest(ended, func(test *Object) bool { return test != nil && test.Variable == ended.Variable })
@@ -179,6 +233,11 @@ func (r *runner) replay(f *frame, stages []stage, method *MethodCall) {
 
 func (r *runner) add(s step) {
 	s.line = r.line
+	for _, f := range r.running {
+		if n := len(f.scope); n > 0 {
+			s.makers = append(s.makers, f.scope[n-1])
+		}
+	}
 	r.events = append(r.events, event{step: &s})
 }
 

@@ -9,10 +9,11 @@ import (
 
 // A site is a point at which a function runs another.
 type site struct {
-	call   *ast.CallExpr
-	line   int
-	callee []function
-	args   [][]function
+	call    *ast.CallExpr
+	line    int
+	callee  []function
+	args    [][]function
+	results []*cell // nil for those that aren't functions
 }
 
 // unseen stands for a call that's made by code that we can't see or follow.
@@ -36,6 +37,7 @@ func (c *collector) sitesOf(b *body) []*site {
 			w.hold(b.signature.Params().At(i), b.parameters[i])
 		}
 	}
+	b.results = make([][]function, b.signature.Results().Len())
 	w.walk(b.block)
 	slices.Reverse(w.deferred)
 	return append(w.sites, w.deferred...)
@@ -61,6 +63,12 @@ func (w *walker) walk(root ast.Node) {
 		switch node := node.(type) {
 		case *ast.DeferStmt:
 			w.call(node.Call, &w.deferred)
+		case *ast.GoStmt:
+			w.evaluate(node.Call)
+		case *ast.ExprStmt:
+			w.evaluate(node.X)
+		case *ast.ReturnStmt:
+			w.returnAll(node)
 		case *ast.AssignStmt:
 			w.assignAll(node.Lhs, node.Rhs)
 		case *ast.ValueSpec:
@@ -101,10 +109,7 @@ func (w *walker) evaluate(expr ast.Expr) []function {
 		held = w.evaluate(expr.X)
 		w.walk(expr.Index)
 	case *ast.CallExpr:
-		if w.Info.Types[expr.Fun].IsType() && len(expr.Args) == 1 {
-			return w.evaluate(expr.Args[0])
-		}
-		w.call(expr, &w.sites)
+		return w.call(expr, &w.sites)[0]
 	default:
 		w.walk(expr)
 	}
@@ -114,22 +119,67 @@ func (w *walker) evaluate(expr ast.Expr) []function {
 	return held
 }
 
+// evaluateAll is for a list of expressions, or for one call that gives several values.
 func (w *walker) evaluateAll(exprs []ast.Expr) [][]function {
 	var values [][]function
 	for _, expr := range exprs {
+		if call, ok := ast.Unparen(expr).(*ast.CallExpr); ok && len(exprs) == 1 {
+			return w.call(call, &w.sites)
+		}
 		values = append(values, w.evaluate(expr))
 	}
 	return values
 }
 
-func (w *walker) call(call *ast.CallExpr, sites *[]*site) {
+// call adds a site, and returns the functions in each of its results, of which there's at least one.
+func (w *walker) call(call *ast.CallExpr, sites *[]*site) [][]function {
 	s := &site{call: call, line: w.lineOf(call.Lparen), callee: w.evaluate(call.Fun), args: w.evaluateAll(call.Args)}
+	if w.Info.Types[call.Fun].IsType() && len(s.args) == 1 { // A conversion gives the same function.
+		return s.args
+	}
 	if name, ok := call.Fun.(*ast.Ident); ok && w.Info.Uses[name] == types.Universe.Lookup("len") {
-		return
+		return make([][]function, 1)
 	}
 	w.use(slices.Concat(s.args...))
 	w.use(s.callee)
 	*sites = append(*sites, s)
+
+	results := typesIn(w.Info.TypeOf(call))
+	s.results = make([]*cell, len(results))
+	for i, t := range results {
+		if is[*types.Signature](t) {
+			s.results[i] = &cell{owner: w.body}
+		}
+	}
+	return heldIn(s.results)
+}
+
+func typesIn(t types.Type) []types.Type {
+	tuple, _ := t.(*types.Tuple)
+	if tuple.Len() == 0 {
+		return []types.Type{t}
+	}
+	all := make([]types.Type, tuple.Len())
+	for i := range all {
+		all[i] = tuple.At(i).Type()
+	}
+	return all
+}
+
+func (w *walker) returnAll(statement *ast.ReturnStmt) {
+	exprs := statement.Results
+	if len(exprs) == 0 {
+		exprs = w.body.resultNames
+	}
+	results := w.body.signature.Results()
+	for i, functions := range w.evaluateAll(exprs) {
+		if i < results.Len() && is[*types.Signature](results.At(i).Type()) {
+			w.use(functions)
+			w.body.results[i] = append(w.body.results[i], functions...)
+		} else {
+			w.store(functions, statement)
+		}
+	}
 }
 
 // store is for functions that go where we can't follow, as into a field or a list. They count as run
@@ -181,7 +231,7 @@ func (w *walker) hold(v *types.Var, held *cell) {
 
 // heldBy returns what a variable holds. For a closure that captures it, that's all it's ever given.
 func (w *walker) heldBy(name *ast.Ident) []function {
-	v, _ := w.Info.Uses[name].(*types.Var)
+	v, _ := w.Info.ObjectOf(name).(*types.Var)
 	if w.owners[v] != w.body {
 		return w.everHeld[v]
 	}

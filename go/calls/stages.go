@@ -19,6 +19,9 @@ type step struct {
 	frame *frame
 	parts *Range // of the helper
 	part  int    // of the function that has this step
+
+	makers    []*frame // the helpers that handed over the function that this runs
+	isSkipped bool
 }
 
 // A pause is a point that each caller fills in for itself. Either it calls a cell that the caller
@@ -27,6 +30,7 @@ type pause struct {
 	cell      *cell
 	site      *site
 	scope     scope // of the site
+	results   []*cell
 	endedTest *Object
 }
 
@@ -113,13 +117,28 @@ func (b *body) addStep(s *step, part int) {
 	if s.frame != nil {
 		s.frame.cover(len(b.steps))
 	}
+	for _, maker := range s.makers {
+		maker.cover(len(b.steps))
+	}
 	b.steps = append(b.steps, s)
+}
+
+// addSkipped adds, after all the others, the steps of functions that were thrown away.
+func (b *body) addSkipped(events []event) {
+	for _, e := range events {
+		if e.step != nil {
+			e.step.isSkipped = true
+			b.addStep(e.step, b.partCount-1)
+		} else if e.cleanup != nil {
+			b.addSkipped(e.cleanup.events)
+		}
+	}
 }
 
 func (b *body) exportedSteps() []Step {
 	steps := make([]Step, len(b.steps))
 	for at, s := range b.steps {
-		steps[at] = Step{Line: s.line, Call: s.call, Timing: Timing{Part: s.part, Span: Range{at, at}}}
+		steps[at] = Step{Line: s.line, Call: s.call, Timing: Timing{Part: s.part, Span: Range{at, at}}, IsSkipped: s.isSkipped}
 		if f := s.frame; f != nil {
 			steps[at].Timing.Span = *f.span
 			steps[at].Helper = &HelperCall{Function: f.body.id, Parts: *s.parts, Bindings: f.bindings}
