@@ -48,7 +48,7 @@ Who is counted:
   instead. Another helper that follows the rule by itself excuses nobody, unless the two are under
   way at once, as a wrapper and its work are, and as a helper is until its cleanups have run.
 - A caller that throws away a returned function is blamed for what that would have supplied, and the
-  helper is excused. A function value that never runs isn't blamed for what its caller would have done.
+  helper is excused. A function value that every caller throws away isn't counted for their objects.
 - An object that a helper makes, and hands to its work or keeps in a function that it returns, belongs
   to the helper's caller too, under the helper's name for it.
 - A function whose helper is blamed is not listed as following that rule.

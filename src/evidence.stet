@@ -60,6 +60,9 @@ pub type Survey {
   // An uncounted place that reaches its object through recursion. In a compiler, nearly every
   // function has one for every global. Its calls are present for its callers, but trigger nothing.
   is_remote: List<Bool>,
+
+  // The places of function values that all their callers throw away. They aren't counted.
+  never_run: Set<PlaceId>,
 }
 
 pub fn Survey.new(take places: List<Place>) -> Survey {
@@ -76,7 +79,11 @@ pub fn Survey.new(take places: List<Place>) -> Survey {
 
   is_remote =
     places.map(place => not place.is_counted() and place.calls.any(call => call.is_via_recursion))
-  Survey { places, positions, callers, is_remote }
+  var never_run = Set.of(places.flat_map(place => place.skipped.filter_map(call => call.helper)))
+  never_run.retain(
+    helper => callers[helper].all(caller => places[caller].calls.all(call => call.helper != helper))
+  )
+  Survey { places, positions, callers, is_remote, never_run }
 }
 
 // Returns a place's calls of these methods, in order.
@@ -142,7 +149,7 @@ pub fn Survey.weigh(self, rule: Rule, candidates: [PlaceId]) -> Evidence {
   fragments = @fragments(rule, demands)
   var verdicts = Map<PlaceId, Verdict>()
   for place, all in demands {
-    if not @places[place].is_counted() { continue }
+    if not @places[place].is_counted() or @never_run.has(place) { continue }
 
     is_fragment = fragments.has(place)
     own = all.filter(demand => {
@@ -182,19 +189,10 @@ fn Survey.fragments(self, rule: Rule, demands: Demands) -> Set<PlaceId> {
   }
 
   completed = callers.keys().flat_map(caller => @completed_by(caller, rule, demands, broken))
-  var found = graph.reachable(
+  graph.reachable(
     completed,
     fragment => helpers_among(demands[fragment].filter(demand => demand.is_open), broken),
   )
-
-  // A function that's thrown away had no chance to be completed.
-  for caller in callers {
-    found.extend(
-      @places[caller].skipped.filter_map(call => call.helper).filter(helper => broken.has(helper))
-    )
-  }
-
-  found
 }
 
 // Returns the broken helpers to which a caller supplies what they lack.

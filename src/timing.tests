@@ -208,12 +208,8 @@ fn rules_among(methods: [Method], also_expected: [Method]) -> List<Rule> {
   )
 }
 
-test "a test is blamed just when its run breaks a rule, and is counted once" (
-  acts: List<Act>,
-  takes_arguments: Bool,
-  picks: [u8; 4],
-) {
-  drawn = draw(acts, takes_arguments)
+// Tries every rule among a few of the methods that run once, and those that never do.
+fn expect_fair_verdicts(drawn: Drawn, picks: [u8; 4]) {
   once = drawn.run.filter(method => drawn.run.count(other => other == method) == 1)
   if once.is_empty() { return }
 
@@ -230,6 +226,22 @@ test "a test is blamed just when its run breaks a rule, and is counted once" (
     expect found.breaks() == if is_broken { 1 } else { 0 }
     expect found.support() == if is_broken or occasions.is_empty() { 0 } else { 1 }
   }
+}
+
+test "a test is blamed just when its run breaks a rule, and is counted once" (
+  acts: List<Act>,
+  takes_arguments: Bool,
+  picks: [u8; 4],
+) {
+  expect_fair_verdicts(draw(acts, takes_arguments), picks)
+}
+
+test "a function that's both run and thrown away is blamed once" {
+  inner = Value.closure([:helper(:now, [:run(:deferred, :method)], :work)])
+  expect_fair_verdicts(
+    draw([:start([:run(:now, :work)], inner, :work), :start([], :work, :method)], false),
+    [0, 0, 0, 0],
+  )
 }
 
 test "each caller of a wrapper gets its own work, and no other's" (
