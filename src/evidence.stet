@@ -3,6 +3,7 @@
 // A call shows up in its own function and in all of that function's callers, but it's counted in
 // only one: the innermost that isn't a fragment. A fragment is a helper that breaks the rule by
 // itself, and leaves the rest to its callers, as one that only measures leaves them the powering.
+// A wrapper leaves them the gap in which it runs their work.
 import graph
 import ./places { Place }
 import ./rules { Call, Method, PlaceId, Rule }
@@ -118,6 +119,8 @@ fn demands_of(rule: Rule, place: Place, calls: [Call]) -> List<Demand> {
     answer = occasion.answer.map(at => calls[at])
     :between(first, _) = rule.trigger
       else return Demand { call, answer, source: call.helper, is_open: true }
+
+    if place.timings is none { return Demand { call, answer, source: none, is_open: false } }
 
     opening = calls[..occasion.at].last_where(earlier => earlier.method == first)
       else panic("a gap has a start")

@@ -12,13 +12,15 @@ const maxFollowed = 10_000
 // A runner works out what one function does, from its sites and from what its helpers do.
 type runner struct {
 	*collector
-	body     *body
-	events   []event
-	skipped  []event
+	body    *body
+	events  []event
+	skipped []event
+
+	// Where it has got to.
 	site     *site
 	line     int
 	followed int
-	running  []function
+	running  []function // from the outermost
 }
 
 // expand gives a function its steps and stages. It has none yet if this comes from a recursive call.
@@ -106,6 +108,7 @@ func (r *runner) runUnseen(functions []function) {
 	}
 }
 
+// run runs one function, and returns the functions in each of its results.
 func (r *runner) run(callee function, s *site, in scope) (results [][]function) {
 	if s != r.site && len(callee.scope) == 0 { // A callback is shown at the line where it's passed.
 		defer func(line int) { r.line = line }(r.line)
@@ -130,20 +133,21 @@ func (r *runner) run(callee function, s *site, in scope) (results [][]function) 
 		r.expand(t.body)
 		f := &frame{body: t.body, caller: r.body, origin: callee.scope}
 		r.bind(f, t, s.call, in, receiverScope)
-		if unfollowed := f.supply(args, in); r.isLoop(f) {
-			callbacks = nil
-		} else {
-			perform = func() { r.enter(f, methods, s.call == unseen) }
-			if !t.body.isRecursing() {
-				callbacks = unfollowed
-				for _, parameter := range t.body.parameters {
-					r.skipUnused(parameter, f.supplied[parameter])
-				}
-			}
-		}
+		unfollowed := f.supply(args, in)
 		for _, returned := range t.body.results {
 			results = append(results, seenThrough(returned, scope{f}))
 		}
+		if r.isLoop(f) {
+			r.addCalls(methods)
+			return results
+		}
+		if !t.body.isRecursing() {
+			callbacks = unfollowed
+			for _, parameter := range t.body.parameters {
+				r.skipUnused(parameter, f.supplied[parameter])
+			}
+		}
+		perform = func() { r.enter(f, methods, s.call == unseen) }
 	}
 	perform()
 	if t.isCleanup {
@@ -201,6 +205,7 @@ func (r *runner) enter(f *frame, methods []*MethodCall, isUnseen bool) {
 	}
 }
 
+// replay runs a helper's stages for this caller, and fills in its pauses.
 func (r *runner) replay(f *frame, stages []stage, method *MethodCall) {
 	var parts *Range
 	for i, s := range stages {
