@@ -5,6 +5,8 @@
   method calls are mined, and a bare sleep is not seen.
 - Should a call on one branch count? Calls are read in source order, whatever `if` or loop they are
   in, so a call that only some paths make counts as present.
+- Should a helper's result be an object even if no variable keeps it? It isn't, so the `Measure` in
+  `setup(t).Measure()` or `read(setup(t))` isn't joined to what `setup` did, and gives a false finding.
 
 ## Rules that must always hold
 1. A rule's supporting and breaking counts match the places listed for it, and no place is listed
@@ -37,6 +39,8 @@ Objects and calls:
   added to what it held, and a closure that captures the variable sees all that it's ever given.
 - If a function goes to a dependency's method, that method's call counts both before and after it.
 - A wrapper that calls itself with the same objects and the same work is read once, like a loop.
+- Work that layers of wrappers would run more than 32 times from one call in the source is kept for its
+  first 31 runs and its last. At most 10,000 function values and cleanups are followed from one call.
 - A helper is any function or method of the codebase, at any depth. Calls aren't followed into a
   dependency, into the implementations of an interface, or through a function kept in a field or a list.
 - Test files and generated files are mined. vendor, testdata, and names that start with `.` or `_`
