@@ -138,7 +138,7 @@ const line_fixture: List<Str> = [
 ]
 
 // Returns the report on these lines, which start at line 2 of b.go, beside six plain checks.
-fn report_on(lines: [Str]) -> Text {
+fn report_on(lines: [Str], examples: Size = 0) -> Text {
   var plain = line_fixture.join("\n") + "\n", report = ""
   for n in 0..6 {
     plain.add(
@@ -154,7 +154,7 @@ fn report_on(lines: [Str]) -> Text {
       ("code/testing/testing.go", snippets.testing),
     ],
     () => {
-      result = run_command("code --min-support 3 --min-confidence 0.55 --examples 0")
+      result = run_command("code --min-support 3 --min-confidence 0.55 --examples {examples}")
       expect result.stderr == ""
       expect result.exit_code == if result.stdout.starts_with("0 exceptions") { 0 } else { 1 }
       report = result.stdout
@@ -381,4 +381,115 @@ test "work that a wrapper never runs is missing, and isn't blamed itself" with s
   ])
   expect found.has("b.go:3: skip: missing f.Measure between Settle and PowerOff")
   expect found.all(finding => finding.contains("missing f.Measure"))
+}
+
+const cold = `func cold(t *testing.T) *Fixture { f := &Fixture{}; f.PowerOn(); t.Cleanup(f.PowerOff); return f }`
+const measure = `func read(f *Fixture) { f.Measure() }`
+const settled = `func settled(f *Fixture) *Fixture { f.Settle(); return f }`
+
+test "a check may use a helper's result at once" with scenarios {
+  expect report_on([setup, measure, `func TestCore(t *testing.T) { read(setup(t)) }`])
+    == "0 exceptions to 8 habits in 13 functions\n"
+}
+
+test "a check may call a method of a helper's result" with scenarios {
+  expect report_on([setup, `func TestCore(t *testing.T) { setup(t).Measure() }`])
+    == "0 exceptions to 8 habits in 12 functions\n"
+}
+
+test "a helper's result may go through another helper, or have its field used" with scenarios {
+  expect report_on([
+    cold,
+    measure,
+    settled,
+    `type Bench struct{ fx *Fixture }`,
+    `func bench(t *testing.T) *Bench { f := &Fixture{}; f.PowerOn(); t.Cleanup(f.PowerOff); f.Settle(); return &Bench{fx: f} }`,
+    `func TestCore(t *testing.T) { f := settled(cold(t)); f.Measure() }`,
+    `func TestRadio(t *testing.T) { read(bench(t).fx) }`,
+  ]) == "0 exceptions to 8 habits in 16 functions\n"
+}
+
+test "a fixture that no variable keeps is reported by its helper's name" with scenarios {
+  expect report_on([
+    cold,
+    measure,
+    `func TestCore(t *testing.T) { f := cold(t); f.Settle(); read(f) }`,
+    `func TestRadio(t *testing.T) { cold(t).Measure() }`,
+    `func TestMemory(t *testing.T) { read(cold(t)) }`,
+  ]) == """
+    b.go:5: TestRadio: missing cold().Settle between PowerOn and Measure
+      habit of Fixture: 7 supporting, 2 breaking (77%)
+      and 7 more
+
+    b.go:6: TestMemory: missing cold().Settle between PowerOn and Measure (through read)
+      habit of Fixture: 7 supporting, 2 breaking (77%)
+      and 7 more
+
+    2 exceptions to 8 habits in 15 functions
+
+    """
+}
+
+test "each call of a helper that makes a fixture is a place of its own" with scenarios {
+  expect report_on([
+    cold,
+    `func TestCore(t *testing.T) {`,
+    `  cold(t).Settle()`,
+    `  cold(t).Measure()`,
+    `}`,
+  ]) == """
+    b.go:4: TestCore: missing cold().Measure between Settle and PowerOff (through cold)
+      habit of Fixture: 6 supporting, 1 breaking (85%)
+      and 6 more
+
+    b.go:5: TestCore: missing cold().Settle after PowerOn (through cold)
+      habit of Fixture: 7 supporting, 1 breaking (87%)
+      and 7 more
+
+    2 exceptions to 8 habits in 12 functions
+
+    """
+}
+
+test "a fixture that no variable keeps supports the habit" with scenarios {
+  expect report_on(
+    [
+      setup,
+      cold,
+      `func TestCore(t *testing.T) { f := cold(t); f.Settle(); f.Measure() }`,
+      `func TestRadio(t *testing.T) { setup(t).Measure() }`,
+      leak,
+    ],
+    examples: 9,
+  ) == """
+    b.go:6: Leak: missing f.PowerOff after Measure
+      habit of Fixture: 8 supporting, 1 breaking (88%)
+      follows a.go:4: Plain0: f
+      follows a.go:5: Plain1: f
+      follows a.go:6: Plain2: f
+      follows a.go:7: Plain3: f
+      follows a.go:8: Plain4: f
+      follows a.go:9: Plain5: f
+      follows b.go:4: TestCore: f (through cold)
+      follows b.go:5: TestRadio: setup() (through setup)
+
+    1 exception to 8 habits in 15 functions
+
+    """
+}
+
+test "a getter's result is reported by the name that its caller has for it" with scenarios {
+  expect report_on([
+    `type Bench struct{ fx *Fixture }`,
+    `func (b *Bench) Fx() *Fixture { return b.fx }`,
+    `func TestCore(t *testing.T) { b := &Bench{}; b.Fx().PowerOn(); b.Fx().Settle(); b.Fx().Measure(); b.Fx().PowerOff() }`,
+    `func TestRadio(t *testing.T) { b := &Bench{}; b.Fx().PowerOn(); b.Fx().Measure(); b.Fx().PowerOff() }`,
+  ]) == """
+    b.go:5: TestRadio: missing b.fx.Settle between PowerOn and Measure
+      habit of Fixture: 7 supporting, 1 breaking (87%)
+      and 7 more
+
+    1 exception to 8 habits in 13 functions
+
+    """
 }
