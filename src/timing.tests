@@ -166,7 +166,7 @@ fn draw(acts: [Act], takes_arguments: Bool) -> Drawn {
   Drawn { codebase, run }
 }
 
-fn fixture_places(survey: Survey) -> List<PlaceId> {
+pub fn fixture_places(survey: Survey) -> List<PlaceId> {
   List<PlaceId>
     .filled_by(survey.places.size, id => id)
     .filter(id => survey.places[id].object.type_name == "Fixture")
@@ -192,7 +192,7 @@ test "each call counts at the point where it really runs" (acts: List<Act>, take
   expect seen.size <= drawn.run.size
 }
 
-fn rules_among(methods: [Method], also_expected: [Method]) -> List<Rule> {
+pub fn rules_among(methods: [Method], also_expected: [Method]) -> List<Rule> {
   var triggers = List<Trigger>()
   for a in methods {
     triggers.extend([:before(a), :after(a), :together([a])])
