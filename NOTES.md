@@ -1,12 +1,7 @@
 # Notes
 
 ## Open questions
-- Is `time.Sleep` a way to let a fixture settle? The spec speaks of calls made on an object, so only
-  method calls are mined, and a bare sleep is not seen.
-- Should a call on one branch count? Calls are read in source order, whatever `if` or loop they are
-  in, so a call that only some paths make counts as present.
-- Should a helper's result be an object even if no variable keeps it? It isn't, so the `Measure` in
-  `setup(t).Measure()` or `read(setup(t))` isn't joined to what `setup` did, and gives a false finding.
+None.
 
 ## Rules that must always hold
 1. A rule's supporting and breaking counts match the places listed for it, and no place is listed
@@ -20,14 +15,20 @@
 7. One caller's work never counts as present for another caller.
 8. A check that really leaves the fixture on is still reported, whether it's written with a cleanup, a
    returned function or a wrapper.
+9. Using a helper's result at once gives the same verdicts and counts as using it through a variable.
+10. A call on one object never counts as present for another.
 
 ## Other rules
 Objects and calls:
+- Only method calls are mined, so a bare `time.Sleep` isn't a call on an object.
+- A call that only some branches make counts as present.
 - Habits belong to a type. `T`, `*T` and the instances of a generic `T` share them. An interface has
   its own.
-- An object is a variable, or a field or an element of one. A variable that's assigned just once,
-  from another object, is a second name for it, and so is a field of a struct literal. Assigning to a
-  field later, or appending to a list, doesn't join two objects.
+- An object is a variable or a helper's result, or a field or an element of one. A variable that's
+  assigned just once, from another object, is a second name for it, and so is a field of a struct
+  literal. Assigning to a field later, or appending to a list, doesn't join two objects.
+- A result that's never used, as when its call is a whole statement or is assigned to `_`, isn't an object.
+- A closure's result is shown by the name of the closure's variable, or else as `func()`.
 - Each constant index is its own object. All other indexes of a list, and loops over it, share one.
 - A deferred call runs when its own function returns. A `t.Cleanup` runs when its test or subtest ends,
   after the deferred calls, whichever helper registered it. The last one registered runs first.

@@ -112,7 +112,33 @@ test "an object may be made inside a struct literal" {
   expect spelled([
     `func a() { s := Station{left: b()}; s.left.Off() }`,
     `func b() *Fixture { f := new(Fixture); f.On(); return f }`,
-  ]) == "result: On Off"
+  ]) == "b(): On Off"
+}
+
+test "a result is named by its helper alone, with no receiver or type arguments" {
+  expect spelled([
+    `func a(s Station) { s.open(1).On(); b[Fixture]().On(); c := s.open; c(2).Off() }`,
+    `func (Station) open(int) *Fixture { return new(Fixture) }`,
+    `func b[T any]() *T { return new(T) }`,
+  ]) == "s: open open; open(): On; b(): On; open(): Off"
+  expect spelled([
+    `func a() { b := func() *Fixture { return new(Fixture) }; b().On(); func() *Fixture { return nil }().Off() }`,
+  ]) == "b(): On; func(): Off"
+}
+
+test "a result that's never used isn't an object" {
+  statement = each("b()", "(b())", "_ = b()", "defer b()", "go b()")
+  expect spelled([
+    "func a() \{ {statement} }",
+    `func b() *Fixture { f := new(Fixture); f.On(); return f }`,
+  ]) == ""
+}
+
+test "what a call that isn't followed returns is an object only if a variable keeps it" {
+  expect spelled([
+    `func a(r interface{ Open() *Fixture }) { r.Open().On(); b(r.Open()); f := r.Open(); f.Off() }`,
+    `func b(f *Fixture) { f.Measure() }`,
+  ]) == "r: Open Open Open; f: Off"
 }
 
 test "a value that's defined by itself is still an object" {

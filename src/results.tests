@@ -25,7 +25,11 @@ table Use  | before: Str                       | after: Str {
 }
 
 // The test goes through the whole chain once for each use, and so gets another fixture each time.
-data Plan { first: Kind, links: List<Link>, uses: List<Use> }
+data Plan { first: Kind, links: Links, uses: Uses }
+
+// These bounds only keep the tests quick.
+type Links = List<Link> where it.size <= 12
+type Uses = List<Use> where it.size <= 3
 
 data Writer {
   // Each bit says whether a variable keeps one of the results, from the lowest.

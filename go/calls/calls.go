@@ -99,7 +99,9 @@ type collector struct {
 	bodyBySignature map[*types.Signature]*body
 	owners          map[*types.Var]*body
 	assignments     map[*types.Var][]value
-	keepers         map[ast.Expr][]ast.Expr // where each of a call's results is assigned
+	keepers         map[ast.Expr][]ast.Expr // where each of a call's results is assigned, or nil if they're never used
+	calls           []ownedCall
+	isHandedOn      map[ast.Expr]bool // It's returned, or put in a literal.
 
 	// The function values that the walks find in each variable.
 	everHeld map[*types.Var][]function
@@ -119,6 +121,7 @@ func Collect(program *load.Program) Codebase {
 		owners:          map[*types.Var]*body{},
 		assignments:     map[*types.Var][]value{},
 		keepers:         map[ast.Expr][]ast.Expr{},
+		isHandedOn:      map[ast.Expr]bool{},
 		everHeld:        map[*types.Var][]function{},
 		named:           map[*types.Var]*Object{},
 		results:         map[result]*Object{},
@@ -127,6 +130,7 @@ func Collect(program *load.Program) Codebase {
 	for _, file := range program.Files {
 		c.survey(file, nil)
 	}
+	c.keepResults()
 	for _, b := range c.bodies {
 		b.sites = c.sitesOf(b)
 	}

@@ -7,7 +7,7 @@ import (
 	"go/types"
 )
 
-// objectOf returns the object that an expression names, or nil if it's a temporary.
+// objectOf returns the object that an expression names, or nil if it's a temporary that no helper gave.
 func (c *collector) objectOf(expr ast.Expr) *Object {
 	switch expr := ast.Unparen(expr).(type) {
 	case *ast.Ident:

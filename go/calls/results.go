@@ -116,19 +116,3 @@ func (c *collector) newResult(call *ast.CallExpr, index int) *Object {
 	}
 	return c.objectOf(keepers[index])
 }
-
-// keepUnnamed makes up variables for the results of a call that's returned or put in a literal.
-func (c *collector) keepUnnamed(expr ast.Expr, owner *body) {
-	call, ok := ast.Unparen(expr).(*ast.CallExpr)
-	if !ok {
-		return
-	}
-	if signature, ok := c.Info.TypeOf(call.Fun).(*types.Signature); ok {
-		for i := range signature.Results().Len() {
-			name := ast.NewIdent("result")
-			c.Info.Defs[name] = types.NewVar(call.Pos(), nil, name.Name, signature.Results().At(i).Type())
-			c.declare(name, owner)
-			c.keepers[call] = append(c.keepers[call], name)
-		}
-	}
-}

@@ -23,7 +23,7 @@ func valueAt(exprs []ast.Expr, index int) value {
 	return value{}
 }
 
-// survey records the functions, variables and assignments below root, which is inside owner.
+// survey records the functions, variables, calls and assignments below root, which is inside owner.
 func (c *collector) survey(root ast.Node, owner *body) {
 	ast.Inspect(root, func(node ast.Node) bool {
 		if node != root {
@@ -55,15 +55,23 @@ func (c *collector) survey(root ast.Node, owner *body) {
 			if owner != nil {
 				owner.returns = append(owner.returns, node)
 				for _, expr := range node.Results {
-					c.keepUnnamed(expr, owner)
+					c.isHandedOn[ast.Unparen(expr)] = true
 				}
 			}
 		case *ast.CompositeLit:
 			for _, element := range node.Elts {
-				c.keepUnnamed(element, owner)
+				c.isHandedOn[ast.Unparen(element)] = true
 			}
 		case *ast.KeyValueExpr:
-			c.keepUnnamed(node.Value, owner)
+			c.isHandedOn[ast.Unparen(node.Value)] = true
+		case *ast.CallExpr:
+			c.calls = append(c.calls, ownedCall{node, owner})
+		case *ast.ExprStmt:
+			c.keepers[ast.Unparen(node.X)] = nil
+		case *ast.DeferStmt:
+			c.keepers[node.Call] = nil
+		case *ast.GoStmt:
+			c.keepers[node.Call] = nil
 		case *ast.RangeStmt:
 			c.assign(node.Key, value{}, owner)
 			c.assign(node.Value, value{expr: node.X, isElement: true}, owner)
