@@ -45,6 +45,13 @@ test "values, pointers, aliases and assertions have one type" {
   expect calls_in(source).map(call => call.1) == ["Fixture", "Fixture", "Fixture"]
 }
 
+test "an object keeps its type when a generic helper hands it back" {
+  expect calls_in(
+    `func a() { must(b()).On(); f := must(b()); f.Off() }; func b() (*Fixture, error) { return new(Fixture), nil }`
+      + `; func must[T any](x T, _ error) T { return x }`
+  ).map(call => call.1) == ["Fixture", "Fixture"]
+}
+
 test "a field that holds a function isn't a method" {
   expect spelled(`func a(s struct{ On func() }) { s.On() }`) == ""
 }

@@ -126,6 +126,15 @@ test "a result is named by its helper alone, with no receiver or type arguments"
   ]) == "b(): On; func(): Off"
 }
 
+test "each of a helper's results goes to its own parameter" {
+  expect spelled([
+    `func a() { c(b()); (*Fixture).with(b()) }`,
+    `func b() (f, g *Fixture) { f, g = new(Fixture), new(Fixture); f.On(); g.Settle(); return }`,
+    `func c(f, g *Fixture) { f.Off(); g.Measure() }`,
+    `func (*Fixture) with(g *Fixture) { g.Off() }`,
+  ]) == "b(): On Off; b(): Settle Measure; b(): On with; b(): Settle Off"
+}
+
 test "a result that's never used isn't an object" {
   statement = each("b()", "(b())", "_ = b()", "defer b()", "go b()")
   expect spelled([

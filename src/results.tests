@@ -13,7 +13,7 @@ table Kind | go_type: Str | path: Str {
 }
 
 // What's done with the result so far. Only a station has a field or a getter.
-type Link = handed_back | chained | returned | field | getter
+type Link = handed_back | chained | returned | field | getter | checked | second
 
 // How the test finally calls the fixture's method Last.
 table Use  | before: Str                       | after: Str {
@@ -42,14 +42,16 @@ data Writer {
 // An expression, the name that it has if no variable keeps it, and the calls that its fixture gets.
 data Chain { code: Text, kind: Kind, name: Text, calls: List<Text> }
 
-fn Writer.keep(edit self, call: Str) -> Text {
+// Returns the call, or else the variables that keep its results.
+fn Writer.keep(edit self, call: Str, is_pair: Bool = false) -> Text {
   is_kept = (@keeps & 1) == 1
   @keeps >>= 1
   if not is_kept { return call }
 
   @variables += 1
-  @statements.add("v{@variables} := {call}; ")
-  "v{@variables}"
+  names = if is_pair { "v{@variables}, w{@variables}" } else { "v{@variables}" }
+  @statements.add("{names} := {call}; ")
+  names
 }
 
 fn Writer.start(edit self, kind: Kind) -> Chain {
@@ -74,6 +76,18 @@ fn Writer.link(edit self, chain: Chain, link: Link, n: Size) -> Chain {
     :chained => {
       @declarations.add("func (x {go_type}) h{n}() {go_type} \{ {work}; return x }")
       Chain { ..worked, code: @keep("{code}.h{n}()") }
+    }
+    :checked => {
+      @declarations.add("func h{n}(x {go_type}) ({go_type}, error) \{ {work}; return x, nil }")
+      @declarations.add(`func must[T any](x T, _ error) T { return x }`)
+      pair = @keep("h{n}({code})", is_pair: true)
+      Chain { ..worked, code: @keep("must({pair})") }
+    }
+    :second => {
+      @declarations.add("func g{n}(x {go_type}) (int, {go_type}) \{ return 0, x }")
+      @declarations.add("func h{n}(_ int, x {go_type}) {go_type} \{ {work}; return x }")
+      pair = @keep("g{n}({code})", is_pair: true)
+      Chain { ..worked, code: @keep("h{n}({pair})") }
     }
     :returned => {
       statements = replace(edit @statements, "")

@@ -106,8 +106,18 @@ type target struct {
 	isCleanup     bool // It's t.Cleanup.
 }
 
+// argsOf returns a call's arguments. Those of f(g()) are the variables that keep each of g's results.
+func (c *collector) argsOf(call *ast.CallExpr) []ast.Expr {
+	if len(call.Args) == 1 {
+		if keepers := c.keepers[ast.Unparen(call.Args[0])]; len(keepers) > 1 {
+			return keepers
+		}
+	}
+	return call.Args
+}
+
 func (c *collector) targetOf(call *ast.CallExpr) target {
-	args := call.Args
+	args := c.argsOf(call)
 	t := target{body: c.bodyOf(call.Fun), args: args, isSpread: call.Ellipsis.IsValid()}
 	selector, _ := c.definitionOf(call.Fun).(*ast.SelectorExpr)
 	selection := c.Info.Selections[selector]

@@ -50,7 +50,14 @@ func (c *collector) resultOf(call *ast.CallExpr, index int) *Object {
 	if b == nil {
 		return nil
 	}
-	return c.knownToCaller(call, b, c.alwaysReturned(result{b, index}))
+	object := c.knownToCaller(call, b, c.alwaysReturned(result{b, index}))
+	declared, given := b.signature.Results(), typesIn(c.Info.TypeOf(call))
+	if index < min(declared.Len(), len(given)) {
+		if _, isGeneric := pointee(declared.At(index).Type()).(*types.TypeParam); isGeneric {
+			return extend(object, "", given[index]) // Only the caller knows its real type.
+		}
+	}
+	return object
 }
 
 // knownToCaller returns the caller's name for one of a helper's objects, or nil if it has none.

@@ -116,7 +116,7 @@ func (r *runner) run(callee function, s *site, in scope) (results [][]function) 
 	}
 	t := r.targetOf(&ast.CallExpr{Fun: callee.expr, Args: s.call.Args, Ellipsis: s.call.Ellipsis})
 	args, receiverScope := s.args, callee.scope
-	if len(t.args) < len(s.call.Args) { // The first argument is the receiver.
+	if len(t.args) < len(r.argsOf(s.call)) { // The first argument is the receiver.
 		args, receiverScope = args[1:], in
 	}
 	var methods []*MethodCall

@@ -35,9 +35,9 @@ func (c *collector) keepAs(name string, made ownedCall) {
 	results := t.Underlying().(*types.Signature).Results()
 	for i := range results.Len() {
 		keeper := ast.NewIdent(name)
-		c.Info.Defs[keeper] = types.NewVar(made.call.Pos(), nil, name, results.At(i).Type())
-		c.declare(keeper, made.owner)
-		c.keepers[made.call] = append(c.keepers[made.call], keeper)
+		v := types.NewVar(made.call.Pos(), nil, name, results.At(i).Type())
+		c.Info.Defs[keeper], c.Info.Uses[keeper] = v, v
+		c.assign(keeper, value{expr: made.call, index: i}, made.owner)
 	}
 }
 
