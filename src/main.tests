@@ -493,3 +493,21 @@ test "a getter's result is reported by the name that its caller has for it" with
 
     """
 }
+
+const bench = `type Bench struct{ fx *Fixture }; func (b *Bench) Fx() *Fixture { return b.fx }`
+
+test "a fixture that's put in a bench is still one fixture" with scenarios {
+  check = each(
+    `b := mount(cold(t)); b.fx.Measure()`,
+    `f := cold(t); b := mount(f); b.fx.Measure()`,
+    `b := &Bench{fx: cold(t)}; b.Fx().Settle(); b.Fx().Measure()`,
+    `mount(cold(t)).checked().fx.Measure()`,
+  )
+  expect findings_on([
+    cold,
+    bench,
+    `func mount(f *Fixture) *Bench { f.Settle(); return &Bench{fx: f} }`,
+    `func (b *Bench) checked() *Bench { return b }`,
+    "func TestCore(t *testing.T) \{ {check} }",
+  ]) == []
+}
