@@ -12,8 +12,9 @@ table Kind | go_type: Str | path: Str {
   station  | "*Station"   | ".left"
 }
 
-// What's done with the result so far. Only a station has a field or a getter.
-type Link = handed_back | chained | returned | field | getter | checked | second
+// What's done with the result so far. Only a station has a field or a getter, and only a fixture
+// can be put in a station.
+type Link = handed_back | chained | returned | field | getter | checked | second | built | literal
 
 // How the test finally calls the fixture's method Last.
 table Use  | before: Str                       | after: Str {
@@ -39,7 +40,7 @@ data Writer {
   statements: Text = "",
 }
 
-// An expression, the name that it has if no variable keeps it, and the calls that its fixture gets.
+// An expression, its fixture's name if no variable keeps it, and the calls that its fixture gets.
 data Chain { code: Text, kind: Kind, name: Text, calls: List<Text> }
 
 // Returns the call, or else the variables that keep its results.
@@ -59,7 +60,7 @@ fn Writer.start(edit self, kind: Kind) -> Chain {
   @declarations.add(
     "func start(t *testing.T) {kind.go_type} \{ f := &Fixture\{}; f.First(); t.Cleanup(f.Off); return {result} }"
   )
-  Chain { code: @keep("start(t)"), kind, name: "start()", calls: ["First"] }
+  Chain { code: @keep("start(t)"), kind, name: "start(){kind.path}", calls: ["First"] }
 }
 
 // Adds the link at position n. Most links call a method of their own, Mn.
@@ -92,13 +93,19 @@ fn Writer.link(edit self, chain: Chain, link: Link, n: Size) -> Chain {
     :returned => {
       statements = replace(edit @statements, "")
       @declarations.add("func h{n}(t *testing.T) {go_type} \{ {statements}return {code} }")
-      Chain { ..chain, code: @keep("h{n}(t)"), name: "h{n}()" }
+      Chain { ..chain, code: @keep("h{n}(t)"), name: "h{n}(){chain.kind.path}" }
     }
+    :built | :literal if chain.kind is :station => chain
+    :built => {
+      @declarations.add("func h{n}(x *Fixture) *Station \{ {work}; return &Station\{left: x} }")
+      Chain { ..worked, code: @keep("h{n}({code})"), kind: :station }
+    }
+    :literal => Chain { ..chain, code: @keep("(&Station\{left: {code}})"), kind: :station }
     :field | :getter if chain.kind is :fixture => chain
-    :field => Chain { ..chain, code: "{code}.left", kind: :fixture, name: "{chain.name}.left" }
+    :field => Chain { ..chain, code: "{code}.left", kind: :fixture }
     :getter => {
       @declarations.add("func (x *Station) h{n}() *Fixture \{ {work}; return x.left }")
-      Chain { ..worked, code: @keep("{code}.h{n}()"), kind: :fixture, name: "{chain.name}.left" }
+      Chain { ..worked, code: @keep("{code}.h{n}()"), kind: :fixture }
     }
   }
 }
