@@ -27,6 +27,8 @@ Objects and calls:
 - An object is a variable or a helper's result, or a field or an element of one. A variable that's
   assigned just once, from another object, is a second name for it, and so is a field of a struct
   literal. Assigning to a field later, or appending to a list, doesn't join two objects.
+- A struct literal's fields are followed through constructors, getters and helpers that hand the struct
+  back, but not from inside a second struct.
 - A result that's never used, as when its call is a whole statement or is assigned to `_`, isn't an object.
 - A closure's result is shown by the name of the closure's variable, or else as `func()`.
 - Each constant index is its own object. All other indexes of a list, and loops over it, share one.

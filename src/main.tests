@@ -500,7 +500,7 @@ test "a fixture that's put in a bench is still one fixture" with scenarios {
   check = each(
     `b := mount(cold(t)); b.fx.Measure()`,
     `f := cold(t); b := mount(f); b.fx.Measure()`,
-    `b := &Bench{fx: cold(t)}; b.Fx().Settle(); b.Fx().Measure()`,
+    `b := &Bench{fx: cold(t)}; mount(b.Fx()); b.Fx().Measure()`,
     `mount(cold(t)).checked().fx.Measure()`,
   )
   expect findings_on([

@@ -109,7 +109,7 @@ type collector struct {
 	// Answers that have been worked out already.
 	named   map[*types.Var]*Object
 	results map[result]*Object
-	parts   map[ast.Expr][]part
+	parts   map[value][]part
 }
 
 func Collect(program *load.Program) Codebase {
@@ -125,7 +125,7 @@ func Collect(program *load.Program) Codebase {
 		everHeld:        map[*types.Var][]function{},
 		named:           map[*types.Var]*Object{},
 		results:         map[result]*Object{},
-		parts:           map[ast.Expr][]part{},
+		parts:           map[value][]part{},
 	}
 	for _, file := range program.Files {
 		c.survey(file, nil)

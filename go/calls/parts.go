@@ -4,6 +4,7 @@ import (
 	"go/ast"
 	"go/types"
 	"slices"
+	"strings"
 )
 
 // A part is an object that a struct literal puts in one of its fields.
@@ -13,23 +14,27 @@ type part struct {
 }
 
 // partsOf lists the parts of a struct literal, or of a variable or a call that only ever gives one.
-func (c *collector) partsOf(expr ast.Expr) []part {
-	expr = c.definitionOf(expr)
-	if parts, known := c.parts[expr]; known {
+func (c *collector) partsOf(expr ast.Expr) []part { return c.partsIn(value{expr: expr}) }
+
+func (c *collector) partsIn(v value) []part {
+	if parts, known := c.parts[v]; known || v.isElement {
 		return parts
 	}
-	c.parts[expr] = nil // A literal that's built from its own fields ends the search.
+	c.parts[v] = nil // A literal that's built from its own fields ends the search.
 	var parts []part
-	switch expr := expr.(type) {
+	switch expr := ast.Unparen(v.expr).(type) {
+	case *ast.Ident:
+		variable, _ := c.Info.ObjectOf(expr).(*types.Var)
+		parts = c.partsIn(c.onlyValue(variable))
 	case *ast.UnaryExpr:
 		parts = c.partsOf(expr.X)
 	case *ast.CompositeLit:
 		parts = c.partsOfLiteral(expr)
 	case *ast.CallExpr:
-		parts = c.partsOfResult(expr)
+		parts = c.partsOfResult(expr, v.index)
 	}
-	c.parts[expr] = slices.Clip(parts)
-	return c.parts[expr]
+	c.parts[v] = slices.Clip(parts)
+	return c.parts[v]
 }
 
 func (c *collector) partsOfLiteral(literal *ast.CompositeLit) []part {
@@ -52,18 +57,24 @@ func (c *collector) partsOfLiteral(literal *ast.CompositeLit) []part {
 	return parts
 }
 
-func (c *collector) partsOfResult(call *ast.CallExpr) []part {
+func (c *collector) partsOfResult(call *ast.CallExpr, index int) []part {
 	b := c.bodyOf(call.Fun)
 	if b == nil {
 		return nil
 	}
-	returned := c.returned(b, 0)
-	if len(returned) != 1 {
-		return nil
-	}
 	var parts []part
-	for _, p := range c.partsOf(returned[0].expr) {
-		parts = append(parts, part{p.path, c.knownToCaller(call, b, p.object)})
+	if returned := c.returned(b, index); len(returned) == 1 {
+		for _, p := range c.partsIn(returned[0]) {
+			parts = append(parts, part{p.path, c.knownToCaller(call, b, p.object)})
+		}
+	}
+	if object := c.alwaysReturned(result{b, index}); object != nil { // One that's handed back keeps its parts.
+		for _, input := range c.inputs(c.targetOf(call)) {
+			rest, isInside := cutPath(input.Inner.Path, object.Path)
+			if input.Inner.Variable == object.Variable && isInside && strings.HasPrefix(rest, ".") {
+				parts = append(parts, part{rest, &input.Outer})
+			}
+		}
 	}
 	return parts
 }

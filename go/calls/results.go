@@ -4,6 +4,7 @@ import (
 	"go/ast"
 	"go/types"
 	"slices"
+	"strings"
 )
 
 // returned lists what a function's return statements give for one of its results, apart from nil.
@@ -68,12 +69,18 @@ func (c *collector) knownToCaller(call *ast.CallExpr, b *body, object *Object) *
 	if owner := c.Variables[object.Variable].Function; owner == nil || *owner != b.id {
 		return object
 	}
-	for _, binding := range c.inputs(c.targetOf(call)) {
-		if binding.Inner.Variable == object.Variable && binding.Inner.Path == "" {
-			return &Object{binding.Outer.Variable, binding.Outer.Path + object.Path, object.TypeName}
+	var known *Object
+	longest := -1 // A binding for a field wins over one for its struct.
+	for _, input := range c.inputs(c.targetOf(call)) {
+		path := input.Inner.Path
+		if input.Inner.Variable != object.Variable || strings.HasPrefix(path, "[]") { // That may be any of several.
+			continue
+		}
+		if rest, ok := cutPath(object.Path, path); ok && len(path) > longest {
+			known, longest = &Object{input.Outer.Variable, input.Outer.Path + rest, object.TypeName}, len(path)
 		}
 	}
-	return nil
+	return known
 }
 
 // outputs pairs the objects that a helper makes and returns with the names that its caller gives them.
@@ -89,8 +96,10 @@ func (c *collector) outputs(call *ast.CallExpr, b *body) []Binding {
 		}
 		for _, v := range c.returned(b, index) {
 			parts := []part{{"", c.objectIn(v, nil)}}
-			if v.index == 0 { // The parts of a call are those of its first result.
-				parts = append(parts, c.partsOf(v.expr)...)
+			for _, p := range c.partsIn(v) {
+				if c.partNamed(c.keepers[call][index], p.path) == nil { // Otherwise it's one of the inputs.
+					parts = append(parts, p)
+				}
 			}
 			for _, p := range parts {
 				if p.object == nil {
