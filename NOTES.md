@@ -41,7 +41,8 @@ Objects and calls:
 - A local variable holds the function that it was last given. One that's given in a branch or a loop is
   added to what it held, and a closure that captures the variable sees all that it's ever given.
 - If a function goes to a dependency's method, that method's call counts both before and after it.
-- A wrapper that calls itself with the same objects and the same work is read once, like a loop.
+- A wrapper that calls itself with the same objects and the same work is read once, like a loop. The
+  numbers and strings that it passes may differ.
 - Work that layers of wrappers would run more than 32 times from one call in the source is kept for its
   first 31 runs and its last. At most 10,000 function values and cleanups are followed from one call.
 - A helper is any function or method of the codebase, at any depth. Calls aren't followed into a

@@ -272,6 +272,20 @@ test "a wrapper that retries by calling itself is read once" {
   ]) == "f: On Settle Off"
 }
 
+test "a retry is read once, whatever helper counts its tries or whoever tests its result" {
+  again = each(
+    `b(f, less(n), work)`,
+    `m := less(n); b(f, m, work)`,
+    `if b(f, n-1, work) != nil { return nil }`,
+    `if e := b(f, n-1, work); e != nil { return nil }`,
+  )
+  expect spelled([
+    `func a(f *Fixture) { b(f, 3, f.Settle) }`,
+    "func b(f *Fixture, n int, work func()) error \{ err := f.On(); work(); f.Off(); {again}; return err }",
+    `func less(n int) int { return n - 1 }`,
+  ]) == "f: On Settle Off"
+}
+
 test "the cleanups of work that a helper runs as a subtest end with that subtest" {
   for run in [`t.Run("", work)`, `t.Run("", func(t *testing.T) { work(t) })`] {
     expect spelled([

@@ -2,6 +2,7 @@ package calls
 
 import (
 	"go/ast"
+	"go/types"
 	"slices"
 )
 
@@ -172,8 +173,18 @@ func (r *runner) isLoop(f *frame) bool {
 		}
 	}
 	return !slices.ContainsFunc(f.bindings, func(b Binding) bool {
-		return b.Inner.Variable != b.Outer.Variable || b.Inner.Path != b.Outer.Path
+		isSame := b.Inner.Variable == b.Outer.Variable && b.Inner.Path == b.Outer.Path
+		return !isSame && f.body.takesObject(r.variables[b.Inner.Variable])
 	})
+}
+
+// takesObject reports whether v is a function's receiver or parameter, and isn't just a count or a delay.
+func (b *body) takesObject(v *types.Var) bool {
+	isInput := v == b.signature.Recv()
+	for i := range b.signature.Params().Len() {
+		isInput = isInput || v == b.signature.Params().At(i)
+	}
+	return isInput && !is[*types.Basic](v.Type())
 }
 
 func (r *runner) addCalls(methods []*MethodCall) {
