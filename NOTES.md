@@ -29,6 +29,8 @@ Objects and calls:
   literal. Assigning to a field later, or appending to a list, doesn't join two objects.
 - A struct literal's fields are followed through constructors, getters and helpers that hand the struct
   back, but not from inside a second struct.
+- A variable or a field that's assigned a helper's result keeps it and gives it its name, even if it
+  comes through other helpers or is a field of the result, as in `s.fx = settled(cold(t))`.
 - A result that's never used, as when its call is a whole statement or is assigned to `_`, isn't an object.
 - A closure's result is shown by the name of the closure's variable, or else as `func()`.
 - Each constant index is its own object. All other indexes of a list, and loops over it, share one.

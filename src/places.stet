@@ -201,7 +201,7 @@ fn Finder.seen_by_caller(self, helper: HelperCall, object: Object) -> Views {
   bindings: [Binding] = if is_own { helper.bindings } else { helper.captured }
   matching = bindings.filter(
     binding => binding.inner.variable == object.variable
-      and object.path.starts_with(binding.inner.path)
+      and leads_through(object.path, binding.inner.path)
   )
   longest = matching.map(binding => binding.inner.path.size).max() else return Views()
   rest = object.path[longest..]
@@ -216,6 +216,10 @@ fn Finder.seen_by_caller(self, helper: HelperCall, object: Object) -> Views {
   }
 
   seen
+}
+
+fn leads_through(path: Str, prefix: Str) -> Bool {
+  path.starts_with(prefix) and (path.size == prefix.size or path[prefix.size] is '.' | '[')
 }
 
 // Returns the endings of every path that the code spells out. Only these are passed up from a

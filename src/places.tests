@@ -135,6 +135,43 @@ test "each of a helper's results goes to its own parameter" {
   ]) == "b(): On Off; b(): Settle Measure; b(): On with; b(): Settle Off"
 }
 
+test "a variable or a field keeps the result that it's given, whichever helpers it went through" {
+  (statement, expected) = each(
+    (`f := c(b().left); f.Off()`, "f: On Settle Off"),
+    (`f := b().left; g := f; c(g).Off()`, "f: On Settle Off"),
+    (`f := new(Fixture); f = c(b().left); f.Off()`, "f: On Settle Off"),
+    (`s.right = c(b().left); s.right.Off()`, "s.right: On Settle Off"),
+    (`u := b().same(); f := u.left; c(f).Off()`, "u.left: On Settle Off; u: same"),
+    (`for _, f := range d() { c(f).Off() }`, "f: On Settle Off"),
+    (`_ = c(b().left)`, "b().left: On Settle"),
+  )
+  expect spelled([
+    "func a(s *Station) \{ {statement} }",
+    `func b() *Station { s := new(Station); s.left.On(); return s }`,
+    `func c(f *Fixture) *Fixture { f.Settle(); return f }`,
+    `func d() (all []*Fixture) { for i := range all { all[i].On() }; return }`,
+    `func (s *Station) same() *Station { return s }`,
+  ]) == expected
+}
+
+test "a result and its field stay joined when each gets a name" {
+  (names, results, returned) =
+    each(("s, f", "*Station, *Fixture", "s, s.left"), ("f, s", "*Fixture, *Station", "s.left, s"))
+  expect spelled([
+    `func a() { b().left.Off() }`,
+    "func b() *Station \{ {names} := split(c()); f.Settle(); s.left.Measure(); return s }",
+    `func c() *Station { s := new(Station); s.left.On(); return s }`,
+    "func split(s *Station) ({results}) \{ return {returned} }",
+  ]) == "b().left: On Settle Measure Off"
+}
+
+test "a field isn't taken for another whose name begins the same way" {
+  expect spelled([
+    `func a() { f := b().fx; f.Off() }`,
+    `func b() (s struct{ fx, fx2 *Fixture }) { s.fx.On(); s.fx2.Settle(); return }`,
+  ]) == "f: On Off; b().fx2: Settle"
+}
+
 test "a result that's never used isn't an object" {
   statement = each("b()", "(b())", "_ = b()", "defer b()", "go b()")
   expect spelled([

@@ -100,8 +100,12 @@ type collector struct {
 	owners          map[*types.Var]*body
 	assignments     map[*types.Var][]value
 	keepers         map[ast.Expr][]ast.Expr // where each of a call's results is assigned, or nil if they're never used
+	assignedInOrder []assignment
 	calls           []ownedCall
 	isHandedOn      map[ast.Expr]bool // It's returned, or put in a literal.
+
+	// The variables that are made up for results, each with the names that the source has for it or its fields.
+	madeUpResults map[*types.Var][]part
 
 	// The function values that the walks find in each variable.
 	everHeld map[*types.Var][]function
@@ -122,6 +126,7 @@ func Collect(program *load.Program) Codebase {
 		assignments:     map[*types.Var][]value{},
 		keepers:         map[ast.Expr][]ast.Expr{},
 		isHandedOn:      map[ast.Expr]bool{},
+		madeUpResults:   map[*types.Var][]part{},
 		everHeld:        map[*types.Var][]function{},
 		named:           map[*types.Var]*Object{},
 		results:         map[result]*Object{},

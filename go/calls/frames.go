@@ -89,12 +89,17 @@ func (c *collector) objectsIn(in scope, object Object, method *int) []Object {
 
 // bindingsIn takes a binding to an object of a scope, and returns the bindings to those outside it.
 func (c *collector) bindingsIn(in scope, b Binding) []Binding {
-	if len(in) == 0 {
-		return []Binding{b}
-	}
 	var bindings []Binding
-	for _, outer := range c.translate(b, in[0]) {
-		bindings = append(bindings, c.bindingsIn(in[1:], outer)...)
+	for _, name := range c.namesIn(b.Outer) {
+		named := Binding{b.Inner, *name.object, b.Method}
+		named.Inner.Path += name.path
+		if len(in) == 0 {
+			bindings = append(bindings, named)
+			continue
+		}
+		for _, outer := range c.translate(named, in[0]) {
+			bindings = append(bindings, c.bindingsIn(in[1:], outer)...)
+		}
 	}
 	return bindings
 }

@@ -105,12 +105,14 @@ func (c *collector) outputs(call *ast.CallExpr, b *body) []Binding {
 				if p.object == nil {
 					continue
 				}
-				binding := Binding{Inner: *p.object, Outer: *outer}
-				if p.path != "" {
-					binding.Outer = Object{outer.Variable, outer.Path + p.path, p.object.TypeName}
-				}
-				if !slices.Contains(bindings, binding) {
-					bindings = append(bindings, binding)
+				for _, named := range c.namesIn(*p.object) {
+					binding := Binding{Inner: *named.object, Outer: *outer}
+					if path := p.path + named.path; path != "" {
+						binding.Outer = Object{outer.Variable, outer.Path + path, named.object.TypeName}
+					}
+					if !slices.Contains(bindings, binding) {
+						bindings = append(bindings, binding)
+					}
 				}
 			}
 		}
@@ -124,11 +126,16 @@ func (c *collector) newResult(call *ast.CallExpr, index int) *Object {
 	if index >= len(keepers) {
 		return nil
 	}
-	if name, ok := keepers[index].(*ast.Ident); ok {
+	return c.keeperOf(keepers[index])
+}
+
+// keeperOf returns the object that an assignment's target is, whatever it's given.
+func (c *collector) keeperOf(target ast.Expr) *Object {
+	if name, ok := target.(*ast.Ident); ok {
 		if v, ok := c.Info.ObjectOf(name).(*types.Var); ok && name.Name != "_" {
 			return &Object{Variable: c.variableID(v), TypeName: typeName(v.Type())}
 		}
 		return nil
 	}
-	return c.objectOf(keepers[index])
+	return c.objectOf(target)
 }

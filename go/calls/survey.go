@@ -127,6 +127,9 @@ func (c *collector) assign(target ast.Expr, assigned value, owner *body) {
 	if call, ok := ast.Unparen(assigned.expr).(*ast.CallExpr); ok && !assigned.isElement {
 		c.keepers[call] = append(c.keepers[call], ast.Unparen(target))
 	}
+	if target != nil && assigned.expr != nil {
+		c.assignedInOrder = append(c.assignedInOrder, assignment{ast.Unparen(target), assigned})
+	}
 	name, ok := ast.Unparen(target).(*ast.Ident)
 	if !ok {
 		return

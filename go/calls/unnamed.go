@@ -12,9 +12,15 @@ type ownedCall struct {
 	owner *body
 }
 
+type assignment struct {
+	target ast.Expr
+	value  value
+}
+
 // keepResults makes up variables for what helpers return, wherever that's used and nothing keeps it.
 // From here on, it's just as if the source had those variables.
 func (c *collector) keepResults() {
+	written := c.assignedInOrder
 	for _, made := range c.calls {
 		if _, isSettled := c.keepers[made.call]; isSettled {
 			continue
@@ -24,6 +30,9 @@ func (c *collector) keepResults() {
 		} else if c.isHandedOn[made.call] {
 			c.keepAs("result", made)
 		}
+	}
+	for _, a := range written {
+		c.nameResult(a)
 	}
 }
 
@@ -37,6 +46,7 @@ func (c *collector) keepAs(name string, made ownedCall) {
 		keeper := ast.NewIdent(name)
 		v := types.NewVar(made.call.Pos(), nil, name, results.At(i).Type())
 		c.Info.Defs[keeper], c.Info.Uses[keeper] = v, v
+		c.madeUpResults[v] = nil
 		c.assign(keeper, value{expr: made.call, index: i}, made.owner)
 	}
 }
@@ -54,4 +64,45 @@ func (c *collector) helperName(fun ast.Expr) string {
 		return name.Name
 	}
 	return "func"
+}
+
+// nameResult has an assignment's target keep the result that reaches it, as in f := settled(cold(t)) or
+// s.fx = bench(t).fx. Otherwise the made-up variable would hide its name, or be a second object.
+func (c *collector) nameResult(a assignment) {
+	object := c.objectIn(a.value, c.Info.TypeOf(a.target))
+	if object == nil {
+		return
+	}
+	v := c.variables[object.Variable]
+	names, isMadeUp := c.madeUpResults[v]
+	if !isMadeUp || v.Pos() < a.value.expr.Pos() || v.Pos() >= a.value.expr.End() || c.underName(*object) != *object {
+		return
+	}
+	if keeper := c.keeperOf(a.target); keeper != nil {
+		named := c.underName(*keeper)
+		named.TypeName = object.TypeName
+		c.madeUpResults[v] = append(names, part{object.Path, &named})
+	}
+}
+
+// underName returns the name that the source gives an object, if it's in a made-up variable and has one.
+func (c *collector) underName(object Object) Object {
+	for _, p := range c.madeUpResults[c.variables[object.Variable]] {
+		if rest, ok := cutPath(object.Path, p.path); ok {
+			return Object{p.object.Variable, p.object.Path + rest, object.TypeName}
+		}
+	}
+	return object
+}
+
+// namesIn returns that, followed by any of the object's fields that have names of their own.
+func (c *collector) namesIn(object Object) []part {
+	whole := c.underName(object)
+	names := []part{{"", &whole}}
+	for _, p := range c.madeUpResults[c.variables[object.Variable]] {
+		if rest, ok := cutPath(p.path, object.Path); ok && rest != "" {
+			names = append(names, part{rest, p.object})
+		}
+	}
+	return names
 }
