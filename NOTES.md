@@ -32,7 +32,10 @@ Objects and calls:
 - A variable or a field that's assigned a helper's result keeps it and gives it its name, even if it
   comes through other helpers or is a field of the result, as in `s.fx = settled(cold(t))`.
 - A result that's never used, as when its call is a whole statement or is assigned to `_`, isn't an object.
-- A closure's result is shown by the name of the closure's variable, or else as `func()`.
+- A closure's result is shown by the name of its variable, or else as `func()`. So is that of a parameter,
+  or of another function value that may be any of several helpers.
+- Such a function value's result needs no variable if any helper that may reach it makes its own object. A
+  getter isn't followed through one, so its result is a separate object if it's kept, and otherwise none.
 - Each constant index is its own object. All other indexes of a list, and loops over it, share one.
 - A deferred call runs when its own function returns. A `t.Cleanup` runs when its test or subtest ends,
   after the deferred calls, whichever helper registered it. The last one registered runs first.

@@ -172,6 +172,38 @@ test "a field isn't taken for another whose name begins the same way" {
   ]) == "f: On Off; b().fx2: Settle"
 }
 
+test "a helper that's called through a function value gives an object too" {
+  body = each(
+    `open := b; if x { open = b }; open().Off()`,
+    `open := opener(); open().Off()`,
+    `hand(func(open func() *Fixture) { open().Off() })`,
+    `use(b)`,
+    `useAll(nil, b)`,
+    `use(Opener(func() *Fixture { return b() }))`,
+  )
+  codebase = snippets.codebase_of([
+    "func a(x bool) \{ {body} }",
+    `func b() *Fixture { f := new(Fixture); f.On(); return f }`,
+    `type Opener func() *Fixture; func opener() Opener { return b }`,
+    `func hand(work func(func() *Fixture)) { work(b) }`,
+    `func use(open Opener) { open().Off() }`,
+    `func useAll(all ...Opener) { for _, open := range all { open().Off() } }`,
+  ])
+  [place] = find(codebase).filter(found => found.function == 0) else panic("there's one fixture")
+  expect codebase.variables[place.object.variable].name == "open()"
+  expect place.calls.last()?.method == codebase.methods.find("Off")
+  expect place.calls.first()?.method == codebase.methods.find("On")
+}
+
+test "a function value that's only a getter, or no helper at all, gives no new object" {
+  get = each("nil", "r.Open", "s.Left", "func() *Fixture \{ return s.left }")
+  expect spelled([
+    `func a(get func() *Fixture) { get().On(); get().Off() }`,
+    "func b(s *Station, r interface\{ Open() *Fixture }) \{ a({get}) }",
+    `func (s *Station) Left() *Fixture { return s.left }`,
+  ]) == ""
+}
+
 test "a result that's never used isn't an object" {
   statement = each("b()", "(b())", "_ = b()", "defer b()", "go b()")
   expect spelled([

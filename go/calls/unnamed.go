@@ -3,6 +3,7 @@ package calls
 import (
 	"go/ast"
 	"go/types"
+	"slices"
 	"strings"
 )
 
@@ -20,20 +21,42 @@ type assignment struct {
 // keepResults makes up variables for what helpers return, wherever that's used and nothing keeps it.
 // From here on, it's just as if the source had those variables.
 func (c *collector) keepResults() {
-	written := c.assignedInOrder
+	written, flow := c.assignedInOrder, c.findFlow()
+	var others []ownedCall
 	for _, made := range c.calls {
 		if _, isSettled := c.keepers[made.call]; isSettled {
 			continue
 		}
-		if name := c.helperName(made.call.Fun); name != "" {
-			c.keepAs(name+"()", made)
-		} else if c.isHandedOn[made.call] {
+		if c.bodyOf(made.call.Fun) != nil {
+			c.keepAs(c.helperName(made.call.Fun), made)
+		} else {
+			others = append(others, made)
+		}
+	}
+	for _, made := range others {
+		// What a getter hands back through a function value can't be told, and isn't a new object.
+		if slices.ContainsFunc(flow.helpersIn(value{expr: made.call.Fun}), c.makesResult) {
+			c.keepAs(c.helperName(made.call.Fun), made)
+		} else if _, isPlain := c.Info.TypeOf(made.call.Fun).(*types.Signature); isPlain && c.isHandedOn[made.call] {
 			c.keepAs("result", made)
 		}
 	}
+	clear(c.named) // These answers were worked out before all the variables were there.
+	clear(c.results)
+	clear(c.parts)
 	for _, a := range written {
 		c.nameResult(a)
 	}
+}
+
+// makesResult reports whether a helper's first result is its own, and not an object that it hands back.
+func (c *collector) makesResult(b *body) bool {
+	object := c.alwaysReturned(result{b, 0})
+	if object == nil {
+		return true
+	}
+	v := c.variables[object.Variable]
+	return c.owners[v] == b && !b.takesObject(v)
 }
 
 func (c *collector) keepAs(name string, made ownedCall) {
@@ -51,19 +74,15 @@ func (c *collector) keepAs(name string, made ownedCall) {
 	}
 }
 
-// helperName returns the bare name of the helper that fun stands for, or "" if it isn't one. A closure
-// goes by its variable's name.
+// helperName spells a call of a helper by its bare name. A function value goes by its variable's name.
 func (c *collector) helperName(fun ast.Expr) string {
 	if b := c.bodyNamed(c.definitionOf(fun)); b != nil {
-		return b.name[strings.LastIndex(b.name, ".")+1:]
-	}
-	if c.bodyOf(fun) == nil {
-		return ""
+		return b.name[strings.LastIndex(b.name, ".")+1:] + "()"
 	}
 	if name, ok := ast.Unparen(fun).(*ast.Ident); ok {
-		return name.Name
+		return name.Name + "()"
 	}
-	return "func"
+	return "func()"
 }
 
 // nameResult has an assignment's target keep the result that reaches it, as in f := settled(cold(t)) or
