@@ -409,6 +409,13 @@ test "a walk along a linked list ends" {
   ]) == "n.f: On; n.next.f: On"
 }
 
+test "nested calls that each hand an object back don't multiply the work" {
+  expect spelled([
+    "func a(f *Fixture) \{ {"b(".repeat(60)}f{")".repeat(60)}.Off() }",
+    `func b(all ...*Fixture) *Fixture { return all[0] }`,
+  ]) == "f: Off"
+}
+
 test "layers of helpers don't multiply their calls" {
   var source = ""
   for n in 0..80 {

@@ -111,9 +111,10 @@ type collector struct {
 	everHeld map[*types.Var][]function
 
 	// Answers that have been worked out already.
-	named   map[*types.Var]*Object
-	results map[result]*Object
-	parts   map[value][]part
+	named      map[*types.Var]*Object
+	results    map[result]*Object
+	handedBack map[value]*Object
+	parts      map[value][]part
 }
 
 func Collect(program *load.Program) Codebase {
@@ -130,6 +131,7 @@ func Collect(program *load.Program) Codebase {
 		everHeld:        map[*types.Var][]function{},
 		named:           map[*types.Var]*Object{},
 		results:         map[result]*Object{},
+		handedBack:      map[value]*Object{},
 		parts:           map[value][]part{},
 	}
 	for _, file := range program.Files {

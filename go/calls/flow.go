@@ -15,27 +15,55 @@ type flow struct {
 }
 
 func (c *collector) findFlow() *flow {
+	passing := slices.DeleteFunc(slices.Clone(c.calls), func(made ownedCall) bool {
+		return !slices.ContainsFunc(made.call.Args, c.hasFunctions)
+	})
 	f := &flow{collector: c, held: map[*types.Var][]*body{}, hasGrown: true}
+	given := c.functionsGiven()
 	for f.hasGrown {
 		f.hasGrown = false
-		for _, a := range c.assignedInOrder {
-			name, _ := a.target.(*ast.Ident)
-			if v, ok := c.Info.ObjectOf(name).(*types.Var); ok {
-				f.give(v, a.value)
+		for v, values := range given {
+			for _, value := range values {
+				f.give(v, value)
 			}
 		}
-		for _, b := range c.bodies {
-			for i := range b.signature.Results().Len() {
-				for _, returned := range c.returned(b, i) {
-					f.give(b.signature.Results().At(i), returned)
-				}
-			}
-		}
-		for _, made := range c.calls {
+		for _, made := range passing {
 			f.pass(made.call)
 		}
 	}
+	for _, helpers := range f.held { // A map's order changes from run to run.
+		slices.SortFunc(helpers, func(a, b *body) int { return a.id - b.id })
+	}
 	return f
+}
+
+func (c *collector) hasFunctions(expr ast.Expr) bool {
+	return slices.ContainsFunc(typesIn(c.Info.TypeOf(expr)), holdsFunctions)
+}
+
+func holdsFunctions(t types.Type) bool {
+	if list, ok := t.(*types.Slice); ok {
+		t = list.Elem()
+	}
+	return is[*types.Signature](t)
+}
+
+// functionsGiven lists what's assigned to each variable, or returned as each result, that holds functions.
+func (c *collector) functionsGiven() map[*types.Var][]value {
+	given := map[*types.Var][]value{}
+	for v, values := range c.assignments {
+		if holdsFunctions(v.Type()) {
+			given[v] = values
+		}
+	}
+	for _, b := range c.bodies {
+		for i := range b.signature.Results().Len() {
+			if v := b.signature.Results().At(i); holdsFunctions(v.Type()) {
+				given[v] = slices.Concat(given[v], c.returned(b, i))
+			}
+		}
+	}
+	return given
 }
 
 func (f *flow) pass(call *ast.CallExpr) {

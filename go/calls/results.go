@@ -47,6 +47,16 @@ func (c *collector) alwaysReturned(r result) *Object {
 
 // resultOf returns the caller's object that a call hands back, as a getter or a chained method does.
 func (c *collector) resultOf(call *ast.CallExpr, index int) *Object {
+	key := value{expr: call, index: index}
+	object, known := c.handedBack[key]
+	if !known {
+		object = c.findResult(call, index)
+		c.handedBack[key] = object
+	}
+	return object
+}
+
+func (c *collector) findResult(call *ast.CallExpr, index int) *Object {
 	b := c.bodyOf(call.Fun)
 	if b == nil {
 		return nil

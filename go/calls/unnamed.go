@@ -43,6 +43,7 @@ func (c *collector) keepResults() {
 	}
 	clear(c.named) // These answers were worked out before all the variables were there.
 	clear(c.results)
+	clear(c.handedBack)
 	clear(c.parts)
 	for _, a := range written {
 		c.nameResult(a)
