@@ -1,6 +1,7 @@
 #!/bin/sh
-# Mines 20,000 checks in 100 packages, and expects exactly the 20 that were made to skip a step.
-# Three in five leave powering off to a cleanup, a returned function or a wrapper.
+# Mines 20,000 checks in 100 packages, and expects exactly the 40 that were made to skip a step.
+# Three in seven leave powering off to a cleanup, a returned function or a wrapper, and two more use a
+# helper's result at once.
 set -eu
 
 mkdir code
@@ -14,14 +15,21 @@ for package in $(seq 100); do
     print "func setup(t *testing.T, f *rig.Fixture) { start(f); t.Cleanup(f.PowerOff) }"
     print "func begin(f *rig.Fixture) func() { start(f); return func() { f.PowerOff() } }"
     print "func powered(f *rig.Fixture, work func()) { defer begin(f)(); work() }"
+    print "func cold(t *testing.T) *rig.Fixture { f := &rig.Fixture{}; f.PowerOn(); t.Cleanup(f.PowerOff); return f }"
+    print "func settled(f *rig.Fixture) *rig.Fixture { f.Settle(); return f }"
+    print "type Bench struct{ fx *rig.Fixture }"
+    print "func bench(t *testing.T) *Bench { return &Bench{fx: settled(cold(t))} }"
     ways[0] = "start(f); defer f.PowerOff(); read(f)"
     ways[1] = "f.PowerOn(); f.Settle(); defer f.PowerOff(); read(f)"
     ways[2] = "setup(t, f); read(f)"
     ways[3] = "stop := begin(f); defer stop(); read(f)"
     ways[4] = "powered(f, func() { read(f) })"
+    ways[5] = "read(settled(cold(t)))"
+    ways[6] = "read(bench(t).fx)"
     for (n = 0; n < 200; n++) {
-      body = ways[n % 5]
+      body = ways[n % 7]
       if (n == 77 && package % 5 == 0) body = "f.PowerOn(); defer f.PowerOff(); read(f)"
+      if (n == 78 && package % 5 == 0) body = "read(cold(t))"
       print "func Check" n "(t *testing.T, f *rig.Fixture) { " body " }"
       all = all "Check" n "(t, f); "
     }
@@ -32,6 +40,7 @@ done
 code=0
 "$PROGRAM" code > out || code=$?
 test "$code" = 1
-test "$(grep -c ': missing ' out)" = 20
+test "$(grep -c ': missing ' out)" = 40
 test "$(grep -c 'Check77: missing f.Settle between PowerOn and Measure' out)" = 20
-grep -q '19980 supporting, 20 breaking' out
+test "$(grep -cF 'Check78: missing cold().Settle between PowerOn and Measure' out)" = 20
+grep -q '19960 supporting, 40 breaking' out

@@ -50,6 +50,18 @@ expect_exit 1 "$PROGRAM" files
 expect_text out 'habit of os.File: 11 supporting, 1 breaking'
 expect_text out '1 exception '
 
+# A helper's result is an object even if no variable keeps it, but a dependency's isn't.
+cat > files/c_test.go <<'END'
+package files; import ("os"; "testing")
+func must[T any](x T, _ error) T { return x }
+func TestAtOnce(t *testing.T) { open(t).Sync() }
+func TestMust(t *testing.T) { must(os.Open("x")).Sync() }
+func TestUnseen(t *testing.T) { os.NewFile(1, "x").Sync() }
+END
+expect_exit 1 "$PROGRAM" files --min-confidence 0.8
+expect_text out 'c_test.go:4: TestMust: missing must().Close after Sync'
+expect_text out 'habit of os.File: 12 supporting, 2 breaking'
+
 # A dependency is found in the module cache, at the version that go.mod settles on.
 mkdir -p user 'cache/x.io/!acme@v1.3.0/dmm'
 echo 'package dmm; type Meter struct{}' > 'cache/x.io/!acme@v1.3.0/dmm/dmm.go'
