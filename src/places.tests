@@ -334,6 +334,15 @@ test "functions that are built from each other don't multiply without end" {
   ]).starts_with("f: Off Off")
 }
 
+test "a function that hands itself on doesn't run without end" {
+  helper = each(
+    `func b(visit func(any)) { visit(b) }`,
+    `func b(visit func(any)) { visit(b); visit(b) }`,
+    `func b(visit func(any)) { visit(c) }; func c(visit func(any)) { visit(b) }`,
+  )
+  expect spelled([`func a(f *Fixture) { f.On(); b(nil); f.Off() }`, helper]) == "f: On Off"
+}
+
 test "a wrapper that retries by calling itself is read once" {
   expect spelled([
     `func a(f *Fixture) { b(f, 3, f.Settle) }`,
