@@ -64,7 +64,9 @@ const varied: List<Str> = [
   `func with ( w func ( * F ) ) { s , _ := mk ( nil ) ; w ( s . n . F ) ; all ( s , s . F ) } ;`,
   `func a ( ) { g := func ( f * F ) { defer ( * F ) . On ( f . On ( ) ) } ; with ( g ) } ;`,
   `func up ( f * F , w ... func ( ) ) ( func ( ) , error ) { return func ( ) { w [ 0 ] ( ) } , nil } ;`,
-  `func b ( f * F ) { s , _ := up ( f , a ) ; if s != nil { s , _ = up ( f , s ) } ; defer s ( ) }`,
+  `func b ( f * F ) { s , _ := up ( f , a ) ; if s != nil { s , _ = up ( f , s ) } ; defer s ( ) } ;`,
+  `func must [ T any ] ( x T , e error ) T { return x } ; func by ( m func ( * F ) ( * S , error ) ) {`,
+  `f := must ( m ( nil ) ) . n . F ; must ( mk ( f ) ) . n = must ( mk ( f . On ( ) ) ) ; by ( mk ) }`,
 ]
 
 test "code with mistakes in it is read as far as it goes" (position: u16) {
