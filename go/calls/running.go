@@ -67,7 +67,7 @@ func (r *runner) call(callee []function, s *site, in scope) [][]function {
 		var returned [][]function
 		if f.cell != nil {
 			returned = r.pause(f.cell, s, in)
-		} else if !slices.ContainsFunc(r.running, f.isSameAs) {
+		} else if r.mayRun(f, s) {
 			r.running = append(r.running, f)
 			returned = r.run(f, s, in)
 			if s.call == unseen {
@@ -80,6 +80,21 @@ func (r *runner) call(callee []function, s *site, in scope) [][]function {
 		}
 	}
 	return results
+}
+
+// mayRun ends a recursion. A function that hands itself on comes back in a new scope each time, so only
+// the limits end that.
+func (r *runner) mayRun(f function, s *site) bool {
+	depth := 0
+	for _, outer := range r.running {
+		if outer.isSameAs(f) {
+			return false
+		}
+		if outer.expr == f.expr {
+			depth++
+		}
+	}
+	return s.call != unseen || depth == 0 || depth < maxRepeats && r.spend()
 }
 
 // pause leaves a call to the function's callers, who also supply what it returns.
