@@ -1,7 +1,11 @@
 # Notes
 
 ## Open questions
-None.
+- Should assigning a named object to a field, or to a variable that's assigned again, join the two? It
+  doesn't, so `c := cold(t); s.fx = settled(c); s.fx.Measure()` is wrongly blamed. `s.fx = settled(cold(t))`
+  is rightly clean, since rule 4 outranks rule 9 there.
+- Should a getter be followed through a parameter, as in `check(b.Fx)`? It isn't. `get().Measure()` is then
+  not seen, while `f := get(); f.Measure()` is a separate object. Rule 4 outranks rule 9 there too.
 
 ## Rules that must always hold
 1. A rule's supporting and breaking counts match the places listed for it, and no place is listed
@@ -34,8 +38,7 @@ Objects and calls:
 - A result that's never used, as when its call is a whole statement or is assigned to `_`, isn't an object.
 - A closure's result is shown by the name of its variable, or else as `func()`. So is that of a parameter,
   or of another function value that may be any of several helpers.
-- Such a function value's result needs no variable if any helper that may reach it makes its own object. A
-  getter isn't followed through one, so its result is a separate object if it's kept, and otherwise none.
+- Such a function value's result needs no variable if any helper that may reach it makes its own object.
 - Each constant index is its own object. All other indexes of a list, and loops over it, share one.
 - A deferred call runs when its own function returns. A `t.Cleanup` runs when its test or subtest ends,
   after the deferred calls, whichever helper registered it. The last one registered runs first.
@@ -50,6 +53,7 @@ Objects and calls:
   numbers and strings that it passes may differ.
 - Work that layers of wrappers would run more than 32 times from one call in the source is kept for its
   first 31 runs and its last. At most 10,000 function values and cleanups are followed from one call.
+  A function that hands itself to code that isn't followed is read at most 32 deep.
 - A helper is any function or method of the codebase, at any depth. Calls aren't followed into a
   dependency, into the implementations of an interface, or through a function kept in a field or a list.
 - Test files and generated files are mined. vendor, testdata, and names that start with `.` or `_`

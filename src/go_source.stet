@@ -4,6 +4,7 @@ import grants
 // A .go or go.mod file. Its path starts at the codebase's folder.
 pub data SourceFile { path: Text, contents: List<u8> }
 
+// A helper's result that the source has no variable for gets one, with a name such as "cold()".
 pub data Variable {
   name: Text,
   function: Size?,  // the function that declares it, unless its package does
