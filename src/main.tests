@@ -511,3 +511,62 @@ test "a fixture that's put in a bench is still one fixture" with scenarios {
     "func TestCore(t *testing.T) \{ {check} }",
   ]) == []
 }
+
+const rack = """
+  type Rack struct\{ f, g *Fixture; m map[string]*Fixture; all []*Fixture; in Source; n int }
+  type Source interface\{ Fx() *Fixture; Load() any; Open() *Fixture }; var std = &Fixture\{}
+  """
+
+// Returns the findings on a check, which is at line 2, when a rack's method fx has this body.
+fn findings_with(getter: Str, check: Str) -> List<Text> {
+  findings_on([
+    "func Check(s, r *Rack) \{ {check} }",
+    "func (s *Rack) fx() *Fixture \{ {getter} }",
+    if check.contains("on(s)") { `func on(s *Rack) { s.fx().PowerOn() }` } else { "" },
+    if check.contains("read(") { measure } else { "" },
+    rack,
+  ])
+}
+
+const cache = `if f, ok := s.m["a"]; ok { return f }; f := &Fixture{}; s.m["a"] = f; return f`
+
+const caches: List<Str> = [
+  cache,
+  `f, ok := s.m["a"]; if !ok { f = &Fixture{}; s.m["a"] = f }; return f`,
+  `if s.m == nil { s.m = make(map[string]*Fixture) }; if f := s.m["a"]; f != nil { return f }; f := new(Fixture); s.m["a"] = f; return s.m["a"]`,
+]
+
+// Checks that make every call, on whatever s.fx() gives.
+const sound_checks: List<Str> = [
+  `s.fx().PowerOn(); defer s.fx().PowerOff(); s.fx().Settle(); s.fx().Measure()`,
+  `on(s); defer s.fx().PowerOff(); s.fx().Settle(); read(s.fx())`,
+  `f := s.fx(); f.PowerOn(); defer f.PowerOff(); f.Settle(); f.Measure()`,
+]
+
+test "a getter that fills a cache gives the same fixture each time" with scenarios {
+  expect findings_with(each(caches), each(sound_checks)) == []
+}
+
+test "a cached fixture is the one that its caller has, and is reported by that name"
+    with scenarios {
+  getter = each(caches)
+  expect findings_with(
+    getter,
+    `a := s.fx(); a.PowerOn(); b := s.fx(); defer b.PowerOff(); s.m["a"].Settle(); s.fx().Measure()`,
+  ) == []
+  expect findings_with(
+    getter,
+    `s.fx().PowerOn(); defer s.fx().PowerOff(); r.fx().Settle(); s.fx().Measure()`,
+  ).has(`b.go:2: Check: missing s.m["a"].Settle between PowerOn and Measure`)
+}
+
+test "a helper that only keeps a note of what it makes gives a new fixture each time"
+    with scenarios {
+  maker = each(
+    `f := &Fixture{}; s.f = f; return f`,
+    `f := &Fixture{}; s.all = append(s.all, f); return f`,
+    `if s.n > 0 { return new(Fixture) }; var f Fixture; return &f`,
+    `if s.n > 0 { s.n--; return s.fx() }; return &Fixture{}`,
+  )
+  expect findings_with(maker, sound_checks[0]).size == 12
+}

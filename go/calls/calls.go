@@ -70,6 +70,7 @@ type body struct {
 	signature   *types.Signature
 	resultNames []ast.Expr
 	returns     []*ast.ReturnStmt
+	changes     []assignment // those of its assignments that may last beyond it
 
 	// What the walk of each function finds.
 	sites       []*site
@@ -107,6 +108,9 @@ type collector struct {
 	// The variables that are made up for results, each with the names that the source has for it or its fields.
 	madeUpResults map[*types.Var][]part
 
+	// The variables that keep what a getter fetches, each with that object.
+	sameAs map[*types.Var]Object
+
 	// The function values that the walks find in each variable.
 	everHeld map[*types.Var][]function
 
@@ -115,6 +119,7 @@ type collector struct {
 	results    map[result]*Object
 	handedBack map[value]*Object
 	parts      map[value][]part
+	origins    map[result]origin
 }
 
 func Collect(program *load.Program) Codebase {
@@ -128,6 +133,8 @@ func Collect(program *load.Program) Codebase {
 		keepers:         map[ast.Expr][]ast.Expr{},
 		isHandedOn:      map[ast.Expr]bool{},
 		madeUpResults:   map[*types.Var][]part{},
+		sameAs:          map[*types.Var]Object{},
+		origins:         map[result]origin{},
 		everHeld:        map[*types.Var][]function{},
 		named:           map[*types.Var]*Object{},
 		results:         map[result]*Object{},
@@ -138,6 +145,7 @@ func Collect(program *load.Program) Codebase {
 		c.survey(file, nil)
 	}
 	c.keepResults()
+	c.joinResults()
 	for _, b := range c.bodies {
 		b.sites = c.sitesOf(b)
 	}

@@ -194,12 +194,19 @@ func (r *runner) isLoop(f *frame) bool {
 }
 
 // takesObject reports whether v is a function's receiver or parameter, and isn't just a count or a delay.
-func (b *body) takesObject(v *types.Var) bool {
-	isInput := v == b.signature.Recv()
-	for i := range b.signature.Params().Len() {
-		isInput = isInput || v == b.signature.Params().At(i)
+func (b *body) takesObject(v *types.Var) bool { return b.takes(v) && !is[*types.Basic](v.Type()) }
+
+func (b *body) takes(v *types.Var) bool {
+	return v == b.signature.Recv() || tupleHas(b.signature.Params(), v)
+}
+
+func tupleHas(tuple *types.Tuple, v *types.Var) bool {
+	for i := range tuple.Len() {
+		if tuple.At(i) == v {
+			return true
+		}
 	}
-	return isInput && !is[*types.Basic](v.Type())
+	return false
 }
 
 func (r *runner) addCalls(methods []*MethodCall) {

@@ -50,7 +50,10 @@ func (c *collector) survey(root ast.Node, owner *body) {
 		case *ast.AssignStmt:
 			for i, target := range node.Lhs {
 				c.assign(target, valueAt(node.Rhs, i), owner)
+				c.noteChange(target, valueAt(node.Rhs, i), owner)
 			}
+		case *ast.IncDecStmt:
+			c.noteChange(node.X, value{}, owner)
 		case *ast.ReturnStmt:
 			if owner != nil {
 				owner.returns = append(owner.returns, node)
@@ -140,6 +143,13 @@ func (c *collector) assign(target ast.Expr, assigned value, owner *body) {
 			assigned = value{}
 		}
 		c.assignments[v] = append(c.assignments[v], assigned)
+	}
+}
+
+func (c *collector) noteChange(target ast.Expr, assigned value, owner *body) {
+	name, _ := ast.Unparen(target).(*ast.Ident)
+	if v, _ := c.Info.ObjectOf(name).(*types.Var); owner != nil && c.owners[v] != owner {
+		owner.changes = append(owner.changes, assignment{ast.Unparen(target), assigned})
 	}
 }
 

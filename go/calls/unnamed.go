@@ -95,18 +95,18 @@ func (c *collector) nameResult(a assignment) {
 	}
 	v := c.variables[object.Variable]
 	names, isMadeUp := c.madeUpResults[v]
-	if !isMadeUp || v.Pos() < a.value.expr.Pos() || v.Pos() >= a.value.expr.End() || c.underName(*object) != *object {
+	if !isMadeUp || v.Pos() < a.value.expr.Pos() || v.Pos() >= a.value.expr.End() || c.underKeeper(*object) != *object {
 		return
 	}
 	if keeper := c.keeperOf(a.target); keeper != nil {
-		named := c.underName(*keeper)
+		named := c.underKeeper(*keeper)
 		named.TypeName = object.TypeName
 		c.madeUpResults[v] = append(names, part{object.Path, &named})
 	}
 }
 
-// underName returns the name that the source gives an object, if it's in a made-up variable and has one.
-func (c *collector) underName(object Object) Object {
+// underKeeper returns the name that the source gives an object, if it's in a made-up variable and has one.
+func (c *collector) underKeeper(object Object) Object {
 	for _, p := range c.madeUpResults[c.variables[object.Variable]] {
 		if rest, ok := cutPath(object.Path, p.path); ok {
 			return Object{p.object.Variable, p.object.Path + rest, object.TypeName}
@@ -115,14 +115,26 @@ func (c *collector) underName(object Object) Object {
 	return object
 }
 
-// namesIn returns that, followed by any of the object's fields that have names of their own.
-func (c *collector) namesIn(object Object) []part {
-	whole := c.underName(object)
+// keepersIn returns that, followed by any of the object's fields that have names of their own.
+func (c *collector) keepersIn(object Object) []part {
+	whole := c.underKeeper(object)
 	names := []part{{"", &whole}}
 	for _, p := range c.madeUpResults[c.variables[object.Variable]] {
 		if rest, ok := cutPath(p.path, object.Path); ok && rest != "" {
 			names = append(names, part{rest, p.object})
 		}
+	}
+	return names
+}
+
+// underName and namesIn are the same, but go on to what a getter fetched. They give the names that steps use.
+func (c *collector) underName(object Object) Object { return c.joined(c.underKeeper(object)) }
+
+func (c *collector) namesIn(object Object) []part {
+	names := c.keepersIn(object)
+	for i, name := range names {
+		fetched := c.joined(*name.object)
+		names[i].object = &fetched
 	}
 	return names
 }
