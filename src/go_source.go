@@ -24,7 +24,8 @@ func Analyze(files []SourceFile, tags []string, goRoot, moduleCache string) Code
 }
 
 func convertFunction(f calls.Function) Function {
-	return Function{Name: f.Name, File: f.File, Steps: convertAll(f.Steps, convertStep)}
+	nicknames := convertAll(f.Nicknames, func(n calls.Nickname) Nickname { return Nickname{Object: Object(n.Object), Name: n.Name} })
+	return Function{Name: f.Name, File: f.File, Steps: convertAll(f.Steps, convertStep), Nicknames: nicknames}
 }
 
 func convertStep(step calls.Step) Step {

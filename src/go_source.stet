@@ -11,8 +11,13 @@ pub data Variable {
   is_receiver: Bool,
 }
 
-// A variable, or something inside one, whose path is then like ".slots[0].fixture".
+// A variable, or something inside one, whose path is then like ".slots[0].fixture". If a
+// getter chooses among several objects, its result is like a field of its receiver. That's spelled
+// as a number that stands for the call, a tab and the getter's name, as in ".7\tfx()".
 pub data Object { variable: Size, path: Text, type_name: Text }
+
+// One function's variable for such a result.
+pub data Nickname { object: Object, name: Text }
 
 pub data MethodCall { object: Object, method: Size }
 
@@ -60,7 +65,7 @@ pub data Step {
 }
 
 // The steps are in source order, then the deferred calls, and then the cleanups, as they run.
-pub data Function { name: Text, file: Text, steps: List<Step> }
+pub data Function { name: Text, file: Text, steps: List<Step>, nicknames: List<Nickname> }
 
 // Functions, variables and methods are numbered by their positions in these lists.
 pub data Codebase {

@@ -570,3 +570,86 @@ test "a helper that only keeps a note of what it makes gives a new fixture each 
   )
   expect findings_with(maker, sound_checks[0]).size == 12
 }
+
+const chooser = `if s.f != nil { return s.f }; return std`
+
+const choosers: List<Str> = [
+  chooser,
+  `switch s.n { case 0: return s.f; case 1: return s.g }; return nil`,
+  `f := s.f; if f == nil { f = s.g }; return f`,
+  `if s.n > 0 { return s.f }; if s.g == nil { s.g = &Fixture{} }; return s.g`,
+  `for _, f := range s.all { if f != nil { return f } }; return s.f`,
+]
+
+test "a getter that chooses among fixtures gives the same one each time" with scenarios {
+  check = each(
+    each(sound_checks),
+    `a := s.fx(); a.PowerOn(); b := s.fx(); defer b.PowerOff(); s.fx().Settle(); a.Measure()`,
+  )
+  expect findings_with(each(choosers), check) == []
+}
+
+test "what a getter chose is reported by its variable, or else by the getter" with scenarios {
+  (check, name) = each(
+    (`s.fx().PowerOn(); defer s.fx().PowerOff(); s.fx().Measure()`, "fx()"),
+    (`f := s.fx(); f.PowerOn(); defer s.fx().PowerOff(); f.Measure()`, "f"),
+  )
+  expect findings_with(each(choosers), check)
+    == ["b.go:2: Check: missing {name}.Settle between PowerOn and Measure"]
+}
+
+// Returns whether a check is clean if it gets a fixture in one way, and settles it in another.
+fn is_same_fixture(first: Str, second: Str) -> Bool {
+  findings_on([
+    "func Check(t *testing.T, s, r *Rack, i, j int) \{ {first}.PowerOn(); {second}.Settle(); {first}.Measure(); {first}.PowerOff() }",
+    "func (s *Rack) fx() *Fixture \{ {chooser} }; func (s *Rack) other() *Fixture \{ {chooser} }",
+    `func (s *Rack) checked() *Fixture { f := s.fx(); if f == nil { panic(0) }; return f }`,
+    `func (s *Rack) at(n int) *Fixture { if n > 0 { return s.f }; return s.g }`,
+    `func (s *Rack) next(n int) *Fixture { return s.at(n + 1) }`,
+    `func (s *Rack) named(k string) *Fixture { f := s.m[k]; if f == nil { f = &Fixture{}; s.m[k] = f }; return f }`,
+    `func either(_ *testing.T, a, b *Rack) *Fixture { if a.f != nil { return a.f }; return b.f }`,
+    `var spare *Fixture; func current(n int) *Fixture { if n > 0 { return spare }; return std }`,
+    rack,
+  ]).is_empty()
+}
+
+test is_same_fixture with scenarios {
+  "s.fx()", "s.checked()"              => true
+  "s.fx()", "r.fx()"                   => false
+  "s.fx()", "s.other()"                => false
+  "s.at(1)", "s.at(2 - 1)"             => true
+  "s.at(1)", "s.at(0)"                 => false
+  "s.at(i)", "s.at(i)"                 => true
+  "s.at(i)", "s.at(j)"                 => false
+  "s.next(0)", "s.next(-1)"            => false
+  `s.named("a")`, `s.named("a")`       => true
+  `s.named("a")`, `s.named("b")`       => false
+  "either(t, s, r)", "either(t, s, r)" => true
+  "either(t, s, r)", "either(t, r, r)" => false
+  "either(t, s, s)", "s.f"             => true
+  "current(0)", "current(0)"           => true
+  "current(i)", "current(i)"           => true
+  "current(0)", "current(1)"           => false
+}
+
+test "two variables stay apart if their getter moves on" with scenarios {
+  getter = each(
+    `s.n++; if s.n > 1 { return s.f }; return s.g`,
+    `if len(s.all) == 0 { return s.f }; f := s.all[0]; s.all = s.all[1:]; return f`,
+    `if s.f != nil { return s.f }; return &Fixture{}`,
+  )
+  expect findings_with(
+    getter,
+    `a, b := s.fx(), s.fx(); a.PowerOn(); b.Settle(); a.Measure(); a.PowerOff()`,
+  ).has("b.go:2: Check: missing a.Settle between PowerOn and Measure")
+}
+
+test "a helper's calls on what a package's getter chose stay with the helper's result"
+    with scenarios {
+  expect findings_on([
+    `func Check(s *Rack) { s.f = started(); s.f.Measure(); s.f.PowerOff() }`,
+    `func started() *Fixture { f := current(); f.PowerOn(); f.Settle(); return f }`,
+    `var spare *Fixture; func current() *Fixture { if spare != nil { return spare }; return std }`,
+    rack,
+  ]) == []
+}

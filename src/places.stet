@@ -218,7 +218,7 @@ fn Finder.seen_by_caller(self, helper: HelperCall, object: Object) -> Views {
   seen
 }
 
-fn leads_through(path: Str, prefix: Str) -> Bool {
+pub fn leads_through(path: Str, prefix: Str) -> Bool {
   path.starts_with(prefix) and (path.size == prefix.size or path[prefix.size] is '.' | '[')
 }
 

@@ -94,7 +94,17 @@ fn Report.heading(self, site: Site) -> Text {
 
 fn Report.object_name(self, place: PlaceId) -> Text {
   object = @places[place].object
-  @codebase.variables[object.variable].name + object.path
+  nickname = @function_of(place).nicknames.first_where(
+    known => known.object.variable == object.variable
+      and places.leads_through(object.path, known.object.path)
+  )
+  name = match nickname {
+    some(known) => known.name + object.path[known.object.path.size..]
+    none => @codebase.variables[object.variable].name + object.path
+  }
+
+  // What a getter chose is shown by the getter's name alone.
+  name.cut_last('\t').1 else name
 }
 
 fn Report.route(self, site: Site) -> Text {

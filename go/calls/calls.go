@@ -18,6 +18,12 @@ type Codebase struct {
 type Function struct {
 	Name, File string
 	Steps      []Step
+	Nicknames  []Nickname
+}
+
+type Nickname struct {
+	Object Object
+	Name   string
 }
 
 type Variable struct {
@@ -71,6 +77,7 @@ type body struct {
 	resultNames []ast.Expr
 	returns     []*ast.ReturnStmt
 	changes     []assignment // those of its assignments that may last beyond it
+	joined      []int        // its variables that keep what a getter fetches
 
 	// What the walk of each function finds.
 	sites       []*site
@@ -111,6 +118,10 @@ type collector struct {
 	// The variables that keep what a getter fetches, each with that object.
 	sameAs map[*types.Var]Object
 
+	// The objects that are known only by the call that fetches them, and variables to hold them if nothing else does.
+	callIDs      map[string]int
+	spareHolders map[*body]*types.Var
+
 	// The function values that the walks find in each variable.
 	everHeld map[*types.Var][]function
 
@@ -120,6 +131,7 @@ type collector struct {
 	handedBack map[value]*Object
 	parts      map[value][]part
 	origins    map[result]origin
+	fetches    map[value]fetch
 }
 
 func Collect(program *load.Program) Codebase {
@@ -134,12 +146,15 @@ func Collect(program *load.Program) Codebase {
 		isHandedOn:      map[ast.Expr]bool{},
 		madeUpResults:   map[*types.Var][]part{},
 		sameAs:          map[*types.Var]Object{},
-		origins:         map[result]origin{},
+		callIDs:         map[string]int{},
+		spareHolders:    map[*body]*types.Var{},
 		everHeld:        map[*types.Var][]function{},
 		named:           map[*types.Var]*Object{},
 		results:         map[result]*Object{},
 		handedBack:      map[value]*Object{},
 		parts:           map[value][]part{},
+		origins:         map[result]origin{},
+		fetches:         map[value]fetch{},
 	}
 	for _, file := range program.Files {
 		c.survey(file, nil)
@@ -159,7 +174,7 @@ func Collect(program *load.Program) Codebase {
 	}
 	for _, b := range c.bodies {
 		file := c.Positions.File(b.block.Pos()).Name()
-		c.Functions = append(c.Functions, Function{b.name, file, b.exportedSteps()})
+		c.Functions = append(c.Functions, Function{b.name, file, b.exportedSteps(), c.nicknames(b)})
 	}
 	return c.Codebase
 }

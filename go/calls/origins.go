@@ -47,6 +47,14 @@ func (c *collector) originOf(r result) origin {
 	return t.origin
 }
 
+// originAt returns the origin of one call's result, with the caller's names for the objects.
+func (c *collector) originAt(call *ast.CallExpr, r result) origin {
+	t := c.newTracer(&body{}) // No variable is local to this, so none is looked behind.
+	t.traceHelper(call, r, nil, "")
+	t.isMade = len(t.makers) > 0
+	return t.origin
+}
+
 // trace follows what's at a path inside a value, which holder is given unless that's nil.
 func (t *tracer) trace(v value, holder *types.Var, path string) {
 	expr := ast.Unparen(v.expr)
