@@ -653,3 +653,49 @@ test "a helper's calls on what a package's getter chose stay with the helper's r
     rack,
   ]) == []
 }
+
+// The source doesn't say whether these give the same fixture each time.
+const fetchers: List<Str> = [
+  `return s.in.Fx()`,
+  `return s.in.Load().(*Fixture)`,
+  `f, _ := s.in.Load().(*Fixture); if f == nil { f = &Fixture{} }; return f`,
+  `switch f := s.in.Load().(type) { case *Fixture: return f }; return nil`,
+  `var f *Fixture; func() { f = s.f }(); return f`,
+  `if s.f != nil { return s.f }; return &Fixture{}`,
+  `s.n++; if s.n > 1 { return s.f }; return s.g`,
+  `if s.n > 0 { return (&Rack{}).fx() }; return s.f`,
+  `return func(f *Fixture) *Fixture { return f }(s.in.Fx())`,
+]
+
+test "calls that are written alike give one fixture, unless it's known to be new" with scenarios {
+  getter = each(fetchers)
+  for check in sound_checks { expect findings_with(getter, check) == [] }
+  expect findings_with(getter, `s.fx().PowerOn(); defer s.fx().PowerOff(); s.fx().Measure()`)
+    == ["b.go:2: Check: missing fx().Settle between PowerOn and Measure"]
+  expect findings_with(getter, `s.fx().PowerOn(); r.fx().Settle(); s.fx().Measure()`)
+    .has("b.go:2: Check: missing fx().Settle between PowerOn and Measure")
+}
+
+test "each variable keeps its own fixture if the source doesn't settle that they're one"
+    with scenarios {
+  expect findings_with(
+    each(fetchers),
+    `a, b := s.fx(), s.fx(); a.PowerOn(); b.Settle(); a.Measure(); a.PowerOff()`,
+  ).has("b.go:2: Check: missing a.Settle between PowerOn and Measure")
+}
+
+test "a call that isn't followed makes a new fixture if its name says so" with scenarios {
+  maker = each(
+    `return s.in.Open()`,
+    `f := s.in.Open(); if f == nil { return new(Fixture) }; return f`,
+    `return func(f *Fixture) *Fixture { return f }(s.in.Open())`,
+  )
+  expect findings_with(maker, sound_checks[0]).size == 12
+}
+
+test "no getter gives new fixtures when it's passed as a function value" with scenarios {
+  expect findings_with(
+    each(caches + choosers + fetchers),
+    `func(get func() *Fixture) { get().PowerOn(); defer get().PowerOff(); get().Settle(); get().Measure() }(s.fx)`,
+  ) == []
+}

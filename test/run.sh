@@ -62,6 +62,19 @@ expect_exit 1 "$PROGRAM" files --min-confidence 0.8
 expect_text out 'c_test.go:4: TestMust: missing must().Close after Sync'
 expect_text out 'habit of os.File: 12 supporting, 2 breaking'
 
+# A getter that reads an atomic pointer gives one file, and a helper that opens one gives a new one each time.
+cat > files/d_test.go <<'END'
+package files; import ("os"; "sync/atomic"; "testing")
+type log struct{ p atomic.Pointer[os.File] }
+func (l *log) file() *os.File { return l.p.Load() }
+func create() *os.File { f, _ := os.Create("x"); return f }
+func TestGetter(t *testing.T) { l := &log{}; l.file().Sync(); l.file().Close() }
+func TestMaker(t *testing.T) { create().Sync(); create().Close() }
+END
+expect_exit 1 "$PROGRAM" files --min-confidence 0.7
+expect_text out 'd_test.go:6: TestMaker: missing create().Close after Sync'
+expect_text out 'habit of os.File: 13 supporting, 3 breaking'
+
 # A dependency is found in the module cache, at the version that go.mod settles on.
 mkdir -p user 'cache/x.io/!acme@v1.3.0/dmm'
 echo 'package dmm; type Meter struct{}' > 'cache/x.io/!acme@v1.3.0/dmm/dmm.go'

@@ -111,6 +111,7 @@ type collector struct {
 	assignedInOrder []assignment
 	calls           []ownedCall
 	isHandedOn      map[ast.Expr]bool // It's returned, or put in a literal.
+	flow            *flow
 
 	// The variables that are made up for results, each with the names that the source has for it or its fields.
 	madeUpResults map[*types.Var][]part

@@ -13,8 +13,11 @@ import (
 type fetch struct {
 	object *Object
 
-	isSettled bool // It has to be that object, even where a variable keeps it.
-	isKeyed   bool // Which object it is depends on arguments that vary.
+	// If the source doesn't settle it, we go by how it's used. Someone who writes s.fx().On() and then
+	// s.fx().Off() takes them for one object, and someone who keeps each in a variable takes them for two.
+	isSettled bool
+
+	isKeyed bool // Which object it is depends on arguments that vary.
 }
 
 // joinResults finds the calls of getters that don't always return the same expression, and makes the
@@ -52,18 +55,18 @@ func (c *collector) fetchedBy(made ownedCall, index int) fetch {
 
 func (c *collector) findFetch(made ownedCall, r result) fetch {
 	o := c.originAt(made.call, r)
-	if !o.isSettled() {
+	if o.isNew() {
 		return fetch{}
 	}
 	// An index that varies would join the objects of all a cache's keys.
-	if len(o.held) == 1 && !slices.ContainsFunc(c.originOf(r).held, hasAnyIndex) {
+	if o.isSettled() && len(o.held) == 1 && !slices.ContainsFunc(c.originOf(r).held, hasAnyIndex) {
 		return fetch{object: &o.held[0], isSettled: true}
 	}
 	if object := c.passedOn(made.call, r); object != nil {
-		return fetch{object: object, isSettled: true}
+		return fetch{object: object, isSettled: o.isSettled()}
 	}
 	f := c.nameByCall(made, r)
-	f.isSettled = !f.isKeyed
+	f.isSettled = o.isSettled() && !f.isKeyed
 	return f
 }
 

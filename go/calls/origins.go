@@ -4,6 +4,7 @@ import (
 	"go/ast"
 	"go/token"
 	"go/types"
+	"regexp"
 	"slices"
 )
 
@@ -16,6 +17,8 @@ type origin struct {
 	// The helper changes more than its cache, so that it may choose another object the next time.
 	movesOn bool
 }
+
+func (o origin) isNew() bool { return len(o.held) == 0 && !o.isUnknown }
 
 // isSettled reports whether calls with the same inputs have to give the same object.
 func (o origin) isSettled() bool { return len(o.held) > 0 && !o.isMade && !o.isUnknown && !o.movesOn }
@@ -130,7 +133,7 @@ func (t *tracer) traceCall(call *ast.CallExpr, index int, holder *types.Var, pat
 	switch b, fun := t.bodyOf(call.Fun), t.Info.Types[call.Fun]; {
 	case fun.IsType():
 		t.trace(valueAt(call.Args, 0), holder, path)
-	case fun.IsBuiltin():
+	case fun.IsBuiltin(), b == nil && t.seemsToMake(call.Fun):
 		t.makers = append(t.makers, holder)
 	case b == nil:
 		t.isUnknown = true
@@ -139,6 +142,26 @@ func (t *tracer) traceCall(call *ast.CallExpr, index int, holder *types.Var, pat
 	default:
 		t.traceHelper(call, result{b, index}, holder, path)
 	}
+}
+
+var makerName = regexp.MustCompile(`^(?i:must)?(?i:new|make|create|build|open|dial|connect|listen|accept|begin|start|clone|copy)($|[^a-z])`)
+
+// seemsToMake is for a call that isn't followed. Only its name can tell os.Open from slog.Default.
+func (c *collector) seemsToMake(fun ast.Expr) bool {
+	if c.flow.mayMake(fun) {
+		return true
+	}
+	switch fun := ast.Unparen(fun).(type) {
+	case *ast.Ident:
+		return makerName.MatchString(fun.Name)
+	case *ast.SelectorExpr:
+		return makerName.MatchString(fun.Sel.Name)
+	case *ast.IndexExpr:
+		return c.seemsToMake(fun.X)
+	case *ast.IndexListExpr:
+		return c.seemsToMake(fun.X)
+	}
+	return false
 }
 
 func (t *tracer) traceHelper(call *ast.CallExpr, r result, holder *types.Var, path string) {

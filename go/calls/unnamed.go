@@ -21,7 +21,8 @@ type assignment struct {
 // keepResults makes up variables for what helpers return, wherever that's used and nothing keeps it.
 // From here on, it's just as if the source had those variables.
 func (c *collector) keepResults() {
-	written, flow := c.assignedInOrder, c.findFlow()
+	written := c.assignedInOrder
+	c.flow = c.findFlow()
 	var others []ownedCall
 	for _, made := range c.calls {
 		if _, isSettled := c.keepers[made.call]; isSettled {
@@ -35,7 +36,7 @@ func (c *collector) keepResults() {
 	}
 	for _, made := range others {
 		// What a getter hands back through a function value can't be told, and isn't a new object.
-		if slices.ContainsFunc(flow.helpersIn(value{expr: made.call.Fun}), c.makesResult) {
+		if c.flow.mayMake(made.call.Fun) {
 			c.keepAs(c.helperName(made.call.Fun), made)
 		} else if _, isPlain := c.Info.TypeOf(made.call.Fun).(*types.Signature); isPlain && c.isHandedOn[made.call] {
 			c.keepAs("result", made)
@@ -45,19 +46,17 @@ func (c *collector) keepResults() {
 	clear(c.results)
 	clear(c.handedBack)
 	clear(c.parts)
+	clear(c.origins)
 	for _, a := range written {
 		c.nameResult(a)
 	}
 }
 
-// makesResult reports whether a helper's first result is its own, and not an object that it hands back.
-func (c *collector) makesResult(b *body) bool {
-	object := c.alwaysReturned(result{b, 0})
-	if object == nil {
-		return true
-	}
-	v := c.variables[object.Variable]
-	return c.owners[v] == b && !b.takesObject(v)
+// mayMake reports whether a function value may be a helper whose first result is a new object.
+func (f *flow) mayMake(fun ast.Expr) bool {
+	return slices.ContainsFunc(f.helpersIn(value{expr: fun}), func(b *body) bool {
+		return f.originOf(result{b, 0}).isNew()
+	})
 }
 
 func (c *collector) keepAs(name string, made ownedCall) {
