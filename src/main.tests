@@ -541,6 +541,7 @@ const sound_checks: List<Str> = [
   `s.fx().PowerOn(); defer s.fx().PowerOff(); s.fx().Settle(); s.fx().Measure()`,
   `on(s); defer s.fx().PowerOff(); s.fx().Settle(); read(s.fx())`,
   `f := s.fx(); f.PowerOn(); defer f.PowerOff(); f.Settle(); f.Measure()`,
+  `f := s.fx(); f.PowerOn(); defer s.fx().PowerOff(); f.Settle(); f.Measure()`,
 ]
 
 test "a getter that fills a cache gives the same fixture each time" with scenarios {
@@ -579,6 +580,7 @@ const choosers: List<Str> = [
   `f := s.f; if f == nil { f = s.g }; return f`,
   `if s.n > 0 { return s.f }; if s.g == nil { s.g = &Fixture{} }; return s.g`,
   `for _, f := range s.all { if f != nil { return f } }; return s.f`,
+  `for _, f := range []*Fixture{s.f, s.g} { if f != nil { return f } }; return nil`,
 ]
 
 test "a getter that chooses among fixtures gives the same one each time" with scenarios {
@@ -698,4 +700,14 @@ test "no getter gives new fixtures when it's passed as a function value" with sc
     each(caches + choosers + fetchers),
     `func(get func() *Fixture) { get().PowerOn(); defer get().PowerOff(); get().Settle(); get().Measure() }(s.fx)`,
   ) == []
+}
+
+test "a fixture that a getter gives is the same one in each new bench" with scenarios {
+  expect findings_on([
+    `func Check(s *Rack) { s.bench().fx.PowerOn(); defer s.bench().fx.PowerOff(); s.bench().fx.Settle(); s.bench().fx.Measure() }`,
+    "func (s *Rack) bench() *Bench \{ return &Bench\{fx: {each("s.fx()", "s.in.Fx()", "s.f")}} }",
+    "func (s *Rack) fx() *Fixture \{ {each(cache, chooser)} }",
+    bench,
+    rack,
+  ]) == []
 }

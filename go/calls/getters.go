@@ -23,6 +23,7 @@ type fetch struct {
 // joinResults finds the calls of getters that don't always return the same expression, and makes the
 // variables that keep their results into names for the objects that they fetch.
 func (c *collector) joinResults() {
+	var found []keptFetch
 	for _, made := range c.calls {
 		b := c.bodyOf(made.call.Fun)
 		for index := 0; b != nil && index < b.signature.Results().Len(); index++ {
@@ -31,7 +32,65 @@ func (c *collector) joinResults() {
 				continue
 			}
 			if f := c.fetchedBy(made, index); f.object != nil {
-				c.joinKeeper(*keeper, f, made.owner)
+				found = append(found, keptFetch{f, *keeper, made.owner})
+			} else {
+				c.joinFields(*keeper, made, result{b, index})
+			}
+		}
+	}
+	c.settleByUse(found)
+	for _, k := range found {
+		c.joinKeeper(k.keeper, k.fetch, k.caller)
+	}
+}
+
+type keptFetch struct {
+	fetch
+	keeper Object
+	caller *body
+}
+
+// settleByUse has a function's only variable for a result be one object with those that it uses at once.
+func (c *collector) settleByUse(found []keptFetch) {
+	type use struct {
+		caller *body
+		object Object
+	}
+	all, kept := map[use]int{}, map[use]int{}
+	for _, k := range found {
+		all[use{k.caller, *k.object}]++
+		if !c.isMadeUp(c.underKeeper(k.keeper)) {
+			kept[use{k.caller, *k.object}]++
+		}
+	}
+	for i, k := range found {
+		if u := (use{k.caller, *k.object}); kept[u] == 1 && all[u] > 1 {
+			found[i].isSettled = true
+		}
+	}
+}
+
+func (c *collector) isMadeUp(object Object) bool {
+	_, isMadeUp := c.madeUpResults[c.variables[object.Variable]]
+	return isMadeUp
+}
+
+// joinFields is for a new struct that's used at once, if a helper fills it with what it fetches.
+func (c *collector) joinFields(keeper Object, made ownedCall, r result) {
+	if !c.isMadeUp(keeper) || c.returns(made.owner, keeper.Variable) {
+		return
+	}
+	for _, returned := range c.returned(r.body, r.index) {
+		for _, p := range c.partsIn(returned) {
+			field := Object{Variable: keeper.Variable, Path: keeper.Path + p.path}
+			if p.object == nil || c.underKeeper(field) != field || c.knownToCaller(made.call, r.body, p.object) != nil {
+				continue // It has a name already.
+			}
+			t := c.newTracer(r.body)
+			if t.traceObject(*p.object, ""); !t.isNew() {
+				whole := c.underKeeper(*c.nameByCall(made, r).object)
+				v := c.variables[keeper.Variable]
+				c.madeUpResults[v] = append(c.madeUpResults[v], part{p.path, &Object{whole.Variable, whole.Path + p.path, p.object.TypeName}})
 			}
 		}
 	}
@@ -164,8 +223,7 @@ func (c *collector) spell(arg ast.Expr) string {
 // joinKeeper is for a result's variable, and for any that keep its fields.
 func (c *collector) joinKeeper(keeper Object, f fetch, caller *body) {
 	for _, name := range c.keepersIn(keeper) {
-		v := c.variables[name.object.Variable]
-		_, isMadeUp := c.madeUpResults[v]
+		v, isMadeUp := c.variables[name.object.Variable], c.isMadeUp(*name.object)
 		if !isMadeUp && !f.isSettled || name.object.Path != "" || c.onlyValue(v).expr == nil {
 			continue // It may hold another object.
 		}

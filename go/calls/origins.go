@@ -6,6 +6,7 @@ import (
 	"go/types"
 	"regexp"
 	"slices"
+	"strings"
 )
 
 // An origin says where a helper's result may come from, whichever path the helper takes.
@@ -73,6 +74,10 @@ func (t *tracer) trace(v value, holder *types.Var, path string) {
 		t.traceObject(*object, path)
 		return
 	}
+	if list, ok := expr.(*ast.CompositeLit); ok && strings.HasPrefix(path, "[") {
+		t.traceElements(list, holder)
+		return
+	}
 	switch whole := wholeOf(expr); {
 	case expr == nil:
 		t.isUnknown = true
@@ -80,6 +85,16 @@ func (t *tracer) trace(v value, holder *types.Var, path string) {
 		t.trace(value{expr: whole}, holder, "")
 	case !t.Info.Types[expr].IsNil():
 		t.makers = append(t.makers, holder)
+	}
+}
+
+// traceElements is for a getter that looks through a list of its own, which may give any of them.
+func (t *tracer) traceElements(list *ast.CompositeLit, holder *types.Var) {
+	for _, element := range list.Elts {
+		if keyed, ok := element.(*ast.KeyValueExpr); ok {
+			element = keyed.Value
+		}
+		t.trace(value{expr: element}, holder, "")
 	}
 }
 
