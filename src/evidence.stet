@@ -81,9 +81,7 @@ pub fn Survey.new(take places: List<Place>) -> Survey {
   is_remote =
     places.map(place => not place.is_counted() and place.calls.any(call => call.is_via_recursion))
   var never_run = Set.of(places.flat_map(place => place.skipped.filter_map(call => call.helper)))
-  never_run.retain(
-    helper => callers[helper].all(caller => places[caller].calls.all(call => call.helper != helper))
-  )
+  never_run.retain(helper => callers[helper].all(caller => not places[caller].runs(helper)))
   Survey { places, positions, callers, is_remote, never_run }
 }
 
@@ -135,8 +133,21 @@ fn demands_of(rule: Rule, place: Place, calls: [Call]) -> List<Demand> {
   })
 }
 
+// No place is listed as following the rule if one of its helpers is blamed.
+pub spec fn Evidence.has_only_good_examples(self, all: [Place]) -> Bool {
+  every id, verdict in @verdicts {
+    if verdict.follows and all.get(id) is some(place) {
+      every call in place.calls {
+        if call.helper is some(helper) { not @is_broken_at(helper) }
+      }
+    }
+  }
+}
+
 // Weighs a rule over the candidates, which are the places of the type that it's about.
 pub fn Survey.weigh(self, rule: Rule, candidates: [PlaceId]) -> Evidence {
+  claim result.has_only_good_examples(@places)
+
   is_gap = rule.trigger is :between(_, _)
   methods = rule.methods()
   var demands = Demands()
@@ -161,12 +172,33 @@ pub fn Survey.weigh(self, rule: Rule, candidates: [PlaceId]) -> Evidence {
       fragments.has(helper) or not (demands.has(helper) or @is_remote[helper])
     })
 
-    // If a helper takes the blame, its caller still isn't an example to follow.
+    // A helper that isn't counted can't be blamed, but its caller still isn't an example to follow.
     if judge(own) is some(verdict) and verdict.follows == are_answered(all) {
       verdicts[place] = verdict
     }
   }
 
+  @without_bad_examples(verdicts)
+}
+
+// Leaves out the places that follow the rule themselves, but run a helper that's blamed.
+fn Survey.without_bad_examples(self, take verdicts: Map<PlaceId, Verdict>) -> Evidence {
+  claim result.has_only_good_examples(@places)
+  claim every place, verdict in old verdicts { verdict.follows or result.is_broken_at(place) }
+
+  blamed = verdicts.filter_map((place, verdict) => if verdict.follows { none } else { some(place) })
+  if blamed.is_empty() { return Evidence { verdicts } }
+
+  at_fault = graph.reachable(
+    blamed,
+    helper => @callers[helper].filter(
+      caller => not @is_remote[caller] and @places[caller].runs(helper)
+    ),
+  )
+  verdicts.retain(
+    (place, verdict) => not (verdict.follows
+      and @places[place].calls.any(call => call.helper is some(helper) and at_fault.has(helper)))
+  )
   Evidence { verdicts }
 }
 

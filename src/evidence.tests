@@ -97,6 +97,24 @@ test "a function whose helper is blamed isn't counted as following the rule" {
   ]) == ("", "early")
 }
 
+test "nor is it for any other kind of rule, however far down the helper is" {
+  whole = "f.On(); f.Settle(); f.Measure(); f.Off()"
+  helper = each("bad(f)", "wrap(f)")
+  (kind, body) = each(
+    (Kind.settle_between, "{helper}; {whole}"),
+    (Kind.settle_between, "{whole}; {helper}"),
+    (Kind.settle_before, "good(f); {helper}; {whole}"),
+    (Kind.off_after, "f.On(); f.Off(); {helper}; good(f)"),
+  )
+  (following, breaking) = weighed(kind, [
+    "func mixed(f *Fixture) \{ {body} }",
+    "func good(f *Fixture) \{ {whole} }",
+    `func bad(f *Fixture) { f.On(); f.Measure() }`,
+    `func wrap(f *Fixture) { bad(f) }`,
+  ])
+  expect following == "good" and breaking == "bad"
+}
+
 test "a call far down a recursion is present, but triggers nothing" {
   expect weighed(:settle_before, [
     `func good(s *Station) { a(s); s.left.Measure() }`,
