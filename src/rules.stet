@@ -37,6 +37,25 @@ pub fn Rule.methods(self) -> List<Method> { @trigger.methods() + [@expected] }
 // The rule applies to the call at `at`, and `answer` is the position of the call that satisfies it.
 pub data Occasion { at: Size, answer: Size? }
 
+spec fn applies(trigger: Trigger, calls: [Call], at: Int) -> Bool {
+  0 <= at < calls.size and match trigger {
+    :together(methods) => methods.has(calls[at].method) and every method in methods {
+      any call in calls { call.method == method }
+    }
+    :before(method) | :after(method) => calls[at].method == method
+    :between(first, second) => calls[at].method == second and any opened in 0..at {
+      is_latest(calls, first, at, opened) and calls[opened].step != calls[at].step
+    }
+  }
+}
+
+// Whether `found` is the last call of `method` before `at`.
+spec fn is_latest(calls: [Call], method: Method, at: Int, found: Int) -> Bool {
+  0 <= found < at <= calls.size
+    and calls[found].method == method
+    and every i in found + 1..at { calls[i].method != method }
+}
+
 spec fn is_satisfied(rule: Rule, calls: [Call], at: Int) -> Bool {
   any answer in 0..calls.size {
     calls[answer].method == rule.expected and is_in_place(rule.trigger, calls, at, answer)
@@ -60,6 +79,21 @@ pub fn Rule.occasions(self, calls: [Call]) -> List<Occasion> {
     (occasion.answer is not none) == is_satisfied(self, calls, occasion.at)
   }
 
+  // Every call that the rule applies to is judged, and no other.
+  claim every occasion in result { applies(@trigger, calls, occasion.at) }
+  claim every at in 0..calls.size {
+    if applies(@trigger, calls, at) {
+      any occasion in result { occasion.at == at }
+    }
+  }
+
+  // The call that's shown as the answer is the expected one, where the rule wants it.
+  claim every occasion in result {
+    if occasion.answer is some(answer) {
+      calls.get(answer)?.method == @expected and is_in_place(@trigger, calls, occasion.at, answer)
+    }
+  }
+
   next = next_calls(calls, @expected)
   @trigger.windows(calls).map(window => {
     answer = next[window.start]
@@ -78,15 +112,28 @@ spec fn is_exact(window: Window, trigger: Trigger, calls: [Call]) -> Bool {
 
 fn Trigger.windows(self, calls: [Call]) -> List<Window> {
   claim every window in result { is_exact(window, self, calls) }
+  claim every window in result { applies(self, calls, window.at) }
+  claim every at in 0..calls.size {
+    if applies(self, calls, at) {
+      any window in result { window.at == at }
+    }
+  }
 
   if self is :together(methods) and not methods.all(method => makes(calls, method)) { return [] }
 
   var windows = List<Window>(), opened_at: Size? = none
   for at, call in calls {
-    invariant if self is :between(first, _) and opened_at is some(opened) {
-      opened < at
-        and calls[opened].method == first
-        and every i in opened + 1..at { calls[i].method != first }
+    invariant if self is :between(first, _) {
+      match opened_at {
+        some(opened) => is_latest(calls, first, at, opened)
+        none => every i in 0..at { calls[i].method != first }
+      }
+    }
+
+    invariant every i in 0..at {
+      if applies(self, calls, i) {
+        any window in windows { window.at == i }
+      }
     }
 
     match self {
