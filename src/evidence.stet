@@ -26,6 +26,12 @@ pub fn Evidence.is_broken_at(self, place: PlaceId) -> Bool {
 
 pub fn Evidence.supporting(self) -> List<Site> {
   claim result.size == @support()
+  claim every site in result { @verdicts.get(site.place)?.follows == true }
+  claim every place, verdict in @verdicts {
+    if verdict.follows {
+      any site in result { site.place == place }
+    }
+  }
 
   @sites(true)
 }
@@ -33,6 +39,9 @@ pub fn Evidence.supporting(self) -> List<Site> {
 pub fn Evidence.breaking(self) -> List<Site> {
   claim result.size == @breaks()
   claim every site in result { @is_broken_at(site.place) }
+  claim every place, verdict in @verdicts {
+    verdict.follows or any site in result { site.place == place }
+  }
 
   @sites(false)
 }

@@ -15,6 +15,16 @@ pub spec fn Finding.is_exception_in(self, all: [Habit]) -> Bool {
 
 pub data Analysis { habits: List<Habit>, findings: List<Finding> }
 
+// Each place that breaks the habit has a finding, for want of the same call.
+pub spec fn Analysis.reports(self, habit: Habit) -> Bool {
+  every place, verdict in habit.evidence.verdicts {
+    verdict.follows or any finding in @findings {
+      finding.site.place == place
+        and @habits.get(finding.habit)?.rule.expected == habit.rule.expected
+    }
+  }
+}
+
 pub fn analyze(
   survey: Survey,
   codebase: Codebase,
@@ -23,8 +33,26 @@ pub fn analyze(
 ) -> Analysis {
   claim every habit in result.habits { thresholds.are_met_by(habit.evidence) }
   claim every finding in result.findings { finding.is_exception_in(result.habits) }
+  claim every habit in mining.mine(survey, codebase, thresholds, max_calls) {
+    result.reports(habit)
+  }
 
-  kept = pruning.strongest(mining.mine(survey, codebase, thresholds, max_calls))
+  mined = mining.mine(survey, codebase, thresholds, max_calls)
+  analysis = Analysis.of(pruning.strongest(mined))
+  prove every habit in mined { analysis.reports(habit) } by {
+    prove any kept in analysis.habits {
+      pruning.reports_all_of(kept, habit) and analysis.reports(kept)
+    }
+  }
+
+  analysis
+}
+
+fn Analysis.of(take kept: List<Habit>) -> Analysis {
+  claim identical(result.habits, old kept)
+  claim every finding in result.findings { finding.is_exception_in(result.habits) }
+  claim every habit in result.habits { result.reports(habit) }
+
   findings = exceptions_to(kept).values()
   Analysis { habits: kept, findings }
 }
@@ -32,6 +60,15 @@ pub fn analyze(
 // One missing call often breaks several habits. It's reported once, by the most telling of them.
 fn exceptions_to(all: [Habit]) -> Map<(PlaceId, Method), Finding> {
   claim every _, finding in result { finding.is_exception_in(all) }
+  claim every key, finding in result {
+    key == (finding.site.place, all[finding.habit].rule.expected)
+  }
+
+  claim every habit in all {
+    every place, verdict in habit.evidence.verdicts {
+      verdict.follows or result.has((place, habit.rule.expected))
+    }
+  }
 
   var best = Map<(PlaceId, Method), Finding>()
   for at, habit in all {
