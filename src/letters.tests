@@ -5,7 +5,7 @@ import ./go_source { Codebase, Object, Variable }
 import ./habits { Habit, Thresholds }
 import ./mining
 import ./places { Place }
-import ./rules { Call, Method }
+import ./rules { Call, Method, Rule }
 
 pub const power: Method = Int('p')
 pub const settle: Method = Int('s')
@@ -48,4 +48,51 @@ pub type Tenths = Int where 0 <= it <= 10
 
 pub fn thresholds_of(support: SmallSupport, tenths: Tenths) -> Thresholds {
   Thresholds { support, confidence: habits.Fraction.units(tenths * 100_000) }
+}
+
+const alphabet: List<Method> = [measure, off, power, settle]
+
+pub fn every_rule() -> List<Rule> {
+  var all = List<Rule>()
+  for expected in alphabet {
+    others = alphabet.filter(method => method != expected)
+    all.push(Rule { expected, trigger: :together(others) })
+    for a in others {
+      all.push(Rule { expected, trigger: :together([a]) })
+      all.push(Rule { expected, trigger: :before(a) })
+      all.push(Rule { expected, trigger: :after(a) })
+      for b in others {
+        if a < b { all.push(Rule { expected, trigger: :together([a, b]) }) }
+        if a != b { all.push(Rule { expected, trigger: :between(a, b) }) }
+      }
+    }
+  }
+
+  all
+}
+
+// The slow model of a rule. It returns none if the rule doesn't apply.
+pub fn follows(rule: Rule, word: [u8]) -> Bool? {
+  expected = u8(rule.expected)
+  match rule.trigger {
+    :together(all) => if all.all(method => word.has(u8(method))) {
+      word.has(expected)
+    } else {
+      none
+    }
+    :before(method) => word[..try word.find(u8(method))].has(expected)
+    :after(method) => word[(try word.find_last(u8(method)))..].has(expected)
+    :between(first, second) => {
+      var gaps = List<Bool>()
+      for from in 0..word.size {
+        for to in from + 1..word.size {
+          if word[from] == u8(first) and word[to] == u8(second) {
+            gaps.push(word[from..to].has(expected))
+          }
+        }
+      }
+
+      if gaps.is_empty() { none } else { not gaps.has(false) }
+    }
+  }
 }

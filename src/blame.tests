@@ -1,0 +1,230 @@
+// Draws functions that call each other on two fixtures, and compares the habits that are mined from
+// their Go source with those of a slow model. That writes every helper out in full, and takes who
+// is counted from NOTES.md.
+import ./evidence { Site, Survey }
+import ./letters { Letter, SmallSupport, Tenths, every_rule, follows }
+import ./mining
+import ./places
+import ./rules { Rule, Trigger }
+import ./snippets
+
+type Side = a | b
+
+fn Side.other(self) -> Side {
+  if self is :a { :b } else { :a }
+}
+
+// A helper is one of the next few functions, and is passed `first` and then the other fixture.
+type Act = call(Side, Letter) | helper(ahead: Ahead, first: Side)
+type Ahead = Int where 1 <= it <= 3
+data Statement { act: Act, is_deferred: Bool }
+
+// Drawn lists are mostly too short for a function to have two helpers that each do something.
+type Program = [[Statement; 5]; 5]
+
+fn source_of(program: Program) -> Text {
+  var source = Letter.all.map(letter => "func (*Fixture) {letter.name}() \{}\n").join("")
+  for function, body in program {
+    statements = body.map(statement => {
+      call = match statement.act {
+        :call(side, letter) => "{side.name}.{letter.name}()"
+        :helper(ahead, first) =>
+          "F{min(function + ahead, program.size)}({first.name}, {first.other().name})"
+      }
+
+      if statement.is_deferred { "defer {call}" } else { call }
+    })
+
+    source.add("func F{function}(a, b *Fixture) \{ {statements.join("; ")} }\n")
+  }
+
+  source + "func F{program.size}(a, b *Fixture) \{}"
+}
+
+// One function's use of one of its fixtures.
+data User { function: Size, side: Side }
+
+fn User.name(self) -> Text { "F{@function}.{@side.name}" }
+
+// A call, the statement that leads to it, and the helper that this runs.
+data Event { letter: u8, statement: Size, helper: User? }
+
+// Everything that each user does when it runs. Helpers come before their callers.
+type Runs = Map<User, List<Event>>
+
+fn runs_of(program: Program) -> Runs {
+  var runs = Runs()
+  for function, body in reverse program {
+    in_order = body.filter(statement => not statement.is_deferred)
+      + body.filter(statement => statement.is_deferred).reversed()
+    for side in Side.all {
+      var events = List<Event>()
+      for statement, made in in_order {
+        match made.act {
+          :call(on, letter) => if on == side {
+            events.push(Event { letter: letter.name[0], statement, helper: none })
+          }
+          :helper(ahead, first) => {
+            helper = User { function: function + ahead, side: if first == side { :a } else { :b } }
+            inside = runs.get(helper) else continue
+            events.extend(inside.map(event => Event { letter: event.letter, statement, helper }))
+          }
+        }
+      }
+
+      runs[User { function, side }] = events
+    }
+  }
+
+  runs
+}
+
+fn word_of(events: [Event]) -> List<u8> { events.map(event => event.letter) }
+
+// Whether a user is one of these, or runs one at any depth.
+fn reaches(runs: Runs, user: User, others: [User]) -> Bool {
+  others.has(user)
+    or Set.of(runs[user].filter_map(event => event.helper))
+      .any(helper => reaches(runs, helper, others))
+}
+
+// A call that wants another, the helper that makes it, and whether it gets what it wants.
+data Want { helper: User?, is_met: Bool }
+
+fn wants(rule: Rule, events: [Event]) -> List<Want> {
+  (word, expected) = (word_of(events), u8(rule.expected))
+  var found = List<Want>()
+  for at, event in events {
+    helper = event.helper
+    match rule.trigger {
+      :together(all) => if all.has(Int(event.letter)) and all.all(method => word.has(u8(method))) {
+        found.push(Want { helper, is_met: word.has(expected) })
+      }
+      :before(method) => if Int(event.letter) == method {
+        found.push(Want { helper, is_met: word[..at].has(expected) })
+      }
+      :after(method) => if Int(event.letter) == method {
+        found.push(Want { helper, is_met: word[at..].has(expected) })
+      }
+
+      // A gap is the business of the innermost function that has both its ends.
+      :between(first, second) => if Int(event.letter) == second
+          and word[..at].find_last(u8(first)) is some(from)
+          and events[from].statement != event.statement {
+        found.push(Want { helper: none, is_met: word[from..at].has(expected) })
+      }
+    }
+  }
+
+  found
+}
+
+// The helpers that break a rule by themselves, and that some caller completes or that are part of
+// one such.
+fn excused(rule: Rule, runs: Runs) -> Set<User> {
+  alone = Map.of(runs.keys(), user => (user, follows(rule, word_of(runs[user]))))
+  var found = Set<User>()
+  for caller in runs.keys().reversed() {
+    // A helper that follows the rule by itself excuses nobody.
+    others =
+      runs[caller].filter(event => not (event.helper is some(helper) and alone[helper] == true))
+    completed = if found.has(caller) {
+      wants(rule, runs[caller])
+    } else {
+      wants(rule, others).filter(want => want.is_met)
+    }
+
+    found.extend(completed.filter_map(want => want.helper).filter(helper => alone[helper] == false))
+  }
+
+  found
+}
+
+data Verdicts { supporting: List<Text>, breaking: List<Text> }
+
+fn verdicts(rule: Rule, runs: Runs) -> Verdicts {
+  fragments = excused(rule, runs)
+  var good = List<User>(), bad = List<User>()
+  for user, events in runs {
+    // A call is counted in its own function, unless that's excused or the rule doesn't apply there.
+    own = wants(rule, events).filter(want => {
+      helper = want.helper else return true
+      fragments.has(helper) or follows(rule, word_of(runs[helper])) is none
+    })
+
+    if fragments.has(user) or own.is_empty() { continue }
+    if own.all(want => want.is_met) { good.push(user) } else { bad.push(user) }
+  }
+
+  Verdicts {
+    supporting: good.filter(user => not reaches(runs, user, bad)).map(user => user.name()).sorted(),
+    breaking: bad.map(user => user.name()).sorted(),
+  }
+}
+
+// What the miner finds in the source, with the model's letters for the methods.
+fn mined(program: Program, support: SmallSupport, tenths: Tenths) -> Map<Rule, Verdicts> {
+  codebase = snippets.codebase_of([source_of(program)])
+  survey = Survey(places.find(codebase))
+  codes: List<Size> = codebase.methods.map(name => Int(name[0]))
+  names = survey.places.map(
+    place => "{codebase.functions[place.function].name}.{codebase.variables[place.object.variable].name}"
+  )
+  Map.of(mining.mine(survey, codebase, letters.thresholds_of(support, tenths), 4), habit => {
+    trigger: Trigger = match habit.rule.trigger {
+      :together(all) => :together(all.map(method => codes[method]).sorted())
+      :before(method) => :before(codes[method])
+      :after(method) => :after(codes[method])
+      :between(first, second) => :between(codes[first], codes[second])
+    }
+
+    (
+      Rule { expected: codes[habit.rule.expected], trigger },
+      Verdicts {
+        supporting: named(habit.evidence.supporting(), names),
+        breaking: named(habit.evidence.breaking(), names),
+      },
+    )
+  })
+}
+
+fn named(sites: [Site], names: [Text]) -> List<Text> {
+  sites.map(site => copy names[site.place]).sorted()
+}
+
+test "the habits and their places are those of writing every helper out" (
+  program: Program,
+  support: SmallSupport,
+  tenths: Tenths,
+) {
+  runs = runs_of(program)
+  for (least, share) in [(support, tenths), (1, 0)] {
+    var expected = Map.of(every_rule(), rule => (copy rule, verdicts(rule, runs)))
+    expected.retain((_, found) => {
+      (good, bad) = (found.supporting.size, found.breaking.size)
+      good >= least and good * 10 >= share * (good + bad)
+    })
+
+    expect mined(program, least, share) == expected
+  }
+}
+
+// This asks nothing of who is counted, so it doesn't share that rule's mistakes.
+test "nobody is blamed or praised against what its run does, and no bad run goes unreported" (
+  program: Program,
+) {
+  runs = runs_of(program)
+  helpers = Set.of(runs.values().flat_map(events => events.filter_map(event => event.helper)))
+  for rule, found in mined(program, 1, 0) {
+    blamed = runs.keys().filter(user => found.breaking.has(user.name()))
+    for user, events in runs {
+      real = follows(rule, word_of(events))
+      if blamed.has(user) { expect real == false }
+      if found.supporting.has(user.name()) {
+        expect real == true and not reaches(runs, user, blamed)
+      }
+
+      if real == false and not helpers.has(user) { expect reaches(runs, user, blamed) }
+    }
+  }
+}
