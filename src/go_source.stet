@@ -73,7 +73,8 @@ pub data Codebase {
   variables: List<Variable>,
   methods: List<Text>,
 
-  // What couldn't be parsed or type-checked. Calls in that code may be left out.
+  // What couldn't be parsed, type-checked or followed to its end. Calls in that code may be left
+  // out.
   problems: List<Text>,
 }
 

@@ -711,3 +711,69 @@ test "a fixture that a getter gives is the same one in each new bench" with scen
     rack,
   ]) == []
 }
+
+// Returns the problems that are reported for some lines, and expects the run to fail if there are
+// any.
+fn problems_with(lines: [Str]) -> List<Text> {
+  var problems = List<Text>()
+  with_files(
+    [
+      ("code/a.go", line_fixture.join("\n")),
+      ("code/b.go", "package line; import \"testing\"; var _ testing.T\n{lines.join("\n")}"),
+      ("code/testing/go.mod", "module testing"),
+      ("code/testing/testing.go", snippets.testing),
+    ],
+    () => {
+      result = run_command("code")
+      problems = result.stderr.trim_suffix(incomplete).lines().map(line => copy line)
+      expect result.exit_code == if problems.is_empty() { 0 } else { 2 }
+    },
+  )
+
+  problems
+}
+
+// Past the limit, the call of PowerOff would be missed.
+test "I'm told if a call leads to too many function values" with scenarios {
+  (doublings, expected) = each((8, 0), (14, 1))
+  told = problems_with([
+    "func Check(f *Fixture) \{ w := f.Measure; {"w = both(w, w); ".repeat(doublings)}both(w, f.PowerOff)() }",
+    `func both(a, b func()) func() { return func() { a(); b() } }`,
+  ])
+  expect told == List.filled(
+    expected,
+    "habits: b.go:2: Check: a call leads to more than 10,000 function values and cleanups, and the rest weren't followed",
+  )
+}
+
+test "I'm told if a function hands itself on too deep" with scenarios {
+  expect problems_with([`func Check() { walk(nil) }`, `func walk(visit func(any)) { visit(walk) }`])
+    == ["habits: b.go:2: Check: a function that hands itself on was read only 32 deep"]
+}
+
+// Past the limit, one of the fixtures would seem never to be measured.
+test "I'm told if some runs of my work are left out, unless they only repeat the others"
+    with scenarios {
+  (runs, fixtures, expected) = each((32, 32, 0), (33, 33, 1), (33, 2, 1), (33, 1, 0))
+  calls = List.filled_by(runs, n => "with(all[{n % fixtures}], work); ")
+  told = problems_with([
+    "func sweep(all []*Fixture, work func(*Fixture)) \{ {calls.join("")}}",
+    `func with(f *Fixture, work func(*Fixture)) { f.PowerOn(); f.Settle(); work(f); f.PowerOff() }`,
+    `func Check(all []*Fixture) { sweep(all, (*Fixture).Measure) }`,
+  ])
+  expect told == List.filled(
+    expected,
+    "habits: b.go:2: sweep: some work is run more than 32 times, and only its first 31 runs and its last were read",
+  )
+}
+
+test "I'm told if cleanups that differ are taken for one" with scenarios {
+  (pairs, expected) = each((16, 0), (17, 1))
+  told = problems_with([
+    "func Check(t, u *testing.T, f *Fixture) \{ {"t.Cleanup(f.Settle); u.Cleanup(f.PowerOff); ".repeat(pairs)}}",
+  ])
+  expect told.size == expected
+  expect told.all(
+    problem => problem.starts_with("habits: b.go:2: Check: there are more than 32 cleanups")
+  )
+}

@@ -3,8 +3,9 @@ import ./rules { Rule, Trigger }
 import ./snippets
 
 // Spells out the places of the first function.
-fn spelled(lines: [Str]) -> Text {
-  codebase = snippets.codebase_of(lines)
+fn spelled(lines: [Str]) -> Text { spelled_in(snippets.codebase_of(lines)) }
+
+fn spelled_in(codebase: Codebase) -> Text {
   find(codebase)
     .filter(place => place.function == 0)
     .map(place => {
@@ -328,10 +329,12 @@ test "a function may be returned from down a recursion" {
 }
 
 test "functions that are built from each other don't multiply without end" {
-  expect spelled([
+  codebase = snippets.with_problems([
     "func a(f *Fixture) \{ w := f.Off; {"w = twice(w); ".repeat(60)}w() }",
     `func twice(w func()) func() { return func() { w(); w() } }`,
-  ]).starts_with("f: Off Off")
+  ])
+  expect spelled_in(codebase).starts_with("f: Off Off")
+  expect codebase.problems.size == 1 and codebase.problems[0].contains("more than 10,000")
 }
 
 test "a function that hands itself on doesn't run without end" {
@@ -340,7 +343,9 @@ test "a function that hands itself on doesn't run without end" {
     `func b(visit func(any)) { visit(b); visit(b) }`,
     `func b(visit func(any)) { visit(c) }; func c(visit func(any)) { visit(b) }`,
   )
-  expect spelled([`func a(f *Fixture) { f.On(); b(nil); f.Off() }`, helper]) == "f: On Off"
+  codebase = snippets.with_problems([`func a(f *Fixture) { f.On(); b(nil); f.Off() }`, helper])
+  expect spelled_in(codebase) == "f: On Off"
+  expect codebase.problems.has("a.go:1: a: a function that hands itself on was read only 32 deep")
 }
 
 test "a wrapper that retries by calling itself is read once" {

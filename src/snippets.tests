@@ -25,13 +25,17 @@ pub const testing = """
   """
 
 pub fn codebase_of(lines: [Str]) -> Codebase {
+  codebase = with_problems(lines)
+  expect codebase.problems == []
+  codebase
+}
+
+pub fn with_problems(lines: [Str]) -> Codebase {
   files = [
     SourceFile { path: "a.go", contents: concat(["package rig; ", lines.join("\n")]) },
     SourceFile { path: "fixture.go", contents: copy fixture.bytes },
     SourceFile { path: "testing/go.mod", contents: copy "module testing".bytes },
     SourceFile { path: "testing/testing.go", contents: copy testing.bytes },
   ]
-  codebase = GoSource.analyze(files, [], grants.readable("no-go-root"), grants.readable("no-cache"))
-  expect codebase.problems == []
-  codebase
+  GoSource.analyze(files, [], grants.readable("no-go-root"), grants.readable("no-cache"))
 }

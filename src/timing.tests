@@ -152,10 +152,19 @@ fn Writer.body(edit self, acts: [Act], first_work: Function, result: Value? = no
 // A codebase, and the methods that its Test calls as it runs.
 data Drawn { codebase: Codebase, run: List<Method> }
 
-fn draw(acts: [Act], takes_arguments: Bool) -> Drawn {
+// Drawn code can meet the miner's limits. It has to be read rightly even so, unless the miner says
+// that it left function values out, and then this returns none.
+fn read(lines: [Str]) -> Codebase? {
+  codebase = snippets.with_problems(lines)
+  if codebase.problems.any(problem => problem.contains("more than 10,000")) { return none }
+  expect codebase.problems.all(problem => problem.contains("more than 32"))
+  codebase
+}
+
+fn draw(acts: [Act], takes_arguments: Bool) -> Drawn? {
   var writer = Writer { takes_arguments }
   body = writer.body(acts, writer.literal(Body {}))
-  codebase = snippets.codebase_of([
+  codebase = try read([
     "import \"testing\"; func Test(t *testing.T, f *Fixture) \{ {body.code}}",
     `func (*Fixture) Name() {}`,
     writer.declarations.join("\n"),
@@ -186,7 +195,7 @@ fn ends(methods: [Method]) -> (List<Method>, List<Method>) {
 }
 
 test "each call counts at the point where it really runs" (acts: List<Act>, takes_arguments: Bool) {
-  drawn = draw(acts, takes_arguments)
+  drawn = draw(acts, takes_arguments) else return
   seen = methods_seen(drawn.codebase, "Test")
   expect ends(seen) == ends(drawn.run)
   expect seen.size <= drawn.run.size
@@ -233,13 +242,14 @@ test "a test is blamed just when its run breaks a rule, and is counted once" (
   takes_arguments: Bool,
   picks: [u8; 4],
 ) {
-  expect_fair_verdicts(draw(acts, takes_arguments), picks)
+  expect_fair_verdicts(draw(acts, takes_arguments) else return, picks)
 }
 
 test "a function that's both run and thrown away is blamed once" {
   inner = Value.closure([:helper(:now, [:run(:deferred, :method)], :work)])
   expect_fair_verdicts(
-    draw([:start([:run(:now, :work)], inner, :work), :start([], :work, :method)], false),
+    draw([:start([:run(:now, :work)], inner, :work), :start([], :work, :method)], false)
+      else panic("it meets no limit"),
     [0, 0, 0, 0],
   )
 }
@@ -253,13 +263,13 @@ test "each caller of a wrapper gets its own work, and no other's" (
   nothing = writer.literal(Body {})
   handed = [writer.function(works[0], nothing), writer.function(works[1], nothing)]
   shared = writer.body([Act.run(:now, :work)] + wrapper, Function { code: "work", trace: Trace {} })
-  codebase = snippets.codebase_of([
+  codebase = read([
     "import \"testing\"; func A(t *testing.T, f *Fixture) \{ wrap(t, f, {handed[0].code}) }",
     "func B(t *testing.T, f *Fixture) \{ wrap(t, f, {handed[1].code}) }",
     "func wrap(t *testing.T, f *Fixture, work func({writer.parameters()})) \{ {shared.code}}",
     `func (*Fixture) Name() {}`,
     writer.declarations.join("\n"),
-  ])
+  ]) else return
   for at, caller in ["A", "B"] {
     seen = methods_seen(codebase, caller).map(method => copy codebase.methods[method])
     made = shared.trace().then(handed[at].trace).to_end_of_test().map(number => "M{number}")

@@ -93,6 +93,7 @@ type body struct {
 	stages                 []stage
 	partCount              int
 	ownParts, cleanupParts Range
+	limitsMet              []limit
 }
 
 type collector struct {
@@ -176,6 +177,7 @@ func Collect(program *load.Program) Codebase {
 	for _, b := range c.bodies {
 		file := c.Positions.File(b.block.Pos()).Name()
 		c.Functions = append(c.Functions, Function{b.name, file, b.exportedSteps(), c.nicknames(b)})
+		c.reportLimits(b, file)
 	}
 	return c.Codebase
 }

@@ -23,9 +23,13 @@ func (r *runner) register(test *Object, work func()) {
 }
 
 // register joins cleanups that run back to back, so that layers of helpers don't multiply them.
-func (s *stage) register(c *cleanup) {
+func (b *body) register(s *stage, c *cleanup) {
 	n := len(s.cleanups)
-	if n >= maxRepeats || n > 0 && isSameTest(s.cleanups[n-1].test, c.test) && !hasPause(c.events) {
+	canJoin := n > 0 && isSameTest(s.cleanups[n-1].test, c.test) && !hasPause(c.events)
+	if !canJoin && n >= maxRepeats {
+		b.meet(tooManyCleanups)
+	}
+	if canJoin || n >= maxRepeats {
 		s.cleanups[n-1].events = append(c.events, s.cleanups[n-1].events...)
 	} else {
 		s.cleanups = append(s.cleanups, c)

@@ -6,10 +6,6 @@ import (
 	"slices"
 )
 
-// Functions that are built from each other can multiply without end, so only this many cells and
-// cleanups are followed from one site.
-const maxFollowed = 10_000
-
 // A runner works out what one function does, from its sites and from what its helpers do.
 type runner struct {
 	*collector
@@ -51,7 +47,9 @@ func (c *collector) expand(b *body) {
 }
 
 func (r *runner) spend() bool {
-	r.followed++
+	if r.followed++; r.followed > maxFollowed {
+		r.body.meet(tooManyValues)
+	}
 	return r.followed <= maxFollowed
 }
 
@@ -94,7 +92,13 @@ func (r *runner) mayRun(f function, s *site) bool {
 			depth++
 		}
 	}
-	return s.call != unseen || depth == 0 || depth < maxRepeats && r.spend()
+	if s.call != unseen || depth == 0 {
+		return true
+	}
+	if depth >= maxRepeats {
+		r.body.meet(tooDeep)
+	}
+	return depth < maxRepeats && r.spend()
 }
 
 // pause leaves a call to the function's callers, who also supply what it returns.

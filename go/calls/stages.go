@@ -66,21 +66,20 @@ func (b *body) addStages(events []event) []stage {
 		case e.step != nil:
 			b.addStep(e.step, current.part)
 		case e.cleanup != nil:
-			current.register(e.cleanup)
+			b.register(current, e.cleanup)
 		default:
 			current.pause = e.pause
 			stages = append(stages, b.newStage())
 		}
 	}
-	dropRepeats(stages)
+	if dropRepeats(stages) && !isOneLoop(events) {
+		b.meet(tooManyRuns)
+	}
 	return stages
 }
 
-// Layers of wrappers that each run their work twice would double the pauses at each layer. So of
-// those that come from one call in the source, only the first few and the last are kept.
-const maxRepeats = 32
-
-func dropRepeats(stages []stage) {
+// dropRepeats keeps to maxRepeats, and reports whether it had to drop any pause.
+func dropRepeats(stages []stage) (hasDropped bool) {
 	type source struct {
 		cell *cell
 		call *ast.CallExpr
@@ -92,10 +91,11 @@ func dropRepeats(stages []stage) {
 			key.call = s.pause.site.call
 		}
 		if earlier := positions[key]; len(earlier) >= maxRepeats {
-			stages[earlier[len(earlier)-1]].pause = nil
+			stages[earlier[len(earlier)-1]].pause, hasDropped = nil, true
 		}
 		positions[key] = append(positions[key], at)
 	}
+	return hasDropped
 }
 
 func (b *body) newStage() stage {
