@@ -58,6 +58,31 @@ test "code that can't be understood doesn't pass as clean" with scenarios {
   })
 }
 
+test "calls that a dependency's missing import hides don't pass as clean" with scenarios {
+  (statement, stderr) = each(
+    ("dmm.Reset()", ""),
+    (
+      "c := dmm.Open(); c.Close()",
+      "habits: a.go:1:61: the type of c isn't known, perhaps because of vendor/x.io/dmm/dmm.go:1:21: could not import y.io/bus (its source wasn't found)\n{incomplete}",
+    ),
+  )
+  with_files(
+    [
+      ("code/go.mod", "module a"),
+      ("code/a.go", "package a; import \"x.io/dmm\"; func F() \{ {statement} }"),
+      (
+        "code/vendor/x.io/dmm/dmm.go",
+        `package dmm; import "y.io/bus"; func Open() *bus.Conn { return nil }; func Reset() {}`,
+      ),
+    ],
+    () => {
+      result = run_command("code")
+      expect result.stderr == stderr
+      expect result.exit_code == if stderr.is_empty() { 0 } else { 2 }
+    },
+  )
+}
+
 test "a folder that's missing, or has no Go code, is refused" with scenarios {
   with_files([("code/notes.txt", "")], () => {
     expect run_command("code")

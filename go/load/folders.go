@@ -20,6 +20,7 @@ type folder struct {
 	checker              *types.Checker
 	tests, externalTests []*ast.File
 	errors               []error
+	inherited            error // the first error in anything that it imports, at any depth
 }
 
 // A tree is the folders of the codebase, including the vendored ones.

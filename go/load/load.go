@@ -3,6 +3,7 @@ package load
 
 import (
 	"bytes"
+	"cmp"
 	"errors"
 	"fmt"
 	"go/ast"
@@ -107,7 +108,32 @@ func (l *loader) add(f *folder, checker *types.Checker, files []*ast.File) {
 	_ = checker.Files(files) // Every error also goes to the checker's Error function.
 	if f.isOwn {
 		l.Files = append(l.Files, files...)
+		if len(f.errors) == 0 && f.inherited != nil {
+			l.findUntypedCalls(f, files)
+		}
 	}
+}
+
+// findUntypedCalls reports the method calls that a broken import hides. The checker says nothing of
+// those, as it has blamed the import already, but a dependency's own errors aren't shown.
+func (l *loader) findUntypedCalls(f *folder, files []*ast.File) {
+	for _, file := range files {
+		ast.Inspect(file, func(node ast.Node) bool {
+			if call, ok := node.(*ast.CallExpr); ok {
+				if method, ok := ast.Unparen(call.Fun).(*ast.SelectorExpr); ok && l.isUntyped(method) {
+					at := l.Positions.Position(method.Sel.Pos())
+					f.errors = append(f.errors, fmt.Errorf("%v: the type of %s isn't known, perhaps because of %v", at, types.ExprString(method.X), f.inherited))
+				}
+			}
+			return true
+		})
+	}
+}
+
+func (l *loader) isUntyped(method *ast.SelectorExpr) bool {
+	name, _ := method.X.(*ast.Ident)
+	_, isPackage := l.Info.Uses[name].(*types.PkgName) // Nothing in cgo's package C has a type.
+	return !isPackage && l.Info.Uses[method.Sel] == nil
 }
 
 // parse returns no file if it has a syntax error, or if its name or build constraints exclude it.
@@ -160,5 +186,9 @@ func (i importer) Import(importPath string) (*types.Package, error) {
 	if !f.pkg.Complete() {
 		return nil, errors.New("the imports form a cycle")
 	}
+	if len(f.errors) > 0 {
+		i.from.inherited = cmp.Or(i.from.inherited, f.errors[0])
+	}
+	i.from.inherited = cmp.Or(i.from.inherited, f.inherited)
 	return f.pkg, nil
 }
