@@ -1,6 +1,8 @@
 // These tests run the real main, and the real Go code, on a simulated machine. That has no Go
 // standard library, so imports of it are tried in test/run.sh.
 import server/scenarios { CommandResult, run_command }
+import ./letters { Letter, SmallSupport, Tenths }
+import ./rules { Rule }
 import ./snippets
 
 fn with_files(files: [(Str, [u8])], scene: fn()) {
@@ -145,6 +147,72 @@ test "nothing is reported below the user's thresholds" with scenarios {
   with_one_exception(() => {
     result = run_command("code {option}")
     expect result.exit_code == 0 and result.stdout.starts_with("0 exceptions")
+  })
+}
+
+fn letter_of(method: Size) -> Text { "{Char(u8(method))}" }
+
+fn wording_of(rule: Rule) -> Text {
+  when = match rule.trigger {
+    :together(all) => "along with {all.map(method => letter_of(method)).join(" and ")}"
+    :before(method) => "before {letter_of(method)}"
+    :after(method) => "after {letter_of(method)}"
+    :between(first, second) => "between {letter_of(first)} and {letter_of(second)}"
+  }
+
+  "{letter_of(rule.expected)} {when}"
+}
+
+// Function n is at line n + 2, and makes the calls of the nth word.
+fn source_of(words: [Text]) -> Text {
+  // A rule lists its methods in the order that the source first has them.
+  var source = "package rig; func First(f Other) \{ f.m(); f.o(); f.p(); f.s() }\n"
+  for n, word in words {
+    source.add("func F{n}(f T) \{ {word.char_list().map(letter => "f.{letter}(); ").join("")}}\n")
+  }
+
+  source + `type T interface{ m(); o(); p(); s() }; type Other interface{ T }`
+}
+
+test "what's printed is just what a slow model finds at the user's thresholds" (
+  functions: [List<Letter>; 6],
+  support: SmallSupport,
+  tenths: Tenths,
+) with scenarios {
+  words = functions.map(word => letters.spell(word))
+  var blocks = Set<Text>(), missed = Set<Text>()
+  for rule in letters.every_rule() {
+    verdicts = words.map(word => letters.follows(rule, word.bytes))
+    (good, bad) =
+      (verdicts.count(follows => follows == true), verdicts.count(follows => follows == false))
+    if good < support or good * 10 < tenths * (good + bad) { continue }
+
+    var block =
+      "T: {wording_of(rule)}: {good} supporting, {bad} breaking ({good * 100 / (good + bad)}%)"
+    for (label, follows) in [("breaks ", false), ("follows", true)] {
+      for n, verdict in verdicts {
+        if verdict != follows { continue }
+        block.add("\n  {label} a.go:{n + 2}: F{n}: f")
+        if not follows {
+          missed.add("a.go:{n + 2}: F{n}: missing f.{letter_of(rule.expected)}")
+        }
+      }
+    }
+
+    blocks.add(block)
+  }
+
+  with_files([("code/a.go", source_of(words))], () => {
+    command =
+      "code --max-calls 4 --min-support {support} --min-confidence {tenths / 10}.{tenths % 10}"
+    listed = run_command("{command} --rules").stdout.split_text("\n\n")
+    kept = listed.filter(block => block.starts_with("T:"))
+    expect kept.all(block => blocks.has(block)) and kept.is_empty() == blocks.is_empty()
+
+    result = run_command(command)
+    found = result.stdout.lines().filter(line => line.starts_with("a.go"))
+    expect found.map(line => line.words().list()[..4].join(" ")).sorted() == missed.keys().sorted()
+    expect result.exit_code == if missed.is_empty() { 0 } else { 1 }
   })
 }
 
