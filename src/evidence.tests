@@ -123,3 +123,21 @@ test "a call far down a recursion is present, but triggers nothing" {
     `func d(s *Station) { s.left.Settle(); s.right.Measure(); a(s) }`,
   ]) == ("good", "d")
 }
+
+test "a function that makes such a call is an example only if the call gets what it wants" {
+  expect weighed(:settle_before, [
+    `func good(s *Station) { s.right.Settle(); a(s); s.right.Measure() }`,
+    `func mixed(s *Station) { a(s); s.right.Settle(); s.right.Measure() }`,
+    `func a(s *Station) { b(s) }; func b(s *Station) { c(s) }; func c(s *Station) { d(s) }`,
+    `func d(s *Station) { s.right.Measure(); a(s) }`,
+  ]) == ("good", "d")
+}
+
+test "a blamed function that's thrown away is no helper" {
+  expect weighed(:settle_between, [
+    `func good(f *Fixture) { drop(f); f.On(); f.Settle(); f.Measure() }`,
+    `func drop(f *Fixture) { f.Off(); get(f) }`,
+    `func use(f *Fixture) { get(f)() }`,
+    `func get(f *Fixture) func() { return func() { f.On(); f.Measure() } }`,
+  ]) == ("good", "get.func")
+}

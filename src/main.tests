@@ -606,7 +606,7 @@ test "a fixture that's put in a bench is still one fixture" with scenarios {
 }
 
 const rack = """
-  type Rack struct\{ f, g *Fixture; m map[string]*Fixture; all []*Fixture; in Source; n int }
+  type Rack struct\{ f, g *Fixture; m map[string]*Fixture; all []*Fixture; in Source; n int; next *Rack }
   type Source interface\{ Fx() *Fixture; Load() any; Open() *Fixture }; var std = &Fixture\{}
   """
 
@@ -700,8 +700,10 @@ fn is_same_fixture(first: Str, second: Str) -> Bool {
     "func (s *Rack) fx() *Fixture \{ {chooser} }; func (s *Rack) other() *Fixture \{ {chooser} }",
     `func (s *Rack) checked() *Fixture { f := s.fx(); if f == nil { panic(0) }; return f }`,
     `func (s *Rack) at(n int) *Fixture { if n > 0 { return s.f }; return s.g }`,
-    `func (s *Rack) next(n int) *Fixture { return s.at(n + 1) }`,
+    `func (s *Rack) after(n int) *Fixture { return s.at(n + 1) }`,
     `func (s *Rack) named(k string) *Fixture { f := s.m[k]; if f == nil { f = &Fixture{}; s.m[k] = f }; return f }`,
+    `func (s *Rack) last() *Fixture { n := s; for n.next != nil { n = n.next }; return n.f }`,
+    `func by(get func() *Fixture) *Fixture { return get() }; func fresh() *Fixture { return new(Fixture) }`,
     `func either(_ *testing.T, a, b *Rack) *Fixture { if a.f != nil { return a.f }; return b.f }`,
     `var spare *Fixture; func current(n int) *Fixture { if n > 0 { return spare }; return std }`,
     rack,
@@ -716,15 +718,56 @@ test is_same_fixture with scenarios {
   "s.at(1)", "s.at(0)"                 => false
   "s.at(i)", "s.at(i)"                 => true
   "s.at(i)", "s.at(j)"                 => false
-  "s.next(0)", "s.next(-1)"            => false
+  "s.after(0)", "s.after(-1)"          => false
   `s.named("a")`, `s.named("a")`       => true
   `s.named("a")`, `s.named("b")`       => false
   "either(t, s, r)", "either(t, s, r)" => true
   "either(t, s, r)", "either(t, r, r)" => false
   "either(t, s, s)", "s.f"             => true
+  "s.last()", "s.last()"               => true
+  "s.last()", "s.f"                    => false
+  "by(fresh)", "by(fresh)"             => false
   "current(0)", "current(0)"           => true
   "current(i)", "current(i)"           => true
   "current(0)", "current(1)"           => false
+}
+
+// Returns whether a check is clean if a helper, up, powers and settles a fixture that it then
+// finds.
+fn is_found_again(up: Str, call: Str, found: Str) -> Bool {
+  findings_on([
+    "func Check(t *testing.T, s, r *Rack, i int) \{ {call}; {found}.Measure(); {found}.PowerOff() }",
+    "func up(u *testing.T, s, r *Rack, i int) \{ {up}.PowerOn(); {up}.Settle() }",
+    "func (s *Rack) of(*testing.T) *Fixture \{ {chooser} }",
+    `func (s *Rack) or(r *Rack) *Fixture { if s.f != nil { return s.f }; return r.f }`,
+    `var spare *Fixture; func current(n int) *Fixture { if n > 0 { return spare }; return std }`,
+    rack,
+  ]).is_empty()
+}
+
+test is_found_again with scenarios {
+  "s.of(u)", "up(t, s, r, 0)", "s.of(t)"         => true
+  "s.of(u)", "up(t, r, s, 0)", "s.of(t)"         => false
+  "s.or(r)", "up(t, s, s, 0)", "s.or(r)"         => false
+  "current(1)", "up(t, s, r, 0)", "current(1)"   => true
+  "current(i)", "up(t, s, r, i+1)", "current(i)" => false
+}
+
+test "a variable isn't a getter's fixture if it or the getter's argument changes" with scenarios {
+  names = each(`i := 0; a := s.at(i); i++; b := s.at(i)`, `a := s.at(0); b := s.at(0); b = r.f`)
+  expect findings_on([
+    "func Check(s, r *Rack) \{ {names}; a.PowerOn(); b.Settle(); a.Measure(); a.PowerOff() }",
+    `func (s *Rack) at(n int) *Fixture { if n > 0 { return s.f }; return s.g }`,
+    rack,
+  ]).has("b.go:2: Check: missing a.Settle between PowerOn and Measure")
+}
+
+test "a variable may be given what its own getter chooses" with scenarios {
+  expect findings_on([
+    `func Check() { var s *Rack; s = s.up(); s.f.PowerOn(); s.f.Settle(); s.f.Measure(); s.f.PowerOff() }`,
+    `func (s *Rack) up() *Rack { if s == nil { return s }; return s.next }`,
+    rack,
+  ]) == []
 }
 
 test "two variables stay apart if their getter moves on" with scenarios {
@@ -741,9 +784,21 @@ test "two variables stay apart if their getter moves on" with scenarios {
 
 test "a helper's calls on what a package's getter chose stay with the helper's result"
     with scenarios {
+  (check, helpers) = each(
+    (
+      `s.f = started(); s.f.Measure(); s.f.PowerOff()`,
+      `func started() *Fixture { f := current(); f.PowerOn(); f.Settle(); return f }`,
+    ),
+    (
+      `b := started(); b.fx.Measure(); b.fx.PowerOff()`,
+      `func started() *Bench { return start(mount()) }; func mount() *Bench { return &Bench{fx: current()} }`
+        + `; func start(b *Bench) *Bench { b.fx.PowerOn(); b.fx.Settle(); return b }`,
+    ),
+  )
   expect findings_on([
-    `func Check(s *Rack) { s.f = started(); s.f.Measure(); s.f.PowerOff() }`,
-    `func started() *Fixture { f := current(); f.PowerOn(); f.Settle(); return f }`,
+    "func Check(s *Rack) \{ {check} }",
+    helpers,
+    bench,
     `var spare *Fixture; func current() *Fixture { if spare != nil { return spare }; return std }`,
     rack,
   ]) == []
@@ -847,8 +902,14 @@ test "I'm told if a function hands itself on too deep" with scenarios {
 // Past the limit, one of the fixtures would seem never to be measured.
 test "I'm told if some runs of my work are left out, unless they only repeat the others"
     with scenarios {
-  (runs, fixtures, expected) = each((32, 32, 0), (33, 33, 1), (33, 2, 1), (33, 1, 0))
-  calls = List.filled_by(runs, n => "with(all[{n % fixtures}], work); ")
+  (runs, fixtures, between, expected) = each(
+    (32, 32, "", 0),
+    (33, 33, "", 1),
+    (33, 2, "", 1),
+    (33, 1, "", 0),
+    (33, 1, "all[0].Settle(); ", 1),
+  )
+  calls = List.filled_by(runs, n => "with(all[{n % fixtures}], work); {between}")
   told = problems_with([
     "func sweep(all []*Fixture, work func(*Fixture)) \{ {calls.join("")}}",
     `func with(f *Fixture, work func(*Fixture)) { f.PowerOn(); f.Settle(); work(f); f.PowerOff() }`,
