@@ -66,7 +66,10 @@ const varied: List<Str> = [
   `func up ( f * F , w ... func ( ) ) ( func ( ) , error ) { return func ( ) { w [ 0 ] ( ) } , nil } ;`,
   `func b ( f * F ) { s , _ := up ( f , a ) ; if s != nil { s , _ = up ( f , s ) } ; defer s ( ) } ;`,
   `func must [ T any ] ( x T , e error ) T { return x } ; func by ( m func ( * F ) ( * S , error ) ) {`,
-  `f := must ( m ( nil ) ) . n . F ; must ( mk ( f ) ) . n = must ( mk ( f . On ( ) ) ) ; by ( mk ) }`,
+  `f := must ( m ( nil ) ) . n . F ; must ( mk ( f ) ) . n = must ( mk ( f . On ( ) ) ) ; by ( mk ) } ;`,
+  `func ( s * S ) fx ( k ... int ) ( f * F ) { if f = s . F ; f == nil { f = & F { } ; s . F = f } ; return } ;`,
+  `func or ( i I , s * S ) * S { for _ , f := range [ ] * S { s , s . n } { return f } ; return & S { F : i . On ( ) } } ;`,
+  `func c ( s * S ) { f := s . fx ( 1 ) ; or ( f , s ) . fx ( ) . On ( ) ; ( * S ) . fx ( or ( nil , s ) ) . On ( ) }`,
 ]
 
 test "code with mistakes in it is read as far as it goes" (position: u16) {

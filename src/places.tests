@@ -430,6 +430,22 @@ test "nested calls that each hand an object back don't multiply the work" {
   ]) == "f: Off"
 }
 
+test "layers of getters don't multiply their choices" {
+  var source = ""
+  for n in 0..60 {
+    source.add(
+      "func h{n}(n *Node) *Node \{ if n.l != nil \{ return h{n + 1}(n.l) }; return h{n + 1}(n.r) }\n"
+    )
+  }
+
+  nested = "{"h59(P(".repeat(60)}n{"))".repeat(60)}"
+  expect spelled([
+    "func a(n *Node) \{ h0(n).f.On(); h0(n).f.Off(); _ = {nested} }",
+    source,
+    `type Node struct{ l, r *Node; f *Fixture }; type P = *Node; func h60(n *Node) *Node { return n }`,
+  ]).ends_with("h0().f: On Off")
+}
+
 test "layers of helpers don't multiply their calls" {
   var source = ""
   for n in 0..80 {

@@ -77,7 +77,7 @@ func (c *collector) isMadeUp(object Object) bool {
 
 // joinFields is for a new struct that's used at once, if a helper fills it with what it fetches.
 func (c *collector) joinFields(keeper Object, made ownedCall, r result) {
-	if !c.isMadeUp(keeper) || c.returns(made.owner, keeper.Variable) {
+	if !c.isMadeUp(keeper) {
 		return
 	}
 	for _, returned := range c.returned(r.body, r.index) {
@@ -87,7 +87,7 @@ func (c *collector) joinFields(keeper Object, made ownedCall, r result) {
 				continue // It has a name already.
 			}
 			t := c.newTracer(r.body)
-			if t.traceObject(*p.object, ""); !t.isNew() {
+			if t.traceObject(*p.object, ""); !t.isNew() && !c.returns(made.owner, keeper.Variable) {
 				whole := c.underKeeper(*c.nameByCall(made, r).object)
 				v := c.variables[keeper.Variable]
 				c.madeUpResults[v] = append(c.madeUpResults[v], part{p.path, &Object{whole.Variable, whole.Path + p.path, p.object.TypeName}})

@@ -116,9 +116,7 @@ func wholeOf(expr ast.Expr) ast.Expr {
 func (t *tracer) traceObject(object Object, path string) {
 	v, path := t.variables[object.Variable], object.Path+path
 	if !t.isLocal(v) {
-		if held := (Object{Variable: object.Variable, Path: path}); !slices.Contains(t.held, held) {
-			t.held = append(t.held, held)
-		}
+		t.hold(Object{Variable: object.Variable, Path: path})
 		return
 	}
 	if earlier, isVisited := t.visited[v]; isVisited {
@@ -139,6 +137,20 @@ func (t *tracer) traceObject(object Object, path string) {
 		} else {
 			t.makers = append(t.makers, v)
 		}
+	}
+}
+
+// Layers of getters can double the choices at each layer. With more than this many, the source is taken
+// not to settle the result. That loses no call.
+const maxChoices = 32
+
+func (t *tracer) hold(object Object) {
+	switch {
+	case slices.Contains(t.held, object):
+	case len(t.held) < maxChoices:
+		t.held = append(t.held, object)
+	default:
+		t.isUnknown = true
 	}
 }
 
@@ -185,10 +197,12 @@ func (t *tracer) traceHelper(call *ast.CallExpr, r result, holder *types.Var, pa
 	if o.isMade {
 		t.makers = append(t.makers, holder)
 	}
+	var traced []int // the inputs whose arguments have been followed
 	for _, held := range o.held {
 		if known := t.knownToCaller(call, r.body, &held); known != nil {
 			t.traceObject(*known, path)
-		} else {
+		} else if !slices.Contains(traced, held.Variable) {
+			traced = append(traced, held.Variable)
 			t.trace(t.argumentFor(t.variables[held.Variable], call, r.body), holder, "")
 		}
 	}
