@@ -71,6 +71,9 @@ pub type Survey {
   // function has one for every global. Its calls are present for its callers, but trigger nothing.
   is_remote: List<Bool>,
 
+  // Pairs of a caller and a function value that it only throws away.
+  thrown_away: Set<(PlaceId, PlaceId)>,
+
   // The places of function values that all their callers throw away. They aren't counted.
   never_run: Set<PlaceId>,
 }
@@ -89,9 +92,16 @@ pub fn Survey.new(take places: List<Place>) -> Survey {
 
   is_remote =
     places.map(place => not place.is_counted() and place.calls.any(call => call.is_via_recursion))
-  var never_run = Set.of(places.flat_map(place => place.skipped.filter_map(call => call.helper)))
-  never_run.retain(helper => callers[helper].all(caller => not places[caller].runs(helper)))
-  Survey { places, positions, callers, is_remote, never_run }
+  var thrown_away = Set<(PlaceId, PlaceId)>()
+  for id, place in places {
+    for helper in place.skipped.filter_map(call => call.helper) {
+      if place.calls.all(call => call.helper != helper) { thrown_away.add((id, helper)) }
+    }
+  }
+
+  var never_run = Set.of(thrown_away.map(((_, helper)) => helper))
+  never_run.retain(helper => callers[helper].all(caller => thrown_away.has((caller, helper))))
+  Survey { places, positions, callers, is_remote, thrown_away, never_run }
 }
 
 // Returns a place's calls of these methods, in order.
@@ -201,7 +211,7 @@ fn Survey.without_bad_examples(self, take verdicts: Map<PlaceId, Verdict>) -> Ev
   at_fault = graph.reachable(
     blamed,
     helper => @callers[helper].filter(
-      caller => not @is_remote[caller] and @places[caller].runs(helper)
+      caller => not @is_remote[caller] and not @thrown_away.has((caller, helper))
     ),
   )
   verdicts.retain(

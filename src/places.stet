@@ -31,8 +31,6 @@ const max_counted_distance = 2
 
 pub fn Place.is_counted(self) -> Bool { @distance <= max_counted_distance }
 
-pub fn Place.runs(self, helper: PlaceId) -> Bool { @calls.any(call => call.helper == helper) }
-
 pub fn find(codebase: Codebase) -> List<Place> {
   call_graph = graph.Graph.of(codebase.functions, (edges, function) => {
     for step in function.steps {
