@@ -69,7 +69,7 @@ pub type Survey {
 
   // An uncounted place that reaches its object through recursion. In a compiler, nearly every
   // function has one for every global. Its calls are present for its callers, but trigger nothing.
-  is_remote: List<Bool>,
+  pub readonly is_remote: List<Bool>,
 
   // Pairs of a caller and a function value that it only throws away.
   thrown_away: Set<(PlaceId, PlaceId)>,

@@ -39,7 +39,7 @@ fn places_by_type(survey: Survey) -> Map<Text, List<PlaceId>> {
 
 // How the objects of one type are used.
 type Usage {
-  callers: Map<Method, Set<PlaceId>> = Map(),
+  callers: Map<Method, Set<PlaceId>> = Map(),  // without the remote ones, to which no rule applies
   knowing_callers: Map<Method, Set<PlaceId>> = Map(),
 
   // Pairs of a method and another that it calls on the same object.
@@ -74,7 +74,7 @@ fn Usage.of(survey: Survey, places: [PlaceId], api: Set<Method>) -> Usage {
   var usage = Usage {}
   for id in places {
     for call in survey.places[id].calls {
-      usage.callers.get_or_insert(call.method, Set()).add(id)
+      if not survey.is_remote[id] { usage.callers.get_or_insert(call.method, Set()).add(id) }
       if call.within is some(outer) { usage.nested.add((outer, call.method)) }
       if survey.places[id].is_counted() and is_knowing(call, api) {
         usage.knowing_callers.get_or_insert(call.method, Set()).add(id)
