@@ -6,6 +6,14 @@
   is rightly clean, since rule 4 outranks rule 9 there.
 - Should a getter be followed through a parameter, as in `check(b.Fx)`? It isn't. `get().Measure()` is then
   not seen, while `f := get(); f.Measure()` is a separate object. Rule 4 outranks rule 9 there too.
+- Is `s.fx()` one object or a new one each time, when the source doesn't say? Rules 4, 9 and 10 can't all hold
+  there. Calls that are used at once are one object, for rule 4, and two variables are two, for rule 10.
+  README.md has the whole rule. Should there be a way to mark a getter?
+- Should a function still count towards support when its helper is blamed? It doesn't, so a bad helper that
+  nearly every check runs can take its rule below the thresholds, and then isn't reported.
+- Should a getter's first-time setup count just once? Like any branch it counts at every call, so a `PowerOn`
+  there makes `s.fx().Settle(); s.fx().Measure()` seem not to settle.
+- Should a helper be read again when it's passed one object twice? It isn't, so `h(f, f)` can be wrongly blamed.
 
 ## Rules that must always hold
 1. A rule's supporting and breaking counts match the places listed for it, and no place is listed
@@ -35,6 +43,12 @@ Objects and calls:
   back, but not from inside a second struct.
 - A variable or a field that's assigned a helper's result keeps it and gives it its name, even if it
   comes through other helpers or is a field of the result, as in `s.fx = settled(cold(t))`.
+- A getter whose every path gives one object, or makes it and stores it there, gives that object under the
+  caller's name for it. What another getter gives is shown by the variable that keeps it, or else as `fx()`.
+- Calls of a getter are alike if they have the same receiver, or else the same last object, and their other
+  arguments are the same constants or are written the same. Tests and contexts among those are left aside.
+- The source doesn't settle a getter's result if it also assigns to something else, as an iterator does, or
+  chooses among more than 32 objects.
 - A result that's never used, as when its call is a whole statement or is assigned to `_`, isn't an object.
 - A closure's result is shown by the name of its variable, or else as `func()`. So is that of a parameter,
   or of another function value that may be any of several helpers.
@@ -53,7 +67,10 @@ Objects and calls:
   numbers and strings that it passes may differ.
 - Work that layers of wrappers would run more than 32 times from one call in the source is kept for its
   first 31 runs and its last. At most 10,000 function values and cleanups are followed from one call.
-  A function that hands itself to code that isn't followed is read at most 32 deep.
+  A function that hands itself to code that isn't followed is read at most 32 deep. Cleanups in a row
+  that are for different tests, or run a caller's work, are taken for one from the 32nd on.
+- I'm told when a function meets one of those limits, and the run exits with 2 (rule 6). The one exception is
+  a function that does nothing but run the same helper on the same objects, which is read like a loop.
 - A helper is any function or method of the codebase, at any depth. Calls aren't followed into a
   dependency, into the implementations of an interface, or through a function kept in a field or a list.
 - Test files and generated files are mined. vendor, testdata, and names that start with `.` or `_`
@@ -68,7 +85,8 @@ Who is counted:
   helper is excused. A function value that every caller throws away isn't counted for their objects.
 - An object that a helper makes, and hands to its work or keeps in a function that it returns, belongs
   to the helper's caller too, under the helper's name for it.
-- A function whose helper is blamed is not listed as following that rule.
+- A function whose helper is blamed is not listed as following that rule, whatever the kind of rule. That
+  goes for a helper at any depth, short of one that's too far down a recursion to make a rule apply.
 - A function is counted only for the objects that it names, or that a helper within two levels names.
   A call that's farther than that down a recursion is present, but makes no rule apply.
 
