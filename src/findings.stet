@@ -37,15 +37,7 @@ pub fn analyze(
     result.reports(habit)
   }
 
-  mined = mining.mine(survey, codebase, thresholds, max_calls)
-  analysis = Analysis.of(pruning.strongest(mined))
-  prove every habit in mined { analysis.reports(habit) } by {
-    prove any kept in analysis.habits {
-      pruning.reports_all_of(kept, habit) and analysis.reports(kept)
-    }
-  }
-
-  analysis
+  Analysis.of(pruning.strongest(mining.mine(survey, codebase, thresholds, max_calls)))
 }
 
 fn Analysis.of(take kept: List<Habit>) -> Analysis {

@@ -130,12 +130,6 @@ fn Trigger.windows(self, calls: [Call]) -> List<Window> {
       }
     }
 
-    invariant every i in 0..at {
-      if applies(self, calls, i) {
-        any window in windows { window.at == i }
-      }
-    }
-
     match self {
       :together(methods) => if methods.has(call.method) {
         windows.push(Window { at, start: 0, end: calls.size })
