@@ -32,6 +32,9 @@ pub fn Habit.of(
 ) -> Habit? {
   claim (result is not none) == thresholds.are_met_by(old evidence)
   claim if result is some(habit) { thresholds.are_met_by(habit.evidence) }
+  claim if result is some(habit) {
+    habit.rule == rule and identical(habit.evidence, old evidence)
+  }
 
   // Nobody is blamed for breaking a rule that nobody follows.
   claim if result is some(habit) { habit.evidence.support() > 0 }
