@@ -931,3 +931,104 @@ test "I'm told if cleanups that differ are taken for one" with scenarios {
     problem => problem.starts_with("habits: b.go:2: Check: there are more than 32 cleanups")
   )
 }
+
+// Runs the command on these lines, which start at line 3 of checks.go, beside some plain checks.
+fn run_beside(plain_count: Size, options: Str, lines: [Str]) -> CommandResult {
+  var fixture = "package line\n\ntype Fixture struct\{}\n\n"
+  for method in ["PowerOn", "Settle", "Measure", "PowerOff"] {
+    fixture.add("func (*Fixture) {method}() \{}\n")
+  }
+
+  for n in 1..=plain_count {
+    fixture.add("\nfunc Plain{n}(f *Fixture) \{ {whole_check} }")
+  }
+
+  var result = CommandResult {}
+  with_files(
+    [("code/a_fixture.go", fixture), ("code/checks.go", "package line\n\n{lines.join("\n")}")],
+    () => { result = run_command("code {options}") },
+  )
+
+  result
+}
+
+const whole_check = `f.PowerOn(); defer f.PowerOff(); f.Settle(); f.Measure()`
+const self_test = `func selfTest(f *Fixture) { f.PowerOn(); f.Measure(); f.PowerOff() }`
+
+fn self_tested_checks(count: Size) -> Text {
+  List
+    .filled_by(count, n => "func Check{n + 1}(f *Fixture) \{ selfTest(f); {whole_check} }")
+    .join("\n")
+}
+
+test "a faulty helper is reported even if every check runs it" with scenarios {
+  stdout = """
+    checks.go:3: selfTest: missing f.Settle between PowerOn and Measure
+      habit of Fixture: 10 supporting, 1 breaking (90%)
+      follows checks.go:4: Check1: f (apart from selfTest)
+      follows checks.go:5: Check2: f (apart from selfTest)
+      follows checks.go:6: Check3: f (apart from selfTest)
+      and 7 more
+
+    1 exception to 12 habits in 15 functions
+
+    """
+  lines = [self_test, self_tested_checks(10)]
+  expect run_beside(0, "", lines) == CommandResult { exit_code: 1, stdout }
+  expect run_beside(0, "--rules", lines).stdout
+    .contains("  follows checks.go:13: Check10: f (apart from selfTest)\n")
+}
+
+test "a call that only a blamed helper supplies is no evidence of a habit" with scenarios {
+  sound = self_test.replace("f.Measure", "f.Settle(); f.Measure")
+  expect run_beside(0, "", [sound, self_tested_checks(10)])
+    == CommandResult { stdout: "0 exceptions to 16 habits in 15 functions\n" }
+}
+
+test "a faulty helper doesn't hide another check's fault" with scenarios {
+  custom = """
+      habit of Fixture: 6 supporting, 2 breaking (75%)
+      follows a_fixture.go:10: Plain1: f
+      follows a_fixture.go:11: Plain2: f
+      follows a_fixture.go:12: Plain3: f
+      follows a_fixture.go:13: Plain4: f
+      follows checks.go:4: Check1: f (apart from selfTest)
+      follows checks.go:5: Check2: f (apart from selfTest)
+    """
+  stdout = """
+    checks.go:3: selfTest: missing f.Settle between PowerOn and Measure
+    {custom}
+
+    checks.go:6: Hasty: missing f.Settle between PowerOn and Measure
+    {custom}
+
+    2 exceptions to 8 habits in 12 functions
+
+    """
+  expect run_beside(4, "--min-confidence 0.75 --examples 9", [
+    self_test,
+    self_tested_checks(2),
+    `func Hasty(f *Fixture) { f.PowerOn(); defer f.PowerOff(); f.Measure() }`,
+  ]) == CommandResult { exit_code: 1, stdout }
+}
+
+test "a helper between a check and a blamed one keeps its own calls" with scenarios {
+  stdout = """
+    checks.go:3: selfTest: missing f.Settle between PowerOn and Measure
+      habit of Fixture: 6 supporting, 1 breaking (85%)
+      follows a_fixture.go:10: Plain1: f
+      follows a_fixture.go:11: Plain2: f
+      follows a_fixture.go:12: Plain3: f
+      follows a_fixture.go:13: Plain4: f
+      follows a_fixture.go:14: Plain5: f
+      follows checks.go:5: CheckCore: f (through prepare) (apart from selfTest)
+
+    1 exception to 8 habits in 12 functions
+
+    """
+  expect run_beside(5, "--min-confidence 0.85 --examples 9", [
+    self_test,
+    `func prepare(f *Fixture) { selfTest(f); f.PowerOn(); f.Settle() }`,
+    `func CheckCore(f *Fixture) { prepare(f); f.Measure(); f.PowerOff() }`,
+  ]) == CommandResult { exit_code: 1, stdout }
+}
