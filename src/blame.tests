@@ -22,10 +22,11 @@ data Statement { act: Act, is_deferred: Bool }
 // Drawn lists are mostly too short for a function to have two helpers that each do something.
 type Program = [[Statement; 5]; 5]
 
-fn source_of(program: Program) -> Text {
+// One statement of the first function may be left out.
+fn source_of(program: Program, left_out: Size? = none) -> Text {
   var source = Letter.all.map(letter => "func (*Fixture) {letter.name}() \{}\n").join("")
   for function, body in program {
-    statements = body.map(statement => {
+    var statements = body.map(statement => {
       call = match statement.act {
         :call(side, letter) => "{side.name}.{letter.name}()"
         :helper(ahead, first) =>
@@ -35,6 +36,7 @@ fn source_of(program: Program) -> Text {
       if statement.is_deferred { "defer {call}" } else { call }
     })
 
+    if function == 0 and left_out is some(at) { _ = statements.remove(at) }
     source.add("func F{function}(a, b *Fixture) \{ {statements.join("; ")} }\n")
   }
 
@@ -52,7 +54,8 @@ data Event { letter: u8, statement: Size, helper: User? }
 // Everything that each user does when it runs. Helpers come before their callers.
 type Runs = Map<User, List<Event>>
 
-fn runs_of(program: Program) -> Runs {
+// The helpers that are set aside make no calls for their callers.
+fn runs_of(program: Program, set_aside: [User] = []) -> Runs {
   var runs = Runs()
   for function, body in reverse program {
     in_order = body.filter(statement => not statement.is_deferred)
@@ -67,6 +70,7 @@ fn runs_of(program: Program) -> Runs {
           :helper(ahead, first) => {
             helper = User { function: function + ahead, side: if first == side { :a } else { :b } }
             inside = runs.get(helper) else continue
+            if set_aside.has(helper) { continue }
             events.extend(inside.map(event => Event { letter: event.letter, statement, helper }))
           }
         }
@@ -140,31 +144,46 @@ fn excused(rule: Rule, runs: Runs) -> Set<User> {
   found
 }
 
-data Verdicts { supporting: List<Text>, breaking: List<Text> }
-
-fn verdicts(rule: Rule, runs: Runs) -> Verdicts {
+// The users that are counted, and whether each follows the rule.
+fn counted(rule: Rule, runs: Runs) -> Map<User, Bool> {
   fragments = excused(rule, runs)
-  var good = List<User>(), bad = List<User>()
+  var found = Map<User, Bool>()
   for user, events in runs {
     // A call is counted in its own function, unless that's excused or the rule doesn't apply there.
-    own = wants(rule, events).filter(want => {
+    all = wants(rule, events)
+    own = all.filter(want => {
       helper = want.helper else return true
       fragments.has(helper) or follows(rule, word_of(runs[helper])) is none
     })
 
     if fragments.has(user) or own.is_empty() { continue }
-    if own.all(want => want.is_met) { good.push(user) } else { bad.push(user) }
+    if own.any(want => not want.is_met) {
+      found[user] = false
+    } else if all.all(want => want.is_met) {
+      found[user] = true
+    }
   }
 
+  found
+}
+
+data Verdicts { supporting: List<Text>, breaking: List<Text> }
+
+fn verdicts(rule: Rule, program: Program) -> Verdicts {
+  bad = counted(rule, runs_of(program)).filter((_, is_good) => not is_good).keys()
+
+  // A user supports the rule if it would, were the blamed helpers to make no calls.
+  good = counted(rule, runs_of(program, set_aside: bad))
+    .filter((user, is_good) => is_good and not bad.has(user))
   Verdicts {
-    supporting: good.filter(user => not reaches(runs, user, bad)).map(user => user.name()).sorted(),
+    supporting: good.map((user, _) => user.name()).sorted(),
     breaking: bad.map(user => user.name()).sorted(),
   }
 }
 
 // What the miner finds in the source, with the model's letters for the methods.
-fn mined(program: Program, support: SmallSupport, tenths: Tenths) -> Map<Rule, Verdicts> {
-  codebase = snippets.codebase_of([source_of(program)])
+fn mined(source: Str, support: SmallSupport, tenths: Tenths) -> Map<Rule, Verdicts> {
+  codebase = snippets.codebase_of([source])
   survey = Survey(places.find(codebase))
   codes: List<Size> = codebase.methods.map(name => Int(name[0]))
   names = survey.places.map(
@@ -197,15 +216,15 @@ test "the habits and their places are those of writing every helper out" (
   support: SmallSupport,
   tenths: Tenths,
 ) {
-  runs = runs_of(program)
+  all = Map.of(every_rule(), rule => (copy rule, verdicts(rule, program)))
   for (least, share) in [(support, tenths), (1, 0)] {
-    var expected = Map.of(every_rule(), rule => (copy rule, verdicts(rule, runs)))
+    var expected = copy all
     expected.retain((_, found) => {
       (good, bad) = (found.supporting.size, found.breaking.size)
       good >= least and good * 10 >= share * (good + bad)
     })
 
-    expect mined(program, least, share) == expected
+    expect mined(source_of(program), least, share) == expected
   }
 }
 
@@ -215,7 +234,7 @@ test "nobody is blamed or praised against what its run does, and no bad run goes
 ) {
   runs = runs_of(program)
   helpers = Set.of(runs.values().flat_map(events => events.filter_map(event => event.helper)))
-  for rule, found in mined(program, 1, 0) {
+  for rule, found in mined(source_of(program), 1, 0) {
     blamed = runs.keys().filter(user => found.breaking.has(user.name()))
     for user, events in runs {
       real = follows(rule, word_of(events))
@@ -225,6 +244,28 @@ test "nobody is blamed or praised against what its run does, and no bad run goes
       }
 
       if real == false and not helpers.has(user) { expect reaches(runs, user, blamed) }
+    }
+  }
+}
+
+// This compares the miner with itself, so it doesn't share the mistakes of the model's support.
+test "running a blamed helper never takes away a check's support, unless it then breaks the rule" (
+  program: Program,
+) {
+  with_call = mined(source_of(program), 1, 0)
+  for at, statement in program[0] {
+    :helper(ahead, first) = statement.act else continue
+    for rule, without in mined(source_of(program, left_out: at), 1, 0) {
+      // The helper's calls may get the check blamed, or excuse another of its helpers.
+      if verdicts(rule, program).breaking != without.breaking { continue }
+
+      for side in Side.all {
+        check = User { function: 0, side }
+        helper = User { function: ahead, side: if first == side { :a } else { :b } }
+        if without.supporting.has(check.name()) and without.breaking.has(helper.name()) {
+          expect with_call.get(rule) is some(found) and found.supporting.has(check.name())
+        }
+      }
     }
   }
 }
