@@ -1,7 +1,7 @@
 // Draws functions that call each other on two fixtures, and compares the habits that are mined from
 // their Go source with those of a slow model. That writes every helper out in full, and takes who
 // is counted from NOTES.md.
-import ./evidence { Site, Survey }
+import ./evidence { Survey }
 import ./letters { Letter, SmallSupport, Tenths, every_rule, follows }
 import ./mining
 import ./places
@@ -167,16 +167,29 @@ fn counted(rule: Rule, runs: Runs) -> Map<User, Bool> {
   found
 }
 
-data Verdicts { supporting: List<Text>, breaking: List<Text> }
+// The first of these helpers that a user runs, at any depth.
+fn first_run(runs: Runs, user: User, others: [User]) -> User? {
+  for event in runs[user] {
+    helper = event.helper else continue
+    if others.has(helper) { return helper }
+    if reaches(runs, helper, others) { return first_run(runs, helper, others) }
+  }
+
+  none
+}
+
+// Each supporter comes with the helper that it's warned of.
+data Verdicts { supporting: Map<Text, Text?>, breaking: List<Text> }
 
 fn verdicts(rule: Rule, program: Program) -> Verdicts {
-  bad = counted(rule, runs_of(program)).filter((_, is_good) => not is_good).keys()
+  runs = runs_of(program)
+  bad = counted(rule, runs).filter((_, is_good) => not is_good).keys()
 
   // A user supports the rule if it would, were the blamed helpers to make no calls.
   good = counted(rule, runs_of(program, set_aside: bad))
     .filter((user, is_good) => is_good and not bad.has(user))
   Verdicts {
-    supporting: good.map((user, _) => user.name()).sorted(),
+    supporting: Map.of(good.keys(), user => (user.name(), first_run(runs, user, bad)?.name())),
     breaking: bad.map(user => user.name()).sorted(),
   }
 }
@@ -200,15 +213,14 @@ fn mined(source: Str, support: SmallSupport, tenths: Tenths) -> Map<Rule, Verdic
     (
       Rule { expected: codes[habit.rule.expected], trigger },
       Verdicts {
-        supporting: named(habit.evidence.supporting(), names),
-        breaking: named(habit.evidence.breaking(), names),
+        supporting: Map.of(
+          habit.evidence.supporting(),
+          site => (copy names[site.place], site.apart_from.map(helper => copy names[helper])),
+        ),
+        breaking: habit.evidence.breaking().map(site => copy names[site.place]).sorted(),
       },
     )
   })
-}
-
-fn named(sites: [Site], names: [Text]) -> List<Text> {
-  sites.map(site => copy names[site.place]).sorted()
 }
 
 test "the habits and their places are those of writing every helper out" (
@@ -239,8 +251,12 @@ test "nobody is blamed or praised against what its run does, and no bad run goes
     for user, events in runs {
       real = follows(rule, word_of(events))
       if blamed.has(user) { expect real == false }
-      if found.supporting.has(user.name()) {
-        expect real == true and not reaches(runs, user, blamed)
+      if found.supporting.get(user.name()) is some(warning) {
+        if warning is some(helper) {
+          expect reaches(runs, user, blamed.filter(other => other.name() == helper))
+        } else {
+          expect real == true and not reaches(runs, user, blamed)
+        }
       }
 
       if real == false and not helpers.has(user) { expect reaches(runs, user, blamed) }

@@ -5,13 +5,22 @@
 // itself, and leaves the rest to its callers, as one that only measures leaves them the powering.
 // A wrapper leaves them the gap in which it runs their work.
 import graph
+import ./go_source { Range }
 import ./places { Place }
 import ./rules { Call, Method, PlaceId, Rule }
 
 // The call is the expected one, or else the one that wanted it.
-pub data Verdict { follows: Bool, call: Call }
+pub data Verdict {
+  follows: Bool,
+  call: Call,
 
-pub data Site { place: PlaceId, call: Call }
+  // The first blamed helper that the place runs, if it follows the rule apart from those.
+  apart_from: PlaceId? = none,
+}
+
+type Verdicts = Map<PlaceId, Verdict>
+
+pub data Site { place: PlaceId, call: Call, apart_from: PlaceId? }
 
 // The counts and the lists all come from this one map, which can't hold a place twice.
 pub data Evidence { verdicts: Map<PlaceId, Verdict> }
@@ -49,7 +58,7 @@ pub fn Evidence.breaking(self) -> List<Site> {
 fn Evidence.sites(self, follows: Bool) -> List<Site> {
   claim result.size == @verdicts.count((_, verdict) => verdict.follows == follows)
   claim every site in result {
-    @verdicts.get(site.place) == Verdict { follows, call: site.call }
+    @verdicts.get(site.place) == Verdict { follows, call: site.call, apart_from: site.apart_from }
   }
 
   claim every place, verdict in @verdicts {
@@ -57,7 +66,11 @@ fn Evidence.sites(self, follows: Bool) -> List<Site> {
   }
 
   @verdicts.filter_map((place, verdict) => {
-    if verdict.follows == follows { some(Site { place, call: verdict.call }) } else { none }
+    if verdict.follows == follows {
+      some(Site { place, call: verdict.call, apart_from: verdict.apart_from })
+    } else {
+      none
+    }
   })
 }
 
@@ -115,6 +128,13 @@ fn Survey.calls_of(self, place: PlaceId, methods: [Method]) -> List<Call> {
   found.map(at => @places[place].calls[at])
 }
 
+// The calls of a rule's methods that some places are judged by, instead of their real ones.
+type Revised = Map<PlaceId, List<Call>>
+
+fn Survey.calls_in(self, place: PlaceId, methods: [Method], revised: Revised) -> List<Call> {
+  revised.get(place) else @calls_of(place, methods)
+}
+
 // A call that the rule applies to, and the call that satisfies it.
 data Demand {
   call: Call,
@@ -152,10 +172,10 @@ fn demands_of(rule: Rule, place: Place, calls: [Call]) -> List<Demand> {
   })
 }
 
-// No place is listed as following the rule if one of its helpers is blamed.
-pub spec fn Evidence.has_only_good_examples(self, all: [Place]) -> Bool {
+// No place is listed as following the rule, with no warning, if one of its helpers is blamed.
+pub spec fn Evidence.warns_of_blamed_helpers(self, all: [Place]) -> Bool {
   every id, verdict in @verdicts {
-    if verdict.follows and all.get(id) is some(place) {
+    if verdict.follows and verdict.apart_from is none and all.get(id) is some(place) {
       every call in place.calls {
         if call.helper is some(helper) { not @is_broken_at(helper) }
       }
@@ -165,8 +185,12 @@ pub spec fn Evidence.has_only_good_examples(self, all: [Place]) -> Bool {
 
 // Weighs a rule over the candidates, which are the places of the type that it's about.
 pub fn Survey.weigh(self, rule: Rule, candidates: [PlaceId]) -> Evidence {
-  claim result.has_only_good_examples(@places)
+  claim result.warns_of_blamed_helpers(@places)
 
+  @apart_from_blamed(@verdicts(rule, candidates, Revised()), rule, candidates)
+}
+
+fn Survey.verdicts(self, rule: Rule, candidates: [PlaceId], revised: Revised) -> Verdicts {
   is_gap = rule.trigger is :between(_, _)
   methods = rule.methods()
   var demands = Demands()
@@ -175,12 +199,12 @@ pub fn Survey.weigh(self, rule: Rule, candidates: [PlaceId]) -> Evidence {
     place = @places[id]
     if @is_remote[id] or (is_gap and place.timings is none and not place.is_counted()) { continue }
 
-    found = demands_of(rule, place, @calls_of(id, methods))
+    found = demands_of(rule, place, @calls_in(id, methods, revised))
     if not found.is_empty() { demands[id] = found }
   }
 
-  fragments = @fragments(rule, demands)
-  var verdicts = Map<PlaceId, Verdict>()
+  fragments = @fragments(rule, demands, revised)
+  var verdicts = Verdicts()
   for place, all in demands {
     if not @places[place].is_counted() or @never_run.has(place) { continue }
 
@@ -197,28 +221,111 @@ pub fn Survey.weigh(self, rule: Rule, candidates: [PlaceId]) -> Evidence {
     }
   }
 
-  @without_bad_examples(verdicts)
+  verdicts
 }
 
-// Leaves out the places that follow the rule themselves, but run a helper that's blamed.
-fn Survey.without_bad_examples(self, take verdicts: Map<PlaceId, Verdict>) -> Evidence {
-  claim result.has_only_good_examples(@places)
+// Judges again the places that run a blamed helper, as if the blamed ones made no calls. Each then
+// follows the rule with a warning, or is left out.
+fn Survey.apart_from_blamed(
+  self,
+  take verdicts: Verdicts,
+  rule: Rule,
+  candidates: [PlaceId],
+) -> Evidence {
+  claim result.warns_of_blamed_helpers(@places)
   claim every place, verdict in old verdicts { verdict.follows or result.is_broken_at(place) }
 
-  blamed = verdicts.filter_map((place, verdict) => if verdict.follows { none } else { some(place) })
-  if blamed.is_empty() { return Evidence { verdicts } }
+  blame = @blame(verdicts.filter_map((place, verdict) => if verdict.follows {
+    none
+  } else {
+    some(place)
+  }))
 
-  at_fault = graph.reachable(
-    blamed,
-    helper => @callers[helper].filter(
-      caller => not @is_remote[caller] and not @thrown_away.has((caller, helper))
-    ),
-  )
   verdicts.retain(
     (place, verdict) => not (verdict.follows
-      and @places[place].calls.any(call => call.helper is some(helper) and at_fault.has(helper)))
+      and @places[place].calls.any(call => call.helper is some(helper) and blame.reaches(helper)))
   )
+  if blame.callers.is_empty() { return Evidence { verdicts } }
+
+  for place, verdict in @verdicts(rule, candidates, @without(blame, rule.methods())) {
+    if verdict.follows
+        and blame.callers.has(place)
+        and @first_blamed(place, blame) is some(helper) {
+      verdicts[place] = Verdict { ..verdict, apart_from: helper }
+    }
+  }
+
   Evidence { verdicts }
+}
+
+// The places that break a rule, and the others that run one of them, at any depth.
+data Blame { blamed: Set<PlaceId>, callers: Set<PlaceId> }
+
+fn Blame.reaches(self, place: PlaceId) -> Bool { @blamed.has(place) or @callers.has(place) }
+
+fn Survey.blame(self, breaking: [PlaceId]) -> Blame {
+  blamed = Set.of(breaking)
+  reached = graph.reachable(
+    breaking,
+    helper => @callers[helper].filter(caller => not @thrown_away.has((caller, helper))),
+  )
+  Blame { blamed, callers: reached.difference(blamed) }
+}
+
+// Works out the callers' calls again. They can't just be filtered, since a caller has only the
+// first and last call of each method in a helper, and those may be the blamed ones.
+fn Survey.without(self, blame: Blame, methods: [Method]) -> Revised {
+  callers = blame.callers.keys().sorted()  // Helpers come first, except in a recursion.
+  var revised = Revised(), summaries = Revised()
+  loop {
+    var has_grown = false, is_recursive = false
+    for id in callers {
+      place = @places[id]
+      var calls = List<Call>()
+      for run in @calls_of(id, methods).chunks_by(call => (call.step, call.helper)) {
+        if run[0].helper is some(helper) and blame.reaches(helper) {
+          if helper >= id and blame.callers.has(helper) { is_recursive = true }
+          left = summaries.get(helper) else continue
+          parts = place.parts_run_by(run[0])
+          for call in left {
+            if @places[helper].is_in(call, parts) and run.any(real => real.method == call.method) {
+              calls.push(Call { ..run[0], method: call.method })
+            }
+          }
+        } else {
+          calls.extend(run)
+        }
+      }
+
+      edit summary = summaries.get_or_insert(id, [])
+      if place.method_count(calls) > place.method_count(summary) { has_grown = true }
+      summary = place.summary(calls)
+      revised[id] = calls
+    }
+
+    if not (has_grown and is_recursive) { return revised }
+  }
+}
+
+// Returns the blamed helper whose calls come first in a place's run.
+fn Survey.first_blamed(self, start: PlaceId, blame: Blame) -> PlaceId? {
+  claim if result is some(helper) { blame.blamed.has(helper) }
+
+  var pending: List<(PlaceId, Range?)> = [(start, none)], seen = Set<(PlaceId, Range?)>()
+  while pending.pop() is some((id, parts)) {
+    if blame.blamed.has(id) { return id }
+    if seen.has((id, parts)) { continue }
+    seen.add((id, parts))
+
+    place = @places[id]
+    for call in reverse place.calls {
+      if call.helper is some(helper) and blame.reaches(helper) and place.is_in(call, parts) {
+        pending.push((helper, place.parts_run_by(call)))
+      }
+    }
+  }
+
+  none
 }
 
 fn are_answered(demands: [Demand]) -> Bool { demands.all(demand => demand.answer is not none) }
@@ -233,7 +340,7 @@ fn judge(demands: [Demand]) -> Verdict? {
   Verdict { follows: telling.answer is not none, call: telling.answer else telling.call }
 }
 
-fn Survey.fragments(self, rule: Rule, demands: Demands) -> Set<PlaceId> {
+fn Survey.fragments(self, rule: Rule, demands: Demands, revised: Revised) -> Set<PlaceId> {
   var broken = Set<PlaceId>(), callers = Set<PlaceId>()
   for place, all in demands {
     if all.any(demand => demand.is_open and demand.answer is none) {
@@ -242,7 +349,8 @@ fn Survey.fragments(self, rule: Rule, demands: Demands) -> Set<PlaceId> {
     }
   }
 
-  completed = callers.keys().flat_map(caller => @completed_by(caller, rule, demands, broken))
+  completed =
+    callers.keys().flat_map(caller => @completed_by(caller, rule, demands, broken, revised))
   graph.reachable(
     completed,
     fragment => helpers_among(demands[fragment].filter(demand => demand.is_open), broken),
@@ -256,12 +364,14 @@ fn Survey.completed_by(
   rule: Rule,
   demands: Demands,
   broken: Set<PlaceId>,
+  revised: Revised,
 ) -> List<PlaceId> {
   place = @places[caller]
   methods = rule.methods()
 
   // It's the caller's fault, and not a helper's, if it throws away the function that would do that.
-  calls = @calls_of(caller, methods) + place.skipped.filter(call => methods.has(call.method))
+  calls =
+    @calls_in(caller, methods, revised) + place.skipped.filter(call => methods.has(call.method))
 
   // A helper that follows the rule by itself is left out. Otherwise a function that runs one test
   // after another would let each good test excuse the bad ones.

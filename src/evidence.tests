@@ -24,13 +24,16 @@ fn weighed(kind: Kind, lines: [Str]) -> (Text, Text) {
     .filled_by(survey.places.size, id => id)
     .filter(id => survey.places[id].object.type_name == "Fixture")
   found = survey.weigh(rule, candidates)
-  names = [found.supporting(), found.breaking()].map(
-    sites => sites
-      .map(site => copy codebase.functions[survey.places[site.place].function].name)
-      .sorted()
-      .join(" ")
-  )
-  (names[0], names[1])
+  names = survey.places.map(place => copy codebase.functions[place.function].name)
+  (named(found.supporting(), names), named(found.breaking(), names))
+}
+
+// A function that follows the rule apart from a helper is written as "function-helper".
+fn named(sites: [Site], names: [Text]) -> Text {
+  sites
+    .map(site => names[site.place] + (site.apart_from.map(helper => "-{names[helper]}") else ""))
+    .sorted()
+    .join(" ")
 }
 
 test "a call through a helper is present" {
@@ -90,14 +93,14 @@ test "a callback isn't blamed for what's done before it's handed the object" {
   ]) == ("check", "bad.func")
 }
 
-test "a function whose helper is blamed isn't counted as following the rule" {
+test "a function whose helper is blamed follows the rule only with a warning" {
   expect weighed(:settle_before, [
     `func mixed(f *Fixture) { early(f); f.Settle(); f.Measure() }`,
     `func early(f *Fixture) { f.Measure() }`,
-  ]) == ("", "early")
+  ]) == ("mixed-early", "early")
 }
 
-test "nor is it for any other kind of rule, however far down the helper is" {
+test "so it does for any other kind of rule, however far down the helper is" {
   whole = "f.On(); f.Settle(); f.Measure(); f.Off()"
   helper = each("bad(f)", "wrap(f)")
   (kind, body) = each(
@@ -112,7 +115,7 @@ test "nor is it for any other kind of rule, however far down the helper is" {
     `func bad(f *Fixture) { f.On(); f.Measure() }`,
     `func wrap(f *Fixture) { bad(f) }`,
   ])
-  expect following == "good" and breaking == "bad"
+  expect following == "good mixed-bad" and breaking == "bad"
 }
 
 test "a call far down a recursion is present, but triggers nothing" {
@@ -125,12 +128,18 @@ test "a call far down a recursion is present, but triggers nothing" {
 }
 
 test "a function that makes such a call is an example only if the call gets what it wants" {
+  // Unless a caller excuses d, it's blamed, and its call is set aside.
+  (excuse, expected) = each(
+    (`func near(s *Station) { s.right.Settle(); b(s) }`, ("good near", "")),
+    ("", ("good-d mixed-d", "d")),
+  )
   expect weighed(:settle_before, [
+    excuse,
     `func good(s *Station) { s.right.Settle(); a(s); s.right.Measure() }`,
     `func mixed(s *Station) { a(s); s.right.Settle(); s.right.Measure() }`,
     `func a(s *Station) { b(s) }; func b(s *Station) { c(s) }; func c(s *Station) { d(s) }`,
     `func d(s *Station) { s.right.Measure(); a(s) }`,
-  ]) == ("good", "d")
+  ]) == expected
 }
 
 test "a blamed function that's thrown away is no helper" {

@@ -14,7 +14,7 @@ pub fn mine(
   max_calls: RuleSize,
 ) -> List<Habit> {
   claim every habit in result { thresholds.are_met_by(habit.evidence) }
-  claim every habit in result { habit.evidence.has_only_good_examples(survey.places) }
+  claim every habit in result { habit.evidence.warns_of_blamed_helpers(survey.places) }
 
   var found = List<Habit>()
   for type_name, places in places_by_type(survey) {

@@ -17,12 +17,28 @@ pub data Place {
 
   // One for each of the function's steps, if it or any helper that it calls runs in several parts.
   timings: Frozen<List<Timing>>? = none,
+
+  // Along with those, the parts of its helper that each step runs.
+  helper_parts: Frozen<List<Range?>>? = none,
 }
 
 pub fn Place.timing_of(self, call: Call) -> Timing {
   timings = @timings
     else return Timing { part: 0, span: Range { first: call.step, last: call.step } }
   timings[call.step]
+}
+
+// Returns the parts of a call's helper that its step runs, or none if that's all of them.
+pub fn Place.parts_run_by(self, call: Call) -> Range? { (try @helper_parts)[call.step] }
+
+pub fn Place.is_in(self, call: Call, parts: Range?) -> Bool {
+  range = parts else return true
+  range.has(@timing_of(call).part)
+}
+
+// What a caller sees of some of the place's calls: the outlines of its parts, one after another.
+pub fn Place.summary(self, calls: [Call]) -> List<Call> {
+  calls.chunks_by(call => @timing_of(call).part).flat_map(part => outline(part))
 }
 
 // Everything that calls a logger ends up using the logger's lock, but that's no habit of theirs. So
@@ -78,17 +94,18 @@ type Finder {
   is_recursive: List<Bool>,
   by_function: List<Map<ObjectKey, PlaceId>>,
   places: List<Place> = [],
-  outlines: List<List<Call>> = [],  // for each place, those of its parts one after another
+  outlines: List<List<Call>> = [],  // the summary of each place
 }
 
 // Returns whether any of the function's places has gained a method.
 fn Finder.update(edit self, function: Size) -> Bool {
   var has_grown = false
+  steps = @codebase.functions[function].steps
   timings = timings_of(@codebase.functions[function])
+  helper_parts = timings.map(_ => Frozen.of(steps.map(step => step.helper?.parts)))
   for (key, found) in take @places_in(function).into_list() {
-    place = Place { ..found, timings }
-    summary =
-      place.calls.chunks_by(call => place.timing_of(call).part).flat_map(part => outline(part))
+    place = Place { ..found, timings, helper_parts }
+    summary = place.summary(place.calls)
     id = @by_function[function].get(key) else @places.size
     if id < @places.size {
       if place.method_count(summary) > place.method_count(@outlines[id]) { has_grown = true }
@@ -106,7 +123,7 @@ fn Finder.update(edit self, function: Size) -> Bool {
 }
 
 // A method is counted once for each part that calls it.
-fn Place.method_count(self, calls: [Call]) -> Size {
+pub fn Place.method_count(self, calls: [Call]) -> Size {
   Set.of(calls.map(call => (@timing_of(call).part, call.method))).size
 }
 

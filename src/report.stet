@@ -70,13 +70,13 @@ fn Report.wording(self, rule: Rule) -> Text {
 fn Report.site_lines(self, label: Str, sites: [Site]) -> Text {
   sites
     .map(
-      site => "  {label.pad_end(7)} {@heading(site)}: {@object_name(site.place)}{@route(site)}\n"
+      site => "  {label.pad_end(7)} {@heading(site)}: {@object_name(site.place)}{@route(site)}{@warning(site)}\n"
     )
     .join("")
 }
 
 fn Report.in_source_order(self, sites: [Site]) -> List<Site> {
-  sites.sorted_by(site => @position(site))
+  sites.sorted_by(site => (@position(site), site.place))
 }
 
 fn Report.position(self, site: Site) -> (Str, Int) {
@@ -110,4 +110,9 @@ fn Report.object_name(self, place: PlaceId) -> Text {
 fn Report.route(self, site: Site) -> Text {
   helper = site.call.helper else return ""
   " (through {@function_of(helper).name})"
+}
+
+fn Report.warning(self, site: Site) -> Text {
+  helper = site.apart_from else return ""
+  " (apart from {@function_of(helper).name})"
 }
