@@ -124,10 +124,10 @@ fn wants(rule: Rule, events: [Event]) -> List<Want> {
 }
 
 // The helpers that break a rule by themselves, and that some caller completes or that are part of
-// one such.
-fn excused(rule: Rule, runs: Runs) -> Set<User> {
+// one such. Those that were excused before some calls were set aside still are.
+fn excused(rule: Rule, runs: Runs, before: Set<User> = Set()) -> Set<User> {
   alone = Map.of(runs.keys(), user => (user, follows(rule, word_of(runs[user]))))
-  var found = Set<User>()
+  var found = before.filter(user => alone[user] == false)
   for caller in runs.keys().reversed() {
     // A helper that follows the rule by itself excuses nobody.
     others =
@@ -145,8 +145,7 @@ fn excused(rule: Rule, runs: Runs) -> Set<User> {
 }
 
 // The users that are counted, and whether each follows the rule.
-fn counted(rule: Rule, runs: Runs) -> Map<User, Bool> {
-  fragments = excused(rule, runs)
+fn counted(rule: Rule, runs: Runs, fragments: Set<User>) -> Map<User, Bool> {
   var found = Map<User, Bool>()
   for user, events in runs {
     // A call is counted in its own function, unless that's excused or the rule doesn't apply there.
@@ -183,10 +182,12 @@ data Verdicts { supporting: Map<Text, Text?>, breaking: List<Text> }
 
 fn verdicts(rule: Rule, program: Program) -> Verdicts {
   runs = runs_of(program)
-  bad = counted(rule, runs).filter((_, is_good) => not is_good).keys()
+  fragments = excused(rule, runs)
+  bad = counted(rule, runs, fragments).filter((_, is_good) => not is_good).keys()
 
   // A user supports the rule if it would, were the blamed helpers to make no calls.
-  good = counted(rule, runs_of(program, set_aside: bad))
+  apart = runs_of(program, set_aside: bad)
+  good = counted(rule, apart, excused(rule, apart, fragments))
     .filter((user, is_good) => is_good and not bad.has(user))
   Verdicts {
     supporting: Map.of(good.keys(), user => (user.name(), first_run(runs, user, bad)?.name())),

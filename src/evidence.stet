@@ -5,7 +5,9 @@
 // itself, and leaves the rest to its callers, as one that only measures leaves them the powering.
 // A wrapper leaves them the gap in which it runs their work.
 import graph
+import ./aside { Blame, CallsByPlace }
 import ./go_source { Range }
+import ./habits { Thresholds }
 import ./places { Place }
 import ./rules { Call, Method, PlaceId, Rule }
 
@@ -128,13 +130,6 @@ fn Survey.calls_of(self, place: PlaceId, methods: [Method]) -> List<Call> {
   found.map(at => @places[place].calls[at])
 }
 
-// The calls of a rule's methods that some places are judged by, instead of their real ones.
-type Revised = Map<PlaceId, List<Call>>
-
-fn Survey.calls_in(self, place: PlaceId, methods: [Method], revised: Revised) -> List<Call> {
-  revised.get(place) else @calls_of(place, methods)
-}
-
 // A call that the rule applies to, and the call that satisfies it.
 data Demand {
   call: Call,
@@ -183,149 +178,146 @@ pub spec fn Evidence.warns_of_blamed_helpers(self, all: [Place]) -> Bool {
   }
 }
 
-// Weighs a rule over the candidates, which are the places of the type that it's about.
-pub fn Survey.weigh(self, rule: Rule, candidates: [PlaceId]) -> Evidence {
+// Weighs a rule over the candidates, which are the places of the type that it's about. If the rule
+// plainly can't meet the thresholds, only the places that break it are given.
+pub fn Survey.weigh(
+  self,
+  rule: Rule,
+  candidates: [PlaceId],
+  thresholds: Thresholds = Thresholds { support: 1, confidence: 0 },
+) -> Evidence {
   claim result.warns_of_blamed_helpers(@places)
 
-  @apart_from_blamed(@verdicts(rule, candidates, Revised()), rule, candidates)
-}
-
-fn Survey.verdicts(self, rule: Rule, candidates: [PlaceId], revised: Revised) -> Verdicts {
-  is_gap = rule.trigger is :between(_, _)
   methods = rule.methods()
   var demands = Demands()
   for id in candidates {
-    // Where nothing runs in parts, a gap is no concern of the function's helpers or callers.
-    place = @places[id]
-    if @is_remote[id] or (is_gap and place.timings is none and not place.is_counted()) { continue }
-
-    found = demands_of(rule, place, @calls_in(id, methods, revised))
-    if not found.is_empty() { demands[id] = found }
+    if @may_have_demands(id, rule) {
+      @note_demands(edit demands, id, rule, @calls_of(id, methods))
+    }
   }
 
-  fragments = @fragments(rule, demands, revised)
+  fragments = @fragments(rule, demands)
+  verdicts = @verdicts_on(demands.keys(), demands, fragments)
+  breaking = verdicts.filter((_, verdict) => not verdict.follows)
+  if breaking.is_empty() { return Evidence { verdicts } }
+
+  // Setting calls aside is costly, and most rules are hopeless.
+  hopeful = candidates.filter(id => not breaking.has(id) and @may_follow(id, rule))
+  if not thresholds.allow(hopeful.count(id => @places[id].is_counted()), breaking.size) {
+    return Evidence { verdicts: breaking }
+  }
+
+  blame = @blame(breaking.keys())
+  left = blame.calls_left(@places, hopeful, id => @calls_of(id, methods))
+  @with_warnings(verdicts, @verdicts_apart(rule, candidates, demands, fragments, left), blame)
+}
+
+fn Survey.blame(self, blamed: [PlaceId]) -> Blame {
+  at_fault = graph.reachable(
+    blamed,
+    helper => @callers[helper].filter(caller => not @thrown_away.has((caller, helper))),
+  )
+  Blame { blamed: Set.of(blamed), at_fault }
+}
+
+fn Survey.may_have_demands(self, id: PlaceId, rule: Rule) -> Bool {
+  // Where nothing runs in parts, a gap is no concern of the function's helpers or callers.
+  place = @places[id]
+  not @is_remote[id]
+    and (rule.trigger is not :between(_, _) or place.timings is not none or place.is_counted())
+}
+
+fn Survey.note_demands(self, edit demands: Demands, id: PlaceId, rule: Rule, calls: [Call]) {
+  found = demands_of(rule, @places[id], calls)
+  if found.is_empty() { _ = demands.swap_remove(id) } else { demands[id] = found }
+}
+
+// If this is false, the place doesn't follow the rule, whichever of its calls are set aside.
+fn Survey.may_follow(self, place: PlaceId, rule: Rule) -> Bool {
+  expected = @steps_calling(place, rule.expected) else return false
+  :between(first, second) = rule.trigger else return true
+  start = @steps_calling(place, first) else return false
+  end = @steps_calling(place, second) else return false
+  start.first < end.last and expected.overlaps(Range { first: start.first, last: end.last })
+}
+
+// Returns a place's steps from the first that calls a method to the last.
+fn Survey.steps_calling(self, place: PlaceId, method: Method) -> Range? {
+  positions = try @positions[place].get(method)
+  calls = @places[place].calls
+  Range { first: calls[try positions.first()].step, last: calls[try positions.last()].step }
+}
+
+fn Survey.verdicts_on(
+  self,
+  judged: [PlaceId],
+  demands: Demands,
+  fragments: Set<PlaceId>,
+) -> Verdicts {
   var verdicts = Verdicts()
-  for place, all in demands {
-    if not @places[place].is_counted() or @never_run.has(place) { continue }
-
-    is_fragment = fragments.has(place)
-    own = all.filter(demand => {
-      if is_fragment and demand.is_open { return false }
-      helper = demand.source else return true
-      fragments.has(helper) or not (demands.has(helper) or @is_remote[helper])
-    })
-
-    // A helper that isn't counted can't be blamed, but its caller still isn't an example to follow.
-    if judge(own) is some(verdict) and verdict.follows == are_answered(all) {
-      verdicts[place] = verdict
-    }
+  for place in judged {
+    if @verdict_on(place, demands, fragments) is some(verdict) { verdicts[place] = verdict }
   }
 
   verdicts
 }
 
-// Judges again the places that run a blamed helper, as if the blamed ones made no calls. Each then
-// follows the rule with a warning, or is left out.
-fn Survey.apart_from_blamed(
+fn Survey.verdict_on(self, place: PlaceId, demands: Demands, fragments: Set<PlaceId>) -> Verdict? {
+  if not @places[place].is_counted() or @never_run.has(place) { return none }
+
+  all = try demands.get(place)
+  is_fragment = fragments.has(place)
+  own = all.filter(demand => {
+    if is_fragment and demand.is_open { return false }
+    helper = demand.source else return true
+    fragments.has(helper) or not (demands.has(helper) or @is_remote[helper])
+  })
+
+  // A helper that isn't counted can't be blamed, but its caller still isn't an example to follow.
+  verdict = try judge(own)
+  if verdict.follows == are_answered(all) { verdict } else { none }
+}
+
+// Judges the places that run a blamed helper again, by the calls that they have left. A helper that
+// was excused stays so.
+fn Survey.verdicts_apart(
   self,
-  take verdicts: Verdicts,
   rule: Rule,
   candidates: [PlaceId],
-) -> Evidence {
+  take demands: Demands,
+  excused: Set<PlaceId>,
+  left: CallsByPlace,
+) -> Verdicts {
+  changed = candidates.filter(id => left.has(id) and @may_have_demands(id, rule))
+  for id in changed { @note_demands(edit demands, id, rule, left[id]) }
+
+  broken = broken_in(demands)
+  completed = changed.flat_map(caller => @completed_by(caller, left[caller], rule, demands, broken))
+  fragments = fragments_from(excused.intersection(broken).keys() + completed, demands, broken)
+  @verdicts_on(changed, demands, fragments)
+}
+
+// A place that runs a blamed helper is listed, with a warning, only if it follows the rule `apart`.
+fn Survey.with_warnings(self, take verdicts: Verdicts, apart: Verdicts, blame: Blame) -> Evidence {
+  proved require every place, verdict in verdicts { verdict.follows or blame.at_fault.has(place) }
   claim result.warns_of_blamed_helpers(@places)
   claim every place, verdict in old verdicts { verdict.follows or result.is_broken_at(place) }
 
-  blame = @blame(verdicts.filter_map((place, verdict) => if verdict.follows {
-    none
-  } else {
-    some(place)
-  }))
-
   verdicts.retain(
     (place, verdict) => not (verdict.follows
-      and @places[place].calls.any(call => call.helper is some(helper) and blame.reaches(helper)))
+      and @places[place].calls.any(
+        call => call.helper is some(helper) and blame.at_fault.has(helper)
+      ))
   )
-  if blame.callers.is_empty() { return Evidence { verdicts } }
-
-  for place, verdict in @verdicts(rule, candidates, @without(blame, rule.methods())) {
+  for place, verdict in apart {
     if verdict.follows
-        and blame.callers.has(place)
-        and @first_blamed(place, blame) is some(helper) {
+        and not verdicts.has(place)
+        and blame.first_run_by(@places, place) is some(helper) {
       verdicts[place] = Verdict { ..verdict, apart_from: helper }
     }
   }
 
   Evidence { verdicts }
-}
-
-// The places that break a rule, and the others that run one of them, at any depth.
-data Blame { blamed: Set<PlaceId>, callers: Set<PlaceId> }
-
-fn Blame.reaches(self, place: PlaceId) -> Bool { @blamed.has(place) or @callers.has(place) }
-
-fn Survey.blame(self, breaking: [PlaceId]) -> Blame {
-  blamed = Set.of(breaking)
-  reached = graph.reachable(
-    breaking,
-    helper => @callers[helper].filter(caller => not @thrown_away.has((caller, helper))),
-  )
-  Blame { blamed, callers: reached.difference(blamed) }
-}
-
-// Works out the callers' calls again. They can't just be filtered, since a caller has only the
-// first and last call of each method in a helper, and those may be the blamed ones.
-fn Survey.without(self, blame: Blame, methods: [Method]) -> Revised {
-  callers = blame.callers.keys().sorted()  // Helpers come first, except in a recursion.
-  var revised = Revised(), summaries = Revised()
-  loop {
-    var has_grown = false, is_recursive = false
-    for id in callers {
-      place = @places[id]
-      var calls = List<Call>()
-      for run in @calls_of(id, methods).chunks_by(call => (call.step, call.helper)) {
-        if run[0].helper is some(helper) and blame.reaches(helper) {
-          if helper >= id and blame.callers.has(helper) { is_recursive = true }
-          left = summaries.get(helper) else continue
-          parts = place.parts_run_by(run[0])
-          for call in left {
-            if @places[helper].is_in(call, parts) and run.any(real => real.method == call.method) {
-              calls.push(Call { ..run[0], method: call.method })
-            }
-          }
-        } else {
-          calls.extend(run)
-        }
-      }
-
-      edit summary = summaries.get_or_insert(id, [])
-      if place.method_count(calls) > place.method_count(summary) { has_grown = true }
-      summary = place.summary(calls)
-      revised[id] = calls
-    }
-
-    if not (has_grown and is_recursive) { return revised }
-  }
-}
-
-// Returns the blamed helper whose calls come first in a place's run.
-fn Survey.first_blamed(self, start: PlaceId, blame: Blame) -> PlaceId? {
-  claim if result is some(helper) { blame.blamed.has(helper) }
-
-  var pending: List<(PlaceId, Range?)> = [(start, none)], seen = Set<(PlaceId, Range?)>()
-  while pending.pop() is some((id, parts)) {
-    if blame.blamed.has(id) { return id }
-    if seen.has((id, parts)) { continue }
-    seen.add((id, parts))
-
-    place = @places[id]
-    for call in reverse place.calls {
-      if call.helper is some(helper) and blame.reaches(helper) and place.is_in(call, parts) {
-        pending.push((helper, place.parts_run_by(call)))
-      }
-    }
-  }
-
-  none
 }
 
 fn are_answered(demands: [Demand]) -> Bool { demands.all(demand => demand.answer is not none) }
@@ -340,17 +332,38 @@ fn judge(demands: [Demand]) -> Verdict? {
   Verdict { follows: telling.answer is not none, call: telling.answer else telling.call }
 }
 
-fn Survey.fragments(self, rule: Rule, demands: Demands, revised: Revised) -> Set<PlaceId> {
-  var broken = Set<PlaceId>(), callers = Set<PlaceId>()
-  for place, all in demands {
-    if all.any(demand => demand.is_open and demand.answer is none) {
-      broken.add(place)
-      callers.extend(@callers[place].filter(caller => not @is_remote[caller]))
-    }
+fn Survey.fragments(self, rule: Rule, demands: Demands) -> Set<PlaceId> {
+  broken = broken_in(demands)
+  var callers = Set<PlaceId>()
+  for place in broken {
+    callers.extend(@callers[place].filter(caller => not @is_remote[caller]))
   }
 
-  completed =
-    callers.keys().flat_map(caller => @completed_by(caller, rule, demands, broken, revised))
+  callers.retain(
+    caller => @positions[caller].has(rule.expected) or not @places[caller].skipped.is_empty()
+  )
+
+  methods = rule.methods()
+  completed = callers.keys()
+    .flat_map(caller => @completed_by(caller, @calls_of(caller, methods), rule, demands, broken))
+  fragments_from(completed, demands, broken)
+}
+
+// Returns the places that lack something that a caller could supply.
+fn broken_in(demands: Demands) -> Set<PlaceId> {
+  Set.of(
+    demands.filter_map(
+      (place, all) => if all.any(demand => demand.is_open and demand.answer is none) {
+        some(place)
+      } else {
+        none
+      }
+    )
+  )
+}
+
+// The fragments are the helpers that a caller completes, and the broken helpers of those.
+fn fragments_from(completed: [PlaceId], demands: Demands, broken: Set<PlaceId>) -> Set<PlaceId> {
   graph.reachable(
     completed,
     fragment => helpers_among(demands[fragment].filter(demand => demand.is_open), broken),
@@ -361,17 +374,16 @@ fn Survey.fragments(self, rule: Rule, demands: Demands, revised: Revised) -> Set
 fn Survey.completed_by(
   self,
   caller: PlaceId,
+  take calls: List<Call>,
   rule: Rule,
   demands: Demands,
   broken: Set<PlaceId>,
-  revised: Revised,
 ) -> List<PlaceId> {
   place = @places[caller]
   methods = rule.methods()
 
   // It's the caller's fault, and not a helper's, if it throws away the function that would do that.
-  calls =
-    @calls_in(caller, methods, revised) + place.skipped.filter(call => methods.has(call.method))
+  calls.append(place.skipped.filter(call => methods.has(call.method)))
 
   // A helper that follows the rule by itself is left out. Otherwise a function that runs one test
   // after another would let each good test excuse the bad ones.

@@ -18,6 +18,10 @@ pub spec fn Thresholds.are_met_by(self, evidence: Evidence) -> Bool {
       >= @confidence.units * (evidence.support() + evidence.breaks())
 }
 
+pub fn Thresholds.allow(self, support: Size, breaks: Size) -> Bool {
+  support >= @support and certainty * support >= @confidence * (support + breaks)
+}
+
 pub type Habit {
   pub readonly type_name: Text,
   pub readonly rule: Rule,
@@ -39,8 +43,6 @@ pub fn Habit.of(
   // Nobody is blamed for breaking a rule that nobody follows.
   claim if result is some(habit) { habit.evidence.support() > 0 }
 
-  support = evidence.support()
-  needed = thresholds.confidence * (support + evidence.breaks())
-  if support < thresholds.support or certainty * support < needed { return none }
+  if not thresholds.allow(evidence.support(), evidence.breaks()) { return none }
   Habit { type_name, rule, evidence }
 }

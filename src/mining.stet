@@ -20,7 +20,7 @@ pub fn mine(
   for type_name, places in places_by_type(survey) {
     usage = Usage.of(survey, places, api_of(survey, places, codebase))
     tried = parallel.map(usage.likely_rules(thresholds.support, max_calls), rule => {
-      weighed = survey.weigh(rule, usage.places_calling(rule.trigger.methods()))
+      weighed = survey.weigh(rule, usage.places_calling(rule.trigger.methods()), thresholds)
       Habit.of(type_name, rule, weighed, thresholds)
     })
 
