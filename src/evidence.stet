@@ -178,6 +178,13 @@ pub spec fn Evidence.warns_of_blamed_helpers(self, all: [Place]) -> Bool {
   }
 }
 
+// A warning always names a place that's blamed.
+pub spec fn Evidence.warns_only_of_blamed(self) -> Bool {
+  every _, verdict in @verdicts {
+    if verdict.apart_from is some(helper) { @is_broken_at(helper) }
+  }
+}
+
 // Weighs a rule over the candidates, which are the places of the type that it's about. If the rule
 // plainly can't meet the thresholds, only the places that break it are given.
 pub fn Survey.weigh(
@@ -186,7 +193,7 @@ pub fn Survey.weigh(
   candidates: [PlaceId],
   thresholds: Thresholds = Thresholds { support: 1, confidence: 0 },
 ) -> Evidence {
-  claim result.warns_of_blamed_helpers(@places)
+  claim result.warns_of_blamed_helpers(@places) and result.warns_only_of_blamed()
 
   methods = rule.methods()
   var demands = Demands()
@@ -254,6 +261,8 @@ fn Survey.verdicts_on(
   demands: Demands,
   fragments: Set<PlaceId>,
 ) -> Verdicts {
+  claim every _, verdict in result { verdict.apart_from is none }
+
   var verdicts = Verdicts()
   for place in judged {
     if @verdict_on(place, demands, fragments) is some(verdict) { verdicts[place] = verdict }
@@ -299,9 +308,16 @@ fn Survey.verdicts_apart(
 
 // A place that runs a blamed helper is listed, with a warning, only if it follows the rule `apart`.
 fn Survey.with_warnings(self, take verdicts: Verdicts, apart: Verdicts, blame: Blame) -> Evidence {
+  proved require every _, verdict in verdicts { verdict.apart_from is none }
+  proved require every place in blame.blamed { verdicts.get(place)?.follows == false }
   proved require every place, verdict in verdicts { verdict.follows or blame.at_fault.has(place) }
-  claim result.warns_of_blamed_helpers(@places)
+  claim result.warns_of_blamed_helpers(@places) and result.warns_only_of_blamed()
+
+  // Which places break the rule doesn't change.
   claim every place, verdict in old verdicts { verdict.follows or result.is_broken_at(place) }
+  claim every place, verdict in result.verdicts {
+    verdict.follows or (old verdicts).get(place)?.follows == false
+  }
 
   verdicts.retain(
     (place, verdict) => not (verdict.follows

@@ -150,3 +150,92 @@ test "a blamed function that's thrown away is no helper" {
     `func get(f *Fixture) func() { return func() { f.On(); f.Measure() } }`,
   ]) == ("good", "get.func")
 }
+
+const sound = `f.On(); f.Settle(); f.Measure()`
+
+// Names those that follow the rule of settling after powering on, beside some faulty helpers.
+fn following(check: Str, helpers: Str) -> Text {
+  weighed(:settle_between, [
+    "import \"testing\"; func check(t *testing.T, f, g *Fixture) \{ {check} }",
+    `func bad(f *Fixture) { f.On(); f.Measure() }; func worse(f *Fixture) { f.On(); f.Measure() }`,
+    helpers,
+  ]).0
+}
+
+test "the warning names the blamed helper that's the first to run" {
+  (check, helpers, first) = each(
+    (`worse(f); bad(f)`, "", "worse"),
+    (`defer worse(f); bad(f)`, "", "bad"),
+    (`wrap(f); bad(f)`, `func wrap(f *Fixture) { defer bad(f); worse(f) }`, "worse"),
+    (`outer(f)`, `func outer(f *Fixture) { bad(f); f.On(); f.Measure() }`, "outer"),
+    (`with(f, bad)`, `func with(f *Fixture, w func(*Fixture)) { f.Off(); w(f); worse(f) }`, "bad"),
+    (
+      `up(t, f); bad(f)`,
+      `func up(t *testing.T, f *Fixture) { f.Off(); t.Cleanup(func() { worse(f) }) }`,
+      "bad",
+    ),
+    (`a(f)`, `func a(f *Fixture) { b(f); bad(f) }; func b(f *Fixture) { a(f); worse(f) }`, "worse"),
+  )
+  expect following("{check}; {sound}", helpers) == "check-{first}"
+}
+
+test "a helper that's blamed for one fixture says nothing of another" {
+  expect following("bad(g); {sound}", "") == "check"
+}
+
+test "a helper in between keeps its own calls, where they really run" {
+  (check, helpers, expected) = each(
+    // Its first and last calls of On are both the blamed helper's.
+    (
+      `up(f); f.Settle(); f.Measure()`,
+      `func up(f *Fixture) { bad(f); f.On(); bad(f) }`,
+      "check-bad",
+    ),
+    (
+      `f.On(); up(f); f.Measure()`,
+      `func up(f *Fixture) { f.Settle(); bad(f); f.Settle() }`,
+      "check-bad",
+    ),
+    (
+      `f.On(); up(t, f); f.Measure()`,
+      `func up(t *testing.T, f *Fixture) { lucky(f); t.Cleanup(f.Settle) }`,
+      "",
+    ),
+    (
+      `with(f, f.Measure)`,
+      `func with(f *Fixture, w func() int) { f.On(); f.Settle(); w(); f.On(); bad(f) }`,
+      "check-bad",
+    ),
+    (
+      `with(f, f.Measure)`,
+      `func with(f *Fixture, w func() int) { f.On(); lucky(f); w(); f.Settle() }`,
+      "",
+    ),
+    (
+      `with(f, f.Settle)`,
+      `func with(f *Fixture, w func()) { f.On(); lucky(f); w(); f.Measure() }`,
+      "check-lucky",
+    ),
+    (
+      `a(f); f.Measure()`,
+      `func a(f *Fixture) { b(f) }; func b(f *Fixture) { c(f); f.Settle() }; func c(f *Fixture) { a(f); bad(f); f.On() }`,
+      "check-bad",
+    ),
+  )
+  lucky = `func lucky(f *Fixture) { f.On(); f.Measure(); f.Settle() }`
+  expect following(check, "{helpers}\n{lucky}") == expected
+}
+
+test "a blamed helper's own helpers are set aside with it, but not the work that it's handed" {
+  helpers = `func with(f *Fixture, w func()) { f.On(); f.Measure(); wait(f); w() }; func wait(f *Fixture) { f.Settle() }`
+  expect following(`f.On(); with(f, nil); f.Measure()`, helpers) == ""
+  expect following(`f.On(); with(f, f.Settle); f.Measure()`, helpers) == "check-with"
+}
+
+test "an interface's call on another object doesn't count once a helper is set aside" {
+  expect following(
+    `f.On(); use(Quick{f}); f.Settle(); f.Measure()`,
+    `func use(x I) { hasty(x); x.Measure() }; func hasty(x I) { x.(*Fixture).On(); x.(*Fixture).Measure() }`
+      + `; type I interface{ On() error; Settle(); Measure() int }; type Quick struct{ *Fixture }; func (Quick) Measure() int { return 0 }`,
+  ) == "check-hasty"
+}

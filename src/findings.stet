@@ -33,6 +33,7 @@ pub fn analyze(
 ) -> Analysis {
   claim every habit in result.habits { thresholds.are_met_by(habit.evidence) }
   claim every habit in result.habits { habit.evidence.warns_of_blamed_helpers(survey.places) }
+  claim every habit in result.habits { habit.evidence.warns_only_of_blamed() }
   claim every finding in result.findings { finding.is_exception_in(result.habits) }
   claim every habit in mining.mine(survey, codebase, thresholds, max_calls) {
     result.reports(habit)

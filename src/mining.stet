@@ -15,6 +15,7 @@ pub fn mine(
 ) -> List<Habit> {
   claim every habit in result { thresholds.are_met_by(habit.evidence) }
   claim every habit in result { habit.evidence.warns_of_blamed_helpers(survey.places) }
+  claim every habit in result { habit.evidence.warns_only_of_blamed() }
 
   var found = List<Habit>()
   for type_name, places in places_by_type(survey) {

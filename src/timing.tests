@@ -328,7 +328,11 @@ fn expect_true_verdicts(drawn: Drawn, picks: [u8; 4]) {
       if place.function > 0 { continue }
       name = drawn.codebase.variables[place.object.variable].name
       fixture = Fixture.from_name(name) else panic("the test has two fixtures")
-      expect drawn.follows(rule, fixture) == verdict.follows
+      if verdict.apart_from is some(helper) {
+        expect verdict.follows and found.is_broken_at(helper)
+      } else {
+        expect drawn.follows(rule, fixture) == verdict.follows
+      }
     }
   }
 }
