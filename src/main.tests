@@ -1032,3 +1032,52 @@ test "a helper between a check and a blamed one keeps its own calls" with scenar
     `func CheckCore(f *Fixture) { prepare(f); f.Measure(); f.PowerOff() }`,
   ]) == CommandResult { exit_code: 1, stdout }
 }
+
+const lenient = "--min-support 3 --min-confidence 0.55 --examples 0"
+
+const new_bench = """
+  type Bench struct\{ fx *Fixture }
+  func (b *Bench) wait() \{ b.fx.Settle() }
+  func newBench(f *Fixture) *Bench \{ b := &Bench\{}; b.fx = f; return b }
+  """
+
+test "a fixture that's assigned to a bench's field is still that fixture" with scenarios {
+  expect run_beside(6, lenient, [
+    new_bench,
+    `func CheckCore(f *Fixture) { b := newBench(f); f.PowerOn(); defer f.PowerOff(); b.wait(); f.Measure() }`,
+    `func CheckRadio(f *Fixture) { var b Bench; b.fx = f; f.PowerOn(); defer f.PowerOff(); b.wait(); f.Measure() }`,
+  ]) == CommandResult { stdout: "0 exceptions to 8 habits in 14 functions\n" }
+}
+
+test "so it is if the bench is used at once" with scenarios {
+  stdout = """
+    checks.go:7: CheckRadio: missing s.f.Settle between PowerOn and Measure
+      habit of Fixture: 7 supporting, 1 breaking (87%)
+      and 7 more
+
+    1 exception to 8 habits in 13 functions
+
+    """
+  expect run_beside(6, lenient, [
+    `type Bench struct{ fx *Fixture }`,
+    `type Station struct{ f *Fixture }`,
+    `func (s *Station) bench() Bench { var b Bench; b.fx = s.f; return b }`,
+    `func CheckCore(s *Station) { s.bench().fx.PowerOn(); defer s.bench().fx.PowerOff(); s.bench().fx.Settle(); s.bench().fx.Measure() }`,
+    `func CheckRadio(s *Station) { s.f.PowerOn(); defer s.f.PowerOff(); s.bench().fx.Measure() }`,
+  ]) == CommandResult { exit_code: 1, stdout }
+}
+
+test "a bench settles only the fixture that was assigned to it" with scenarios {
+  stdout = """
+    checks.go:6: CheckPair: missing f.Settle between PowerOn and Measure
+      habit of Fixture: 7 supporting, 1 breaking (87%)
+      and 7 more
+
+    1 exception to 8 habits in 13 functions
+
+    """
+  expect run_beside(6, lenient, [
+    new_bench,
+    `func CheckPair(f, g *Fixture) { b := newBench(g); g.PowerOn(); defer g.PowerOff(); f.PowerOn(); defer f.PowerOff(); b.wait(); g.Measure(); f.Measure() }`,
+  ]) == CommandResult { exit_code: 1, stdout }
+}
