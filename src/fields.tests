@@ -1,0 +1,148 @@
+// Draws a check that builds a bench, gives its fields fixtures, and calls a different method
+// through them each time.
+import ./places
+import ./snippets
+
+// Two ways to start the bench b, with no fields and with the FIELDS, and how to point to it.
+table Start | empty: Str                   | literal: Str          | pointer: Str {
+  address   | `b := &Bench{}`              | `b := &Bench{FIELDS}` | "b"
+  value     | `b := Bench{}`               | `b := Bench{FIELDS}`  | "(&b)"
+  made      | `b := new(Bench)`            | `b := &Bench{FIELDS}` | "b"
+  declared  | `var b Bench`                | `b := Bench{FIELDS}`  | "(&b)"
+  late      | `var b *Bench; b = &Bench{}` | `b := &Bench{FIELDS}` | "b"
+}
+
+// Where the bench is built. The check's own name for it is c.
+type Builder = check | constructor | at_once
+
+table Source | code: Str {
+  parameter  | "f"
+  other      | "g"
+  field      | "s.f"
+  element    | "s.all[0]"
+  global     | "std"
+  local      | "own"
+  returned   | "settled(f)"
+  chained    | "settled(settled(s.f))"
+  getter     | "s.plain()"
+  cache      | "s.cached()"
+  chooser    | "settled(s.chosen())"
+}
+
+type Field = fx | spare
+
+// How the method M is called on the field F of the bench C.
+table Route | code: Str              | declaration: Str {
+  direct    | `C.F.M()`              | ""
+  variable  | `{ x := C.F; x.M() }`  | ""
+  passed    | `useM(C.F)`            | `func useM(x *Fixture) { x.M() }`
+  method    | `C.useM()`             | `func (b *Bench) useM() { b.F.M() }`
+  helper    | `useM(C)`              | `func useM(b *Bench) { b.F.M() }`
+  getter    | `C.getM().M()`         | `func (b *Bench) getM() *Fixture { return b.F }`
+  closure   | `func() { C.F.M() }()` | ""
+  deferred  | `defer C.useM()`       | `func (b *Bench) useM() { b.F.M() }`
+}
+
+data Use { field: Field, route: Route }
+
+fn Use.fill(self, template: Str, bench: Str, n: Size) -> Text {
+  template.replace("M", "M{n}").replace(".F", ".{@field.name}").replace("C", bench)
+}
+
+fn Use.declarations(self, n: Size) -> Text {
+  "func (*Fixture) M{n}() \{}\n{@fill(@route.declaration, "", n)}\n"
+}
+
+const common: List<Str> = [
+  `type Bench struct{ fx, spare *Fixture }; var std = &Fixture{}`,
+  `type Rack struct{ f, g *Fixture; all []*Fixture; m map[string]*Fixture }`,
+  `func settled(x *Fixture) *Fixture { x.Settle(); return x }`,
+  `func (s *Rack) plain() *Fixture { return s.g }`,
+  `func (s *Rack) cached() *Fixture { if x, ok := s.m["a"]; ok { return x }; x := &Fixture{}; s.m["a"] = x; return x }`,
+  `func (s *Rack) chosen() *Fixture { if s.f != nil { return s.f }; return s.g }`,
+]
+
+// Every place of every function, with its calls.
+fn places_in(lines: [Str]) -> List<Text> {
+  codebase = snippets.codebase_of(lines + common)
+  places.find(codebase)
+    .map(place => {
+      name = codebase.variables[place.object.variable].name + place.object.path
+      shown = name.cut_last('\t').1 else name
+      methods = place.calls.map(call => copy codebase.methods[call.method]).join(" ")
+      "{codebase.functions[place.function].name} {shown}: {methods}"
+    })
+    .sorted()
+}
+
+data Plan { start: Start, builder: Builder, fx: Source, spare: Source, uses: [Use; 4] }
+
+fn Plan.places(self, building: Str) -> List<Text> {
+  whole = "own := new(Fixture); own.On(); {building}"
+  (opening, bench) = match @builder {
+    :check => ("{whole}; c := {@start.pointer}", "c")
+    :constructor => ("c := build(f, g, s)", "c")
+    :at_once => ("f.On()", "build(f, g, s)")
+  }
+
+  var check = opening, declarations = ""
+  for n, use in @uses {
+    check.add("; {use.fill(use.route.code, bench, n)}")
+    declarations.add(use.declarations(n))
+  }
+
+  places_in([
+    "func Check(f, g *Fixture, s *Rack) \{ {check}; s.cached().Off(); s.chosen().Off() }",
+    "func build(f, g *Fixture, s *Rack) *Bench \{ {whole}; return {@start.pointer} }",
+    declarations,
+  ])
+}
+
+test "a field that's assigned once is read just as if the literal had given it" (plan: Plan) {
+  (fx, spare) = (plan.fx.code, plan.spare.code)
+  expect plan.places("{plan.start.empty}; b.fx = {fx}; b.spare = {spare}")
+    == plan.places(plan.start.literal.replace("FIELDS", "fx: {fx}, spare: {spare}"))
+}
+
+type Side = f | g
+
+// How the field F is given the fixture X.
+table Gift | code: Str {
+  assigned | `b.F = X`
+  returned | `b.F = settled(X)`
+  paired   | `_, b.F = 0, X`
+  aliased  | `{ p := c; p.F = X }`
+}
+
+type Act = give(Field, Side, Gift) | use(Use)
+
+// This follows what the code really does, and asks nothing of how the miner reads it.
+test "a call through a field never counts for another fixture, and counts for its only one" (
+  start: Start,
+  acts: [Act; 6],
+) {
+  var check = "{start.empty}; c := {start.pointer}; _ = c", declarations = ""
+  var given = Map<Field, List<Side>>(), made = List<(Size, Field, Side)>()
+  for n, act in acts {
+    match act {
+      :give(field, side, gift) => {
+        check.add("; {gift.code.replace("F", field.name).replace("X", side.name)}")
+        given.get_or_insert(field, []).push(side)
+      }
+      :use(use) => if use.route is not :deferred and given.get(use.field)?.last() is some(side) {
+        check.add("; {use.fill(use.route.code, "c", n)}")
+        declarations.add(use.declarations(n))
+        made.push((n, use.field, side))
+      }
+    }
+  }
+
+  found = places_in(["func Check(f, g *Fixture) \{ {check} }", declarations])
+  for (n, field, side) in made {
+    counted = Side.all.filter(
+      on => found.any(line => line.starts_with("Check {on.name}:") and line.contains("M{n}"))
+    )
+    expect counted.all(on => on == side)
+    if given[field].size == 1 { expect counted == [side] }
+  }
+}
