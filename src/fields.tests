@@ -146,3 +146,68 @@ test "a call through a field never counts for another fixture, and counts for it
     if given[field].size == 1 { expect counted == [side] }
   }
 }
+
+// Returns the objects of a check that are powered on or off, with those calls.
+fn powered(check: Str, helpers: Str = "") -> Text {
+  places_in([
+    "func Check(f, g *Fixture, s *Rack, given *Bench, x any) \{ {check} }",
+    `func cold() *Fixture { x := new(Fixture); x.On(); return x }`,
+    helpers,
+  ])
+    .filter_map(line => line.strip_prefix("Check ")?.replace(" Settle", ""))
+    .filter(line => line.contains(" On") or line.contains(" Off"))
+    .join("; ")
+}
+
+test "a named result is a struct that its function declares" {
+  expect powered(
+    `f.On(); b := build(f); b.fx.Off()`,
+    `func build(f *Fixture) (b Bench) { b.fx = f; return }`,
+  ) == "f: On Off"
+}
+
+test "a field is joined with a result that a variable keeps, and else keeps the result itself" {
+  expect powered(`c := cold(); var b Bench; b.fx = settled(c); b.fx.Off()`) == "c: On Off"
+  expect powered("var b Bench; b.fx = {each("cold()", "settled(cold())")}; b.fx.Off()")
+    == "b.fx: On Off"
+}
+
+test "nil gives a field no fixture" {
+  building =
+    each(`b := Bench{nil, g}; b.fx = f`, `var b Bench; b.fx = f; defer func() { b.fx = nil }()`)
+  expect powered("{building}; f.On(); b.fx.Off()") == "f: On Off"
+}
+
+test "a field may be given what another field has" {
+  build = `func build() *Bench { b := &Bench{}; b.spare = cold(); b.fx = b.spare; return b }`
+  expect powered(`b := build(); b.fx.Off(); b.spare.Off()`, build) == "b.spare: On Off Off"
+  expect powered(`b := &Bench{}; p := b; p.spare = f; p.fx = settled(p.spare); f.On(); b.fx.Off()`)
+    == "f: On Off"
+}
+
+test "a field that's given twice isn't joined, nor is one of a struct from elsewhere" {
+  building = each(
+    `var b Bench; b.fx = f; b.fx = f`,
+    `var b Bench; b.fx = f; func() { b.fx = g }()`,
+    `var b Bench; b.fx = f; for _, b.fx = range s.all {}`,
+    `b := new(Bench); b.fx = f; *b = *given`,
+    `b := new(Bench); b.fx = f; b = given`,
+    `b := &Bench{fx: &Fixture{}}; b.fx = f`,
+    `var b Bench; b = *given; b = Bench{}; b.fx = f`,
+    `b := empty(); b.fx = f`,
+  )
+  expect powered("{building}; f.On(); b.fx.Off()", `func empty() *Bench { return &Bench{} }`)
+    == "b.fx: Off; f: On"
+  expect powered(`given.fx = f; f.On(); given.fx.Off()`) == "f: On; given.fx: Off"
+  expect powered(`switch b := x.(type) { case Bench: b.fx = f; f.On(); b.fx.Off() }`)
+    == "b.fx: Off; f: On"
+  expect powered(`for _, b := range []Bench{*given} { b.fx = f; f.On(); b.fx.Off() }`)
+    == "b.fx: Off; f: On"
+}
+
+test "a field that's added to isn't the value that's added" {
+  expect powered(
+    `var n Count; var b struct{ n Count }; b.n += n; n.On(); b.n.Off()`,
+    `type Count int; func (Count) On() {}; func (Count) Off() {}`,
+  ) == "b.n: Off; n: On"
+}

@@ -69,7 +69,8 @@ const varied: List<Str> = [
   `f := must ( m ( nil ) ) . n . F ; must ( mk ( f ) ) . n = must ( mk ( f . On ( ) ) ) ; by ( mk ) } ;`,
   `func ( s * S ) fx ( k ... int ) ( f * F ) { if f = s . F ; f == nil { f = & F { } ; s . F = f } ; return } ;`,
   `func or ( i I , s * S ) * S { for _ , f := range [ ] * S { s , s . n } { return f } ; return & S { F : i . On ( ) } } ;`,
-  `func c ( s * S ) { f := s . fx ( 1 ) ; or ( f , s ) . fx ( ) . On ( ) ; ( * S ) . fx ( or ( nil , s ) ) . On ( ) }`,
+  `func c ( s * S ) { f := s . fx ( 1 ) ; or ( f , s ) . fx ( ) . On ( ) ; ( * S ) . fx ( or ( nil , s ) ) . On ( ) } ;`,
+  `func d ( f * F ) * S { var s S ; t := new ( S ) ; t . F = s . fx ( ) ; s . n , s . F = t , t . On ( ) ; return & s }`,
 ]
 
 test "code with mistakes in it is read as far as it goes" (position: u16) {

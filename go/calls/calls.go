@@ -76,6 +76,7 @@ type body struct {
 	signature   *types.Signature
 	resultNames []ast.Expr
 	returns     []*ast.ReturnStmt
+	calls       []*ast.CallExpr
 	changes     []assignment // those of its assignments that may last beyond it
 	joined      []int        // its variables that keep what a getter fetches
 
@@ -112,7 +113,11 @@ type collector struct {
 	assignedInOrder []assignment
 	calls           []ownedCall
 	isHandedOn      map[ast.Expr]bool // It's returned, or put in a literal.
+	isDeclaredZero  map[*types.Var]bool
 	flow            *flow
+
+	// The parts that each struct gets by assignment.
+	assignedParts map[Object][]part
 
 	// The variables that are made up for results, each with the names that the source has for it or its fields.
 	madeUpResults map[*types.Var][]part
@@ -146,6 +151,8 @@ func Collect(program *load.Program) Codebase {
 		assignments:     map[*types.Var][]value{},
 		keepers:         map[ast.Expr][]ast.Expr{},
 		isHandedOn:      map[ast.Expr]bool{},
+		isDeclaredZero:  map[*types.Var]bool{},
+		assignedParts:   map[Object][]part{},
 		madeUpResults:   map[*types.Var][]part{},
 		sameAs:          map[*types.Var]Object{},
 		callIDs:         map[string]int{},

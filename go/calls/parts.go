@@ -7,7 +7,7 @@ import (
 	"strings"
 )
 
-// A part is an object that a struct literal puts in one of its fields.
+// A part is an object that a struct literal puts in one of its fields, or an assignment that stands for one.
 type part struct {
 	path   string
 	object *Object
@@ -17,6 +17,14 @@ type part struct {
 func (c *collector) partsOf(expr ast.Expr) []part { return c.partsIn(value{expr: expr}) }
 
 func (c *collector) partsIn(v value) []part {
+	parts := c.partsBuilt(v)
+	if name, ok := ast.Unparen(v.expr).(*ast.Ident); ok && !v.isElement {
+		return c.withAssigned(parts, name)
+	}
+	return parts
+}
+
+func (c *collector) partsBuilt(v value) []part {
 	if parts, known := c.parts[v]; known || v.isElement {
 		return parts
 	}
@@ -48,10 +56,14 @@ func (c *collector) partsOfLiteral(literal *ast.CompositeLit) []part {
 	}
 	var parts []part
 	for i, element := range literal.Elts {
+		var name string
 		if keyed, ok := element.(*ast.KeyValueExpr); ok {
-			parts = append(parts, part{"." + types.ExprString(keyed.Key), c.objectOf(keyed.Value)})
+			name, element = types.ExprString(keyed.Key), keyed.Value
 		} else if i < fields.NumFields() {
-			parts = append(parts, part{"." + fields.Field(i).Name(), c.objectOf(element)})
+			name = fields.Field(i).Name()
+		}
+		if name != "" && !c.Info.Types[element].IsNil() {
+			parts = append(parts, part{"." + name, c.objectOf(element)})
 		}
 	}
 	return parts
@@ -65,7 +77,13 @@ func (c *collector) partsOfResult(call *ast.CallExpr, index int) []part {
 	var parts []part
 	if returned := c.returned(b, index); len(returned) == 1 {
 		for _, p := range c.partsIn(returned[0]) {
-			parts = append(parts, part{p.path, c.knownToCaller(call, b, p.object)})
+			object := c.knownToCaller(call, b, p.object)
+			if rest, ok := c.pathWithin(returned[0], p); ok && object == nil {
+				if keeper := c.newResult(call, index); keeper != nil {
+					object = &Object{keeper.Variable, keeper.Path + rest, p.object.TypeName}
+				}
+			}
+			parts = append(parts, part{p.path, object})
 		}
 	}
 	if object := c.alwaysReturned(result{b, index}); object != nil { // One that's handed back keeps its parts.
@@ -77,6 +95,15 @@ func (c *collector) partsOfResult(call *ast.CallExpr, index int) []part {
 		}
 	}
 	return parts
+}
+
+// pathWithin returns where a part's object is, if that's in the struct itself, as after b.fx = b.spare.
+func (c *collector) pathWithin(whole value, p part) (string, bool) {
+	holder := c.objectIn(whole, nil)
+	if holder == nil || p.object == nil || p.object.Variable != holder.Variable {
+		return "", false
+	}
+	return cutPath(p.object.Path, holder.Path)
 }
 
 func (c *collector) partNamed(expr ast.Expr, path string) *Object {

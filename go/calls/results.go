@@ -107,7 +107,8 @@ func (c *collector) outputs(call *ast.CallExpr, b *body) []Binding {
 		for _, v := range c.returned(b, index) {
 			parts := []part{{"", c.objectIn(v, nil)}}
 			for _, p := range c.partsIn(v) {
-				if c.partNamed(c.keepers[call][index], p.path) == nil { // Otherwise it's one of the inputs.
+				// Otherwise it's one of the inputs, or is bound along with its struct.
+				if _, isWithin := c.pathWithin(v, p); !isWithin && c.partNamed(c.keepers[call][index], p.path) == nil {
 					parts = append(parts, p)
 				}
 			}

@@ -2,6 +2,7 @@ package calls
 
 import (
 	"go/ast"
+	"go/token"
 	"go/types"
 )
 
@@ -44,13 +45,22 @@ func (c *collector) survey(root ast.Node, owner *body) {
 		case *ast.Ident:
 			c.declare(node, owner)
 		case *ast.ValueSpec:
+			for _, name := range node.Names {
+				if v, ok := c.Info.Defs[name].(*types.Var); ok && len(node.Values) == 0 {
+					c.isDeclaredZero[v] = true
+				}
+			}
 			for i := 0; i < len(node.Names) && len(node.Values) > 0; i++ {
 				c.assign(node.Names[i], valueAt(node.Values, i), owner)
 			}
 		case *ast.AssignStmt:
 			for i, target := range node.Lhs {
 				c.assign(target, valueAt(node.Rhs, i), owner)
-				c.noteChange(target, valueAt(node.Rhs, i), owner)
+				if node.Tok == token.ASSIGN || node.Tok == token.DEFINE {
+					c.noteChange(target, valueAt(node.Rhs, i), owner)
+				} else { // With +=, the target doesn't get that value.
+					c.noteChange(target, value{}, owner)
+				}
 			}
 		case *ast.IncDecStmt:
 			c.noteChange(node.X, value{}, owner)
@@ -69,6 +79,9 @@ func (c *collector) survey(root ast.Node, owner *body) {
 			c.isHandedOn[ast.Unparen(node.Value)] = true
 		case *ast.CallExpr:
 			c.calls = append(c.calls, ownedCall{node, owner})
+			if owner != nil {
+				owner.calls = append(owner.calls, node)
+			}
 		case *ast.ExprStmt:
 			c.keepers[ast.Unparen(node.X)] = nil
 		case *ast.DeferStmt:
@@ -78,6 +91,9 @@ func (c *collector) survey(root ast.Node, owner *body) {
 		case *ast.RangeStmt:
 			c.assign(node.Key, value{}, owner)
 			c.assign(node.Value, value{expr: node.X, isElement: true}, owner)
+			if _, isField := node.Value.(*ast.SelectorExpr); isField {
+				c.noteChange(node.Value, value{expr: node.X, isElement: true}, owner)
+			}
 		}
 		return true
 	})

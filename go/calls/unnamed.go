@@ -42,14 +42,22 @@ func (c *collector) keepResults() {
 			c.keepAs("result", made)
 		}
 	}
-	clear(c.named) // These answers were worked out before all the variables were there.
+	c.forgetAnswers()
+	c.readFields()
+	c.forgetAnswers()
+	for _, a := range written {
+		c.nameResult(a)
+	}
+}
+
+// forgetAnswers drops those that were worked out before all the variables and parts were there.
+func (c *collector) forgetAnswers() {
+	clear(c.named)
 	clear(c.results)
 	clear(c.handedBack)
 	clear(c.parts)
 	clear(c.origins)
-	for _, a := range written {
-		c.nameResult(a)
-	}
+	clear(c.fetches)
 }
 
 // mayMake reports whether a function value may be a helper whose first result is a new object.
@@ -66,12 +74,24 @@ func (c *collector) keepAs(name string, made ownedCall) {
 	}
 	results := t.Underlying().(*types.Signature).Results()
 	for i := range results.Len() {
-		keeper := ast.NewIdent(name)
-		v := types.NewVar(made.call.Pos(), nil, name, results.At(i).Type())
-		c.Info.Defs[keeper], c.Info.Uses[keeper] = v, v
-		c.madeUpResults[v] = nil
-		c.assign(keeper, value{expr: made.call, index: i}, made.owner)
+		c.keepers[made.call] = append(c.keepers[made.call], c.makeUp(name, results.At(i).Type(), made, i))
 	}
+}
+
+// makeUp returns a new variable that's assigned one of a call's results.
+func (c *collector) makeUp(name string, t types.Type, made ownedCall, index int) *ast.Ident {
+	keeper := ast.NewIdent(name)
+	v := types.NewVar(made.call.Pos(), nil, name, t)
+	c.Info.Defs[keeper], c.Info.Uses[keeper] = v, v
+	c.madeUpResults[v], c.owners[v] = nil, made.owner
+	c.assignments[v] = []value{{expr: made.call, index: index}}
+	return keeper
+}
+
+// isMadeUpIn reports whether a variable is made up for one of the calls in an expression.
+func (c *collector) isMadeUpIn(v *types.Var, expr ast.Expr) bool {
+	_, isMadeUp := c.madeUpResults[v]
+	return isMadeUp && expr.Pos() <= v.Pos() && v.Pos() < expr.End()
 }
 
 // helperName spells a call of a helper by its bare name. A function value goes by its variable's name.
@@ -93,14 +113,13 @@ func (c *collector) nameResult(a assignment) {
 		return
 	}
 	v := c.variables[object.Variable]
-	names, isMadeUp := c.madeUpResults[v]
-	if !isMadeUp || v.Pos() < a.value.expr.Pos() || v.Pos() >= a.value.expr.End() || c.underKeeper(*object) != *object {
+	if !c.isMadeUpIn(v, a.value.expr) || c.underKeeper(*object) != *object {
 		return
 	}
-	if keeper := c.keeperOf(a.target); keeper != nil {
+	if keeper := c.keeperOf(a.target); keeper != nil && keeper.Variable != object.Variable { // A part has no name of its own.
 		named := c.underKeeper(*keeper)
 		named.TypeName = object.TypeName
-		c.madeUpResults[v] = append(names, part{object.Path, &named})
+		c.madeUpResults[v] = append(c.madeUpResults[v], part{object.Path, &named})
 	}
 }
 
