@@ -1081,3 +1081,13 @@ test "a bench settles only the fixture that was assigned to it" with scenarios {
     `func CheckPair(f, g *Fixture) { b := newBench(g); g.PowerOn(); defer g.PowerOff(); f.PowerOn(); defer f.PowerOff(); b.wait(); g.Measure(); f.Measure() }`,
   ]) == CommandResult { exit_code: 1, stdout }
 }
+
+test "a bench doesn't settle a fixture that has been replaced" with scenarios {
+  building = each(`b := &Bench{fx: f}`, `b := newBench(f)`)
+  replacing = each(`b.fx = g`, `b.use(g)`)
+  expect run_beside(6, lenient, [
+    new_bench,
+    `func (b *Bench) use(g *Fixture) { b.fx = g }`,
+    "func Check(f, g *Fixture) \{ {building}; {replacing}; f.PowerOn(); defer f.PowerOff(); b.wait(); f.Measure() }",
+  ]).stdout.contains("checks.go:7: Check: missing f.Settle between PowerOn and Measure\n")
+}
