@@ -106,30 +106,54 @@ test "a field that's assigned once is read just as if the literal had given it" 
 
 type Side = f | g
 
-// How the field F is given the fixture X.
-table Gift | code: Str {
-  assigned | `b.F = X`
-  returned | `b.F = settled(X)`
-  paired   | `_, b.F = 0, X`
-  aliased  | `{ p := c; p.F = X }`
+// How the field F is given the fixture X, and whether the check makes that assignment itself.
+table Gift | code: Str             | is_own: Bool {
+  assigned | `b.F = X`             | true
+  returned | `b.F = settled(X)`    | true
+  paired   | `_, b.F = 0, X`       | true
+  aliased  | `{ p := c; p.F = X }` | true
+  setter   | `c.set_F(X)`          | false
+  nested   | `swap_F(c, X)`        | false
 }
 
+const setters =
+  `func (b *Bench) set_F(x *Fixture) { b.F = x }; func swap_F(b *Bench, x *Fixture) { b.set_F(x) }`
+
 type Act = give(Field, Side, Gift) | use(Use)
+
+// Where the bench's field fx gets f, before the check's own acts.
+type First = nowhere | literal | constructor
 
 // This follows what the code really does, and asks nothing of how the miner reads it.
 test "a call through a field never counts for another fixture, and counts for its only one" (
   start: Start,
+  first: First,
   acts: [Act; 6],
 ) {
-  var check = "{start.empty}; c := {start.pointer}; _ = c", declarations = ""
-  var given = Map<Field, List<Side>>(), made = List<(Size, Field, Side)>()
+  var check = match first {
+    :nowhere => "{start.empty}; c := {start.pointer}; _ = c"
+    :literal => "{start.literal.replace("FIELDS", "fx: f")}; c := {start.pointer}; _ = c"
+    :constructor => "b := build(f); c := b; _ = c"
+  }
+
+  var declarations = Field.all
+    .map(field => setters.replace("_F", "_{field.name}").replace(".F", ".{field.name}") + "\n")
+    .join("")
+  declarations.add(
+    "func build(f *Fixture) *Bench \{ {start.empty}; b.fx = f; return {start.pointer} }\n"
+  )
+
+  // Each of a field's fixtures, and whether that's one that has to be joined if it's the only one.
+  var given = Map<Field, List<(Side, Bool)>>(), made = List<(Size, Field, Side)>()
+  if first is not :nowhere { given[:fx] = [(:f, true)] }
   for n, act in acts {
     match act {
       :give(field, side, gift) => {
         check.add("; {gift.code.replace("F", field.name).replace("X", side.name)}")
-        given.get_or_insert(field, []).push(side)
+        given.get_or_insert(field, []).push((side, gift.is_own and first is not :constructor))
       }
-      :use(use) => if use.route is not :deferred and given.get(use.field)?.last() is some(side) {
+      :use(use) => if use.route is not :deferred
+          and given.get(use.field)?.last() is some((side, _)) {
         check.add("; {use.fill(use.route.code, "c", n)}")
         declarations.add(use.declarations(n))
         made.push((n, use.field, side))
@@ -143,7 +167,7 @@ test "a call through a field never counts for another fixture, and counts for it
       on => found.any(line => line.starts_with("Check {on.name}:") and line.contains("M{n}"))
     )
     expect counted.all(on => on == side)
-    if given[field].size == 1 { expect counted == [side] }
+    if given[field] == [(side, true)] { expect counted == [side] }
   }
 }
 
