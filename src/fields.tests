@@ -235,3 +235,50 @@ test "a field that's added to isn't the value that's added" {
     `type Count int; func (Count) On() {}; func (Count) Off() {}`,
   ) == "b.n: Off; n: On"
 }
+
+// Returns whether a bench still powers off f after some statements, however it was given f.
+fn still_has_it(statements: Str) -> Bool {
+  building = each(`b := &Bench{fx: f}`, `b := build(f)`)
+  powered(
+    "{building}; f.On(); {statements}",
+    """
+      func build(f *Fixture) *Bench \{ b := &Bench\{}; b.fx = f; return b }
+      func (b *Bench) use(x *Fixture) *Bench \{ b.fx = x; return b }
+      func (b *Bench) renew() *Bench \{ return b.use(cold()) }
+      func (b *Bench) fill(x *Fixture) \{ if b.fx != nil \{ return }; b.fx = x }
+      func (b Bench) try(x *Fixture) \{ b.fx = x }
+      """,
+  )
+    .split_text("; ")
+    .has("f: On Off")
+}
+
+test still_has_it {
+  `b.fx.Off(); b.fx = g`                         => true
+  `b.fx.Off(); b.fx = cold()`                    => true
+  `b.fx = cold(); b.fx.Off()`                    => false
+  `b.use(g).fx.Off()`                            => false
+  `b.renew(); b.fx.Off()`                        => false
+  `if g != nil { b.fx = g; b.fx.Off() }`         => false
+  `if g != nil { b.fx = g }; b.fx.Off()`         => true
+  `if g != nil { b.use(g) } else { b.fx.Off() }` => true
+  `defer b.use(g); b.fx.Off()`                   => true
+  `b.fill(g); b.try(g); b.fx.Off()`              => true
+  `b.fx = settled(b.fx); b.use(f); b.fx.Off()`   => true
+}
+
+test "a field is joined with what it's assigned after a helper has set it up" {
+  expect powered(
+    `b := &Bench{}; b.init(); b.fx = f; f.On(); b.fx.Off()`,
+    `func (b *Bench) init() { b.fx = &Fixture{} }`,
+  ) == "f: On Off"
+  expect powered(
+    `b := &Bench{}; b.use(g); b.fx.On(); b.fx = f; b.fx.Off()`,
+    `func (b *Bench) use(x *Fixture) { b.fx = x }`,
+  ) == "b.fx: On; f: Off"
+}
+
+test "a list that's appended to is still the one that its literal gave" {
+  expect powered(`r := &Rack{all: s.all}; r.all = append(r.all, g); s.all[0].On(); r.all[0].Off()`)
+    == "s.all[0]: On Off"
+}

@@ -116,8 +116,9 @@ type collector struct {
 	isDeclaredZero  map[*types.Var]bool
 	flow            *flow
 
-	// The parts that each struct gets by assignment.
+	// The parts that each struct gets by assignment, and where it has lost each of its parts.
 	assignedParts map[Object][]part
+	replaced      map[field][]stretch
 
 	// The variables that are made up for results, each with the names that the source has for it or its fields.
 	madeUpResults map[*types.Var][]part
@@ -153,6 +154,7 @@ func Collect(program *load.Program) Codebase {
 		isHandedOn:      map[ast.Expr]bool{},
 		isDeclaredZero:  map[*types.Var]bool{},
 		assignedParts:   map[Object][]part{},
+		replaced:        map[field][]stretch{},
 		madeUpResults:   map[*types.Var][]part{},
 		sameAs:          map[*types.Var]Object{},
 		callIDs:         map[string]int{},

@@ -34,15 +34,16 @@ func (c *collector) fieldGivenBy(a assignment) (field, bool) {
 
 func untyped(object Object) Object { return Object{Variable: object.Variable, Path: object.Path} }
 
-// A fieldReader finds the assignments that give a struct a part, as its literal would.
+// A fieldReader finds the assignments that give a struct a part, as its literal would, and those that replace one.
 type fieldReader struct {
 	*collector
 	timesGiven map[field]int
 	isRead     map[*body]bool
+	settings   map[*body][]setting
 }
 
 func (c *collector) readFields() {
-	r := fieldReader{c, map[field]int{}, map[*body]bool{}}
+	r := fieldReader{c, map[field]int{}, map[*body]bool{}, map[*body][]setting{}}
 	for _, b := range c.bodies {
 		for _, a := range b.changes {
 			if given, ok := c.fieldGivenBy(a); ok {
@@ -66,15 +67,16 @@ func (r fieldReader) read(b *body) {
 	var lasting []assignment
 	for _, a := range b.changes {
 		for ; len(calls) > 0 && calls[0].Pos() < a.end(); calls = calls[1:] {
-			r.read(r.bodyOf(calls[0].Fun))
+			r.replaceByHelper(calls[0], b)
 		}
 		if !r.join(a, b) {
+			r.replaceByAssignment(a, b)
 			lasting = append(lasting, a)
 		}
 	}
 	b.changes = lasting
 	for _, call := range calls {
-		r.read(r.bodyOf(call.Fun))
+		r.replaceByHelper(call, b)
 	}
 }
 
@@ -94,6 +96,9 @@ func (r fieldReader) join(a assignment, b *body) bool {
 	object := r.namedIn(a, b)
 	if object != nil {
 		r.assignedParts[given.holder] = append(r.assignedParts[given.holder], part{given.path, object})
+		for i, s := range r.replaced[given] { // What a helper gave it first lasts until here.
+			r.replaced[given][i].to = min(s.to, a.target.Pos())
+		}
 	}
 	return object != nil
 }
@@ -148,18 +153,15 @@ func (c *collector) isSettledFetch(v value, b *body) bool {
 	return ok && !v.isElement && c.bodyOf(call.Fun) != nil && c.fetchedBy(ownedCall{call, b}, v.index).isSettled
 }
 
-// withAssigned adds the parts that a variable's struct gets by assignment to those that it's built with.
-func (c *collector) withAssigned(parts []part, name *ast.Ident) []part {
-	holder := c.objectOf(name)
-	if holder == nil {
-		return parts
-	}
-	for _, p := range c.assignedParts[untyped(*holder)] {
+// afterAssignments takes the parts that a struct is built with, and returns those that it has at a position.
+func (c *collector) afterAssignments(parts []part, holder Object, at token.Pos) []part {
+	parts = slices.Clone(parts)
+	for _, p := range c.assignedParts[holder] {
 		if !hasPart(parts, p.path) { // A second name has it from the first.
 			parts = append(parts, p)
 		}
 	}
-	return slices.Clip(parts)
+	return slices.DeleteFunc(parts, func(p part) bool { return c.isReplaced(field{holder, p.path}, at) })
 }
 
 func hasPart(parts []part, path string) bool {

@@ -18,8 +18,11 @@ func (c *collector) partsOf(expr ast.Expr) []part { return c.partsIn(value{expr:
 
 func (c *collector) partsIn(v value) []part {
 	parts := c.partsBuilt(v)
-	if name, ok := ast.Unparen(v.expr).(*ast.Ident); ok && !v.isElement {
-		return c.withAssigned(parts, name)
+	switch expr := ast.Unparen(v.expr).(type) {
+	case *ast.Ident, *ast.CallExpr:
+		if holder := c.objectIn(v, nil); holder != nil {
+			return c.afterAssignments(parts, untyped(*holder), expr.End())
+		}
 	}
 	return parts
 }
