@@ -44,3 +44,25 @@ test "$(grep -c ': missing ' out)" = 40
 test "$(grep -c 'Check77: missing f.Settle between PowerOn and Measure' out)" = 20
 test "$(grep -cF 'Check78: missing cold().Settle between PowerOn and Measure' out)" = 20
 grep -q '19960 supporting, 40 breaking' out
+
+# Another 20,000 each run their package's faulty self-test, and settle through a bench that's built by assignment.
+for package in $(seq 100); do
+  awk 'BEGIN {
+    print "package p; import \"acme/line/rig\""
+    print "type Bench struct{ fx *rig.Fixture }"
+    print "func (b *Bench) wait() { b.fx.Settle() }"
+    print "func mount(f *rig.Fixture) *Bench { b := &Bench{}; b.fx = f; return b }"
+    print "func selfTest(f *rig.Fixture) { f.PowerOn(); f.Measure(\"V\"); f.PowerOff() }"
+    for (n = 0; n < 200; n++) {
+      print "func Check" n "(f *rig.Fixture) { selfTest(f); f.PowerOn(); defer f.PowerOff(); mount(f).wait(); f.Measure(\"V\") }"
+    }
+  }' > "code/p$package/checks.go"
+done
+
+code=0
+"$PROGRAM" code > out || code=$?
+test "$code" = 1
+test "$(grep -c ': missing ' out)" = 100
+test "$(grep -c 'selfTest: missing f.Settle between PowerOn and Measure' out)" = 100
+grep -q '20000 supporting, 100 breaking' out
+grep -qF 'Check0: f (through Bench.wait) (apart from selfTest)' out

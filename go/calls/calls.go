@@ -77,6 +77,7 @@ type body struct {
 	resultNames []ast.Expr
 	returns     []*ast.ReturnStmt
 	calls       []*ast.CallExpr
+	branches    []stretch
 	changes     []assignment // those of its assignments that may last beyond it
 	joined      []int        // its variables that keep what a getter fetches
 
@@ -116,7 +117,7 @@ type collector struct {
 	isDeclaredZero  map[*types.Var]bool
 	flow            *flow
 
-	// The parts that each struct gets by assignment, and where it has lost each of its parts.
+	// The parts that each struct gets by assignment, and where it has surely lost each of its parts.
 	assignedParts map[Object][]part
 	replaced      map[field][]stretch
 

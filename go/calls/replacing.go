@@ -7,11 +7,13 @@ import (
 	"slices"
 )
 
-// A stretch is the source in which a field has surely lost the part that it had. Both ends are included.
+// A stretch is a piece of the source. Both ends are included.
 type stretch struct{ from, to token.Pos }
 
+func (s stretch) has(at token.Pos) bool { return s.from <= at && at <= s.to }
+
 func (c *collector) isReplaced(f field, at token.Pos) bool {
-	return slices.ContainsFunc(c.replaced[f], func(s stretch) bool { return s.from <= at && at <= s.to })
+	return slices.ContainsFunc(c.replaced[f], func(s stretch) bool { return s.has(at) })
 }
 
 // A setting is a field of a function's input that it always gives another object, which may have no name.
@@ -53,7 +55,7 @@ func isSame(a, b *Object) bool { return a != nil && b != nil && untyped(*a) == u
 
 // replace notes a setting that's done at a position, for the rest of its branch and for the callers.
 func (r fieldReader) replace(s setting, at token.Pos, b *body) {
-	end := b.endOfBranch(at - 1)
+	end := b.endOfBranch(at)
 	r.replaced[s.field] = append(r.replaced[s.field], stretch{at, end})
 
 	v := r.variables[s.holder.Variable]
@@ -64,24 +66,22 @@ func (r fieldReader) replace(s setting, at token.Pos, b *body) {
 	}
 }
 
-// endOfBranch returns the end of the code that can only run after what's at a position has.
+// noteBranches records the pieces of a node that the code after them can run without.
+func (b *body) noteBranches(node ast.Node) {
+	switch node := node.(type) {
+	case *ast.IfStmt:
+		b.branches = append(b.branches, stretch{node.Body.Pos(), node.End()}, stretch{node.Body.Pos(), node.Body.End()})
+	case *ast.ForStmt, *ast.RangeStmt, *ast.CaseClause, *ast.CommClause, *ast.BinaryExpr, *ast.DeferStmt, *ast.GoStmt:
+		b.branches = append(b.branches, stretch{node.Pos(), node.End()})
+	}
+}
+
+// endOfBranch returns the end of the code that can only run after what ends at a position has.
 func (b *body) endOfBranch(at token.Pos) token.Pos {
-	end := b.block.End()
-	ast.Inspect(b.block, func(node ast.Node) bool {
-		if node == nil || at < node.Pos() || at >= node.End() {
-			return false
+	for _, branch := range slices.Backward(b.branches) { // The inner ones come later.
+		if branch.has(at) {
+			return branch.to
 		}
-		switch node := node.(type) {
-		case *ast.IfStmt:
-			if at >= node.Body.End() {
-				end = node.End()
-			} else if at >= node.Body.Pos() {
-				end = node.Body.End()
-			}
-		case *ast.ForStmt, *ast.RangeStmt, *ast.CaseClause, *ast.CommClause, *ast.BinaryExpr, *ast.DeferStmt, *ast.GoStmt:
-			end = node.End()
-		}
-		return true
-	})
-	return end
+	}
+	return b.block.End()
 }

@@ -33,6 +33,9 @@ func (c *collector) survey(root ast.Node, owner *body) {
 				return false
 			}
 		}
+		if owner != nil {
+			owner.noteBranches(node)
+		}
 		switch node := node.(type) {
 		case *ast.Field: // A parameter starts with its caller's value.
 			for _, name := range node.Names {
