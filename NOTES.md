@@ -1,19 +1,14 @@
 # Notes
 
 ## Open questions
-- Should assigning a named object to a field, or to a variable that's assigned again, join the two? It
-  doesn't, so `c := cold(t); s.fx = settled(c); s.fx.Measure()` is wrongly blamed. `s.fx = settled(cold(t))`
-  is rightly clean, since rule 4 outranks rule 9 there.
-- Should a getter be followed through a parameter, as in `check(b.Fx)`? It isn't. `get().Measure()` is then
-  not seen, while `f := get(); f.Measure()` is a separate object. Rule 4 outranks rule 9 there too.
-- Is `s.fx()` one object or a new one each time, when the source doesn't say? Rules 4, 9 and 10 can't all hold
-  there. Calls that are used at once are one object, for rule 4, and two variables are two, for rule 10.
-  README.md has the whole rule. Should there be a way to mark a getter?
-- Should a function still count towards support when its helper is blamed? It doesn't, so a bad helper that
-  nearly every check runs can take its rule below the thresholds, and then isn't reported.
-- Should a getter's first-time setup count just once? Like any branch it counts at every call, so a `PowerOn`
-  there makes `s.fx().Settle(); s.fx().Measure()` seem not to settle.
-- Should a helper be read again when it's passed one object twice? It isn't, so `h(f, f)` can be wrongly blamed.
+- Should a line warn of a helper that's blamed for another object? It doesn't: blame has always gone by
+  place, so after `selfTest(g)` a check's line for `f` has no ending. Rule 12 is read that way.
+- What if a helper in between, or an excused one, follows a habit only by a blamed helper's call? It keeps
+  its own calls, so a check that then lacks a call before or after them is left out, though it isn't blamed.
+  "Breaks it too" in rule 11 is read as "breaks it apart from the blamed helpers".
+- Should a field that its literal gave stay joined once it's given another object? It did, and the ticket
+  asked for no change, but `b := &Bench{fx: f}; b.fx = g; b.wait()` then settled `f`. Rule 10 wins wherever
+  the source settles that the field has lost its object. README.md gives the cases where it doesn't.
 
 ## Rules that must always hold
 1. A rule's supporting and breaking counts match the places listed for it, and no place is listed
@@ -29,6 +24,10 @@
    returned function or a wrapper.
 9. Using a helper's result at once gives the same verdicts and counts as using it through a variable.
 10. A call on one object never counts as present for another.
+11. Running a blamed helper never takes away a check's support for a habit, unless the check then breaks
+    it too.
+12. No function is shown as following a habit, with no word of warning, while a helper that it runs is
+    blamed for it.
 
 ## Other rules
 Objects and calls:
@@ -38,10 +37,15 @@ Objects and calls:
   its own.
 - An object is a variable or a helper's result, or a field or an element of one. A variable that's
   assigned just once, from another object, is a second name for it, and so is a field of a struct
-  literal. Assigning to a field later, or appending to a list, doesn't join two objects.
+  literal. Appending to a list doesn't join two objects.
+- A function makes or declares a struct by a literal, `new`, `var` or a named result. Giving a field `nil`
+  doesn't count as giving it. An assignment in a closure, or to the whole struct, counts but isn't joined.
+- What a getter gives counts as a named object there, if the source settles that it's always the same one.
+- A field loses its object from an assignment of another to the end of that branch. So it does after a call
+  of a helper that always makes that assignment, unless the call is deferred. A list is never lost that way.
 - A struct literal's fields are followed through constructors, getters and helpers that hand the struct
   back, but not from inside a second struct.
-- A variable or a field that's assigned a helper's result keeps it and gives it its name, even if it
+- A variable or a field that's assigned a helper's new result keeps it and gives it its name, even if it
   comes through other helpers or is a field of the result, as in `s.fx = settled(cold(t))`.
 - A getter whose every path gives one object, or makes it and stores it there, gives that object under the
   caller's name for it. What another getter gives is shown by the variable that keeps it, or else as `fx()`.
@@ -85,8 +89,10 @@ Who is counted:
   helper is excused. A function value that every caller throws away isn't counted for their objects.
 - An object that a helper makes, and hands to its work or keeps in a function that it returns, belongs
   to the helper's caller too, under the helper's name for it.
-- A function whose helper is blamed is not listed as following that rule, whatever the kind of rule. That
-  goes for a helper at any depth, short of one that's too far down a recursion to make a rule apply.
+- Work that a function hands to a blamed helper is its own, and isn't set aside with that helper's calls.
+  A helper that's excused stays so when calls are set aside.
+- Of several blamed helpers, the first to run is the first to make a call on that object. If one runs
+  another, it's the outer one.
 - A function is counted only for the objects that it names, or that a helper within two levels names.
   A call that's farther than that down a recursion is present, but makes no rule apply.
 
