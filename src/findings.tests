@@ -1,5 +1,6 @@
 import ./letters { Letter, SmallSupport, Tenths }
 import ./places
+import ./rules
 import ./snippets
 
 test "every call that any habit misses has its finding" (
@@ -36,7 +37,9 @@ const helpers: List<Str> = [
   `func anyM(x interface{ M() }) { x.M() }`,
 ]
 
-// Returns the function and the missing method of each finding about a check's fixture.
+// Returns the function and the missing method of each finding about a check's fixture. A habit
+// that's followed only apart from blamed helpers may not exist without them, so its findings are
+// instead checked against the calls that the function makes.
 fn findings_for(functions: [List<(Letter, Route)>]) -> Set<(Text, Text)> {
   var source = ""
   for at, calls in functions {
@@ -58,13 +61,34 @@ fn findings_for(functions: [List<(Letter, Route)>]) -> Set<(Text, Text)> {
       return none
     }
 
+    if habit.evidence.supporting().all(site => site.apart_from is not none) {
+      at = name.trim_prefix("check").to_int() else panic("a check has a number")
+      calls = functions[at].map(
+        ((letter, _)) => codebase.methods.find(letter.name) else panic("it's called")
+      )
+      made = List.filled_by(calls.size, step => rules.Call { method: calls[step], line: 1, step })
+      expect habit.rule.occasions(made).any(occasion => occasion.answer is none)
+      return none
+    }
+
     some((copy name, copy codebase.methods[habit.rule.expected]))
   }))
+}
+
+fn expect_no_new_blame(functions: [List<(Letter, Route)>]) {
+  inlined = functions.map(calls => calls.map(((letter, _)) => (letter, Route.direct)))
+  expect findings_for(inlined).has_all(findings_for(functions))
 }
 
 test "moving calls into helpers never gets a function blamed" (
   functions: List<List<(Letter, Route)>>,
 ) {
-  inlined = functions.map(calls => calls.map(((letter, _)) => (letter, Route.direct)))
-  expect findings_for(inlined).has_all(findings_for(functions))
+  expect_no_new_blame(functions)
+}
+
+test "a blamed helper may bring a habit to light, but only a real break of it is reported" {
+  expect_no_new_blame([
+    [(:o, :nested), (:m, :nested)],
+    [(:o, :closure), (:m, :interface), (:o, :nested)],
+  ])
 }
