@@ -1091,3 +1091,26 @@ test "a bench doesn't settle a fixture that has been replaced" with scenarios {
     "func Check(f, g *Fixture) \{ {building}; {replacing}; f.PowerOn(); defer f.PowerOff(); b.wait(); f.Measure() }",
   ]).stdout.contains("checks.go:7: Check: missing f.Settle between PowerOn and Measure\n")
 }
+
+// Returns the findings on these lines, each from its function's name on.
+fn faults_in(lines: [Str]) -> List<Text> {
+  result = run_beside(9, lenient, lines)
+  expect result.stderr == ""
+  result.stdout.lines()
+    .filter(line => line.contains(": missing "))
+    .map(line => copy (line.cut(' ').1 else panic("a finding has spaces")))
+}
+
+const station = """
+  type Bench struct\{ fx *Fixture }; type Station struct\{ bench *Bench }
+  func (b *Bench) up() \{ b.fx.PowerOn(); b.fx.Settle() }; func (s *Station) up() \{ s.bench.up() }
+  func (b *Bench) read() \{ b.fx.Measure() }; func (s *Station) read() \{ s.bench.read() }
+  func (b *Bench) down() \{ b.fx.PowerOff() }; func (s *Station) down() \{ s.bench.down() }
+  func CheckCore(s *Station) \{ s.up(); s.read(); s.down() }
+  """
+
+test "a check may reach its fixture through a station's bench" with scenarios {
+  expect faults_in([station]) == []
+  expect faults_in([station, `func Leak(s *Station) { s.up(); s.read() }`])
+    == ["Leak: missing s.bench.fx.PowerOff after Measure (through Station.read)"]
+}
