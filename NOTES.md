@@ -77,6 +77,8 @@ Objects and calls:
   a function that does nothing but run the same helper on the same objects, which is read like a loop.
 - A helper is any function or method of the codebase, at any depth. Calls aren't followed into a
   dependency, into the implementations of an interface, or through a function kept in a field or a list.
+- A helper's object is followed up to eight fields below what the helper is passed. Deeper than that, or out
+  of a recursive helper, it's followed only if some line spells out that path. I'm not told of this limit.
 - Test files and generated files are mined. vendor, testdata, and names that start with `.` or `_`
   aren't.
 

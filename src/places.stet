@@ -222,10 +222,11 @@ fn Finder.seen_by_caller(self, helper: HelperCall, object: Object) -> Views {
   )
   longest = matching.map(binding => binding.inner.path.size).max() else return Views()
   rest = object.path[longest..]
+  if not @is_passed_up(rest, helper.function) { return Views() }
+
   var seen = Views()
   for binding in matching {
     if binding.inner.path.size < longest { continue }
-    if not (rest.is_empty() or @path_endings.has(rest)) { continue }
 
     type_name = if rest.is_empty() { binding.outer.type_name } else { object.type_name }
     outer = Object { variable: binding.outer.variable, path: binding.outer.path + rest, type_name }
@@ -239,8 +240,19 @@ pub fn leads_through(path: Str, prefix: Str) -> Bool {
   path.starts_with(prefix) and (path.size == prefix.size or path[prefix.size] is '.' | '[')
 }
 
-// Returns the endings of every path that the code spells out. Only these are passed up from a
-// helper, so a walk along a linked list doesn't make up n.next, n.next.next and so on forever.
+// Layers of helpers that each go down several fields would multiply their objects without end.
+const max_unspelled_fields = 8
+
+// Whether a caller sees what's at this path inside an object that it binds. A recursive helper only
+// shows the paths that the code spells out, so that a walk along a linked list doesn't make up
+// n.next, n.next.next and so on.
+fn Finder.is_passed_up(self, path: Str, helper: Size) -> Bool {
+  path.is_empty()
+    or @path_endings.has(path)
+    or (not @is_recursive[helper] and path.count(".") <= max_unspelled_fields)
+}
+
+// Returns the endings of every path that the code spells out.
 fn path_endings(codebase: Codebase) -> Set<Text> {
   var endings = Set<Text>()
   for function in codebase.functions {

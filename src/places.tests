@@ -446,6 +446,16 @@ test "layers of getters don't multiply their choices" {
   ]).ends_with("h0().f: On Off")
 }
 
+test "layers of helpers that each go down two fields don't multiply their objects" {
+  var source = ""
+  for n in 0..60 {
+    source.add("func h{n}(n *Node) \{ n.f.On(); h{n + 1}(n.l); h{n + 1}(n.r) }\n")
+  }
+
+  found = spelled([source, `type Node struct{ l, r *Node; f *Fixture }; func h60(*Node) {}`])
+  expect found.count(": On") == 511  // n.f, and the f of each node down to eight levels below n
+}
+
 test "layers of helpers don't multiply their calls" {
   var source = ""
   for n in 0..80 {
