@@ -1114,3 +1114,28 @@ test "a check may reach its fixture through a station's bench" with scenarios {
   expect faults_in([station, `func Leak(s *Station) { s.up(); s.read() }`])
     == ["Leak: missing s.bench.fx.PowerOff after Measure (through Station.read)"]
 }
+
+const waiting_bench = """
+  type Bench struct\{ fx *Fixture }
+  func (b Bench) wait() \{ b.fx.Settle() }
+  func CheckBench(b Bench) \{ b.fx.PowerOn(); defer b.fx.PowerOff(); b.wait(); b.fx.Measure() }
+  """
+
+// A correct check that settles by this statement.
+fn settling_by(statement: Str) -> Text {
+  "func Check(f *Fixture) \{ f.PowerOn(); defer f.PowerOff(); {statement}; f.Measure() }"
+}
+
+test "a fixture is the same one after a type switch, a conversion or a named result"
+    with scenarios {
+  (statement, helper) = each(
+    (`wait(f)`, `func wait(x any) { switch v := x.(type) { case *Fixture: v.Settle() } }`),
+    (`wait(Settler(f))`, `type Settler interface{ Settle() }; func wait(s Settler) { s.Settle() }`),
+    (`wait(f)`, `func wait[T any](x T) { if v, ok := any(x).(*Fixture); ok { v.Settle() } }`),
+    (`wait(f)`, `func wait(f *Fixture) (g *Fixture) { g = f; g.Settle(); return }`),
+    (`mount(f).wait()`, `func mount(f *Fixture) (b *Bench) { b = &Bench{f}; return }`),
+    (`b := &Bench{f}; (*b).wait()`, ""),
+    (`b := Bench{f}; Bench.wait(b)`, ""),
+  )
+  expect faults_in([waiting_bench, helper, settling_by(statement)]) == []
+}
