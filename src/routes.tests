@@ -67,3 +67,50 @@ test "a call counts for the fixture that it's handed down to, through any nest o
     handing_down("Off", one),
   ]) == expected.sorted()
 }
+
+// A way for a function to hand its fixtures f and g on to NEXT. Each # is the function's number.
+table Hop           | code: Str                                        | declarations: Str {
+  plain             | `NEXT(f, g)`                                     | ""
+  variable          | `x := f; NEXT(x, g)`                             | ""
+  pointer           | `p := &f; NEXT(*p, g)`                           | ""
+  asserted          | `var x any = f; NEXT(x.(*Fixture), g)`           | ""
+  converted         | `NEXT(any(f).(*Fixture), Settler(g).(*Fixture))` | ""
+  generic           | `via#(f, g)`                                     | `func via#[T any](x T, g *Fixture) { NEXT(any(x).(*Fixture), g) }`
+  switched          | `via#(f, g)`                                     | `func via#(x any, g *Fixture) { switch v := x.(type) { case Other: v.Off(); case *Fixture: NEXT(v, g); case Settler: v.Settle() } }`
+  switched_last     | `via#(f, g)`                                     | `func via#(x any, g *Fixture) { switch v := x.(type) { default: NEXT(v.(*Fixture), g); case nil, Other: v.(Other).Off() } }`
+  switched_among    | `via#(Settler(f), g)`                            | `func via#(x Settler, g *Fixture) { switch v := any(x).(type) { case int, *Fixture: NEXT(v.(*Fixture), g) } }`
+  named_result      | `NEXT(via#(f), g)`                               | `func via#(f *Fixture) (x *Fixture) { x = f; return }`
+  literal           | `s := &Station{f, g}; NEXT(s.left, s.right)`     | ""
+  copied            | `s := &Station{f, g}; via#(*s)`                  | `func via#(s Station) { NEXT(s.left, s.right) }`
+  method            | `Station{f, g}.via#()`                           | `func (s Station) via#() { NEXT(s.left, s.right) }`
+  method_by_type    | `Station.via#(Station{f, g})`                    | `func (s Station) via#() { NEXT(s.left, s.right) }`
+  struct_as_any     | `via#(any(&Station{f, g}))`                      | `func via#(x any) { switch s := x.(type) { case *Station: NEXT(s.left, s.right) } }`
+  constructor       | `s := via#(f, g); NEXT(s.left, s.right)`         | `func via#(f, g *Fixture) *Station { return &Station{f, g} }`
+  named_constructor | `s := via#(f, g); NEXT(s.left, s.right)`         | `func via#(f, g *Fixture) (s *Station) { s = &Station{f, g}; return }`
+  closure           | `func(x *Fixture) { NEXT(x, g) }(f)`             | ""
+  function_value    | `next := NEXT; next(f, g)`                       | ""
+  variadic          | `via#(g, f)`                                     | `func via#(g *Fixture, all ...*Fixture) { for _, x := range all { NEXT(x, g) } }`
+}
+
+const other_types = `type Settler interface{ Settle() }; type Other struct{}; func (Other) Off() {}`
+
+test "a call counts for its own fixture, however each helper hands that on" (
+  hops: [(Hop, Bool); 4],
+) {
+  var source = "func Check(f, g *Fixture) \{ f.On(); h0(f, g) }\n", is_crossed = false
+  for n, (hop, crosses) in hops {
+    parameters = if crosses { "g, f" } else { "f, g" }
+    function = "func h{n}({parameters} *Fixture) \{ {hop.code} }\n{hop.declarations}\n"
+    source.add(function.replace("NEXT", "h{n + 1}").replace("#", "{n}"))
+    is_crossed = is_crossed != crosses
+  }
+
+  last = "func h{hops.size}(f, g *Fixture) \{ f.Settle(); g.Off() }"
+  expected: List<Text> = if is_crossed {
+    ["f: On Off", "g: Settle"]
+  } else {
+    ["f: On Settle", "g: Off"]
+  }
+
+  expect calls_in([source, last, other_types]) == expected
+}
