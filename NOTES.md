@@ -38,6 +38,8 @@ Objects and calls:
 - An object is a variable or a helper's result, or a field or an element of one. A variable that's
   assigned just once, from another object, is a second name for it, and so is a field of a struct
   literal. Appending to a list doesn't join two objects.
+- A named result is a variable like any other. Converting an object to an interface gives the same object.
+- In a helper's type switch on a parameter, the clause that the argument's type takes gets the caller's object.
 - A function makes or declares a struct by a literal, `new`, `var` or a named result. Giving a field `nil`
   doesn't count as giving it. An assignment in a closure, or to the whole struct, counts but isn't joined.
 - What a getter gives counts as a named object there, if the source settles that it's always the same one.

@@ -115,6 +115,7 @@ type collector struct {
 	calls           []ownedCall
 	isHandedOn      map[ast.Expr]bool // It's returned, or put in a literal.
 	isDeclaredZero  map[*types.Var]bool
+	typeSwitches    map[*types.Var][]*ast.TypeSwitchStmt
 	flow            *flow
 
 	// The parts that each struct gets by assignment, and where it has surely lost each of its parts.
@@ -154,6 +155,7 @@ func Collect(program *load.Program) Codebase {
 		keepers:         map[ast.Expr][]ast.Expr{},
 		isHandedOn:      map[ast.Expr]bool{},
 		isDeclaredZero:  map[*types.Var]bool{},
+		typeSwitches:    map[*types.Var][]*ast.TypeSwitchStmt{},
 		assignedParts:   map[Object][]part{},
 		replaced:        map[field][]stretch{},
 		madeUpResults:   map[*types.Var][]part{},

@@ -109,11 +109,7 @@ func (c *collector) startsEmpty(f field, b *body) bool {
 	if f.holder.Path != "" || c.owners[v] != b {
 		return false
 	}
-	values := c.assignments[v]
-	if tupleHas(b.signature.Results(), v) {
-		return len(values) == 1 && is[*types.Struct](v.Type()) // It starts as zero.
-	}
-	if len(values) == 0 {
+	if len(c.assignments[v]) == 0 {
 		return c.isDeclaredZero[v] && is[*types.Struct](v.Type())
 	}
 	start := c.onlyValue(v)

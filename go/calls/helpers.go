@@ -56,13 +56,15 @@ func (c *collector) inputs(t target) []Binding {
 			path = "[]"
 			bind(parameter, "["+strconv.Itoa(i-last)+"]", c.objectOf(arg))
 		}
-		if promoted := c.promotedBindings(parameter, arg); promoted != nil {
-			bindings = append(bindings, promoted...)
-		} else {
-			bind(parameter, path, c.objectOf(arg))
-		}
-		for _, p := range c.partsOf(arg) {
-			bind(parameter, path+p.path, p.object)
+		for _, name := range c.namesFor(parameter, arg) {
+			if promoted := c.promotedBindings(name, c.unboxed(arg)); promoted != nil {
+				bindings = append(bindings, promoted...)
+			} else {
+				bind(name, path, c.objectOf(arg))
+			}
+			for _, p := range c.partsOf(arg) {
+				bind(name, path+p.path, p.object)
+			}
 		}
 	}
 	return bindings
@@ -127,13 +129,16 @@ func (c *collector) targetOf(call *ast.CallExpr) target {
 	t.method = selector.Sel.Name
 	t.isCleanup = t.method == "Cleanup" && selection.Obj().Pkg().Path() == "testing"
 	embedded := selection.Index()[:len(selection.Index())-1]
-	if selection.Kind() == types.MethodVal {
-		t.receiver = c.fieldOf(selector.X, embedded)
-		if len(embedded) == 0 {
-			t.receiverParts = c.partsOf(selector.X)
+	receiver := selector.X
+	if selection.Kind() == types.MethodExpr { // It's written as Type.Method(receiver, ...).
+		if len(args) == 0 {
+			return t
 		}
-	} else if len(args) > 0 { // It's written as Type.Method(receiver, ...).
-		t.receiver, t.args = c.fieldOf(args[0], embedded), args[1:]
+		receiver, t.args = args[0], args[1:]
+	}
+	t.receiver = c.fieldOf(receiver, embedded)
+	if len(embedded) == 0 {
+		t.receiverParts = c.partsOf(receiver)
 	}
 	return t
 }

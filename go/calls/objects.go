@@ -58,7 +58,7 @@ func (c *collector) objectIn(v value, t types.Type) *Object {
 	if v.isElement {
 		return extend(c.objectOf(v.expr), "[]", t)
 	}
-	if call, ok := ast.Unparen(v.expr).(*ast.CallExpr); ok {
+	if call, ok := c.unboxed(v.expr).(*ast.CallExpr); ok {
 		if object := c.resultOf(call, v.index); object != nil {
 			return object
 		}
@@ -67,7 +67,7 @@ func (c *collector) objectIn(v value, t types.Type) *Object {
 	if v.index > 0 {
 		return nil
 	}
-	return c.objectOf(v.expr)
+	return c.objectOf(c.unboxed(v.expr))
 }
 
 // fieldOf follows a path of field numbers, which includes the embedded fields that code leaves out.

@@ -125,9 +125,6 @@ func (t *tracer) traceObject(object Object, path string) {
 	}
 	t.visited[v] = path
 	values := t.assignments[v]
-	if len(values) > 0 && tupleHas(t.body.signature.Results(), v) {
-		values = values[1:] // It starts as zero, and not with a caller's value.
-	}
 	for _, assigned := range values {
 		t.trace(assigned, v, path)
 	}

@@ -17,6 +17,7 @@ type part struct {
 func (c *collector) partsOf(expr ast.Expr) []part { return c.partsIn(value{expr: expr}) }
 
 func (c *collector) partsIn(v value) []part {
+	v.expr = c.unboxed(v.expr)
 	parts := c.partsBuilt(v)
 	switch expr := ast.Unparen(v.expr).(type) {
 	case *ast.Ident, *ast.CallExpr:
@@ -38,6 +39,8 @@ func (c *collector) partsBuilt(v value) []part {
 		variable, _ := c.Info.ObjectOf(expr).(*types.Var)
 		parts = c.partsIn(c.onlyValue(variable))
 	case *ast.UnaryExpr:
+		parts = c.partsOf(expr.X)
+	case *ast.StarExpr:
 		parts = c.partsOf(expr.X)
 	case *ast.CompositeLit:
 		parts = c.partsOfLiteral(expr)

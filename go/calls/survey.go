@@ -37,10 +37,16 @@ func (c *collector) survey(root ast.Node, owner *body) {
 			owner.noteBranches(node)
 		}
 		switch node := node.(type) {
-		case *ast.Field: // A parameter starts with its caller's value.
+		case *ast.Field: // A result starts as zero, and a parameter with its caller's value.
 			for _, name := range node.Names {
-				c.assign(name, value{}, owner)
+				if v, ok := c.Info.Defs[name].(*types.Var); ok && owner != nil && tupleHas(owner.signature.Results(), v) {
+					c.isDeclaredZero[v] = true
+				} else {
+					c.assign(name, value{}, owner)
+				}
 			}
+		case *ast.TypeSwitchStmt:
+			c.noteTypeSwitch(node)
 		case *ast.CaseClause: // Each clause of a type switch has its own variable.
 			if v, ok := c.Info.Implicits[node].(*types.Var); ok {
 				c.owners[v] = owner
