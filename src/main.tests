@@ -1139,3 +1139,11 @@ test "a fixture is the same one after a type switch, a conversion or a named res
   )
   expect faults_in([waiting_bench, helper, settling_by(statement)]) == []
 }
+
+test "a bench's constructor may return in several places" with scenarios {
+  constructor = each(
+    `func mount(f *Fixture) (Bench, bool) { if f == nil { return Bench{}, false }; return Bench{f}, true }`,
+    `func mount(f *Fixture) (*Bench, bool) { b := &Bench{f}; if f == nil { return b, false }; return b, true }`,
+  )
+  expect faults_in([waiting_bench, constructor, settling_by(`b, _ := mount(f); b.wait()`)]) == []
+}
