@@ -114,3 +114,31 @@ test "a call counts for its own fixture, however each helper hands that on" (
 
   expect calls_in([source, last, other_types]) == expected
 }
+
+// What one of a constructor's returns gives, and which of its parameters that puts in the left
+// field.
+table Exit        | code: Str                   | left: Str {
+  failure         | `Station{}`                 | "nothing"
+  kept            | `s`                         | "f"
+  literal         | `Station{left: f}`          | "f"
+  delegated       | `holding(f)`                | "f"
+  handed_back     | `same(s)`                   | "f"
+  other           | `Station{left: g}`          | "g"
+  delegated_other | `holding(g)`                | "g"
+  new             | `Station{left: &Fixture{}}` | "new"
+}
+
+test "a field has the fixture that all its constructor's returns give it, and else no one's" (
+  exits: [Exit; 3],
+) {
+  given = Set.of(exits.map(exit => copy exit.left).filter(left => left != "nothing")).keys()
+  found = calls_in([
+    `func Check(f, g *Fixture) { s := build(f, g, 0); s.left.Settle() }`,
+    `func build(f, g *Fixture, n int) Station { s := Station{left: f}; _ = s`,
+    "if n == 0 \{ return {exits[0].code} }; if n == 1 \{ return {exits[1].code} }; return {exits[2].code} }",
+    `func holding(f *Fixture) Station { return Station{left: f} }`,
+    `func same(s Station) Station { return s }`,
+  ])
+  owner = if given is [only] and only != "new" { copy only } else { "s.left" }
+  expect found == ["{owner}: Settle"]
+}
