@@ -13,6 +13,10 @@ type part struct {
 	object *Object
 }
 
+func (p part) isSameAs(other part) bool {
+	return p.path == other.path && isSame(p.object, other.object)
+}
+
 // partsOf lists the parts of a struct literal, or of a variable or a call that only ever gives one.
 func (c *collector) partsOf(expr ast.Expr) []part { return c.partsIn(value{expr: expr}) }
 
@@ -80,17 +84,14 @@ func (c *collector) partsOfResult(call *ast.CallExpr, index int) []part {
 	if b == nil {
 		return nil
 	}
-	var parts []part
-	if returned := c.returned(b, index); len(returned) == 1 {
-		for _, p := range c.partsIn(returned[0]) {
-			object := c.knownToCaller(call, b, p.object)
-			if rest, ok := c.pathWithin(returned[0], p); ok && object == nil {
-				if keeper := c.newResult(call, index); keeper != nil {
-					object = &Object{keeper.Variable, keeper.Path + rest, p.object.TypeName}
-				}
-			}
-			parts = append(parts, part{p.path, object})
+	var parts []part // those that all its returns agree on
+	for i, returned := range slices.DeleteFunc(c.returned(b, index), isEmptyLiteral) {
+		given := c.partsReturned(call, result{b, index}, returned)
+		if i == 0 {
+			parts = given
+			continue
 		}
+		parts = slices.DeleteFunc(parts, func(p part) bool { return !slices.ContainsFunc(given, p.isSameAs) })
 	}
 	if object := c.alwaysReturned(result{b, index}); object != nil { // One that's handed back keeps its parts.
 		for _, input := range c.inputs(c.targetOf(call)) {
@@ -99,6 +100,26 @@ func (c *collector) partsOfResult(call *ast.CallExpr, index int) []part {
 				parts = append(parts, part{rest, &input.Outer})
 			}
 		}
+	}
+	return parts
+}
+
+// isEmptyLiteral is for the Bench{} that goes with an error, where a pointer would be nil.
+func isEmptyLiteral(v value) bool {
+	literal, ok := ast.Unparen(v.expr).(*ast.CompositeLit)
+	return ok && len(literal.Elts) == 0
+}
+
+// partsReturned lists the parts of what one return statement gives, by the caller's names for them.
+func (c *collector) partsReturned(call *ast.CallExpr, r result, returned value) (parts []part) {
+	for _, p := range c.partsIn(returned) {
+		object := c.knownToCaller(call, r.body, p.object)
+		if rest, ok := c.pathWithin(returned, p); ok && object == nil {
+			if keeper := c.newResult(call, r.index); keeper != nil {
+				object = &Object{keeper.Variable, keeper.Path + rest, p.object.TypeName}
+			}
+		}
+		parts = append(parts, part{p.path, object})
 	}
 	return parts
 }
