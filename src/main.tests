@@ -1147,3 +1147,29 @@ test "a bench's constructor may return in several places" with scenarios {
   )
   expect faults_in([waiting_bench, constructor, settling_by(`b, _ := mount(f); b.wait()`)]) == []
 }
+
+test "a helper may be kept in a package's variable, and called from another package"
+    with scenarios {
+  rig = """
+    package rig
+    type Fixture struct\{}
+    func (*Fixture) PowerOn() \{}; func (*Fixture) Settle() \{}; func (*Fixture) Measure() \{}; func (*Fixture) PowerOff() \{}
+    var Wait = func(f *Fixture) \{ f.Settle() }
+    """
+  checks = List.filled_by(9, n => "func Plain{n}(f *Fixture) \{ {whole_check} }")
+    + [settling_by(`rig.Wait(f)`)]
+  with_files(
+    [
+      ("code/go.mod", "module line"),
+      ("code/rig/rig.go", rig),
+      (
+        "code/a.go",
+        "package a; import \"line/rig\"; type Fixture = rig.Fixture\n{checks.join("\n")}",
+      ),
+    ],
+    () => {
+      expect run_command("code")
+        == CommandResult { stdout: "0 exceptions to 8 habits in 15 functions\n" }
+    },
+  )
+}
