@@ -3,11 +3,11 @@
 import ./places
 import ./snippets
 
-// Spells out the first function's calls of On, Settle and Off on each object, in order of name.
-fn calls_in(lines: [Str]) -> List<Text> {
-  codebase = snippets.codebase_of(lines)
+// Spells out Check's calls of On, Settle and Off on each object, in order of name.
+fn calls_in(lines: [Str], outside: Str? = none) -> List<Text> {
+  codebase = snippets.codebase_of(lines, outside)
   places.find(codebase)
-    .filter(place => place.function == 0)
+    .filter(place => codebase.functions[place.function].name == "Check")
     .filter_map(place => {
       methods = place.calls
         .map(call => copy codebase.methods[call.method])
@@ -141,4 +141,48 @@ test "a field has the fixture that all its constructor's returns give it, and el
   ])
   owner = if given is [only] and only != "new" { copy only } else { "s.left" }
   expect found == ["{owner}: Settle"]
+}
+
+// What a package's first variable for a helper is given.
+table Helper | code: Str {
+  declared   | "wait"
+  literal    | `func(f *Fixture) { f.Settle() }`
+  method     | `(*Fixture).Settle`
+}
+
+type Count = Int where 0 <= it <= 3
+
+test "a package's variables are read the same from another package, under any number of names" (
+  helper: Helper,
+  names: Count,
+  is_outside: Bool,
+  is_replaced: Bool,
+) {
+  var source = "var Wait0 = {helper.code}; var Spare = &Fixture\{}; var Std0 = Spare\n"
+  for n in 0..names {
+    source.add("var Wait{n + 1}, Std{n + 1} = Wait{n}, Std{n}\n")
+  }
+
+  replacing = if is_replaced {
+    "func init() \{ rig.Wait{names}, rig.Std{names} = nil, nil }"
+  } else {
+    ""
+  }
+
+  check = "func Check(f *rig.Fixture) \{ f.On(); rig.Wait{names}(f); rig.Spare.On(); rig.Std{names}.Off() }; {replacing}"
+  lines: List<Text> = [source, `func wait(f *Fixture) { f.Settle() }`]
+  found = if is_outside {
+    calls_in(lines, check)
+  } else {
+    calls_in(lines + [check.replace("rig.", "")])
+  }
+
+  // A variable that's assigned again may hold anything.
+  expected: List<Text> = if is_replaced {
+    ["Spare: On", "Std{names}: Off", "f: On"]
+  } else {
+    ["Spare: On Off", "f: On Settle"]
+  }
+
+  expect found == expected
 }

@@ -24,18 +24,24 @@ pub const testing = """
   type T struct\{ TB }
   """
 
-pub fn codebase_of(lines: [Str]) -> Codebase {
-  codebase = with_problems(lines)
+// `outside` is the code of another package, which imports this one as rig.
+pub fn codebase_of(lines: [Str], outside: Str? = none) -> Codebase {
+  codebase = with_problems(lines, outside)
   expect codebase.problems == []
   codebase
 }
 
-pub fn with_problems(lines: [Str]) -> Codebase {
-  files = [
+pub fn with_problems(lines: [Str], outside: Str? = none) -> Codebase {
+  var files: List<SourceFile> = [
     SourceFile { path: "a.go", contents: concat(["package rig; ", lines.join("\n")]) },
     SourceFile { path: "fixture.go", contents: copy fixture.bytes },
     SourceFile { path: "testing/go.mod", contents: copy "module testing".bytes },
     SourceFile { path: "testing/testing.go", contents: copy testing.bytes },
   ]
+  if outside is some(code) {
+    files.push(SourceFile { path: "go.mod", contents: copy "module rig".bytes })
+    files.push(SourceFile { path: "user/user.go", contents: concat([`package user; import "rig"; `, code]) })
+  }
+
   GoSource.analyze(files, [], grants.readable("no-go-root"), grants.readable("no-cache"))
 }
