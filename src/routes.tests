@@ -186,3 +186,12 @@ test "a package's variables are read the same from another package, under any nu
 
   expect found == expected
 }
+
+test "a struct that's kept in a package's variable has its parts in another package too" {
+  expect calls_in(
+    [
+      `var Spare = &Fixture{}; var Std = &Station{left: Spare}; func (s *Station) Wait() { s.left.Settle() }`,
+    ],
+    `func Check() { rig.Spare.On(); rig.Std.Wait() }`,
+  ) == ["Spare: On Settle"]
+}

@@ -40,7 +40,10 @@ pub fn with_problems(lines: [Str], outside: Str? = none) -> Codebase {
   ]
   if outside is some(code) {
     files.push(SourceFile { path: "go.mod", contents: copy "module rig".bytes })
-    files.push(SourceFile { path: "user/user.go", contents: concat([`package user; import "rig"; `, code]) })
+    files.push(SourceFile {
+      path: "user/user.go",
+      contents: concat([`package user; import "rig"; `, code]),
+    })
   }
 
   GoSource.analyze(files, [], grants.readable("no-go-root"), grants.readable("no-cache"))

@@ -23,10 +23,9 @@ func (c *collector) partsOf(expr ast.Expr) []part { return c.partsIn(value{expr:
 func (c *collector) partsIn(v value) []part {
 	v.expr = c.unboxed(v.expr)
 	parts := c.partsBuilt(v)
-	switch expr := ast.Unparen(v.expr).(type) {
-	case *ast.Ident, *ast.CallExpr:
+	if _, isCall := v.expr.(*ast.CallExpr); isCall || c.nameIn(v.expr) != nil {
 		if holder := c.objectIn(v, nil); holder != nil {
-			return c.afterAssignments(parts, untyped(*holder), expr.End())
+			return c.afterAssignments(parts, untyped(*holder), v.expr.End())
 		}
 	}
 	return parts
@@ -39,8 +38,8 @@ func (c *collector) partsBuilt(v value) []part {
 	c.parts[v] = nil // A literal that's built from its own fields ends the search.
 	var parts []part
 	switch expr := ast.Unparen(v.expr).(type) {
-	case *ast.Ident:
-		variable, _ := c.Info.ObjectOf(expr).(*types.Var)
+	case *ast.Ident, *ast.SelectorExpr:
+		variable, _ := c.Info.ObjectOf(c.nameIn(expr)).(*types.Var)
 		parts = c.partsIn(c.onlyValue(variable))
 	case *ast.UnaryExpr:
 		parts = c.partsOf(expr.X)

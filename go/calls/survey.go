@@ -4,6 +4,7 @@ import (
 	"go/ast"
 	"go/token"
 	"go/types"
+	"slices"
 )
 
 // A value is something that's assigned or returned. The zero value stands for an unknown one.
@@ -158,8 +159,8 @@ func (c *collector) assign(target ast.Expr, assigned value, owner *body) {
 	if target != nil && assigned.expr != nil {
 		c.assignedInOrder = append(c.assignedInOrder, assignment{ast.Unparen(target), assigned})
 	}
-	name, ok := ast.Unparen(target).(*ast.Ident)
-	if !ok {
+	name := c.nameIn(target)
+	if name == nil {
 		return
 	}
 	c.declare(name, owner)
@@ -186,13 +187,25 @@ func (c *collector) onlyValue(v *types.Var) value {
 	return value{}
 }
 
-// definitionOf replaces a variable that's assigned just once with the expression that it's given.
-func (c *collector) definitionOf(expr ast.Expr) ast.Expr {
+// nameIn returns the name that an expression is, with or without its package's, or else nil.
+func (c *collector) nameIn(expr ast.Expr) *ast.Ident {
 	expr = ast.Unparen(expr)
-	name, _ := expr.(*ast.Ident)
-	variable, _ := c.Info.Uses[name].(*types.Var)
-	if v := c.onlyValue(variable); v.expr != nil && v.index == 0 && !v.isElement {
-		return ast.Unparen(v.expr)
+	if selector, ok := expr.(*ast.SelectorExpr); ok && c.Info.Selections[selector] == nil {
+		return selector.Sel
 	}
-	return expr
+	name, _ := expr.(*ast.Ident)
+	return name
+}
+
+// definitionOf replaces a variable that's assigned just once with the expression that it's given, and so on.
+func (c *collector) definitionOf(expr ast.Expr) ast.Expr {
+	var seen []*types.Var
+	for {
+		variable, _ := c.Info.Uses[c.nameIn(expr)].(*types.Var)
+		v := c.onlyValue(variable)
+		if v.expr == nil || v.index > 0 || v.isElement || slices.Contains(seen, variable) {
+			return ast.Unparen(expr)
+		}
+		expr, seen = v.expr, append(seen, variable)
+	}
 }
