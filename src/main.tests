@@ -1173,3 +1173,16 @@ test "a helper may be kept in a package's variable, and called from another pack
     },
   )
 }
+
+test "a check may settle its fixtures as a list" with scenarios {
+  wait_all = """
+    func waitAll(all []*Fixture) \{ for _, x := range all \{ x.Settle() } }
+    func CheckAll(all []*Fixture) \{ for _, x := range all \{ x.PowerOn(); defer x.PowerOff() }; waitAll(all); for _, x := range all \{ x.Measure() } }
+    """
+  statement = each(
+    `for _, x := range []*Fixture{f} { x.Settle() }`,
+    `waitAll([]*Fixture{f})`,
+    `all := [1]*Fixture{f}; waitAll(all[:])`,
+  )
+  expect faults_in([wait_all, settling_by(statement)]) == []
+}
