@@ -195,3 +195,60 @@ test "a struct that's kept in a package's variable has its parts in another pack
     `func Check() { rig.Spare.On(); rig.Std.Wait() }`,
   ) == ["Spare: On Settle"]
 }
+
+// Each is a fixture that the check powers on, by the name that it has there.
+table Item | code: Str {
+  f        | "f"
+  g        | "g"
+  field    | "s.left"
+  own      | "own"
+}
+
+// A literal of two items, A and B, and how to get B back out of it.
+table Literal | type_name: Str        | items: Str       | second: Str {
+  slice       | "[]*Fixture"          | "A, B"           | "[1]"
+  array       | "[2]*Fixture"         | "A, B"           | "[1]"
+  keyed       | "[]*Fixture"          | "2: A, B"        | "[3]"
+  map         | "map[string]*Fixture" | `"a": A, "b": B` | `["b"]`
+  interfaces  | "[]Settler"           | "A, B"           | "[1]"
+}
+
+// How the list L, whose type is T, is settled, and whether that's all of it or just B.
+table Sweep     | code: Str                                         | is_whole: Bool {
+  looped        | `for _, x := range L { x.Settle() }`              | true
+  indexed       | `all := L; for i := range all { all[i].Settle() }` | true
+  handed        | `waitAll(L)`                                      | true
+  handed_on     | `all := L; func(inner T) { waitAll(inner) }(all)` | true
+  each_handed   | `for _, x := range L { wait(x) }`                 | true
+  captured      | `all := L; defer func() { waitAll(all) }()`       | true
+  nested        | `for _, x := range L { for _, y := range []Settler{x} { y.Settle() } }` | true
+  racked        | `all := L; r := &Rack{all}; r.wait()`             | true
+  second        | `all := L; allSECOND.Settle()`                    | false
+  second_handed | `waitSecond(L)`                                   | false
+}
+
+test "a call on a list's elements counts for the fixtures that its literal gave it, and no others" (
+  literal: Literal,
+  sweep: Sweep,
+  first: Item,
+  second: Item,
+) {
+  items = literal.items.replace("A", first.code).replace("B", second.code)
+  source = """
+    func Check(f, g *Fixture, s *Station) \{
+      own := new(Fixture); f.On(); g.On(); s.left.On(); own.On()
+      {sweep.code.replace("range L", "range (L)").replace("L", "T\{{items}}")}
+    }
+    type Rack struct\{ all T }; func (r *Rack) wait() \{ waitAll(r.all) }
+    func waitAll(all T) \{ for _, x := range all \{ x.Settle() } }
+    func waitSecond(all T) \{ allSECOND.Settle() }
+    func wait(x Settler) \{ x.Settle() }
+    type T = {literal.type_name}
+    """
+  expected = Item.all.map(item => {
+    is_settled = item == second or (sweep.is_whole and item == first)
+    "{item.code}: On{if is_settled { " Settle" } else { "" }}"
+  })
+
+  expect calls_in([source.replace("SECOND", literal.second), other_types]) == expected.sorted()
+}
