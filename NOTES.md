@@ -61,6 +61,9 @@ Objects and calls:
   or of another function value that may be any of several helpers.
 - Such a function value's result needs no variable if any helper that may reach it makes its own object.
 - Each constant index is its own object. All other indexes of a list, and loops over it, share one.
+- A literal of a list or a map that's given only objects, under constant keys, is joined with them: a loop or an
+  index that varies reaches them all. That isn't so if its function returns it or assigns one of its elements,
+  or if those are structs and not pointers. `all[:]` is the same list, and any other slice of it isn't.
 - A deferred call runs when its own function returns. A `t.Cleanup` runs when its test or subtest ends,
   after the deferred calls, whichever helper registered it. The last one registered runs first.
 - A closure or a method value runs where it's called. One that's handed to a helper runs where that

@@ -1186,3 +1186,10 @@ test "a check may settle its fixtures as a list" with scenarios {
   )
   expect faults_in([wait_all, settling_by(statement)]) == []
 }
+
+test "a helper's result that's kept in a list is reported by its place there" with scenarios {
+  expect faults_in([
+    `func warm() *Fixture { f := &Fixture{}; f.PowerOn(); f.Settle(); return f }`,
+    `func Check() { all := []*Fixture{warm(), warm()}; for _, f := range all { f.Measure() }; all[0].PowerOff() }`,
+  ]) == ["Check: missing all[1].PowerOff after Measure"]
+}

@@ -252,3 +252,31 @@ test "a call on a list's elements counts for the fixtures that its literal gave 
 
   expect calls_in([source.replace("SECOND", literal.second), other_types]) == expected.sorted()
 }
+
+const cold = `func cold() *Fixture { f := new(Fixture); f.On(); return f }`
+
+test "a list's elements may be a helper's results" {
+  expect calls_in([
+    `func Check() { all := []*Fixture{cold(), cold()}; all[1].Settle(); for _, f := range all { f.Off() } }`,
+    cold,
+  ]) == ["cold(): On Off", "cold(): On Settle Off"]
+}
+
+test "a list that's changed, cut or given itself isn't joined" {
+  statements = each(
+    `all := []*Fixture{f}; all[0] = g`,
+    `all := []*Fixture{f}; all = append(all[:0], g)`,
+    `all := []*Fixture{f, g}[1:]`,
+    `var all []*Fixture; all = []*Fixture{all[0], f}`,
+  )
+  expect calls_in(["func Check(f, g *Fixture) \{ {statements}; f.On(); all[0].Off() }"])
+    == ["all[0]: Off", "f: On"]
+}
+
+test "a list that a helper returns keeps the calls that were made through it" {
+  expect calls_in([
+    `func Check() { for _, f := range pair() { f.Off() } }`,
+    `func pair() []*Fixture { f, g := new(Fixture), new(Fixture); all := []*Fixture{f, g}`,
+    `for _, x := range all { x.On() }; return all }`,
+  ]) == ["f: On Off"]
+}

@@ -70,16 +70,17 @@ type Binding struct {
 
 // A body is a declared function or a function literal.
 type body struct {
-	id          int
-	name        string
-	block       *ast.BlockStmt
-	signature   *types.Signature
-	resultNames []ast.Expr
-	returns     []*ast.ReturnStmt
-	calls       []*ast.CallExpr
-	branches    []stretch
-	changes     []assignment // those of its assignments that may last beyond it
-	joined      []int        // its variables that keep what a getter fetches
+	id           int
+	name         string
+	block        *ast.BlockStmt
+	signature    *types.Signature
+	resultNames  []ast.Expr
+	returns      []*ast.ReturnStmt
+	calls        []*ast.CallExpr
+	branches     []stretch
+	changes      []assignment // those of its assignments that may last beyond it
+	joined       []int        // its variables that keep what a getter fetches
+	elementNames []Nickname   // for the helpers' results that it keeps only in a list
 
 	// What the walk of each function finds.
 	sites       []*site
@@ -116,6 +117,7 @@ type collector struct {
 	isHandedOn      map[ast.Expr]bool // It's returned, or put in a literal.
 	isDeclaredZero  map[*types.Var]bool
 	typeSwitches    map[*types.Var][]*ast.TypeSwitchStmt
+	lists           []*list
 	flow            *flow
 
 	// The parts that each struct gets by assignment, and where it has surely lost each of its parts.
@@ -124,6 +126,10 @@ type collector struct {
 
 	// The variables that are made up for results, each with the names that the source has for it or its fields.
 	madeUpResults map[*types.Var][]part
+
+	// The variables that are made up for the lists that are joined with their elements.
+	listHolders     map[*ast.CompositeLit]*Object
+	listsByVariable map[int]*list
 
 	// The variables that keep what a getter fetches, each with that object.
 	sameAs map[*types.Var]Object
@@ -159,6 +165,8 @@ func Collect(program *load.Program) Codebase {
 		assignedParts:   map[Object][]part{},
 		replaced:        map[field][]stretch{},
 		madeUpResults:   map[*types.Var][]part{},
+		listHolders:     map[*ast.CompositeLit]*Object{},
+		listsByVariable: map[int]*list{},
 		sameAs:          map[*types.Var]Object{},
 		callIDs:         map[string]int{},
 		spareHolders:    map[*body]*types.Var{},
@@ -175,6 +183,7 @@ func Collect(program *load.Program) Codebase {
 	}
 	c.keepResults()
 	c.joinResults()
+	c.joinLists()
 	for _, b := range c.bodies {
 		b.sites = c.sitesOf(b)
 	}

@@ -93,12 +93,18 @@ func (c *collector) bindingsIn(in scope, b Binding) []Binding {
 	for _, name := range c.namesIn(b.Outer) {
 		named := Binding{b.Inner, *name.object, b.Method}
 		named.Inner.Path += name.path
-		if len(in) == 0 {
+		elements, isReplaced := c.throughList(named)
+		switch {
+		case isReplaced:
+		case len(in) == 0:
 			bindings = append(bindings, named)
-			continue
+		default:
+			for _, outer := range c.translate(named, in[0]) {
+				bindings = append(bindings, c.bindingsIn(in[1:], outer)...)
+			}
 		}
-		for _, outer := range c.translate(named, in[0]) {
-			bindings = append(bindings, c.bindingsIn(in[1:], outer)...)
+		for _, element := range elements {
+			bindings = append(bindings, c.bindingsIn(in, element)...)
 		}
 	}
 	return bindings

@@ -27,6 +27,12 @@ func (c *collector) objectOf(expr ast.Expr) *Object {
 			return extend(c.objectOf(expr.X), "["+index.ExactString()+"]", c.Info.TypeOf(expr))
 		}
 		return extend(c.objectOf(expr.X), "[]", c.Info.TypeOf(expr))
+	case *ast.SliceExpr:
+		if expr.Low == nil && expr.High == nil {
+			return extend(c.objectOf(expr.X), "", c.Info.TypeOf(expr))
+		}
+	case *ast.CompositeLit:
+		return c.listHolders[expr]
 	case *ast.StarExpr:
 		return c.objectOf(expr.X)
 	case *ast.UnaryExpr:

@@ -82,6 +82,7 @@ func (c *collector) survey(root ast.Node, owner *body) {
 				}
 			}
 		case *ast.CompositeLit:
+			c.noteList(node, owner)
 			for _, element := range node.Elts {
 				c.isHandedOn[ast.Unparen(element)] = true
 			}
