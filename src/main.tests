@@ -1193,3 +1193,19 @@ test "a helper's result that's kept in a list is reported by its place there" wi
     `func Check() { all := []*Fixture{warm(), warm()}; for _, f := range all { f.Measure() }; all[0].PowerOff() }`,
   ]) == ["Check: missing all[1].PowerOff after Measure"]
 }
+
+test "a loop's body runs where its iterator yields, and before its post statement" with scenarios {
+  check = each(
+    `func Check(f *Fixture) { for range powered(f) { f.Measure() } }`,
+    `func Check(f *Fixture) error { for x := range powered(f) { x.Measure(); return nil }; return nil }`,
+    `func Check(f *Fixture) { for n := 0; n < 3; f.PowerOff() { f.PowerOn(); f.Settle(); f.Measure(); n++ } }`,
+  )
+  expect faults_in([iterator, check]) == []
+}
+
+const iterator = """
+  func powered(f *Fixture) func(func(*Fixture) bool) \{
+    return func(yield func(*Fixture) bool) \{ f.PowerOn(); defer f.PowerOff(); f.Settle(); yield(f) }
+  }
+  func CheckByCall(f *Fixture) \{ powered(f)(func(x *Fixture) bool \{ x.Measure(); return true }) }
+  """
