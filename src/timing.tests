@@ -23,6 +23,8 @@ type Act =
   | helper(When, List<Act>, Value, is_crossed: Bool)
   | start(List<Act>, handed: Value, returned: Value, is_crossed: Bool)
   | subtest(List<Act>)
+  | counted_loop(inside: Value, post: Value)
+  | range_loop(iterator: List<Act>, inside: Value, is_crossed: Bool)
 
 data Made { fixture: Fixture, method: Text }
 
@@ -172,6 +174,27 @@ fn Writer.body(edit self, acts: [Act], first_work: Function, result: Value? = no
         subtest = @body(inside, @literal(Body {}))
         arguments = "\"\", func(t *testing.T) \{ {subtest.code}}"
         body.add(:now, "t.Run", Trace { calls: subtest.trace().to_end_of_test() }, arguments)
+      }
+      :counted_loop(inside, post) => {
+        first = @function(inside, work)
+        last = @function(post, work)
+        body.code.add(
+          "for n := 0; n < 1; ({last.code})({@arguments()}) \{ n++; {first.code}({@arguments()}) }; "
+        )
+        body.done = body.done.then(first.trace).then(last.trace)
+      }
+      :range_loop(iterator, inside, is_crossed) => {
+        looped = @function(inside, work)
+        helper = @helper_body(iterator, looped.trace, none, is_crossed)
+        name = "h{@declarations.size}"
+        yielding = "work := func({@parameters()}) \{ yield() }; _ = work"
+        @declarations.push(
+          "func {name}(t *testing.T, f, g *Fixture) func(func() bool) \{ return func(yield func() bool) \{ {yielding}; {helper.code}} }"
+        )
+        body.code.add(
+          "for range {name}(t, {@fixtures_for(is_crossed)}) \{ f.Name(); g.Name(); {looped.code}({@arguments()}) }; "
+        )
+        body.done = body.done.then(helper.trace())
       }
     }
   }
