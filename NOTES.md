@@ -68,6 +68,8 @@ Objects and calls:
   after the deferred calls, whichever helper registered it. The last one registered runs first.
 - A closure or a method value runs where it's called. One that's handed to a helper runs where that
   helper calls, defers or registers it, and counts for the caller that handed it over and for no other.
+- The third clause of a `for` runs after its body. The body of a loop over a helper's iterator is a closure
+  that's handed to the iterator. It's shown as `Check.loop`, and counts as a function in the totals.
 - A function that a helper returns runs where the caller calls, defers or registers it. If the helper
   has several `return`s, each one's function runs, in source order.
 - A local variable holds the function that it was last given. One that's given in a branch or a loop is

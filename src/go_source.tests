@@ -70,7 +70,10 @@ const varied: List<Str> = [
   `func ( s * S ) fx ( k ... int ) ( f * F ) { if f = s . F ; f == nil { f = & F { } ; s . F = f } ; return } ;`,
   `func or ( i I , s * S ) * S { for _ , f := range [ ] * S { s , s . n } { return f } ; return & S { F : i . On ( ) } } ;`,
   `func c ( s * S ) { f := s . fx ( 1 ) ; or ( f , s ) . fx ( ) . On ( ) ; ( * S ) . fx ( or ( nil , s ) ) . On ( ) } ;`,
-  `func d ( f * F ) * S { var s S ; t := new ( S ) ; t . F = s . fx ( ) ; s . n , s . F = t , t . On ( ) ; return & s }`,
+  `func d ( f * F ) * S { var s S ; t := new ( S ) ; t . F = s . fx ( ) ; s . n , s . F = t , t . On ( ) ; return & s } ;`,
+  `func seq ( y func ( * F ) bool ) { y ( & F { } ) } ; func e ( s * S ) { for f := range seq { s . F = f . On ( ) } } ;`,
+  `func g ( f * F , s * S ) { l := [ ] I { f , 2 : s . fx ( ) } ; for _ , i := range l [ : ] { h ( any ( i ) ) } ; h ( l [ 2 ] ) } ;`,
+  `func h ( x any ) { switch v := x . ( type ) { case * F , nil : h ( v ) ; case I : v . On ( ) ; default : } }`,
 ]
 
 test "code with mistakes in it is read as far as it goes" (position: u16) {

@@ -492,3 +492,14 @@ test "no rule can tell a helper's outline from all its calls" (helpers: List<Lis
     expect outcomes(rule, steps.map(calls => outline(calls))) == outcomes(rule, steps)
   }
 }
+
+test "a loop's body stays its function's own if it defers a call, or returns an object" {
+  iterator = `func twice(yield func(int) bool) { _ = yield(0) && yield(1) }`
+  expect spelled([`func a(f *Fixture) { for range twice { defer f.Off() }; f.On() }`, iterator])
+    == "f: On Off"
+  expect spelled([
+    `func a(f *Fixture) { f.On(); b(f).Off() }`,
+    `func b(f *Fixture) *Fixture { for range twice { return f }; return nil }`,
+    iterator,
+  ]) == "f: On Off"
+}

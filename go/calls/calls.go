@@ -77,6 +77,7 @@ type body struct {
 	resultNames  []ast.Expr
 	returns      []*ast.ReturnStmt
 	calls        []*ast.CallExpr
+	rangeLoops   []*ast.RangeStmt
 	branches     []stretch
 	changes      []assignment // those of its assignments that may last beyond it
 	joined       []int        // its variables that keep what a getter fetches
@@ -151,6 +152,32 @@ type collector struct {
 }
 
 func Collect(program *load.Program) Codebase {
+	surveyed(program).rewriteLoops() // It takes a survey to tell which, and the new source needs another.
+	c := surveyed(program)
+	c.keepResults()
+	c.joinResults()
+	c.joinLists()
+	for _, b := range c.bodies {
+		b.sites = c.sitesOf(b)
+	}
+	for _, b := range c.bodies {
+		if b.hasCleanups {
+			markCleanups(b)
+		}
+	}
+	for _, b := range c.bodies {
+		c.expand(b)
+	}
+	for _, b := range c.bodies {
+		file := c.Positions.File(b.block.Pos()).Name()
+		c.Functions = append(c.Functions, Function{b.name, file, b.exportedSteps(), c.nicknames(b)})
+		c.reportLimits(b, file)
+	}
+	return c.Codebase
+}
+
+// surveyed returns a collector that has looked through the source.
+func surveyed(program *load.Program) *collector {
 	c := &collector{
 		Program:         program,
 		variableIDs:     map[*types.Var]int{},
@@ -181,26 +208,8 @@ func Collect(program *load.Program) Codebase {
 	for _, file := range program.Files {
 		c.survey(file, nil)
 	}
-	c.keepResults()
-	c.joinResults()
-	c.joinLists()
-	for _, b := range c.bodies {
-		b.sites = c.sitesOf(b)
-	}
-	for _, b := range c.bodies {
-		if b.hasCleanups {
-			markCleanups(b)
-		}
-	}
-	for _, b := range c.bodies {
-		c.expand(b)
-	}
-	for _, b := range c.bodies {
-		file := c.Positions.File(b.block.Pos()).Name()
-		c.Functions = append(c.Functions, Function{b.name, file, b.exportedSteps(), c.nicknames(b)})
-		c.reportLimits(b, file)
-	}
-	return c.Codebase
+	c.flow = c.findFlow()
+	return c
 }
 
 func (c *collector) variableID(v *types.Var) int {

@@ -77,6 +77,12 @@ func (w *walker) walk(root ast.Node) {
 				names = append(names, name)
 			}
 			w.assignAll(names, node.Values)
+		case *ast.ForStmt:
+			for _, piece := range []ast.Node{node.Init, node.Cond, node.Body, node.Post} {
+				if piece != nil {
+					w.walk(piece)
+				}
+			}
 		case *ast.RangeStmt:
 			if node.Value == nil || !is[*types.Slice](w.Info.TypeOf(node.X)) {
 				return true

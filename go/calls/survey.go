@@ -100,6 +100,9 @@ func (c *collector) survey(root ast.Node, owner *body) {
 		case *ast.GoStmt:
 			c.keepers[node.Call] = nil
 		case *ast.RangeStmt:
+			if owner != nil {
+				owner.rangeLoops = append(owner.rangeLoops, node)
+			}
 			c.assign(node.Key, value{}, owner)
 			c.assign(node.Value, value{expr: node.X, isElement: true}, owner)
 			if _, isField := node.Value.(*ast.SelectorExpr); isField {
@@ -123,6 +126,9 @@ func (c *collector) addBody(node ast.Node, owner *body) *body {
 	case *ast.FuncLit:
 		name, header, block = "func", node.Type, node.Body
 		signature, _ = c.Info.TypeOf(node).(*types.Signature)
+		if !header.Func.IsValid() {
+			name = "loop"
+		}
 	}
 	if block == nil || signature == nil {
 		return nil

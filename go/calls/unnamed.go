@@ -22,7 +22,6 @@ type assignment struct {
 // From here on, it's just as if the source had those variables.
 func (c *collector) keepResults() {
 	written := c.assignedInOrder
-	c.flow = c.findFlow()
 	var others []ownedCall
 	for _, made := range c.calls {
 		if _, isSettled := c.keepers[made.call]; isSettled {
