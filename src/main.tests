@@ -1209,3 +1209,17 @@ const iterator = """
   }
   func CheckByCall(f *Fixture) \{ powered(f)(func(x *Fixture) bool \{ x.Measure(); return true }) }
   """
+
+test "a new fixture's calls don't count for the one that its variable had" with scenarios {
+  fresh = `func fresh() *Fixture { return &Fixture{} }`
+  unfinished = `f.PowerOn(); f.Settle(); f.Measure()`
+  expect faults_in([
+    fresh,
+    "func Check() \{ f := fresh(); {unfinished}; f = fresh(); {whole_check} }",
+  ]) == ["Check: missing f.PowerOff after Measure"]
+  expect faults_in([
+    fresh,
+    "func Check(f *Fixture) \{ {unfinished}; spare(f) }",
+    "func spare(f *Fixture) \{ f = fresh(); {whole_check} }",
+  ]) == ["Check: missing f.PowerOff after Measure"]
+}
