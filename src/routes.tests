@@ -280,3 +280,44 @@ test "a list that a helper returns keeps the calls that were made through it" {
     `for _, x := range all { x.On() }; return all }`,
   ]) == ["f: On Off"]
 }
+
+// What a check does with its variable f, and whether that surely gives it a new fixture. Each # is
+// a method.
+table Turn    | code: Str                            | is_new: Bool {
+  called      | `f.#()`                              | false
+  deferred    | `defer f.#()`                        | false
+  helped      | `func(x *Fixture) { x.#() }(f)`      | false
+  in_branch   | `if f != nil { f.#() }`              | false
+  handed_back | `f = same(f); f.#()`                 | false
+  fetched     | `f = s.left; f.#()`                  | false
+  defaulted   | `if f == nil { f = fresh() }; f.#()` | false
+  literal     | `f = &Fixture{}; f.#()`              | true
+  made        | `f = fresh(); f.#()`                 | true
+  redeclared  | `f, err# := open(); _ = err#; f.#()` | true
+  unfollowed  | `f = maker.NewFixture(); f.#()`      | true
+}
+
+test "calls through a variable are grouped by the fixture that it surely has" (
+  turns: [Turn; 6],
+  is_parameter: Bool,
+) {
+  var check = if is_parameter { "f *Fixture) \{ f.On()" } else { ") \{ f := s.left; f.On()" }
+  var declarations = "", expected: List<List<Text>> = [["On"]]
+  for n, turn in turns {
+    check.add("; {turn.code.replace("#", "M{n}")}")
+    declarations.add("func (*Fixture) M{n}() \{}\n")
+    if turn.is_new { expected.push([]) }
+    expected[expected.size - 1].push("M{n}")
+  }
+
+  codebase = snippets.codebase_of([
+    "func Check(s *Station, maker interface\{ NewFixture() *Fixture }, {check} }",
+    `func fresh() *Fixture { return new(Fixture) }; func same(f *Fixture) *Fixture { return f }`,
+    `func open() (f *Fixture, err error) { f = fresh(); return }`,
+    declarations,
+  ])
+  found = places.find(codebase)
+    .filter(place => place.function == 0 and place.object.type_name == "Fixture")
+    .map(place => place.calls.map(call => copy codebase.methods[call.method]).sorted())
+  expect found.sorted() == expected.map(methods => methods.sorted()).sorted()
+}
