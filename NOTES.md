@@ -38,7 +38,10 @@ Objects and calls:
 - An object is a variable or a helper's result, or a field or an element of one. A variable that's
   assigned just once, from another object, is a second name for it, and so is a field of a struct
   literal. Appending to a list doesn't join two objects.
-- A named result is a variable like any other. Converting an object to an interface gives the same object.
+- A pointer or an interface is a new variable from where the block that declares it gives it a new object,
+  unless that's made from the old one. That isn't so for a named result, after a closure has captured the
+  variable or its address has been taken, or in a function with a `goto`.
+- A named result that's assigned once is a second name. Converting an object to an interface gives the same object.
 - In a helper's type switch on a parameter, the clause that the argument's type takes gets the caller's object.
 - A function makes or declares a struct by a literal, `new`, `var` or a named result. Giving a field `nil`
   doesn't count as giving it. An assignment in a closure, or to the whole struct, counts but isn't joined.

@@ -321,3 +321,17 @@ test "calls through a variable are grouped by the fixture that it surely has" (
     .map(place => place.calls.map(call => copy codebase.methods[call.method]).sorted())
   expect found.sorted() == expected.map(methods => methods.sorted()).sorted()
 }
+
+test "a variable stays one object if an earlier name or a later run may see its new fixture" {
+  statements = each(
+    `defer func() { f.Off() }(); f = fresh(); f.On()`,
+    `p := &f; f = fresh(); f.On(); (*p).Off()`,
+    `for range 2 { f = fresh(); f.On() }; f.Off()`,
+    `if f == nil { goto end }; f = fresh(); f.On(); end: f.Off()`,
+    `f.On(); f = NewAround(f); f.Off()`,
+  )
+  expect calls_in([
+    "func Check(f *Fixture, NewAround func(*Fixture) *Fixture) \{ {statements} }",
+    `func fresh() *Fixture { return new(Fixture) }`,
+  ]) == ["f: On Off"]
+}

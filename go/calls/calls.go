@@ -152,7 +152,10 @@ type collector struct {
 }
 
 func Collect(program *load.Program) Codebase {
-	surveyed(program).rewriteLoops() // It takes a survey to tell which, and the new source needs another.
+	// It takes a survey to tell what to rewrite, and the rewritten source needs another.
+	draft := surveyed(program)
+	draft.splitVariables()
+	draft.rewriteLoops()
 	c := surveyed(program)
 	c.keepResults()
 	c.joinResults()
