@@ -16,7 +16,7 @@ pub data Variable {
 // as a number that stands for the call, a tab and the getter's name, as in ".7\tfx()".
 pub data Object { variable: Size, path: Text, type_name: Text }
 
-// One function's name for such a result, or for one that it keeps in a list.
+// One function's variable for such a result.
 pub data Nickname { object: Object, name: Text }
 
 pub data MethodCall { object: Object, method: Size }

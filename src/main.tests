@@ -1188,9 +1188,12 @@ test "a check may settle its fixtures as a list" with scenarios {
 }
 
 test "a helper's result that's kept in a list is reported by its place there" with scenarios {
+  list = `var all = []*Fixture{fresh(), fresh()}`
+  (outside, inside) = each((list, ""), ("", list))
   expect faults_in([
-    `func warm() *Fixture { f := &Fixture{}; f.PowerOn(); f.Settle(); return f }`,
-    `func Check() { all := []*Fixture{warm(), warm()}; for _, f := range all { f.Measure() }; all[0].PowerOff() }`,
+    "{outside}\nfunc Check() \{\n{inside}",
+    `for _, f := range all { f.PowerOn(); f.Settle(); f.Measure() }; all[0].PowerOff() }`,
+    `func fresh() *Fixture { return &Fixture{} }`,
   ]) == ["Check: missing all[1].PowerOff after Measure"]
 }
 

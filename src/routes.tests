@@ -259,7 +259,7 @@ test "a list's elements may be a helper's results" {
   expect calls_in([
     `func Check() { all := []*Fixture{cold(), cold()}; all[1].Settle(); for _, f := range all { f.Off() } }`,
     cold,
-  ]) == ["cold(): On Off", "cold(): On Settle Off"]
+  ]) == ["all[0]: On Off", "all[1]: On Settle Off"]
 }
 
 test "a list that's changed, cut or given itself isn't joined" {

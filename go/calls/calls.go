@@ -70,18 +70,17 @@ type Binding struct {
 
 // A body is a declared function or a function literal.
 type body struct {
-	id           int
-	name         string
-	block        *ast.BlockStmt
-	signature    *types.Signature
-	resultNames  []ast.Expr
-	returns      []*ast.ReturnStmt
-	calls        []*ast.CallExpr
-	rangeLoops   []*ast.RangeStmt
-	branches     []stretch
-	changes      []assignment // those of its assignments that may last beyond it
-	joined       []int        // its variables that keep what a getter fetches
-	elementNames []Nickname   // for the helpers' results that it keeps only in a list
+	id          int
+	name        string
+	block       *ast.BlockStmt
+	signature   *types.Signature
+	resultNames []ast.Expr
+	returns     []*ast.ReturnStmt
+	calls       []*ast.CallExpr
+	rangeLoops  []*ast.RangeStmt
+	branches    []stretch
+	changes     []assignment // those of its assignments that may last beyond it
+	joined      []int        // its variables that keep what a getter fetches
 
 	// What the walk of each function finds.
 	sites       []*site

@@ -262,9 +262,8 @@ func (c *collector) joined(object Object) Object {
 	return object
 }
 
-// nicknames lists a function's names for objects that otherwise go by a helper's name.
-func (c *collector) nicknames(b *body) []Nickname {
-	names := b.elementNames
+// nicknames lists a function's variables for objects that otherwise go by a getter's name.
+func (c *collector) nicknames(b *body) (names []Nickname) {
 	for _, id := range b.joined {
 		if object := c.joined(Object{Variable: id}); strings.Contains(object.Path, "\t") {
 			names = append(names, Nickname{object, c.Variables[id].Name})

@@ -114,8 +114,8 @@ func (c *collector) elementsOf(literal *ast.CompositeLit) (elements []part) {
 // nameElements has a helper's result go by its place in a list's variable, if it has no other name.
 func (c *collector) nameElements(l *list, name string) {
 	for _, p := range l.elements {
-		if object := c.underName(*p.object); name != "" && l.owner != nil && p.path != "[]" && c.isMadeUp(object) {
-			l.owner.elementNames = append(l.owner.elementNames, Nickname{object, name + p.path})
+		if object := c.underName(*p.object); name != "" && p.path != "[]" && object.Path == "" && c.isMadeUp(object) {
+			c.Variables[object.Variable].Name = name + p.path
 		}
 	}
 }
