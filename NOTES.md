@@ -1,6 +1,16 @@
 # Notes
 
 ## Open questions
+- Should a check be judged for a fixture that's three or more helpers down? It isn't, so that nobody has habits
+  about a logger's lock. But with methods of a line, a station and a bench that each hand the work down, a check
+  that never calls `l.down()` passes as clean, against rule 8. Judging it would bring more findings about plumbing.
+- Should `all[i].Settle()` count for every fixture in `all := []*Fixture{f, g}`? It does, as a loop needs and as
+  a branch would, though it may reach only one (rule 10). So do `all[i]` and `all[j]` count for each other, while
+  `all[0]` of a list from elsewhere doesn't get a loop's calls (rule 4).
+- Should a variable be a new object after `f = g`, as it is after `f = newFixture()`? It isn't, since `g` may be the
+  same fixture, and you settled that such a variable isn't joined. So `g`'s calls can hide what `f` lacked (rule 10).
+- Which of README.md's unjoined names matter to you? Each gives false findings (rule 4). The likeliest are a
+  `setup` method that does `b.fx = f`, a `Station{&Bench{f}}`, and powering off by `slices.Backward(all)`.
 - Should a line warn of a helper that's blamed for another object? It doesn't: blame has always gone by
   place, so after `selfTest(g)` a check's line for `f` has no ending. Rule 12 is read that way.
 - What if a helper in between, or an excused one, follows a habit only by a blamed helper's call? It keeps
