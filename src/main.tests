@@ -1093,8 +1093,8 @@ test "a bench doesn't settle a fixture that has been replaced" with scenarios {
 }
 
 // Returns the findings on these lines, each from its function's name on.
-fn faults_in(lines: [Str]) -> List<Text> {
-  result = run_beside(9, lenient, lines)
+fn faults_in(lines: [Str], options: Str = lenient) -> List<Text> {
+  result = run_beside(9, options, lines)
   expect result.stderr == ""
   result.stdout.lines()
     .filter(line => line.contains(": missing "))
@@ -1225,4 +1225,56 @@ test "a new fixture's calls don't count for the one that its variable had" with 
     "func Check(f *Fixture) \{ {unfinished}; spare(f) }",
     "func spare(f *Fixture) \{ f = fresh(); {whole_check} }",
   ]) == ["Check: missing f.PowerOff after Measure"]
+}
+
+const layered_line = """
+  {station}
+  type Line struct\{ station *Station }
+  func (l *Line) up() \{ l.station.up() }; func (l *Line) read() \{ l.station.read() }
+  func (l *Line) down() \{ l.station.down() }
+  func Good(l *Line) \{ l.up(); defer l.down(); l.read() }
+  """
+
+test "a leak is reported however many layers lie between a check and its fixture" with scenarios {
+  stdout = """
+    checks.go:12: Leak: missing l.station.bench.fx.PowerOff after Measure (through Line.read)
+      habit of Fixture: 11 supporting, 1 breaking (91%)
+      and 11 more
+
+    1 exception to 8 habits in 25 functions
+
+    """
+  expect run_beside(9, lenient, [layered_line, `func Leak(l *Line) { l.up(); l.read() }`])
+    == CommandResult { exit_code: 1, stdout }
+}
+
+test "so it is if the check also reaches the fixture down a recursion" with scenarios {
+  expect faults_in(
+    [
+      layered_line,
+      `func (b *Bench) poll(n int) { b.fx.Settle(); if n > 0 { b.poll(n - 1) } }`,
+      `func (s *Station) poll() { s.bench.poll(3) }; func (l *Line) poll() { l.station.poll() }`,
+      `func Patient(l *Line) { l.up(); defer l.down(); l.poll(); l.read() }`,
+      `func Leak(l *Line) { l.up(); l.poll(); l.read() }`,
+    ],
+    "--min-confidence 0.8",
+  ) == ["Leak: missing l.station.bench.fx.PowerOff after Measure (through Line.read)"]
+}
+
+test "a lock that's three layers down makes no habit of its own" with scenarios {
+  notes = List.filled_by(6, n => "func Note{n}(r *Rig) \{ r.hold(); r.free() }").join("\n")
+  expect faults_in([
+    `type Mutex struct{}; func (*Mutex) Lock() {}; func (*Mutex) Unlock() {}`,
+    `type Sink struct{ mu Mutex }; type Logger struct{ sink *Sink }; type Rig struct{ log *Logger }`,
+    `func (s *Sink) hold() { s.mu.Lock() }; func (s *Sink) free() { s.mu.Unlock() }`,
+    `func (l *Logger) hold() { l.sink.hold() }; func (l *Logger) free() { l.sink.free() }`,
+    `func (r *Rig) hold() { r.log.hold() }; func (r *Rig) free() { r.log.free() }`,
+    notes,
+    `func Stuck(r *Rig) { r.hold() }`,
+  ])
+    == [
+      "Stuck: missing r.log.sink.free after hold (through Rig.hold)",
+      "Stuck: missing r.log.free after hold (through Rig.hold)",
+      "Stuck: missing r.free after hold",
+    ]
 }
