@@ -5,7 +5,7 @@ import ./evidence { Survey }
 import ./letters { Letter, SmallSupport, Tenths, every_rule, follows }
 import ./mining
 import ./places
-import ./rules { Rule, Trigger }
+import ./rules { Rule }
 import ./snippets
 
 type Side = a | b
@@ -199,20 +199,12 @@ fn verdicts(rule: Rule, program: Program) -> Verdicts {
 fn mined(source: Str, support: SmallSupport, tenths: Tenths) -> Map<Rule, Verdicts> {
   codebase = snippets.codebase_of([source])
   survey = Survey(places.find(codebase))
-  codes: List<Size> = codebase.methods.map(name => Int(name[0]))
   names = survey.places.map(
     place => "{codebase.functions[place.function].name}.{codebase.variables[place.object.variable].name}"
   )
   Map.of(mining.mine(survey, codebase, letters.thresholds_of(support, tenths), 4), habit => {
-    trigger: Trigger = match habit.rule.trigger {
-      :together(all) => :together(all.map(method => codes[method]).sorted())
-      :before(method) => :before(codes[method])
-      :after(method) => :after(codes[method])
-      :between(first, second) => :between(codes[first], codes[second])
-    }
-
     (
-      Rule { expected: codes[habit.rule.expected], trigger },
+      letters.rule_in_letters(habit.rule, codebase),
       Verdicts {
         supporting: Map.of(
           habit.evidence.supporting(),

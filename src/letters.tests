@@ -5,7 +5,7 @@ import ./go_source { Codebase, Object, Variable }
 import ./habits { Habit, Thresholds }
 import ./mining
 import ./places { Place }
-import ./rules { Call, Method, Rule }
+import ./rules { Call, Method, Rule, Trigger }
 
 pub const power: Method = Int('p')
 pub const settle: Method = Int('s')
@@ -41,6 +41,19 @@ pub fn habits_of(
   }
 
   mining.mine(survey, codebase, thresholds, max_calls)
+}
+
+// Takes a rule that was mined from Go code whose methods are named by their letters.
+pub fn rule_in_letters(rule: Rule, codebase: Codebase) -> Rule {
+  codes: List<Size> = codebase.methods.map(name => Int(name[0]))
+  trigger: Trigger = match rule.trigger {
+    :together(all) => :together(all.map(method => codes[method]).sorted())
+    :before(method) => :before(codes[method])
+    :after(method) => :after(codes[method])
+    :between(first, second) => :between(codes[first], codes[second])
+  }
+
+  Rule { expected: codes[rule.expected], trigger }
 }
 
 pub type SmallSupport = Int where 1 <= it <= 3
