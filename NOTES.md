@@ -1,9 +1,6 @@
 # Notes
 
 ## Open questions
-- Should a check be judged for a fixture that's three or more helpers down? It isn't, so that nobody has habits
-  about a logger's lock. But with methods of a line, a station and a bench that each hand the work down, a check
-  that never calls `l.down()` passes as clean, against rule 8. Judging it would bring more findings about plumbing.
 - Should `all[i].Settle()` count for every fixture in `all := []*Fixture{f, g}`? It does, as a loop needs and as
   a branch would, though it may reach only one (rule 10). So do `all[i]` and `all[j]` count for each other, while
   `all[0]` of a list from elsewhere doesn't get a loop's calls (rule 4).
@@ -31,7 +28,8 @@
 6. If some of my code couldn't be understood, I'm told, and the run doesn't pass as clean.
 7. One caller's work never counts as present for another caller.
 8. A check that really leaves the fixture on is still reported, whether it's written with a cleanup, a
-   returned function or a wrapper.
+   returned function or a wrapper, and however many layers of helpers lie between, within the limits below
+   on recursion and on eight fields.
 9. Using a helper's result at once gives the same verdicts and counts as using it through a variable.
 10. A call on one object never counts as present for another.
 11. Running a blamed helper never takes away a check's support for a habit, unless the check then breaks
@@ -116,13 +114,14 @@ Who is counted:
   A helper that's excused stays so when calls are set aside.
 - Of several blamed helpers, the first to run is the first to make a call on that object. If one runs
   another, it's the outer one.
-- A function is counted only for the objects that it names, or that a helper within two levels names.
-  A call that's farther than that down a recursion is present, but makes no rule apply.
+- A function is counted for an object however many helpers down that's named. If that's over two levels, a call
+  that comes through recursion is present, but makes no rule apply. The function's other calls still do.
 
 Which rules are tried and shown:
-- A combination has to be frequent without the calls that come through recursion, and without those
-  that an object makes on itself of methods outside its API. Those still count as present. The API is
-  the methods that other code calls, and of those only the exported ones, if there are any.
+- A combination has to be frequent without objects that are named over two levels down, without the calls
+  that come through recursion, and without those that an object makes on itself of methods outside its API.
+  Those still count as present. The API is the methods that other code calls, and of those only the exported
+  ones, if there are any.
 - A rule isn't tried if one of its triggers makes the expected call itself.
 - A rule is dropped if another that expects the same call implies it, directly or by a chain of other
   rules, and has all its exceptions.

@@ -82,9 +82,8 @@ pub type Survey {
   positions: List<Map<Method, List<Size>>>,
   callers: List<List<PlaceId>>,
 
-  // An uncounted place that reaches its object through recursion. In a compiler, nearly every
-  // function has one for every global. Its calls are present for its callers, but trigger nothing.
-  pub readonly is_remote: List<Bool>,
+  // A place that makes only remote calls. It excuses nobody.
+  is_remote: List<Bool>,
 
   // Pairs of a caller and a function value that it only throws away.
   thrown_away: Set<(PlaceId, PlaceId)>,
@@ -105,8 +104,9 @@ pub fn Survey.new(take places: List<Place>) -> Survey {
     }
   }
 
-  is_remote =
-    places.map(place => not place.is_counted() and place.calls.any(call => call.is_via_recursion))
+  is_remote = places.map(
+    place => not place.calls.is_empty() and place.calls.all(call => place.is_remote(call))
+  )
   var thrown_away = Set<(PlaceId, PlaceId)>()
   for id, place in places {
     for helper in place.skipped.filter_map(call => call.helper) {
@@ -198,9 +198,7 @@ pub fn Survey.weigh(
   methods = rule.methods()
   var demands = Demands()
   for id in candidates {
-    if @may_have_demands(id, rule) {
-      @note_demands(edit demands, id, rule, @calls_of(id, methods))
-    }
+    @note_demands(edit demands, id, rule, @calls_of(id, methods))
   }
 
   fragments = @fragments(rule, demands)
@@ -210,9 +208,7 @@ pub fn Survey.weigh(
 
   // Setting calls aside is costly, and most rules are hopeless.
   hopeful = candidates.filter(id => not breaking.has(id) and @may_follow(id, rule))
-  if not thresholds.allow(hopeful.count(id => @places[id].is_counted()), breaking.size) {
-    return Evidence { verdicts: breaking }
-  }
+  if not thresholds.allow(hopeful.size, breaking.size) { return Evidence { verdicts: breaking } }
 
   blame = @blame(breaking.keys())
   left = blame.calls_left(@places, hopeful, id => @calls_of(id, methods))
@@ -227,15 +223,16 @@ fn Survey.blame(self, blamed: [PlaceId]) -> Blame {
   Blame { blamed: Set.of(blamed), at_fault }
 }
 
-fn Survey.may_have_demands(self, id: PlaceId, rule: Rule) -> Bool {
-  // Where nothing runs in parts, a gap is no concern of the function's helpers or callers.
+fn Survey.note_demands(
+  self,
+  edit demands: Demands,
+  id: PlaceId,
+  rule: Rule,
+  take calls: List<Call>,
+) {
   place = @places[id]
-  not @is_remote[id]
-    and (rule.trigger is not :between(_, _) or place.timings is not none or place.is_counted())
-}
-
-fn Survey.note_demands(self, edit demands: Demands, id: PlaceId, rule: Rule, calls: [Call]) {
-  found = demands_of(rule, @places[id], calls)
+  calls.retain(call => call.method == rule.expected or not place.is_remote(call))
+  found = demands_of(rule, place, calls)
   if found.is_empty() { _ = demands.swap_remove(id) } else { demands[id] = found }
 }
 
@@ -272,17 +269,18 @@ fn Survey.verdicts_on(
 }
 
 fn Survey.verdict_on(self, place: PlaceId, demands: Demands, fragments: Set<PlaceId>) -> Verdict? {
-  if not @places[place].is_counted() or @never_run.has(place) { return none }
+  if @never_run.has(place) { return none }
 
   all = try demands.get(place)
   is_fragment = fragments.has(place)
   own = all.filter(demand => {
     if is_fragment and demand.is_open { return false }
     helper = demand.source else return true
-    fragments.has(helper) or not (demands.has(helper) or @is_remote[helper])
+    not @places[helper].is_remote(demand.call)
+      and (fragments.has(helper) or not demands.has(helper))
   })
 
-  // A helper that isn't counted can't be blamed, but its caller still isn't an example to follow.
+  // A remote call gets nobody blamed, but its caller still isn't an example to follow.
   verdict = try judge(own)
   if verdict.follows == are_answered(all) { verdict } else { none }
 }
@@ -297,7 +295,7 @@ fn Survey.verdicts_apart(
   excused: Set<PlaceId>,
   left: CallsByPlace,
 ) -> Verdicts {
-  changed = candidates.filter(id => left.has(id) and @may_have_demands(id, rule))
+  changed = candidates.filter(id => left.has(id))
   for id in changed { @note_demands(edit demands, id, rule, left[id]) }
 
   broken = broken_in(demands)

@@ -73,7 +73,7 @@ test "a function doesn't excuse itself by calling itself" {
     == ("", "bad")
 }
 
-test "an object that's only named far below a function isn't counted there" {
+test "an object that's only named far below a function is judged there too" {
   expect weighed(:settle_between, [
     `func far(s *Station) { on3(s); read3(s) }`,
     `func near(s *Station) { on2(s); read3(s) }`,
@@ -81,7 +81,7 @@ test "an object that's only named far below a function isn't counted there" {
     `func on3(s *Station) { on2(s) }; func read3(s *Station) { read2(s) }`,
     `func on2(s *Station) { on1(s) }; func read2(s *Station) { read1(s) }`,
     `func on1(s *Station) { s.left.On() }; func read1(s *Station) { s.left.Measure() }`,
-  ]) == ("good", "near")
+  ]) == ("good", "far near")
 }
 
 test "a callback isn't blamed for what's done before it's handed the object" {

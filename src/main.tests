@@ -1244,7 +1244,7 @@ test "a leak is reported however many layers lie between a check and its fixture
     1 exception to 8 habits in 25 functions
 
     """
-  expect run_beside(9, lenient, [layered_line, `func Leak(l *Line) { l.up(); l.read() }`])
+  expect run_beside(9, "--examples 0", [layered_line, `func Leak(l *Line) { l.up(); l.read() }`])
     == CommandResult { exit_code: 1, stdout }
 }
 
@@ -1252,13 +1252,13 @@ test "so it is if the check also reaches the fixture down a recursion" with scen
   expect faults_in(
     [
       layered_line,
-      `func (b *Bench) poll(n int) { b.fx.Settle(); if n > 0 { b.poll(n - 1) } }`,
+      `func (b *Bench) poll(n int) { b.fx.Measure(); if n > 0 { b.poll(n - 1) } }`,
       `func (s *Station) poll() { s.bench.poll(3) }; func (l *Line) poll() { l.station.poll() }`,
-      `func Patient(l *Line) { l.up(); defer l.down(); l.poll(); l.read() }`,
-      `func Leak(l *Line) { l.up(); l.poll(); l.read() }`,
+      `func Patient(l *Line) { l.up(); defer l.down(); l.poll() }`,
+      `func Leak(l *Line) { l.up(); l.poll() }`,
     ],
     "--min-confidence 0.8",
-  ) == ["Leak: missing l.station.bench.fx.PowerOff after Measure (through Line.read)"]
+  ) == ["Leak: missing l.station.bench.fx.PowerOff after Settle (through Line.up)"]
 }
 
 test "a lock that's three layers down makes no habit of its own" with scenarios {

@@ -41,7 +41,7 @@ fn places_by_type(survey: Survey) -> Map<Text, List<PlaceId>> {
 
 // How the objects of one type are used.
 type Usage {
-  callers: Map<Method, Set<PlaceId>> = Map(),  // without the remote ones, to which no rule applies
+  callers: Map<Method, Set<PlaceId>> = Map(),  // leaving out remote calls
   knowing_callers: Map<Method, Set<PlaceId>> = Map(),
 
   // Pairs of a method and another that it calls on the same object.
@@ -75,10 +75,11 @@ fn is_knowing(call: Call, api: Set<Method>) -> Bool {
 fn Usage.of(survey: Survey, places: [PlaceId], api: Set<Method>) -> Usage {
   var usage = Usage {}
   for id in places {
-    for call in survey.places[id].calls {
-      if not survey.is_remote[id] { usage.callers.get_or_insert(call.method, Set()).add(id) }
+    place = survey.places[id]
+    for call in place.calls {
+      if not place.is_remote(call) { usage.callers.get_or_insert(call.method, Set()).add(id) }
       if call.within is some(outer) { usage.nested.add((outer, call.method)) }
-      if survey.places[id].is_counted() and is_knowing(call, api) {
+      if place.is_near() and is_knowing(call, api) {
         usage.knowing_callers.get_or_insert(call.method, Set()).add(id)
       }
     }

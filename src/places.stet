@@ -42,10 +42,14 @@ pub fn Place.summary(self, calls: [Call]) -> List<Call> {
 }
 
 // Everything that calls a logger ends up using the logger's lock, but that's no habit of theirs. So
-// a rule counts a function only for the objects that it or its nearest helpers name.
-const max_counted_distance = 2
+// rules are learned only from the objects that a function or its nearest helpers name.
+const max_near_distance = 2
 
-pub fn Place.is_counted(self) -> Bool { @distance <= max_counted_distance }
+pub fn Place.is_near(self) -> Bool { @distance <= max_near_distance }
+
+// Whether a call is far down a recursion. In a compiler, nearly every function makes such calls on
+// every global. They're present, but make no rule apply.
+pub fn Place.is_remote(self, call: Call) -> Bool { call.is_via_recursion and not @is_near() }
 
 pub fn find(codebase: Codebase) -> List<Place> {
   call_graph = graph.Graph.of(codebase.functions, (edges, function) => {
