@@ -1278,3 +1278,30 @@ test "a lock that's three layers down makes no habit of its own" with scenarios 
       "Stuck: missing r.free after hold",
     ]
 }
+
+const built_station = """
+  type Bench struct\{ fx *Fixture }; func (b *Bench) wait() \{ b.fx.Settle() }
+  type Station struct\{ bench *Bench }; func (s *Station) wait() \{ s.bench.wait() }
+  func newBench(f *Fixture) *Bench \{ return &Bench\{fx: f} }
+  func newStation(f *Fixture) *Station \{ return &Station\{bench: newBench(f)} }
+  """
+
+test "a bench keeps its fixture inside a station" with scenarios {
+  expect faults_in([
+    built_station,
+    `func Literal(f *Fixture) { s := Station{&Bench{f}}; f.PowerOn(); defer f.PowerOff(); s.wait(); f.Measure() }`,
+    `func Built(f *Fixture) { s := newStation(f); f.PowerOn(); defer f.PowerOff(); s.wait(); f.Measure() }`,
+    `func Other(f, g *Fixture) { s := newStation(g); f.PowerOn(); defer f.PowerOff(); g.PowerOn(); defer g.PowerOff(); s.wait(); f.Measure(); g.Measure() }`,
+  ]) == ["Other: missing f.Settle between PowerOn and Measure"]
+}
+
+test "a fixture that a constructor puts in a station and in its bench is one fixture"
+    with scenarios {
+  expect faults_in([
+    built_station,
+    `type Line struct{ fx *Fixture; *Station }`,
+    `func newLine() *Line { f := &Fixture{}; f.PowerOn(); return &Line{f, newStation(f)} }`,
+    `func Good() { l := newLine(); defer l.fx.PowerOff(); l.wait(); l.bench.fx.Measure() }`,
+    `func Leak() { l := newLine(); l.wait(); l.fx.Measure() }`,
+  ]) == ["Leak: missing l.fx.PowerOff after Measure"]
+}
