@@ -335,3 +335,59 @@ test "a variable stays one object if an earlier name or a later run may see its 
     `func fresh() *Fixture { return new(Fixture) }`,
   ]) == ["f: On Off"]
 }
+
+// A way to build a Nest# around X, which is a fixture or the nest below.
+table Nesting | code: Str         | declaration: Str {
+  literal     | `&Nest#{X}`       | ""
+  copied      | `&Nest#{*X}`      | ""
+  constructor | `new#(X)`         | `func new#(x *INNER) *Nest# { return &Nest#{INNER: x} }`
+  assigned    | `new#(X)`         | `func new#(x *INNER) *Nest# { var n Nest#; n.INNER = x; return &n }`
+  handed_back | `same(&Nest#{X})` | ""
+  whole       | `new#(given)`     | `func new#(given *Fixture) *Nest# { return &Nest#{X} }`
+  in_steps    | `new#(given)`     | `func new#(given *Fixture) *Nest# { x := X; n := Nest#{x}; return &n }`
+}
+
+// How Settle gets from the outermost nest N to the fixture, which is at PATH inside it.
+table Descent | code: Str {
+  spelled     | `NPATH.Settle()`
+  promoted    | `N.Settle()`
+  handed_down | `N.wait()`
+  from_inside | `N.waitInside()`
+  getter      | `N.get().Settle()`
+  as_work     | `with(N, (*Top).wait)`
+  boxed       | `func(x Settler) { x.Settle() }(N)`
+}
+
+test "a struct keeps its fixture inside any nest of others, however each is built" (
+  depth: Depth,
+  nestings: [Nesting; 8],
+  descent: Descent,
+  is_kept: Bool,
+) {
+  var source = "", built = "given", path = "", inner = "Fixture"
+  for n in 0..depth {
+    nesting = nestings[n]
+    (waiting, getting) = if n == 0 { ("Settle()", "") } else { ("wait()", ".get()") }
+    (holding, pointer) = if nesting is :copied { ("", "&") } else { ("*", "") }
+    declarations = """
+      type Nest# struct\{ {holding}INNER }; {nesting.declaration}
+      func (n *Nest#) wait() \{ n.INNER.{waiting} }
+      func (n *Nest#) get() *Fixture \{ return {if n == 0 { pointer } else { "" }}n.INNER{getting} }
+
+      """
+    source.add(declarations.replace("INNER", inner).replace("#", "{n}").replace("X", built))
+    built = nesting.code.replace("#", "{n}").replace("X", built)
+    (path, inner) = (".{inner}{path}", "Nest{n}")
+  }
+
+  (on_f, on_g) = (built.replace("given", "f"), built.replace("given", "g"))
+  (keeping, nest) = if is_kept { ("n := {on_f}", copy "n") } else { (copy "", "({on_f})") }
+  expect calls_in([
+    "func Check(f, g *Fixture) \{ f.On(); g.On(); {keeping}; other := {on_g}",
+    "{descent.code.replace("PATH", path).replace("N", nest)}; other.Off() }",
+    source,
+    "type Top = {inner}; func with(n *Top, work func(*Top)) \{ work(n) }",
+    `func (n *Nest0) waitInside() { n.wait() }; func same[T any](x *T) *T { return x }`,
+    other_types,
+  ]) == ["f: On Settle", "g: On Off"]
+}
