@@ -57,8 +57,9 @@ Objects and calls:
 - A field loses its object from an assignment of another to the end of that branch. So it does after a call
   of a helper that always makes that assignment, unless the call is deferred. A list is never lost that way.
 - A struct literal's fields are followed through constructors, getters and helpers that hand the struct
-  back, but not from inside a second struct. A constructor's returns have to agree on the field, apart from
-  those that give `nil` or an empty literal.
+  back, and inside other structs, to eight fields down. A constructor's returns have to agree on the field, apart
+  from those that give `nil` or an empty literal. An object that it makes and puts in several fields is shown by
+  the nearest.
 - A variable or a field that's assigned a helper's new result keeps it and gives it its name, even if it
   comes through other helpers or is a field of the result, as in `s.fx = settled(cold(t))`.
 - A getter whose every path gives one object, or makes it and stores it there, gives that object under the

@@ -23,7 +23,12 @@ pub data MethodCall { object: Object, method: Size }
 
 // What a helper knows as `inner` is what its caller knows as `outer`. That may hold for just one
 // method, since an interface's methods may come from different embedded objects.
-pub data Binding { inner: Object, outer: Object, method: Size? }
+pub data Binding {
+  inner: Object,
+  outer: Object,
+  method: Size?,
+  is_implied: Bool,  // The caller gets the object deep inside another, and doesn't name it by that.
+}
 
 // Both ends are included.
 pub data Range { first: Size, last: Size }

@@ -156,7 +156,8 @@ fn Finder.places_in(self, function: Size) -> Map<ObjectKey, Place> {
         if not methods.has(none) { calls.retain(call => methods.has(call.method)) }
         if calls.is_empty() { continue }
 
-        is_passed = helper.bindings.any(binding => binding.outer == object)
+        is_passed =
+          helper.bindings.any(binding => binding.outer == object and not binding.is_implied)
         distance = if is_passed { 0 } else { @places[id].distance + 1 }
         merge(edit found, Place { function, object, calls, distance }, step.is_skipped)
       }

@@ -503,3 +503,16 @@ test "a loop's body stays its function's own if it defers a call, or returns an 
     iterator,
   ]) == "f: On Off"
 }
+
+test "layers of constructors that each fill two fields don't multiply their parts" {
+  var source = ""
+  for n in 0..60 {
+    source.add("func h{n}(f *Fixture) *Node \{ return &Node\{h{n + 1}(f), h{n + 1}(f), f} }\n")
+  }
+
+  expect spelled([
+    `func a(f *Fixture) { n := h0(f); n.l.r.l.r.l.r.l.f.On(); n.l.r.l.r.l.r.l.r.f.Off() }`,
+    source,
+    `type Node struct{ l, r *Node; f *Fixture }; func h60(*Fixture) *Node { return nil }`,
+  ]) == "f: On; n.l.r.l.r.l.r.l.r.f: Off"
+}

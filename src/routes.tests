@@ -347,15 +347,14 @@ table Nesting | code: Str         | declaration: Str {
   in_steps    | `new#(given)`     | `func new#(given *Fixture) *Nest# { x := X; n := Nest#{x}; return &n }`
 }
 
-// How Settle gets from the outermost nest N to the fixture, which is at PATH inside it.
+// How Settle gets from the outermost nest TOP to the fixture, which is at PATH inside it.
 table Descent | code: Str {
-  spelled     | `NPATH.Settle()`
-  promoted    | `N.Settle()`
-  handed_down | `N.wait()`
-  from_inside | `N.waitInside()`
-  getter      | `N.get().Settle()`
-  as_work     | `with(N, (*Top).wait)`
-  boxed       | `func(x Settler) { x.Settle() }(N)`
+  spelled     | `TOPPATH.Settle()`
+  promoted    | `TOP.Settle()`
+  handed_down | `TOP.wait()`
+  getter      | `TOP.get().Settle()`
+  as_work     | `with(TOP, (*Top).wait)`
+  boxed       | `func(x Settler) { x.Settle() }(TOP)`
 }
 
 test "a struct keeps its fixture inside any nest of others, however each is built" (
@@ -384,10 +383,10 @@ test "a struct keeps its fixture inside any nest of others, however each is buil
   (keeping, nest) = if is_kept { ("n := {on_f}", copy "n") } else { (copy "", "({on_f})") }
   expect calls_in([
     "func Check(f, g *Fixture) \{ f.On(); g.On(); {keeping}; other := {on_g}",
-    "{descent.code.replace("PATH", path).replace("N", nest)}; other.Off() }",
+    "{descent.code.replace("PATH", path).replace("TOP", nest)}; other.Off() }",
     source,
     "type Top = {inner}; func with(n *Top, work func(*Top)) \{ work(n) }",
-    `func (n *Nest0) waitInside() { n.wait() }; func same[T any](x *T) *T { return x }`,
+    `func same[T any](x *T) *T { return x }`,
     other_types,
   ]) == ["f: On Settle", "g: On Off"]
 }

@@ -66,6 +66,7 @@ type HelperCall struct {
 type Binding struct {
 	Inner, Outer Object
 	Method       *int
+	IsImplied    bool
 }
 
 // A body is a declared function or a function literal.
@@ -121,8 +122,11 @@ type collector struct {
 	flow            *flow
 
 	// The parts that each struct gets by assignment, and where it has surely lost each of its parts.
-	assignedParts map[Object][]part
-	replaced      map[field][]stretch
+	assignedParts map[Object]*Object
+	replaced      map[Object][]stretch
+
+	// The fields of each object that may hold a part, or lead to one.
+	fieldNames map[Object][]string
 
 	// The variables that are made up for results, each with the names that the source has for it or its fields.
 	madeUpResults map[*types.Var][]part
@@ -146,6 +150,7 @@ type collector struct {
 	results    map[result]*Object
 	handedBack map[value]*Object
 	parts      map[value][]part
+	built      map[int]map[string]*Object
 	origins    map[result]origin
 	fetches    map[value]fetch
 }
@@ -191,8 +196,10 @@ func surveyed(program *load.Program) *collector {
 		isHandedOn:      map[ast.Expr]bool{},
 		isDeclaredZero:  map[*types.Var]bool{},
 		typeSwitches:    map[*types.Var][]*ast.TypeSwitchStmt{},
-		assignedParts:   map[Object][]part{},
-		replaced:        map[field][]stretch{},
+		assignedParts:   map[Object]*Object{},
+		replaced:        map[Object][]stretch{},
+		fieldNames:      map[Object][]string{},
+		built:           map[int]map[string]*Object{},
 		madeUpResults:   map[*types.Var][]part{},
 		listHolders:     map[*ast.CompositeLit]*Object{},
 		listsByVariable: map[int]*list{},

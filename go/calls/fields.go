@@ -4,7 +4,6 @@ import (
 	"go/ast"
 	"go/token"
 	"go/types"
-	"slices"
 )
 
 // A field is one field of an object, or with no path all of them, as *b = other gives.
@@ -30,6 +29,10 @@ func (c *collector) fieldGivenBy(a assignment) (field, bool) {
 		return field{}, false
 	}
 	return field{untyped(*holder), path}, true
+}
+
+func (f field) object() Object {
+	return Object{Variable: f.holder.Variable, Path: f.holder.Path + f.path}
 }
 
 func untyped(object Object) Object { return Object{Variable: object.Variable, Path: object.Path} }
@@ -95,9 +98,10 @@ func (r fieldReader) join(a assignment, b *body) bool {
 	}
 	object := r.namedIn(a, b)
 	if object != nil {
-		r.assignedParts[given.holder] = append(r.assignedParts[given.holder], part{given.path, object})
-		for i, s := range r.replaced[given] { // What a helper gave it first lasts until here.
-			r.replaced[given][i].to = min(s.to, a.target.Pos())
+		r.assignedParts[given.object()] = object
+		r.noteField(given.object())
+		for i, s := range r.replaced[given.object()] { // What a helper gave it first lasts until here.
+			r.replaced[given.object()][i].to = min(s.to, a.target.Pos())
 		}
 	}
 	return object != nil
@@ -116,7 +120,8 @@ func (c *collector) startsEmpty(f field, b *body) bool {
 	if call, ok := ast.Unparen(start.expr).(*ast.CallExpr); ok && !c.Info.Types[valueAt(call.Args, 0).expr].IsType() {
 		return false // new(other) makes a copy.
 	}
-	return !start.isElement && isBuilt(start.expr) && !hasPart(c.partsIn(start), f.path)
+	_, isGiven := c.builtInto(f.holder.Variable)[f.path]
+	return !start.isElement && isBuilt(start.expr) && !isGiven
 }
 
 // namedIn returns an assignment's object, unless that's a result that has no name but the target's.
@@ -147,19 +152,4 @@ func (c *collector) namedIn(a assignment, b *body) *Object {
 func (c *collector) isSettledFetch(v value, b *body) bool {
 	call, ok := ast.Unparen(v.expr).(*ast.CallExpr)
 	return ok && !v.isElement && c.bodyOf(call.Fun) != nil && c.fetchedBy(ownedCall{call, b}, v.index).isSettled
-}
-
-// afterAssignments takes the parts that a struct is built with, and returns those that it has at a position.
-func (c *collector) afterAssignments(parts []part, holder Object, at token.Pos) []part {
-	parts = slices.Clone(parts)
-	for _, p := range c.assignedParts[holder] {
-		if !hasPart(parts, p.path) { // A second name has it from the first.
-			parts = append(parts, p)
-		}
-	}
-	return slices.DeleteFunc(parts, func(p part) bool { return c.isReplaced(field{holder, p.path}, at) })
-}
-
-func hasPart(parts []part, path string) bool {
-	return slices.ContainsFunc(parts, func(p part) bool { return p.path == path })
 }

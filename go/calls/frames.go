@@ -28,7 +28,7 @@ func (f *frame) cover(step int) {
 
 // bind pairs a helper's objects with its caller's. The arguments and the receiver each have a scope.
 func (c *collector) bind(f *frame, t target, call *ast.CallExpr, in, receiverScope scope) {
-	for _, b := range append(c.inputs(t), c.outputs(call, f.body)...) {
+	for _, b := range append(c.inputs(t, max(call.Rparen, t.end)), c.outputs(call, f.body)...) {
 		if c.variables[b.Inner.Variable] == f.body.signature.Recv() {
 			f.bindings = append(f.bindings, c.bindingsIn(receiverScope, b)...)
 		} else {
@@ -87,11 +87,16 @@ func (c *collector) objectsIn(in scope, object Object, method *int) []Object {
 	return objects
 }
 
+func (b Binding) to(outer Object) Binding {
+	b.Outer = outer
+	return b
+}
+
 // bindingsIn takes a binding to an object of a scope, and returns the bindings to those outside it.
 func (c *collector) bindingsIn(in scope, b Binding) []Binding {
 	var bindings []Binding
 	for _, name := range c.namesIn(b.Outer) {
-		named := Binding{b.Inner, *name.object, b.Method}
+		named := b.to(*name.object)
 		named.Inner.Path += name.path
 		elements, isReplaced := c.throughList(named)
 		switch {
@@ -122,7 +127,7 @@ func (c *collector) translate(b Binding, f *frame) []Binding {
 		if link.Inner.Variable != b.Outer.Variable || b.Method != nil && link.Method != nil && *b.Method != *link.Method {
 			continue
 		}
-		next := Binding{b.Inner, link.Outer, cmp.Or(b.Method, link.Method)}
+		next := Binding{b.Inner, link.Outer, cmp.Or(b.Method, link.Method), b.IsImplied || link.IsImplied}
 		if rest, ok := cutPath(b.Outer.Path, link.Inner.Path); ok && len(link.Inner.Path) >= longest {
 			if len(link.Inner.Path) > longest { // A binding for a field wins over one for its struct.
 				whole, longest = nil, len(link.Inner.Path)

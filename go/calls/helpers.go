@@ -2,7 +2,9 @@ package calls
 
 import (
 	"go/ast"
+	"go/token"
 	"go/types"
+	"slices"
 	"strconv"
 )
 
@@ -32,8 +34,19 @@ func (c *collector) bodyNamed(fun ast.Expr) *body {
 	return nil
 }
 
-// inputs pairs a helper's receiver and parameters with the objects that a call passes for them.
-func (c *collector) inputs(t target) []Binding {
+// inputs returns a call's arguments, and the parts that those hold at a position.
+func (c *collector) inputs(t target, at token.Pos) []Binding {
+	bindings := c.arguments(t)
+	for _, b := range slices.Clone(bindings) {
+		for _, p := range c.partsUnder([]part{{b.Inner.Path, &b.Outer}}, at) {
+			bindings = append(bindings, Binding{Inner: Object{Variable: b.Inner.Variable, Path: p.path}, Outer: *p.object})
+		}
+	}
+	return bindings
+}
+
+// arguments pairs a helper's receiver and parameters with the objects that a call passes for them.
+func (c *collector) arguments(t target) []Binding {
 	var bindings []Binding
 	bind := func(v *types.Var, path string, outer *Object) {
 		if outer != nil {
@@ -62,7 +75,7 @@ func (c *collector) inputs(t target) []Binding {
 			} else {
 				bind(name, path, c.objectOf(arg))
 			}
-			for _, p := range c.partsOf(arg) {
+			for _, p := range c.partsOfTemporary(arg) {
 				bind(name, path+p.path, p.object)
 			}
 		}
@@ -88,7 +101,7 @@ func (c *collector) promotedBindings(parameter *types.Var, arg ast.Expr) []Bindi
 		isAnyPromoted = isAnyPromoted || len(path) > 1
 		if provider := c.fieldOf(arg, path[:len(path)-1]); provider != nil {
 			id := c.methodID(method.Name())
-			bindings = append(bindings, Binding{Object{Variable: c.variableID(parameter)}, *provider, &id})
+			bindings = append(bindings, Binding{Inner: Object{Variable: c.variableID(parameter)}, Outer: *provider, Method: &id})
 		}
 	}
 	if !isAnyPromoted {
@@ -102,8 +115,9 @@ type target struct {
 	body          *body
 	method        string
 	receiver      *Object
-	receiverParts []part
+	receiverParts []part // if the receiver is a temporary
 	args          []ast.Expr
+	end           token.Pos // of the expression that names it
 	isSpread      bool
 	isCleanup     bool // It's t.Cleanup.
 }
@@ -120,7 +134,7 @@ func (c *collector) argsOf(call *ast.CallExpr) []ast.Expr {
 
 func (c *collector) targetOf(call *ast.CallExpr) target {
 	args := c.argsOf(call)
-	t := target{body: c.bodyOf(call.Fun), args: args, isSpread: call.Ellipsis.IsValid()}
+	t := target{body: c.bodyOf(call.Fun), args: args, end: call.Fun.End(), isSpread: call.Ellipsis.IsValid()}
 	selector, _ := c.definitionOf(call.Fun).(*ast.SelectorExpr)
 	selection := c.Info.Selections[selector]
 	if selection == nil || selection.Kind() == types.FieldVal {
@@ -137,8 +151,8 @@ func (c *collector) targetOf(call *ast.CallExpr) target {
 		receiver, t.args = args[0], args[1:]
 	}
 	t.receiver = c.fieldOf(receiver, embedded)
-	if len(embedded) == 0 {
-		t.receiverParts = c.partsOf(receiver)
+	if t.receiver == nil {
+		t.receiverParts = c.partsInField(receiver, embedded)
 	}
 	return t
 }

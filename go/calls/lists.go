@@ -128,7 +128,7 @@ func (c *collector) throughList(b Binding) (bindings []Binding, isReplaced bool)
 		return nil, false
 	}
 	for _, p := range l.elements {
-		next := Binding{b.Inner, *p.object, b.Method}
+		next := b.to(*p.object)
 		if b.Outer.Path == "" {
 			next.Inner.Path += p.path
 		} else if rest, ok := cutPath(b.Outer.Path, p.path); !ok {

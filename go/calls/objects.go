@@ -77,24 +77,38 @@ func (c *collector) objectIn(v value, t types.Type) *Object {
 }
 
 // fieldOf follows a path of field numbers, which includes the embedded fields that code leaves out.
-func (c *collector) fieldOf(expr ast.Expr, path []int) *Object {
-	object, t := c.objectOf(expr), c.Info.TypeOf(expr)
-	for depth, index := range path {
+func (c *collector) fieldOf(expr ast.Expr, indexes []int) *Object {
+	path, t := spellFields(c.Info.TypeOf(expr), indexes)
+	if t == nil {
+		return nil
+	}
+	starts := []part{{"", c.objectOf(expr)}}
+	if starts[0].object == nil {
+		starts = c.partsBuilt(value{expr: expr})
+	}
+	for _, p := range starts {
+		if rest, ok := cutPath(path, p.path); ok && p.object != nil {
+			object := c.follow(*p.object, rest, expr.End())
+			object.TypeName = cmp.Or(object.TypeName, typeName(t))
+			return &object
+		}
+	}
+	return nil
+}
+
+// spellFields returns the path that some field numbers take through a type, and the last one's type if it has one.
+func spellFields(t types.Type, indexes []int) (path string, _ types.Type) {
+	for _, index := range indexes {
 		if t == nil {
-			return nil
+			break
 		}
 		fields, ok := pointee(t).Underlying().(*types.Struct)
 		if !ok || index >= fields.NumFields() {
-			return nil
+			return "", nil
 		}
-		t = fields.Field(index).Type()
-		name := "." + fields.Field(index).Name()
-		object = extend(object, name, t)
-		if depth == 0 {
-			object = cmp.Or(c.partNamed(expr, name), object)
-		}
+		path, t = path+"."+fields.Field(index).Name(), fields.Field(index).Type()
 	}
-	return object
+	return path, t
 }
 
 func extend(object *Object, path string, t types.Type) *Object {

@@ -7,7 +7,8 @@ import (
 	"strings"
 )
 
-// A part is an object that a struct literal puts in one of its fields, or an assignment that stands for one.
+// A part is an object that a struct holds, with the path of fields that leads to it. Its object is nil if it has
+// no name but that path.
 type part struct {
 	path   string
 	object *Object
@@ -17,34 +18,24 @@ func (p part) isSameAs(other part) bool {
 	return p.path == other.path && isSame(p.object, other.object)
 }
 
-// partsOf lists the parts of a struct literal, or of a variable or a call that only ever gives one.
-func (c *collector) partsOf(expr ast.Expr) []part { return c.partsIn(value{expr: expr}) }
-
-func (c *collector) partsIn(v value) []part {
-	v.expr = c.unboxed(v.expr)
-	parts := c.partsBuilt(v)
-	if _, isCall := v.expr.(*ast.CallExpr); isCall || c.nameIn(v.expr) != nil {
-		if holder := c.objectIn(v, nil); holder != nil {
-			return c.afterAssignments(parts, untyped(*holder), v.expr.End())
-		}
-	}
-	return parts
-}
-
+// partsBuilt lists the parts that a literal or a constructor gives a struct. It goes on into the structs that have no
+// name of their own, while the others keep their parts themselves.
 func (c *collector) partsBuilt(v value) []part {
+	v.expr = c.unboxed(v.expr)
 	if parts, known := c.parts[v]; known || v.isElement {
 		return parts
 	}
 	c.parts[v] = nil // A literal that's built from its own fields ends the search.
 	var parts []part
-	switch expr := ast.Unparen(v.expr).(type) {
-	case *ast.Ident, *ast.SelectorExpr:
-		variable, _ := c.Info.ObjectOf(c.nameIn(expr)).(*types.Var)
-		parts = c.partsIn(c.onlyValue(variable))
+	switch expr := v.expr.(type) {
 	case *ast.UnaryExpr:
-		parts = c.partsOf(expr.X)
+		parts = c.partsBuilt(value{expr: expr.X})
 	case *ast.StarExpr:
-		parts = c.partsOf(expr.X)
+		parts = c.partsBuilt(value{expr: expr.X})
+	case *ast.SelectorExpr:
+		if selection := c.Info.Selections[expr]; selection != nil && selection.Kind() == types.FieldVal {
+			parts = c.partsInField(expr.X, selection.Index())
+		}
 	case *ast.CompositeLit:
 		parts = c.partsOfLiteral(expr)
 	case *ast.CallExpr:
@@ -52,6 +43,25 @@ func (c *collector) partsBuilt(v value) []part {
 	}
 	c.parts[v] = slices.Clip(parts)
 	return c.parts[v]
+}
+
+// partsOfTemporary is like partsBuilt, but gives nothing for a struct that's an object.
+func (c *collector) partsOfTemporary(expr ast.Expr) []part {
+	if c.objectOf(expr) != nil {
+		return nil
+	}
+	return c.partsBuilt(value{expr: expr})
+}
+
+// partsInField lists the parts of what some field numbers lead to, in a struct that isn't an object.
+func (c *collector) partsInField(expr ast.Expr, indexes []int) (parts []part) {
+	path, _ := spellFields(c.Info.TypeOf(expr), indexes)
+	for _, p := range c.partsOfTemporary(expr) {
+		if rest, ok := cutPath(p.path, path); ok && rest != "" {
+			parts = append(parts, part{rest, p.object})
+		}
+	}
+	return parts
 }
 
 func (c *collector) partsOfLiteral(literal *ast.CompositeLit) []part {
@@ -73,6 +83,9 @@ func (c *collector) partsOfLiteral(literal *ast.CompositeLit) []part {
 		}
 		if name != "" && !c.Info.Types[element].IsNil() {
 			parts = append(parts, part{"." + name, c.objectOf(element)})
+			for _, p := range c.partsOfTemporary(element) {
+				parts = append(parts, part{"." + name + p.path, p.object})
+			}
 		}
 	}
 	return parts
@@ -92,14 +105,6 @@ func (c *collector) partsOfResult(call *ast.CallExpr, index int) []part {
 		}
 		parts = slices.DeleteFunc(parts, func(p part) bool { return !slices.ContainsFunc(given, p.isSameAs) })
 	}
-	if object := c.alwaysReturned(result{b, index}); object != nil { // One that's handed back keeps its parts.
-		for _, input := range c.inputs(c.targetOf(call)) {
-			rest, isInside := cutPath(input.Inner.Path, object.Path)
-			if input.Inner.Variable == object.Variable && isInside && strings.HasPrefix(rest, ".") {
-				parts = append(parts, part{rest, &input.Outer})
-			}
-		}
-	}
 	return parts
 }
 
@@ -109,34 +114,64 @@ func isEmptyLiteral(v value) bool {
 	return ok && len(literal.Elts) == 0
 }
 
-// partsReturned lists the parts of what one return statement gives, by the caller's names for them.
+// partsReturned lists the parts of what one return statement gives, by the caller's names for them. An object that
+// the helper made goes by one path in the result, however many lead to it.
 func (c *collector) partsReturned(call *ast.CallExpr, r result, returned value) (parts []part) {
-	for _, p := range c.partsIn(returned) {
+	all := append([]part{{"", c.objectIn(returned, nil)}}, c.partsIn(returned)...)
+	homes := homesOf(all)
+	keeper := c.newResult(call, r.index)
+	isNamed := map[string]bool{}
+	for _, p := range all[1:] {
+		if slices.ContainsFunc(pathsTo(p.path), func(path string) bool { return isNamed[path] }) {
+			continue
+		}
 		object := c.knownToCaller(call, r.body, p.object)
-		if rest, ok := c.pathWithin(returned, p); ok && object == nil {
-			if keeper := c.newResult(call, r.index); keeper != nil {
-				object = &Object{keeper.Variable, keeper.Path + rest, p.object.TypeName}
+		if object == nil && p.object != nil && keeper != nil {
+			if path, _ := homes.pathOf(*p.object); path != p.path {
+				object = &Object{keeper.Variable, keeper.Path + path, p.object.TypeName}
 			}
 		}
-		parts = append(parts, part{p.path, object})
+		parts, isNamed[p.path] = append(parts, part{p.path, object}), object != nil
+	}
+
+	// A temporary that the helper is passed keeps its parts.
+	for _, input := range c.arguments(c.targetOf(call)) {
+		if home, isInside := homes.pathOf(input.Inner); isInside && strings.HasPrefix(input.Inner.Path, ".") && !isNamed[home] {
+			parts = append(parts, part{home, &input.Outer})
+		}
 	}
 	return parts
 }
 
-// pathWithin returns where a part's object is, if that's in the struct itself, as after b.fx = b.spare.
-func (c *collector) pathWithin(whole value, p part) (string, bool) {
-	holder := c.objectIn(whole, nil)
-	if holder == nil || p.object == nil || p.object.Variable != holder.Variable {
-		return "", false
-	}
-	return cutPath(p.object.Path, holder.Path)
-}
+// homes has the first path that leads to each of a struct's parts.
+type homes map[Object]string
 
-func (c *collector) partNamed(expr ast.Expr, path string) *Object {
-	for _, p := range c.partsOf(expr) {
-		if p.path == path {
-			return p.object
+func homesOf(parts []part) homes {
+	h := homes{}
+	for _, p := range slices.Backward(parts) {
+		if p.object != nil {
+			h[untyped(*p.object)] = p.path
 		}
 	}
-	return nil
+	return h
+}
+
+// pathOf goes by way of the outermost part that an object is inside, as b.spare is inside b.
+func (h homes) pathOf(object Object) (_ string, isInside bool) {
+	for _, path := range append(pathsTo(object.Path), object.Path) {
+		if home, ok := h[Object{Variable: object.Variable, Path: path}]; ok {
+			return home + object.Path[len(path):], true
+		}
+	}
+	return "", false
+}
+
+// pathsTo lists the paths that a path leads through, from the empty one. It leaves out the path itself.
+func pathsTo(path string) (paths []string) {
+	for at := range len(path) {
+		if path[at] == '.' || path[at] == '[' {
+			paths = append(paths, path[:at])
+		}
+	}
+	return paths
 }

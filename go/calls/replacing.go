@@ -12,8 +12,12 @@ type stretch struct{ from, to token.Pos }
 
 func (s stretch) has(at token.Pos) bool { return s.from <= at && at <= s.to }
 
-func (c *collector) isReplaced(f field, at token.Pos) bool {
-	return slices.ContainsFunc(c.replaced[f], func(s stretch) bool { return s.has(at) })
+// isReplaced reports whether a field has lost its object, or any field on the way to it has.
+func (c *collector) isReplaced(field Object, at token.Pos) bool {
+	return slices.ContainsFunc(append(pathsTo(field.Path), field.Path), func(path string) bool {
+		replaced := c.replaced[Object{Variable: field.Variable, Path: path}]
+		return slices.ContainsFunc(replaced, func(s stretch) bool { return s.has(at) })
+	})
 }
 
 // A setting is a field of a function's input that it always gives another object, which may have no name.
@@ -33,7 +37,7 @@ func (r fieldReader) replaceByAssignment(a assignment, b *body) {
 		object = nil // It's new, and the field would only be its keeper.
 	}
 	if !isSame(object, r.objectOf(a.target)) {
-		r.replaced[given] = append(r.replaced[given], stretch{a.target.Pos(), a.target.End()})
+		r.replaced[given.object()] = append(r.replaced[given.object()], stretch{a.target.Pos(), a.target.End()})
 		r.replace(setting{given, object}, a.end(), b)
 	}
 }
@@ -56,7 +60,7 @@ func isSame(a, b *Object) bool { return a != nil && b != nil && untyped(*a) == u
 // replace notes a setting that's done at a position, for the rest of its branch and for the callers.
 func (r fieldReader) replace(s setting, at token.Pos, b *body) {
 	end := b.endOfBranch(at)
-	r.replaced[s.field] = append(r.replaced[s.field], stretch{at, end})
+	r.replaced[s.field.object()] = append(r.replaced[s.field.object()], stretch{at, end})
 
 	v := r.variables[s.holder.Variable]
 	isCallers := s.holder.Path == "" && b.takes(v) && is[*types.Pointer](v.Type()) && len(r.assignments[v]) == 1

@@ -81,13 +81,14 @@ func (c *collector) knownToCaller(call *ast.CallExpr, b *body, object *Object) *
 	}
 	var known *Object
 	longest := -1 // A binding for a field wins over one for its struct.
-	for _, input := range c.inputs(c.targetOf(call)) {
+	for _, input := range c.arguments(c.targetOf(call)) {
 		path := input.Inner.Path
 		if input.Inner.Variable != object.Variable || strings.HasPrefix(path, "[]") { // That may be any of several.
 			continue
 		}
 		if rest, ok := cutPath(object.Path, path); ok && len(path) > longest {
-			known, longest = &Object{input.Outer.Variable, input.Outer.Path + rest, object.TypeName}, len(path)
+			outer := c.follow(input.Outer, rest, call.Rparen)
+			known, longest = &Object{outer.Variable, outer.Path, object.TypeName}, len(path)
 		}
 	}
 	return known
@@ -107,8 +108,8 @@ func (c *collector) outputs(call *ast.CallExpr, b *body) []Binding {
 		for _, v := range c.returned(b, index) {
 			parts := []part{{"", c.objectIn(v, nil)}}
 			for _, p := range c.partsIn(v) {
-				// Otherwise it's one of the inputs, or is bound along with its struct.
-				if _, isWithin := c.pathWithin(v, p); !isWithin && c.partNamed(c.keepers[call][index], p.path) == nil {
+				// Otherwise it's one of the inputs, or goes by another path.
+				if c.follow(*outer, p.path, call.End()) == (Object{Variable: outer.Variable, Path: outer.Path + p.path}) {
 					parts = append(parts, p)
 				}
 			}
@@ -117,7 +118,7 @@ func (c *collector) outputs(call *ast.CallExpr, b *body) []Binding {
 					continue
 				}
 				for _, named := range c.namesIn(*p.object) {
-					binding := Binding{Inner: *named.object, Outer: *outer}
+					binding := Binding{Inner: *named.object, Outer: *outer, IsImplied: len(pathsTo(p.path)) > 1}
 					if path := p.path + named.path; path != "" {
 						binding.Outer = Object{outer.Variable, outer.Path + path, named.object.TypeName}
 					}

@@ -55,6 +55,7 @@ func (c *collector) forgetAnswers() {
 	clear(c.results)
 	clear(c.handedBack)
 	clear(c.parts)
+	clear(c.built)
 	clear(c.origins)
 	clear(c.fetches)
 }
