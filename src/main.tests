@@ -1305,3 +1305,35 @@ test "a fixture that a constructor puts in a station and in its bench is one fix
     `func Leak() { l := newLine(); l.wait(); l.fx.Measure() }`,
   ]) == ["Leak: missing l.fx.PowerOff after Measure"]
 }
+
+const set_up_bench = """
+  type Bench struct\{ fx *Fixture }
+  func (b *Bench) wait() \{ b.fx.Settle() }; func (b *Bench) done() \{ b.fx.PowerOff() }
+  func (b *Bench) attach(f *Fixture) \{ b.fx = f }
+  func open() (*Fixture, error) \{ return &Fixture\{}, nil }
+  func (b *Bench) setup() error \{ f, err := open(); if err != nil \{ return err }; f.PowerOn(); b.fx = f; return nil }
+  func Good(b *Bench) \{ b.setup(); defer b.done(); b.wait(); b.fx.Measure() }
+  """
+
+test "a setup method may open a fixture and put it in its bench" with scenarios {
+  expect faults_in([set_up_bench]) == []
+  expect faults_in([
+    set_up_bench,
+    `func Hasty(b *Bench) { b.setup(); defer b.done(); b.fx.Measure() }`,
+    `func Again(b *Bench) { b.setup(); b.wait(); b.fx.Measure(); Good(b) }`,
+  ])
+    == [
+      "Hasty: missing b.fx.Settle between PowerOn and Measure",
+      "Again: missing b.fx.PowerOff after Measure",
+    ]
+}
+
+test "a fixture is its bench's from where it's assigned or attached, and not before"
+    with scenarios {
+  expect faults_in([
+    set_up_bench,
+    `func Given(b *Bench, f *Fixture) { b.fx = f; f.PowerOn(); defer f.PowerOff(); b.wait(); f.Measure() }`,
+    `func Attached(f *Fixture) { var b Bench; b.attach(f); f.PowerOn(); defer f.PowerOff(); b.wait(); f.Measure() }`,
+    `func Late(b *Bench, f *Fixture) { f.PowerOn(); b.fx.PowerOn(); b.wait(); b.fx.Measure(); b.fx.PowerOff(); b.attach(f); f.Measure(); f.PowerOff() }`,
+  ]) == ["Late: missing f.Settle between PowerOn and Measure"]
+}
