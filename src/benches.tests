@@ -1,0 +1,152 @@
+// Draws a check whose bench is given one fixture after another, and works out from Go's own rules
+// which fixture each call goes to. The miner has to group the calls in just that way.
+import ./places
+import ./snippets
+
+// How the check comes by its bench b, and whether that starts with the fixture f.
+table Origin  | code: Str                                  | has_f: Bool {
+  parameter   | `b := s.bench`                             | false
+  global      | `b := std`                                 | false
+  unfollowed  | `b := s.in.Bench()`                        | false
+  chosen      | `b := s.bench; if f == nil { b = std }`    | false
+  constructor | `b := build(f)`                            | true
+  literal     | `b := &Bench{f}`                           | true
+  nested      | `r := Rack{bench: build(f)}; b := r.bench` | true
+}
+
+// How the method # is called on the bench's fixture: which fixture is that, the one that it has now
+// or the one that it has when the function returns?
+table Use       | code: Str                               | is_late: Bool {
+  direct        | `b.fx.#()`                              | false
+  method        | `b.use#()`                              | false
+  through_rack  | `(&Rack{bench: b}).use#()`              | false
+  getter        | `b.get().#()`                           | false
+  closure       | `func() { b.use#() }()`                 | false
+  work          | `with(b, (*Bench).use#)`                | false
+  bound_early   | `defer b.fx.#()`                        | false
+  kept          | `x# := b.fx; defer func() { x#.#() }()` | false
+  deferred      | `defer b.use#()`                        | true
+  late_closure  | `defer func() { b.fx.#() }()`           | true
+  late_variable | `w# := func() { b.use#() }; defer w#()` | true
+  late_value    | `w# := b.use#; defer w#()`              | true
+}
+
+type Side = f | g
+
+// How the bench is given the fixture X, and whether that lasts.
+table Gift | code: Str                             | lasts: Bool {
+  assigned | `b.fx = X`                            | true
+  attached | `b.attach(X)`                         | true
+  checked  | `_ = b.attachOrFail(X)`               | true
+  mounted  | `(&Rack{bench: b}).attach(X)`         | true
+  closure  | `func(x *Fixture) { b.attach(x) }(X)` | true
+  by_value | `b.attachToCopy(X)`                   | false
+}
+
+// How the bench is given a new fixture, on which the method # has been called.
+table Setup | code: Str {
+  method    | `b.setup#()`
+  tested    | `if b.setup#() != nil { panic(0) }`
+  layered   | `(&Rack{bench: b}).setup#()`
+  returned  | `_ = b.open#().On()`
+  passed    | `b.attach(fresh#())`
+}
+
+type Act = use(Use) | give(Gift, Side) | set_up(Setup)
+
+const common = """
+  type Bench struct\{ fx *Fixture }; var std *Bench
+  type Rack struct\{ bench *Bench; in interface\{ Bench() *Bench } }
+  func build(f *Fixture) *Bench \{ return &Bench\{f} }
+  func with(b *Bench, work func(*Bench)) \{ work(b) }
+  func (b *Bench) get() *Fixture \{ return b.fx }
+  func (b *Bench) attach(x *Fixture) \{ b.fx = x }
+  func (b *Bench) attachOrFail(x *Fixture) error \{ if x == b.fx \{ return x.On() }; b.fx = x; return nil }
+  func (b Bench) attachToCopy(x *Fixture) \{ b.fx = x }
+  func (r Rack) attach(x *Fixture) \{ r.bench.attach(x) }
+  """
+
+const for_each_act = """
+  func (*Fixture) #() \{}
+  func (b *Bench) use#() \{ b.fx.#() }
+  func (r *Rack) use#() \{ r.bench.use#() }
+  func fresh#() *Fixture \{ x := new(Fixture); x.#(); return x }
+  func (b *Bench) open#() *Fixture \{ x := fresh#(); b.fx = x; return x }
+  func (b *Bench) setup#() error \{ x := new(Fixture); if err := x.On(); err != nil \{ return err }; x.#(); b.fx = x; return nil }
+  func (r *Rack) setup#() \{ r.bench.setup#() }
+
+  """
+
+// A fixture that a setup makes goes by the number of that act.
+type Fixture = given(Side) | first | made(Size)
+
+// What really happens.
+data Run { held: Fixture, calls: Map<Fixture, List<Text>>, declarations: Text = "" }
+
+fn Run.call(edit self, fixture: Fixture, method: Str) {
+  @calls.get_or_insert(fixture, []).push(method)
+}
+
+// Returns the statements of a function that does these acts, which are numbered from `first`.
+fn Run.function(edit self, acts: [Act], first: Size) -> Text {
+  var code = "", late = List<Text>(), has_assigned = false
+  for at, act in acts {
+    method = "M{first + at}"
+    @declarations.add(for_each_act.replace("#", method))
+    match act {
+      :use(use) => {
+        code.add("{use.code.replace("#", method)}; ")
+        if use.is_late { late.push(method) } else { @call(@held, method) }
+      }
+
+      // A field that one function assigns twice isn't joined.
+      :give(gift, side) => if not (gift is :assigned and has_assigned) {
+        code.add("{gift.code.replace("X", side.name)}; ")
+        if gift is :assigned { has_assigned = true }
+        if gift.lasts { @held = :given(side) }
+      }
+      :set_up(setup) => {
+        code.add("{setup.code.replace("#", method)}; ")
+        @held = :made(first + at)
+        @call(@held, method)
+      }
+    }
+  }
+
+  for method in late { @call(@held, method) }
+  code
+}
+
+// The methods that the miner has the check call on each of its fixtures.
+fn seen(lines: [Str]) -> List<List<Text>> {
+  codebase = snippets.codebase_of(lines)
+  places.find(codebase)
+    .filter(place => place.function == 0 and place.object.type_name == "Fixture")
+    .map(place => place.calls.map(call => copy codebase.methods[call.method]))
+    .map(methods => methods.filter(method => method != "On").sorted())
+    .filter(methods => not methods.is_empty())
+    .sorted()
+}
+
+test "a call through a field counts for the fixture that's in it by then, and for no other" (
+  origin: Origin,
+  in_helper: [Act; 3],
+  in_check: [Act; 5],
+) {
+  var run = Run {
+    held: if origin.has_f { :given(:f) } else { :first },
+    calls: Map.of_pairs([(:given(:f), ["Settle"]), (:given(:g), ["Off"])]),
+  }
+
+  helper = run.function(in_helper, 0)
+
+  // A fixture that the helper makes, and doesn't leave in the bench, is no concern of the check's.
+  run.calls.retain((fixture, _) => fixture is not :made(_) or fixture == run.held)
+  check = run.function(in_check, in_helper.size)
+  expect seen([
+    "func Check(f, g *Fixture, s *Rack) \{ f.Settle(); g.Off(); {origin.code}; helper(b, f, g); {check} }",
+    "func helper(b *Bench, f, g *Fixture) \{ {helper} }",
+    common,
+    run.declarations,
+  ]) == run.calls.values().map(methods => methods.sorted()).sorted()
+}
