@@ -51,11 +51,20 @@ Objects and calls:
   variable or its address has been taken, or in a function with a `goto`.
 - A named result that's assigned once is a second name. Converting an object to an interface gives the same object.
 - In a helper's type switch on a parameter, the clause that the argument's type takes gets the caller's object.
-- A function makes or declares a struct by a literal, `new`, `var` or a named result. Giving a field `nil`
-  doesn't count as giving it. An assignment in a closure, or to the whole struct, counts but isn't joined.
-- What a getter gives counts as a named object there, if the source settles that it's always the same one.
-- A field loses its object from an assignment of another to the end of that branch. So it does after a call
-  of a helper that always makes that assignment, unless the call is deferred. A list is never lost that way.
+- Giving a field `nil` doesn't count as assigning it. A closure's assignment counts for the function around it too,
+  and a declared helper's doesn't, so each `b.attach(f)` is joined. An assignment to the whole struct isn't joined.
+- A field that has no known object takes one that a branch gives it, unless the branch returns. If two branches give
+  it different ones, it takes neither. Fixtures that their setup methods open are taken for one.
+- An early return doesn't stop a helper's assignment from being joined, unless it follows a look at the struct or at a
+  package's variable, and gives no error. Such an assignment is made only if needed, and so is one inside an `if` that
+  takes that look, or in a closure that's handed over. It never replaces a known object, and a default that it takes
+  from a field or a package's variable isn't joined.
+- Where a function makes a struct by a literal, `new`, `var` or a named result, an empty field is joined from the start.
+- A deferred call or a cleanup sees the fields as they are when it runs. What a helper leaves to run later sees the
+  caller's later assignments, but only in fields that had no known object.
+- What a getter gives counts as a named object in an assignment to a field, if the source settles that it's always the same one.
+- A field loses its object from an assignment of another, or of its whole struct, to the end of that branch. So it does
+  after a call of a helper that always assigns that field. A list is lost that way only to one that's named elsewhere.
 - A struct literal's fields are followed through constructors, getters and helpers that hand the struct
   back, and inside other structs, to eight fields down. A constructor's returns have to agree on the field, apart
   from those that give `nil` or an empty literal. An object that it makes and puts in several fields is shown by

@@ -209,24 +209,31 @@ test "a field may be given what another field has" {
     == "f: On Off"
 }
 
-test "a field that's given twice isn't joined, nor is one of a struct from elsewhere" {
+test "a field that's given twice isn't joined, and nor is one whose struct is replaced" {
   building = each(
     `var b Bench; b.fx = f; b.fx = f`,
-    `var b Bench; b.fx = f; func() { b.fx = g }()`,
     `var b Bench; b.fx = f; for _, b.fx = range s.all {}`,
     `b := new(Bench); b.fx = f; *b = *given`,
     `b := new(Bench); b.fx = f; b = given`,
-    `b := &Bench{fx: &Fixture{}}; b.fx = f`,
-    `var b Bench; b = *given; b = Bench{}; b.fx = f`,
-    `b := empty(); b.fx = f`,
   )
-  expect powered("{building}; f.On(); b.fx.Off()", `func empty() *Bench { return &Bench{} }`)
-    == "b.fx: Off; f: On"
-  expect powered(`given.fx = f; f.On(); given.fx.Off()`) == "f: On; given.fx: Off"
-  expect powered(`switch b := x.(type) { case Bench: b.fx = f; f.On(); b.fx.Off() }`)
-    == "b.fx: Off; f: On"
-  expect powered(`for _, b := range []Bench{*given} { b.fx = f; f.On(); b.fx.Off() }`)
-    == "b.fx: Off; f: On"
+  expect powered("{building}; f.On(); b.fx.Off()") == "b.fx: Off; f: On"
+  expect powered(`var b Bench; b.fx = f; func() { b.fx = g }(); f.On(); b.fx.Off()`)
+    == "f: On; g: Off"
+}
+
+test "a field that's given once is joined, wherever its struct came from" {
+  check = each(
+    `b := &Bench{fx: &Fixture{}}; b.fx = f; USE`,
+    `var b Bench; b = *given; b = Bench{}; b.fx = f; USE`,
+    `b := empty(); b.fx = f; USE`,
+    `b := given; b.fx = f; USE`,
+    `switch b := x.(type) { case Bench: b.fx = f; USE }`,
+    `for _, b := range []Bench{*given} { b.fx = f; USE }`,
+  )
+  expect powered(
+    check.replace("USE", "f.On(); b.fx.Off()"),
+    `func empty() *Bench { return &Bench{} }`,
+  ) == "f: On Off"
 }
 
 test "a field that's added to isn't the value that's added" {
@@ -275,10 +282,87 @@ test "a field is joined with what it's assigned after a helper has set it up" {
   expect powered(
     `b := &Bench{}; b.use(g); b.fx.On(); b.fx = f; b.fx.Off()`,
     `func (b *Bench) use(x *Fixture) { b.fx = x }`,
-  ) == "b.fx: On; f: Off"
+  ) == "f: Off; g: On"
 }
 
 test "a list that's appended to is still the one that its literal gave" {
   expect powered(`r := &Rack{all: s.all}; r.all = append(r.all, g); s.all[0].On(); r.all[0].Off()`)
     == "s.all[0]: On Off"
+}
+
+const setups = """
+  func (b *Bench) use(x *Fixture) \{ b.fx = x }
+  func (b *Bench) done() \{ b.fx.Off() }
+  func (b *Bench) setup() \{ x := cold(); b.fx = x }
+  func (b *Bench) retry() \{ for \{ if x := cold(); x != nil \{ b.fx = x; return } } }
+  func (b *Bench) ensure() \{ if b.fx == nil \{ x := new(Fixture); x.Settle(); b.fx = x } }
+  func (b *Bench) lazy() *Fixture \{ if b.fx != nil \{ return b.fx }; x := new(Fixture); b.fx = x; return b.fx }
+  func (b *Bench) fallBack() \{ if b.fx == nil \{ b.fx = std }; b.done() }
+  func (b *Bench) fill(x *Fixture) \{ if b.fx == nil \{ b.fx = x } }
+  func (b *Bench) fetch(s *Rack) \{ b.fx = s.cached() }
+  func (b *Bench) stopper() func() \{ return func() \{ b.done() } }
+  func (b *Bench) around(work func()) \{ work(); b.done() }
+  var main Bench; func stopMain() \{ main.done() }
+  type Line struct\{ bench *Bench }; var line Line
+  func (l *Line) mount(b *Bench) \{ l.bench = b }
+  func (l *Line) build(x *Fixture) \{ b := &Bench\{fx: x}; l.bench = b }
+  func (l *Line) setup() \{ l.bench = &Bench\{}; l.bench.setup() }
+  """
+
+fn set_up(check: Str) -> Text {
+  powered(check.replace("B.", "given.").replace("(B)", "(given)"), setups)
+}
+
+test set_up {
+  // A setup in a branch or a loop, or through a function value.
+  `B.fx.Off(); B.retry(); B.done()`                         => "given.fx: Off; given.fx: On Off"
+  `if f == nil { B.setup() }; B.done()`                     => "given.fx: On Off"
+  `if f == nil { B.setup() } else { B.retry() }; B.done()`  => "given.fx: On On Off"
+  `if f == nil { B.use(f) } else { B.use(g) }; B.done()`    => "given.fx: Off"
+  `B.fx.On(); if f == nil { B.use(f); return }; B.done()`   => "given.fx: On Off"
+  `func(work func()) { work() }(B.setup); B.done()`         => "given.fx: On Off"
+  `B.around(func() { B.setup() })`                          => "given.fx: On Off"
+
+  // One that looks at the bench first leaves it the fixture that it has.
+  `B.fx.On(); B.ensure(); B.ensure(); B.done()`             => "given.fx: On Off"
+  `B.lazy().On(); B.lazy().Off()`                           => "given.fx: On Off"
+  `B.use(f); f.On(); B.fallBack()`                          => "f: On Off"
+  `B.fill(f); f.On(); B.done()`                             => "f: On Off"
+  `p, q := cold(), cold(); B.fill(p); B.fill(q); p.Off()`   => "p: On Off; q: On"
+
+  // What's left to run later sees the fixture.
+  `defer B.stopper()(); B.use(f); f.On()`                   => "f: On Off"
+  `B.around(func() { B.use(f); f.On() })`                   => "f: On Off"
+
+  // The fixture has another name.
+  `B.fetch(s); s.cached().On(); B.done()`                   => `s.m["a"]: On Off`
+  `B.use(cold()); B.done()`                                 => "given.fx: On Off"
+  `B.fx, B.spare = B.spare, B.fx; B.fx.On(); B.spare.Off()` => "given.fx: Off; given.spare: On"
+
+  // The bench is a package's, or is inside another struct.
+  `main.fx = f; f.On(); stopMain()`                         => "f: On Off"
+  `line.bench = &Bench{fx: f}; f.On(); line.bench.done()`   => "f: On Off"
+  `line.mount(&Bench{fx: f}); f.On(); line.bench.done()`    => "f: On Off"
+  `line.mount(B); line.bench.use(f); f.On(); B.done()`      => "f: On Off"
+  `line.build(f); f.On(); line.bench.done()`                => "f: On Off"
+}
+
+test "a cleanup sees the fixture that its bench is given afterwards" {
+  start = each(
+    `b := given; t.Cleanup(b.done)`,
+    `b := given; t.Cleanup(func() { b.fx.Off() })`,
+    `b := given; b.guard(t)`,
+    `b := guarded(t)`,
+    `b := same(guarded(t))`,
+  )
+  (giving, name) = each((`b.fx = f; f.On()`, "f"), (`b.setup()`, ".fx"))
+  found = places_in([
+    "import \"testing\"; func Check(t testing.TB, given *Bench, f *Fixture) \{ {start}; {giving} }",
+    `func (b *Bench) guard(t testing.TB) { t.Cleanup(b.done) }`,
+    `func guarded(t testing.TB) *Bench { b := &Bench{}; b.guard(t); return b }`,
+    `func same(b *Bench) *Bench { return b }`,
+    `func cold() *Fixture { x := new(Fixture); x.On(); return x }`,
+    setups,
+  ])
+  expect found.any(line => line.starts_with("Check ") and line.ends_with("{name}: On Off"))
 }

@@ -5,6 +5,7 @@ package calls
 import (
 	"go/ast"
 	"go/types"
+	"slices"
 
 	"habits/go/load"
 )
@@ -74,14 +75,24 @@ type body struct {
 	id          int
 	name        string
 	block       *ast.BlockStmt
+	outer       *body // the function that a closure is written in
 	signature   *types.Signature
 	resultNames []ast.Expr
 	returns     []*ast.ReturnStmt
 	calls       []*ast.CallExpr
+	deferred    []*ast.CallExpr
 	rangeLoops  []*ast.RangeStmt
+	ifs         []*ast.IfStmt
 	branches    []stretch
-	changes     []assignment // those of its assignments that may last beyond it
-	joined      []int        // its variables that keep what a getter fetches
+	assignments []assignment
+	joined      []int // its variables that keep what a getter fetches
+
+	// What the reading of its fields finds.
+	runsAt    moment // in its outer function
+	gifts     []gift
+	holdings  map[int][]fieldHolding // by variable, in the order that they begin
+	settings  []gift
+	isImplied map[Object]bool
 
 	// What the walk of each function finds.
 	sites       []*site
@@ -109,6 +120,7 @@ type collector struct {
 
 	// What the survey of the source finds.
 	bodies          []*body
+	bodiesInOrder   []*body // by position
 	bodyBySignature map[*types.Signature]*body
 	owners          map[*types.Var]*body
 	assignments     map[*types.Var][]value
@@ -121,9 +133,10 @@ type collector struct {
 	lists           []*list
 	flow            *flow
 
-	// The parts that each struct gets by assignment, and where it has surely lost each of its parts.
-	assignedParts map[Object]*Object
-	replaced      map[Object][]stretch
+	// The names that each call's caller has for the objects that its helper leaves in fields.
+	receipts map[*ast.CallExpr]receipt
+	contents []content
+	isJoined map[ast.Expr]bool // The target of an assignment holds a named object.
 
 	// The fields of each object that may hold a part, or lead to one.
 	fieldNames map[Object][]string
@@ -196,8 +209,8 @@ func surveyed(program *load.Program) *collector {
 		isHandedOn:      map[ast.Expr]bool{},
 		isDeclaredZero:  map[*types.Var]bool{},
 		typeSwitches:    map[*types.Var][]*ast.TypeSwitchStmt{},
-		assignedParts:   map[Object]*Object{},
-		replaced:        map[Object][]stretch{},
+		isJoined:        map[ast.Expr]bool{},
+		receipts:        map[*ast.CallExpr]receipt{},
 		fieldNames:      map[Object][]string{},
 		built:           map[int]map[string]*Object{},
 		madeUpResults:   map[*types.Var][]part{},
@@ -217,6 +230,7 @@ func surveyed(program *load.Program) *collector {
 	for _, file := range program.Files {
 		c.survey(file, nil)
 	}
+	c.bodiesInOrder = slices.SortedFunc(slices.Values(c.bodies), func(a, b *body) int { return int(a.block.Pos() - b.block.Pos()) })
 	c.flow = c.findFlow()
 	return c
 }

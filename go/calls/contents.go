@@ -1,7 +1,6 @@
 package calls
 
 import (
-	"go/token"
 	"slices"
 	"strings"
 )
@@ -11,27 +10,62 @@ const maxFields = 8
 
 func isTooDeep(path string) bool { return strings.Count(path, ".") > maxFields }
 
-// follow returns the object that a path inside a struct leads to at a position. It has no type name, unless it's a part.
-func (c *collector) follow(object Object, path string, at token.Pos) Object {
+// follow returns the object that a path inside a struct leads to at a moment. It has no type name, unless it's a part.
+func (c *collector) follow(object Object, path string, now moment) Object {
 	for path != "" {
 		end := strings.IndexAny(path[1:]+".", ".[") + 1
 		object, path = Object{Variable: object.Variable, Path: object.Path + path[:end]}, path[end:]
-		if held := c.heldAt(object, at); held != nil {
+		if held := c.holdingAt(object, now).object; held != nil {
 			object = *held
 		}
 	}
 	return object
 }
 
-// heldAt returns the object that a field has at a position, or nil if that has no name but the field's.
-func (c *collector) heldAt(field Object, at token.Pos) *Object {
-	if c.isReplaced(field, at) {
-		return nil
+func (c *collector) contentOf(f field, now moment) Object {
+	return untyped(c.follow(f.holder, f.name, now))
+}
+
+// A holding is what a field has from some moment on, for the code in one stretch of a function.
+type holding struct {
+	object    *Object // This is nil if it has no name but the field's.
+	certainty certainty
+	since     moment
+	within    stretch
+}
+
+type fieldHolding struct {
+	path string
+	holding
+}
+
+func (c *collector) hold(field Object, h holding) {
+	holdings := h.since.body.holdings
+	holdings[field.Variable] = append(holdings[field.Variable], fieldHolding{field.Path, h})
+	c.noteField(field)
+}
+
+// holdingAt returns what a field has at a moment. A closure starts with what the function around it has when it runs.
+func (c *collector) holdingAt(field Object, now moment) holding {
+	for ; now.body != nil; now = now.body.runsAt {
+		if h := now.body.holdingAt(field, now); h != nil {
+			return *h
+		}
 	}
-	if object, isBuilt := c.builtInto(field.Variable)[field.Path]; isBuilt {
-		return object
+	return holding{object: c.builtInto(field.Variable)[field.Path]}
+}
+
+// holdingAt returns nil if the function itself hasn't changed the field. One whose struct is lost is lost with it.
+func (b *body) holdingAt(field Object, now moment) *holding {
+	holdings := b.holdings[field.Variable]
+	for i := len(holdings) - 1; i >= 0; i-- {
+		if h := &holdings[i]; h.within.has(now.at) && h.since.compare(now) <= 0 {
+			if rest, ok := cutPath(field.Path, h.path); ok && (rest == "" || h.object == nil) {
+				return &h.holding
+			}
+		}
 	}
-	return c.assignedParts[field]
+	return nil
 }
 
 // builtInto returns, by their paths, the parts that a variable gets along with its only value.
@@ -68,14 +102,34 @@ func (c *collector) partsIn(v value) []part {
 		return nil
 	}
 	if holder := c.objectIn(v, nil); holder != nil {
-		return c.partsUnder([]part{{"", holder}}, v.expr.End())
+		return c.partsUnder([]part{{"", holder}}, c.momentAfter(v.expr))
 	}
 	built := c.partsBuilt(v)
-	return append(built, c.partsUnder(built, v.expr.End())...)
+	return append(built, c.partsUnder(built, c.momentAfter(v.expr))...)
 }
 
-// partsUnder lists what some parts hold at a position, from the nearest. It doesn't go round a cycle of structs.
-func (c *collector) partsUnder(starts []part, at token.Pos) (parts []part) {
+func (c *collector) wholeAndParts(v value) []part {
+	return append([]part{{"", c.objectIn(v, nil)}}, c.partsIn(v)...)
+}
+
+// ownParts is like partsUnder, but doesn't go on into the parts.
+func (c *collector) ownParts(holder Object, now moment) (parts []part) {
+	c.builtInto(holder.Variable)
+	for _, name := range c.fieldNames[holder] {
+		next := field{holder, name}.object()
+		if held := c.holdingAt(next, now).object; held != nil {
+			parts = append(parts, part{name, held})
+			continue
+		}
+		for _, p := range c.ownParts(next, now) {
+			parts = append(parts, part{name + p.path, p.object})
+		}
+	}
+	return parts
+}
+
+// partsUnder lists what some parts hold at a moment, from the nearest. It doesn't go round a cycle of structs.
+func (c *collector) partsUnder(starts []part, now moment) (parts []part) {
 	type visit struct {
 		path  string
 		trail []Object // from the start
@@ -95,7 +149,7 @@ func (c *collector) partsUnder(starts []part, at token.Pos) (parts []part) {
 			if isTooDeep(path) {
 				continue
 			}
-			if held := c.heldAt(next, at); held != nil {
+			if held := c.holdingAt(next, now).object; held != nil {
 				parts, next = append(parts, part{path, held}), untyped(*held)
 			}
 			if !slices.Contains(trail, next) {

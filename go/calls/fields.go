@@ -2,126 +2,170 @@ package calls
 
 import (
 	"go/ast"
-	"go/token"
 	"go/types"
+	"slices"
 )
 
-// A field is one field of an object, or with no path all of them, as *b = other gives.
+// A field is one field of an object, or with no name all of them, as *b = other gives.
 type field struct {
-	holder Object // with no type name
-	path   string
+	holder Object
+	name   string // as in ".fx"
 }
 
-// fieldGivenBy returns the field that an assignment gives a value, if it does. Nil only clears one.
-func (c *collector) fieldGivenBy(a assignment) (field, bool) {
+func (f field) object() Object {
+	return Object{Variable: f.holder.Variable, Path: f.holder.Path + f.name}
+}
+
+func untyped(object Object) Object { return Object{Variable: object.Variable, Path: object.Path} }
+
+func isSame(a, b *Object) bool { return a != nil && b != nil && untyped(*a) == untyped(*b) }
+
+// fieldAt returns the field that an assignment's target is, if it's one.
+func (c *collector) fieldAt(target ast.Expr) (field, bool) {
 	var holder *Object
-	var path string
-	switch target := a.target.(type) {
+	var name string
+	switch target := target.(type) {
 	case *ast.StarExpr:
 		holder = c.objectOf(target.X)
 	case *ast.SelectorExpr:
 		if selection := c.Info.Selections[target]; selection != nil {
 			embedded := selection.Index()[:len(selection.Index())-1]
-			holder, path = c.fieldOf(target.X, embedded), "."+target.Sel.Name
+			holder, name = c.fieldOf(target.X, embedded), "."+target.Sel.Name
 		}
 	}
-	if holder == nil || c.Info.Types[a.value.expr].IsNil() {
+	if holder == nil {
 		return field{}, false
 	}
-	return field{untyped(*holder), path}, true
+	return field{*holder, name}, true
 }
 
-func (f field) object() Object {
-	return Object{Variable: f.holder.Variable, Path: f.holder.Path + f.path}
+// fieldGivenBy returns the field that an assignment gives a value, if that may be an object. Nil only clears one.
+func (c *collector) fieldGivenBy(a assignment) (field, bool) {
+	if _, isPlain := c.Info.TypeOf(a.target).(*types.Basic); isPlain || c.Info.Types[a.value.expr].IsNil() {
+		return field{}, false
+	}
+	return c.fieldAt(a.target)
 }
 
-func untyped(object Object) Object { return Object{Variable: object.Variable, Path: object.Path} }
-
-// A fieldReader finds the assignments that give a struct a part, as its literal would, and those that replace one.
+// A fieldReader works out what each function's fields hold at each moment.
 type fieldReader struct {
 	*collector
-	timesGiven map[field]int
+	isRepeated map[ast.Expr]bool // the targets whose function assigns that field more than once
 	isRead     map[*body]bool
-	settings   map[*body][]setting
 }
 
 func (c *collector) readFields() {
-	r := fieldReader{c, map[field]int{}, map[*body]bool{}, map[*body][]setting{}}
-	for _, b := range c.bodies {
-		for _, a := range b.changes {
-			if given, ok := c.fieldGivenBy(a); ok {
-				r.timesGiven[given]++
-			}
-		}
-	}
+	r := fieldReader{c, c.repeatedTargets(), map[*body]bool{}}
 	c.forgetAnswers()
 	for _, b := range c.bodies {
 		r.read(b)
 	}
 }
 
-// read goes in source order, and reads each helper first, since a value may depend on earlier ones.
+// repeatedTargets counts a closure's assignments for the functions around it too.
+func (c *collector) repeatedTargets() map[ast.Expr]bool {
+	type key struct {
+		body  *body
+		field Object
+	}
+	counts, keys := map[key]int{}, map[ast.Expr]key{}
+	for _, b := range c.bodies {
+		for _, a := range b.assignments {
+			if given, ok := c.fieldGivenBy(a); ok {
+				keys[a.target] = key{b, given.object()}
+				for outer := b; outer != nil; outer = outer.outer {
+					counts[key{outer, given.object()}]++
+				}
+			}
+		}
+	}
+	isRepeated := map[ast.Expr]bool{}
+	for target, k := range keys {
+		isRepeated[target] = counts[k] > 1
+	}
+	return isRepeated
+}
+
+// read goes in the order that things run, and reads each helper first, since a value may depend on earlier ones.
 func (r fieldReader) read(b *body) {
 	if b == nil || r.isRead[b] {
 		return
 	}
 	r.isRead[b] = true
-	calls := b.calls
-	var lasting []assignment
-	for _, a := range b.changes {
-		for ; len(calls) > 0 && calls[0].Pos() < a.end(); calls = calls[1:] {
-			r.replaceByHelper(calls[0], b)
-		}
-		if !r.join(a, b) {
-			r.replaceByAssignment(a, b)
-			lasting = append(lasting, a)
-		}
+	type action struct {
+		done moment
+		read func()
 	}
-	b.changes = lasting
-	for _, call := range calls {
-		r.replaceByHelper(call, b)
+	var actions []action
+	for _, call := range b.calls {
+		now := b.momentOf(call)
+		if r.isCleanup(call) {
+			now.phase = amongCleanups
+		}
+		actions = append(actions, action{now.next(), func() { r.readCall(call, now) }})
+	}
+	for _, a := range b.assignments {
+		now := moment{b, inOrder, a.end}
+		actions = append(actions, action{now, func() { r.readAssignment(a, now) }})
+	}
+	slices.SortStableFunc(actions, func(x, y action) int { return x.done.compare(y.done) })
+	for _, a := range actions {
+		a.read()
+	}
+	b.settings = r.settingsOf(b)
+}
+
+// readCall takes over the settings of a call's helper. A closure that it's handed runs then, if at all.
+func (r fieldReader) readCall(call *ast.CallExpr, now moment) {
+	for i, expr := range append([]ast.Expr{call.Fun}, call.Args...) {
+		helper := r.bodyOf(expr)
+		if helper == nil || i > 0 && helper.outer == nil {
+			continue
+		}
+		if helper.outer == now.body && !r.isRead[helper] {
+			helper.runsAt = now
+		}
+		r.read(helper)
+		if i == 0 {
+			r.takeOver(helper, call, now, false)
+		} else {
+			r.takeOver(helper, &ast.CallExpr{Fun: expr}, now, true)
+		}
 	}
 }
 
-func (a assignment) end() token.Pos {
-	if a.value.expr == nil {
-		return a.target.End()
+func (r fieldReader) readAssignment(a assignment, now moment) {
+	given, isField := r.fieldGivenBy(a)
+	if v, ok := r.Info.ObjectOf(r.nameIn(a.target)).(*types.Var); ok && len(r.assignments[v]) > 1 {
+		given, isField = field{holder: Object{Variable: r.variableID(v)}}, true
 	}
-	return a.value.expr.End()
-}
-
-// join makes a named object a part of a struct that its function makes, if that's all the field is given.
-func (r fieldReader) join(a assignment, b *body) bool {
-	given, ok := r.fieldGivenBy(a)
-	if !ok || given.path == "" || r.timesGiven[given] != 1 || r.timesGiven[field{holder: given.holder}] > 0 || !r.startsEmpty(given, b) {
-		return false
+	if !isField {
+		return
 	}
-	object := r.namedIn(a, b)
-	if object != nil {
-		r.assignedParts[given.object()] = object
-		r.noteField(given.object())
-		for i, s := range r.replaced[given.object()] { // What a helper gave it first lasts until here.
-			r.replaced[given.object()][i].to = min(s.to, a.target.Pos())
+	if given.name == "" { // It's another struct from here on.
+		if r.fieldNames[given.object()] != nil {
+			r.hold(given.object(), holding{since: now, within: now.body.branchAt(now.at)})
+		}
+		return
+	}
+	g := gift{field: given, object: r.namedIn(a, now.body), done: now}
+	isKept := g.object != nil && untyped(*g.object) == r.contentOf(given, now)
+	isOwnList := is[*types.Slice](r.Info.TypeOf(a.target)) && (g.object == nil || r.isLocal(*g.object, now.body))
+	if isKept || isOwnList && !r.startsEmpty(given, now.body) { // A list may be the same one, grown or cut.
+		return
+	}
+	if r.isRepeated[a.target] {
+		g.object = nil
+	}
+	r.isJoined[a.target] = g.object != nil
+	r.give(g)
+	if g.object == nil && !r.isRepeated[a.target] {
+		for _, p := range r.partsBuilt(a.value) {
+			if p.object != nil {
+				r.give(gift{field: field{r.contentOf(given, now), p.path}, object: p.object, done: now})
+			}
 		}
 	}
-	return object != nil
-}
-
-// startsEmpty reports whether a function makes or declares a field's struct, with nothing in that field.
-func (c *collector) startsEmpty(f field, b *body) bool {
-	v := c.variables[f.holder.Variable]
-	if f.holder.Path != "" || c.owners[v] != b {
-		return false
-	}
-	if len(c.assignments[v]) == 0 {
-		return c.isDeclaredZero[v] && is[*types.Struct](v.Type())
-	}
-	start := c.onlyValue(v)
-	if call, ok := ast.Unparen(start.expr).(*ast.CallExpr); ok && !c.Info.Types[valueAt(call.Args, 0).expr].IsType() {
-		return false // new(other) makes a copy.
-	}
-	_, isGiven := c.builtInto(f.holder.Variable)[f.path]
-	return !start.isElement && isBuilt(start.expr) && !isGiven
 }
 
 // namedIn returns an assignment's object, unless that's a result that has no name but the target's.
@@ -136,7 +180,8 @@ func (c *collector) namedIn(a assignment, b *body) *Object {
 		}
 		return object
 	}
-	if target := c.objectOf(a.target); target == nil || *target != *object {
+	call, isCall := ast.Unparen(a.value.expr).(*ast.CallExpr)
+	if !isCall || a.value.isElement || c.resultOf(call, a.value.index) != nil {
 		return object
 	}
 	if !c.isSettledFetch(a.value, b) {
@@ -144,7 +189,6 @@ func (c *collector) namedIn(a assignment, b *body) *Object {
 	}
 
 	// Only a variable can be joined with what a getter fetches, so one takes the field's place.
-	call := ast.Unparen(a.value.expr).(*ast.CallExpr)
 	c.keepers[call][a.value.index] = c.makeUp(c.helperName(call.Fun), c.Info.TypeOf(a.target), ownedCall{call, b}, a.value.index)
 	return c.objectIn(a.value, nil)
 }

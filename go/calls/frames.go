@@ -16,6 +16,7 @@ type frame struct {
 	origin       scope     // where the helper was made, if it's a closure that another helper handed over
 	captured     []Binding // for the variables that a closure captures
 	madeUp       []int     // the caller's variables for objects that only the helper names
+	calledAt     moment    // in the caller: when it, or else the helper that made it, is called
 	span         *Range    // the caller's steps, from the helper's first to the last of its work
 }
 
@@ -26,19 +27,92 @@ func (f *frame) cover(step int) {
 	f.span.Last = step
 }
 
-// bind pairs a helper's objects with its caller's. The arguments and the receiver each have a scope.
-func (c *collector) bind(f *frame, t target, call *ast.CallExpr, in, receiverScope scope) {
-	for _, b := range append(c.inputs(t, max(call.Rparen, t.end)), c.outputs(call, f.body)...) {
+// A view is the scope in which a call's arguments or its receiver are written, and the moment there at which it runs.
+type view struct {
+	scope
+	moment
+}
+
+// bind pairs a helper's objects with its caller's.
+func (c *collector) bind(f *frame, t target, call *ast.CallExpr, args, receiver view) {
+	for _, b := range c.arguments(t) {
+		in, v := args, c.variables[b.Inner.Variable]
+		if v == f.body.signature.Recv() {
+			in = receiver
+		}
+		if isInsideValue(v.Type(), b.Inner.Path) { // A deferred call copies it at once.
+			in.phase = inOrder
+		}
+		f.bindings = append(f.bindings, c.withParts(b, in)...)
+	}
+	for _, b := range c.outputs(call, f.body) {
 		if c.variables[b.Inner.Variable] == f.body.signature.Recv() {
-			f.bindings = append(f.bindings, c.bindingsIn(receiverScope, b)...)
+			f.bindings = append(f.bindings, c.bindingsIn(receiver.scope, b)...)
 		} else {
-			f.bindings = append(f.bindings, c.bindingsIn(in, b)...)
+			f.bindings = append(f.bindings, c.bindingsIn(args.scope, b)...)
 		}
 	}
+	c.bindSettings(f, call, args.scope)
 	for _, id := range f.body.captured {
 		outer := Object{Variable: id, TypeName: typeName(c.variables[id].Type())}
 		f.captured = append(f.captured, c.bindingsIn(f.origin, Binding{Inner: Object{Variable: id}, Outer: outer})...)
 	}
+}
+
+// withParts is like bindingsIn, and adds the bindings for what the object holds.
+func (c *collector) withParts(b Binding, in view) []Binding {
+	bindings := c.bindingsIn(in.scope, b)
+	for _, p := range c.partsUnder([]part{{b.Inner.Path, &b.Outer}}, in.moment) {
+		inner := Object{Variable: b.Inner.Variable, Path: p.path}
+		bindings = append(bindings, c.bindingsIn(in.scope, Binding{Inner: inner, Outer: *p.object, IsImplied: in.body.implies(*p.object)})...)
+	}
+	return bindings
+}
+
+// implies reports whether a function has an object only because a helper put it in a field.
+func (b *body) implies(object Object) bool {
+	return b != nil && (b.isImplied[untyped(object)] || b.outer.implies(object))
+}
+
+// bindGlobals shows a declared helper what its caller has put in the fields of packages' variables.
+func (c *collector) bindGlobals(f *frame, now moment) {
+	for b := now.body; b != nil && f.body.outer == nil; b = b.outer {
+		for _, g := range b.gifts {
+			whole := Object{Variable: g.holder.Variable}
+			if v := c.variables[whole.Variable]; c.owners[v] == nil && !bindsWhole(f.captured, whole) {
+				outer := Object{Variable: whole.Variable, TypeName: typeName(v.Type())}
+				f.captured = append(f.captured, c.withParts(Binding{Inner: whole, Outer: outer}, view{nil, now})...)
+			}
+		}
+	}
+}
+
+func bindsWhole(bindings []Binding, inner Object) bool {
+	return slices.ContainsFunc(bindings, func(b Binding) bool { return untyped(b.Inner) == untyped(inner) })
+}
+
+// withLaterGifts is for what a helper leaves to run later, or runs after its work. That sees the objects that fields
+// have got since the helper's call, unless they had another, which it may have read by then.
+func (c *collector) withLaterGifts(bindings []Binding, s *step) []Binding {
+	all, returned := slices.Clip(bindings), s.frame.calledAt.next()
+	for _, g := range s.now.body.gifts {
+		since, now := returned, s.now
+		if g.isByWork && g.done == returned && s.parts.First > 0 {
+			since, now = s.frame.calledAt, slices.MaxFunc([]moment{now, returned}, moment.compare)
+		}
+		if g.done.compare(since) <= 0 || g.done.compare(now) > 0 || c.holdingAt(g.field.object(), since).object != nil {
+			continue
+		}
+		object, field := c.holdingAt(g.field.object(), now).object, c.underName(g.field.object())
+		for _, b := range bindings {
+			rest, isInside := cutPath(field.Path, b.Outer.Path)
+			inner := Object{Variable: b.Inner.Variable, Path: b.Inner.Path + rest}
+			if object != nil && isInside && b.Outer.Variable == field.Variable && !bindsWhole(all, inner) {
+				all = append(all, c.withParts(Binding{Inner: inner, Outer: *object, IsImplied: true}, view{nil, now})...)
+			}
+		}
+	}
+	return all
 }
 
 // supply fills a helper's parameters, and returns the functions that are passed as some other type.
@@ -69,7 +143,7 @@ func (c *collector) findCaptured(b *body) {
 			note(s.call.Object)
 		}
 		if s.frame != nil {
-			for _, binding := range slices.Concat(s.frame.bindings, s.frame.captured) {
+			for _, binding := range slices.Concat(s.bindings, s.captured) {
 				note(binding.Outer)
 			}
 		}

@@ -244,7 +244,7 @@ func (c *collector) joinKeeper(keeper Object, f fetch, caller *body) {
 func (c *collector) returns(b *body, variable int) bool {
 	for index := 0; b != nil && index < b.signature.Results().Len(); index++ {
 		for _, v := range c.returned(b, index) {
-			for _, p := range append(c.partsIn(v), part{"", c.objectIn(v, nil)}) {
+			for _, p := range c.wholeAndParts(v) {
 				if p.object != nil && c.underKeeper(*p.object).Variable == variable {
 					return true
 				}

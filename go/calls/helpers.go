@@ -2,9 +2,7 @@ package calls
 
 import (
 	"go/ast"
-	"go/token"
 	"go/types"
-	"slices"
 	"strconv"
 )
 
@@ -32,17 +30,6 @@ func (c *collector) bodyNamed(fun ast.Expr) *body {
 		return c.bodyNamed(fun.X)
 	}
 	return nil
-}
-
-// inputs returns a call's arguments, and the parts that those hold at a position.
-func (c *collector) inputs(t target, at token.Pos) []Binding {
-	bindings := c.arguments(t)
-	for _, b := range slices.Clone(bindings) {
-		for _, p := range c.partsUnder([]part{{b.Inner.Path, &b.Outer}}, at) {
-			bindings = append(bindings, Binding{Inner: Object{Variable: b.Inner.Variable, Path: p.path}, Outer: *p.object})
-		}
-	}
-	return bindings
 }
 
 // arguments pairs a helper's receiver and parameters with the objects that a call passes for them.
@@ -117,7 +104,6 @@ type target struct {
 	receiver      *Object
 	receiverParts []part // if the receiver is a temporary
 	args          []ast.Expr
-	end           token.Pos // of the expression that names it
 	isSpread      bool
 	isCleanup     bool // It's t.Cleanup.
 }
@@ -132,16 +118,22 @@ func (c *collector) argsOf(call *ast.CallExpr) []ast.Expr {
 	return call.Args
 }
 
+func (c *collector) isCleanup(call *ast.CallExpr) bool {
+	selector, _ := c.definitionOf(call.Fun).(*ast.SelectorExpr)
+	selection := c.Info.Selections[selector]
+	return selection != nil && selector.Sel.Name == "Cleanup" && selection.Obj().Pkg().Path() == "testing"
+}
+
 func (c *collector) targetOf(call *ast.CallExpr) target {
 	args := c.argsOf(call)
-	t := target{body: c.bodyOf(call.Fun), args: args, end: call.Fun.End(), isSpread: call.Ellipsis.IsValid()}
+	t := target{body: c.bodyOf(call.Fun), args: args, isSpread: call.Ellipsis.IsValid()}
 	selector, _ := c.definitionOf(call.Fun).(*ast.SelectorExpr)
 	selection := c.Info.Selections[selector]
 	if selection == nil || selection.Kind() == types.FieldVal {
 		return t
 	}
 	t.method = selector.Sel.Name
-	t.isCleanup = t.method == "Cleanup" && selection.Obj().Pkg().Path() == "testing"
+	t.isCleanup = c.isCleanup(call)
 	embedded := selection.Index()[:len(selection.Index())-1]
 	receiver := selector.X
 	if selection.Kind() == types.MethodExpr { // It's written as Type.Method(receiver, ...).

@@ -88,7 +88,7 @@ func (c *collector) fieldOf(expr ast.Expr, indexes []int) *Object {
 	}
 	for _, p := range starts {
 		if rest, ok := cutPath(path, p.path); ok && p.object != nil {
-			object := c.follow(*p.object, rest, expr.End())
+			object := c.follow(*p.object, rest, c.momentAfter(expr))
 			object.TypeName = cmp.Or(object.TypeName, typeName(t))
 			return &object
 		}

@@ -227,7 +227,11 @@ func (c *collector) argumentFor(input *types.Var, call *ast.CallExpr, b *body) v
 // weighChanges tells a cache, which keeps what it makes, from a helper that changes something else.
 func (t *tracer) weighChanges() {
 	var cached []*types.Var
-	for _, a := range t.body.changes {
+	for _, a := range t.body.assignments {
+		name, _ := a.target.(*ast.Ident)
+		if v, _ := t.Info.ObjectOf(name).(*types.Var); t.owners[v] == t.body {
+			continue
+		}
 		target := t.keeperOf(a.target)
 		if target == nil || t.isLocal(t.variables[target.Variable]) {
 			continue

@@ -117,7 +117,7 @@ func isEmptyLiteral(v value) bool {
 // partsReturned lists the parts of what one return statement gives, by the caller's names for them. An object that
 // the helper made goes by one path in the result, however many lead to it.
 func (c *collector) partsReturned(call *ast.CallExpr, r result, returned value) (parts []part) {
-	all := append([]part{{"", c.objectIn(returned, nil)}}, c.partsIn(returned)...)
+	all := c.wholeAndParts(returned)
 	homes := homesOf(all)
 	keeper := c.newResult(call, r.index)
 	isNamed := map[string]bool{}

@@ -9,7 +9,7 @@ import (
 // A splitter makes a variable into another one, of the same name, from where it's surely given a new object.
 type splitter struct {
 	*collector
-	bodyAt   map[*ast.BlockStmt]*body
+	bodyWith map[*ast.BlockStmt]*body
 	renewals map[*ast.Ident]bool
 	latest   map[*types.Var]*types.Var
 	isShared map[*types.Var]bool // A closure or a pointer may reach it later on.
@@ -19,7 +19,7 @@ type splitter struct {
 func (c *collector) splitVariables() {
 	s := splitter{c, map[*ast.BlockStmt]*body{}, map[*ast.Ident]bool{}, map[*types.Var]*types.Var{}, map[*types.Var]bool{}}
 	for _, b := range c.bodies {
-		s.bodyAt[b.block] = b
+		s.bodyWith[b.block] = b
 		s.findRenewals(b)
 	}
 	for _, file := range c.Files {
@@ -98,7 +98,7 @@ func (s splitter) rename(root ast.Node, owner *body) {
 	ast.Inspect(root, func(node ast.Node) bool {
 		switch node := node.(type) {
 		case *ast.BlockStmt:
-			if inner := s.bodyAt[node]; inner != nil && inner != owner {
+			if inner := s.bodyWith[node]; inner != nil && inner != owner {
 				s.rename(node, inner)
 				return false
 			}

@@ -76,18 +76,30 @@ func (c *collector) knownToCaller(call *ast.CallExpr, b *body, object *Object) *
 	if object == nil {
 		return nil
 	}
-	if owner := c.Variables[object.Variable].Function; owner == nil || *owner != b.id {
+	if owner := c.owners[c.variables[object.Variable]]; owner != nil && owner != b {
 		return object
+	}
+	return c.outside(b, *object, c.arguments(c.targetOf(call)), c.bodyAt(call.Pos()).momentOf(call))
+}
+
+// outside is the same, for a call with these arguments that runs at some moment.
+func (c *collector) outside(b *body, object Object, arguments []Binding, now moment) *Object {
+	if c.owners[c.variables[object.Variable]] != b {
+		if b.outer == nil { // A closure has looked at the fields for itself.
+			outer := c.follow(Object{Variable: object.Variable}, object.Path, now)
+			object.Variable, object.Path = outer.Variable, outer.Path
+		}
+		return &object
 	}
 	var known *Object
 	longest := -1 // A binding for a field wins over one for its struct.
-	for _, input := range c.arguments(c.targetOf(call)) {
+	for _, input := range arguments {
 		path := input.Inner.Path
 		if input.Inner.Variable != object.Variable || strings.HasPrefix(path, "[]") { // That may be any of several.
 			continue
 		}
 		if rest, ok := cutPath(object.Path, path); ok && len(path) > longest {
-			outer := c.follow(input.Outer, rest, call.Rparen)
+			outer := c.follow(input.Outer, rest, now)
 			known, longest = &Object{outer.Variable, outer.Path, object.TypeName}, len(path)
 		}
 	}
@@ -109,7 +121,7 @@ func (c *collector) outputs(call *ast.CallExpr, b *body) []Binding {
 			parts := []part{{"", c.objectIn(v, nil)}}
 			for _, p := range c.partsIn(v) {
 				// Otherwise it's one of the inputs, or goes by another path.
-				if c.follow(*outer, p.path, call.End()) == (Object{Variable: outer.Variable, Path: outer.Path + p.path}) {
+				if c.follow(*outer, p.path, c.momentAfter(call)) == (Object{Variable: outer.Variable, Path: outer.Path + p.path}) {
 					parts = append(parts, p)
 				}
 			}
@@ -148,6 +160,9 @@ func (c *collector) keeperOf(target ast.Expr) *Object {
 			return &Object{Variable: c.variableID(v), TypeName: typeName(v.Type())}
 		}
 		return nil
+	}
+	if f, ok := c.fieldAt(target); ok && f.name != "" {
+		return extend(&f.holder, f.name, c.Info.TypeOf(target))
 	}
 	return c.objectOf(target)
 }

@@ -16,6 +16,7 @@ type runner struct {
 	// Where it has got to.
 	site     *site
 	line     int
+	now      moment
 	followed int
 	running  []function // from the outermost
 }
@@ -28,7 +29,7 @@ func (c *collector) expand(b *body) {
 	b.isStarted = true
 	r := &runner{collector: c, body: b}
 	for _, s := range b.sites {
-		r.site, r.line, r.followed = s, s.line, 0
+		r.site, r.line, r.now, r.followed = s, s.line, s.moment, 0
 		results := r.call(s.callee, s, nil)
 		for i, result := range s.results {
 			if result != nil {
@@ -38,11 +39,16 @@ func (c *collector) expand(b *body) {
 		}
 	}
 	if len(b.users) == 0 { // No caller says when the functions that it returns are run.
-		r.line, r.followed = c.lineOf(b.block.Rbrace), 0
+		r.line, r.now, r.followed = c.lineOf(b.block.Rbrace), b.exit(), 0
 		r.runUnseen(slices.Concat(b.results...))
 	}
 	b.layOut(r.events)
 	b.addSkipped(r.skipped)
+	for _, s := range b.steps {
+		if f := s.frame; f != nil {
+			s.bindings, s.captured = c.withLaterGifts(f.bindings, s), c.withLaterGifts(f.captured, s)
+		}
+	}
 	c.findCaptured(b)
 }
 
@@ -135,15 +141,15 @@ func (r *runner) run(callee function, s *site, in scope) (results [][]function) 
 		r.line = r.lineOf(callee.expr.Pos())
 	}
 	t := r.targetOf(&ast.CallExpr{Fun: callee.expr, Args: s.call.Args, Ellipsis: s.call.Ellipsis})
-	args, receiverScope := s.args, callee.scope
+	args, argsView, receiverView := s.args, r.viewOf(in, s.moment), r.viewOf(callee.scope, r.momentAfter(callee.expr))
 	if len(t.args) < len(r.argsOf(s.call)) { // The first argument is the receiver.
-		args, receiverScope = args[1:], in
+		args, receiverView = args[1:], argsView
 	}
 	var methods []*MethodCall
 	var receiver *Object
 	if t.receiver != nil {
 		method := r.methodID(t.method)
-		for _, object := range r.objectsIn(receiverScope, *t.receiver, &method) {
+		for _, object := range r.objectsIn(receiverView.scope, *t.receiver, &method) {
 			methods, receiver = append(methods, &MethodCall{object, method}), &object
 		}
 	}
@@ -151,8 +157,12 @@ func (r *runner) run(callee function, s *site, in scope) (results [][]function) 
 	perform := func() { r.addCalls(methods) }
 	if t.body != nil {
 		r.expand(t.body)
-		f := &frame{body: t.body, caller: r.body, origin: callee.scope}
-		r.bind(f, t, s.call, in, receiverScope)
+		f := &frame{body: t.body, caller: r.body, origin: callee.scope, calledAt: r.now}
+		if n := len(f.origin); n > 0 {
+			f.calledAt = f.origin[n-1].calledAt
+		}
+		r.bind(f, t, s.call, argsView, receiverView)
+		r.bindGlobals(f, r.now)
 		unfollowed := f.supply(args, in)
 		for _, returned := range t.body.results {
 			results = append(results, seenThrough(returned, scope{f}))
@@ -178,6 +188,14 @@ func (r *runner) run(callee function, s *site, in scope) (results [][]function) 
 		perform()
 	}
 	return results
+}
+
+// viewOf is for something that's written at a moment of its scope. The function's own is seen as it is now.
+func (r *runner) viewOf(in scope, written moment) view {
+	if len(in) == 0 {
+		return view{in, r.now}
+	}
+	return view{in, written}
 }
 
 // isLoop reports whether a wrapper calls itself on the same objects with the same work, as a retry
@@ -274,7 +292,7 @@ func (r *runner) replay(f *frame, stages []stage, method *MethodCall) {
 }
 
 func (r *runner) add(s step) {
-	s.line = r.line
+	s.line, s.now = r.line, r.now
 	for _, f := range r.running {
 		if n := len(f.scope); n > 0 {
 			s.makers = append(s.makers, f.scope[n-1])

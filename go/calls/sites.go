@@ -11,6 +11,7 @@ import (
 type site struct {
 	call    *ast.CallExpr
 	line    int
+	moment  moment
 	callee  []function
 	args    [][]function
 	results []*cell // nil for those that aren't functions
@@ -139,7 +140,7 @@ func (w *walker) evaluateAll(exprs []ast.Expr) [][]function {
 
 // call adds a site, and returns the functions in each of its results, of which there's at least one.
 func (w *walker) call(call *ast.CallExpr, sites *[]*site) [][]function {
-	s := &site{call: call, line: w.lineOf(call.Lparen), callee: w.evaluate(call.Fun), args: w.evaluateAll(call.Args)}
+	s := &site{call: call, line: w.lineOf(call.Lparen), moment: w.body.momentOf(call), callee: w.evaluate(call.Fun), args: w.evaluateAll(call.Args)}
 	if w.Info.Types[call.Fun].IsType() && len(s.args) == 1 { // A conversion gives the same function.
 		return s.args
 	}
@@ -194,7 +195,7 @@ func (w *walker) store(functions []function, at ast.Node) {
 	for _, f := range functions {
 		if _, isLiteral := w.definitionOf(f.expr).(*ast.FuncLit); isLiteral || f.cell != nil {
 			w.use([]function{f})
-			w.sites = append(w.sites, &site{call: unseen, line: w.lineOf(at.Pos()), callee: []function{f}})
+			w.sites = append(w.sites, &site{call: unseen, line: w.lineOf(at.Pos()), moment: moment{w.body, inOrder, at.Pos()}, callee: []function{f}})
 		}
 	}
 }

@@ -15,10 +15,13 @@ type event struct {
 // A step makes a method call, or runs some parts of a helper, or both.
 type step struct {
 	line  int
+	now   moment
 	call  *MethodCall
 	frame *frame
 	parts *Range // of the helper
 	part  int    // of the function that has this step
+
+	bindings, captured []Binding // the frame's, as they are when this step runs
 
 	makers    []*frame // the helpers that handed over the function that this runs
 	isSkipped bool
@@ -141,9 +144,9 @@ func (b *body) exportedSteps() []Step {
 		steps[at] = Step{Line: s.line, Call: s.call, Timing: Timing{Part: s.part, Span: Range{at, at}}, IsSkipped: s.isSkipped}
 		if f := s.frame; f != nil {
 			steps[at].Timing.Span = *f.span
-			steps[at].Helper = &HelperCall{Function: f.body.id, Parts: *s.parts, Bindings: f.bindings}
-			if len(f.origin) > 0 {
-				steps[at].Helper.Captured = f.captured
+			steps[at].Helper = &HelperCall{Function: f.body.id, Parts: *s.parts, Bindings: s.bindings}
+			if len(f.origin) > 0 || f.body.outer == nil {
+				steps[at].Helper.Captured = s.captured
 			}
 		}
 	}

@@ -67,13 +67,13 @@ func (c *collector) survey(root ast.Node, owner *body) {
 			for i, target := range node.Lhs {
 				c.assign(target, valueAt(node.Rhs, i), owner)
 				if node.Tok == token.ASSIGN || node.Tok == token.DEFINE {
-					c.noteChange(target, valueAt(node.Rhs, i), owner)
+					c.noteChange(target, valueAt(node.Rhs, i), node.End(), owner)
 				} else { // With +=, the target doesn't get that value.
-					c.noteChange(target, value{}, owner)
+					c.noteChange(target, value{}, node.End(), owner)
 				}
 			}
 		case *ast.IncDecStmt:
-			c.noteChange(node.X, value{}, owner)
+			c.noteChange(node.X, value{}, node.End(), owner)
 		case *ast.ReturnStmt:
 			if owner != nil {
 				owner.returns = append(owner.returns, node)
@@ -97,6 +97,9 @@ func (c *collector) survey(root ast.Node, owner *body) {
 			c.keepers[ast.Unparen(node.X)] = nil
 		case *ast.DeferStmt:
 			c.keepers[node.Call] = nil
+			if owner != nil {
+				owner.deferred = append(owner.deferred, node.Call)
+			}
 		case *ast.GoStmt:
 			c.keepers[node.Call] = nil
 		case *ast.RangeStmt:
@@ -106,7 +109,7 @@ func (c *collector) survey(root ast.Node, owner *body) {
 			c.assign(node.Key, value{}, owner)
 			c.assign(node.Value, value{expr: node.X, isElement: true}, owner)
 			if _, isField := node.Value.(*ast.SelectorExpr); isField {
-				c.noteChange(node.Value, value{expr: node.X, isElement: true}, owner)
+				c.noteChange(node.Value, value{expr: node.X, isElement: true}, node.Body.Pos(), owner)
 			}
 		}
 		return true
@@ -140,7 +143,8 @@ func (c *collector) addBody(node ast.Node, owner *body) *body {
 			name = named.Obj().Name() + "." + name
 		}
 	}
-	b := &body{id: len(c.bodies), name: name, block: block, signature: signature}
+	b := &body{id: len(c.bodies), name: name, block: block, signature: signature, outer: owner}
+	b.runsAt, b.holdings, b.isImplied = moment{owner, inOrder, node.Pos()}, map[int][]fieldHolding{}, map[Object]bool{}
 	if header.Results != nil {
 		for _, field := range header.Results.List {
 			for _, name := range field.Names {
@@ -164,7 +168,7 @@ func (c *collector) assign(target ast.Expr, assigned value, owner *body) {
 		c.keepers[call] = append(c.keepers[call], ast.Unparen(target))
 	}
 	if target != nil && assigned.expr != nil {
-		c.assignedInOrder = append(c.assignedInOrder, assignment{ast.Unparen(target), assigned})
+		c.assignedInOrder = append(c.assignedInOrder, assignment{target: ast.Unparen(target), value: assigned})
 	}
 	name := c.nameIn(target)
 	if name == nil {
@@ -179,10 +183,9 @@ func (c *collector) assign(target ast.Expr, assigned value, owner *body) {
 	}
 }
 
-func (c *collector) noteChange(target ast.Expr, assigned value, owner *body) {
-	name, _ := ast.Unparen(target).(*ast.Ident)
-	if v, _ := c.Info.ObjectOf(name).(*types.Var); owner != nil && c.owners[v] != owner {
-		owner.changes = append(owner.changes, assignment{ast.Unparen(target), assigned})
+func (c *collector) noteChange(target ast.Expr, assigned value, end token.Pos, owner *body) {
+	if owner != nil {
+		owner.assignments = append(owner.assignments, assignment{ast.Unparen(target), assigned, end})
 	}
 }
 

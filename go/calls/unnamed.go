@@ -2,6 +2,7 @@ package calls
 
 import (
 	"go/ast"
+	"go/token"
 	"go/types"
 	"slices"
 	"strings"
@@ -16,6 +17,7 @@ type ownedCall struct {
 type assignment struct {
 	target ast.Expr
 	value  value
+	end    token.Pos // of its statement, which is when it takes effect
 }
 
 // keepResults makes up variables for what helpers return, wherever that's used and nothing keeps it.
@@ -45,8 +47,11 @@ func (c *collector) keepResults() {
 	c.readFields()
 	c.forgetAnswers()
 	for _, a := range written {
-		c.nameResult(a)
+		if !c.isJoined[a.target] {
+			c.nameResult(a)
+		}
 	}
+	c.nameContents()
 }
 
 // forgetAnswers drops those that were worked out before all the variables and parts were there.

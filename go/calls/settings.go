@@ -1,0 +1,174 @@
+package calls
+
+import (
+	"cmp"
+	"go/ast"
+	"go/types"
+	"slices"
+)
+
+// settingsOf lists the gifts that outlast a function: what it leaves in its callers' fields, and then what's in the
+// fields of any of those objects that are its own.
+func (c *collector) settingsOf(b *body) (settings []gift) {
+	for _, g := range slices.Backward(b.gifts) {
+		if !c.isCallers(g.field, b) || slices.ContainsFunc(settings, g.isForSameField) {
+			continue
+		}
+		if last := b.holdingAt(g.field.object(), b.exit()); last != nil {
+			g.object, g.certainty = last.object, last.certainty
+		}
+		if g.object = c.fetched(g.object, b); g.object != nil && isTooDeep(g.object.Path) {
+			g.object = nil
+		}
+		settings = append(settings, g)
+	}
+	slices.Reverse(settings)
+	isSeen := map[Object]bool{}
+	for i := 0; i < len(settings); i++ {
+		if object := settings[i].object; object != nil && c.isLocal(*object, b) && !isSeen[untyped(*object)] {
+			isSeen[untyped(*object)] = true
+			for _, p := range c.ownParts(untyped(*object), b.exit()) {
+				settings = append(settings, gift{field: field{*object, p.path}, object: c.fetched(p.object, b)})
+			}
+		}
+	}
+	return settings
+}
+
+// isCallers reports whether a function's callers see what it puts in a field.
+func (c *collector) isCallers(f field, b *body) bool {
+	v := c.variables[f.holder.Variable]
+	if lost := b.holdingAt(untyped(f.holder), b.exit()); lost != nil && lost.object == nil || isTooDeep(f.object().Path) {
+		return false // Its struct isn't the one that they know by that name.
+	}
+	return c.owners[v] != b || b.takes(v) && len(c.assignments[v]) == 1 && !isInsideValue(v.Type(), f.holder.Path)
+}
+
+// isInsideValue reports whether a path stays inside a struct's own memory, which a call copies.
+func isInsideValue(t types.Type, path string) bool {
+	fields, isStruct := t.Underlying().(*types.Struct)
+	for i := 0; isStruct && i < fields.NumFields(); i++ {
+		if rest, ok := cutPath(path, "."+fields.Field(i).Name()); ok {
+			return isInsideValue(fields.Field(i).Type(), rest)
+		}
+	}
+	return isStruct && path == ""
+}
+
+// fetched looks behind a function's variable for what a getter gave it, since its callers may know that.
+func (c *collector) fetched(object *Object, b *body) *Object {
+	if object == nil || !c.isLocal(*object, b) {
+		return object
+	}
+	v := c.onlyValue(c.variables[object.Variable])
+	if !c.isSettledFetch(v, b) {
+		return object
+	}
+	whole := c.fetchedBy(ownedCall{ast.Unparen(v.expr).(*ast.CallExpr), b}, v.index).object
+	return &Object{whole.Variable, whole.Path + object.Path, object.TypeName}
+}
+
+// A receipt has the caller's name for each object that one call leaves in a field, and that had none before.
+type receipt map[Object]Object
+
+func (names receipt) nameFor(object Object) *Object {
+	for _, path := range append(pathsTo(object.Path), object.Path) {
+		if outer, ok := names[Object{Variable: object.Variable, Path: path}]; ok {
+			return &Object{outer.Variable, outer.Path + object.Path[len(path):], object.TypeName}
+		}
+	}
+	return nil
+}
+
+// takeOver reads a call as if its caller had made the helper's settings itself. Work may run once, or not at all.
+func (c *collector) takeOver(helper *body, call *ast.CallExpr, now moment, isWork bool) {
+	if len(helper.settings) == 0 {
+		return
+	}
+	arguments := c.arguments(c.targetOf(call))
+	names := receipt{}
+	nameOf := func(object Object) *Object {
+		return cmp.Or(c.outside(helper, object, arguments, now), names.nameFor(object))
+	}
+	settings := slices.Clone(helper.settings)
+	for i := 0; i < len(settings); i++ {
+		s := settings[i]
+		holder := nameOf(s.holder)
+		if holder == nil {
+			continue
+		}
+		g := gift{field: field{*holder, s.name}, certainty: s.certainty, done: now.next(), isByWork: isWork}
+		if isWork {
+			g.certainty = ifNeeded
+		}
+		if s.object != nil {
+			g.object = nameOf(*s.object)
+		}
+		if s.object != nil && g.object == nil {
+			g.object = c.receive(*s.object, g, helper, call)
+			names[untyped(*s.object)] = *g.object
+			for _, b := range arguments { // A temporary keeps its parts.
+				if rest, ok := cutPath(b.Inner.Path, s.object.Path); ok && b.Inner.Variable == s.object.Variable {
+					settings = append(settings, gift{field: field{*s.object, rest}, object: &b.Inner})
+				}
+			}
+		} else if g.object != nil {
+			c.noteNaming(g, call, arguments)
+		}
+		if g.object == nil || untyped(*g.object) != c.contentOf(g.field, g.done) {
+			c.give(g)
+		}
+	}
+	c.receipts[call] = names
+}
+
+// receive names a helper's own object. Where that may not have been needed, it's whatever the field has.
+func (c *collector) receive(object Object, g gift, helper *body, call *ast.CallExpr) *Object {
+	g.object = &object
+	had, certainty := c.holdingAt(g.field.object(), g.done), c.certaintyOf(g)
+	if certainty == ifNeeded || certainty == perhaps && had.object != nil && had.certainty != sure {
+		content := c.contentOf(g.field, g.done)
+		return &Object{content.Variable, content.Path, object.TypeName}
+	}
+	for index := range helper.signature.Results().Len() { // It may be returned as well.
+		for _, v := range c.returned(helper, index) {
+			path, isReturned := homesOf(c.wholeAndParts(v)).pathOf(object)
+			if keeper := c.newResult(call, index); isReturned && keeper != nil {
+				return &Object{keeper.Variable, keeper.Path + path, object.TypeName}
+			}
+		}
+	}
+	return c.makeUpContent(g.field, object.TypeName, g.done.body)
+}
+
+// noteNaming records whether the caller names an object that its helper puts in a field, and how.
+func (c *collector) noteNaming(g gift, call *ast.CallExpr, arguments []Binding) {
+	if !slices.ContainsFunc(arguments, func(b Binding) bool { return isSame(&b.Outer, g.object) }) {
+		g.done.body.isImplied[untyped(*g.object)] = true
+	} else if g.object.Path == "" && g.object.Variable != g.holder.Variable && c.isMadeUpIn(c.variables[g.object.Variable], call) {
+		c.contents = append(c.contents, content{g.object.Variable, g.field.object()})
+	}
+}
+
+// bindSettings binds the objects that a helper makes and leaves in its caller's fields. Where its call wasn't read,
+// as one through a function value isn't, they go by the fields' names.
+func (c *collector) bindSettings(f *frame, call *ast.CallExpr, in scope) {
+	names, isRead := c.receipts[call]
+	for _, s := range f.body.settings {
+		if s.object == nil {
+			continue
+		}
+		inner := c.underName(*s.object)
+		if c.owners[c.variables[inner.Variable]] != f.body || bindsWhole(f.bindings, inner) {
+			continue
+		}
+		if outer := names.nameFor(*s.object); outer != nil {
+			f.bindings = append(f.bindings, c.bindingsIn(in, Binding{Inner: inner, Outer: *outer, IsImplied: true})...)
+		} else if !isRead {
+			for _, holder := range c.objectsIn(scope{f}, s.holder, nil) {
+				outer := Object{holder.Variable, holder.Path + s.name, s.object.TypeName}
+				f.bindings = append(f.bindings, Binding{Inner: inner, Outer: outer, IsImplied: true})
+			}
+		}
+	}
+}
