@@ -41,6 +41,8 @@ table Gift | code: Str                             | lasts: Bool {
   mounted  | `(&Rack{bench: b}).attach(X)`         | true
   closure  | `func(x *Fixture) { b.attach(x) }(X)` | true
   by_value | `b.attachToCopy(X)`                   | false
+  copied   | `{ c := *b; c.fx = X }`               | false
+  cloned   | `_ = b.with(X).fx`                    | false
 }
 
 // How the bench is given a new fixture, on which the method # has been called.
@@ -50,6 +52,8 @@ table Setup | code: Str {
   layered   | `(&Rack{bench: b}).setup#()`
   returned  | `_ = b.open#().On()`
   passed    | `b.attach(fresh#())`
+  unnamed   | `b.renew#()`
+  kept      | `b.refill#()`
 }
 
 type Act = use(Use) | give(Gift, Side) | set_up(Setup)
@@ -63,6 +67,7 @@ const common = """
   func (b *Bench) attach(x *Fixture) \{ b.fx = x }
   func (b *Bench) attachOrFail(x *Fixture) error \{ if x == b.fx \{ return x.On() }; b.fx = x; return nil }
   func (b Bench) attachToCopy(x *Fixture) \{ b.fx = x }
+  func (b Bench) with(x *Fixture) Bench \{ b.fx = x; return b }
   func (r Rack) attach(x *Fixture) \{ r.bench.attach(x) }
   """
 
@@ -73,6 +78,8 @@ const for_each_act = """
   func fresh#() *Fixture \{ x := new(Fixture); x.#(); return x }
   func (b *Bench) open#() *Fixture \{ x := fresh#(); b.fx = x; return x }
   func (b *Bench) setup#() error \{ x := new(Fixture); if err := x.On(); err != nil \{ return err }; x.#(); b.fx = x; return nil }
+  func (b *Bench) renew#() \{ b.fx = new(Fixture); b.use#() }
+  func (b *Bench) refill#() \{ b.fx = fresh#() }
   func (r *Rack) setup#() \{ r.bench.setup#() }
 
   """
