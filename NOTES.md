@@ -65,6 +65,10 @@ Objects and calls:
 - What a getter gives counts as a named object in an assignment to a field, if the source settles that it's always the same one.
 - A field loses its object from an assignment of another, or of its whole struct, to the end of that branch. So it does
   after a call of a helper that always assigns that field. A list is lost that way only to one that's named elsewhere.
+- A pointer or an interface that's surely put in a caller's field is a new object, even if it isn't joined, unless it's
+  made from the old one. All that one function puts there in that way are taken for one.
+- A copy of a struct is a second name for it, unless its function goes on to assign a field in a struct of that type.
+  It's then another object, whose fields start with the same objects.
 - A struct literal's fields are followed through constructors, getters and helpers that hand the struct
   back, and inside other structs, to eight fields down. A constructor's returns have to agree on the field, apart
   from those that give `nil` or an empty literal. An object that it makes and puts in several fields is shown by

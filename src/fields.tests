@@ -375,19 +375,25 @@ const replacing = """
   func (b *Bench) wrap() \{ b.fx = around(b.fx); b.fx.Off() }; var around func(*Fixture) *Fixture
   func (b *Bench) clone(x *Fixture) *Bench \{ c := *b; c.fx = x; return &c }
   func (b Bench) with(x *Fixture) Bench \{ b.fx = x; return b }
+  func (b *Bench) saved() Bench \{ return *b }
   type Line struct\{ bench *Bench }; func (l *Line) setup() \{ l.bench = &Bench\{}; l.bench.renew() }
   type Shelf struct\{ bench Bench }
   """
 
 fn after_joining(check: Str) -> Text {
   building = each(`b := given; b.use(f)`, `b := &Bench{fx: f}`)
-  powered("{building}; {check}", replacing).replace("given.", "b.")
+  powered("{building}; {check}", replacing)
+    .replace("given.", "b.")
+    .split_text("; ")
+    .list()
+    .sorted()
+    .join("; ")
 }
 
 test after_joining {
   // A helper's calls on the new object that it gives a field don't count for the old one.
   `f.On(); b.renew(); b.fx.Off()`                      => "b.fx: On Off; f: On"
-  `f.On(); b.cycle(); b.cycle()`                       => "b.fx: On Off On; f: On Off"
+  `f.On(); b.cycle(); b.cycle()`                       => "b.fx: On; b.fx: On Off; f: On Off"
   `f.On(); b.reopen().Off(); b.fx.Off()`               => "b.fx: On Off Off; f: On"
   `f.On(); b.wrap()`                                   => "f: On Off"
   `l := &Line{b}; f.On(); l.setup(); l.bench.fx.Off()` => "f: On; l.bench.fx: On Off"
@@ -398,6 +404,7 @@ test after_joining {
   `c := b.clone(g); b.fx.On(); c.fx.Off()`             => "f: On; g: Off"
   `c := b.with(g); b.fx.On(); c.fx.Off()`              => "f: On; g: Off"
   `c := Shelf{*b}; c.bench.use(g); b.fx.On(); c.bench.fx.Off()` => "f: On; g: Off"
+  `c := b.saved(); c.fx = g; b.fx.On(); c.fx.Off()`    => "f: On; g: Off"
   `c := b.clone(g); c.spare.On(); b.spare.Off()`       => "b.spare: On Off"
   `c := b.with(g); c.spare.On(); b.spare.Off()`        => "b.spare: On Off"
 }

@@ -4,6 +4,7 @@ package calls
 
 import (
 	"go/ast"
+	"go/token"
 	"go/types"
 	"slices"
 
@@ -88,11 +89,12 @@ type body struct {
 	joined      []int // its variables that keep what a getter fetches
 
 	// What the reading of its fields finds.
-	runsAt    moment // in its outer function
-	gifts     []gift
-	holdings  map[int][]fieldHolding // by variable, in the order that they begin
-	settings  []gift
-	isImplied map[Object]bool
+	runsAt      moment // in its outer function
+	gifts       []gift
+	holdings    map[int][]fieldHolding // by variable, in the order that they begin
+	settings    []gift
+	isImplied   map[Object]bool
+	lastChanges map[string]token.Pos // where it last gives something to a field of each type of struct
 
 	// What the walk of each function finds.
 	sites       []*site
@@ -134,9 +136,11 @@ type collector struct {
 	flow            *flow
 
 	// The names that each call's caller has for the objects that its helper leaves in fields.
-	receipts map[*ast.CallExpr]receipt
-	contents []content
-	isJoined map[ast.Expr]bool // The target of an assignment holds a named object.
+	receipts  map[*ast.CallExpr]receipt
+	contents  []content
+	isContent map[int]bool
+	isJoined  map[ast.Expr]bool    // The target of an assignment holds a named object.
+	standIns  map[ast.Expr]*Object // the contents that are made up for some of the other targets
 
 	// The fields of each object that may hold a part, or lead to one.
 	fieldNames map[Object][]string
@@ -210,6 +214,8 @@ func surveyed(program *load.Program) *collector {
 		isDeclaredZero:  map[*types.Var]bool{},
 		typeSwitches:    map[*types.Var][]*ast.TypeSwitchStmt{},
 		isJoined:        map[ast.Expr]bool{},
+		isContent:       map[int]bool{},
+		standIns:        map[ast.Expr]*Object{},
 		receipts:        map[*ast.CallExpr]receipt{},
 		fieldNames:      map[Object][]string{},
 		built:           map[int]map[string]*Object{},

@@ -1,6 +1,8 @@
 package calls
 
 import (
+	"cmp"
+	"go/types"
 	"slices"
 	"strings"
 )
@@ -20,6 +22,13 @@ func (c *collector) follow(object Object, path string, now moment) Object {
 		}
 	}
 	return object
+}
+
+// followTo is the same, for a path to a field of type t.
+func (c *collector) followTo(holder Object, path string, t types.Type, now moment) *Object {
+	object := c.follow(holder, path, now)
+	object.TypeName = cmp.Or(object.TypeName, typeName(t))
+	return &object
 }
 
 func (c *collector) contentOf(f field, now moment) Object {

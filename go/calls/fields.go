@@ -39,9 +39,13 @@ func (c *collector) fieldAt(target ast.Expr) (field, bool) {
 	return field{*holder, name}, true
 }
 
-// fieldGivenBy returns the field that an assignment gives a value, if that may be an object. Nil only clears one.
+// mayGiveObject is false for nil, which only clears a field.
+func (c *collector) mayGiveObject(a assignment) bool {
+	return !isPlain(c.Info.TypeOf(a.target)) && !c.Info.Types[a.value.expr].IsNil()
+}
+
 func (c *collector) fieldGivenBy(a assignment) (field, bool) {
-	if _, isPlain := c.Info.TypeOf(a.target).(*types.Basic); isPlain || c.Info.Types[a.value.expr].IsNil() {
+	if !c.mayGiveObject(a) {
 		return field{}, false
 	}
 	return c.fieldAt(a.target)
@@ -50,12 +54,21 @@ func (c *collector) fieldGivenBy(a assignment) (field, bool) {
 // A fieldReader works out what each function's fields hold at each moment.
 type fieldReader struct {
 	*collector
-	isRepeated map[ast.Expr]bool // the targets whose function assigns that field more than once
-	isRead     map[*body]bool
+	isRepeated      map[ast.Expr]bool // the targets whose function assigns that field more than once
+	isRead          map[*body]bool
+	standInsByField map[fieldIn]*Object
+}
+
+type fieldIn struct {
+	body  *body
+	field Object
 }
 
 func (c *collector) readFields() {
-	r := fieldReader{c, c.repeatedTargets(), map[*body]bool{}}
+	for _, b := range c.bodies {
+		c.noteOwnChanges(b)
+	}
+	r := fieldReader{c, c.repeatedTargets(), map[*body]bool{}, map[fieldIn]*Object{}}
 	c.forgetAnswers()
 	for _, b := range c.bodies {
 		r.read(b)
@@ -64,17 +77,13 @@ func (c *collector) readFields() {
 
 // repeatedTargets counts a closure's assignments for the functions around it too.
 func (c *collector) repeatedTargets() map[ast.Expr]bool {
-	type key struct {
-		body  *body
-		field Object
-	}
-	counts, keys := map[key]int{}, map[ast.Expr]key{}
+	counts, keys := map[fieldIn]int{}, map[ast.Expr]fieldIn{}
 	for _, b := range c.bodies {
 		for _, a := range b.assignments {
 			if given, ok := c.fieldGivenBy(a); ok {
-				keys[a.target] = key{b, given.object()}
+				keys[a.target] = fieldIn{b, given.object()}
 				for outer := b; outer != nil; outer = outer.outer {
-					counts[key{outer, given.object()}]++
+					counts[fieldIn{outer, given.object()}]++
 				}
 			}
 		}
@@ -92,6 +101,7 @@ func (r fieldReader) read(b *body) {
 		return
 	}
 	r.isRead[b] = true
+	r.noteHelpersChanges(b)
 	type action struct {
 		done moment
 		read func()
@@ -158,14 +168,44 @@ func (r fieldReader) readAssignment(a assignment, now moment) {
 		g.object = nil
 	}
 	r.isJoined[a.target] = g.object != nil
+	if g.object == nil && r.needsStandIn(a, g) {
+		g.object = r.standInFor(a, g)
+	}
 	r.give(g)
-	if g.object == nil && !r.isRepeated[a.target] {
+	if !r.isJoined[a.target] && !r.isRepeated[a.target] {
 		for _, p := range r.partsBuilt(a.value) {
 			if p.object != nil {
 				r.give(gift{field: field{r.contentOf(given, now), p.path}, object: p.object, done: now})
 			}
 		}
 	}
+}
+
+// needsStandIn reports whether an assignment that isn't joined surely takes the place of an object of the callers'.
+// They'd take the field's own name for that one. What's made from the old object may well be a wrapper of it.
+func (r fieldReader) needsStandIn(a assignment, g gift) bool {
+	t, had := r.Info.TypeOf(a.target), r.contentOf(g.field, g.done)
+	if !isReference(t) || a.value.expr == nil || r.isLocal(g.holder, g.done.body) || r.certaintyOf(g) != sure {
+		return false
+	}
+	needs := true
+	ast.Inspect(a.value.expr, func(node ast.Node) bool {
+		if expr, ok := node.(ast.Expr); ok && expr != ast.Unparen(a.value.expr) && isSame(r.objectOf(expr), &had) {
+			needs = false
+		}
+		return needs
+	})
+	return needs
+}
+
+// standInFor gives all of a function's assignments to one field the same variable.
+func (r fieldReader) standInFor(a assignment, g gift) *Object {
+	key := fieldIn{g.done.body, g.field.object()}
+	if r.standInsByField[key] == nil {
+		r.standInsByField[key] = r.makeUpContent(g.field, typeName(r.Info.TypeOf(a.target)), g.done.body)
+	}
+	r.standIns[a.target] = r.standInsByField[key]
+	return r.standIns[a.target]
 }
 
 // namedIn returns an assignment's object, unless that's a result that has no name but the target's.

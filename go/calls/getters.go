@@ -96,9 +96,11 @@ func (c *collector) joinFields(keeper Object, made ownedCall, r result) {
 	}
 }
 
-func mayHaveHabits(t types.Type) bool {
-	_, isPlain := t.(*types.Basic)
-	return !isPlain && typeName(t) != "error"
+func mayHaveHabits(t types.Type) bool { return !isPlain(t) && !isError(t) }
+
+func isPlain(t types.Type) bool {
+	_, isBasic := t.(*types.Basic)
+	return isBasic
 }
 
 func (c *collector) fetchedBy(made ownedCall, index int) fetch {

@@ -143,7 +143,7 @@ func (c *collector) makeUpContent(f field, typeName string, b *body) *Object {
 	c.owners[v] = b
 	object := Object{Variable: c.variableID(v), TypeName: typeName}
 	c.contents = append(c.contents, content{object.Variable, f.object()})
-	b.isImplied[untyped(object)] = true
+	c.isContent[object.Variable], b.isImplied[untyped(object)] = true, true
 	return &object
 }
 

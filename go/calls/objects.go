@@ -1,7 +1,6 @@
 package calls
 
 import (
-	"cmp"
 	"go/ast"
 	"go/token"
 	"go/types"
@@ -65,12 +64,12 @@ func (c *collector) objectIn(v value, t types.Type) *Object {
 		return extend(c.objectOf(v.expr), "[]", t)
 	}
 	if call, ok := c.unboxed(v.expr).(*ast.CallExpr); ok {
-		if object := c.resultOf(call, v.index); object != nil {
+		if object := c.resultOf(call, v.index); object != nil && c.copiedBy(v) == nil {
 			return object
 		}
 		return c.newResult(call, v.index)
 	}
-	if v.index > 0 {
+	if v.index > 0 || c.copiedBy(v) != nil {
 		return nil
 	}
 	return c.objectOf(c.unboxed(v.expr))
@@ -88,9 +87,7 @@ func (c *collector) fieldOf(expr ast.Expr, indexes []int) *Object {
 	}
 	for _, p := range starts {
 		if rest, ok := cutPath(path, p.path); ok && p.object != nil {
-			object := c.follow(*p.object, rest, c.momentAfter(expr))
-			object.TypeName = cmp.Or(object.TypeName, typeName(t))
-			return &object
+			return c.followTo(*p.object, rest, t, c.momentAfter(expr))
 		}
 	}
 	return nil

@@ -129,7 +129,7 @@ func (t *tracer) traceObject(object Object, path string) {
 		t.trace(assigned, v, path)
 	}
 	if len(values) == 0 {
-		if is[*types.Pointer](v.Type()) || is[*types.Interface](v.Type()) {
+		if isReference(v.Type()) {
 			t.isUnknown = true // A type switch sets it, or something that has its address.
 		} else {
 			t.makers = append(t.makers, v)
@@ -232,7 +232,7 @@ func (t *tracer) weighChanges() {
 		if v, _ := t.Info.ObjectOf(name).(*types.Var); t.owners[v] == t.body {
 			continue
 		}
-		target := t.keeperOf(a.target)
+		target := t.targetObject(a.target)
 		if target == nil || t.isLocal(t.variables[target.Variable]) {
 			continue
 		}

@@ -41,13 +41,16 @@ func (c *collector) partsBuilt(v value) []part {
 	case *ast.CallExpr:
 		parts = c.partsOfResult(expr, v.index)
 	}
+	if source := c.copiedBy(v); source != nil {
+		parts = c.partsCopied(*source, c.Info.TypeOf(v.expr), c.momentAfter(v.expr))
+	}
 	c.parts[v] = slices.Clip(parts)
 	return c.parts[v]
 }
 
 // partsOfTemporary is like partsBuilt, but gives nothing for a struct that's an object.
 func (c *collector) partsOfTemporary(expr ast.Expr) []part {
-	if c.objectOf(expr) != nil {
+	if c.objectIn(value{expr: expr}, nil) != nil {
 		return nil
 	}
 	return c.partsBuilt(value{expr: expr})
@@ -82,7 +85,7 @@ func (c *collector) partsOfLiteral(literal *ast.CompositeLit) []part {
 			name = fields.Field(i).Name()
 		}
 		if name != "" && !c.Info.Types[element].IsNil() {
-			parts = append(parts, part{"." + name, c.objectOf(element)})
+			parts = append(parts, part{"." + name, c.objectIn(value{expr: element}, nil)})
 			for _, p := range c.partsOfTemporary(element) {
 				parts = append(parts, part{"." + name + p.path, p.object})
 			}

@@ -67,10 +67,11 @@ func assignmentsInOrder(block *ast.BlockStmt) (found []*ast.AssignStmt) {
 // maySplit reports whether a position is in the very block that declares a pointer or an interface. A bare return
 // doesn't name its results, so those stay whole.
 func (s splitter) maySplit(v *types.Var, at token.Pos, b *body) bool {
-	isReference := is[*types.Pointer](v.Type()) || is[*types.Interface](v.Type())
-	return isReference && mayHaveHabits(v.Type()) && s.owners[v] == b && !tupleHas(b.signature.Results(), v) &&
+	return isReference(v.Type()) && mayHaveHabits(v.Type()) && s.owners[v] == b && !tupleHas(b.signature.Results(), v) &&
 		v.Parent() != nil && v.Parent().Innermost(at) == v.Parent()
 }
+
+func isReference(t types.Type) bool { return is[*types.Pointer](t) || is[*types.Interface](t) }
 
 func (c *collector) countUses(v *types.Var, root ast.Node) (count int) {
 	ast.Inspect(root, func(node ast.Node) bool {

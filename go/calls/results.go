@@ -1,6 +1,7 @@
 package calls
 
 import (
+	"cmp"
 	"go/ast"
 	"go/types"
 	"slices"
@@ -79,6 +80,9 @@ func (c *collector) knownToCaller(call *ast.CallExpr, b *body, object *Object) *
 	if owner := c.owners[c.variables[object.Variable]]; owner != nil && owner != b {
 		return object
 	}
+	if content := c.receipts[call].nameFor(*object); content != nil && c.isContent[object.Variable] {
+		return content
+	}
 	return c.outside(b, *object, c.arguments(c.targetOf(call)), c.bodyAt(call.Pos()).momentOf(call))
 }
 
@@ -153,8 +157,12 @@ func (c *collector) newResult(call *ast.CallExpr, index int) *Object {
 	return c.keeperOf(keepers[index])
 }
 
-// keeperOf returns the object that an assignment's target is, whatever it's given.
 func (c *collector) keeperOf(target ast.Expr) *Object {
+	return cmp.Or(c.standIns[target], c.targetObject(target))
+}
+
+// targetObject returns the object that an assignment's target is, whatever it's given.
+func (c *collector) targetObject(target ast.Expr) *Object {
 	if name, ok := target.(*ast.Ident); ok {
 		if v, ok := c.Info.ObjectOf(name).(*types.Var); ok && name.Name != "_" {
 			return &Object{Variable: c.variableID(v), TypeName: typeName(v.Type())}

@@ -122,18 +122,18 @@ func (c *collector) takeOver(helper *body, call *ast.CallExpr, now moment, isWor
 	c.receipts[call] = names
 }
 
-// receive names a helper's own object. Where that may not have been needed, it's whatever the field has.
+// receive names a helper's own object. Where the field may keep what it has, the two are taken for one.
 func (c *collector) receive(object Object, g gift, helper *body, call *ast.CallExpr) *Object {
 	g.object = &object
 	had, certainty := c.holdingAt(g.field.object(), g.done), c.certaintyOf(g)
-	if certainty == ifNeeded || certainty == perhaps && had.object != nil && had.certainty != sure {
+	if certainty == ifNeeded || had.object != nil && (g.certainty != sure || certainty != sure && had.certainty != sure) {
 		content := c.contentOf(g.field, g.done)
 		return &Object{content.Variable, content.Path, object.TypeName}
 	}
 	for index := range helper.signature.Results().Len() { // It may be returned as well.
 		for _, v := range c.returned(helper, index) {
 			path, isReturned := homesOf(c.wholeAndParts(v)).pathOf(object)
-			if keeper := c.newResult(call, index); isReturned && keeper != nil {
+			if keeper := c.newResult(call, index); isReturned && keeper != nil && !c.isContent[object.Variable] {
 				return &Object{keeper.Variable, keeper.Path + path, object.TypeName}
 			}
 		}
