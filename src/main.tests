@@ -1337,3 +1337,13 @@ test "a fixture is its bench's from where it's assigned or attached, and not bef
     `func Late(b *Bench, f *Fixture) { f.PowerOn(); b.fx.PowerOn(); b.wait(); b.fx.Measure(); b.fx.PowerOff(); b.attach(f); f.Measure(); f.PowerOff() }`,
   ]) == ["Late: missing f.Settle between PowerOn and Measure"]
 }
+
+test "a bench has its fixture again after a helper has put it back" with scenarios {
+  restoring = each(`b.fx = old`, `defer func() { b.fx = old }()`, `if old != nil { b.fx = old }`)
+  expect faults_in([
+    waiting_bench,
+    "func (b *Bench) try(g *Fixture) \{ old := b.fx; b.fx = g; {restoring} }",
+    `func Tried(f, g *Fixture) { b := &Bench{fx: f}; f.PowerOn(); defer f.PowerOff(); b.try(g); b.wait(); f.Measure() }`,
+    `func Kept(f, g *Fixture) { b := &Bench{fx: f}; f.PowerOn(); defer f.PowerOff(); b.try(g); g.PowerOn(); defer g.PowerOff(); b.wait(); f.Measure(); g.Measure() }`,
+  ]) == ["Kept: missing g.Settle between PowerOn and Measure"]
+}
