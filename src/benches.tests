@@ -56,7 +56,26 @@ table Setup | code: Str {
   kept      | `b.refill#()`
 }
 
-type Act = use(Use) | give(Gift, Side) | set_up(Setup)
+// How a helper lends the bench its x, does USE and puts the field back, and whether x is joined
+// meanwhile.
+table Loan       | code: Str                                   | is_joined: Bool {
+  plain          | `old := b.fx; b.fx = x; USE; b.fx = old`    | true
+  deferred       | `old := b.fx; b.fx = x; defer func() { b.fx = old }(); USE` | true
+  deferred_first | `old := b.get(); defer func() { b.fx = old }(); b.fx = x; USE` | true
+  argument       | `defer func(old *Fixture) { b.fx = old }(b.fx); b.fx = x; USE` | true
+  setter         | `defer b.attach(b.fx); b.attach(x); USE`    | true
+  exchanged      | `old := b.exchange(x); USE; b.fx = old`     | true
+  returned       | `defer b.lend(x)(); USE`                    | true
+  handed_up      | `restore := Rack{bench: b}.lend(x); USE; restore()` | true
+  in_branch      | `if x != nil { old := b.fx; b.fx = x; defer func() { b.fx = old }(); USE }` | true
+  if_it_had_one  | `old := b.fx; b.fx = x; USE; if old != nil { b.fx = old }` | true
+  whole          | `saved := *b; b.fx = x; USE; *b = saved`    | true
+  swapped        | `b.fx, x = x, b.fx; USE; b.fx, x = x, b.fx` | false
+  twice          | `old := b.fx; b.fx = x; b.fx = x; USE; b.fx = old` | false
+  new            | `if x == nil { return }; old := b.fx; b.fx = new(Fixture); USE; b.fx = old` | false
+}
+
+type Act = use(Use) | give(Gift, Side) | set_up(Setup) | lend(Loan, Side)
 
 const common = """
   type Bench struct\{ fx *Fixture }; var std *Bench
@@ -68,6 +87,9 @@ const common = """
   func (b *Bench) attachOrFail(x *Fixture) error \{ if x == b.fx \{ return x.On() }; b.fx = x; return nil }
   func (b Bench) attachToCopy(x *Fixture) \{ b.fx = x }
   func (b Bench) with(x *Fixture) Bench \{ b.fx = x; return b }
+  func (b *Bench) exchange(x *Fixture) *Fixture \{ old := b.fx; b.fx = x; return old }
+  func (b *Bench) lend(x *Fixture) func() \{ old := b.exchange(x); return func() \{ b.fx = old } }
+  func (r Rack) lend(x *Fixture) func() \{ return r.bench.lend(x) }
   func (r Rack) attach(x *Fixture) \{ r.bench.attach(x) }
   """
 
@@ -111,6 +133,13 @@ fn Run.function(edit self, acts: [Act], first: Size) -> Text {
         code.add("{gift.code.replace("X", side.name)}; ")
         if gift is :assigned { has_assigned = true }
         if gift.lasts { @held = :given(side) }
+      }
+      :lend(loan, side) => {
+        code.add("b.try{method}({side.name}); ")
+        @declarations.add(
+          "func (b *Bench) try{method}(x *Fixture) \{ {loan.code.replace("USE", "b.use{method}()")} }\n"
+        )
+        if loan.is_joined { @call(:given(side), method) }
       }
       :set_up(setup) => {
         code.add("{setup.code.replace("#", method)}; ")
