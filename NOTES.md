@@ -51,8 +51,11 @@ Objects and calls:
   variable or its address has been taken, or in a function with a `goto`.
 - A named result that's assigned once is a second name. Converting an object to an interface gives the same object.
 - In a helper's type switch on a parameter, the clause that the argument's type takes gets the caller's object.
-- Giving a field `nil` doesn't count as assigning it. A closure's assignment counts for the function around it too,
-  and a declared helper's doesn't, so each `b.attach(f)` is joined. An assignment to the whole struct isn't joined.
+- Giving a field `nil`, or putting its object back, doesn't count as assigning it. A helper's assignment doesn't count
+  for its caller, so each `b.attach(f)` is joined. A closure's counts for the function around it, unless it's called
+  where it's written. An assignment to the whole struct isn't joined.
+- A field may be put back by an assignment, a setter, a deferred call, a function that a helper returned, or a saved
+  copy of its struct. One that's put back in a branch stays so past it, unless the branch returns.
 - A field that has no known object takes one that a branch gives it, unless the branch returns. If two branches give
   it different ones, it takes neither. Fixtures that their setup methods open are taken for one.
 - An early return doesn't stop a helper's assignment from being joined, unless it follows a look at the struct or at a

@@ -70,7 +70,7 @@ table Loan       | code: Str                                   | is_joined: Bool
   in_branch      | `if x != nil { old := b.fx; b.fx = x; defer func() { b.fx = old }(); USE }` | true
   if_it_had_one  | `old := b.fx; b.fx = x; USE; if old != nil { b.fx = old }` | true
   whole          | `saved := *b; b.fx = x; USE; *b = saved`    | true
-  swapped        | `b.fx, x = x, b.fx; USE; b.fx, x = x, b.fx` | false
+  swapped        | `b.fx, x = x, b.fx; USE; b.fx, x = x, b.fx` | true
   twice          | `old := b.fx; b.fx = x; b.fx = x; USE; b.fx = old` | false
   new            | `if x == nil { return }; old := b.fx; b.fx = new(Fixture); USE; b.fx = old` | false
 }

@@ -93,6 +93,7 @@ type body struct {
 	gifts       []gift
 	holdings    map[int][]fieldHolding // by variable, in the order that they begin
 	settings    []gift
+	restorers   [][]gift
 	isImplied   map[Object]bool
 	lastChanges map[string]token.Pos // where it last gives something to a field of each type of struct
 

@@ -57,7 +57,9 @@ func (c *collector) hold(field Object, h holding) {
 // holdingAt returns what a field has at a moment. A closure starts with what the function around it has when it runs.
 func (c *collector) holdingAt(field Object, now moment) holding {
 	for ; now.body != nil; now = now.body.runsAt {
-		if h := now.body.holdingAt(field, now); h != nil {
+		if h := now.body.holdingAt(field, now); h != nil && isSame(h.object, &field) {
+			return holding{} // It has its own object back.
+		} else if h != nil {
 			return *h
 		}
 	}

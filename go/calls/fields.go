@@ -54,7 +54,9 @@ func (c *collector) fieldGivenBy(a assignment) (field, bool) {
 // A fieldReader works out what each function's fields hold at each moment.
 type fieldReader struct {
 	*collector
-	isRepeated      map[ast.Expr]bool // the targets whose function assigns that field more than once
+	assignedFields  map[ast.Expr]fieldIn // by target, as they're named before any field has been read
+	timesGiven      map[fieldIn]int
+	isPutBack       map[fieldIn]bool
 	isRead          map[*body]bool
 	standInsByField map[fieldIn]*Object
 }
@@ -68,31 +70,41 @@ func (c *collector) readFields() {
 	for _, b := range c.bodies {
 		c.noteOwnChanges(b)
 	}
-	r := fieldReader{c, c.repeatedTargets(), map[*body]bool{}, map[fieldIn]*Object{}}
+	r := fieldReader{c, map[ast.Expr]fieldIn{}, map[fieldIn]int{}, map[fieldIn]bool{}, map[*body]bool{}, map[fieldIn]*Object{}}
+	for _, b := range c.bodies {
+		for _, a := range b.assignments {
+			r.count(a, b)
+		}
+	}
 	c.forgetAnswers()
 	for _, b := range c.bodies {
 		r.read(b)
 	}
 }
 
-// repeatedTargets counts a closure's assignments for the functions around it too.
-func (c *collector) repeatedTargets() map[ast.Expr]bool {
-	counts, keys := map[fieldIn]int{}, map[ast.Expr]fieldIn{}
-	for _, b := range c.bodies {
-		for _, a := range b.assignments {
-			if given, ok := c.fieldGivenBy(a); ok {
-				keys[a.target] = fieldIn{b, given.object()}
-				for outer := b; outer != nil; outer = outer.outer {
-					counts[fieldIn{outer, given.object()}]++
-				}
-			}
+// count notes an assignment for its function. If that's a closure, it may run at any point of those around it,
+// unless it's called where it's written. Putting a field's own object back isn't giving it one.
+func (r fieldReader) count(a assignment, b *body) {
+	given, ok := r.fieldGivenBy(a)
+	if !ok {
+		return
+	}
+	r.assignedFields[a.target] = fieldIn{b, given.object()}
+	isBack, counts := r.hasHad(given, r.savedIn(a, b), moment{}), true
+	for ; b != nil; b, counts = b.outer, counts && !b.isCalledAtOnce() {
+		if key := (fieldIn{b, given.object()}); isBack {
+			r.isPutBack[key] = true
+		} else if counts {
+			r.timesGiven[key]++
 		}
 	}
-	isRepeated := map[ast.Expr]bool{}
-	for target, k := range keys {
-		isRepeated[target] = counts[k] > 1
-	}
-	return isRepeated
+}
+
+func (b *body) isCalledAtOnce() bool {
+	return b.outer != nil && slices.ContainsFunc(b.outer.calls, func(call *ast.CallExpr) bool {
+		literal, ok := ast.Unparen(call.Fun).(*ast.FuncLit)
+		return ok && literal.Body == b.block
+	})
 }
 
 // read goes in the order that things run, and reads each helper first, since a value may depend on earlier ones.
@@ -122,11 +134,16 @@ func (r fieldReader) read(b *body) {
 	for _, a := range actions {
 		a.read()
 	}
-	b.settings = r.settingsOf(b)
+	b.settings, b.restorers = r.settingsOf(b), r.restorersOf(b)
 }
 
 // readCall takes over the settings of a call's helper. A closure that it's handed runs then, if at all.
 func (r fieldReader) readCall(call *ast.CallExpr, now moment) {
+	for _, g := range r.restoredBy(value{expr: call.Fun}) {
+		if g.done = now.next(); r.hasHad(g.field, g.object, now) {
+			r.putBack(g)
+		}
+	}
 	for i, expr := range append([]ast.Expr{call.Fun}, call.Args...) {
 		helper := r.bodyOf(expr)
 		if helper == nil || i > 0 && helper.outer == nil {
@@ -145,34 +162,37 @@ func (r fieldReader) readCall(call *ast.CallExpr, now moment) {
 }
 
 func (r fieldReader) readAssignment(a assignment, now moment) {
-	given, isField := r.fieldGivenBy(a)
 	if v, ok := r.Info.ObjectOf(r.nameIn(a.target)).(*types.Var); ok && len(r.assignments[v]) > 1 {
-		given, isField = field{holder: Object{Variable: r.variableID(v)}}, true
+		r.loseParts(Object{Variable: r.variableID(v)}, now)
 	}
-	if !isField {
+	given, ok := r.fieldGivenBy(a)
+	if !ok {
 		return
 	}
-	if given.name == "" { // It's another struct from here on.
-		if r.fieldNames[given.object()] != nil {
-			r.hold(given.object(), holding{since: now, within: now.body.branchAt(now.at)})
+	if given.name == "" {
+		if !r.putBackWhole(given.holder, a, now) {
+			r.loseParts(given.object(), now)
 		}
 		return
 	}
 	g := gift{field: given, object: r.namedIn(a, now.body), done: now}
-	isKept := g.object != nil && untyped(*g.object) == r.contentOf(given, now)
-	isOwnList := is[*types.Slice](r.Info.TypeOf(a.target)) && (g.object == nil || r.isLocal(*g.object, now.body))
-	if isKept || isOwnList && !r.startsEmpty(given, now.body) { // A list may be the same one, grown or cut.
+	if saved := r.savedIn(a, now.body); g.object != nil && r.hasHad(given, saved, now) {
+		r.putBack(gift{field: given, object: saved, done: now})
 		return
 	}
-	if r.isRepeated[a.target] {
-		g.object = nil
+	isOwnList := is[*types.Slice](r.Info.TypeOf(a.target)) && (g.object == nil || r.isLocal(*g.object, now.body))
+	if isOwnList && !r.startsEmpty(given, now.body) { // It may be the same one, grown or cut.
+		return
 	}
-	r.isJoined[a.target] = g.object != nil
-	if g.object == nil && r.needsStandIn(a, g) {
-		g.object = r.standInFor(a, g)
+	isRepeated := r.timesGiven[r.assignedFields[a.target]] > 1
+	if r.isJoined[a.target] = g.object != nil && !isRepeated; !r.isJoined[a.target] {
+		g.object = nil
+		if r.needsStandIn(a, g) {
+			g.object = r.standInFor(a, g)
+		}
 	}
 	r.give(g)
-	if !r.isJoined[a.target] && !r.isRepeated[a.target] {
+	if !r.isJoined[a.target] && !isRepeated {
 		for _, p := range r.partsBuilt(a.value) {
 			if p.object != nil {
 				r.give(gift{field: field{r.contentOf(given, now), p.path}, object: p.object, done: now})
@@ -181,11 +201,19 @@ func (r fieldReader) readAssignment(a assignment, now moment) {
 	}
 }
 
+// loseParts is for an object that's another struct from some moment on.
+func (c *collector) loseParts(holder Object, now moment) {
+	if c.builtInto(holder.Variable); c.fieldNames[holder] != nil {
+		c.hold(holder, holding{since: now, within: now.body.branchAt(now.at)})
+	}
+}
+
 // needsStandIn reports whether an assignment that isn't joined surely takes the place of an object of the callers'.
 // They'd take the field's own name for that one. What's made from the old object may well be a wrapper of it.
 func (r fieldReader) needsStandIn(a assignment, g gift) bool {
 	t, had := r.Info.TypeOf(a.target), r.contentOf(g.field, g.done)
-	if !isReference(t) || a.value.expr == nil || r.isLocal(g.holder, g.done.body) || r.certaintyOf(g) != sure {
+	isSure := r.certaintyOf(g) == sure || r.isPutBack[r.assignedFields[a.target]]
+	if !isSure || !isReference(t) || a.value.expr == nil || r.isLocal(g.holder, g.done.body) {
 		return false
 	}
 	needs := true

@@ -23,6 +23,9 @@ func (c *collector) settingsOf(b *body) (settings []gift) {
 		settings = append(settings, g)
 	}
 	slices.Reverse(settings)
+	settings = slices.DeleteFunc(settings, func(g gift) bool { // A closure may be run when the field has lost that.
+		return b.outer == nil && g.object != nil && untyped(*g.object) == g.field.object()
+	})
 	isSeen := map[Object]bool{}
 	for i := 0; i < len(settings); i++ {
 		if object := settings[i].object; object != nil && c.isLocal(*object, b) && !isSeen[untyped(*object)] {
@@ -115,7 +118,10 @@ func (c *collector) takeOver(helper *body, call *ast.CallExpr, now moment, isWor
 		} else if g.object != nil {
 			c.noteNaming(g, call, arguments)
 		}
-		if g.object == nil || untyped(*g.object) != c.contentOf(g.field, g.done) {
+		switch {
+		case s.certainty != ifNeeded && c.hasHad(g.field, g.object, now):
+			c.putBack(g)
+		case g.object == nil || untyped(*g.object) != c.contentOf(g.field, g.done):
 			c.give(g)
 		}
 	}
