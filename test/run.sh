@@ -84,3 +84,20 @@ expect_exit 2 env GOMODCACHE="$PWD/cache" "$PROGRAM" user
 expect_text err 'could not import x.io/Acme/dmm'
 echo 'replace x.io/Acme => x.io/Acme v1.3.0' >> user/go.mod
 expect_exit 0 env GOMODCACHE="$PWD/cache" "$PROGRAM" user
+
+# The real testing package's methods make no habits, wherever its version declares them, but a benchmark's own do.
+mkdir handles
+{
+  echo 'package handles; import "testing"'
+  echo 'func note(t *testing.T) { t.Helper(); t.Setenv("a", "b") }'
+  echo 'func seed(f *testing.F) { f.Helper() }'
+  echo 'func Stopped(b *testing.B) { b.Helper(); b.StopTimer() }'
+  for n in 1 2 3 4 5 6 7 8 9; do
+    echo "func need$n(t *testing.T) { t.Helper(); t.Setenv(\"a\", \"b\"); t.Chdir(\"c\"); t.Fatal() }"
+    echo "func fuzz$n(f *testing.F) { f.Helper(); f.Fail() }"
+    echo "func Bench$n(b *testing.B) { b.Helper(); b.StopTimer(); b.StartTimer(); b.Log() }"
+  done
+} > handles/a.go
+expect_exit 1 "$PROGRAM" handles
+expect_text out 'a.go:4: Stopped: missing b.StartTimer after StopTimer'
+expect_text out '1 exception to 2 habits'
