@@ -139,6 +139,9 @@ Which rules are tried and shown:
   that come through recursion, and without those that an object makes on itself of methods outside its API.
   Those still count as present. The API is the methods that other code calls, and of those only the exported
   ones, if there are any.
+- No rule names a method of `testing.TB` on a type that has it from the testing package: a `T`, `B`, `F` or `TB`, or a
+  struct or an interface that embeds one. A type's own method of the same name is mined, and so is an interface that
+  spells it out.
 - A rule isn't tried if one of its triggers makes the expected call itself.
 - A rule is dropped if another that expects the same call implies it, directly or by a chain of other
   rules, and has all its exceptions.

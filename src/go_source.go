@@ -16,10 +16,11 @@ func Analyze(files []SourceFile, tags []string, goRoot, moduleCache string) Code
 	)
 	found := calls.Collect(program)
 	return Codebase{
-		Functions: convertAll(found.Functions, convertFunction),
-		Variables: convertAll(found.Variables, func(v calls.Variable) Variable { return Variable(v) }),
-		Methods:   found.Methods,
-		Problems:  convertAll(program.Problems, validText),
+		Functions:   convertAll(found.Functions, convertFunction),
+		Variables:   convertAll(found.Variables, func(v calls.Variable) Variable { return Variable(v) }),
+		Methods:     found.Methods,
+		TestMethods: convertAll(found.TestMethods, func(m calls.TypedMethod) TypedMethod { return TypedMethod(m) }),
+		Problems:    convertAll(program.Problems, validText),
 	}
 }
 

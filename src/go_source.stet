@@ -72,11 +72,16 @@ pub data Step {
 // The steps are in source order, then the deferred calls, and then the cleanups, as they run.
 pub data Function { name: Text, file: Text, steps: List<Step>, nicknames: List<Nickname> }
 
+pub data TypedMethod { type_name: Text, method: Size }
+
 // Functions, variables and methods are numbered by their positions in these lists.
 pub data Codebase {
   functions: List<Function>,
   variables: List<Variable>,
   methods: List<Text>,
+
+  // The methods of testing.TB, on each type that has them from the testing package.
+  test_methods: List<TypedMethod>,
 
   // What couldn't be parsed, type-checked or followed to its end. Calls in that code may be left
   // out.

@@ -37,6 +37,7 @@ pub fn habits_of(
     functions: [],
     variables: [Variable { name: "f", function: none, is_receiver: false }],
     methods: List.filled_by(128, code => "{Char(u8(code))}"),
+    test_methods: [],
     problems: [],
   }
 

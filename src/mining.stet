@@ -19,7 +19,8 @@ pub fn mine(
 
   var found = List<Habit>()
   for type_name, places in places_by_type(survey) {
-    usage = Usage.of(survey, places, api_of(survey, places, codebase))
+    api = api_of(survey, places, codebase)
+    usage = Usage.of(survey, places, api, test_methods_of(type_name, codebase))
     tried = parallel.map(usage.likely_rules(thresholds.support, max_calls), rule => {
       weighed = survey.weigh(rule, usage.places_calling(rule.trigger.methods()), thresholds)
       Habit.of(type_name, rule, weighed, thresholds)
@@ -65,6 +66,14 @@ fn api_of(survey: Survey, places: [PlaceId], codebase: Codebase) -> Set<Method> 
   if exported.is_empty() { used } else { exported }
 }
 
+// Most tests use their own handle, each in its own way, and findings about that would bury the
+// rest.
+fn test_methods_of(type_name: Str, codebase: Codebase) -> Set<Method> {
+  Set.of(
+    codebase.test_methods.filter(typed => typed.type_name == type_name).map(typed => typed.method)
+  )
+}
+
 // Only calls that a function's author would know about suggest rules, though all of them count when
 // a rule is weighed. Otherwise each user of a fixture would seem to have habits about its insides,
 // and in a recursive parser, where every function reaches every call, everything would go together.
@@ -72,11 +81,12 @@ fn is_knowing(call: Call, api: Set<Method>) -> Bool {
   not call.is_via_recursion and (call.within is none or api.has(call.method))
 }
 
-fn Usage.of(survey: Survey, places: [PlaceId], api: Set<Method>) -> Usage {
+fn Usage.of(survey: Survey, places: [PlaceId], api: Set<Method>, unmined: Set<Method>) -> Usage {
   var usage = Usage {}
   for id in places {
     place = survey.places[id]
     for call in place.calls {
+      if unmined.has(call.method) { continue }
       if not place.is_remote(call) { usage.callers.get_or_insert(call.method, Set()).add(id) }
       if call.within is some(outer) { usage.nested.add((outer, call.method)) }
       if place.is_near() and is_knowing(call, api) {

@@ -12,9 +12,10 @@ import (
 )
 
 type Codebase struct {
-	Functions []Function
-	Variables []Variable
-	Methods   []string
+	Functions   []Function
+	Variables   []Variable
+	Methods     []string
+	TestMethods []TypedMethod
 }
 
 type Function struct {
@@ -198,6 +199,7 @@ func Collect(program *load.Program) Codebase {
 		c.Functions = append(c.Functions, Function{b.name, file, b.exportedSteps(), c.nicknames(b)})
 		c.reportLimits(b, file)
 	}
+	c.TestMethods = c.testMethods()
 	return c.Codebase
 }
 

@@ -32,6 +32,7 @@ type Program struct {
 	Info      *types.Info
 	Files     []*ast.File
 	Problems  []string
+	Testing   *types.Package // This is nil unless something imports it.
 }
 
 type loader struct {
@@ -190,5 +191,8 @@ func (i importer) Import(importPath string) (*types.Package, error) {
 		i.from.inherited = cmp.Or(i.from.inherited, f.errors[0])
 	}
 	i.from.inherited = cmp.Or(i.from.inherited, f.inherited)
+	if importPath == "testing" {
+		i.loader.Testing = f.pkg
+	}
 	return f.pkg, nil
 }
