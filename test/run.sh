@@ -101,3 +101,15 @@ mkdir handles
 expect_exit 1 "$PROGRAM" handles
 expect_text out 'a.go:4: Stopped: missing b.StartTimer after StopTimer'
 expect_text out '1 exception to 2 habits'
+
+# A link that dangles or leaves the folder is named, and the rest is still reported on.
+cp -R "$(dirname "$0")/../example" linked
+echo 'package board; func Secret() { outside }' > outside.go
+ln -s nowhere.go linked/board/dangling.go
+ln -s ../../outside.go linked/board/leaving.go
+ln -s "${GOROOT:-/usr/local/go}/src/errors/errors.go" linked/board/readable.go
+expect_exit 2 "$PROGRAM" linked --min-confidence 0.8
+expect_text out '2 exceptions to 6 habits in 14 functions'
+expect_text err 'board/dangling.go'
+expect_text err 'board/leaving.go'
+expect_text err 'board/readable.go'
