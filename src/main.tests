@@ -1,5 +1,6 @@
 // These tests run the real main, and the real Go code, on a simulated machine. That has no Go
 // standard library, so imports of it are tried in test/run.sh.
+import file_details
 import server/scenarios { CommandResult, run_command }
 import ./letters { Letter, SmallSupport, Tenths }
 import ./rules { Rule }
@@ -1346,4 +1347,43 @@ test "a bench has its fixture again after a helper has put it back" with scenari
     `func Tried(f, g *Fixture) { b := &Bench{fx: f}; f.PowerOn(); defer f.PowerOff(); b.try(g); b.wait(); f.Measure() }`,
     `func Kept(f, g *Fixture) { b := &Bench{fx: f}; f.PowerOn(); defer f.PowerOff(); b.try(g); g.PowerOn(); defer g.PowerOff(); b.wait(); f.Measure(); g.Measure() }`,
   ]) == ["Kept: missing g.Settle between PowerOn and Measure"]
+}
+
+// Where a link leads. A denied file is no link, but may not be read.
+table Unreadable | target: Str {
+  dangling       | "nowhere.go"
+  leaving        | "../outside.go"
+  absolute       | "/here/outside.go"
+  looping        | "NAME"
+  to_folder      | "sub"
+  denied         | ""
+}
+
+test "a file that can't be read is named, and the report is that on the rest" with scenarios {
+  (kind, name) = (each(Unreadable.all), each("0.go", "z_test.go", "go.mod"))
+  files: List<(Str, [u8])> = [
+    (
+      "code/a.go",
+      `package rig; func F(f *Fixture) { f.On(); f.Off() }; func G(f *Fixture) { f.On() }`,
+    ),
+    ("code/fixture.go", snippets.fixture),
+    ("code/sub/b.go", "package sub"),
+    ("outside.go", "package rig; func Secret() \{}"),
+  ]
+  with_files(files, () => {
+    command = "code --min-support 1 --min-confidence 0.5"
+    without = run_command(command)
+    expect without.exit_code == 1
+    if kind is :denied {
+      scenarios.write_file("code/{name}", "")
+      scenarios.main_host().edit_disk(disk => { disk.denied.push("code/{name}") })
+    } else {
+      file_details.make_symlink(system.any_path(kind.target.replace("NAME", name)), "code/{name}")
+    }
+
+    result = run_command(command)
+    expect result.stdout == without.stdout and result.exit_code == 2
+    expect result.stderr.starts_with("habits: ") and result.stderr.lines()[0].contains(name)
+    expect result.stderr.lines().size == 2 and result.stderr.ends_with(incomplete)
+  })
 }
