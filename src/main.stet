@@ -49,8 +49,8 @@ fn print_report(codebase: Codebase, options: Options) -> Outcome {
 }
 
 fn run(options: Options) -> Outcome {
-  files = sources.read(options.folder.path())
-  if not files.any(file => file.path.ends_with(".go")) {
+  found = sources.read(options.folder.path())
+  if found.problems.is_empty() and not found.files.any(file => file.path.ends_with(".go")) {
     return complain("there are no Go files in {options.folder}")
   }
 
@@ -61,12 +61,17 @@ fn run(options: Options) -> Outcome {
     else settings.path("GOPATH/pkg/mod")
     else settings.path("HOME/go/pkg/mod")
     else go_root
-  codebase =
-    GoSource.analyze(files, options.tags, grants.readable(go_root), grants.readable(module_cache))
+  codebase = GoSource.analyze(
+    found.files,
+    options.tags,
+    grants.readable(go_root),
+    grants.readable(module_cache),
+  )
   outcome = print_report(codebase, options)
-  if codebase.problems.is_empty() { return outcome }
+  problems = found.problems + codebase.problems
+  if problems.is_empty() { return outcome }
 
-  for problem in codebase.problems { _ = complain(problem) }
+  for problem in problems { _ = complain(problem) }
   complain("some code couldn't be understood, so the report may be wrong or incomplete")
 }
 

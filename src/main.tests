@@ -1376,7 +1376,7 @@ test "a file that can't be read is named, and the report is that on the rest" wi
     expect without.exit_code == 1
     if kind is :denied {
       scenarios.write_file("code/{name}", "")
-      scenarios.main_host().edit_disk(disk => { disk.denied.push("code/{name}") })
+      file_details.chmod("code/{name}", 0)
     } else {
       file_details.make_symlink(system.any_path(kind.target.replace("NAME", name)), "code/{name}")
     }

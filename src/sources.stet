@@ -16,13 +16,22 @@ fn is_source(entry: io.WalkEntry) -> Bool {
     and (name.ends_with(".go") or name == "go.mod")
 }
 
-pub fn read(folder: Path) -> List<SourceFile> {
-  var files = List<SourceFile>()
+// Each problem names a file that couldn't be read, such as a link that dangles or leaves the
+// folder.
+pub data Sources { files: List<SourceFile> = [], problems: List<Text> = [] }
+
+pub fn read(folder: Path) -> Sources {
+  var found = Sources {}
   for entry in io.walk(folder, below => not is_ignored(file_name(below))) {
-    if is_source(entry) {
-      files.push(SourceFile { path: entry.name, contents: io.read(entry.path) })
+    if not is_source(entry) { continue }
+
+    contents = io.read(entry.path) catch e {
+      found.problems.push("{e}")
+      continue
     }
+
+    found.files.push(SourceFile { path: entry.name, contents })
   }
 
-  files
+  found
 }
