@@ -109,6 +109,8 @@ Objects and calls:
   first 31 runs and its last. At most 10,000 function values and cleanups are followed from one call.
   A function that hands itself to code that isn't followed is read at most 32 deep. Cleanups in a row
   that are for different tests, or run a caller's work, are taken for one from the 32nd on.
+- At most 10,000 paths are followed from one struct to the objects inside it, the nearest first, and a helper leaves
+  at most that many in its caller's fields. Structs that share or hold each other would multiply them.
 - I'm told when a function meets one of those limits, and the run exits with 2 (rule 6). The one exception is
   a function that does nothing but run the same helper on the same objects, which is read like a loop.
 - A helper is any function or method of the codebase, at any depth. Calls aren't followed into a

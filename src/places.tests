@@ -516,3 +516,30 @@ test "layers of constructors that each fill two fields don't multiply their part
     `type Node struct{ l, r *Node; f *Fixture }; func h60(*Fixture) *Node { return nil }`,
   ]) == "f: On; n.l.r.l.r.l.r.l.r.f: Off"
 }
+
+test "layers of setup methods don't multiply the objects that they leave" {
+  var source = ""
+  for n in 0..60 {
+    source.add("func h{n}(n *Node) \{ h{n + 1}(n); h{n + 1}(n) }\n")
+  }
+
+  expect spelled([
+    `func a(n *Node) { h0(n); n.next.f.Off() }`,
+    source,
+    `func h60(n *Node) { f := new(Fixture); f.On(); m := &Node{f, n.next, nil}; n.next = m; n.at = n.at.next }`,
+    `type Node struct{ f *Fixture; next, at *Node }`,
+  ]).contains("n.next.f: On Off")
+}
+
+test "I'm told if structs that hold each other lead to too many objects" {
+  var check = "n0 := &Node\{f: f}"
+  for n in 0..8 { check.add("; n{n + 1} := &Node\{f{", n{n}".repeat(6)}}") }
+
+  codebase = snippets.with_problems([
+    "func a(f *Fixture) \{ {check}; f.On(); b(n8) }",
+    `func b(n *Node) { n.b.c.f.Off() }; type Node struct{ f *Fixture; b, c, d, e, g, h *Node }`,
+  ])
+  expect spelled_in(codebase) == "f: On Off"
+  expect codebase.problems
+    == ["a.go:1: a: a struct leads to more than 10,000 objects, and the rest weren't followed"]
+}

@@ -43,14 +43,9 @@ type holding struct {
 	within    stretch
 }
 
-type fieldHolding struct {
-	path string
-	holding
-}
-
 func (c *collector) hold(field Object, h holding) {
 	holdings := h.since.body.holdings
-	holdings[field.Variable] = append(holdings[field.Variable], fieldHolding{field.Path, h})
+	holdings[field] = append(holdings[field], h)
 	c.noteField(field)
 }
 
@@ -68,12 +63,23 @@ func (c *collector) holdingAt(field Object, now moment) holding {
 
 // holdingAt returns nil if the function itself hasn't changed the field. One whose struct is lost is lost with it.
 func (b *body) holdingAt(field Object, now moment) *holding {
-	holdings := b.holdings[field.Variable]
+	if len(b.holdings) == 0 {
+		return nil
+	}
+	found := lastAt(b.holdings[field], now)
+	for _, path := range pathsTo(field.Path) {
+		outer := lastAt(b.holdings[Object{Variable: field.Variable, Path: path}], now)
+		if outer != nil && outer.object == nil && (found == nil || outer.since.compare(found.since) > 0) {
+			found = outer
+		}
+	}
+	return found
+}
+
+func lastAt(holdings []holding, now moment) *holding {
 	for i := len(holdings) - 1; i >= 0; i-- {
 		if h := &holdings[i]; h.within.has(now.at) && h.since.compare(now) <= 0 {
-			if rest, ok := cutPath(field.Path, h.path); ok && (rest == "" || h.object == nil) {
-				return &h.holding
-			}
+			return h
 		}
 	}
 	return nil
@@ -151,7 +157,7 @@ func (c *collector) partsUnder(starts []part, now moment) (parts []part) {
 			pending = append(pending, visit{p.path, []Object{untyped(*p.object)}})
 		}
 	}
-	for ; len(pending) > 0; pending = pending[1:] {
+	for ; len(pending) > 0 && now.body.mayHave(len(parts)); pending = pending[1:] {
 		trail := pending[0].trail
 		holder := trail[len(trail)-1]
 		c.builtInto(holder.Variable)

@@ -77,11 +77,9 @@ func (b *body) implies(object Object) bool {
 // bindGlobals shows a declared helper what its caller has put in the fields of packages' variables.
 func (c *collector) bindGlobals(f *frame, now moment) {
 	for b := now.body; b != nil && f.body.outer == nil; b = b.outer {
-		for _, g := range b.gifts {
-			whole := Object{Variable: g.holder.Variable}
-			if v := c.variables[whole.Variable]; c.owners[v] == nil && !bindsWhole(f.captured, whole) {
-				outer := Object{Variable: whole.Variable, TypeName: typeName(v.Type())}
-				f.captured = append(f.captured, c.withParts(Binding{Inner: whole, Outer: outer}, view{nil, now})...)
+		for _, v := range b.givenGlobals {
+			if whole := c.objectNamed(v); !bindsWhole(f.captured, *whole) {
+				f.captured = append(f.captured, c.withParts(Binding{Inner: untyped(*whole), Outer: *whole}, view{nil, now})...)
 			}
 		}
 	}
@@ -94,6 +92,9 @@ func bindsWhole(bindings []Binding, inner Object) bool {
 // withLaterGifts is for what a helper leaves to run later, or runs after its work. That sees the objects that fields
 // have got since the helper's call, unless they had another, which it may have read by then.
 func (c *collector) withLaterGifts(bindings []Binding, s *step) []Binding {
+	if s.now == s.frame.calledAt && s.parts.First == 0 {
+		return bindings
+	}
 	all, returned := slices.Clip(bindings), s.frame.calledAt.next()
 	for _, g := range s.now.body.gifts {
 		since, now := returned, s.now

@@ -30,9 +30,9 @@ func (c *collector) give(g gift) {
 	b, at := g.done.body, g.done.at
 	branch, isMade := b.branchAt(at), g.certainty == sure
 	had := c.holdingAt(g.field.object(), g.done)
-	isFirst := c.startsEmpty(g.field, b) && !slices.ContainsFunc(b.gifts, g.isForSameField)
+	isFirst := c.startsEmpty(g.field, b) && b.lastGift[g.field.object()] == nil
 	g.certainty = c.certaintyOf(g)
-	b.gifts = append(b.gifts, g)
+	c.record(g)
 
 	switch {
 	case g.object == nil:
@@ -43,13 +43,21 @@ func (c *collector) give(g gift) {
 	case had.object != nil:
 	case c.isMadeOnlyFor(g):
 		c.sameAs[c.variables[g.object.Variable]] = g.field.object()
-		b.gifts[len(b.gifts)-1].object = nil
+		b.lastGift[g.field.object()].object = nil
 		return
 	case g.certainty != ifNeeded || g.object.Path == "" && c.owners[c.variables[g.object.Variable]] != nil: // It's no default.
 		c.hold(g.field.object(), holding{g.object, g.certainty, g.done, b.reachOf(at)})
 	}
 	if isMade {
 		c.hold(g.field.object(), holding{g.object, g.certainty, g.done, branch})
+	}
+}
+
+func (c *collector) record(g gift) {
+	b, v := g.done.body, c.variables[g.holder.Variable]
+	b.gifts, b.lastGift[g.field.object()] = append(b.gifts, &g), &g
+	if c.owners[v] == nil && !slices.Contains(b.givenGlobals, v) {
+		b.givenGlobals = append(b.givenGlobals, v)
 	}
 }
 
@@ -86,7 +94,9 @@ func (c *collector) isFailure(statement *ast.ReturnStmt) bool {
 	return n > 0 && isError(c.Info.TypeOf(statement.Results[n-1]))
 }
 
-func isError(t types.Type) bool { return t != nil && typeName(t) == "error" }
+func isError(t types.Type) bool {
+	return t != nil && pointee(t) == types.Universe.Lookup("error").Type()
+}
 
 // looksAt reports whether a condition reads a struct's variable, or a package's, which may say if it's set up.
 func (c *collector) looksAt(condition ast.Expr, holder Object) (found bool) {

@@ -19,6 +19,7 @@ type limit string
 
 const (
 	tooManyValues   limit = "a call leads to more than 10,000 function values and cleanups, and the rest weren't followed"
+	tooManyParts    limit = "a struct leads to more than 10,000 objects, and the rest weren't followed"
 	tooDeep         limit = "a function that hands itself on was read only 32 deep"
 	tooManyRuns     limit = "some work is run more than 32 times, and only its first 31 runs and its last were read"
 	tooManyCleanups limit = "there are more than 32 cleanups for different tests or with work of their callers', and the rest were taken for one"
@@ -28,6 +29,14 @@ func (b *body) meet(l limit) {
 	if !slices.Contains(b.limitsMet, l) {
 		b.limitsMet = append(b.limitsMet, l)
 	}
+}
+
+// mayHave reports whether a function may follow more parts than these. Structs that share others multiply their paths.
+func (b *body) mayHave(parts int) bool {
+	if b != nil && parts >= maxFollowed {
+		b.meet(tooManyParts)
+	}
+	return parts < maxFollowed
 }
 
 func (c *collector) reportLimits(b *body, file string) {

@@ -13,8 +13,8 @@ func (c *collector) hasHad(f field, object *Object, now moment) bool {
 		return true
 	}
 	for ; now.body != nil; now = now.body.runsAt {
-		if slices.ContainsFunc(now.body.holdings[own.Variable], func(h fieldHolding) bool {
-			return h.path == own.Path && isSame(h.object, object) && h.since.compare(now) <= 0
+		if slices.ContainsFunc(now.body.holdings[own], func(h holding) bool {
+			return isSame(h.object, object) && h.since.compare(now) <= 0
 		}) {
 			return true
 		}
@@ -27,12 +27,12 @@ func (c *collector) putBack(g gift) {
 	b := g.done.body
 	g.certainty = sure
 	if untyped(*g.object) == c.contentOf(g.field, g.done) {
-		if b.outer == nil && !slices.ContainsFunc(b.gifts, g.isForSameField) {
+		if b.outer == nil && b.lastGift[g.field.object()] == nil {
 			return // It has never lost it. A closure may yet be run when it has.
 		}
 		g.certainty = c.holdingAt(g.field.object(), g.done).certainty
 	}
-	b.gifts = append(b.gifts, g)
+	c.record(g)
 	c.hold(g.field.object(), holding{g.object, g.certainty, g.done, b.reachOf(g.done.at)})
 }
 

@@ -4,7 +4,6 @@ import (
 	"cmp"
 	"go/ast"
 	"go/types"
-	"slices"
 	"strings"
 )
 
@@ -113,6 +112,7 @@ func (c *collector) outside(b *body, object Object, arguments []Binding, now mom
 // outputs pairs the objects that a helper makes and returns with the names that its caller gives them.
 func (c *collector) outputs(call *ast.CallExpr, b *body) []Binding {
 	var bindings []Binding
+	isBound := map[Binding]bool{}
 	for index := range b.signature.Results().Len() {
 		if c.resultOf(call, index) != nil {
 			continue // It's one of the inputs.
@@ -138,8 +138,8 @@ func (c *collector) outputs(call *ast.CallExpr, b *body) []Binding {
 					if path := p.path + named.path; path != "" {
 						binding.Outer = Object{outer.Variable, outer.Path + path, named.object.TypeName}
 					}
-					if !slices.Contains(bindings, binding) {
-						bindings = append(bindings, binding)
+					if !isBound[binding] {
+						bindings, isBound[binding] = append(bindings, binding), true
 					}
 				}
 			}

@@ -9,33 +9,44 @@ import (
 
 // settingsOf lists the gifts that outlast a function: what it leaves in its callers' fields, and then what's in the
 // fields of any of those objects that are its own.
-func (c *collector) settingsOf(b *body) (settings []gift) {
-	for _, g := range slices.Backward(b.gifts) {
-		if !c.isCallers(g.field, b) || slices.ContainsFunc(settings, g.isForSameField) {
+func (c *collector) settingsOf(b *body) []gift {
+	settings := c.lastGifts(b)
+	paths := map[Object]string{} // by which the callers reach each of its own objects
+	for i := 0; i < len(settings) && b.mayHave(len(settings)); i++ {
+		s := settings[i]
+		if s.object == nil || !c.isLocal(*s.object, b) || paths[untyped(*s.object)] != "" {
 			continue
 		}
-		if last := b.holdingAt(g.field.object(), b.exit()); last != nil {
+		path := cmp.Or(paths[untyped(s.holder)], s.holder.Path) + s.name
+		paths[untyped(*s.object)] = path
+		for _, p := range c.ownParts(untyped(*s.object), b.exit()) {
+			if !isTooDeep(path+p.path) && !isTooDeep(p.object.Path) {
+				settings = append(settings, gift{field: field{*s.object, p.path}, object: c.fetched(p.object, b)})
+			}
+		}
+	}
+	return settings
+}
+
+// lastGifts lists what a function leaves in each of its callers' fields that it gives something.
+func (c *collector) lastGifts(b *body) (gifts []gift) {
+	for _, g := range b.gifts {
+		own := g.field.object()
+		if g != b.lastGift[own] || !c.isCallers(g.field, b) || !b.mayHave(len(gifts)) {
+			continue
+		}
+		g := *g
+		if last := b.holdingAt(own, b.exit()); last != nil {
 			g.object, g.certainty = last.object, last.certainty
 		}
 		if g.object = c.fetched(g.object, b); g.object != nil && isTooDeep(g.object.Path) {
 			g.object = nil
 		}
-		settings = append(settings, g)
-	}
-	slices.Reverse(settings)
-	settings = slices.DeleteFunc(settings, func(g gift) bool { // A closure may be run when the field has lost that.
-		return b.outer == nil && g.object != nil && untyped(*g.object) == g.field.object()
-	})
-	isSeen := map[Object]bool{}
-	for i := 0; i < len(settings); i++ {
-		if object := settings[i].object; object != nil && c.isLocal(*object, b) && !isSeen[untyped(*object)] {
-			isSeen[untyped(*object)] = true
-			for _, p := range c.ownParts(untyped(*object), b.exit()) {
-				settings = append(settings, gift{field: field{*object, p.path}, object: c.fetched(p.object, b)})
-			}
+		if b.outer != nil || !isSame(g.object, &own) { // A closure may be run when the field has lost its own.
+			gifts = append(gifts, g)
 		}
 	}
-	return settings
+	return gifts
 }
 
 // isCallers reports whether a function's callers see what it puts in a field.
@@ -159,15 +170,23 @@ func (c *collector) noteNaming(g gift, call *ast.CallExpr, arguments []Binding) 
 // bindSettings binds the objects that a helper makes and leaves in its caller's fields. Where its call wasn't read,
 // as one through a function value isn't, they go by the fields' names.
 func (c *collector) bindSettings(f *frame, call *ast.CallExpr, in scope) {
+	if len(f.body.settings) == 0 {
+		return
+	}
 	names, isRead := c.receipts[call]
+	isBound := map[Object]bool{}
+	for _, b := range f.bindings {
+		isBound[untyped(b.Inner)] = true
+	}
 	for _, s := range f.body.settings {
 		if s.object == nil {
 			continue
 		}
 		inner := c.underName(*s.object)
-		if c.owners[c.variables[inner.Variable]] != f.body || bindsWhole(f.bindings, inner) {
+		if c.owners[c.variables[inner.Variable]] != f.body || isBound[untyped(inner)] {
 			continue
 		}
+		isBound[untyped(inner)] = true
 		if outer := names.nameFor(*s.object); outer != nil {
 			f.bindings = append(f.bindings, c.bindingsIn(in, Binding{Inner: inner, Outer: *outer, IsImplied: true})...)
 		} else if !isRead {

@@ -145,7 +145,8 @@ func (c *collector) addBody(node ast.Node, owner *body) *body {
 	}
 	b := &body{id: len(c.bodies), name: name, block: block, signature: signature, outer: owner}
 	b.runsAt = moment{owner, inOrder, node.Pos()}
-	b.holdings, b.isImplied, b.lastChanges = map[int][]fieldHolding{}, map[Object]bool{}, map[string]token.Pos{}
+	b.lastGift, b.holdings = map[Object]*gift{}, map[Object][]holding{}
+	b.isImplied, b.lastChanges = map[Object]bool{}, map[string]token.Pos{}
 	if header.Results != nil {
 		for _, field := range header.Results.List {
 			for _, name := range field.Names {
