@@ -1387,3 +1387,21 @@ test "a file that can't be read is named, and the report is that on the rest" wi
     expect result.stderr.lines().size == 2 and result.stderr.ends_with(incomplete)
   })
 }
+
+test "a wrapper's work gets the fixture that the wrapper has put in the bench" with scenarios {
+  expect faults_in([
+    set_up_bench,
+    `func (b *Bench) run(work func()) { b.setup(); defer b.done(); work() }`,
+    `func (b *Bench) with(g *Fixture, work func()) { old := b.fx; b.fx = g; work(); b.fx = old }`,
+    `func Patient(b *Bench) { b.run(func() { b.wait(); b.fx.Measure() }) }`,
+    `func Lent(f, g *Fixture) { b := &Bench{f}; f.PowerOn(); g.PowerOn(); b.with(g, func() { b.wait() }); f.Measure(); g.Measure(); f.PowerOff(); g.PowerOff() }`,
+  ]) == ["Lent: missing f.Settle between PowerOn and Measure"]
+}
+
+test "a setup method may try again by calling itself" with scenarios {
+  expect faults_in([
+    set_up_bench,
+    `func (b *Bench) retry() { f, err := open(); if err != nil { b.retry(); return }; f.PowerOn(); b.fx = f }`,
+    `func Check(b *Bench) { b.retry(); defer b.done(); b.wait(); b.fx.Measure() }`,
+  ]) == []
+}
