@@ -75,7 +75,24 @@ table Loan       | code: Str                                   | is_joined: Bool
   new            | `if x == nil { return }; old := b.fx; b.fx = new(Fixture); USE; b.fx = old` | false
 }
 
-type Act = use(Use) | give(Gift, Side) | set_up(Setup) | lend(Loan, Side)
+// How the method # comes to be called during a loan: by the helper, or by the work that it's
+// handed.
+table Work    | inside: Str | handing: Str {
+  own         | `b.use#()`  | `b.try#(X, nil)`
+  closure     | `work()`    | `b.try#(X, func() { b.fx.#() })`
+  method      | `work()`    | `b.try#(X, b.use#)`
+  handed_down | `work()`    | `Rack{bench: b}.try#(X, func() { b.use#() })`
+  wrapped     | `work()`    | `b.wrap#(X, func() { b.use#() })`
+}
+
+const for_each_loan = """
+  func (b *Bench) try#(x *Fixture, work func()) \{ LOAN }
+  func (r Rack) try#(x *Fixture, work func()) \{ r.bench.try#(x, work) }
+  func (b *Bench) wrap#(x *Fixture, work func()) \{ b.try#(x, func() \{ work() }) }
+
+  """
+
+type Act = use(Use) | give(Gift, Side) | set_up(Setup) | lend(Loan, Side, Work)
 
 const common = """
   type Bench struct\{ fx *Fixture }; var std *Bench
@@ -134,12 +151,15 @@ fn Run.function(edit self, acts: [Act], first: Size) -> Text {
         if gift is :assigned { has_assigned = true }
         if gift.lasts { @held = :given(side) }
       }
-      :lend(loan, side) => {
-        code.add("b.try{method}({side.name}); ")
-        @declarations.add(
-          "func (b *Bench) try{method}(x *Fixture) \{ {loan.code.replace("USE", "b.use{method}()")} }\n"
-        )
-        if loan.is_joined { @call(:given(side), method) }
+      :lend(loan, side, work) => {
+        code.add("{work.handing.replace("#", method).replace("X", side.name)}; ")
+        lending = loan.code.replace("USE", work.inside)
+        @declarations.add(for_each_loan.replace("LOAN", lending).replace("#", method))
+        if loan.is_joined {
+          @call(:given(side), method)
+        } else if work is not :own {
+          @call(:made(first + at), method)  // It's handed to the work, so it's the caller's too.
+        }
       }
       :set_up(setup) => {
         code.add("{setup.code.replace("#", method)}; ")
