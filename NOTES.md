@@ -63,7 +63,7 @@ Objects and calls:
   takes that look, or in a closure that's handed over. It never replaces a known object, and a default that it takes
   from a field or a package's variable isn't joined.
 - Where a function makes a struct by a literal, `new`, `var` or a named result, an empty field is joined from the start.
-- A deferred call or a cleanup sees the fields as they are when it runs. What a helper leaves to run later sees the
+- A deferred call, a cleanup or a wrapper's work sees the fields as they are when it runs. What a helper leaves to run later sees the
   caller's later assignments, but only in fields that had no known object.
 - What a getter gives counts as a named object in an assignment to a field, if the source settles that it's always the same one.
 - A field loses its object from an assignment of another, or of its whole struct, to the end of that branch. So it does

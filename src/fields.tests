@@ -302,6 +302,7 @@ const setups = """
   func (b *Bench) fetch(s *Rack) \{ b.fx = s.cached() }
   func (b *Bench) stopper() func() \{ return func() \{ b.done() } }
   func (b *Bench) around(work func()) \{ work(); b.done() }
+  func (b *Bench) run(work func()) \{ b.setup(); work() }
   var main Bench; func stopMain() \{ main.done() }
   type Line struct\{ bench *Bench }; var line Line
   func (l *Line) mount(b *Bench) \{ l.bench = b }
@@ -341,6 +342,7 @@ test set_up {
 
   // The bench is a package's, or is inside another struct.
   `main.fx = f; f.On(); stopMain()`                         => "f: On Off"
+  `main.run(func() { main.done() }); main.run(stopMain)`    => "main.fx: On Off; main.fx: On Off"
   `line.bench = &Bench{fx: f}; f.On(); line.bench.done()`   => "f: On Off"
   `line.mount(&Bench{fx: f}); f.On(); line.bench.done()`    => "f: On Off"
   `line.mount(B); line.bench.use(f); f.On(); B.done()`      => "f: On Off"

@@ -90,15 +90,16 @@ type body struct {
 	joined      []int // its variables that keep what a getter fetches
 
 	// What the reading of its fields finds.
-	runsAt       moment // in its outer function
-	gifts        []*gift
-	lastGift     map[Object]*gift
-	givenGlobals []*types.Var
-	holdings     map[Object][]holding // The later ones win.
-	settings     []gift
-	restorers    [][]gift
-	isImplied    map[Object]bool
-	lastChanges  map[string]token.Pos // where it last gives something to a field of each type of struct
+	runsAt                     moment // in its outer function
+	gifts                      []*gift
+	lastGift                   map[Object]*gift
+	givenGlobals               []*types.Var
+	holdings                   map[Object][]holding // The later ones win.
+	settings                   []gift
+	restorers                  [][]gift
+	lentFields, borrowedFields []field // as a wrapper, and as its work
+	isImplied                  map[Object]bool
+	lastChanges                map[string]token.Pos // where it last gives something to a field of each type of struct
 
 	// What the walk of each function finds.
 	sites       []*site

@@ -144,21 +144,25 @@ func (r fieldReader) readCall(call *ast.CallExpr, now moment) {
 			r.putBack(g)
 		}
 	}
-	for i, expr := range append([]ast.Expr{call.Fun}, call.Args...) {
-		helper := r.bodyOf(expr)
-		if helper == nil || i > 0 && helper.outer == nil {
-			continue
-		}
-		if helper.outer == now.body && !r.isRead[helper] {
-			helper.runsAt = now
-		}
-		r.read(helper)
-		if i == 0 {
-			r.takeOver(helper, call, now, false)
-		} else {
-			r.takeOver(helper, &ast.CallExpr{Fun: expr}, now, true)
+	if helper := r.bodyOf(call.Fun); helper != nil {
+		r.readAt(helper, now)
+		r.noteLending(helper, call, now)
+		r.takeOver(helper, call, now, false)
+	}
+	for _, arg := range call.Args {
+		if closure := r.bodyOf(arg); closure != nil && closure.outer != nil {
+			r.readAt(closure, now)
+			r.takeOver(closure, &ast.CallExpr{Fun: arg}, now, true)
 		}
 	}
+}
+
+// readAt has a closure see the fields as they are where it's first used.
+func (r fieldReader) readAt(helper *body, now moment) {
+	if helper.outer == now.body && !r.isRead[helper] {
+		helper.runsAt = now
+	}
+	r.read(helper)
 }
 
 func (r fieldReader) readAssignment(a assignment, now moment) {

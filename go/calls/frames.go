@@ -17,6 +17,7 @@ type frame struct {
 	captured     []Binding // for the variables that a closure captures
 	madeUp       []int     // the caller's variables for objects that only the helper names
 	calledAt     moment    // in the caller: when it, or else the helper that made it, is called
+	loans        []loan    // those of the wrappers that run it
 	span         *Range    // the caller's steps, from the helper's first to the last of its work
 }
 

@@ -56,6 +56,7 @@ func (c *collector) give(g gift) {
 func (c *collector) record(g gift) {
 	b, v := g.done.body, c.variables[g.holder.Variable]
 	b.gifts, b.lastGift[g.field.object()] = append(b.gifts, &g), &g
+	c.lend(g.field, b)
 	if c.owners[v] == nil && !slices.Contains(b.givenGlobals, v) {
 		b.givenGlobals = append(b.givenGlobals, v)
 	}

@@ -191,7 +191,11 @@ func (c *collector) bindSettings(f *frame, call *ast.CallExpr, in scope) {
 			f.bindings = append(f.bindings, c.bindingsIn(in, Binding{Inner: inner, Outer: *outer, IsImplied: true})...)
 		} else if !isRead {
 			for _, holder := range c.objectsIn(scope{f}, s.holder, nil) {
-				outer := Object{holder.Variable, holder.Path + s.name, s.object.TypeName}
+				outer := field{holder, s.name}.object()
+				if f.body.isRecursing() { // It does its caller's job.
+					outer = c.underName(c.contentOf(field{holder, s.name}, f.caller.exit()))
+				}
+				outer.TypeName = s.object.TypeName
 				f.bindings = append(f.bindings, Binding{Inner: inner, Outer: outer, IsImplied: true})
 			}
 		}

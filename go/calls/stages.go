@@ -145,7 +145,7 @@ func (b *body) exportedSteps() []Step {
 		if f := s.frame; f != nil {
 			steps[at].Timing.Span = *f.span
 			steps[at].Helper = &HelperCall{Function: f.body.id, Parts: *s.parts, Bindings: s.bindings}
-			if len(f.origin) > 0 || f.body.outer == nil {
+			if len(f.origin) > 0 || len(f.loans) > 0 || f.body.outer == nil {
 				steps[at].Helper.Captured = s.captured
 			}
 		}
