@@ -29,6 +29,7 @@ table Use       | code: Str                               | is_late: Bool {
   late_closure  | `defer func() { b.fx.#() }()`           | true
   late_variable | `w# := func() { b.use#() }; defer w#()` | true
   late_value    | `w# := b.use#; defer w#()`              | true
+  late_in_rack  | `defer Rack{bench: b}.use#()`           | true
 }
 
 type Side = f | g
@@ -113,7 +114,7 @@ const common = """
 const for_each_act = """
   func (*Fixture) #() \{}
   func (b *Bench) use#() \{ b.fx.#() }
-  func (r *Rack) use#() \{ r.bench.use#() }
+  func (r Rack) use#() \{ r.bench.use#() }
   func fresh#() *Fixture \{ x := new(Fixture); x.#(); return x }
   func (b *Bench) open#() *Fixture \{ x := fresh#(); b.fx = x; return x }
   func (b *Bench) setup#() error \{ x := new(Fixture); if err := x.On(); err != nil \{ return err }; x.#(); b.fx = x; return nil }

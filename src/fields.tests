@@ -377,6 +377,7 @@ const replacing = """
   func (b *Bench) wrap() \{ b.fx = around(b.fx); b.fx.Off() }; var around func(*Fixture) *Fixture
   func (b *Bench) clone(x *Fixture) *Bench \{ c := *b; c.fx = x; return &c }
   func (b Bench) with(x *Fixture) Bench \{ b.fx = x; return b }
+  func (b Bench) stop() \{ b.fx.Off() }
   func (b *Bench) saved() Bench \{ return *b }
   type Line struct\{ bench *Bench }; func (l *Line) setup() \{ l.bench = &Bench\{}; l.bench.renew() }
   type Shelf struct\{ bench Bench }
@@ -407,6 +408,34 @@ test after_joining {
   `c := b.with(g); b.fx.On(); c.fx.Off()`              => "f: On; g: Off"
   `c := Shelf{*b}; c.bench.use(g); b.fx.On(); c.bench.fx.Off()` => "f: On; g: Off"
   `c := b.saved(); c.fx = g; b.fx.On(); c.fx.Off()`    => "f: On; g: Off"
+  `c := *b; defer c.stop(); c.fx = g; f.On()`          => "f: On Off"
   `c := b.clone(g); c.spare.On(); b.spare.Off()`       => "b.spare: On Off"
   `c := b.with(g); c.spare.On(); b.spare.Off()`        => "b.spare: On Off"
+}
+
+test "a call on several benches goes to each one's fixture, whether or not that's known" {
+  helpers = `func doneAll(all ...*Bench) { for _, b := range all { b.fx.Off() } }; var other *Bench`
+  call = each(`doneAll(given, other)`, `doneAll([]*Bench{other, given}...)`)
+  expect powered("given.fx = f; {call}", helpers) == "f: Off; other.fx: Off"
+}
+
+test "a bench that has a second name in a list or from a getter keeps its new fixture" {
+  (check, expected) = each(
+    (`given.renew(); for _, b := range []*Bench{given} { b.done() }`, "given.fx"),
+    (`given.renew(); for _, b := range []*Bench{given} { b.fx.Off() }`, "given.fx"),
+    (`given.renew(); doneAll([]*Bench{given})`, "given.fx"),
+    (`for _, b := range []*Bench{given} { b.renew() }; given.done()`, "given.fx"),
+    (`all := []*Bench{given}; for i := range all { all[i].renew() }; doneAll(all)`, "given.fx"),
+    (`b := line.bench(); b.renew(); line.bench().done()`, `line.all["a"].fx`),
+    (`line.renew(); line.bench().done()`, `line.all["a"].fx`),
+  )
+  expect powered(check, """
+    func (b *Bench) renew() \{ {each(`b.fx = cold()`, `x := cold(); b.fx = x`)} }
+    func (b *Bench) done() \{ b.fx.Off() }
+    func doneAll(all []*Bench) \{ for _, b := range all \{ b.done() } }
+    type Line struct\{ all map[string]*Bench }; var line Line
+    func (l *Line) bench() *Bench \{ if b, ok := l.all["a"]; ok \{ return b }; b := &Bench\{}; l.all["a"] = b; return b }
+    func (l *Line) renew() \{ l.bench().renew() }
+    """)
+    == "{expected}: On Off"
 }

@@ -4,6 +4,7 @@ import (
 	"go/ast"
 	"go/types"
 	"slices"
+	"strings"
 )
 
 // A field is one field of an object, or with no name all of them, as *b = other gives.
@@ -14,6 +15,10 @@ type field struct {
 
 func (f field) object() Object {
 	return Object{Variable: f.holder.Variable, Path: f.holder.Path + f.name}
+}
+
+func holderOf(field Object) Object {
+	return Object{Variable: field.Variable, Path: field.Path[:strings.LastIndexAny(field.Path, ".[")]}
 }
 
 func untyped(object Object) Object { return Object{Variable: object.Variable, Path: object.Path} }
@@ -217,7 +222,8 @@ func (c *collector) loseParts(holder Object, now moment) {
 func (r fieldReader) needsStandIn(a assignment, g gift) bool {
 	t, had := r.Info.TypeOf(a.target), r.contentOf(g.field, g.done)
 	isSure := r.certaintyOf(g) == sure || r.isPutBack[r.assignedFields[a.target]]
-	if !isSure || !isReference(t) || a.value.expr == nil || r.isLocal(g.holder, g.done.body) {
+	isInput := !r.isLocal(g.holder, g.done.body) && len(r.assignments[r.variables[g.holder.Variable]]) <= 1
+	if !isSure || !isInput || !isReference(t) || a.value.expr == nil {
 		return false
 	}
 	needs := true

@@ -36,15 +36,22 @@ type view struct {
 
 // bind pairs a helper's objects with its caller's.
 func (c *collector) bind(f *frame, t target, call *ast.CallExpr, args, receiver view) {
-	for _, b := range c.arguments(t) {
-		in, v := args, c.variables[b.Inner.Variable]
+	for _, same := range byVariable(c.arguments(t)) {
+		in, v := args, c.variables[same[0].Inner.Variable]
 		if v == f.body.signature.Recv() {
 			in = receiver
 		}
-		if isInsideValue(v.Type(), b.Inner.Path) { // A deferred call copies it at once.
-			in.phase = inOrder
+		for _, b := range same {
+			f.bindings = append(f.bindings, c.bindingsAt(in, b)...)
 		}
-		f.bindings = append(f.bindings, c.withParts(b, in)...)
+		parts := c.bindParts(same, in)
+		if in.phase != inOrder && is[*types.Struct](v.Type()) { // A deferred call copies its own fields at once.
+			isCopied := func(b Binding) bool { return isInsideValue(v.Type(), holderOf(b.Inner).Path) }
+			in.phase = inOrder
+			early := slices.DeleteFunc(c.bindParts(same, in), func(b Binding) bool { return !isCopied(b) })
+			parts = append(slices.DeleteFunc(parts, isCopied), early...)
+		}
+		f.bindings = append(f.bindings, parts...)
 	}
 	for _, b := range c.outputs(call, f.body) {
 		if c.variables[b.Inner.Variable] == f.body.signature.Recv() {
@@ -60,14 +67,54 @@ func (c *collector) bind(f *frame, t target, call *ast.CallExpr, args, receiver 
 	}
 }
 
+func byVariable(bindings []Binding) (groups [][]Binding) {
+	for _, b := range bindings {
+		at := slices.IndexFunc(groups, func(group []Binding) bool { return group[0].Inner.Variable == b.Inner.Variable })
+		if at < 0 {
+			at, groups = len(groups), append(groups, nil)
+		}
+		groups[at] = append(groups[at], b)
+	}
+	return groups
+}
+
 // withParts is like bindingsIn, and adds the bindings for what the object holds.
 func (c *collector) withParts(b Binding, in view) []Binding {
-	bindings := c.bindingsIn(in.scope, b)
-	for _, p := range c.partsUnder([]part{{b.Inner.Path, &b.Outer}}, in.moment) {
-		inner := Object{Variable: b.Inner.Variable, Path: p.path}
-		bindings = append(bindings, c.bindingsIn(in.scope, Binding{Inner: inner, Outer: *p.object, IsImplied: in.body.implies(*p.object)})...)
+	return append(c.bindingsAt(in, b), c.bindParts([]Binding{b}, in)...)
+}
+
+// bindParts binds what some bound objects hold. Where several have one inner name, as a list's elements do, a field
+// that's bound for one has to be bound for all.
+func (c *collector) bindParts(bindings []Binding, in view) (all []Binding) {
+	var inners []Object
+	outers := map[Object][]Object{}
+	for pending := slices.Clone(bindings); len(pending) > 0; pending = pending[1:] {
+		b := pending[0]
+		elements, isReplaced := c.throughList(b, in.moment)
+		if pending = append(pending, elements...); !isReplaced && b.Method == nil {
+			if outers[b.Inner] == nil {
+				inners = append(inners, b.Inner)
+			}
+			outers[b.Inner] = append(outers[b.Inner], b.Outer)
+		}
 	}
-	return bindings
+	for _, inner := range inners {
+		isBound := map[string]bool{}
+		for _, holder := range outers[inner] {
+			for _, p := range c.partsUnder([]part{{inner.Path, &holder}}, in.moment) {
+				for _, sibling := range outers[inner] {
+					if !isBound[p.path] {
+						object := c.follow(sibling, p.path[len(inner.Path):], in.moment)
+						object.TypeName = cmp.Or(object.TypeName, p.object.TypeName)
+						b := Binding{Inner: Object{Variable: inner.Variable, Path: p.path}, Outer: object, IsImplied: in.body.implies(object)}
+						all = append(all, c.bindingsIn(in.scope, b)...)
+					}
+				}
+				isBound[p.path] = true
+			}
+		}
+	}
+	return all
 }
 
 // implies reports whether a function has an object only because a helper put it in a field.
@@ -152,10 +199,22 @@ func (c *collector) findCaptured(b *body) {
 	}
 }
 
+// bindingsAt is like bindingsIn, but looks into a list's elements as they are at a moment.
+func (c *collector) bindingsAt(in view, b Binding) (bindings []Binding) {
+	elements, isReplaced := c.throughList(b, in.moment)
+	if !isReplaced {
+		return c.bindingsIn(in.scope, b)
+	}
+	for _, element := range elements {
+		bindings = append(bindings, c.bindingsAt(in, element)...)
+	}
+	return bindings
+}
+
 // objectsIn returns the objects that one of a scope stands for, at least as far as a method goes.
-func (c *collector) objectsIn(in scope, object Object, method *int) []Object {
+func (c *collector) objectsIn(in view, object Object, method *int) []Object {
 	var objects []Object
-	for _, b := range c.bindingsIn(in, Binding{Outer: object, Method: method}) {
+	for _, b := range c.bindingsAt(in, Binding{Outer: object, Method: method}) {
 		if b.Inner.Path == "" {
 			objects = append(objects, b.Outer)
 		}
@@ -174,7 +233,7 @@ func (c *collector) bindingsIn(in scope, b Binding) []Binding {
 	for _, name := range c.namesIn(b.Outer) {
 		named := b.to(*name.object)
 		named.Inner.Path += name.path
-		elements, isReplaced := c.throughList(named)
+		elements, isReplaced := c.throughList(named, moment{})
 		switch {
 		case isReplaced:
 		case len(in) == 0:

@@ -79,6 +79,12 @@ func (c *collector) dropUnsettledLists(lists []*list) {
 	}
 }
 
+// isInList reports whether a variable is a list that may be joined, or goes through one's elements.
+func (c *collector) isInList(v *types.Var) bool {
+	literal, ok := c.definitionOf(c.onlyValue(v).expr).(*ast.CompositeLit)
+	return ok && !is[*types.Struct](c.Info.TypeOf(literal)) && c.elementsOf(literal) != nil
+}
+
 // listOf returns the list that an object is, or is inside, or else nil.
 func (c *collector) listOf(object *Object) *list {
 	if object == nil {
@@ -122,7 +128,7 @@ func (c *collector) nameElements(l *list, name string) {
 
 // throughList takes a binding to a joined list, or to something in one, and returns those to its elements.
 // The binding stands as well, unless they take its place.
-func (c *collector) throughList(b Binding) (bindings []Binding, isReplaced bool) {
+func (c *collector) throughList(b Binding, now moment) (bindings []Binding, isReplaced bool) {
 	l := c.listOf(&b.Outer)
 	if l == nil {
 		return nil, false
@@ -134,7 +140,8 @@ func (c *collector) throughList(b Binding) (bindings []Binding, isReplaced bool)
 		} else if rest, ok := cutPath(b.Outer.Path, p.path); !ok {
 			continue
 		} else if rest != "" {
-			next.Outer.Path, next.Outer.TypeName = p.object.Path+rest, b.Outer.TypeName
+			next.Outer = c.follow(*p.object, rest, now)
+			next.Outer.TypeName = b.Outer.TypeName
 		}
 		bindings = append(bindings, next)
 	}

@@ -98,9 +98,8 @@ func (c *collector) loansOf(f field, in view) (loans []loan) {
 
 // fieldsIn is like objectsIn, but gives the field itself and not what it holds.
 func (c *collector) fieldsIn(in scope, f Object) (fields []Object) {
-	paths := pathsTo(f.Path)
-	holder := Object{Variable: f.Variable, Path: paths[len(paths)-1]}
-	for _, outer := range c.objectsIn(in, holder, nil) {
+	holder := holderOf(f)
+	for _, outer := range c.objectsIn(view{scope: in}, holder, nil) {
 		fields = append(fields, field{outer, f.Path[len(holder.Path):]}.object())
 	}
 	return fields

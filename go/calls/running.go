@@ -149,7 +149,7 @@ func (r *runner) run(callee function, s *site, in scope) (results [][]function) 
 	var receiver *Object
 	if t.receiver != nil {
 		method := r.methodID(t.method)
-		for _, object := range r.objectsIn(receiverView.scope, *t.receiver, &method) {
+		for _, object := range r.objectsIn(receiverView, *t.receiver, &method) {
 			methods, receiver = append(methods, &MethodCall{object, method}), &object
 		}
 	}

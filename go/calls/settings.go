@@ -119,6 +119,9 @@ func (c *collector) takeOver(helper *body, call *ast.CallExpr, now moment, isWor
 			g.object = nameOf(*s.object)
 		}
 		if s.object != nil && g.object == nil {
+			if c.getsOtherName(*holder, now.body) {
+				continue
+			}
 			g.object = c.receive(*s.object, g, helper, call)
 			names[untyped(*s.object)] = *g.object
 			for _, b := range arguments { // A temporary keeps its parts.
@@ -137,6 +140,13 @@ func (c *collector) takeOver(helper *body, call *ast.CallExpr, now moment, isWor
 		}
 	}
 	c.receipts[call] = names
+}
+
+// getsOtherName reports whether a struct is yet to be joined with a list's element or with what a getter fetches.
+// Its other name wouldn't show what's in its fields.
+func (c *collector) getsOtherName(holder Object, b *body) bool {
+	v := c.variables[holder.Variable]
+	return c.isInList(v) || c.isSettledFetch(c.onlyValue(v), b)
 }
 
 // receive names a helper's own object. Where the field may keep what it has, the two are taken for one.
@@ -167,13 +177,13 @@ func (c *collector) noteNaming(g gift, call *ast.CallExpr, arguments []Binding) 
 	}
 }
 
-// bindSettings binds the objects that a helper makes and leaves in its caller's fields. Where its call wasn't read,
-// as one through a function value isn't, they go by the fields' names.
+// bindSettings binds the objects that a helper makes and leaves in its caller's fields. Those that the caller has no
+// name for, as after a call through a function value, go by the fields' names.
 func (c *collector) bindSettings(f *frame, call *ast.CallExpr, in scope) {
 	if len(f.body.settings) == 0 {
 		return
 	}
-	names, isRead := c.receipts[call]
+	names := c.receipts[call]
 	isBound := map[Object]bool{}
 	for _, b := range f.bindings {
 		isBound[untyped(b.Inner)] = true
@@ -189,8 +199,8 @@ func (c *collector) bindSettings(f *frame, call *ast.CallExpr, in scope) {
 		isBound[untyped(inner)] = true
 		if outer := names.nameFor(*s.object); outer != nil {
 			f.bindings = append(f.bindings, c.bindingsIn(in, Binding{Inner: inner, Outer: *outer, IsImplied: true})...)
-		} else if !isRead {
-			for _, holder := range c.objectsIn(scope{f}, s.holder, nil) {
+		} else {
+			for _, holder := range c.objectsIn(view{scope: scope{f}}, s.holder, nil) {
 				outer := field{holder, s.name}.object()
 				if f.body.isRecursing() { // It does its caller's job.
 					outer = c.underName(c.contentOf(field{holder, s.name}, f.caller.exit()))
