@@ -303,6 +303,7 @@ const setups = """
   func (b *Bench) stopper() func() \{ return func() \{ b.done() } }
   func (b *Bench) around(work func()) \{ work(); b.done() }
   func (b *Bench) run(work func()) \{ b.setup(); work() }
+  func (b *Bench) pass(work func()) \{ b.setup(); hand(work) }; var hand func(func())
   var main Bench; func stopMain() \{ main.done() }
   type Line struct\{ bench *Bench }; var line Line
   func (l *Line) mount(b *Bench) \{ l.bench = b }
@@ -334,6 +335,7 @@ test set_up {
   // What's left to run later sees the fixture.
   `defer B.stopper()(); B.use(f); f.On()`                   => "f: On Off"
   `B.around(func() { B.use(f); f.On() })`                   => "f: On Off"
+  `B.pass(func() { B.done() })`                             => "given.fx: On Off"
 
   // The fixture has another name.
   `B.fetch(s); s.cached().On(); B.done()`                   => `s.m["a"]: On Off`

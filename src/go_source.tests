@@ -73,7 +73,11 @@ const varied: List<Str> = [
   `func d ( f * F ) * S { var s S ; t := new ( S ) ; t . F = s . fx ( ) ; s . n , s . F = t , t . On ( ) ; return & s } ;`,
   `func seq ( y func ( * F ) bool ) { y ( & F { } ) } ; func e ( s * S ) { for f := range seq { s . F = f . On ( ) } } ;`,
   `func g ( f * F , s * S ) { l := [ ] I { f , 2 : s . fx ( ) } ; for _ , i := range l [ : ] { h ( any ( i ) ) } ; h ( l [ 2 ] ) } ;`,
-  `func h ( x any ) { switch v := x . ( type ) { case * F , nil : h ( v ) ; case I : v . On ( ) ; default : } }`,
+  `func h ( x any ) { switch v := x . ( type ) { case * F , nil : h ( v ) ; case I : v . On ( ) ; default : } } ;`,
+  `func ( s * S ) set ( r ... * F ) { for _ , f := range r { s . F = f } ; if s . n == nil { n := & S { } ; s . n = n } } ;`,
+  `func ( s * S ) lend ( f * F , w func ( ) ) func ( ) { o := * s ; s . set ( f ) ; s . n = new ( S ) ; w ( ) ;`,
+  `defer func ( ) { * s = o } ( ) ; return func ( ) { s . F , o . n = o . F , s } } ; var z S ; func ( s S ) v ( ) { z = s } ;`,
+  `func k ( f * F ) { z . F = f ; defer z . v ( ) ; defer z . lend ( f , func ( ) { z . n . set ( z . On ( ) ) } ) ( ) }`,
 ]
 
 test "code with mistakes in it is read as far as it goes" (position: u16) {

@@ -130,7 +130,7 @@ func (r *runner) skipUnused(c *cell, functions []function) {
 // runUnseen is for functions whose real call we can't see, so that they count as run here.
 func (r *runner) runUnseen(functions []function) {
 	if len(functions) > 0 {
-		r.call(functions, &site{call: unseen}, nil)
+		r.call(functions, &site{call: unseen, moment: r.now}, nil)
 	}
 }
 

@@ -125,7 +125,7 @@ func (c *collector) takeOver(helper *body, call *ast.CallExpr, now moment, isWor
 			g.object = c.receive(*s.object, g, helper, call)
 			names[untyped(*s.object)] = *g.object
 			for _, b := range arguments { // A temporary keeps its parts.
-				if rest, ok := cutPath(b.Inner.Path, s.object.Path); ok && b.Inner.Variable == s.object.Variable {
+				if rest, ok := cutPath(b.Inner.Path, s.object.Path); ok && rest != "" && b.Inner.Variable == s.object.Variable {
 					settings = append(settings, gift{field: field{*s.object, rest}, object: &b.Inner})
 				}
 			}
