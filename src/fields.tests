@@ -307,6 +307,7 @@ const setups = """
   var main Bench; func stopMain() \{ main.done() }
   type Line struct\{ bench *Bench }; var line Line
   func (l *Line) mount(b *Bench) \{ l.bench = b }
+  func (l *Line) maybe(x *Fixture) \{ if x != nil \{ b := &Bench\{fx: x}; l.bench = b } }
   func (l *Line) build(x *Fixture) \{ b := &Bench\{fx: x}; l.bench = b }
   func (l *Line) setup() \{ l.bench = &Bench\{}; l.bench.setup() }
   """
@@ -317,38 +318,44 @@ fn set_up(check: Str) -> Text {
 
 test set_up {
   // A setup in a branch or a loop, or through a function value.
-  `B.fx.Off(); B.retry(); B.done()`                         => "given.fx: Off; given.fx: On Off"
-  `if f == nil { B.setup() }; B.done()`                     => "given.fx: On Off"
-  `if f == nil { B.setup() } else { B.retry() }; B.done()`  => "given.fx: On On Off"
-  `if f == nil { B.use(f) } else { B.use(g) }; B.done()`    => "given.fx: Off"
-  `B.fx.On(); if f == nil { B.use(f); return }; B.done()`   => "given.fx: On Off"
-  `func(work func()) { work() }(B.setup); B.done()`         => "given.fx: On Off"
-  `B.around(func() { B.setup() })`                          => "given.fx: On Off"
+  `B.fx.Off(); B.retry(); B.done()`                          => "given.fx: Off; given.fx: On Off"
+  `if f == nil { B.setup() }; B.done()`                      => "given.fx: On Off"
+  `if f == nil { B.setup() } else { B.retry() }; B.done()`   => "given.fx: On On Off"
+  `if f == nil { B.use(f) } else { B.use(g) }; B.done()`     => "given.fx: Off"
+  `B.fx.On(); if f == nil { B.use(f); return }; B.done()`    => "given.fx: On Off"
+  `func(work func()) { work() }(B.setup); B.done()`          => "given.fx: On Off"
+  `B.around(func() { B.setup() })`                           => "given.fx: On Off"
 
   // One that looks at the bench first leaves it the fixture that it has.
-  `B.fx.On(); B.ensure(); B.ensure(); B.done()`             => "given.fx: On Off"
-  `B.lazy().On(); B.lazy().Off()`                           => "given.fx: On Off"
-  `B.use(f); f.On(); B.fallBack()`                          => "f: On Off"
-  `B.fill(f); f.On(); B.done()`                             => "f: On Off"
-  `p, q := cold(), cold(); B.fill(p); B.fill(q); p.Off()`   => "p: On Off; q: On"
+  `B.fx.On(); B.ensure(); B.ensure(); B.done()`              => "given.fx: On Off"
+  `B.lazy().On(); B.lazy().Off()`                            => "given.fx: On Off"
+  `B.use(f); f.On(); B.fallBack()`                           => "f: On Off"
+  `B.fill(f); f.On(); B.done()`                              => "f: On Off"
+  `p, q := cold(), cold(); B.fill(p); B.fill(q); p.Off()`    => "p: On Off; q: On"
 
   // What's left to run later sees the fixture.
-  `defer B.stopper()(); B.use(f); f.On()`                   => "f: On Off"
-  `B.around(func() { B.use(f); f.On() })`                   => "f: On Off"
-  `B.pass(func() { B.done() })`                             => "given.fx: On Off"
+  `defer B.stopper()(); B.use(f); f.On()`                    => "f: On Off"
+  `B.around(func() { B.use(f); f.On() })`                    => "f: On Off"
+  `B.pass(func() { B.done() })`                              => "given.fx: On Off"
+
+  // A closure is used again.
+  `w := func() { B.done() }; B.setup(); w(); B.setup(); w()` => "given.fx: On Off; given.fx: On Off"
+  `w := func() { B.done() }; w(); B.use(f); f.On(); w()`     => "f: On Off; given.fx: Off"
+  `w := func() { old := B.fx; B.fx = g; B.fx = old }; B.use(f); w(); w(); f.On(); B.done()` => "f: On Off"
 
   // The fixture has another name.
-  `B.fetch(s); s.cached().On(); B.done()`                   => `s.m["a"]: On Off`
-  `B.use(cold()); B.done()`                                 => "given.fx: On Off"
-  `B.fx, B.spare = B.spare, B.fx; B.fx.On(); B.spare.Off()` => "given.fx: Off; given.spare: On"
+  `B.fetch(s); s.cached().On(); B.done()`                    => `s.m["a"]: On Off`
+  `B.use(cold()); B.done()`                                  => "given.fx: On Off"
+  `B.fx, B.spare = B.spare, B.fx; B.fx.On(); B.spare.Off()`  => "given.fx: Off; given.spare: On"
 
   // The bench is a package's, or is inside another struct.
-  `main.fx = f; f.On(); stopMain()`                         => "f: On Off"
-  `main.run(func() { main.done() }); main.run(stopMain)`    => "main.fx: On Off; main.fx: On Off"
-  `line.bench = &Bench{fx: f}; f.On(); line.bench.done()`   => "f: On Off"
-  `line.mount(&Bench{fx: f}); f.On(); line.bench.done()`    => "f: On Off"
-  `line.mount(B); line.bench.use(f); f.On(); B.done()`      => "f: On Off"
-  `line.build(f); f.On(); line.bench.done()`                => "f: On Off"
+  `main.fx = f; f.On(); stopMain()`                          => "f: On Off"
+  `main.run(func() { main.done() }); main.run(stopMain)`     => "main.fx: On Off; main.fx: On Off"
+  `line.bench = &Bench{fx: f}; f.On(); line.bench.done()`    => "f: On Off"
+  `line.mount(&Bench{fx: f}); f.On(); line.bench.done()`     => "f: On Off"
+  `line.mount(B); line.bench.use(f); f.On(); B.done()`       => "f: On Off"
+  `line.mount(B); B.use(f); line.maybe(g); f.On(); B.done()` => "f: On Off"
+  `line.build(f); f.On(); line.bench.done()`                 => "f: On Off"
 }
 
 test "a cleanup sees the fixture that its bench is given afterwards" {

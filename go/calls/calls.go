@@ -91,6 +91,7 @@ type body struct {
 
 	// What the reading of its fields finds.
 	runsAt                     moment // in its outer function
+	uses                       int    // how many of that one's calls run it, or are handed it
 	gifts                      []*gift
 	lastGift                   map[Object]*gift
 	givenGlobals               []*types.Var

@@ -125,6 +125,11 @@ func (r fieldReader) read(b *body) {
 	}
 	var actions []action
 	for _, call := range b.calls {
+		for _, expr := range append([]ast.Expr{call.Fun}, call.Args...) {
+			if closure := r.bodyOf(expr); closure != nil && closure.outer == b {
+				closure.uses++
+			}
+		}
 		now := b.momentOf(call)
 		if r.isCleanup(call) {
 			now.phase = amongCleanups
@@ -162,10 +167,15 @@ func (r fieldReader) readCall(call *ast.CallExpr, now moment) {
 	}
 }
 
-// readAt has a closure see the fields as they are where it's first used.
+// readAt has a closure see the fields as they are where it's used. One that's used again borrows those that change.
 func (r fieldReader) readAt(helper *body, now moment) {
 	if helper.outer == now.body && !r.isRead[helper] {
 		helper.runsAt = now
+		if helper.uses > 1 {
+			for _, g := range now.body.gifts {
+				r.borrow(g.field, helper)
+			}
+		}
 	}
 	r.read(helper)
 }

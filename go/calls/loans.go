@@ -12,8 +12,8 @@ type loan struct {
 	bindings []Binding
 }
 
-// noteLending finds the fields that a wrapper may have changed by the time that it runs its work. It has any closure
-// that it's handed go by those fields' own names, since only each run of the closure can tell what's in them.
+// noteLending finds the fields that a wrapper may have changed by the time that it runs its work. Any closure that
+// it's handed borrows them.
 func (r fieldReader) noteLending(wrapper *body, call *ast.CallExpr, now moment) {
 	for _, inner := range wrapper.lentFields {
 		holder := r.knownToCaller(call, wrapper, &inner.holder)
@@ -24,10 +24,17 @@ func (r fieldReader) noteLending(wrapper *body, call *ast.CallExpr, now moment) 
 		r.lend(lent, now.body)
 		for _, arg := range call.Args {
 			if closure := r.bodyOf(arg); closure != nil && closure.outer == now.body && !r.isRead[closure] {
-				closure.borrowedFields = append(closure.borrowedFields, lent)
-				r.hold(lent.object(), holding{since: closure.start(), within: stretchOf(closure.block)})
+				r.borrow(lent, closure)
 			}
 		}
+	}
+}
+
+// borrow has a closure go by a field's own name, since only each of its runs can tell what's in that.
+func (c *collector) borrow(f field, closure *body) {
+	if closure.holdings[f.object()] == nil {
+		closure.borrowedFields = append(closure.borrowedFields, f)
+		c.hold(f.object(), holding{since: closure.start(), within: stretchOf(closure.block)})
 	}
 }
 
@@ -47,9 +54,18 @@ func (b *body) takesWork() bool {
 }
 
 // bindLoans shows some work what's in its objects' fields, when it's run at a moment inside some wrappers.
-func (c *collector) bindLoans(f *frame, in view) {
-	for _, borrowed := range f.body.borrowedFields {
-		f.loans = append(f.loans, c.loansOf(borrowed, view{f.origin, f.body.runsAt})...)
+func (c *collector) bindLoans(f *frame, in view, now moment) {
+	borrowed, outside := f.body.borrowedFields, view{f.origin, f.body.runsAt}
+	if f.body.uses > 1 && f.body.outer == now.body {
+		borrowed, outside.moment = slices.Clip(borrowed), now
+		for _, g := range now.body.gifts {
+			if g == now.body.lastGift[g.field.object()] && f.body.holdings[g.field.object()] == nil {
+				borrowed = append(borrowed, g.field) // It's first given something after the closure's first use.
+			}
+		}
+	}
+	for _, field := range borrowed {
+		f.loans = append(f.loans, c.loansOf(field, outside)...)
 	}
 	f.loans = append(f.loans, c.loansIn(in)...)
 	for _, l := range f.loans {

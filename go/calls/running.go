@@ -163,7 +163,7 @@ func (r *runner) run(callee function, s *site, in scope) (results [][]function) 
 		}
 		r.bind(f, t, s.call, argsView, receiverView)
 		r.bindGlobals(f, r.now)
-		r.bindLoans(f, argsView)
+		r.bindLoans(f, argsView, r.now)
 		unfollowed := f.supply(args, in)
 		for _, returned := range t.body.results {
 			results = append(results, seenThrough(returned, scope{f}))

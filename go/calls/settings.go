@@ -21,7 +21,7 @@ func (c *collector) settingsOf(b *body) []gift {
 		paths[untyped(*s.object)] = path
 		for _, p := range c.ownParts(untyped(*s.object), b.exit()) {
 			if !isTooDeep(path+p.path) && !isTooDeep(p.object.Path) {
-				settings = append(settings, gift{field: field{*s.object, p.path}, object: c.fetched(p.object, b)})
+				settings = append(settings, gift{field: field{*s.object, p.path}, object: c.fetched(p.object, b), certainty: s.certainty})
 			}
 		}
 	}
@@ -42,7 +42,10 @@ func (c *collector) lastGifts(b *body) (gifts []gift) {
 		if g.object = c.fetched(g.object, b); g.object != nil && isTooDeep(g.object.Path) {
 			g.object = nil
 		}
-		if b.outer != nil || !isSame(g.object, &own) { // A closure may be run when the field has lost its own.
+		isRestorer := b.outer != nil && !slices.ContainsFunc(b.gifts, func(other *gift) bool {
+			return other.isForSameField(g) && !isSame(other.object, g.object)
+		})
+		if isRestorer || !isSame(g.object, &own) { // A closure may be run when the field has lost its own.
 			gifts = append(gifts, g)
 		}
 	}
