@@ -1,21 +1,14 @@
 # Notes
 
 ## Open questions
-- Should `all[i].Settle()` count for every fixture in `all := []*Fixture{f, g}`? It does, as a loop needs and as
-  a branch would, though it may reach only one (rule 10). So do `all[i]` and `all[j]` count for each other, while
-  `all[0]` of a list from elsewhere doesn't get a loop's calls (rule 4).
-- Should a variable be a new object after `f = g`, as it is after `f = newFixture()`? It isn't, since `g` may be the
-  same fixture, and you settled that such a variable isn't joined. So `g`'s calls can hide what `f` lacked (rule 10).
-- Which of README.md's unjoined names matter to you? Each gives false findings (rule 4). The likeliest are a
-  `setup` method that does `b.fx = f`, a `Station{&Bench{f}}`, and powering off by `slices.Backward(all)`.
-- Should a line warn of a helper that's blamed for another object? It doesn't: blame has always gone by
-  place, so after `selfTest(g)` a check's line for `f` has no ending. Rule 12 is read that way.
-- What if a helper in between, or an excused one, follows a habit only by a blamed helper's call? It keeps
-  its own calls, so a check that then lacks a call before or after them is left out, though it isn't blamed.
-  "Breaks it too" in rule 11 is read as "breaks it apart from the blamed helpers".
-- Should a field that its literal gave stay joined once it's given another object? It did, and the ticket
-  asked for no change, but `b := &Bench{fx: f}; b.fx = g; b.wait()` then settled `f`. Rule 10 wins wherever
-  the source settles that the field has lost its object. README.md gives the cases where it doesn't.
+- Should a field that one function assigns twice be joined, as in `b.fx = f; …; b.fx = g`? It isn't, since you said
+  "just once" and settled the other unjoined names. But `b.attach(f); …; b.attach(g)` joins each in turn, since leaving
+  that out would blame a correct check (rule 4). The same could be done for assignments.
+- What does a field hold after `if c { b.fx = g }`, if it was known to have `f`? It keeps `f`, as you settled for a field
+  that isn't surely replaced, so `g` is joined only inside the branch. A default, as in `if b.fx == nil { b.fx = std }`,
+  isn't joined past its branch either, since a caller's fixture would then lose its calls (rules 4 and 10).
+- Is a limit of 10,000 paths from one struct acceptable? You gave only the eight fields, but structs that share each other
+  then took minutes or ran out of memory. It's reported like the other limits, and none of Go's own source that was tried meets it.
 
 ## Rules that must always hold
 1. A rule's supporting and breaking counts match the places listed for it, and no place is listed
@@ -33,9 +26,9 @@
 9. Using a helper's result at once gives the same verdicts and counts as using it through a variable.
 10. A call on one object never counts as present for another.
 11. Running a blamed helper never takes away a check's support for a habit, unless the check then breaks
-    it too.
+    it too, apart from the blamed helpers.
 12. No function is shown as following a habit, with no word of warning, while a helper that it runs is
-    blamed for it.
+    blamed for it on that object.
 
 ## Other rules
 Objects and calls:
@@ -88,7 +81,8 @@ Objects and calls:
 - A closure's result is shown by the name of its variable, or else as `func()`. So is that of a parameter,
   or of another function value that may be any of several helpers.
 - Such a function value's result needs no variable if any helper that may reach it makes its own object.
-- Each constant index is its own object. All other indexes of a list, and loops over it, share one.
+- Each constant index is its own object. All other indexes of a list, and loops over it, share one, so `all[i]` and
+  `all[j]` count for each other, while `all[0]` of a list from elsewhere doesn't get a loop's calls.
 - A literal of a list or a map that's given only objects, under constant keys, is joined with them: a loop or an
   index that varies reaches them all. That isn't so if its function returns it or assigns one of its elements,
   or if those are structs and not pointers. `all[:]` is the same list, and any other slice of it isn't.
@@ -130,7 +124,8 @@ Who is counted:
 - An object that a helper makes, and hands to its work or keeps in a function that it returns, belongs
   to the helper's caller too, under the helper's name for it.
 - Work that a function hands to a blamed helper is its own, and isn't set aside with that helper's calls.
-  A helper that's excused stays so when calls are set aside.
+  A helper that's excused stays so when calls are set aside. If one follows a habit only by a blamed helper's call, a check
+  that then lacks a call before or after that helper's own is left out, though it isn't blamed.
 - Of several blamed helpers, the first to run is the first to make a call on that object. If one runs
   another, it's the outer one.
 - A function is counted for an object however many helpers down that's named. If that's over two levels, a call

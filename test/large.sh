@@ -66,3 +66,33 @@ test "$(grep -c ': missing ' out)" = 100
 test "$(grep -c 'selfTest: missing f.Settle between PowerOn and Measure' out)" = 100
 grep -q '20000 supporting, 100 breaking' out
 grep -qF 'Check0: f (through Bench.wait) (apart from selfTest)' out
+
+# Another 20,000 reach their fixture through a line's station's bench, whose setup opens it. Five plain checks set the habits.
+for package in $(seq 100); do
+  awk -v package="$package" 'BEGIN {
+    print "package p; import \"acme/line/rig\""
+    print "type Bench struct{ fx *rig.Fixture }; type Station struct{ bench *Bench }; type Line struct{ station *Station }"
+    print "func (b *Bench) up() { f := &rig.Fixture{}; f.PowerOn(); b.fx = f; b.fx.Settle() }"
+    print "func (b *Bench) read() { old := b.fx; b.fx = &rig.Fixture{}; b.fx = old; b.fx.Measure(\"V\") }"
+    print "func (b *Bench) down() { b.fx.PowerOff() }"
+    split("up read down", methods)
+    for (n = 1; n <= 3; n++) {
+      print "func (s *Station) " methods[n] "() { s.bench." methods[n] "() }"
+      print "func (l *Line) " methods[n] "() { l.station." methods[n] "() }"
+    }
+    for (n = 0; n < 200; n++) {
+      ending = n == 77 && package % 5 == 0 ? "" : "defer l.down(); "
+      print "func Check" n "(l *Line) { " ending "l.up(); l.read() }"
+    }
+    for (n = 0; package == 1 && n < 5; n++) {
+      print "func Plain" n "(f *rig.Fixture) { f.PowerOn(); f.Settle(); f.Measure(\"V\"); f.PowerOff() }"
+    }
+  }' > "code/p$package/checks.go"
+done
+
+code=0
+"$PROGRAM" code > out || code=$?
+test "$code" = 1
+test "$(grep -c 'Check77: missing l.station.bench.fx.PowerOff after Measure' out)" = 20
+test "$(grep ': missing ' out | grep -vc 'Check77: ')" = 0
+grep -q '19985 supporting, 20 breaking' out

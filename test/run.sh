@@ -90,16 +90,18 @@ mkdir handles
 {
   echo 'package handles; import "testing"'
   echo 'func note(t *testing.T) { t.Helper(); t.Setenv("a", "b") }'
+  echo 'func skip(t testing.TB) { t.Helper(); t.Skip() }'
   echo 'func seed(f *testing.F) { f.Helper() }'
   echo 'func Stopped(b *testing.B) { b.Helper(); b.StopTimer() }'
   for n in 1 2 3 4 5 6 7 8 9; do
     echo "func need$n(t *testing.T) { t.Helper(); t.Setenv(\"a\", \"b\"); t.Chdir(\"c\"); t.Fatal() }"
+    echo "func want$n(t testing.TB) { t.Helper(); t.Error() }"
     echo "func fuzz$n(f *testing.F) { f.Helper(); f.Fail() }"
     echo "func Bench$n(b *testing.B) { b.Helper(); b.StopTimer(); b.StartTimer(); b.Log() }"
   done
 } > handles/a.go
 expect_exit 1 "$PROGRAM" handles
-expect_text out 'a.go:4: Stopped: missing b.StartTimer after StopTimer'
+expect_text out 'a.go:5: Stopped: missing b.StartTimer after StopTimer'
 expect_text out '1 exception to 2 habits'
 
 # A link that dangles or leaves the folder is named, and the rest is still reported on.
