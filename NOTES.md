@@ -8,7 +8,7 @@
   that isn't surely replaced, so `g` is joined only inside the branch. A default, as in `if b.fx == nil { b.fx = std }`,
   isn't joined past its branch either, since a caller's fixture would then lose its calls (rules 4 and 10).
 - Is a limit of 10,000 paths from one struct acceptable? You gave only the eight fields, but structs that share each other
-  then took minutes or ran out of memory. It's reported like the other limits, and none of Go's own source that was tried meets it.
+  then took minutes or ran out of memory. It's reported like the other limits, and Go's src/cmd doesn't meet it.
 
 ## Rules that must always hold
 1. A rule's supporting and breaking counts match the places listed for it, and no place is listed
@@ -56,9 +56,10 @@ Objects and calls:
   takes that look, or in a closure that's handed over. It never replaces a known object, and a default that it takes
   from a field or a package's variable isn't joined.
 - Where a function makes a struct by a literal, `new`, `var` or a named result, an empty field is joined from the start.
-- A deferred call, a cleanup or a wrapper's work sees the fields as they are when it runs. What a helper leaves to run later sees the
-  caller's later assignments, but only in fields that had no known object.
-- What a getter gives counts as a named object in an assignment to a field, if the source settles that it's always the same one.
+- A deferred call, a cleanup or a wrapper's work sees the fields as they are when it runs. What a helper leaves
+  to run later sees the caller's later assignments, but only in fields that had no known object.
+- What a getter gives counts as a named object in an assignment to a field, if the source settles that it's
+  always the same one.
 - A field loses its object from an assignment of another, or of its whole struct, to the end of that branch. So it does
   after a call of a helper that always assigns that field. A list is lost that way only to one that's named elsewhere.
 - A pointer or an interface that's surely put in a caller's field is a new object, even if it isn't joined, unless it's
@@ -124,8 +125,8 @@ Who is counted:
 - An object that a helper makes, and hands to its work or keeps in a function that it returns, belongs
   to the helper's caller too, under the helper's name for it.
 - Work that a function hands to a blamed helper is its own, and isn't set aside with that helper's calls.
-  A helper that's excused stays so when calls are set aside. If one follows a habit only by a blamed helper's call, a check
-  that then lacks a call before or after that helper's own is left out, though it isn't blamed.
+  A helper that's excused stays so when calls are set aside. If one follows a habit only by a blamed helper's call,
+  a check that then lacks a call before or after that helper's own is left out, though it isn't blamed.
 - Of several blamed helpers, the first to run is the first to make a call on that object. If one runs
   another, it's the outer one.
 - A function is counted for an object however many helpers down that's named. If that's over two levels, a call
