@@ -1,14 +1,10 @@
 # Notes
 
 ## Open questions
-- Should a field that one function assigns twice be joined, as in `b.fx = f; …; b.fx = g`? It isn't, since you said
-  "just once" and settled the other unjoined names. But `b.attach(f); …; b.attach(g)` joins each in turn, since leaving
-  that out would blame a correct check (rule 4). The same could be done for assignments.
-- What does a field hold after `if c { b.fx = g }`, if it was known to have `f`? It keeps `f`, as you settled for a field
-  that isn't surely replaced, so `g` is joined only inside the branch. A default, as in `if b.fx == nil { b.fx = std }`,
-  isn't joined past its branch either, since a caller's fixture would then lose its calls (rules 4 and 10).
-- Is a limit of 10,000 paths from one struct acceptable? You gave only the eight fields, but structs that share each other
-  then took minutes or ran out of memory. It's reported like the other limits, and Go's src/cmd doesn't meet it.
+- Should the other branch of `if err == nil` count as the call's failure too? It doesn't, since you named only
+  `err != nil`. So `if err := f.PowerOn(); err == nil { …; f.PowerOff() }` is blamed with `--paths`.
+- Should a helper be forgiven for leaving on a fixture that its caller powered? It is, if another of its paths powers off,
+  since its own path hasn't called the opener. Its caller then sees all its calls, so nobody is blamed.
 
 ## Rules that must always hold
 1. A rule's supporting and breaking counts match the places listed for it, and no place is listed
@@ -29,11 +25,13 @@
     it too, apart from the blamed helpers.
 12. No function is shown as following a habit, with no word of warning, while a helper that it runs is
     blamed for it on that object.
+13. With `--paths`, a place is never listed as following a habit that one of its paths breaks unforgiven.
+14. Code that runs straight through gets the same findings with `--paths` as without.
 
 ## Other rules
 Objects and calls:
 - Only method calls are mined, so a bare `time.Sleep` isn't a call on an object.
-- A call that only some branches make counts as present.
+- Without `--paths`, a call that only some branches make counts as present.
 - Habits belong to a type. `T`, `*T` and the instances of a generic `T` share them. An interface has
   its own.
 - An object is a variable or a helper's result, or a field or an element of one. A variable that's
@@ -51,6 +49,8 @@ Objects and calls:
   copy of its struct. One that's put back in a branch stays so past it, unless the branch returns.
 - A field that has no known object takes one that a branch gives it, unless the branch returns. If two branches give
   it different ones, it takes neither. Fixtures that their setup methods open are taken for one.
+- After `if c { b.fx = g }`, a field that was known to have `f` keeps it, so `g` is joined only inside the branch. Nor is a
+  default, as in `if b.fx == nil { b.fx = std }`, joined past its branch.
 - An early return doesn't stop a helper's assignment from being joined, unless it follows a look at the struct or at a
   package's variable, and gives no error. Such an assignment is made only if needed, and so is one inside an `if` that
   takes that look, or in a closure that's handed over. It never replaces a known object, and a default that it takes
@@ -144,3 +144,32 @@ Which rules are tried and shown:
 - A rule is dropped if another that expects the same call implies it, directly or by a chain of other
   rules, and has all its exceptions.
 - A place gets one finding for each method that it misses, however many rules expect that method.
+
+Paths, with `--paths`:
+- A path is one way through a function's own `if`, `switch`, `select`, `break` and `continue`. Conditions aren't evaluated,
+  so all the calls in one are made. A `switch` reads its cases until one is taken, and a `select` reads them all first.
+- A loop's body runs once. A `for` with no condition is left only by a jump. A path that stays in it, or in an empty
+  `select`, ends at its closing brace and runs no deferred call, and "after" rules don't judge it.
+- A function with a `goto` has one path, with all its calls.
+- A path ends at a `return`, the closing brace, `panic`, `os.Exit`, a `Fatal…` of the log package or its `Logger`, or a
+  test's `Fatal…`, `FailNow`, `Skip`, `Skipf` or `SkipNow`. The deferred calls and cleanups that it registered then count,
+  and so does a function that it returns, if nothing calls the one that it's in.
+- A path may also leave from the body of a loop over a helper's iterator. All that loop's calls count on it.
+- Where an `if` tests an error for `!= nil`, alone or with `&&`, the call that gave it has failed on that branch. That call
+  is in the header or the statement before, which for an `else if` includes those of the `if`s above it. It's present
+  there, with all that it calls, but makes no rule apply and opens nothing.
+- A helper or closure is judged on its own paths. For its caller all its calls count, in source order, but what it's
+  forgiven isn't held against the caller.
+- A helper with several paths is excused only by what a caller supplies, at any depth, and never by its own call. If it
+  lacks a call only on some paths, that has to be supplied on a path that runs it, and it excuses no other helper.
+- A type's closer is a method that at least `--min-support` places defer or leave to a cleanup, themselves or through
+  helpers. Its opener is the method most often called last on the object before it's so registered, on a path that
+  leads there, with ties going by name. If there's none, any call opens it. Neither is a method of `testing.TB`, or one
+  outside the API that the object calls on itself.
+- "Along with" rules are judged without paths. A place breaks any other rule if one of its paths does, and otherwise
+  supports it if one follows it.
+- If another of its paths follows the rule, a path is forgiven under an "after" rule, unless it lacks a closer whose
+  opener it has called. So it is under a "before" or "between" rule that ends at a closer.
+- A rule that falls below my thresholds is tried again, forgiving every path of a place where some path follows it.
+- A finding points at the first call to run that lacks something on an unforgiven path. A place that follows a rule is
+  shown by the first of its paths that does.
