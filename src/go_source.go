@@ -9,12 +9,12 @@ import (
 	"habits/go/load"
 )
 
-func Analyze(files []SourceFile, tags []string, goRoot, moduleCache string) Codebase {
+func Analyze(files []SourceFile, tags []string, goRoot, moduleCache string, withPaths bool) Codebase {
 	program := load.Load(
 		convertAll(files, func(file SourceFile) load.File { return load.File(file) }),
 		load.Config{Tags: tags, GoRoot: goRoot, ModuleCache: moduleCache},
 	)
-	found := calls.Collect(program)
+	found := calls.Collect(program, withPaths)
 	return Codebase{
 		Functions:   convertAll(found.Functions, convertFunction),
 		Variables:   convertAll(found.Variables, func(v calls.Variable) Variable { return Variable(v) }),
@@ -26,7 +26,26 @@ func Analyze(files []SourceFile, tags []string, goRoot, moduleCache string) Code
 
 func convertFunction(f calls.Function) Function {
 	nicknames := convertAll(f.Nicknames, func(n calls.Nickname) Nickname { return Nickname{Object: Object(n.Object), Name: n.Name} })
-	return Function{Name: f.Name, File: f.File, Steps: convertAll(f.Steps, convertStep), Nicknames: nicknames}
+	return Function{Name: f.Name, File: f.File, Steps: convertAll(f.Steps, convertStep), Nicknames: nicknames, Paths: convertPaths(f.Paths)}
+}
+
+func convertPaths(paths *calls.Paths) *Paths {
+	if paths == nil {
+		return nil
+	}
+	return &Paths{
+		Nodes:      convertAll(paths.Nodes, convertNode),
+		Sources:    convertAll(paths.Sources, convertSource),
+		IsStraight: paths.IsStraight,
+	}
+}
+
+func convertNode(node calls.Node) Node {
+	return Node{From: node.From, Site: node.Site, Ending: (*Ending)(node.Ending)}
+}
+
+func convertSource(source calls.Source) Source {
+	return Source{Site: source.Site, Phase: Phase(source.Phase)}
 }
 
 func convertStep(step calls.Step) Step {

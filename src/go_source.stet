@@ -69,8 +69,34 @@ pub data Step {
   is_skipped: Bool,
 }
 
+// A path runs its steps in these phases, one after another. `returned` is for a function that's
+// returned, and that nothing calls. A `deferred_cleanup` is one that a deferred call registers.
+pub type Phase = in_order | deferred | returned | deferred_cleanup | cleanup
+
+// A site is one of a function's own calls. A path that passes it has all the steps that it leads
+// to.
+pub data Source { site: Size, phase: Phase }
+
+// A path that stays never leaves its loop.
+pub data Ending { line: Size, stays: Bool }
+
+// A point on some paths, which come to it from earlier nodes.
+pub data Node { from: List<Size>, site: Size?, ending: Ending? }
+
+pub data Paths {
+  nodes: List<Node>,      // Every path starts at the first.
+  sources: List<Source>,  // one for each step
+  is_straight: Bool,      // There's just one path, which has every step and doesn't stay.
+}
+
 // The steps are in source order, then the deferred calls, and then the cleanups, as they run.
-pub data Function { name: Text, file: Text, steps: List<Step>, nicknames: List<Nickname> }
+pub data Function {
+  name: Text,
+  file: Text,
+  steps: List<Step>,
+  nicknames: List<Nickname>,
+  paths: Paths?,
+}
 
 pub data TypedMethod { type_name: Text, method: Size }
 
@@ -94,5 +120,6 @@ pub port GoSource {
     tags: [Text],
     go_root: grants.Readable,
     module_cache: grants.Readable,
+    with_paths: Bool,
   ) readonly -> Codebase
 }

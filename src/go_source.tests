@@ -86,7 +86,7 @@ test "code with mistakes in it is read as far as it goes" (position: u16) {
     tokens[Int(position) % tokens.size] = replacement
     file = SourceFile { path: "a.go", contents: concat(["package a; ", tokens.join(" ")]) }
     codebase =
-      GoSource.analyze([file], [], grants.readable("no-go-root"), grants.readable("no-cache"))
+      GoSource.analyze([file], [], grants.readable("no-go-root"), grants.readable("no-cache"), true)
     expect not places.find(codebase).is_empty() or not codebase.problems.is_empty()
   }
 }

@@ -59,7 +59,8 @@ fn has_habits(handle: Handle, route: Route, methods: [Str]) -> Bool {
     SourceFile { path: "a.go", contents: concat([source.replace("TYPE", handle.code)]) },
     SourceFile { path: "vendor/testing/testing.go", contents: copy testing.bytes },
   ]
-  codebase = GoSource.analyze(files, [], grants.readable("no-go-root"), grants.readable("no-cache"))
+  codebase =
+    GoSource.analyze(files, [], grants.readable("no-go-root"), grants.readable("no-cache"), false)
   expect codebase.problems == []
   survey = Survey(places.find(codebase))
   not mining.mine(survey, codebase, Thresholds { support: 1, confidence: 1 }, 2).is_empty()

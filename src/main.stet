@@ -66,6 +66,7 @@ fn run(options: Options) -> Outcome {
     options.tags,
     grants.readable(go_root),
     grants.readable(module_cache),
+    with_paths: false,
   )
   outcome = print_report(codebase, options)
   problems = found.problems + codebase.problems

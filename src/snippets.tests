@@ -20,7 +20,10 @@ pub const fixture = """
 pub const testing = """
   package testing
 
-  type TB interface\{ Cleanup(func()); Run(string, func(*T)) }
+  type TB interface\{
+    Cleanup(func()); Run(string, func(*T))
+    Fatal(...any); Fatalf(); FailNow(); Skip(); Skipf(); SkipNow(); Skipped() bool
+  }
   type T struct\{ TB }
   """
 
@@ -31,12 +34,23 @@ pub fn codebase_of(lines: [Str], outside: Str? = none) -> Codebase {
   codebase
 }
 
-pub fn with_problems(lines: [Str], outside: Str? = none) -> Codebase {
+pub fn with_paths(lines: [Str]) -> Codebase {
+  codebase = with_problems(lines, has_paths: true)
+  expect codebase.problems == []
+  codebase
+}
+
+const os = `package os; func Exit(int)`
+const log = `package log; type Logger struct{}; func (*Logger) Fatal(); func Fatal(); func Fatalf()`
+
+pub fn with_problems(lines: [Str], outside: Str? = none, has_paths: Bool = false) -> Codebase {
   var files: List<SourceFile> = [
     SourceFile { path: "a.go", contents: concat(["package rig; ", lines.join("\n")]) },
     SourceFile { path: "fixture.go", contents: copy fixture.bytes },
     SourceFile { path: "testing/go.mod", contents: copy "module testing".bytes },
     SourceFile { path: "testing/testing.go", contents: copy testing.bytes },
+    SourceFile { path: "vendor/os/os.go", contents: copy os.bytes },
+    SourceFile { path: "vendor/log/log.go", contents: copy log.bytes },
   ]
   if outside is some(code) {
     files.push(SourceFile { path: "go.mod", contents: copy "module rig".bytes })
@@ -46,5 +60,5 @@ pub fn with_problems(lines: [Str], outside: Str? = none) -> Codebase {
     })
   }
 
-  GoSource.analyze(files, [], grants.readable("no-go-root"), grants.readable("no-cache"))
+  GoSource.analyze(files, [], grants.readable("no-go-root"), grants.readable("no-cache"), has_paths)
 }

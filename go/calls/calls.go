@@ -22,6 +22,7 @@ type Function struct {
 	Name, File string
 	Steps      []Step
 	Nicknames  []Nickname
+	Paths      *Paths
 }
 
 type Nickname struct {
@@ -106,6 +107,8 @@ type body struct {
 	sites       []*site
 	parameters  []*cell      // nil for those that aren't functions
 	results     [][]function // all that its return statements give for each result
+	returnSites []*site
+	returnedAt  [][]*site // for each function in results
 	users       []*body
 	hasCleanups bool
 
@@ -178,7 +181,7 @@ type collector struct {
 	fetches    map[value]fetch
 }
 
-func Collect(program *load.Program) Codebase {
+func Collect(program *load.Program, withPaths bool) Codebase {
 	// It takes a survey to tell what to rewrite, and the rewritten source needs another.
 	draft := surveyed(program)
 	draft.splitVariables()
@@ -200,7 +203,11 @@ func Collect(program *load.Program) Codebase {
 	}
 	for _, b := range c.bodies {
 		file := c.Positions.File(b.block.Pos()).Name()
-		c.Functions = append(c.Functions, Function{b.name, file, b.exportedSteps(), c.nicknames(b)})
+		function := Function{Name: b.name, File: file, Steps: b.exportedSteps(), Nicknames: c.nicknames(b)}
+		if withPaths {
+			function.Paths = c.pathsOf(b)
+		}
+		c.Functions = append(c.Functions, function)
 		c.reportLimits(b, file)
 	}
 	c.TestMethods = c.testMethods()

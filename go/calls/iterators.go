@@ -56,3 +56,15 @@ func (c *collector) rewriteLoop(loop *ast.RangeStmt) {
 	loop.X = &ast.CallExpr{Fun: loop.X, Lparen: loop.For, Args: []ast.Expr{closure}, Rparen: end}
 	loop.Key, loop.Value, loop.Body = nil, nil, &ast.BlockStmt{Lbrace: end, Rbrace: end}
 }
+
+func isLoopBody(closure *ast.FuncLit) bool { return !closure.Type.Func.IsValid() }
+
+// writtenBody returns a loop's body as the source has it, even if the loop has been rewritten.
+func writtenBody(loop *ast.RangeStmt) *ast.BlockStmt {
+	if call, ok := loop.X.(*ast.CallExpr); ok && len(call.Args) == 1 {
+		if closure, ok := call.Args[0].(*ast.FuncLit); ok && isLoopBody(closure) {
+			return closure.Body
+		}
+	}
+	return loop.Body
+}

@@ -40,7 +40,11 @@ func (c *collector) expand(b *body) {
 	}
 	if len(b.users) == 0 { // No caller says when the functions that it returns are run.
 		r.line, r.now, r.followed = c.lineOf(b.block.Rbrace), b.exit(), 0
-		r.runUnseen(slices.Concat(b.results...))
+		sites := slices.Concat(b.returnedAt...)
+		for i, returned := range slices.Concat(b.results...) {
+			r.site = sites[i]
+			r.runUnseen([]function{returned})
+		}
 	}
 	b.layOut(r.events)
 	b.addSkipped(r.skipped)
@@ -293,7 +297,7 @@ func (r *runner) replay(f *frame, stages []stage, method *MethodCall) {
 }
 
 func (r *runner) add(s step) {
-	s.line, s.now = r.line, r.now
+	s.site, s.line, s.now = r.site, r.line, r.now
 	for _, f := range r.running {
 		if n := len(f.scope); n > 0 {
 			s.makers = append(s.makers, f.scope[n-1])

@@ -15,6 +15,8 @@ type site struct {
 	callee  []function
 	args    [][]function
 	results []*cell // nil for those that aren't functions
+
+	isReturn bool // It stands for the functions that a return statement gives.
 }
 
 // unseen stands for a call that's made by code that we can't see or follow.
@@ -39,6 +41,7 @@ func (c *collector) sitesOf(b *body) []*site {
 		}
 	}
 	b.results = make([][]function, b.signature.Results().Len())
+	b.returnedAt = make([][]*site, len(b.results))
 	w.walk(b.block)
 	slices.Reverse(w.deferred)
 	return append(w.sites, w.deferred...)
@@ -179,10 +182,13 @@ func (w *walker) returnAll(statement *ast.ReturnStmt) {
 		exprs = w.body.resultNames
 	}
 	results := w.body.signature.Results()
+	s := &site{moment: moment{w.body, inOrder, statement.Pos()}, isReturn: true}
+	w.body.returnSites = append(w.body.returnSites, s)
 	for i, functions := range w.evaluateAll(exprs) {
 		if i < results.Len() && is[*types.Signature](results.At(i).Type()) {
 			w.use(functions)
 			w.body.results[i] = append(w.body.results[i], functions...)
+			w.body.returnedAt[i] = append(w.body.returnedAt[i], slices.Repeat([]*site{s}, len(functions))...)
 		} else {
 			w.store(functions, statement)
 		}

@@ -14,6 +14,7 @@ type event struct {
 
 // A step makes a method call, or runs some parts of a helper, or both.
 type step struct {
+	site  *site // the function's own, that leads to this step
 	line  int
 	now   moment
 	call  *MethodCall

@@ -129,7 +129,7 @@ func (c *collector) addBody(node ast.Node, owner *body) *body {
 	case *ast.FuncLit:
 		name, header, block = "func", node.Type, node.Body
 		signature, _ = c.Info.TypeOf(node).(*types.Signature)
-		if !header.Func.IsValid() {
+		if isLoopBody(node) {
 			name = "loop"
 		}
 	}
