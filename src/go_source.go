@@ -41,7 +41,7 @@ func convertPaths(paths *calls.Paths) *Paths {
 }
 
 func convertNode(node calls.Node) Node {
-	return Node{From: node.From, Site: node.Site, Ending: (*Ending)(node.Ending)}
+	return Node{From: node.From, Site: node.Site, HasFailed: node.HasFailed, Ending: (*Ending)(node.Ending)}
 }
 
 func convertSource(source calls.Source) Source {

@@ -81,7 +81,12 @@ pub data Source { site: Size, phase: Phase }
 pub data Ending { line: Size, stays: Bool }
 
 // A point on some paths, which come to it from earlier nodes.
-pub data Node { from: List<Size>, site: Size?, ending: Ending? }
+pub data Node {
+  from: List<Size>,
+  site: Size?,
+  has_failed: Bool,  // The site's call gives an error on these paths.
+  ending: Ending?,
+}
 
 pub data Paths {
   nodes: List<Node>,      // Every path starts at the first.

@@ -1,18 +1,18 @@
 // Spells out each path that the Go code finds through a function.
-import ./go_source { Codebase, Paths, Phase }
+import ./go_source { Codebase, Node, Paths, Phase }
 import ./snippets
 
 const declarations = """
-  type T interface\{ a() error; b() error; c() error; d() chan int; Fatal() }
+  type T interface\{ a() error; b() error; c() error; d() chan int; e() (int, error); Fatal() }
   func seq(yield func() bool) \{ yield() }
   func later(t *testing.T, f T) \{ f.a(); t.Cleanup(func() \{ f.b() }) }
   var _, _ = os.Exit, log.Fatal
   """
 
-// The function's body starts on line 1, and a | in it starts another line.
+// The function's body starts on line 1, and a # in it starts another line.
 fn codebase_with(body: Str, results: Str = "") -> Codebase {
   snippets.with_paths([
-    "import (\"log\"; \"os\"; \"testing\"); func Check(t *testing.T, f T, x bool) {results} \{ {body.replace("|", "\n")} }",
+    "import (\"log\"; \"os\"; \"testing\"); func Check(t *testing.T, f T, x bool) {results} \{ {body.replace("#", "\n")} }",
     declarations,
   ])
 }
@@ -20,7 +20,7 @@ fn codebase_with(body: Str, results: Str = "") -> Codebase {
 fn paths_of(codebase: Codebase) -> read Paths { codebase.functions[0].paths else panic("asked") }
 
 // Each path is its steps and the line where it ends. A step is a call on f, or else a helper's
-// name.
+// name, and has a ! if it has failed.
 fn spelled(body: Str, results: Str = "") -> Text {
   codebase = codebase_with(body, results)
   paths = paths_of(codebase)
@@ -30,27 +30,25 @@ fn spelled(body: Str, results: Str = "") -> Text {
     else => ""
   })
 
-  var ways = List<List<List<Size>>>(), found = List<Text>()
+  var ways = List<List<List<Node>>>(), found = List<Text>()
   for node in paths.nodes {
-    var passed: List<List<Size>> = if node.from.is_empty() {
+    earlier: List<List<Node>> = if node.from.is_empty() {
       [[]]
     } else {
       node.from.flat_map(from => copy ways[from])
     }
 
-    if node.site is some(site) { passed = passed.map(sites => sites + [site]) }
-    if node.ending is some(ending) {
-      for sites in passed {
-        steps = paths.sources.size
-        word = List<Size>
-          .filled_by(steps, step => step)
-          .filter(step => sites.has(paths.sources[step].site))
-          .map(step => copy names[step])
-        found.push("{word.join("")}{if ending.stays { "~" } else { ":" }}{ending.line}")
+    ways.push(earlier.map(nodes => nodes + [copy node]))
+    ending = node.ending else continue
+    for nodes in earlier {
+      var word = ""
+      for step, source in paths.sources {
+        passed = nodes.first_where(passed => passed.site == source.site) else continue
+        word.add(if passed.has_failed { "{names[step]}!" } else { copy names[step] })
       }
-    }
 
-    ways.push(passed)
+      found.push("{word}{if ending.stays { "~" } else { ":" }}{ending.line}")
+    }
   }
 
   Set.of(found).keys().sorted().join(" ")
@@ -60,7 +58,7 @@ test "each branch of an if is a path, and a condition isn't evaluated" {
   (body, paths) = each(
     (`f.a(); if x { f.b() }; f.c()`, "abc:1 ac:1"),
     (`if false { f.a() } else if f.b() == nil { f.c() } else { f.d() }`, "a:1 bc:1 bd:1"),
-    (`if f.a(); x && f.b() == nil { | return | }; f.c()`, "ab:2 abc:3"),
+    (`if f.a(); x && f.b() == nil { # return # }; f.c()`, "ab:2 abc:3"),
     ("f.a(); return; f.b()", "a:1"),
   )
   expect spelled(body) == paths
@@ -76,7 +74,7 @@ test "a switch reads its cases until one is taken, and a select reads them all" 
     ),
     (`switch f.a().(type) { case nil: if x { break }; f.b(); default: f.c() }`, "a:1 ab:1 ac:1"),
     (`select { case <-make(chan int): f.a(); case <-f.d(): f.b() }`, "ad:1 db:1"),
-    (`f.a(); select { | }; f.b()`, "a~2"),
+    (`f.a(); select { # }; f.b()`, "a~2"),
   )
   expect spelled(body) == paths
 }
@@ -85,11 +83,11 @@ test "a loop's body runs once, and one with no condition is left only by a jump"
   (body, paths) = each(
     (`for range 3 { f.a() }; f.b()`, "ab:1"),
     (`for ; x; f.c() { if x { continue }; f.a(); if x { break }; f.b() }`, "a:1 abc:1 c:1"),
-    (`for { f.a(); if x { break }; if x { continue }; f.b() | }; f.c()`, "ab~2 ac:2 a~2"),
+    (`for { f.a(); if x { break }; if x { continue }; f.b() # }; f.c()`, "ab~2 ac:2 a~2"),
     (`for x { switch { case x: continue; default: break }; f.a() }; f.b()`, "ab:1 b:1"),
     (`L: for x { for { if x { continue L }; f.a(); break L }; f.b() }; f.c()`, "ac:1 c:1"),
     (
-      `for range seq { if x { | return | }; f.a() }; f.b()`,
+      `for range seq { if x { # return # }; f.a() }; f.b()`,
       "(seq)(Check.loop)(seq):2 (seq)(Check.loop)(seq)b:3",
     ),
   )
@@ -115,7 +113,7 @@ test "a path ends where the test or the program does" {
     "t.SkipNow()",
     "stop := t.Skipf; stop()",
   )
-  expect spelled("defer f.a(); if x \{ | {statement} | }; f.b()") == "a:2 ba:3"
+  expect spelled("defer f.a(); if x \{ # {statement} # }; f.b()") == "a:2 ba:3"
 }
 
 test "it doesn't end at a call that only looks like those, or that isn't made there" {
@@ -147,4 +145,32 @@ test "a function is straight if its one path has all its steps" {
     (`for { f.a() }`, false),
   )
   expect paths_of(codebase_with(body)).is_straight == is_straight
+}
+
+test "a call has failed on the branch that finds its error" {
+  (body, paths) = each(
+    (`if err := f.a(); err != nil { f.b() } else { f.c() }`, "a!b:1 ac:1"),
+    (`n, problem := f.e(); if nil != problem { return }; f.b(); _ = n`, "e!:1 eb:1"),
+    (`var err = f.a(); if f.b(); err != nil && x { f.c() }`, "a!bc:1 ab:1"),
+    (`var s struct{ err error }; s.err = f.a(); if (s.err != nil) { f.b() }`, "a!b:1 a:1"),
+    (`if f.a() != nil && f.b() != nil { f.c() }`, "a!b!c:1 ab:1"),
+    (`err := f.a(); if x { f.b() } else if err != nil { f.c() }`, "a!c:1 a:1 ab:1"),
+    (`err := f.a(); if err = f.b(); err != nil { f.c() }`, "ab!c:1 ab:1"),
+    (
+      `if err := func(error) error { return nil }(f.a()); err != nil {}`,
+      "a(Check.func)!:1 a(Check.func):1",
+    ),
+  )
+  expect spelled(body) == paths
+}
+
+test "no other test makes it fail" {
+  (body, paths) = each(
+    (`err := f.a(); f.b(); if err != nil { f.c() }`, "ab:1 abc:1"),
+    (`err := f.a(); if err != nil || x { f.b() }`, "a:1 ab:1"),
+    (`err := f.a(); if err == nil { f.b() }`, "a:1 ab:1"),
+    (`var old error; err := f.a(); if old != nil && err != old { f.b() }`, "a:1 ab:1"),
+    (`if ready := f.d(); ready != nil { f.b() }`, "d:1 db:1"),
+  )
+  expect spelled(body) == paths
 }

@@ -14,9 +14,10 @@ type Paths struct {
 }
 
 type Node struct {
-	From   []int
-	Site   *int
-	Ending *Ending
+	From      []int
+	Site      *int
+	HasFailed bool
+	Ending    *Ending
 }
 
 type Ending struct {

@@ -9,8 +9,12 @@ import (
 )
 
 func (t *pathfinder) followAll(statements []ast.Stmt) {
-	for _, statement := range statements {
-		t.follow(statement, "")
+	for i, statement := range statements {
+		if s, ok := statement.(*ast.IfStmt); ok && i > 0 {
+			t.followIf(s, statements[i-1])
+		} else {
+			t.follow(statement, "")
+		}
 	}
 }
 
@@ -48,13 +52,22 @@ func (t *pathfinder) follow(statement ast.Stmt, label string) {
 	}
 }
 
-func (t *pathfinder) followIf(s *ast.IfStmt) {
+// followIf is given the statements that run just before the header.
+func (t *pathfinder) followIf(s *ast.IfStmt, earlier ...ast.Stmt) {
 	t.passBetween(s.Pos(), s.Body.Lbrace)
 	tested := t.here
+	earlier = append(earlier, s.Init)
+	for _, call := range t.failedCalls(s.Cond, earlier) {
+		t.fail(call)
+	}
 	t.followAll(s.Body.List)
 	taken := t.here
 	t.here = tested
-	t.follow(s.Else, "")
+	if next, ok := s.Else.(*ast.IfStmt); ok {
+		t.followIf(next, earlier...)
+	} else {
+		t.follow(s.Else, "")
+	}
 	t.join(taken, t.here)
 }
 
