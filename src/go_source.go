@@ -45,7 +45,7 @@ func convertNode(node calls.Node) Node {
 }
 
 func convertSource(source calls.Source) Source {
-	return Source{Site: source.Site, Phase: Phase(source.Phase)}
+	return Source{Site: source.Site, Phase: Phase(source.Phase), IsPutOff: source.IsPutOff}
 }
 
 func convertStep(step calls.Step) Step {

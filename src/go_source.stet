@@ -75,7 +75,13 @@ pub type Phase = in_order | deferred | returned | deferred_cleanup | cleanup
 
 // A site is one of a function's own calls. A path that passes it has all the steps that it leads
 // to.
-pub data Source { site: Size, phase: Phase }
+pub data Source {
+  site: Size,
+  phase: Phase,
+
+  // It's deferred or left to a cleanup, by this function or by one of its helpers.
+  is_put_off: Bool,
+}
 
 // A path that stays never leaves its loop.
 pub data Ending { line: Size, stays: Bool }

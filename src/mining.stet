@@ -1,5 +1,6 @@
 // Finds the methods that are often called together, and tries every rule that they suggest.
 import parallel
+import ./closers { Closers }
 import ./evidence { Survey }
 import ./go_source { Codebase }
 import ./habits { Habit, Thresholds }
@@ -32,6 +33,20 @@ pub fn mine(
   }
 
   found
+}
+
+// As with rules, an object's plumbing and a test's own methods are left out.
+pub fn closers_in(survey: Survey, codebase: Codebase, min_support: Int) -> Closers {
+  var apis = Map<Text, Set<Method>>(), unmined = Map<Text, Set<Method>>()
+  for type_name, places in places_by_type(survey) {
+    apis[type_name] = api_of(survey, places, codebase)
+    unmined[type_name] = test_methods_of(type_name, codebase)
+  }
+
+  closers.find(survey.places, codebase, min_support, (place, call) => {
+    type_name = place.object.type_name
+    is_visible(call, apis[type_name]) and not unmined[type_name].has(call.method)
+  })
 }
 
 fn places_by_type(survey: Survey) -> Map<Text, List<PlaceId>> {
@@ -78,8 +93,10 @@ fn test_methods_of(type_name: Str, codebase: Codebase) -> Set<Method> {
 // a rule is weighed. Otherwise each user of a fixture would seem to have habits about its insides,
 // and in a recursive parser, where every function reaches every call, everything would go together.
 fn is_knowing(call: Call, api: Set<Method>) -> Bool {
-  not call.is_via_recursion and (call.within is none or api.has(call.method))
+  not call.is_via_recursion and is_visible(call, api)
 }
+
+fn is_visible(call: Call, api: Set<Method>) -> Bool { call.within is none or api.has(call.method) }
 
 fn Usage.of(survey: Survey, places: [PlaceId], api: Set<Method>, unmined: Set<Method>) -> Usage {
   var usage = Usage {}

@@ -14,8 +14,8 @@ type cleanup struct {
 
 // register leaves some work for the end of a test. Any cleanups of its own come straight after it.
 func (r *runner) register(test *Object, work func()) {
-	defer func(now moment) { r.now = now }(r.now)
-	r.now.phase = amongCleanups
+	defer func(now moment, wasPutOff bool) { r.now, r.isPutOff = now, wasPutOff }(r.now, r.isPutOff)
+	r.now.phase, r.isPutOff = amongCleanups, true
 	events := r.record(work)
 	if !hasPause(events) { // Otherwise a caller may add to them.
 		others, cleanups := takeCleanups(events, func(*Object) bool { return true })

@@ -26,8 +26,9 @@ type Ending struct {
 }
 
 type Source struct {
-	Site  int
-	Phase Phase
+	Site     int
+	Phase    Phase
+	IsPutOff bool
 }
 
 type Phase string
@@ -91,7 +92,7 @@ func (t *pathfinder) numberSites(b *body) {
 	}
 	slices.SortFunc(t.byPosition, func(a, b int) int { return cmp.Compare(t.sites[a].moment.at, t.sites[b].moment.at) })
 	for _, s := range b.steps {
-		t.Sources = append(t.Sources, Source{Site: ids[s.site], Phase: b.phaseOf(s)})
+		t.Sources = append(t.Sources, Source{Site: ids[s.site], Phase: b.phaseOf(s), IsPutOff: s.isPutOff})
 	}
 }
 

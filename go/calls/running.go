@@ -17,6 +17,7 @@ type runner struct {
 	site     *site
 	line     int
 	now      moment
+	isPutOff bool // The work was deferred or left to a cleanup.
 	followed int
 	running  []function // from the outermost
 }
@@ -30,6 +31,7 @@ func (c *collector) expand(b *body) {
 	r := &runner{collector: c, body: b}
 	for _, s := range b.sites {
 		r.site, r.line, r.now, r.followed = s, s.line, s.moment, 0
+		r.isPutOff = s.moment.phase == amongDeferred
 		results := r.call(s.callee, s, nil)
 		for i, result := range s.results {
 			if result != nil {
@@ -39,7 +41,7 @@ func (c *collector) expand(b *body) {
 		}
 	}
 	if len(b.users) == 0 { // No caller says when the functions that it returns are run.
-		r.line, r.now, r.followed = c.lineOf(b.block.Rbrace), b.exit(), 0
+		r.line, r.now, r.isPutOff, r.followed = c.lineOf(b.block.Rbrace), b.exit(), false, 0
 		sites := slices.Concat(b.returnedAt...)
 		for i, returned := range slices.Concat(b.results...) {
 			r.site = sites[i]
@@ -113,7 +115,7 @@ func (r *runner) mayRun(f function, s *site) bool {
 
 // pause leaves a call to the function's callers, who also supply what it returns.
 func (r *runner) pause(callee *cell, s *site, in scope) [][]function {
-	p := &pause{cell: callee, site: s, scope: in, results: make([]*cell, len(s.results))}
+	p := &pause{cell: callee, site: s, scope: in, results: make([]*cell, len(s.results)), isPutOff: r.isPutOff}
 	for i, result := range s.results {
 		if result != nil {
 			p.results[i] = &cell{owner: r.body, isSupplied: true}
@@ -283,12 +285,14 @@ func (r *runner) replay(f *frame, stages []stage, method *MethodCall) {
 		switch p := s.pause; {
 		case p == nil:
 		case p.cell != nil:
-			callee := []function{{cell: p.cell, scope: scope{f}}}
+			callee, wasPutOff := []function{{cell: p.cell, scope: scope{f}}}, r.isPutOff
+			r.isPutOff = wasPutOff || p.isPutOff
 			for i, returned := range r.call(callee, p.site, slices.Concat(p.scope, scope{f})) {
 				if p.results[i] != nil {
 					f.supplied[p.results[i]] = returned
 				}
 			}
+			r.isPutOff = wasPutOff
 		case r.spend():
 			ended := r.testIn(f, p.endedTest)
 			r.endTest(ended, func(test *Object) bool { return test != nil && test.Variable == ended.Variable })
@@ -297,7 +301,7 @@ func (r *runner) replay(f *frame, stages []stage, method *MethodCall) {
 }
 
 func (r *runner) add(s step) {
-	s.site, s.line, s.now = r.site, r.line, r.now
+	s.site, s.line, s.now, s.isPutOff = r.site, r.line, r.now, r.isPutOff
 	for _, f := range r.running {
 		if n := len(f.scope); n > 0 {
 			s.makers = append(s.makers, f.scope[n-1])

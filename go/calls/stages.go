@@ -26,6 +26,7 @@ type step struct {
 
 	makers    []*frame // the helpers that handed over the function that this runs
 	isSkipped bool
+	isPutOff  bool
 }
 
 // A pause is a point that each caller fills in for itself. Either it calls a cell that the caller
@@ -36,6 +37,7 @@ type pause struct {
 	scope     scope // of the site
 	results   []*cell
 	endedTest *Object
+	isPutOff  bool
 }
 
 func hasPause(events []event) bool {

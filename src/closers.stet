@@ -1,0 +1,100 @@
+// Learns which methods close an object, from what the code defers or leaves to a cleanup.
+import ./go_source { Codebase, Function, Paths }
+import ./paths { sites_before }
+import ./places { Place }
+import ./rules { Call, Method }
+
+// Each type's closers, with their openers. If one has none, any call opens it.
+pub type Closers = Map<(Text, Method), Method?>
+
+// A call that's deferred or left to a cleanup, and the last one that was made before that.
+data Registration { method: Method, after: Method? }
+
+// Only the calls that `counts` picks can close or open anything.
+pub fn find(
+  all: [Place],
+  codebase: Codebase,
+  min_support: Int,
+  counts: fn(Place, Call) -> Bool,
+) -> Closers {
+  var support = Map<(Text, Method), Int>(), votes = Map<(Text, Method), Map<Method, Int>>()
+  for id, registered in registrations(all, codebase, counts) {
+    type_name = all[id].object.type_name
+    for method in Set.of(registered.map(one => one.method)) {
+      support.increment((type_name, method))
+    }
+
+    for one in registered {
+      edit tally = votes.get_or_insert((type_name, one.method), Map())
+      if one.after is some(opener) { tally.increment(opener) }
+    }
+  }
+
+  votes.retain((closer, _) => support[closer] >= min_support)
+  Map.of_pairs(votes.map((closer, tally) => {
+    (copy closer, tally.keys().min_by(opener => (-tally[opener], codebase.methods[opener][..])))
+  }))
+}
+
+// Helpers come before their callers, except in a recursion. That's gone over until nothing is
+// added.
+fn registrations(
+  all: [Place],
+  codebase: Codebase,
+  counts: fn(Place, Call) -> Bool,
+) -> List<List<Registration>> {
+  var known = List.filled(all.size, List<Registration>())
+  loop {
+    var has_grown = false
+    for id, place in all {
+      calls = place.calls.filter(call => counts(place, call))
+      found = registered_by(codebase.functions[place.function], calls, known)
+      if found.size > known[id].size { has_grown = true }
+      known[id] = found
+    }
+
+    if not has_grown { return known }
+  }
+}
+
+fn registered_by(
+  function: Function,
+  calls: [Call],
+  known: [List<Registration>],
+) -> List<Registration> {
+  paths = function.paths else return []
+
+  // One run of a helper may have several steps, and counts once.
+  var found = Set<(Size, Registration)>()
+  for call in calls {
+    start = function.steps[call.step].timing.span.first
+    if paths.sources[start].is_put_off {
+      found.add(
+        (start, Registration { method: call.method, after: last_before(paths, calls, start) })
+      )
+    } else if call.helper is some(helper) {
+      for inner in known[helper] {
+        if inner.method != call.method { continue }
+        found.add(
+          (
+            start,
+            Registration { ..inner, after: inner.after else last_before(paths, calls, start) },
+          )
+        )
+      }
+    }
+  }
+
+  found.map(((_, registration)) => registration)
+}
+
+// Returns the last method that's called before a step runs, or else before it's put off.
+fn last_before(paths: Paths, calls: [Call], step: Size) -> Method? {
+  source = paths.sources[step]
+  earlier = sites_before(paths, source.site)
+  calls.last_where(call => {
+    other = paths.sources[call.step]
+    is_beside = other.site == source.site and call.step < step and not source.is_put_off
+    other.phase is :in_order and (is_beside or earlier.has(other.site))
+  })?.method
+}
