@@ -10,6 +10,7 @@ import ./go_source { Range }
 import ./habits { Thresholds }
 import ./places { Place }
 import ./rules { Call, Method, PlaceId, Rule }
+import ./rulings { Course, Forgiveness, Ruling }
 
 // The call is the expected one, or else the one that wanted it.
 pub data Verdict {
@@ -18,11 +19,14 @@ pub data Verdict {
 
   // The first blamed helper that the place runs, if it follows the rule apart from those.
   apart_from: PlaceId? = none,
+
+  // The lines where its unforgiven paths end, if it breaks the rule and another path follows it.
+  endings: List<Size> = [],
 }
 
 type Verdicts = Map<PlaceId, Verdict>
 
-pub data Site { place: PlaceId, call: Call, apart_from: PlaceId? }
+pub data Site { place: PlaceId, call: Call, apart_from: PlaceId?, endings: List<Size> }
 
 // The counts and the lists all come from this one map, which can't hold a place twice.
 pub data Evidence { verdicts: Map<PlaceId, Verdict> }
@@ -60,7 +64,8 @@ pub fn Evidence.breaking(self) -> List<Site> {
 fn Evidence.sites(self, follows: Bool) -> List<Site> {
   claim result.size == @verdicts.count((_, verdict) => verdict.follows == follows)
   claim every site in result {
-    @verdicts.get(site.place) == Verdict { follows, call: site.call, apart_from: site.apart_from }
+    @verdicts.get(site.place)
+      == Verdict { follows, call: site.call, apart_from: site.apart_from, endings: site.endings }
   }
 
   claim every place, verdict in @verdicts {
@@ -69,7 +74,12 @@ fn Evidence.sites(self, follows: Bool) -> List<Site> {
 
   @verdicts.filter_map((place, verdict) => {
     if verdict.follows == follows {
-      some(Site { place, call: verdict.call, apart_from: verdict.apart_from })
+      some(Site {
+        place,
+        call: verdict.call,
+        apart_from: verdict.apart_from,
+        endings: verdict.endings,
+      })
     } else {
       none
     }
@@ -132,6 +142,7 @@ fn Survey.calls_of(self, place: PlaceId, methods: [Method]) -> List<Call> {
 
 // A call that the rule applies to, and the call that satisfies it.
 data Demand {
+  at: Size,
   call: Call,
   answer: Call?,
 
@@ -142,23 +153,33 @@ data Demand {
   is_open: Bool,
 }
 
+// A place's demands, with the answers that they have if all its calls are made.
+data Wants { all: List<Demand>, course: Course? }
+
 // The demands of each place that has any.
-type Demands = Map<PlaceId, List<Demand>>
+type Demands = Map<PlaceId, Wants>
+
+fn Wants.on_paths(self, course: Course, counts: fn(Demand) -> Bool) -> (Ruling, Call?) {
+  course.judge(Map.of(@all, demand => (demand.at, counts(demand))))
+}
 
 fn demands_of(rule: Rule, place: Place, calls: [Call]) -> List<Demand> {
   rule.occasions(calls).map(occasion => {
-    call = calls[occasion.at]
-    answer = occasion.answer.map(at => calls[at])
+    (at, call) = (occasion.at, calls[occasion.at])
+    answer = occasion.answer.map(found => calls[found])
     :between(first, _) = rule.trigger
-      else return Demand { call, answer, source: call.helper, is_open: true }
+      else return Demand { at, call, answer, source: call.helper, is_open: true }
 
-    if place.timings is none { return Demand { call, answer, source: none, is_open: false } }
+    if place.timings is none {
+      return Demand { at, call, answer, source: none, is_open: false }
+    }
 
-    opening = calls[..occasion.at].last_where(earlier => earlier.method == first)
-      else panic("a gap has a start")
+    opening =
+      calls[..at].last_where(earlier => earlier.method == first) else panic("a gap has a start")
     (start, end) = (place.timing_of(opening), place.timing_of(call))
     is_one_run = opening.helper == call.helper and start.span == end.span
     Demand {
+      at,
       call,
       answer,
       source: if is_one_run { call.helper } else { none },
@@ -186,19 +207,21 @@ pub spec fn Evidence.warns_only_of_blamed(self) -> Bool {
 }
 
 // Weighs a rule over the candidates, which are the places of the type that it's about. If the rule
-// plainly can't meet the thresholds, only the places that break it are given.
+// plainly can't meet the thresholds, only the places that break it are given. Paths are followed
+// only if there's a `forgiveness`.
 pub fn Survey.weigh(
   self,
   rule: Rule,
   candidates: [PlaceId],
   thresholds: Thresholds = Thresholds { support: 1, confidence: 0 },
+  forgiveness: Forgiveness? = none,
 ) -> Evidence {
   claim result.warns_of_blamed_helpers(@places) and result.warns_only_of_blamed()
 
-  methods = rule.methods()
-  var demands = Demands()
+  var methods = rule.methods(), demands = Demands()
+  if forgiveness?.opener() is some(opener) { methods.push_unique(opener) }
   for id in candidates {
-    @note_demands(edit demands, id, rule, @calls_of(id, methods))
+    @note_demands(edit demands, id, rule, forgiveness, @calls_of(id, methods))
   }
 
   fragments = @fragments(rule, demands)
@@ -212,7 +235,11 @@ pub fn Survey.weigh(
 
   blame = @blame(breaking.keys())
   left = blame.calls_left(@places, hopeful, id => @calls_of(id, methods))
-  @with_warnings(verdicts, @verdicts_apart(rule, candidates, demands, fragments, left), blame)
+  @with_warnings(
+    verdicts,
+    @verdicts_apart(rule, forgiveness, candidates, demands, fragments, left),
+    blame,
+  )
 }
 
 fn Survey.blame(self, blamed: [PlaceId]) -> Blame {
@@ -228,12 +255,19 @@ fn Survey.note_demands(
   edit demands: Demands,
   id: PlaceId,
   rule: Rule,
+  forgiveness: Forgiveness?,
   take calls: List<Call>,
 ) {
   place = @places[id]
   calls.retain(call => call.method == rule.expected or not place.is_remote(call))
-  found = demands_of(rule, place, calls)
-  if found.is_empty() { _ = demands.swap_remove(id) } else { demands[id] = found }
+  all = demands_of(rule, place, calls)
+  if all.is_empty() {
+    _ = demands.swap_remove(id)
+  } else if place.paths is some(paths) and forgiveness is some(terms) {
+    demands[id] = Wants { all, course: Course { paths, rule, calls, forgiveness: terms } }
+  } else {
+    demands[id] = Wants { all, course: none }
+  }
 }
 
 // If this is false, the place doesn't follow the rule, whichever of its calls are set aside.
@@ -242,7 +276,11 @@ fn Survey.may_follow(self, place: PlaceId, rule: Rule) -> Bool {
   :between(first, second) = rule.trigger else return true
   start = @steps_calling(place, first) else return false
   end = @steps_calling(place, second) else return false
-  start.first < end.last and expected.overlaps(Range { first: start.first, last: end.last })
+
+  // A path needn't keep to the order of the steps, since a select reads all its cases first.
+  start.first < end.last
+    and (@places[place].paths is not none
+      or expected.overlaps(Range { first: start.first, last: end.last }))
 }
 
 // Returns a place's steps from the first that calls a method to the last.
@@ -271,18 +309,32 @@ fn Survey.verdicts_on(
 fn Survey.verdict_on(self, place: PlaceId, demands: Demands, fragments: Set<PlaceId>) -> Verdict? {
   if @never_run.has(place) { return none }
 
-  all = try demands.get(place)
+  wants = try demands.get(place)
   is_fragment = fragments.has(place)
-  own = all.filter(demand => {
+  own = wants.all.filter(demand => {
     if is_fragment and demand.is_open { return false }
     helper = demand.source else return true
     not @places[helper].is_remote(demand.call)
       and (fragments.has(helper) or not demands.has(helper))
   })
 
+  if wants.course is some(course) { return wants.verdict_by(course, own) }
+
   // A remote call gets nobody blamed, but its caller still isn't an example to follow.
   verdict = try judge(own)
-  if verdict.follows == are_answered(all) { verdict } else { none }
+  if verdict.follows == are_answered(wants.all) { verdict } else { none }
+}
+
+fn Wants.verdict_by(self, course: Course, own: [Demand]) -> Verdict? {
+  if own.is_empty() { return none }
+  counted = Set.of(own.map(demand => demand.at))
+  (ruling, answer) = @on_paths(course, demand => counted.has(demand.at))
+  if ruling is :breaks(at, endings) {
+    return Verdict { follows: false, call: course.calls[at], endings }
+  }
+
+  verdict = Verdict { follows: true, call: try answer }
+  if own.size == @all.size or @on_paths(course, _ => true).0 is :follows { verdict } else { none }
 }
 
 // Judges the places that run a blamed helper again, by the calls that they have left. A helper that
@@ -290,13 +342,14 @@ fn Survey.verdict_on(self, place: PlaceId, demands: Demands, fragments: Set<Plac
 fn Survey.verdicts_apart(
   self,
   rule: Rule,
+  forgiveness: Forgiveness?,
   candidates: [PlaceId],
   take demands: Demands,
   excused: Set<PlaceId>,
   left: CallsByPlace,
 ) -> Verdicts {
   changed = candidates.filter(id => left.has(id))
-  for id in changed { @note_demands(edit demands, id, rule, left[id]) }
+  for id in changed { @note_demands(edit demands, id, rule, forgiveness, left[id]) }
 
   broken = broken_in(demands)
   completed = changed.flat_map(caller => @completed_by(caller, left[caller], rule, demands, broken))
@@ -367,7 +420,7 @@ fn Survey.fragments(self, rule: Rule, demands: Demands) -> Set<PlaceId> {
 fn broken_in(demands: Demands) -> Set<PlaceId> {
   Set.of(
     demands.filter_map(
-      (place, all) => if all.any(demand => demand.is_open and demand.answer is none) {
+      (place, wants) => if wants.all.any(demand => demand.is_open and demand.answer is none) {
         some(place)
       } else {
         none
@@ -380,7 +433,7 @@ fn broken_in(demands: Demands) -> Set<PlaceId> {
 fn fragments_from(completed: [PlaceId], demands: Demands, broken: Set<PlaceId>) -> Set<PlaceId> {
   graph.reachable(
     completed,
-    fragment => helpers_among(demands[fragment].filter(demand => demand.is_open), broken),
+    fragment => helpers_among(demands[fragment].all.filter(demand => demand.is_open), broken),
   )
 }
 

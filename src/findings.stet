@@ -1,4 +1,5 @@
 // Mines a codebase's habits, and turns their exceptions into findings.
+import ./closers { Closers }
 import ./evidence { Site, Survey }
 import ./go_source { Codebase }
 import ./habits { Habit, Thresholds }
@@ -30,16 +31,17 @@ pub fn analyze(
   codebase: Codebase,
   thresholds: Thresholds,
   max_calls: mining.RuleSize,
+  closers: Closers = Closers(),
 ) -> Analysis {
   claim every habit in result.habits { thresholds.are_met_by(habit.evidence) }
   claim every habit in result.habits { habit.evidence.warns_of_blamed_helpers(survey.places) }
   claim every habit in result.habits { habit.evidence.warns_only_of_blamed() }
   claim every finding in result.findings { finding.is_exception_in(result.habits) }
-  claim every habit in mining.mine(survey, codebase, thresholds, max_calls) {
+  claim every habit in mining.mine(survey, codebase, thresholds, max_calls, closers) {
     result.reports(habit)
   }
 
-  Analysis.of(pruning.strongest(mining.mine(survey, codebase, thresholds, max_calls)))
+  Analysis.of(pruning.strongest(mining.mine(survey, codebase, thresholds, max_calls, closers)))
 }
 
 fn Analysis.of(take kept: List<Habit>) -> Analysis {

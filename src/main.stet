@@ -21,6 +21,7 @@ data Options {
   max_calls: mining.RuleSize = 3,  // the most calls that one rule may name
   examples: Size = 3,  // how many places that follow the rule to show with a finding
   rules: Bool,  // list every rule with all its places, instead of the findings
+  paths: Bool,  // follow each path through a function
   tags: List<Text>,  // a build tag to set
 }
 
@@ -40,10 +41,21 @@ fn complain(message: Str) -> Outcome {
 fn print_report(codebase: Codebase, options: Options) -> Outcome {
   thresholds = Thresholds { support: options.min_support, confidence: options.min_confidence }
   survey = Survey(places.find(codebase))
-  analysis = findings.analyze(survey, codebase, thresholds, options.max_calls)
+  closers = if options.paths {
+    mining.closers_in(survey, codebase, thresholds.support)
+  } else {
+    Map()
+  }
+
+  analysis = findings.analyze(survey, codebase, thresholds, options.max_calls, closers)
   found = analysis.findings
   view = Report { codebase, places: survey.places, habits: analysis.habits }
-  body = if options.rules { view.rules() } else { view.findings(found, options.examples) }
+  body = if options.rules {
+    view.closers(closers) + view.rules()
+  } else {
+    view.findings(found, options.examples)
+  }
+
   io.write_stdout(body + view.totals(found))
   if found.is_empty() { :clean } else { :exceptions }
 }
@@ -66,7 +78,7 @@ fn run(options: Options) -> Outcome {
     options.tags,
     grants.readable(go_root),
     grants.readable(module_cache),
-    with_paths: false,
+    with_paths: options.paths,
   )
   outcome = print_report(codebase, options)
   problems = found.problems + codebase.problems

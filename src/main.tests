@@ -1405,3 +1405,312 @@ test "a setup method may try again by calling itself" with scenarios {
     `func Check(b *Bench) { b.retry(); defer b.done(); b.wait(); b.fx.Measure() }`,
   ]) == []
 }
+
+// Runs the command on a.go, which has four methods, some good checks from line 11, and then `rest`.
+fn run_on_methods(methods: [Str], good: (Size, Str), options: Str, rest: Str) -> CommandResult {
+  var source = "package p\nimport \"testing\"\nvar t *testing.T\nvar c bool\nvar n int\n"
+  source.add("type Fixture struct\{}\n")
+  for method in methods {
+    source.add("func (*Fixture) {method}() error \{ return nil }\n")
+  }
+
+  for n in 1..=good.0 {
+    source.add("func Good{n}(f *Fixture) error \{ {good.1}; return nil }\n")
+  }
+
+  var result = CommandResult {}
+  with_files(
+    [("code/a.go", source + rest), ("code/vendor/testing/testing.go", snippets.testing)],
+    () => { result = run_command("code {options}") },
+  )
+
+  result
+}
+
+fn run_after_good(count: Size, options: Str, rest: Str) -> CommandResult {
+  run_on_methods(["PowerOn", "Settle", "Measure", "PowerOff"], (count, whole_check), options, rest)
+}
+
+test "a leak on some paths is reported with the lines where they end" with scenarios {
+  checks = """
+    func Low(f *Fixture) error \{
+      f.PowerOn()
+      f.Settle()
+      f.Measure()
+      if c \{
+        return nil
+      }
+      if c \{
+        f.PowerOff()
+        return nil
+      }
+      if c \{
+        t.Fatal("high")
+      }
+      f.PowerOff()
+      return nil
+    }
+    """
+  stdout = """
+    a.go:23: Low: missing f.PowerOff after Measure
+      on some paths, ending at a.go:25, a.go:32
+      habit of Fixture: 9 supporting, 1 breaking (90%)
+      follows a.go:11: Good1: f
+      follows a.go:12: Good2: f
+      follows a.go:13: Good3: f
+      and 6 more
+
+    1 exception to 8 habits in 14 functions
+
+    """
+  expect run_after_good(9, "--paths", checks) == CommandResult { exit_code: 1, stdout }
+}
+
+test "a check may give up early, or stay in its loop, if it leaves nothing on" with scenarios {
+  checks = """
+    func Fails(f *Fixture) error \{
+      if err := f.PowerOn(); err != nil \{
+        return err
+      }
+      defer f.PowerOff()
+      if c \{
+        t.Skip()
+      }
+      f.Settle()
+      if err := f.Measure(); err != nil \{
+        return err
+      }
+      return nil
+    }
+    func GivesUp(f *Fixture) error \{
+      f.PowerOn()
+      if c \{
+        f.PowerOff()
+        return nil
+      }
+      f.Settle()
+      f.Measure()
+      if err := f.PowerOff(); err != nil \{
+        return err
+      }
+      return nil
+    }
+    func Retries(f *Fixture) error \{
+      for range 3 \{
+        f.PowerOn()
+        if c \{
+          f.PowerOff()
+          continue
+        }
+        f.Settle()
+        f.Measure()
+        f.PowerOff()
+        break
+      }
+      return nil
+    }
+    func Polls(f *Fixture) error \{
+      f.PowerOn()
+      f.Settle()
+      for \{
+        f.Measure()
+        if c \{
+          f.PowerOff()
+          return nil
+        }
+      }
+      return nil
+    }
+    """
+  stdout = """
+    0 exceptions to 8 habits in 13 functions
+
+    """
+  expect run_after_good(5, "--paths --min-confidence 0.6", checks) == CommandResult { stdout }
+}
+
+test "a call on one branch doesn't count for another" with scenarios {
+  checks = """
+    func Slow(f *Fixture) error \{
+      f.PowerOn()
+      defer f.PowerOff()
+      if c \{
+        f.Settle()
+      }
+      f.Measure()
+      return nil
+    }
+    func Cases(f *Fixture) error \{
+      f.PowerOn()
+      defer f.PowerOff()
+      switch n \{
+      case 1:
+        f.Settle()
+        f.Measure()
+      case 2:
+        f.Measure()
+      }
+      return nil
+    }
+    func Both(f *Fixture) error \{
+      f.PowerOn()
+      defer f.PowerOff()
+      switch n \{
+      case 1:
+        f.Settle()
+      default:
+        f.Settle()
+      }
+      f.Measure()
+      return nil
+    }
+    """
+  stdout = """
+    a.go:25: Slow: missing f.Settle between PowerOn and Measure
+      on some paths, ending at a.go:26
+      habit of Fixture: 9 supporting, 2 breaking (81%)
+      follows a.go:11: Good1: f
+      follows a.go:12: Good2: f
+      follows a.go:13: Good3: f
+      and 6 more
+
+    a.go:36: Cases: missing f.Settle between PowerOn and Measure
+      on some paths, ending at a.go:38
+      habit of Fixture: 9 supporting, 2 breaking (81%)
+      follows a.go:11: Good1: f
+      follows a.go:12: Good2: f
+      follows a.go:13: Good3: f
+      and 6 more
+
+    2 exceptions to 8 habits in 15 functions
+
+    """
+  expect run_after_good(8, "--paths --min-confidence 0.8", checks)
+    == CommandResult { exit_code: 1, stdout }
+}
+
+test "a fixture that's on has to be turned off, however the path gives up" with scenarios {
+  checks = """
+    func Late(f *Fixture) error \{
+      f.PowerOn()
+      if c \{
+        return nil
+      }
+      defer f.PowerOff()
+      f.Settle()
+      f.Measure()
+      return nil
+    }
+    func Unread(f *Fixture) error \{
+      f.PowerOn()
+      f.Settle()
+      if err := f.Measure(); err != nil \{
+        return err
+      }
+      f.PowerOff()
+      return nil
+    }
+    func Skips(f *Fixture) error \{
+      for range 3 \{
+        f.PowerOn()
+        f.Settle()
+        f.Measure()
+        if c \{
+          continue
+        }
+        f.PowerOff()
+      }
+      return nil
+    }
+    """
+  stdout = """
+    a.go:21: Late: missing f.PowerOff after PowerOn
+      on some paths, ending at a.go:23
+      habit of Fixture: 9 supporting, 3 breaking (75%)
+      follows a.go:11: Good1: f
+      follows a.go:12: Good2: f
+      follows a.go:13: Good3: f
+      and 6 more
+
+    a.go:32: Unread: missing f.PowerOff after Settle
+      on some paths, ending at a.go:34
+      habit of Fixture: 10 supporting, 2 breaking (83%)
+      follows a.go:11: Good1: f
+      follows a.go:12: Good2: f
+      follows a.go:13: Good3: f
+      and 7 more
+
+    a.go:43: Skips: missing f.PowerOff after Measure
+      on some paths, ending at a.go:49
+      habit of Fixture: 11 supporting, 1 breaking (91%)
+      follows a.go:11: Good1: f
+      follows a.go:12: Good2: f
+      follows a.go:13: Good3: f
+      and 8 more
+
+    3 exceptions to 9 habits in 16 functions
+
+    """
+  expect run_after_good(9, "--paths --min-confidence 0.75", checks)
+    == CommandResult { exit_code: 1, stdout }
+}
+
+test "closers are listed before the rules, and a call that fails opens nothing" with scenarios {
+  checks = """
+    func NoPower(f *Fixture) error \{ f.Clamp(); if err := f.PowerOn(); err != nil \{ f.Unclamp(); return err }; f.PowerOff(); f.Unclamp(); return nil }
+    func Stuck(f *Fixture) error \{ f.Clamp(); if err := f.PowerOn(); err != nil \{ return err }; f.PowerOff(); f.Unclamp(); return nil }
+    """
+  var stdout = "Fixture: PowerOff closes PowerOn\nFixture: Unclamp closes Clamp\n\n"
+  var followers = ""
+  for n in 1..=5 { followers.add("  follows a.go:{n + 10}: Good{n}: f\n") }
+  followers.add("  follows a.go:16: NoPower: f\n")
+  for rule in [
+    "Clamp before PowerOn",
+    "PowerOn after Clamp",
+    "PowerOn before PowerOff",
+    "PowerOff after PowerOn",
+    "Unclamp after PowerOff",
+    "PowerOff before Unclamp",
+  ] {
+    stdout.add("Fixture: {rule}: 7 supporting, 0 breaking (100%)\n")
+    stdout.add("{followers}  follows a.go:17: Stuck: f\n\n")
+  }
+
+  stdout.add("Fixture: Unclamp after Clamp: 6 supporting, 1 breaking (85%)\n")
+  stdout.add("  breaks  a.go:17: Stuck: f\n{followers}\n1 exception to 7 habits in 11 functions\n")
+  expect run_on_methods(
+    ["Clamp", "PowerOn", "PowerOff", "Unclamp"],
+    (5, "f.Clamp(); defer f.Unclamp(); f.PowerOn(); defer f.PowerOff()"),
+    "--paths --min-confidence 0.8 --rules --max-calls 2",
+    checks,
+  ) == CommandResult { exit_code: 1, stdout }
+}
+
+test "a closer may have no opener, and nothing is listed if there's no closer" with scenarios {
+  (good, options, beginning) = each(
+    ("defer f.D(); f.A()", "--paths", "Fixture: D closes any call\n\nFixture: "),
+    ("defer f.D(); f.A()", "", "Fixture: D after A"),
+    ("f.A(); f.D()", "--paths", "Fixture: A before D"),
+  )
+  result = run_on_methods(["A", "B", "C", "D"], (5, good), "--rules {options}", "")
+  expect result.stdout.starts_with(beginning)
+}
+
+test "sixty ifs in a row are followed at once" with scenarios {
+  readings = "if c \{\nf.Measure()\n}\n".repeat(60)
+  check = "func Long(f *Fixture) error \{\nf.PowerOn()\nf.Settle()\n{readings}"
+    + "if c \{\nreturn nil\n}\nf.PowerOff()\nreturn nil\n}"
+  stdout = """
+    a.go:24: Long: missing f.PowerOff after Measure
+      on some paths, ending at a.go:204
+      habit of Fixture: 9 supporting, 1 breaking (90%)
+      follows a.go:11: Good1: f
+      follows a.go:12: Good2: f
+      follows a.go:13: Good3: f
+      and 6 more
+
+    1 exception to 8 habits in 14 functions
+
+    """
+  expect run_after_good(9, "--paths", check) == CommandResult { exit_code: 1, stdout }
+}

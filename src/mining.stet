@@ -5,6 +5,7 @@ import ./evidence { Survey }
 import ./go_source { Codebase }
 import ./habits { Habit, Thresholds }
 import ./rules { Call, Method, PlaceId, Rule, Trigger }
+import ./rulings
 
 pub type RuleSize = Int where it >= 2, "must be at least 2"
 
@@ -13,6 +14,7 @@ pub fn mine(
   codebase: Codebase,
   thresholds: Thresholds,
   max_calls: RuleSize,
+  known_closers: Closers = Closers(),
 ) -> List<Habit> {
   claim every habit in result { thresholds.are_met_by(habit.evidence) }
   claim every habit in result { habit.evidence.warns_of_blamed_helpers(survey.places) }
@@ -23,7 +25,15 @@ pub fn mine(
     api = api_of(survey, places, codebase)
     usage = Usage.of(survey, places, api, test_methods_of(type_name, codebase))
     tried = parallel.map(usage.likely_rules(thresholds.support, max_calls), rule => {
-      weighed = survey.weigh(rule, usage.places_calling(rule.trigger.methods()), thresholds)
+      candidates = usage.places_calling(rule.trigger.methods())
+      has_paths = candidates.any(id => survey.places[id].paths is not none)
+      forgiveness = if has_paths {
+        rulings.forgiveness_of(rule, type_name, known_closers)
+      } else {
+        none
+      }
+
+      weighed = survey.weigh(rule, candidates, thresholds, forgiveness)
       Habit.of(type_name, rule, weighed, thresholds)
     })
 

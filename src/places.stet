@@ -1,6 +1,6 @@
 // Works out all the calls that each function makes on each object, including through its helpers.
 import graph
-import ./go_source { Binding, Codebase, Function, HelperCall, Object, Range, Step, Timing }
+import ./go_source { Binding, Codebase, Function, HelperCall, Object, Paths, Range, Step, Timing }
 import ./rules { Call, Method, PlaceId }
 
 // One function's use of one object.
@@ -20,6 +20,9 @@ pub data Place {
 
   // Along with those, the parts of its helper that each step runs.
   helper_parts: Frozen<List<Range?>>? = none,
+
+  // The function's paths, if they were asked for and it doesn't run straight through.
+  paths: Frozen<Paths>? = none,
 }
 
 pub fn Place.timing_of(self, call: Call) -> Timing {
@@ -107,8 +110,9 @@ fn Finder.update(edit self, function: Size) -> Bool {
   steps = @codebase.functions[function].steps
   timings = timings_of(@codebase.functions[function])
   helper_parts = timings.map(_ => Frozen.of(steps.map(step => step.helper?.parts)))
+  paths = branching_paths(@codebase.functions[function])
   for (key, found) in take @places_in(function).into_list() {
-    place = Place { ..found, timings, helper_parts }
+    place = Place { ..found, timings, helper_parts, paths }
     summary = place.summary(place.calls)
     id = @by_function[function].get(key) else @places.size
     if id < @places.size {
@@ -138,6 +142,11 @@ fn timings_of(function: Function) -> Frozen<List<Timing>>? {
   }
 
   Frozen.of(timings)
+}
+
+fn branching_paths(function: Function) -> Frozen<Paths>? {
+  paths = try function.paths
+  if paths.is_straight { none } else { Frozen.of(copy paths) }
 }
 
 fn Finder.places_in(self, function: Size) -> Map<ObjectKey, Place> {

@@ -1,5 +1,6 @@
 // Words the findings and the habits.
 import printf
+import ./closers { Closers }
 import ./evidence { Site }
 import ./findings { Finding }
 import ./go_source { Codebase }
@@ -16,10 +17,30 @@ pub fn Report.findings(self, found: [Finding], max_examples: Size) -> Text {
     text.add(
       "{@heading(finding.site)}: missing {@object_name(finding.site.place)}.{@wording(habit.rule)}{@route(finding.site)}\n"
     )
+    text.add(@endings(finding.site))
     text.add(customs.get_or_insert_by(finding.habit, () => @custom(habit, max_examples)))
   }
 
   text
+}
+
+fn Report.endings(self, site: Site) -> Text {
+  if site.endings.is_empty() { return "" }
+  file = printf.replace_control_chars(@function_of(site.place).file)
+  "  on some paths, ending at {site.endings.map(line => "{file}:{line}").join(", ")}\n"
+}
+
+pub fn Report.closers(self, all: Closers) -> Text {
+  if all.is_empty() { return "" }
+
+  names = @codebase.methods
+  var text = ""
+  for closer in all.keys().sorted_by(closer => (closer.0[..], names[closer.1][..])) {
+    opener: Str = if all[closer] is some(method) { names[method] } else { "any call" }
+    text.add("{closer.0}: {names[closer.1]} closes {opener}\n")
+  }
+
+  text + "\n"
 }
 
 // Lists every habit with all of its places.

@@ -1,0 +1,89 @@
+// Mines drawn functions with branches, and compares the habits with those of a slow model. That
+// lists every path, and takes its verdicts from NOTES.md.
+import ./drawn { Body, Walk, Writer }
+import ./evidence { Survey }
+import ./letters { Letter, SmallSupport, Tenths, every_rule }
+import ./mining
+import ./places
+import ./snippets
+
+// Each closer's letter, with its opener's.
+type Pairs = Map<Method, Method?>
+
+fn is_forgiven(walk: Walk, rule: Rule, pairs: Pairs) -> Bool {
+  match rule.trigger {
+    :after(_) => not (pairs.get(rule.expected) is some(opener)
+      and walk.run().any(call => call.triggers(opener else Int(call.letter))))
+    :before(end) | :between(_, end) => pairs.has(end)
+    :together(_) => panic("it has no paths")
+  }
+}
+
+// The lines of the calls that lack something, and of the paths' ends.
+type Fault = (Set<Size>, List<Size>)
+
+data Verdicts { supporting: Set<Text> = Set(), breaking: Map<Text, Fault> = Map() }
+
+fn verdicts(rule: Rule, checks: [List<Walk>], pairs: Pairs) -> Verdicts {
+  var found = Verdicts {}
+  for n, walks in checks {
+    judged = walks.filter(walk => not walk.wants(rule).is_empty())
+    bad = judged.filter(walk => walk.wants(rule).any(want => want.1 is none))
+    has_good = bad.size < judged.size
+    unforgiven = bad.filter(walk => not (has_good and is_forgiven(walk, rule, pairs)))
+    if not unforgiven.is_empty() {
+      lacking = unforgiven.flat_map(walk => walk.wants(rule).filter(want => want.1 is none))
+      endings = Set.of(unforgiven.map(walk => walk.line())).keys().sorted()
+      found.breaking["F{n}"] =
+        (Set.of(lacking.map(want => want.0.line)), if has_good { endings } else { [] })
+    } else if has_good {
+      found.supporting.add("F{n}")
+    }
+  }
+
+  found
+}
+
+fn Verdicts.meet(self, support: SmallSupport, tenths: Tenths) -> Bool {
+  (good, bad) = (@supporting.size, @breaking.size)
+  good >= support and good * 10 >= tenths * (good + bad)
+}
+
+test "the habits and their places are those of listing every path" (
+  bodies: [Body; 3],
+  closing: [(Letter, Letter?); 2],
+  support: SmallSupport,
+  tenths: Tenths,
+) {
+  var writer = Writer(), checks = List<List<Walk>>()
+  for n, body in bodies { checks.push(writer.function("F{n}", body)) }
+  codebase = snippets.with_paths([writer.lines.join("\n")])
+
+  var pairs = Pairs(), known = Closers()
+  for (closer, opener) in closing {
+    method = codebase.methods.find(closer.name) else continue
+    opened_by = opener.map(letter => codebase.methods.find(letter.name) else codebase.methods.size)
+    pairs[Int(closer.name[0])] = opener.map(letter => Int(letter.name[0]))
+    known[("Fixture", method)] = opened_by
+  }
+
+  survey = Survey(places.find(codebase))
+  names = survey.places.map(place => copy codebase.functions[place.function].name)
+  mined = Map.of(
+    mining.mine(survey, codebase, letters.thresholds_of(support, tenths), 3, known),
+    habit => (letters.rule_in_letters(habit.rule, codebase), copy habit),
+  )
+  for rule in every_rule().filter(rule => rule.trigger is not :together(_)) {
+    expected = verdicts(rule, checks, pairs)
+    expect mined.has(rule) == expected.meet(support, tenths)
+
+    evidence = (mined.get(rule) else continue).evidence
+    expect Set.of(evidence.supporting().map(site => copy names[site.place])) == expected.supporting
+    expect evidence.breaks() == expected.breaking.size
+    for site in evidence.breaking() {
+      (lacking, endings) = expected.breaking[names[site.place]]
+      first = survey.places[site.place].calls.first_where(call => lacking.has(call.line))
+      expect site.call == first and site.endings == endings
+    }
+  }
+}
