@@ -26,6 +26,9 @@ pub type Habit {
   pub readonly type_name: Text,
   pub readonly rule: Rule,
   pub readonly evidence: Evidence,
+
+  // It meets the thresholds only with every path forgiven in a place where some path follows it.
+  pub readonly is_on_some_path: Bool,
 }
 
 pub fn Habit.of(
@@ -33,6 +36,7 @@ pub fn Habit.of(
   rule: Rule,
   take evidence: Evidence,
   thresholds: Thresholds,
+  is_on_some_path: Bool = false,
 ) -> Habit? {
   claim (result is not none) == thresholds.are_met_by(old evidence)
   claim if result is some(habit) { thresholds.are_met_by(habit.evidence) }
@@ -44,5 +48,5 @@ pub fn Habit.of(
   claim if result is some(habit) { habit.evidence.support() > 0 }
 
   if not thresholds.allow(evidence.support(), evidence.breaks()) { return none }
-  Habit { type_name, rule, evidence }
+  Habit { type_name, rule, evidence, is_on_some_path }
 }

@@ -1714,3 +1714,27 @@ test "sixty ifs in a row are followed at once" with scenarios {
     """
   expect run_after_good(9, "--paths", check) == CommandResult { exit_code: 1, stdout }
 }
+
+test "many small leaks don't hide a whole one" with scenarios {
+  checks = """
+    func Small1(f *Fixture) error \{ f.PowerOn(); f.Settle(); f.Measure(); if c \{ return nil }; f.PowerOff(); return nil }
+    func Small2(f *Fixture) error \{ f.PowerOn(); f.Settle(); f.Measure(); if c \{ return nil }; f.PowerOff(); return nil }
+    func Small3(f *Fixture) error \{ f.PowerOn(); f.Settle(); f.Measure(); if c \{ return nil }; f.PowerOff(); return nil }
+    func Whole(f *Fixture) error \{ f.PowerOn(); f.Settle(); f.Measure(); return nil }
+    """
+  stdout = """
+    a.go:20: Whole: missing f.PowerOff after Measure
+      habit of Fixture: 9 supporting, 1 breaking (90%), on some path
+      follows a.go:11: Good1: f
+      follows a.go:12: Good2: f
+      follows a.go:13: Good3: f
+      and 6 more
+
+    1 exception to 8 habits in 14 functions
+
+    """
+  expect run_after_good(6, "--paths", checks) == CommandResult { exit_code: 1, stdout }
+  expect run_after_good(6, "--paths --rules", checks).stdout.contains(
+    "Fixture: PowerOff after Measure: 9 supporting, 1 breaking (90%), on some path\n  breaks  a.go:20: Whole: f\n"
+  )
+}

@@ -34,7 +34,12 @@ pub fn mine(
       }
 
       weighed = survey.weigh(rule, candidates, thresholds, forgiveness)
-      Habit.of(type_name, rule, weighed, thresholds)
+      habit = Habit.of(type_name, rule, weighed, thresholds)
+      if habit is not none or forgiveness is none | some(:every_path) { return habit }
+
+      // Many small leaks mustn't hide a whole one.
+      again = survey.weigh(rule, candidates, thresholds, :every_path)
+      Habit.of(type_name, rule, again, thresholds, is_on_some_path: true)
     })
 
     for outcome in take tried {

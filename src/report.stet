@@ -73,7 +73,8 @@ pub fn Report.totals(self, found: [Finding]) -> Text {
 // The percentage is rounded down, so that a habit with an exception never shows as 100%.
 fn tally(habit: Habit) -> Text {
   (support, breaks) = (habit.evidence.support(), habit.evidence.breaks())
-  "{support} supporting, {breaks} breaking ({support * 100 / (support + breaks)}%)"
+  proviso = if habit.is_on_some_path { ", on some path" } else { "" }
+  "{support} supporting, {breaks} breaking ({support * 100 / (support + breaks)}%){proviso}"
 }
 
 fn Report.wording(self, rule: Rule) -> Text {

@@ -24,13 +24,14 @@ type Fault = (Set<Size>, List<Size>)
 
 data Verdicts { supporting: Set<Text> = Set(), breaking: Map<Text, Fault> = Map() }
 
-fn verdicts(rule: Rule, checks: [List<Walk>], pairs: Pairs) -> Verdicts {
+fn verdicts(rule: Rule, checks: [List<Walk>], pairs: Pairs, forgives_all: Bool) -> Verdicts {
   var found = Verdicts {}
   for n, walks in checks {
     judged = walks.filter(walk => not walk.wants(rule).is_empty())
     bad = judged.filter(walk => walk.wants(rule).any(want => want.1 is none))
     has_good = bad.size < judged.size
-    unforgiven = bad.filter(walk => not (has_good and is_forgiven(walk, rule, pairs)))
+    unforgiven =
+      bad.filter(walk => not (has_good and (forgives_all or is_forgiven(walk, rule, pairs))))
     if not unforgiven.is_empty() {
       lacking = unforgiven.flat_map(walk => walk.wants(rule).filter(want => want.1 is none))
       endings = Set.of(unforgiven.map(walk => walk.line())).keys().sorted()
@@ -74,10 +75,14 @@ test "the habits and their places are those of listing every path" (
     habit => (letters.rule_in_letters(habit.rule, codebase), copy habit),
   )
   for rule in every_rule().filter(rule => rule.trigger is not :together(_)) {
-    expected = verdicts(rule, checks, pairs)
+    strict = verdicts(rule, checks, pairs, forgives_all: false)
+    is_retried = not strict.meet(support, tenths)
+    expected = if is_retried { verdicts(rule, checks, pairs, forgives_all: true) } else { strict }
     expect mined.has(rule) == expected.meet(support, tenths)
 
-    evidence = (mined.get(rule) else continue).evidence
+    habit = mined.get(rule) else continue
+    evidence = habit.evidence
+    expect habit.is_on_some_path == is_retried
     expect Set.of(evidence.supporting().map(site => copy names[site.place])) == expected.supporting
     expect evidence.breaks() == expected.breaking.size
     for site in evidence.breaking() {
