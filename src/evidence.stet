@@ -8,6 +8,7 @@ import graph
 import ./aside { Blame, CallsByPlace }
 import ./go_source { Range }
 import ./habits { Thresholds }
+import ./paths { sites_along }
 import ./places { Place }
 import ./rules { Call, Method, PlaceId, Rule }
 import ./rulings { Course, Forgiveness, Ruling }
@@ -151,16 +152,60 @@ data Demand {
 
   // Whether a caller could supply the answer. It can fill a gap only if that spans two parts.
   is_open: Bool,
+
+  // The source follows the rule on its own paths, so it doesn't matter how its calls look from
+  // here.
+  is_forgiven: Bool = false,
 }
 
+fn Demand.is_lacking(self) -> Bool { @is_open and @answer is none }
+
+// Whether a place lacks something that a caller could supply. Its callers see all its calls, so
+// they can't tell that it does if it's `broken_on_paths`, or that it doesn't if it's `forgiven`.
+type Standing = sound | forgiven | broken_on_paths | broken
+
 // A place's demands, with the answers that they have if all its calls are made.
-data Wants { all: List<Demand>, course: Course? }
+data Wants {
+  all: List<Demand>,
+  standing: Standing,
+  course: Course? = none,
+
+  // It has several paths and is broken, or it runs a helper that is.
+  hides_paths: Bool = false,
+}
+
+fn Wants.is_broken(self) -> Bool { @standing is :broken | :broken_on_paths }
 
 // The demands of each place that has any.
 type Demands = Map<PlaceId, Wants>
 
 fn Wants.on_paths(self, course: Course, counts: fn(Demand) -> Bool) -> (Ruling, Call?) {
   course.judge(Map.of(@all, demand => (demand.at, counts(demand))))
+}
+
+// Corrects a place's standing by its own paths and its helpers'.
+fn Wants.follow_paths(edit self, take course: Course?, demands: Demands) {
+  for edit demand in @all {
+    helper = demands.get(demand.source else continue) else continue
+    demand.is_forgiven = helper.standing is :forgiven
+    if demand.is_open and helper.hides_paths { @hides_paths = true }
+  }
+
+  ruling: Ruling = match course {
+    some(known) => @on_paths(known, demand => demand.is_open and not demand.is_forgiven).0
+    none => :unjudged
+  }
+
+  lacks = match ruling {
+    :breaks(_, _) => true
+    :follows => false
+    :unjudged => @all.any(demand => demand.is_lacking() and not demand.is_forgiven)
+  }
+
+  if lacks and @standing is :sound { @standing = :broken_on_paths }
+  if not lacks and @standing is :broken { @standing = :forgiven }
+  if lacks and course is not none { @hides_paths = true }
+  @course = course
 }
 
 fn demands_of(rule: Rule, place: Place, calls: [Call]) -> List<Demand> {
@@ -250,6 +295,7 @@ fn Survey.blame(self, blamed: [PlaceId]) -> Blame {
   Blame { blamed: Set.of(blamed), at_fault }
 }
 
+// Helpers have to be noted before their callers.
 fn Survey.note_demands(
   self,
   edit demands: Demands,
@@ -263,11 +309,22 @@ fn Survey.note_demands(
   all = demands_of(rule, place, calls)
   if all.is_empty() {
     _ = demands.swap_remove(id)
-  } else if place.paths is some(paths) and forgiveness is some(terms) {
-    demands[id] = Wants { all, course: Course { paths, rule, calls, forgiveness: terms } }
-  } else {
-    demands[id] = Wants { all, course: none }
+    return
   }
+
+  standing: Standing = if all.any(demand => demand.is_lacking()) { :broken } else { :sound }
+  var wants = Wants { all, standing }
+  if forgiveness is some(terms) {
+    course = if place.paths is some(paths) {
+      some(Course { paths, rule, calls, forgiveness: terms })
+    } else {
+      none
+    }
+
+    wants.follow_paths(course, demands)
+  }
+
+  demands[id] = wants
 }
 
 // If this is false, the place doesn't follow the rule, whichever of its calls are set aside.
@@ -334,7 +391,11 @@ fn Wants.verdict_by(self, course: Course, own: [Demand]) -> Verdict? {
   }
 
   verdict = Verdict { follows: true, call: try answer }
-  if own.size == @all.size or @on_paths(course, _ => true).0 is :follows { verdict } else { none }
+  if own.size == @all.size or @on_paths(course, demand => not demand.is_forgiven).0 is :follows {
+    verdict
+  } else {
+    none
+  }
 }
 
 // Judges the places that run a blamed helper again, by the calls that they have left. A helper that
@@ -387,7 +448,9 @@ fn Survey.with_warnings(self, take verdicts: Verdicts, apart: Verdicts, blame: B
   Evidence { verdicts }
 }
 
-fn are_answered(demands: [Demand]) -> Bool { demands.all(demand => demand.answer is not none) }
+fn are_answered(demands: [Demand]) -> Bool {
+  demands.all(demand => demand.answer is not none or demand.is_forgiven)
+}
 
 fn judge(demands: [Demand]) -> Verdict? {
   claim (result is none) == demands.is_empty()
@@ -416,25 +479,23 @@ fn Survey.fragments(self, rule: Rule, demands: Demands) -> Set<PlaceId> {
   fragments_from(completed, demands, broken)
 }
 
-// Returns the places that lack something that a caller could supply.
+// Returns the places that lack something that a caller could supply, or whose helpers do.
 fn broken_in(demands: Demands) -> Set<PlaceId> {
-  Set.of(
-    demands.filter_map(
-      (place, wants) => if wants.all.any(demand => demand.is_open and demand.answer is none) {
-        some(place)
-      } else {
-        none
-      }
-    )
-  )
+  Set.of(demands.filter_map((place, wants) => if wants.is_broken() or wants.hides_paths {
+    some(place)
+  } else {
+    none
+  }))
 }
 
 // The fragments are the helpers that a caller completes, and the broken helpers of those.
 fn fragments_from(completed: [PlaceId], demands: Demands, broken: Set<PlaceId>) -> Set<PlaceId> {
-  graph.reachable(
+  var found = graph.reachable(
     completed,
     fragment => helpers_among(demands[fragment].all.filter(demand => demand.is_open), broken),
   )
+  found.retain(place => demands[place].is_broken())
+  found
 }
 
 // Returns the broken helpers to which a caller supplies what they lack.
@@ -454,20 +515,20 @@ fn Survey.completed_by(
 
   // A helper that follows the rule by itself is left out. Otherwise a function that runs one test
   // after another would let each good test excuse the bad ones.
-  others = calls.filter(call => not is_self_contained(call, demands, broken))
-  var answered = demands_of(rule, place, others).filter(demand => demand.answer is not none)
+  others = calls.filter(call => not is_self_contained(call, rule, demands))
+  var answered = supplied(rule, place, others, demands)
 
   // But it does count for a helper that's under way at the same time.
   if place.timings is not none and others.size < calls.size {
     wanting = others.filter(call => call.helper is some(helper) and broken.has(helper))
     for span in Set.of(wanting.map(call => place.timing_of(call).span)) {
       together = calls.filter(
-        call => place.timing_of(call).span.overlaps(span)
-          or not is_self_contained(call, demands, broken)
+        call => is_beside(call, place.timing_of(call).span, span, demands)
+          or not is_self_contained(call, rule, demands)
       )
       answered.extend(
-        demands_of(rule, place, together)
-          .filter(demand => demand.answer is not none and place.timing_of(demand.call).span == span)
+        supplied(rule, place, together, demands)
+          .filter(demand => place.timing_of(demand.call).span == span)
       )
     }
   }
@@ -475,8 +536,35 @@ fn Survey.completed_by(
   helpers_among(answered, broken)
 }
 
-fn is_self_contained(call: Call, demands: Demands, broken: Set<PlaceId>) -> Bool {
-  call.helper is some(helper) and demands.has(helper) and not broken.has(helper)
+// A helper that lacks the expected call only on some paths still wants it, but supplies it to
+// nobody.
+fn is_self_contained(call: Call, rule: Rule, demands: Demands) -> Bool {
+  helper = demands.get(call.helper else return false) else return false
+  helper.standing is not :broken and (call.method == rule.expected or not helper.hides_paths)
+}
+
+// Whether a call's run is under way along with the one that's `wanting`.
+fn is_beside(call: Call, run: Range, wanting: Range, demands: Demands) -> Bool {
+  if run != wanting { return run.overlaps(wanting) }
+  not (call.helper is some(helper) and demands.get(helper)?.hides_paths == true)
+}
+
+// Returns the demands that some calls answer. A helper's own call may be on another of its paths,
+// so that doesn't count. And since a caller would never be blamed for a path that it can't see, it
+// has to supply that on a path that runs the helper.
+fn supplied(rule: Rule, place: Place, calls: [Call], demands: Demands) -> List<Demand> {
+  demands_of(rule, place, calls).filter(demand => {
+    answer = demand.answer else return false
+    helper = demands.get(demand.call.helper else return true) else return true
+    if not helper.hides_paths { return true }
+    if answer.helper == demand.call.helper { return false }
+    if helper.standing is :broken { return true }
+
+    all = place.paths else return true
+    sites = sites_along(all, all.sources[demand.call.step].site)
+    demands_of(rule, place, calls.filter(call => sites.has(all.sources[call.step].site)))
+      .any(other => other.call == demand.call and other.answer is not none)
+  })
 }
 
 fn helpers_among(demands: [Demand], places: Set<PlaceId>) -> List<PlaceId> {

@@ -4,8 +4,13 @@ import ./snippets
 type Kind = settle_before | settle_between | off_after
 
 // Names the functions that follow a rule about fixtures, and those that break it.
-fn weighed(kind: Kind, lines: [Str]) -> (Text, Text) {
-  codebase = snippets.codebase_of(lines)
+fn weighed(kind: Kind, lines: [Str], forgiveness: Forgiveness? = none) -> (Text, Text) {
+  codebase = if forgiveness is none {
+    snippets.codebase_of(lines)
+  } else {
+    snippets.with_paths(lines)
+  }
+
   methods = Map.of(
     codebase.methods,
     name => (copy name, codebase.methods.find(name) else panic("it's listed")),
@@ -23,7 +28,7 @@ fn weighed(kind: Kind, lines: [Str]) -> (Text, Text) {
   candidates = List<PlaceId>
     .filled_by(survey.places.size, id => id)
     .filter(id => survey.places[id].object.type_name == "Fixture")
-  found = survey.weigh(rule, candidates)
+  found = survey.weigh(rule, candidates, forgiveness: forgiveness)
   names = survey.places.map(place => copy codebase.functions[place.function].name)
   (named(found.supporting(), names), named(found.breaking(), names))
 }
@@ -238,4 +243,104 @@ test "an interface's call on another object doesn't count once a helper is set a
     `func use(x I) { hasty(x); x.Measure() }; func hasty(x I) { x.(*Fixture).On(); x.(*Fixture).Measure() }`
       + `; type I interface{ On() error; Settle(); Measure() int }; type Quick struct{ *Fixture }; func (Quick) Measure() int { return 0 }`,
   ) == "check-hasty"
+}
+
+const branching = `var x bool; func leaks(f *Fixture) { f.On(); if x { return }; f.Off() }`
+
+// Weighs turning off after powering on, with no path forgiven.
+fn leaking(lines: Str) -> (Text, Text) { weighed(:off_after, [branching, lines], :no_path) }
+
+test "a helper that leaks on one path is excused by a caller that makes up for it" {
+  (lines, supporter) = each(
+    (`func a(f *Fixture) { defer f.Off(); leaks(f) }`, "a"),
+    (`func a(f *Fixture) { leaks(f); if x { f.Off() } }`, "a"),
+    (`func a(f *Fixture) { if x { leaks(f) } else { f.Off() }; f.Off() }`, "a"),
+    (`func a(f *Fixture) { b(f); f.Off() }; func b(f *Fixture) { leaks(f) }`, "b"),
+    (
+      `func a(f *Fixture) { with(f, leaks) }; func with(f *Fixture, w func(*Fixture)) { f.On(); w(f); f.Off() }`,
+      "a with",
+    ),
+  )
+  expect leaking(lines) == (copy supporter, "")
+}
+
+test "it's never excused by its own call, or by one that's on none of its caller's paths to it" {
+  lines = each(
+    `func a(f *Fixture) { leaks(f) }`,
+    `func a(f *Fixture) { leaks(f); leaks(f) }`,
+    `func a(f *Fixture) { b(f); b(f) }; func b(f *Fixture) { leaks(f) }`,
+    `func a(f *Fixture) { if x { leaks(f); return }; f.Off() }`,
+    `func a(f *Fixture) { with(f, leaks) }; func with(f *Fixture, w func(*Fixture)) { f.Log(0); w(f); w(f) }`,
+  )
+  expect leaking(lines) == ("", "leaks")
+}
+
+test "that's so too if it would be broken without its paths" {
+  caller = each(
+    `func a(f *Fixture) { bad(f) }`,
+    `func a(f *Fixture) { b(f) }; func b(f *Fixture) { bad(f) }`,
+  )
+  expect leaking(`func bad(f *Fixture) { f.On(); if x { f.Off(); return }; f.On() }; ` + caller)
+    == ("", "bad leaks")
+}
+
+test "a check that leaks on one path excuses no other" {
+  other = each(`f.On()`, `f.On(); if x { f.Off() }`)
+  expect leaking(
+    "func other(f *Fixture) \{ {other} }; func all(f *Fixture) \{ other(f); leaks(f); other(f) }"
+  ) == ("", "leaks other")
+}
+
+test "a helper that's excused leaves each of its callers' paths to be judged" {
+  expect weighed(
+    :settle_before,
+    [
+      `var x bool; func read(f *Fixture) { if f.Measure() > 0 { f.Log(0) } }`,
+      `func good(f *Fixture) { f.Settle(); read(f) }`,
+      `func bad(f *Fixture) { if x { f.Settle() }; read(f) }`,
+    ],
+    :no_path,
+  ) == ("good", "bad")
+}
+
+test "a wrapper that settles on one path is excused by work that does" {
+  (work, expected) = each(("f.Settle", ("a", "")), ("f.Off", ("", "with")))
+  expect weighed(
+    :settle_between,
+    [
+      `var x bool; func with(f *Fixture, w func()) { f.On(); if x { f.Settle() }; w(); f.Measure() }`,
+      "func a(f *Fixture) \{ with(f, {work}) }",
+    ],
+    :no_path,
+  ) == expected
+}
+
+test "what a helper is forgiven isn't held against its callers" {
+  expect weighed(
+    :settle_before,
+    [
+      `var x bool; func hasty(f *Fixture) { if x { f.Measure(); return }; f.Settle(); f.Measure() }`,
+      `func check(f *Fixture) { hasty(f); f.Settle(); f.Measure() }`,
+      `func either(f *Fixture) { if x { f.Measure(); return }; hasty(f) }`,
+      `func run(f *Fixture) { hasty(f) }; func once(f *Fixture) { run(f) }`,
+      `func ready(f *Fixture) { f.Settle(); run(f) }`,
+    ],
+    :every_path,
+  ) == ("check hasty", "")
+}
+
+test "a check keeps its support, and its forgiveness, beside a blamed helper" {
+  expect weighed(
+    :settle_before,
+    [
+      `var x bool; func bad(f *Fixture) { f.Measure() }`,
+      `func check(f *Fixture) { bad(f); if x { f.Measure(); return }; f.Settle(); f.Measure() }`,
+    ],
+    :every_path,
+  ) == ("check-bad", "bad")
+}
+
+test "a helper that never leaves its loop gets nobody blamed for what should come after" {
+  expect leaking(`func poll(f *Fixture) { for { f.On() } }; func a(f *Fixture) { poll(f) }`)
+    == ("", "leaks")
 }

@@ -1738,3 +1738,37 @@ test "many small leaks don't hide a whole one" with scenarios {
     "Fixture: PowerOff after Measure: 9 supporting, 1 breaking (90%), on some path\n  breaks  a.go:20: Whole: f\n"
   )
 }
+
+test "a helper is judged on its own paths, and excused only by its callers" with scenarios {
+  checks = """
+    func powerUp(f *Fixture) error \{ if err := f.PowerOn(); err != nil \{ return err }; f.Settle(); return nil }
+    func sweep(f *Fixture) error \{ f.PowerOn(); f.Settle(); f.Measure(); if c \{ return nil }; f.PowerOff(); return nil }
+    func Fine(f *Fixture) error \{ if err := powerUp(f); err != nil \{ return err }; defer f.PowerOff(); f.Measure(); return nil }
+    func Guarded(f *Fixture) error \{ defer f.PowerOff(); sweep(f); return nil }
+    func Leaks(f *Fixture) error \{
+      if err := powerUp(f); err != nil \{
+        return err
+      }
+      f.Measure()
+      if c \{
+        return nil
+      }
+      f.PowerOff()
+      return nil
+    }
+    func Run(f *Fixture) error \{ Leaks(f); return nil }
+    """
+  stdout = """
+    a.go:27: Leaks: missing f.PowerOff after Measure
+      on some paths, ending at a.go:29
+      habit of Fixture: 10 supporting, 1 breaking (90%)
+      follows a.go:11: Good1: f
+      follows a.go:12: Good2: f
+      follows a.go:13: Good3: f
+      and 7 more
+
+    1 exception to 8 habits in 18 functions
+
+    """
+  expect run_after_good(8, "--paths", checks) == CommandResult { exit_code: 1, stdout }
+}
