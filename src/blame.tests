@@ -6,6 +6,7 @@ import ./letters { Letter, SmallSupport, Tenths, every_rule, follows }
 import ./mining
 import ./places
 import ./rules { Rule }
+import ./rulings { Forgiveness }
 import ./snippets
 
 type Side = a | b
@@ -275,6 +276,21 @@ test "running a blamed helper never takes away a check's support, unless it then
           expect with_call.get(rule) is some(found) and found.supporting.has(check.name())
         }
       }
+    }
+  }
+}
+
+test "code that runs straight through is judged the same with its paths" (program: Program) {
+  codebase = snippets.with_paths([source_of(program)])
+  survey = Survey(places.find(codebase))
+  expect survey.places.all(place => place.paths is none)
+  straight = List<Size>.filled_by(survey.places.size, id => id)
+  for habit in mining.mine(survey, codebase, letters.thresholds_of(1, 0), 3) {
+    if habit.rule.trigger is :together(_) { continue }
+    without = survey.weigh(habit.rule, straight)
+    terms: List<Forgiveness> = [:no_path, :every_path, :unless_opened_by(0)]
+    for forgiveness in terms {
+      expect survey.weigh(habit.rule, straight, forgiveness: forgiveness) == without
     }
   }
 }

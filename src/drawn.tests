@@ -7,7 +7,8 @@ pub type Exit = returns | fatal | breaks | continues
 // A cleanup is registered by a helper, which may itself be deferred.
 pub type When = now | deferred | cleanup | deferred_cleanup
 
-pub type Simple = call(Letter) | timed(Letter, When)
+// A helper is run only if the writer has one.
+pub type Simple = call(Letter) | timed(Letter, When) | helper
 
 // Some statements, and perhaps a way out.
 pub data Leaf { statements: [Simple; 2], exit: Exit? }
@@ -24,8 +25,8 @@ pub type Statement = fork(Fork) | nested(Fork, Fork) | repeated(Fork, Fork) | en
 // Drawn lists are mostly too short to have several branches.
 pub type Body = [Statement; 4]
 
-// Each call has a line of its own, which tells it from the others.
-pub data Made { letter: u8, line: Size, when: When, has_failed: Bool = false }
+// Each statement has a line of its own, which tells its calls from the others.
+pub data Made { letter: u8, line: Size, when: When, has_failed: Bool = false, is_own: Bool = true }
 
 // How a path has left off. `on` goes to the next statement.
 type Flow = on | broken | continued | ended(Size) | stayed(Size)
@@ -67,7 +68,11 @@ fn turned(walks: [Walk], from: Flow, to: Flow) -> Walks {
 }
 
 // The lines of a file. Each method that writes some code returns the ways through it.
-pub data Writer { lines: List<Text> }
+pub data Writer {
+  lines: List<Text>,
+  written: List<Made> = [],  // all the calls in this function, on any path
+  helper: (Text, List<Made>)? = none,
+}
 
 pub fn Writer.new() -> Writer {
   methods = Letter.all.map(letter => "func (*Fixture) {letter.name}() error \{ return nil }")
@@ -84,6 +89,7 @@ fn Writer.simple(edit self, statement: Simple) -> Walks {
   (letter, when): (Letter, When) = match statement {
     :call(letter) => (letter, :now)
     :timed(letter, when) => (letter, when)
+    :helper => return @run_helper()
   }
 
   line = @add(match when {
@@ -93,7 +99,24 @@ fn Writer.simple(edit self, statement: Simple) -> Walks {
     :deferred_cleanup => "defer later(t, f.{letter.name})"
   })
 
-  only([Made { letter: letter.name[0], line, when }])
+  call = Made { letter: letter.name[0], line, when }
+  @written.push(call)
+  only([call])
+}
+
+fn Writer.run_helper(edit self) -> Walks {
+  (name, calls) = copy @helper else return only([])
+  line = @add("{name}(t, f)")
+  only(calls.map(call => Made { ..call, line, is_own: false }))
+}
+
+// From now on, functions may run the one that was just written. All its calls count for them.
+pub fn Writer.keep_as_helper(edit self, name: Str) {
+  run = Walk { made: @written, flow: :on }.run()
+  at_once =
+    run.filter(call => call.when is :now | :deferred).map(call => Made { ..call, when: :now })
+  cleanups = run.filter(call => call.when is :cleanup | :deferred_cleanup).reversed()
+  @helper = (copy name, at_once + cleanups.map(call => Made { ..call, when: :cleanup }))
 }
 
 fn Writer.leaf(edit self, header: Str, leaf: Leaf, is_in_loop: Bool) -> Walks {
@@ -123,6 +146,7 @@ fn Writer.fork(edit self, fork: Fork, is_in_loop: Bool) -> Walks {
     }
     :tried(letter, on_failure) => {
       call = Made { letter: letter.name[0], line: @lines.size + 1, when: :now }
+      @written.push(call)
       handled = @leaf("if err := f.{letter.name}(); err != nil \{", on_failure, is_in_loop)
       then(only([Made { ..call, has_failed: true }]), handled) + only([call])
     }
@@ -152,6 +176,7 @@ fn Writer.statement(edit self, statement: Statement) -> Walks {
 }
 
 pub fn Writer.function(edit self, name: Str, body: [Statement]) -> List<Walk> {
+  @written.clear()
   _ = @add("func {name}(t *testing.T, f *Fixture) \{")
   var walks = only([])
   for statement in body { walks = then(walks, @statement(statement)) }

@@ -1,6 +1,6 @@
 // Mines drawn functions with branches, and compares the habits with those of a slow model. That
 // lists every path, and takes its verdicts from NOTES.md.
-import ./drawn { Body, Walk, Writer }
+import ./drawn { Body, Made, Walk, Writer }
 import ./evidence { Survey }
 import ./letters { Letter, SmallSupport, Tenths, every_rule }
 import ./mining
@@ -90,5 +90,49 @@ test "the habits and their places are those of listing every path" (
       first = survey.places[site.place].calls.first_where(call => lacking.has(call.line))
       expect site.call == first and site.endings == endings
     }
+  }
+}
+
+fn lacks_at(walks: [Walk], rule: Rule, picks: fn(Made) -> Bool) -> Bool {
+  walks.any(walk => walk.wants(rule).any(want => want.1 is none and picks(want.0)))
+}
+
+// This asks nothing of who is counted, so it doesn't share that rule's mistakes.
+test "nobody is blamed or praised against its paths, and no helper excuses itself" (
+  helper: Body,
+  checks: [Body; 2],
+) {
+  var writer = Writer(), walks = Map<Text, List<Walk>>(), supplied = Set<Method>()
+  walks["H"] = writer.function("H", helper)
+  writer.keep_as_helper("H")
+  for n, body in checks {
+    walks["F{n}"] = writer.function("F{n}", body)
+    supplied.extend(writer.written.map(call => Size(call.letter)))
+  }
+
+  codebase = snippets.with_paths([writer.lines.join("\n")])
+  survey = Survey(places.find(codebase))
+  names = survey.places.map(place => copy codebase.functions[place.function].name)
+  for habit in mining.mine(survey, codebase, letters.thresholds_of(1, 0), 2) {
+    rule = letters.rule_in_letters(habit.rule, codebase)
+    if rule.trigger is :together(_) { continue }
+
+    evidence = survey.weigh(habit.rule, List.filled_by(names.size, id => id), forgiveness: :no_path)
+    is_helper_bad = lacks_at(walks["H"], rule, _ => true)
+    for site in evidence.supporting() {
+      expect site.apart_from is not none
+        or not lacks_at(walks[names[site.place]], rule, call => call.is_own or is_helper_bad)
+    }
+
+    for site in evidence.breaking() {
+      expect lacks_at(walks[names[site.place]], rule, call => call.line == site.call.line)
+    }
+
+    blamed = evidence.breaking().map(site => copy names[site.place])
+    for name in ["F0", "F1"] {
+      if lacks_at(walks[name], rule, call => call.is_own) { expect blamed.has(name) }
+    }
+
+    if is_helper_bad and not supplied.has(rule.expected) { expect blamed.has("H") }
   }
 }
