@@ -49,8 +49,9 @@ fn registrations(
     for id, place in all {
       calls = place.calls.filter(call => counts(place, call))
       found = registered_by(codebase.functions[place.function], calls, known)
-      if found.size > known[id].size { has_grown = true }
+      if found.size <= known[id].size { continue }
       known[id] = found
+      has_grown = true
     }
 
     if not has_grown { return known }
@@ -68,19 +69,13 @@ fn registered_by(
   var found = Set<(Size, Registration)>()
   for call in calls {
     start = function.steps[call.step].timing.span.first
+    method = call.method
     if paths.sources[start].is_put_off {
-      found.add(
-        (start, Registration { method: call.method, after: last_before(paths, calls, start) })
-      )
+      found.add((start, Registration { method, after: last_before(paths, calls, start)?.method }))
     } else if call.helper is some(helper) {
-      for inner in known[helper] {
-        if inner.method != call.method { continue }
-        found.add(
-          (
-            start,
-            Registration { ..inner, after: inner.after else last_before(paths, calls, start) },
-          )
-        )
+      for inner in known[helper].filter(inner => inner.method == method) {
+        after = inner.after else opener_in(last_before(paths, calls, start), method, known)
+        found.add((start, Registration { method, after }))
       }
     }
   }
@@ -88,13 +83,21 @@ fn registered_by(
   found.map(((_, registration)) => registration)
 }
 
-// Returns the last method that's called before a step runs, or else before it's put off.
-fn last_before(paths: Paths, calls: [Call], step: Size) -> Method? {
+// Takes a caller's last call before a helper that registers a closer at once. Where one check is
+// run after another, that's how the earlier one closed the object, and it opens nothing.
+fn opener_in(last: Call?, closer: Method, known: [List<Registration>]) -> Method? {
+  call = try last
+  was_put_off = call.helper is some(helper) and known[helper].any(one => one.method == call.method)
+  if was_put_off or call.method == closer { none } else { call.method }
+}
+
+// Returns the last call that's made before a step runs, or else before it's put off.
+fn last_before(paths: Paths, calls: [Call], step: Size) -> Call? {
   source = paths.sources[step]
   earlier = sites_before(paths, source.site)
   calls.last_where(call => {
     other = paths.sources[call.step]
     is_beside = other.site == source.site and call.step < step and not source.is_put_off
     other.phase is :in_order and (is_beside or earlier.has(other.site))
-  })?.method
+  })
 }

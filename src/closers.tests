@@ -75,3 +75,9 @@ test "a call that's deferred, or on a path that has ended, isn't the last one" {
 test "an object's plumbing and a test's own methods close and open nothing" {
   expect closers_of([(10, `f.Up(); defer f.Down(); defer t.Skipped()`)]) == "Down-Up"
 }
+
+test "running one check after another doesn't make the end of one the opener of the next" {
+  checks = `func a(f *Fixture) { defer f.Log(0); defer f.Off(); f.On() }; func b(f *Fixture) { f.On(); f.Off() }; var _ testing.T`
+  expect closers_of([(10, `a(f); a(f)`)], checks) == "Log-any Off-any"
+  expect closers_of([(10, `b(f); a(f)`)], checks).ends_with("Off-any")
+}
