@@ -191,9 +191,11 @@ fn Wants.follow_paths(edit self, take course: Course?, demands: Demands) {
     if demand.is_open and helper.hides_paths { @hides_paths = true }
   }
 
+  // Most searches can be spared, since they couldn't find anything that the demands don't show.
   ruling: Ruling = match course {
-    some(known) => @on_paths(known, demand => demand.is_open and not demand.is_forgiven).0
-    none => :unjudged
+    some(known) if known.has_expected() and @all.any(demand => demand.is_open) =>
+      @on_paths(known, demand => demand.is_open and not demand.is_forgiven).0
+    else => :unjudged
   }
 
   lacks = match ruling {

@@ -77,6 +77,8 @@ fn Forgiveness.covers(self, outcome: Outcome) -> Bool {
 // A place's calls of a rule's methods and of its opener, and the paths that they lie on.
 pub data Course { paths: Frozen<Paths>, rule: Rule, calls: List<Call>, forgiveness: Forgiveness }
 
+pub fn Course.has_expected(self) -> Bool { @calls.any(call => call.method == @rule.expected) }
+
 // If the place follows the rule, this also gives the first answer to a call that counts.
 pub fn Course.judge(self, triggers: Triggers) -> (Ruling, Call?) {
   found = Search(@paths, @rule, @calls, triggers, @forgiveness.opener())
