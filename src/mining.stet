@@ -26,20 +26,7 @@ pub fn mine(
     usage = Usage.of(survey, places, api, test_methods_of(type_name, codebase))
     tried = parallel.map(usage.likely_rules(thresholds.support, max_calls), rule => {
       candidates = usage.places_calling(rule.trigger.methods())
-      has_paths = candidates.any(id => survey.places[id].paths is not none)
-      forgiveness = if has_paths {
-        rulings.forgiveness_of(rule, type_name, known_closers)
-      } else {
-        none
-      }
-
-      weighed = survey.weigh(rule, candidates, thresholds, forgiveness)
-      habit = Habit.of(type_name, rule, weighed, thresholds)
-      if habit is not none or forgiveness is none | some(:every_path) { return habit }
-
-      // Many small leaks mustn't hide a whole one.
-      again = survey.weigh(rule, candidates, thresholds, :every_path)
-      Habit.of(type_name, rule, again, thresholds, is_on_some_path: true)
+      try_rule(survey, type_name, rule, candidates, thresholds, known_closers)
     })
 
     for outcome in take tried {
@@ -48,6 +35,34 @@ pub fn mine(
   }
 
   found
+}
+
+fn try_rule(
+  survey: Survey,
+  type_name: Str,
+  rule: Rule,
+  candidates: [PlaceId],
+  thresholds: Thresholds,
+  known_closers: Closers,
+) -> Habit? {
+  claim if result is some(habit) { thresholds.are_met_by(habit.evidence) }
+  claim if result is some(habit) { habit.evidence.warns_of_blamed_helpers(survey.places) }
+  claim if result is some(habit) { habit.evidence.warns_only_of_blamed() }
+
+  has_paths = candidates.any(id => survey.places[id].paths is not none)
+  forgiveness = if has_paths {
+    rulings.forgiveness_of(rule, type_name, known_closers)
+  } else {
+    none
+  }
+
+  weighed = survey.weigh(rule, candidates, thresholds, forgiveness)
+  strict = Habit.of(type_name, rule, weighed, thresholds)
+  if strict is not none or forgiveness is none | some(:every_path) { return strict }
+
+  // Many small leaks mustn't hide a whole one.
+  again = survey.weigh(rule, candidates, thresholds, :every_path)
+  Habit.of(type_name, rule, again, thresholds, is_on_some_path: true)
 }
 
 // As with rules, an object's plumbing and a test's own methods are left out.

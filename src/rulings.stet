@@ -49,6 +49,21 @@ fn ruling_on(all: [Outcome], forgiveness: Forgiveness) -> Ruling {
   claim (result is :follows)
     == (is_followed(all) and every outcome in all { not is_at_fault(outcome, all, forgiveness) })
 
+  // The lines are those of the unforgiven paths, and are given only if another follows the rule.
+  claim if result is :breaks(_, lines) {
+    every line in lines {
+      is_followed(all) and any outcome in all {
+        outcome.line == line and is_at_fault(outcome, all, forgiveness)
+      }
+    }
+  }
+
+  claim if result is :breaks(_, lines) and is_followed(all) {
+    every outcome in all {
+      if is_at_fault(outcome, all, forgiveness) { lines.has(outcome.line) }
+    }
+  }
+
   // A leak isn't passed over, unless every path is to be forgiven and one doesn't leak.
   claim every outcome in all {
     if outcome.progress is :lacking and outcome.has_opener and result is not :breaks(_, _) {
