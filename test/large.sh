@@ -96,3 +96,31 @@ test "$code" = 1
 test "$(grep -c 'Check77: missing l.station.bench.fx.PowerOff after Measure' out)" = 20
 test "$(grep ': missing ' out | grep -vc 'Check77: ')" = 0
 grep -q '19985 supporting, 20 breaking' out
+
+# With --paths, another 20,000 handle errors and give up early, and 20 of them leave the fixture on as they do.
+# One more has 2,000 ifs in a row, which each make a call or defer one.
+for package in $(seq 100); do
+  awk -v package="$package" 'BEGIN {
+    print "package p; import \"acme/line/rig\""
+    print "func up(f *rig.Fixture, err error) error { if err != nil { return err }; f.PowerOn(); f.Settle(); return nil }"
+    for (n = 0; n < 200; n++) {
+      early = n == 77 && package % 5 == 0 ? "return" : "f.PowerOff(); return"
+      body = n % 2 ? "if f.Measure(\"V\") < 1 { " early " }; f.PowerOff()" : "defer f.PowerOff(); if c { return }; f.Measure(\"V\")"
+      print "func Check" n "(f *rig.Fixture, c bool) { if err := up(f, nil); err != nil { return }; " body " }"
+      all = all "if c { Check" n "(f, c) }; "
+    }
+    print "func All(f *rig.Fixture, c bool) { " all "}"
+    if (package > 1) exit
+    print "func Long(f *rig.Fixture, c bool) { f.PowerOn(); defer f.PowerOff(); f.Settle(); f.Measure(\"V\")"
+    for (n = 0; n < 1000; n++) print "if c { f.Measure(\"V\") }; if c { defer f.Measure(\"V\") }"
+    print "}"
+  }' > "code/p$package/checks.go"
+done
+
+code=0
+"$PROGRAM" code --paths > out || code=$?
+test "$code" = 1
+test "$(grep -c ': missing ' out)" = 20
+test "$(grep -c 'checks.go:80: Check77: missing f.PowerOff after ' out)" = 20
+test "$(grep -c '^  on some paths, ending at p[0-9]*/checks.go:80$' out)" = 20
+grep -q '19981 supporting, 20 breaking' out

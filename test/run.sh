@@ -104,6 +104,24 @@ expect_exit 1 "$PROGRAM" handles
 expect_text out 'a.go:5: Stopped: missing b.StartTimer after StopTimer'
 expect_text out '1 exception to 2 habits'
 
+# With --paths, the real os, log and testing packages end a path.
+mkdir exits
+{
+  echo 'package exits; import ("log"; "os"; "testing")'
+  echo 'func Leak(t *testing.T, f *os.File, n int) { f.Sync(); switch n {'
+  echo 'case 1: os.Exit(1)'
+  echo 'case 2: log.Fatalln()'
+  echo 'case 3: t.Skipf("")'
+  echo 'case 4: t.Skipped(); log.Print() }; f.Close() }'
+  for n in 1 2 3 4 5 6 7 8 9; do
+    echo "func Good$n(f *os.File) { f.Sync(); defer f.Close() }"
+  done
+} > exits/a.go
+expect_exit 0 "$PROGRAM" exits
+expect_exit 1 "$PROGRAM" exits --paths
+expect_text out 'a.go:2: Leak: missing f.Close after Sync'
+grep -qx '  on some paths, ending at a.go:3, a.go:4, a.go:5' out
+
 # A link that dangles or leaves the folder is named, and the rest is still reported on.
 cp -R "$(dirname "$0")/../example" linked
 echo 'package board; func Secret() { outside }' > outside.go
