@@ -4,7 +4,8 @@
 - Should the other branch of `if err == nil` count as the call's failure too? It doesn't, since you named only
   `err != nil`. So `if err := f.PowerOn(); err == nil { …; f.PowerOff() }` is blamed with `--paths`.
 - Should a helper be forgiven for leaving on a fixture that its caller powered? It is, if another of its paths powers off,
-  since its own path hasn't called the opener. Its caller then sees all its calls, so nobody is blamed.
+  since its own path hasn't called the opener. Its caller sees all its calls, so
+  nobody is blamed for `f.Measure(); if bad { return }; f.PowerOff()` in a helper.
 
 ## Rules that must always hold
 1. A rule's supporting and breaking counts match the places listed for it, and no place is listed
@@ -159,7 +160,8 @@ Paths, with `--paths`:
   is in the header or the statement before, which for an `else if` includes those of the `if`s above it. It's present
   there, with all that it calls, but makes no rule apply and opens nothing.
 - A helper or closure is judged on its own paths. For its caller all its calls count, in source order, but what it's
-  forgiven isn't held against the caller.
+  forgiven isn't held against the caller. The exception is a closer that those calls lack, for an object that the caller
+  has opened (rules 8 and 13).
 - A helper with several paths is excused only by what a caller supplies, at any depth, and never by its own call. If it
   lacks a call only on some paths, that has to be supplied on a path that runs it, and it excuses no other helper.
 - A type's closer is a method that at least `--min-support` places defer or leave to a cleanup, themselves or through

@@ -184,11 +184,23 @@ fn Wants.on_paths(self, course: Course, counts: fn(Demand) -> Bool) -> (Ruling, 
 }
 
 // Corrects a place's standing by its own paths and its helpers'.
-fn Wants.follow_paths(edit self, take course: Course?, demands: Demands) {
+fn Wants.follow_paths(
+  edit self,
+  take course: Course?,
+  demands: Demands,
+  is_left_open: fn(Demand) -> Bool,
+) {
   for edit demand in @all {
     helper = demands.get(demand.source else continue) else continue
-    demand.is_forgiven = helper.standing is :forgiven
     if demand.is_open and helper.hides_paths { @hides_paths = true }
+    if helper.standing is not :forgiven { continue }
+
+    // A helper isn't blamed for leaving open what its caller opened, so the caller has to be.
+    if demand.answer is none and is_left_open(demand) {
+      demand.source = none
+    } else {
+      demand.is_forgiven = true
+    }
   }
 
   // Most searches can be spared, since they couldn't find anything that the demands don't show.
@@ -323,10 +335,21 @@ fn Survey.note_demands(
       none
     }
 
-    wants.follow_paths(course, demands)
+    wants.follow_paths(
+      course,
+      demands,
+      demand => terms.opener() is some(opener)
+        and has_opened(demand.call.step, calls, opener, rule.expected),
+    )
   }
 
   demands[id] = wants
+}
+
+fn has_opened(step: Size, calls: [Call], opener: Method, closer: Method) -> Bool {
+  calls.last_where(
+    call => call.step < step and (call.method == opener or call.method == closer)
+  )?.method == opener
 }
 
 // If this is false, the place doesn't follow the rule, whichever of its calls are set aside.

@@ -1772,3 +1772,13 @@ test "a helper is judged on its own paths, and excused only by its callers" with
     """
   expect run_after_good(8, "--paths", checks) == CommandResult { exit_code: 1, stdout }
 }
+
+test "a leak that's reported without paths still is, if its helper is forgiven" with scenarios {
+  checks = """
+    func finish(f *Fixture) \{ if c \{ f.Measure(); f.PowerOff(); return }; f.Measure() }
+    func Check(f *Fixture) \{ f.PowerOn(); f.Settle(); f.Measure(); finish(f) }
+    """
+  expect run_after_good(30, each("", "--paths"), checks).stdout.starts_with(
+    "a.go:42: Check: missing f.PowerOff after Measure (through finish)\n  habit of Fixture: "
+  )
+}
