@@ -4,8 +4,8 @@
 - Should the other branch of `if err == nil` count as the call's failure too? It doesn't, since you named only
   `err != nil`. So `if err := f.PowerOn(); err == nil { …; f.PowerOff() }` is blamed with `--paths`.
 - Should a helper be forgiven for leaving on a fixture that its caller powered? It is, if another of its paths powers off,
-  since its own path hasn't called the opener. Its caller sees all its calls, so
-  nobody is blamed for `f.Measure(); if bad { return }; f.PowerOff()` in a helper.
+  since its own path hasn't called the opener. Its caller sees all its calls, so nobody is blamed for a helper that does
+  `f.Measure(); if bad { return }; f.PowerOff()`.
 
 ## Rules that must always hold
 1. A rule's supporting and breaking counts match the places listed for it, and no place is listed
