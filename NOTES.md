@@ -1,11 +1,9 @@
 # Notes
 
 ## Open questions
-- Should the other branch of `if err == nil` count as the call's failure too? It doesn't, since you named only
-  `err != nil`. So `if err := f.PowerOn(); err == nil { …; f.PowerOff() }` is blamed with `--paths`.
-- Should a helper be forgiven for leaving on a fixture that its caller powered? It is, if another of its paths powers off,
-  since its own path hasn't called the opener. Its caller sees all its calls, so nobody is blamed for a helper that does
-  `f.Measure(); if bad { return }; f.PowerOff()`.
+- May `--ignore` bring back a habit that's dropped today? You said that it only trims the report, but that can clash with
+  rule 5. If checks go `Measure, Log, PowerOff`, then `PowerOff after Measure` is dropped because `PowerOff after Log` implies
+  it, and ignoring `Log` would let a check that never powers off pass. Rule 5 wins, so that habit comes back, and only then.
 
 ## Rules that must always hold
 1. A rule's supporting and breaking counts match the places listed for it, and no place is listed
@@ -28,6 +26,8 @@
     blamed for it on that object.
 13. With `--paths`, a place is never listed as following a habit that one of its paths breaks unforgiven.
 14. Code that runs straight through gets the same findings with `--paths` as without.
+15. No finding or habit that's shown names an ignored method in its rule.
+16. Ignoring a method never changes the places or the counts of a habit that's still shown.
 
 ## Other rules
 Objects and calls:
@@ -145,6 +145,9 @@ Which rules are tried and shown:
 - A rule is dropped if another that expects the same call implies it, directly or by a chain of other
   rules, and has all its exceptions.
 - A place gets one finding for each method that it misses, however many rules expect that method.
+- With `--ignore`, a place whose finding came from an ignored habit still gets one if it breaks another habit for want of
+  the same call. A dropped habit comes back only to give a finding that none of the remaining ones can (rule 5). It takes no
+  finding from them, and `--rules` lists it after those with the same support.
 
 Paths, with `--paths`:
 - A path is one way through a function's own `if`, `switch`, `select`, `break` and `continue`. Conditions aren't evaluated,
@@ -156,7 +159,8 @@ Paths, with `--paths`:
   test's `Fatal…`, `FailNow`, `Skip`, `Skipf` or `SkipNow`. The deferred calls and cleanups that it registered then count,
   and so does a function that it returns, if nothing calls the one that it's in.
 - A path may also leave from the body of a loop over a helper's iterator. All that loop's calls count on it.
-- Where an `if` tests an error for `!= nil`, alone or with `&&`, the call that gave it has failed on that branch. That call
+- Where an `if` tests an error for `!= nil`, alone or with `&&`, the call that gave it has failed on that branch. Where its
+  whole condition tests one for `== nil`, the call has failed on the other branch, even if there's no `else`. That call
   is in the header or the statement before, which for an `else if` includes those of the `if`s above it. It's present
   there, with all that it calls, but makes no rule apply and opens nothing.
 - A helper or closure is judged on its own paths. For its caller all its calls count, in source order, but what it's
