@@ -19,6 +19,7 @@ pub type Fork =
   | either(Leaf, Leaf)
   | cases(Leaf, Leaf)
   | tried(Letter, on_failure: Leaf)
+  | confirmed(Letter, on_success: Leaf, on_failure: Leaf?)
 
 pub type Statement = fork(Fork) | nested(Fork, Fork) | repeated(Fork, Fork) | endless(Fork, Fork)
 
@@ -135,6 +136,13 @@ fn Writer.leaf(edit self, header: Str, leaf: Leaf, is_in_loop: Bool) -> Walks {
   then(walks, only([], flow))
 }
 
+// The header is the next line to be written.
+fn Writer.call_in_header(edit self, letter: Letter) -> Made {
+  call = Made { letter: letter.name[0], line: @lines.size + 1, when: :now }
+  @written.push(call)
+  call
+}
+
 fn Writer.fork(edit self, fork: Fork, is_in_loop: Bool) -> Walks {
   walks = match fork {
     :plain(statement) => return @simple(statement)
@@ -145,10 +153,15 @@ fn Writer.fork(edit self, fork: Fork, is_in_loop: Bool) -> Walks {
       turned(taken, :broken, :on) + only([])
     }
     :tried(letter, on_failure) => {
-      call = Made { letter: letter.name[0], line: @lines.size + 1, when: :now }
-      @written.push(call)
+      call = @call_in_header(letter)
       handled = @leaf("if err := f.{letter.name}(); err != nil \{", on_failure, is_in_loop)
       then(only([Made { ..call, has_failed: true }]), handled) + only([call])
+    }
+    :confirmed(letter, on_success, on_failure) => {
+      call = @call_in_header(letter)
+      taken = @leaf("if err := f.{letter.name}(); err == nil \{", on_success, is_in_loop)
+      other = if on_failure is some(leaf) { @leaf(`} else {`, leaf, is_in_loop) } else { only([]) }
+      then(only([call]), taken) + then(only([Made { ..call, has_failed: true }]), other)
     }
   }
 

@@ -1782,3 +1782,38 @@ test "a leak that's reported without paths still is, if its helper is forgiven" 
     "a.go:42: Check: missing f.PowerOff after Measure (through finish)\n  habit of Fixture: "
   )
 }
+
+test "a check needn't power off where its test for no error doesn't hold" with scenarios {
+  checks = """
+    func Careful(f *Fixture) error \{
+      if err := f.PowerOn(); err == nil \{
+        f.Measure()
+        f.PowerOff()
+      }
+      return nil
+    }
+    func Careless(f *Fixture) error \{
+      if err := f.PowerOn(); err == nil \{
+        f.Measure()
+      }
+      return nil
+    }
+    """
+  stdout = """
+    a.go:38: Careless: missing f.PowerOff after Measure
+      habit of Fixture: 19 supporting, 1 breaking (95%)
+      follows a.go:11: Good1: f
+      follows a.go:12: Good2: f
+      follows a.go:13: Good3: f
+      and 16 more
+
+    1 exception to 5 habits in 24 functions
+
+    """
+  expect run_on_methods(
+    ["PowerOn", "Settle", "Measure", "PowerOff"],
+    (18, "f.PowerOn(); defer f.PowerOff(); f.Measure()"),
+    "--paths",
+    checks,
+  ) == CommandResult { exit_code: 1, stdout }
+}

@@ -57,7 +57,7 @@ fn spelled(body: Str, results: Str = "") -> Text {
 test "each branch of an if is a path, and a condition isn't evaluated" {
   (body, paths) = each(
     (`f.a(); if x { f.b() }; f.c()`, "abc:1 ac:1"),
-    (`if false { f.a() } else if f.b() == nil { f.c() } else { f.d() }`, "a:1 bc:1 bd:1"),
+    (`if false { f.a() } else if f.b() == nil { f.c() } else { f.d() }`, "a:1 b!d:1 bc:1"),
     (`if f.a(); x && f.b() == nil { # return # }; f.c()`, "ab:2 abc:3"),
     ("f.a(); return; f.b()", "a:1"),
   )
@@ -164,11 +164,28 @@ test "a call has failed on the branch that finds its error" {
   expect spelled(body) == paths
 }
 
+test "a call has failed on the other branch of a test that finds no error" {
+  (body, paths) = each(
+    (`err := f.a(); if err == nil { f.b() }`, "a!:1 ab:1"),
+    (`if err := f.a(); err == nil { f.b() } else { f.c() }`, "a!c:1 ab:1"),
+    (`n, problem := f.e(); if (nil == problem) { return }; f.b(); _ = n`, "e!b:1 e:1"),
+    (`var err = f.a(); if f.b(); err == nil { f.c() }`, "a!b:1 abc:1"),
+    (`if f.a() == nil { f.d() } else if f.b() == nil { f.c() }`, "a!b!:1 a!bc:1 ad:1"),
+    (`err := f.a(); if x { f.b() } else if err == nil { f.c() }`, "a!:1 ab:1 ac:1"),
+    (`if err := f.a(); err == nil { f.b() } else if err != nil { f.c() }`, "a!:1 a!c:1 ab:1"),
+  )
+  expect spelled(body) == paths
+}
+
 test "no other test makes it fail" {
   (body, paths) = each(
     (`err := f.a(); f.b(); if err != nil { f.c() }`, "ab:1 abc:1"),
     (`err := f.a(); if err != nil || x { f.b() }`, "a:1 ab:1"),
-    (`err := f.a(); if err == nil { f.b() }`, "a:1 ab:1"),
+    (`err := f.a(); f.b(); if err == nil { f.c() }`, "ab:1 abc:1"),
+    (`err := f.a(); if err == nil && x { f.b() }`, "a:1 ab:1"),
+    (`err := f.a(); if err == nil || x { f.b() }`, "a:1 ab:1"),
+    (`var old error; if err := f.a(); err == old { f.b() }`, "a:1 ab:1"),
+    (`if ready := f.d(); ready == nil { f.b() }`, "d:1 db:1"),
     (`var old error; err := f.a(); if old != nil && err != old { f.b() }`, "a:1 ab:1"),
     (`if ready := f.d(); ready != nil { f.b() }`, "d:1 db:1"),
   )

@@ -14,7 +14,13 @@ func (c *collector) failedCalls(condition ast.Expr, earlier []ast.Stmt) []ast.Ex
 	if ok && test.Op == token.LAND {
 		return append(c.failedCalls(test.X, earlier), c.failedCalls(test.Y, earlier)...)
 	}
-	if !ok || test.Op != token.NEQ {
+	return c.comparedCalls(condition, token.NEQ, earlier)
+}
+
+// comparedCalls returns the call, if any, whose error the whole condition compares with nil by this operator.
+func (c *collector) comparedCalls(condition ast.Expr, operator token.Token, earlier []ast.Stmt) []ast.Expr {
+	test, ok := ast.Unparen(condition).(*ast.BinaryExpr)
+	if !ok || test.Op != operator {
 		return nil
 	}
 	tested, other := ast.Unparen(test.X), ast.Unparen(test.Y)

@@ -63,6 +63,9 @@ func (t *pathfinder) followIf(s *ast.IfStmt, earlier ...ast.Stmt) {
 	t.followAll(s.Body.List)
 	taken := t.here
 	t.here = tested
+	for _, call := range t.comparedCalls(s.Cond, token.EQL, earlier) {
+		t.fail(call)
+	}
 	if next, ok := s.Else.(*ast.IfStmt); ok {
 		t.followIf(next, earlier...)
 	} else {
