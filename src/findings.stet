@@ -3,6 +3,7 @@ import ./closers { Closers }
 import ./evidence { Site, Survey }
 import ./go_source { Codebase }
 import ./habits { Habit, Thresholds }
+import ./ignoring { Name }
 import ./mining
 import ./pruning
 import ./rules { Method, PlaceId }
@@ -32,25 +33,61 @@ pub fn analyze(
   thresholds: Thresholds,
   max_calls: mining.RuleSize,
   closers: Closers = Closers(),
+  ignored: [Name] = [],
 ) -> Analysis {
   claim every habit in result.habits { thresholds.are_met_by(habit.evidence) }
   claim every habit in result.habits { habit.evidence.warns_of_blamed_helpers(survey.places) }
   claim every habit in result.habits { habit.evidence.warns_only_of_blamed() }
   claim every finding in result.findings { finding.is_exception_in(result.habits) }
-  claim every habit in mining.mine(survey, codebase, thresholds, max_calls, closers) {
-    result.reports(habit)
+  claim every habit in result.habits { not ignoring.is_named_in(habit, ignored, codebase) }
+
+  // Mining knows nothing of what's ignored, so that can't change a habit's places.
+  spec mined = mining.mine(survey, codebase, thresholds, max_calls, closers)
+  claim every habit in result.habits { is_among(habit, mined) }
+  claim every habit in pruning.strongest(mined) {
+    ignoring.is_named_in(habit, ignored, codebase) or is_among(habit, result.habits)
   }
 
-  Analysis.of(pruning.strongest(mining.mine(survey, codebase, thresholds, max_calls, closers)))
+  claim every habit in mined {
+    ignoring.is_named_in(habit, ignored, codebase) or result.reports(habit)
+  }
+
+  var all = mining.mine(survey, codebase, thresholds, max_calls, closers)
+  var kept = pruning.strongest(all)
+  if not kept.any(habit => ignoring.hides(habit, ignored, codebase)) {
+    return Analysis.of(kept, [])
+  }
+
+  // An ignored habit may have been the reason to drop another, whose exceptions mustn't go with it.
+  kept.retain(habit => not ignoring.hides(habit, ignored, codebase))
+  all.retain(habit => not ignoring.hides(habit, ignored, codebase))
+  Analysis.of(kept, pruning.strongest(all))
 }
 
-fn Analysis.of(take kept: List<Habit>) -> Analysis {
-  claim identical(result.habits, old kept)
-  claim every finding in result.findings { finding.is_exception_in(result.habits) }
-  claim every habit in result.habits { result.reports(habit) }
+spec fn is_among(habit: Habit, all: [Habit]) -> Bool {
+  any other in all { identical(habit, other) }
+}
 
-  findings = exceptions_to(kept).values()
-  Analysis { habits: kept, findings }
+// A spare habit is added only to give a finding that none of the kept ones can.
+fn Analysis.of(take kept: List<Habit>, spares: [Habit]) -> Analysis {
+  claim every habit in old kept { is_among(habit, result.habits) }
+  claim every habit in result.habits { is_among(habit, old kept) or is_among(habit, spares) }
+  claim every finding in result.findings { finding.is_exception_in(result.habits) }
+  claim every habit in old kept { result.reports(habit) }
+  claim every habit in spares { result.reports(habit) }
+
+  var found = exceptions_to(kept), added = Map<Size, Size>()
+  for key, finding in exceptions_to(spares) {
+    if found.has(key) { continue }
+    if not added.has(finding.habit) {
+      added[finding.habit] = kept.size
+      kept.push(spares[finding.habit])
+    }
+
+    found[key] = Finding { habit: added[finding.habit], site: finding.site }
+  }
+
+  Analysis { habits: kept, findings: found.values() }
 }
 
 // One missing call often breaks several habits. It's reported once, by the most telling of them.

@@ -21,6 +21,73 @@ test "every call that any habit misses has its finding" (
   expect reported.sorted() == Set.of(missed).keys().sorted()
 }
 
+fn analysis_of(words: [Text], thresholds: Thresholds, ignored: [Name]) -> Analysis {
+  analyze(letters.survey_of(words), letters.lettered_codebase(), thresholds, 3, ignored: ignored)
+}
+
+// Each finding, as its function's number and the rule that it shows.
+fn Analysis.blame(self) -> List<(PlaceId, rules.Rule)> {
+  @findings.map(finding => (finding.site.place, copy @habits[finding.habit].rule))
+}
+
+test "ignoring a method only trims the report, and hides no exception to another habit" (
+  routine: [Letter; 4],
+  others: [List<Letter>; 3],
+  letter: Letter,
+  support: SmallSupport,
+  tenths: Tenths,
+) {
+  // A routine that's cut short makes habits that imply each other, and breaks them.
+  words = [letters.spell(routine), letters.spell(routine), letters.spell(routine[..3])]
+    + others.map(word => letters.spell(word))
+  thresholds = letters.thresholds_of(support, tenths)
+  (usual, trimmed) =
+    (analysis_of(words, thresholds, []), analysis_of(words, thresholds, [letter.name]))
+  ignored = Int(letter.name[0])
+
+  left = usual.habits.filter(habit => not habit.rule.methods().has(ignored))
+  expect trimmed.habits.first_items(left.size) == left
+  for blame in usual.blame() {
+    expect trimmed.blame().has(blame) == not blame.1.methods().has(ignored)
+  }
+
+  wanted =
+    letters.habits_of(words, thresholds, 3).filter(habit => not habit.rule.methods().has(ignored))
+  missed = wanted.flat_map(
+    habit => habit.evidence.breaking().map(site => (site.place, habit.rule.expected))
+  )
+  expect trimmed.blame().map(((place, rule)) => (place, rule.expected)).sorted()
+    == Set.of(missed).keys().sorted()
+
+  // A habit that has come back has a finding, and none of those that are left could give any of
+  // them.
+  for at in left.size..trimmed.habits.size {
+    habit = trimmed.habits[at]
+    own = trimmed.findings.filter(finding => finding.habit == at)
+    expect wanted.has(habit) and not own.is_empty()
+    for rival in left.filter(rival => rival.rule.expected == habit.rule.expected) {
+      expect rival.evidence.breaking().all(site => own.all(one => one.site.place != site.place))
+    }
+  }
+}
+
+test "a habit that an ignored one implies comes back, but only if it has an exception" {
+  thresholds = Thresholds { support: 2, confidence: 0.5 }
+  off_after_settle = rules.Rule { expected: letters.off, trigger: :after(letters.settle) }
+  off_after_measure = rules.Rule { ..off_after_settle, trigger: :after(letters.measure) }
+  leaking: List<Text> = ["mso", "mso", "ms", "ms"]
+  expect analysis_of(leaking, thresholds, []).habits.all(habit => habit.rule != off_after_measure)
+  expect analysis_of(leaking, thresholds, []).blame()
+    == [(2, off_after_settle), (3, off_after_settle)]
+  expect analysis_of(leaking, thresholds, ["s"]).blame()
+    == [(2, off_after_measure), (3, off_after_measure)]
+  expect analysis_of(leaking, thresholds, ["s"]).habits
+      .count(habit => habit.rule == off_after_measure)
+    == 1
+  expect analysis_of(["mso", "mso"], thresholds, ["s"]).habits
+    .all(habit => habit.rule != off_after_measure)
+}
+
 // The ways to call the method M on s.left.
 table Route | code: Str {
   direct    | `s.left.M()`

@@ -26,22 +26,26 @@ pub fn habits_of(
   thresholds: Thresholds,
   max_calls: mining.RuleSize = 4,
 ) -> List<Habit> {
+  mining.mine(survey_of(words), lettered_codebase(), thresholds, max_calls)
+}
+
+pub fn survey_of(words: [Text]) -> Survey {
   object = Object { variable: 0, path: "", type_name: "Fixture" }
-  survey = Survey(List.filled_by(words.size, function => Place {
+  Survey(List.filled_by(words.size, function => Place {
     function,
     object,
     calls: calls_of(words[function]),
   }))
+}
 
-  codebase = Codebase {
+pub fn lettered_codebase() -> Codebase {
+  Codebase {
     functions: [],
     variables: [Variable { name: "f", function: none, is_receiver: false }],
     methods: List.filled_by(128, code => "{Char(u8(code))}"),
     test_methods: [],
     problems: [],
   }
-
-  mining.mine(survey, codebase, thresholds, max_calls)
 }
 
 // Takes a rule that was mined from Go code whose methods are named by their letters.
