@@ -8,6 +8,7 @@ import ./evidence { Survey }
 import ./findings
 import ./go_source { Codebase, GoSource }
 import ./habits { Thresholds }
+import ./ignoring
 import ./mining
 import ./places
 import ./report { Report }
@@ -22,10 +23,13 @@ data Options {
   examples: Size = 3,  // how many places that follow the rule to show with a finding
   rules: Bool,  // list every rule with all its places, instead of the findings
   paths: Bool,  // follow each path through a function
+  ignored: List<ignoring.Name>,  // leave out the habits that name a METHOD, or a TYPE.METHOD
   tags: List<Text>,  // a build tag to set
 }
 
-Options is cli.Cli { folder as "DIR", tags as "--tag NAME" }
+Options is cli.Cli {
+  folder as "DIR", ignored as "--ignore NAME", tags as "--tag NAME"
+}
 
 table Outcome | exit_code: u8 {
   clean       | 0
@@ -47,7 +51,8 @@ fn print_report(codebase: Codebase, options: Options) -> Outcome {
     Map()
   }
 
-  analysis = findings.analyze(survey, codebase, thresholds, options.max_calls, closers)
+  analysis =
+    findings.analyze(survey, codebase, thresholds, options.max_calls, closers, options.ignored)
   found = analysis.findings
   view = Report { codebase, places: survey.places, habits: analysis.habits }
   body = if options.rules {

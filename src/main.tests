@@ -1817,3 +1817,154 @@ test "a check needn't power off where its test for no error doesn't hold" with s
     checks,
   ) == CommandResult { exit_code: 1, stdout }
 }
+
+// Nine checks log, though not all at the same point, and a tenth doesn't. Then comes `rest`.
+fn run_on_logging(options: Str, rest: Str = "") -> CommandResult {
+  checks = """
+    func Good8(f *Fixture) \{ f.PowerOn(); f.Log(); f.Measure(); f.PowerOff() }
+    func Good9(f *Fixture) \{ f.PowerOn(); f.Measure(); f.Log(); f.PowerOff() }
+    func Quiet(f *Fixture) \{ f.PowerOn(); f.Measure(); f.PowerOff() }
+    {rest}
+    """
+  run_on_methods(
+    ["PowerOn", "Measure", "PowerOff", "Log"],
+    (7, "f.Log(); f.PowerOn(); f.Measure(); f.PowerOff()"),
+    options,
+    checks,
+  )
+}
+
+const leaky = `func Leaky(f *Fixture) { f.PowerOn(); f.Measure(); f.Log() }`
+
+test "a check that lacks only an ignored method passes" with scenarios {
+  expect run_on_logging(each("", "--ignore Unknown")).stdout.contains("Quiet: missing f.Log")
+  expect run_on_logging("--ignore Log")
+    == CommandResult { stdout: "0 exceptions to 5 habits in 14 functions\n" }
+}
+
+test "the other habits keep their findings" with scenarios {
+  stdout = """
+    a.go:21: Leaky: missing f.PowerOff after Measure
+      habit of Fixture: 10 supporting, 1 breaking (90%)
+      follows a.go:11: Good1: f
+      follows a.go:12: Good2: f
+      follows a.go:13: Good3: f
+      and 7 more
+
+    1 exception to 5 habits in 15 functions
+
+    """
+  expect run_on_logging("--ignore Log", leaky) == CommandResult { exit_code: 1, stdout }
+}
+
+test "the other habits are listed with all their places" with scenarios {
+  var followers = ""
+  for n in 1..=9 { followers.add("  follows a.go:{n + 10}: Good{n}: f\n") }
+  followers.add("  follows a.go:20: Quiet: f")
+  stdout = """
+    Fixture: PowerOn before Measure: 11 supporting, 0 breaking (100%)
+    {followers}
+      follows a.go:21: Leaky: f
+
+    Fixture: Measure after PowerOn: 11 supporting, 0 breaking (100%)
+    {followers}
+      follows a.go:21: Leaky: f
+
+    Fixture: PowerOn before PowerOff: 10 supporting, 0 breaking (100%)
+    {followers}
+
+    Fixture: PowerOff after Measure: 10 supporting, 1 breaking (90%)
+      breaks  a.go:21: Leaky: f
+    {followers}
+
+    Fixture: Measure between PowerOn and PowerOff: 10 supporting, 0 breaking (100%)
+    {followers}
+
+    1 exception to 5 habits in 15 functions
+
+    """
+  expect run_on_logging("--rules --ignore Fixture.Log", leaky)
+    == CommandResult { exit_code: 1, stdout }
+}
+
+test "a method is ignored on every type, or on one that's written in full" with scenarios {
+  rig = """
+    package rig
+    type Fixture struct\{}; func (*Fixture) Log() \{}; func (*Fixture) Measure() \{}
+    type Meter struct\{}; func (*Meter) Log() \{}; func (*Meter) Read() \{}
+    type Relay struct\{}; func (*Relay) Close() \{}; func (*Relay) Open() \{}
+    """
+  parameters = "f *rig.Fixture, m *rig.Meter, r *rig.Relay"
+  var board = "package board\nimport \"acme.io/line/rig\"\n"
+  for n in 1..=9 {
+    board.add(
+      "func Good{n}({parameters}) \{ r.Close(); f.Measure(); f.Log(); m.Read(); m.Log(); r.Open() }\n"
+    )
+  }
+
+  board.add("func Terse({parameters}) \{\nr.Close()\nf.Measure()\nm.Read()\n}\n")
+  stdout = """
+    board/board.go:13: Terse: missing r.Open after Close
+      habit of acme.io/line/rig.Relay: 9 supporting, 1 breaking (90%)
+      follows board/board.go:3: Good1: r
+      and 8 more
+
+    board/board.go:15: Terse: missing m.Log after Read
+      habit of acme.io/line/rig.Meter: 9 supporting, 1 breaking (90%)
+      follows board/board.go:3: Good1: m
+      and 8 more
+
+    2 exceptions to 4 habits in 16 functions
+
+    """
+  with_files(
+    [
+      ("code/go.mod", "module acme.io/line"),
+      ("code/rig/rig.go", rig),
+      ("code/board/board.go", board),
+    ],
+    () => {
+      names = "--ignore acme.io/line/rig.Fixture.Log --ignore Meter.Log --ignore open"
+      expect run_command("code --examples 1 {names}") == CommandResult { exit_code: 1, stdout }
+      expect run_command("code --ignore Log --ignore Close")
+        == CommandResult { stdout: "0 exceptions to 0 habits in 16 functions\n" }
+    },
+  )
+}
+
+test "a closer that's ignored is still listed" with scenarios {
+  var stdout = "Fixture: PowerOff closes PowerOn\n\n"
+  for rule in ["PowerOn before Measure", "Measure after PowerOn"] {
+    stdout.add("Fixture: {rule}: 5 supporting, 0 breaking (100%)\n")
+    for n in 1..=5 { stdout.add("  follows a.go:{n + 9}: Good{n}: f\n") }
+    stdout.add("\n")
+  }
+
+  expect run_on_methods(
+    ["PowerOn", "Measure", "PowerOff"],
+    (5, "f.PowerOn(); defer f.PowerOff(); f.Measure()"),
+    "--paths --rules --max-calls 2 --ignore PowerOff",
+    "",
+  ) == CommandResult { stdout: stdout + "0 exceptions to 2 habits in 8 functions\n" }
+}
+
+test "a leak is still reported if the habit that told of it names an ignored method"
+    with scenarios {
+  (options, rule) =
+    each(("", "Log"), ("--ignore Log", "Measure"), ("--paths --ignore Log", "Measure"))
+  result = run_on_methods(
+    ["PowerOn", "Measure", "PowerOff", "Log"],
+    (9, "f.PowerOn(); f.Measure(); f.Log(); f.PowerOff()"),
+    options,
+    leaky,
+  )
+  expect result.exit_code == 1 and result.stdout.contains("\n1 exception to ")
+  expect result.stdout.starts_with(
+    "a.go:20: Leaky: missing f.PowerOff after {rule}\n  habit of Fixture: 9 supporting, 1 breaking"
+  )
+}
+
+test "a name that's empty, or begins or ends with a dot, is refused" with scenarios {
+  result = run_on_logging("--ignore Log --ignore={each("", ".", ".Log", "Fixture.")}")
+  expect result.exit_code == 2 and result.stdout.is_empty() and result.stderr.contains("--ignore")
+}
