@@ -61,7 +61,17 @@ pub fn analyze(
   // An ignored habit may have been the reason to drop another, whose exceptions mustn't go with it.
   kept.retain(habit => not ignoring.hides(habit, ignored, codebase))
   all.retain(habit => not ignoring.hides(habit, ignored, codebase))
-  Analysis.of(kept, pruning.strongest(all))
+  prove every habit in mined {
+    ignoring.is_named_in(habit, ignored, codebase) or is_among(habit, all)
+  }
+
+  spares = pruning.strongest(all)
+  prove every habit in mined {
+    ignoring.is_named_in(habit, ignored, codebase)
+      or any spare in spares { pruning.reports_all_of(spare, habit) }
+  }
+
+  Analysis.of(kept, spares)
 }
 
 spec fn is_among(habit: Habit, all: [Habit]) -> Bool {
@@ -78,6 +88,15 @@ fn Analysis.of(take kept: List<Habit>, spares: [Habit]) -> Analysis {
 
   var found = exceptions_to(kept), added = Map<Size, Size>()
   for key, finding in exceptions_to(spares) {
+    invariant every at, habit in old kept { at < kept.size and identical(kept[at], habit) }
+    invariant every spare, at in added {
+      spare < spares.size and at < kept.size and identical(kept[at], spares[spare])
+    }
+
+    invariant every known, one in found {
+      one.is_exception_in(kept) and known == (one.site.place, kept[one.habit].rule.expected)
+    }
+
     if found.has(key) { continue }
     if not added.has(finding.habit) {
       added[finding.habit] = kept.size
@@ -87,7 +106,22 @@ fn Analysis.of(take kept: List<Habit>, spares: [Habit]) -> Analysis {
     found[key] = Finding { habit: added[finding.habit], site: finding.site }
   }
 
-  Analysis { habits: kept, findings: found.values() }
+  prove every habit in old kept { has_key_for_each_exception(found, habit) }
+  prove every habit in spares { has_key_for_each_exception(found, habit) }
+  analysis = Analysis { habits: kept, findings: found.values() }
+  prove every known, _ in found {
+    any one in analysis.findings {
+      one.site.place == known.0 and analysis.habits.get(one.habit)?.rule.expected == known.1
+    }
+  }
+
+  analysis
+}
+
+spec fn has_key_for_each_exception(found: Map<(PlaceId, Method), Finding>, habit: Habit) -> Bool {
+  every place, verdict in habit.evidence.verdicts {
+    verdict.follows or found.has((place, habit.rule.expected))
+  }
 }
 
 // One missing call often breaks several habits. It's reported once, by the most telling of them.
