@@ -124,3 +124,11 @@ test "$(grep -c ': missing ' out)" = 20
 test "$(grep -c 'checks.go:80: Check77: missing f.PowerOff after ' out)" = 20
 test "$(grep -c '^  on some paths, ending at p[0-9]*/checks.go:80$' out)" = 20
 grep -q '19981 supporting, 20 breaking' out
+
+# Ignoring Measure leaves the same 20 leaks, by a habit that doesn't name it. Ignoring PowerOff leaves none.
+code=0
+"$PROGRAM" code --paths --ignore acme/line/rig.Fixture.Measure > out || code=$?
+test "$code" = 1
+test "$(grep -c ': missing ' out)" = 20
+test "$(grep -c 'checks.go:80: Check77: missing f.PowerOff after Settle' out)" = 20
+"$PROGRAM" code --paths --ignore PowerOff > out
