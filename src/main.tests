@@ -1968,3 +1968,59 @@ test "a name that's empty, or begins or ends with a dot, is refused" with scenar
   result = run_on_logging("--ignore Log --ignore={each("", ".", ".Log", "Fixture.")}")
   expect result.exit_code == 2 and result.stdout.is_empty() and result.stderr.contains("--ignore")
 }
+
+// Runs the command on a.go, which has a fixture, its interface Rig and nine good checks, and then
+// `rest` from line 19.
+fn run_on_rig(
+  options: Str,
+  rest: Str,
+  good: Str = "(f *Fixture) \{ {whole_check} }",
+) -> CommandResult {
+  var source = "package p\nvar bad bool\ntype Fixture struct\{}\n"
+  for method in ["PowerOn", "Settle", "Measure", "PowerOff", "Log"] {
+    source.add("func (*Fixture) {method}() \{}\n")
+  }
+
+  source.add("type Rig interface\{ PowerOn(); Settle(); Measure(); PowerOff() }\n")
+  for n in 1..=9 { source.add("func Good{n}{good}\n") }
+
+  var result = CommandResult {}
+  with_files([("code/a.go", source + rest)], () => { result = run_command("code {options}") })
+  result
+}
+
+// The lines that end a finding, where the good checks are the first to follow its habit.
+fn custom(type_name: Str, support: Size, breaks: Size) -> Text {
+  """
+    habit of {type_name}: {support} supporting, {breaks} breaking ({support * 100 / (support + breaks)}%)
+      follows a.go:10: Good1: f
+      follows a.go:11: Good2: f
+      follows a.go:12: Good3: f
+      and {support - 3} more
+
+    """
+}
+
+test "a check that logs before it defers doesn't turn off the search for leaks" with scenarios {
+  checks = """
+    func Logs(f *Fixture) \{ f.Log(); defer f.PowerOff(); f.PowerOn(); f.Settle(); f.Measure() }
+    func Low(f *Fixture) \{
+      f.PowerOn()
+      f.Settle()
+      f.Measure()
+      if bad \{
+        return
+      }
+      f.PowerOff()
+    }
+    """
+  stdout = """
+    a.go:23: Low: missing f.PowerOff after Measure
+      on some paths, ending at a.go:25
+      {custom("Fixture", 10, 1)}
+    1 exception to 8 habits in 16 functions
+
+    """
+  good = `(f *Fixture) { defer f.PowerOff(); f.PowerOn(); f.Settle(); f.Measure() }`
+  expect run_on_rig("--paths", checks, good) == CommandResult { exit_code: 1, stdout }
+}
