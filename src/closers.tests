@@ -81,3 +81,28 @@ test "running one check after another doesn't make the end of one the opener of 
   expect closers_of([(10, `a(f); a(f)`)], checks) == "Log-any Off-any"
   expect closers_of([(10, `b(f); a(f)`)], checks).ends_with("Off-any")
 }
+
+// How a check registers Off, once it has made the calls that are written in place of #.
+table Registering | code: Str {
+  deferred        | `#defer f.Off()`
+  cleanup         | `#t.Cleanup(f.Off)`
+  helped          | `#defer func() { f.Off() }()`
+}
+
+// These are in the order that wins a tie.
+table Beginning | code: Str              | opener: Str {
+  nothing       | ""                     | "any"
+  logs          | `f.On(); f.Log(0); `   | "Log"
+  powers        | `f.On(); `             | "On"
+  settles       | `f.On(); f.Settle(); ` | "Settle"
+}
+
+test "the opener is what the most checks do just before, even if that's nothing" (
+  checks: [(Beginning, Registering); 10],
+) {
+  bodies = checks.map(((beginning, how)) => how.code.replace("#", beginning.code) + "; f.Measure()")
+  counts = Beginning.all.map(one => checks.count(((beginning, _)) => beginning == one))
+  winner = counts.find(counts.max() else 0) else panic("one has the most")
+  expect closers_of(bodies.map(body => (Size(1), body[..])), "")
+    == "Off-{Beginning.all[winner].opener}"
+}
