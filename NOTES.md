@@ -170,9 +170,10 @@ Paths, with `--paths`:
   lacks a call only on some paths, that has to be supplied on a path that runs it, and it excuses no other helper.
 - A type's closer is a method that at least `--min-support` places defer or leave to a cleanup, themselves or through
   helpers. Its opener is the method most often called last on the object before it's so registered, on a path that
-  leads there, with ties going by name. If there's none, any call opens it. Neither is a method of `testing.TB`, or one
-  outside the API that the object calls on itself. Where a helper registers it before making any call, its caller's last
-  call counts, unless that's the closer itself or one that an earlier helper deferred.
+  leads there. A place that has called nothing by then counts for `any call`, which wins a tie, while other ties go by name.
+  Neither is a method of `testing.TB`, or one outside the API that the object calls on itself. Where a helper registers it
+  before making any call, its caller counts for its own last call, unless that's the closer itself or one that an earlier
+  helper deferred.
 - "Along with" rules are judged without paths. A place breaks any other rule if one of its paths does, and otherwise
   supports it if one follows it.
 - If another of its paths follows the rule, a path is forgiven under an "after" rule, unless it lacks a closer whose

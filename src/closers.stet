@@ -17,7 +17,7 @@ pub fn find(
   min_support: Int,
   counts: fn(Place, Call) -> Bool,
 ) -> Closers {
-  var support = Map<(Text, Method), Int>(), votes = Map<(Text, Method), Map<Method, Int>>()
+  var support = Map<(Text, Method), Int>(), votes = Map<(Text, Method), Map<Method?, Int>>()
   for id, registered in registrations(all, codebase, counts) {
     type_name = all[id].object.type_name
     for method in Set.of(registered.map(one => one.method)) {
@@ -25,15 +25,19 @@ pub fn find(
     }
 
     for one in registered {
-      edit tally = votes.get_or_insert((type_name, one.method), Map())
-      if one.after is some(opener) { tally.increment(opener) }
+      votes.get_or_insert((type_name, one.method), Map()).increment(one.after)
     }
   }
 
   votes.retain((closer, _) => support[closer] >= min_support)
-  Map.of_pairs(votes.map((closer, tally) => {
-    (copy closer, tally.keys().min_by(opener => (-tally[opener], codebase.methods[opener][..])))
-  }))
+  Map.of_pairs(votes.map((closer, tally) => (copy closer, most_counted(tally, codebase))))
+}
+
+// A tie goes to any call, which is none, and otherwise by name.
+fn most_counted(tally: Map<Method?, Int>, codebase: Codebase) -> Method? {
+  named = tally.keys().filter_map(opener => opener)
+  best = try named.min_by(opener => (-tally[opener], codebase.methods[opener][..]))
+  if tally[best] > (tally.get(none) else 0) { best } else { none }
 }
 
 // Helpers come before their callers, except in a recursion. That's gone over until nothing is

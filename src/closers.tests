@@ -64,7 +64,9 @@ test "the opener is the most common last call, and a tie goes by name" {
   expect closers_of([(6, settled), (5, on)], "") == "Off-Settle"
   expect closers_of([(5, settled), (5, on)], "") == "Off-On"
   expect closers_of([(10, `defer f.Off(); f.On()`)], "") == "Off-any"
-  expect closers_of([(9, `defer f.Off()`), (1, on)], "") == "Off-On"
+  expect closers_of([(9, `defer f.Off()`), (1, on)], "") == "Off-any"
+  expect closers_of([(5, `defer f.Off()`), (5, on)], "") == "Off-any"
+  expect closers_of([(5, `defer f.Off()`), (6, on)], "") == "Off-On"
 }
 
 test "a call that's deferred, or on a path that has ended, isn't the last one" {
