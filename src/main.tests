@@ -2024,3 +2024,37 @@ test "a check that logs before it defers doesn't turn off the search for leaks" 
   good = `(f *Fixture) { defer f.PowerOff(); f.PowerOn(); f.Settle(); f.Measure() }`
   expect run_on_rig("--paths", checks, good) == CommandResult { exit_code: 1, stdout }
 }
+
+test "a check is judged even if its first call goes through another type" with scenarios {
+  checks = """
+    type Logger interface\{ Log() }
+    func Asserts(d Logger) \{ d.Log(); f := d.(*Fixture); f.PowerOn(); f.Settle(); f.Measure() }
+    func Resets(f *Fixture) \{ if r, ok := any(f).(interface\{ Reset() }); ok \{ r.Reset() }; f.PowerOn(); f.Settle(); f.Measure() }
+    func on[T Rig](all []T) \{ for _, r := range all \{ r.PowerOn() } }
+    func Lists(all []*Fixture) \{ on(all); for _, f := range all \{ f.Settle(); f.Measure(); f.PowerOff() } }
+    func Leaves(all []*Fixture) \{ on(all); for _, f := range all \{ f.Settle(); f.Measure() } }
+    """
+  stdout = """
+    a.go:20: Asserts: missing d.PowerOff after Measure
+      {custom("Fixture", 10, 3)}
+    a.go:21: Resets: missing f.PowerOff after Measure
+      {custom("Fixture", 10, 3)}
+    a.go:24: Leaves: missing all[].PowerOff after Measure
+      {custom("Fixture", 10, 3)}
+    3 exceptions to 8 habits in 19 functions
+
+    """
+  expect run_on_rig("--min-confidence 0.7", checks) == CommandResult { exit_code: 1, stdout }
+}
+
+test "an interface's habits still judge it after an assertion" with scenarios {
+  check = `func Logs(f Rig) { f.(*Fixture).Log(); f.PowerOn(); f.Settle(); f.Measure() }`
+  stdout = """
+    a.go:19: Logs: missing f.PowerOff after Measure
+      {custom("Rig", 9, 1)}
+    1 exception to 8 habits in 15 functions
+
+    """
+  expect run_on_rig("", check, "(f Rig) \{ {whole_check} }")
+    == CommandResult { exit_code: 1, stdout }
+}
