@@ -35,6 +35,9 @@ Objects and calls:
 - Without `--paths`, a call that only some branches make counts as present.
 - Habits belong to a type. `T`, `*T` and the instances of a generic `T` share them. An interface has
   its own.
+- An object is judged, with all its calls, by the habits of each type that it's declared as, asserted to or called as.
+  If it's known only as an interface, it also has the types that a helper asserts it to or made it as, where those fit.
+  It suggests rules and closers only for a type that one of its calls sees it as, so `any` gets no habits.
 - An object is a variable or a helper's result, or a field or an element of one. A variable that's
   assigned just once, from another object, is a second name for it, and so is a field of a struct
   literal. Appending to a list doesn't join two objects.

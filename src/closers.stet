@@ -1,8 +1,9 @@
 // Learns which methods close an object, from what the code defers or leaves to a cleanup.
 import ./go_source { Codebase, Function, Paths }
+import ./members { Members }
 import ./paths { sites_before }
 import ./places { Place }
-import ./rules { Call, Method }
+import ./rules { Call, Method, PlaceId }
 
 // Each type's closers, with their openers. If one has none, any call opens it.
 pub type Closers = Map<(Text, Method), Method?>
@@ -10,22 +11,33 @@ pub type Closers = Map<(Text, Method), Method?>
 // A call that's deferred or left to a cleanup, and the last one that was made before that.
 data Registration { method: Method, after: Method? }
 
-// Only the calls that `counts` picks can close or open anything.
+fn Registration.is_told_by(self, place: PlaceId, places: Members) -> Bool {
+  places.tells_of(place, @method) and places.tells_of(place, @after else @method)
+}
+
+// Only the calls that are visible to a type's users can close or open anything.
 pub fn find(
   all: [Place],
+  by_type: Map<Text, Members>,
   codebase: Codebase,
   min_support: Int,
-  counts: fn(Place, Call) -> Bool,
+  is_visible: fn(Str, Call) -> Bool,
 ) -> Closers {
-  var support = Map<(Text, Method), Int>(), votes = Map<(Text, Method), Map<Method?, Int>>()
-  for id, registered in registrations(all, codebase, counts) {
-    type_name = all[id].object.type_name
-    for method in Set.of(registered.map(one => one.method)) {
-      support.increment((type_name, method))
-    }
+  known = registrations(all, codebase, (id, call) => {
+    all[id].has_type(name => by_type[name].tells_of(id, call.method) and is_visible(name, call))
+  })
 
-    for one in registered {
-      votes.get_or_insert((type_name, one.method), Map()).increment(one.after)
+  var support = Map<(Text, Method), Int>(), votes = Map<(Text, Method), Map<Method?, Int>>()
+  for type_name, places in by_type {
+    for id, _ in places.places {
+      registered = known[id].filter(one => one.is_told_by(id, places))
+      for method in Set.of(registered.map(one => one.method)) {
+        support.increment((type_name, method))
+      }
+
+      for one in registered {
+        votes.get_or_insert((type_name, one.method), Map()).increment(one.after)
+      }
     }
   }
 
@@ -45,13 +57,13 @@ fn most_counted(tally: Map<Method?, Int>, codebase: Codebase) -> Method? {
 fn registrations(
   all: [Place],
   codebase: Codebase,
-  counts: fn(Place, Call) -> Bool,
+  counts: fn(PlaceId, Call) -> Bool,
 ) -> List<List<Registration>> {
   var known = List.filled(all.size, List<Registration>())
   loop {
     var has_grown = false
     for id, place in all {
-      calls = place.calls.filter(call => counts(place, call))
+      calls = place.calls.filter(call => counts(id, call))
       found = registered_by(codebase.functions[place.function], calls, known)
       if found.size <= known[id].size { continue }
       known[id] = found

@@ -20,6 +20,8 @@ func Analyze(files []SourceFile, tags []string, goRoot, moduleCache string, with
 		Variables:   convertAll(found.Variables, func(v calls.Variable) Variable { return Variable(v) }),
 		Methods:     found.Methods,
 		TestMethods: convertAll(found.TestMethods, func(m calls.TypedMethod) TypedMethod { return TypedMethod(m) }),
+		Types:       convertAll(found.Types, func(t calls.Type) Type { return Type(t) }),
+		Guises:      convertAll(found.Guises, func(object calls.Object) Object { return Object(object) }),
 		Problems:    convertAll(program.Problems, validText),
 	}
 }

@@ -111,6 +111,9 @@ pub data Function {
 
 pub data TypedMethod { type_name: Text, method: Size }
 
+// A type parameter is taken for the interface that constrains it.
+pub data Type { name: Text, is_interface: Bool, methods: List<Size> }
+
 // Functions, variables and methods are numbered by their positions in these lists.
 pub data Codebase {
   functions: List<Function>,
@@ -119,6 +122,12 @@ pub data Codebase {
 
   // The methods of testing.TB, on each type that has them from the testing package.
   test_methods: List<TypedMethod>,
+
+  // The interfaces, and the other types that have methods.
+  types: List<Type>,
+
+  // Objects with types that they're declared or asserted to have, though no call may see them so.
+  guises: List<Object>,
 
   // What couldn't be parsed, type-checked or followed to its end. Calls in that code may be left
   // out.

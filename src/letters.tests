@@ -44,6 +44,8 @@ pub fn lettered_codebase() -> Codebase {
     variables: [Variable { name: "f", function: none, is_receiver: false }],
     methods: List.filled_by(128, code => "{Char(u8(code))}"),
     test_methods: [],
+    types: [],
+    guises: [],
     problems: [],
   }
 }

@@ -2058,3 +2058,35 @@ test "an interface's habits still judge it after an assertion" with scenarios {
   expect run_on_rig("", check, "(f Rig) \{ {whole_check} }")
     == CommandResult { exit_code: 1, stdout }
 }
+
+test "a check that knows only an interface answers for what its helper leaves undone"
+    with scenarios {
+  (helper, opening) = each(
+    (`func up(r Rig) Rig { f := r.(*Fixture); f.PowerOn(); return f }`, "r := up(given)"),
+    (`func up(r Rig) { r.(*Fixture).PowerOn() }`, "r := given; up(r)"),
+    (`func up() Rig { f := new(Fixture); f.PowerOn(); return f }`, "r := up()"),
+  )
+  result = run_on_rig(
+    "",
+    """
+      {helper}
+      func Whole(given Rig) \{ {opening}; r.Settle(); r.Measure(); r.PowerOff() }
+      func Leaks(given Rig) \{ {opening}; r.Settle(); r.Measure() }
+      """,
+  )
+  expect result.stdout.starts_with("a.go:21: Leaks: missing ")
+  expect result.stdout.ends_with(
+    ".PowerOff after Measure\n  {custom("Fixture", 10, 1)}\n1 exception to 8 habits in 17 functions\n"
+  )
+}
+
+test "a type that no call goes through gets no habits, and one that doesn't fit judges nothing"
+    with scenarios {
+  checks = """
+    func peek(x any) \{ if f, ok := x.(*Fixture); ok \{ f.Measure() } }
+    func Whole(f *Fixture) \{ f.PowerOn(); f.Settle(); peek(f); f.PowerOff() }
+    func Fails(err error) \{ peek(err) }
+    """
+  expect run_on_rig("", checks, "(x any) \{ f := x.(*Fixture); {whole_check} }")
+    == CommandResult { stdout: "0 exceptions to 8 habits in 17 functions\n" }
+}

@@ -4,6 +4,7 @@ import ./closers { Closers }
 import ./evidence { Survey }
 import ./go_source { Codebase }
 import ./habits { Habit, Thresholds }
+import ./members { Members }
 import ./rules { Call, Method, PlaceId, Rule, Trigger }
 import ./rulings
 
@@ -21,11 +22,11 @@ pub fn mine(
   claim every habit in result { habit.evidence.warns_only_of_blamed() }
 
   var found = List<Habit>()
-  for type_name, places in places_by_type(survey) {
-    api = api_of(survey, places, codebase)
-    usage = Usage.of(survey, places, api, test_methods_of(type_name, codebase))
+  for type_name, places in members.by_type(survey.places, codebase) {
+    usage = Usage.of(survey, places, api_of(survey, places, codebase))
     tried = parallel.map(usage.likely_rules(thresholds.support, max_calls), rule => {
       candidates = usage.places_calling(rule.trigger.methods())
+        .filter(id => places.answers_for(id, rule.expected))
       try_rule(survey, type_name, rule, candidates, thresholds, known_closers)
     })
 
@@ -67,22 +68,11 @@ fn try_rule(
 
 // As with rules, an object's plumbing and a test's own methods are left out.
 pub fn closers_in(survey: Survey, codebase: Codebase, min_support: Int) -> Closers {
-  var apis = Map<Text, Set<Method>>(), unmined = Map<Text, Set<Method>>()
-  for type_name, places in places_by_type(survey) {
-    apis[type_name] = api_of(survey, places, codebase)
-    unmined[type_name] = test_methods_of(type_name, codebase)
-  }
-
-  closers.find(survey.places, codebase, min_support, (place, call) => {
-    type_name = place.object.type_name
-    is_visible(call, apis[type_name]) and not unmined[type_name].has(call.method)
+  by_type = members.by_type(survey.places, codebase)
+  apis = Map.of_pairs(by_type.map((name, places) => (copy name, api_of(survey, places, codebase))))
+  closers.find(survey.places, by_type, codebase, min_support, (type_name, call) => {
+    is_visible(call, apis[type_name])
   })
-}
-
-fn places_by_type(survey: Survey) -> Map<Text, List<PlaceId>> {
-  var by_type = Map<Text, List<PlaceId>>()
-  for id, place in survey.places { by_type.get_or_insert(place.object.type_name, []).push(id) }
-  by_type
 }
 
 // How the objects of one type are used.
@@ -96,9 +86,11 @@ type Usage {
 
 // Returns the methods that the type's users know about: those that are called from outside its own
 // methods, and of those only the exported ones, if there are any.
-fn api_of(survey: Survey, places: [PlaceId], codebase: Codebase) -> Set<Method> {
+fn api_of(survey: Survey, places: Members, codebase: Codebase) -> Set<Method> {
   var used = Set<Method>()
-  for id in places {
+  for id, member in places.places {
+    if not member.is_telling { continue }
+
     place = survey.places[id]
     is_inside =
       codebase.variables[place.object.variable].is_receiver and place.object.path.is_empty()
@@ -111,14 +103,6 @@ fn api_of(survey: Survey, places: [PlaceId], codebase: Codebase) -> Set<Method> 
   if exported.is_empty() { used } else { exported }
 }
 
-// Most tests use their own handle, each in its own way, and findings about that would bury the
-// rest.
-fn test_methods_of(type_name: Str, codebase: Codebase) -> Set<Method> {
-  Set.of(
-    codebase.test_methods.filter(typed => typed.type_name == type_name).map(typed => typed.method)
-  )
-}
-
 // Only calls that a function's author would know about suggest rules, though all of them count when
 // a rule is weighed. Otherwise each user of a fixture would seem to have habits about its insides,
 // and in a recursive parser, where every function reaches every call, everything would go together.
@@ -128,13 +112,14 @@ fn is_knowing(call: Call, api: Set<Method>) -> Bool {
 
 fn is_visible(call: Call, api: Set<Method>) -> Bool { call.within is none or api.has(call.method) }
 
-fn Usage.of(survey: Survey, places: [PlaceId], api: Set<Method>, unmined: Set<Method>) -> Usage {
+fn Usage.of(survey: Survey, places: Members, api: Set<Method>) -> Usage {
   var usage = Usage {}
-  for id in places {
+  for id, member in places.places {
     place = survey.places[id]
     for call in place.calls {
-      if unmined.has(call.method) { continue }
+      if not member.answers_for(call.method) { continue }
       if not place.is_remote(call) { usage.callers.get_or_insert(call.method, Set()).add(id) }
+      if not member.is_telling { continue }
       if call.within is some(outer) { usage.nested.add((outer, call.method)) }
       if place.is_near() and is_knowing(call, api) {
         usage.knowing_callers.get_or_insert(call.method, Set()).add(id)

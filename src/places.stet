@@ -1,6 +1,7 @@
 // Works out all the calls that each function makes on each object, including through its helpers.
 import graph
 import ./go_source { Binding, Codebase, Function, HelperCall, Object, Paths, Range, Step, Timing }
+import ./kinds { Kinds }
 import ./rules { Call, Method, PlaceId }
 
 // One function's use of one object.
@@ -8,6 +9,9 @@ pub data Place {
   function: Size,
   object: Object,
   calls: List<Call>,
+
+  // Its types besides the one that its first call sees, and whether any call sees it as each.
+  other_types: Map<Text, Bool> = Map(),
 
   // The calls that it would make too, if it ran the function values that it throws away.
   skipped: List<Call> = [],
@@ -23,6 +27,22 @@ pub data Place {
 
   // The function's paths, if they were asked for and it doesn't run straight through.
   paths: Frozen<Paths>? = none,
+}
+
+pub fn Place.types(self) -> Map<Text, Bool> {
+  var all = Map.of_pairs([(copy @object.type_name, true)])
+  for type_name, is_seen in @other_types { all[type_name] = is_seen }
+  all
+}
+
+pub fn Place.has_type(self, is_wanted: fn(Str) -> Bool) -> Bool {
+  is_wanted(@object.type_name) or @other_types.any((type_name, _) => is_wanted(type_name))
+}
+
+fn Place.add_type(edit self, type_name: Str, is_seen: Bool) {
+  if type_name == @object.type_name { return }
+  edit was_seen = @other_types.get_or_insert(type_name, false)
+  if is_seen { was_seen = true }
 }
 
 pub fn Place.timing_of(self, call: Call) -> Timing {
@@ -64,6 +84,7 @@ pub fn find(codebase: Codebase) -> List<Place> {
   components = call_graph.strongly_connected_components()
   var finder = Finder {
     codebase,
+    kinds: Kinds(codebase),
     path_endings: path_endings(codebase),
     is_recursive: List.filled_by(
       codebase.functions.size,
@@ -73,7 +94,7 @@ pub fn find(codebase: Codebase) -> List<Place> {
   }
 
   // Helpers come before their callers. Functions that call each other are gone over until none of
-  // them gains a method.
+  // them gains a method or a type.
   for functions in components.to_lists() {
     loop {
       var has_grown = false
@@ -97,6 +118,7 @@ fn key_of(object: Object) -> ObjectKey {
 
 type Finder {
   codebase: read Codebase,
+  kinds: Kinds,
   path_endings: Set<Text>,
   is_recursive: List<Bool>,
   by_function: List<Map<ObjectKey, PlaceId>>,
@@ -104,7 +126,7 @@ type Finder {
   outlines: List<List<Call>> = [],  // the summary of each place
 }
 
-// Returns whether any of the function's places has gained a method.
+// Returns whether any of the function's places has gained a method or a type.
 fn Finder.update(edit self, function: Size) -> Bool {
   var has_grown = false
   steps = @codebase.functions[function].steps
@@ -112,11 +134,13 @@ fn Finder.update(edit self, function: Size) -> Bool {
   helper_parts = timings.map(_ => Frozen.of(steps.map(step => step.helper?.parts)))
   paths = branching_paths(@codebase.functions[function])
   for (key, found) in take @places_in(function).into_list() {
-    place = Place { ..found, timings, helper_parts, paths }
+    var place = Place { ..found, timings, helper_parts, paths }
+    for type_name in @kinds.guises_of(place.object) { place.add_type(type_name, false) }
     summary = place.summary(place.calls)
     id = @by_function[function].get(key) else @places.size
     if id < @places.size {
       if place.method_count(summary) > place.method_count(@outlines[id]) { has_grown = true }
+      if place.other_types.size > @places[id].other_types.size { has_grown = true }
       @outlines[id] = summary
       @places[id] = place
     } else {
@@ -160,7 +184,8 @@ fn Finder.places_in(self, function: Size) -> Map<ObjectKey, Place> {
 
     helper = step.helper else continue
     for _, id in @by_function[helper.function] {
-      for object, methods in @seen_by_caller(helper, @places[id].object) {
+      views = @seen_by_caller(helper, @places[id].object)
+      for object, methods in views.methods {
         var calls = @calls_through(id, helper.parts, steps, at, object)
         if not methods.has(none) { calls.retain(call => methods.has(call.method)) }
         if calls.is_empty() { continue }
@@ -168,9 +193,24 @@ fn Finder.places_in(self, function: Size) -> Map<ObjectKey, Place> {
         is_passed =
           helper.bindings.any(binding => binding.outer == object and not binding.is_implied)
         distance = if is_passed { 0 } else { @places[id].distance + 1 }
-        merge(edit found, Place { function, object, calls, distance }, step.is_skipped)
+        other_types = @types_through(@places[id], object, views.is_bound)
+        merge(edit found, Place { function, object, calls, other_types, distance }, step.is_skipped)
       }
     }
+  }
+
+  found
+}
+
+// Returns the types that a caller's object has because its helper's does. One that's bound keeps
+// the caller's type, but if that's an interface, the helper may know more of it.
+fn Finder.types_through(self, helper: Place, object: Object, is_bound: Bool) -> Map<Text, Bool> {
+  if not is_bound { return helper.other_types }
+
+  var found = Map<Text, Bool>()
+  if not @kinds.is_only_interface(object) { return found }
+  for type_name, _ in helper.types() {
+    if @kinds.narrows(type_name, object.type_name) { found[type_name] = false }
   }
 
   found
@@ -212,20 +252,27 @@ fn merge(edit found: Map<ObjectKey, Place>, take later: Place, is_skipped: Bool)
     place.calls.extend(later.calls)
     place.skipped.extend(later.skipped)
     place.distance = min(place.distance, later.distance)
+    place.add_type(later.object.type_name, true)
+    for type_name, is_seen in later.other_types { place.add_type(type_name, is_seen) }
   } else {
     found[key] = later
   }
 }
 
-// Objects, each with the methods whose calls go to it, where none stands for every method.
-type Views = Map<Object, List<Method?>>
+data Views {
+  // Objects, each with the methods whose calls go to it, where none stands for every method.
+  methods: Map<Object, List<Method?>> = Map(),
+
+  // The helper's object has a binding of its own, and isn't just inside one that does.
+  is_bound: Bool = false,
+}
 
 // Returns the caller's objects that one of the helper's objects stands for. A variadic parameter
 // stands for several.
 fn Finder.seen_by_caller(self, helper: HelperCall, object: Object) -> Views {
   is_own = @codebase.variables[object.variable].function == helper.function
   if not is_own and helper.captured.all(binding => binding.inner.variable != object.variable) {
-    return Map.of_pairs([(object, [none])])
+    return Views { methods: Map.of_pairs([(object, [none])]) }
   }
 
   // A binding for a field wins over one for the struct that holds it.
@@ -234,17 +281,17 @@ fn Finder.seen_by_caller(self, helper: HelperCall, object: Object) -> Views {
     binding => binding.inner.variable == object.variable
       and leads_through(object.path, binding.inner.path)
   )
-  longest = matching.map(binding => binding.inner.path.size).max() else return Views()
+  longest = matching.map(binding => binding.inner.path.size).max() else return Views {}
   rest = object.path[longest..]
-  if not @is_passed_up(rest, helper.function) { return Views() }
+  if not @is_passed_up(rest, helper.function) { return Views {} }
 
-  var seen = Views()
+  var seen = Views { is_bound: rest.is_empty() }
   for binding in matching {
     if binding.inner.path.size < longest { continue }
 
     type_name = if rest.is_empty() { binding.outer.type_name } else { object.type_name }
     outer = Object { variable: binding.outer.variable, path: binding.outer.path + rest, type_name }
-    seen.get_or_insert(outer, []).push(binding.method)
+    seen.methods.get_or_insert(outer, []).push(binding.method)
   }
 
   seen

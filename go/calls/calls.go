@@ -16,6 +16,8 @@ type Codebase struct {
 	Variables   []Variable
 	Methods     []string
 	TestMethods []TypedMethod
+	Types       []Type
+	Guises      []Object
 }
 
 type Function struct {
@@ -141,6 +143,7 @@ type collector struct {
 	isHandedOn      map[ast.Expr]bool // It's returned, or put in a literal.
 	isDeclaredZero  map[*types.Var]bool
 	typeSwitches    map[*types.Var][]*ast.TypeSwitchStmt
+	assertions      []*ast.TypeAssertExpr
 	lists           []*list
 	flow            *flow
 
@@ -171,7 +174,11 @@ type collector struct {
 	// The function values that the walks find in each variable.
 	everHeld map[*types.Var][]function
 
+	typesByName map[string][]types.Type
+	isGuise     map[Object]bool
+
 	// Answers that have been worked out already.
+	methodSets map[types.Type][]*types.Selection
 	named      map[*types.Var]*Object
 	results    map[result]*Object
 	handedBack map[value]*Object
@@ -187,6 +194,7 @@ func Collect(program *load.Program, withPaths bool) Codebase {
 	draft.splitVariables()
 	draft.rewriteLoops()
 	c := surveyed(program)
+	c.findTypes()
 	c.keepResults()
 	c.joinResults()
 	c.joinLists()
@@ -208,9 +216,12 @@ func Collect(program *load.Program, withPaths bool) Codebase {
 			function.Paths = c.pathsOf(b)
 		}
 		c.Functions = append(c.Functions, function)
+		c.noteDeclaredTypes(function.Steps)
 		c.reportLimits(b, file)
 	}
+	c.noteAssertedTypes()
 	c.TestMethods = c.testMethods()
+	c.Types = c.exportedTypes()
 	return c.Codebase
 }
 
@@ -240,6 +251,9 @@ func surveyed(program *load.Program) *collector {
 		callIDs:         map[string]int{},
 		spareHolders:    map[*body]*types.Var{},
 		everHeld:        map[*types.Var][]function{},
+		typesByName:     map[string][]types.Type{},
+		isGuise:         map[Object]bool{},
+		methodSets:      map[types.Type][]*types.Selection{},
 		named:           map[*types.Var]*Object{},
 		results:         map[result]*Object{},
 		handedBack:      map[value]*Object{},

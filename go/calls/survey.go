@@ -48,6 +48,8 @@ func (c *collector) survey(root ast.Node, owner *body) {
 			}
 		case *ast.TypeSwitchStmt:
 			c.noteTypeSwitch(node)
+		case *ast.TypeAssertExpr:
+			c.noteAssertion(node)
 		case *ast.CaseClause: // Each clause of a type switch has its own variable.
 			if v, ok := c.Info.Implicits[node].(*types.Var); ok {
 				c.owners[v] = owner
