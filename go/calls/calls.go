@@ -144,6 +144,7 @@ type collector struct {
 	isDeclaredZero  map[*types.Var]bool
 	typeSwitches    map[*types.Var][]*ast.TypeSwitchStmt
 	assertions      []*ast.TypeAssertExpr
+	genericIndexes  []string
 	lists           []*list
 	flow            *flow
 
@@ -178,6 +179,7 @@ type collector struct {
 	isGuise     map[Object]bool
 
 	// Answers that have been worked out already.
+	slots      map[Object][]string
 	methodSets map[types.Type][]*types.Selection
 	named      map[*types.Var]*Object
 	results    map[result]*Object
@@ -253,6 +255,7 @@ func surveyed(program *load.Program) *collector {
 		everHeld:        map[*types.Var][]function{},
 		typesByName:     map[string][]types.Type{},
 		isGuise:         map[Object]bool{},
+		slots:           map[Object][]string{},
 		methodSets:      map[types.Type][]*types.Selection{},
 		named:           map[*types.Var]*Object{},
 		results:         map[result]*Object{},

@@ -43,6 +43,7 @@ func (c *collector) bind(f *frame, t target, call *ast.CallExpr, args, receiver 
 		}
 		for _, b := range same {
 			f.bindings = append(f.bindings, c.bindingsAt(in, b)...)
+			f.bindings = append(f.bindings, c.bindSlots(b, in)...)
 		}
 		parts := c.bindParts(same, in)
 		if in.phase != inOrder && is[*types.Struct](v.Type()) { // A deferred call copies its own fields at once.

@@ -50,6 +50,8 @@ func (c *collector) survey(root ast.Node, owner *body) {
 			c.noteTypeSwitch(node)
 		case *ast.TypeAssertExpr:
 			c.noteAssertion(node)
+		case *ast.IndexExpr:
+			c.noteIndex(node)
 		case *ast.CaseClause: // Each clause of a type switch has its own variable.
 			if v, ok := c.Info.Implicits[node].(*types.Var); ok {
 				c.owners[v] = owner
