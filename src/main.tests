@@ -2090,3 +2090,65 @@ test "a type that no call goes through gets no habits, and one that doesn't fit 
   expect run_on_rig("", checks, "(x any) \{ f := x.(*Fixture); {whole_check} }")
     == CommandResult { stdout: "0 exceptions to 8 habits in 17 functions\n" }
 }
+
+test "a helper that takes an interface or a type parameter is judged on its paths" with scenarios {
+  checks = """
+    func leak(f Rig) \{
+      f.PowerOn()
+      f.Settle()
+      f.Measure()
+      if bad \{
+        return
+      }
+      f.PowerOff()
+    }
+    func hurry[T Rig](f T) \{
+      f.PowerOn()
+      defer f.PowerOff()
+      if !bad \{
+        f.Settle()
+      }
+      f.Measure()
+    }
+    func Leaks(f *Fixture) \{ leak(f) }
+    func Hurries(f *Fixture) \{ hurry(f) }
+    """
+  stdout = """
+    a.go:22: leak: missing f.PowerOff after Measure
+      on some paths, ending at a.go:24
+      {custom("Fixture", 10, 1)}
+    a.go:34: hurry: missing f.Settle between PowerOn and Measure
+      on some paths, ending at a.go:35
+      {custom("Fixture", 10, 1)}
+    2 exceptions to 8 habits in 18 functions
+
+    """
+  expect run_on_rig("--paths --min-confidence 0.8", checks)
+    == CommandResult { exit_code: 1, stdout }
+}
+
+test "such a helper is blamed once, unless its interface lacks one of the rule's methods"
+    with scenarios {
+  checks = """
+    func leak(f Rig) \{ f.PowerOn(); f.Settle(); f.Measure() }
+    func One(f *Fixture) \{ leak(f) }
+    func Two(f *Fixture) \{ leak(f) }
+    func Three(f *Fixture) \{ leak(f) }
+    func twice(f Rig) \{ {whole_check}; f.PowerOn(); f.Measure(); f.Settle(); f.Measure() }
+    func Twice(f *Fixture) \{ twice(f) }
+    type Meter interface\{ Measure() }
+    func read(m Meter) \{ m.Measure() }
+    func Reads(f *Fixture) \{ f.PowerOn(); f.Settle(); read(f) }
+    """
+  stdout = """
+    a.go:19: leak: missing f.PowerOff after Measure
+      {custom("Fixture", 10, 2)}
+    a.go:23: twice: missing f.Settle between PowerOn and Measure
+      {custom("Fixture", 11, 1)}
+    a.go:27: Reads: missing f.PowerOff after Measure (through read)
+      {custom("Fixture", 10, 2)}
+    3 exceptions to 8 habits in 22 functions
+
+    """
+  expect run_on_rig("--min-confidence 0.8", checks) == CommandResult { exit_code: 1, stdout }
+}
