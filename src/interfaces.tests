@@ -102,3 +102,95 @@ test "what's in a list or a struct keeps its caller's type in a generic helper" 
     }
   }
 }
+
+// How a function takes its fixture, and how a caller passes x for that.
+table Taking | header: Str             | argument: Str {
+  pointer    | "(x *Fixture)"          | "any(x).(*Fixture)"
+  rig        | "(x Rig)"               | "x"
+  generic    | "[T Rig](x T)"          | "x"
+  spelled    | "(x interface\{ Rig })" | "x"
+}
+
+type Ahead = Int where 1 <= it <= 3
+
+// A helper is one of the next few functions.
+type Act = call(Letter) | deferred(Letter) | maybe(Letter) | leaves | helper(Ahead)
+type Program = [(Taking, [Act; 5]); 4]
+
+// A function that nothing calls takes a *Fixture, so that every other is passed one.
+fn source_of(program: Program, is_plain: Bool) -> Text {
+  var source = "", is_called = List.filled(program.size + 3, false)
+  takings = program.map(((taking, _)) => if is_plain { Taking.pointer } else { taking })
+  for n, (_, acts) in program {
+    var body = ""
+    for act in acts {
+      match act {
+        :call(letter) => body.add("x.{letter.name}(); ")
+        :deferred(letter) => body.add("defer x.{letter.name}(); ")
+        :maybe(letter) => body.add("if bad \{ x.{letter.name}() }; ")
+        :leaves => body.add("if bad \{ return }; ")
+        :helper(ahead) => if takings.get(n + ahead) is some(taking) {
+          is_called[n + ahead] = true
+          body.add("F{n + ahead}({taking.argument}); ")
+        }
+      }
+    }
+
+    taking = if is_called[n] { takings[n] } else { :pointer }
+    source.add("func F{n}{taking.header} \{ {body}}\n")
+  }
+
+  source
+}
+
+test "a helper is blamed, excused and counted the same whichever way it takes its fixture" (
+  program: Program,
+) {
+  expect mined([source_of(program, is_plain: false)]) == mined([source_of(program, is_plain: true)])
+}
+
+// The helpers that take an interface are also run on another type, amid all that they could
+// lack.
+test "what's done to another type excuses no helper for what it does to a fixture" (
+  program: Program,
+) {
+  source = source_of(program, is_plain: false)
+  all = "x.p(); x.s(); x.m(); x.o()"
+  var others = "type Other struct\{}\n"
+  for letter in Letter.all { others.add("func (Other) {letter.name}() \{}\n") }
+  for n in 0..program.size {
+    if not source.contains("func F{n}(x *Fixture)") {
+      others.add("func Mends{n}(x Other) \{ {all}; F{n}(x); {all} }\n")
+    }
+  }
+
+  expect mined([source, others]) == mined([source_of(program, is_plain: true)])
+}
+
+// Where a check gets a fixture that it has no variable of that type for, and gives it to H.
+table Origin | code: Str {
+  literal    | `H(&Fixture{})`
+  outside    | `H(maker.New())`
+  variable   | `var r T = &Fixture{}; H(r)`
+  assigned   | `var r T = fresh(); H(r)`
+  result     | `H(open())`
+  field      | `s := Rack{&Fixture{}}; H(s.rig)`
+  set        | `s := new(Rack); s.rig = new(Fixture); s.run()`
+  built      | `rack().run()`
+  struct     | `Rack{&Fixture{}}.run()`
+  variadic   | `all(&Fixture{})`
+  wrapped    | `with(&Fixture{}, H)`
+}
+
+test "that's so however the fixture gets into the interface" (origin: Origin, word: [Letter?; 4]) {
+  calls = word.filter_map(letter => letter).map(letter => "x.{letter.name}()")
+  source = """
+    func H(x T) \{ {calls.join("; ")} }
+    func Check(maker interface\{ New() *Fixture }) \{ {origin.code} }
+    func fresh() *Fixture \{ return new(Fixture) }; func open() T \{ return new(Fixture) }
+    type Rack struct\{ rig T }; func (s Rack) run() \{ H(s.rig) }
+    func rack() *Rack \{ f := new(Fixture); return &Rack\{f} }
+    func all(rigs ...T) \{ for _, r := range rigs \{ H(r) } }; func with(r T, work func(T)) \{ work(r) }
+    """
+  expect mined([source, "type T = Rig"]) == mined([source, "type T = *Fixture"])
+}
