@@ -122,6 +122,10 @@ Objects and calls:
 
 Who is counted:
 - A call is counted in its own function, and not again in that function's callers.
+- A helper that takes an interface or a type parameter is also judged as each type that's passed to it, at any depth, and
+  suggests rules and closers for that type. Its callers are judged instead for a rule that names a method that the interface
+  lacks, counting any that the helper asserts it to, or one that the helper calls and that goes to another object.
+- Under a type's habits, only a caller whose object has that type excuses a helper. Under an interface's own, any caller does.
 - If some caller supplies what a helper lacks, the helper is excused and its callers are judged
   instead. Another helper that follows the rule by itself excuses nobody, unless the two are under
   way at once, as a wrapper and its work are, and as a helper is until its cleanups have run.

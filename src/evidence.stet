@@ -8,6 +8,7 @@ import graph
 import ./aside { Blame, CallsByPlace }
 import ./go_source { Range }
 import ./habits { Thresholds }
+import ./members { Members }
 import ./paths { sites_along }
 import ./places { Place }
 import ./rules { Call, Method, PlaceId, Rule }
@@ -226,8 +227,11 @@ fn demands_of(rule: Rule, place: Place, calls: [Call]) -> List<Demand> {
   rule.occasions(calls).map(occasion => {
     (at, call) = (occasion.at, calls[occasion.at])
     answer = occasion.answer.map(found => calls[found])
-    :between(first, _) = rule.trigger
-      else return Demand { at, call, answer, source: call.helper, is_open: true }
+
+    // A helper doesn't face this demand if it calls one of the rule's methods on another object.
+    is_split = place.lost_by(call).any(method => rule.methods().has(method))
+    source = if is_split { none } else { call.helper }
+    :between(first, _) = rule.trigger else return Demand { at, call, answer, source, is_open: true }
 
     if place.timings is none {
       return Demand { at, call, answer, source: none, is_open: false }
@@ -241,7 +245,7 @@ fn demands_of(rule: Rule, place: Place, calls: [Call]) -> List<Demand> {
       at,
       call,
       answer,
-      source: if is_one_run { call.helper } else { none },
+      source: if is_one_run { source } else { none },
       is_open: start.part != end.part,
     }
   })
@@ -274,6 +278,7 @@ pub fn Survey.weigh(
   candidates: [PlaceId],
   thresholds: Thresholds = Thresholds { support: 1, confidence: 0 },
   forgiveness: Forgiveness? = none,
+  members: Members = Members {},
 ) -> Evidence {
   claim result.warns_of_blamed_helpers(@places) and result.warns_only_of_blamed()
 
@@ -283,7 +288,7 @@ pub fn Survey.weigh(
     @note_demands(edit demands, id, rule, forgiveness, @calls_of(id, methods))
   }
 
-  fragments = @fragments(rule, demands)
+  fragments = @fragments(rule, demands, members)
   verdicts = @verdicts_on(demands.keys(), demands, fragments)
   breaking = verdicts.filter((_, verdict) => not verdict.follows)
   if breaking.is_empty() { return Evidence { verdicts } }
@@ -487,11 +492,13 @@ fn judge(demands: [Demand]) -> Verdict? {
   Verdict { follows: telling.answer is not none, call: telling.answer else telling.call }
 }
 
-fn Survey.fragments(self, rule: Rule, demands: Demands) -> Set<PlaceId> {
+fn Survey.fragments(self, rule: Rule, demands: Demands, members: Members) -> Set<PlaceId> {
   broken = broken_in(demands)
   var callers = Set<PlaceId>()
   for place in broken {
-    callers.extend(@callers[place].filter(caller => not @is_remote[caller]))
+    callers.extend(
+      @callers[place].filter(caller => not @is_remote[caller] and members.may_excuse(caller, place))
+    )
   }
 
   callers.retain(
@@ -499,8 +506,11 @@ fn Survey.fragments(self, rule: Rule, demands: Demands) -> Set<PlaceId> {
   )
 
   methods = rule.methods()
-  completed = callers.keys()
-    .flat_map(caller => @completed_by(caller, @calls_of(caller, methods), rule, demands, broken))
+  completed = callers.keys().flat_map(caller => {
+    @completed_by(caller, @calls_of(caller, methods), rule, demands, broken)
+      .filter(helper => members.may_excuse(caller, helper))
+  })
+
   fragments_from(completed, demands, broken)
 }
 

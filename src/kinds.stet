@@ -21,7 +21,19 @@ pub fn Kinds.guises_of(self, object: Object) -> List<Text> {
   all.filter(guise => guise.path == object.path).map(guise => copy guise.type_name)
 }
 
-fn Kinds.is_interface(self, name: Str) -> Bool { @by_name.get(name)?.is_interface == true }
+pub fn Kinds.is_interface(self, name: Str) -> Bool { @by_name.get(name)?.is_interface == true }
+
+pub fn Kinds.methods_of(self, name: Str) -> Set<Method> {
+  kind = @by_name.get(name) else return Set()
+  kind.methods
+}
+
+// Returns all the methods of the interfaces among some types, or none if there's no interface.
+pub fn Kinds.interface_among(self, names: [Text]) -> Set<Method>? {
+  interfaces = names.filter(name => @is_interface(name))
+  if interfaces.is_empty() { return none }
+  Set.of(interfaces.flat_map(name => @by_name[name].methods.keys()))
+}
 
 // Whether the source leaves open which type the object really has.
 pub fn Kinds.is_only_interface(self, object: Object) -> Bool {

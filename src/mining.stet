@@ -27,7 +27,7 @@ pub fn mine(
     tried = parallel.map(usage.likely_rules(thresholds.support, max_calls), rule => {
       candidates = usage.places_calling(rule.trigger.methods())
         .filter(id => places.answers_for(id, rule.expected))
-      try_rule(survey, type_name, rule, candidates, thresholds, known_closers)
+      try_rule(survey, type_name, places, rule, candidates, thresholds, known_closers)
     })
 
     for outcome in take tried {
@@ -41,6 +41,7 @@ pub fn mine(
 fn try_rule(
   survey: Survey,
   type_name: Str,
+  places: Members,
   rule: Rule,
   candidates: [PlaceId],
   thresholds: Thresholds,
@@ -57,12 +58,12 @@ fn try_rule(
     none
   }
 
-  weighed = survey.weigh(rule, candidates, thresholds, forgiveness)
+  weighed = survey.weigh(rule, candidates, thresholds, forgiveness, places)
   strict = Habit.of(type_name, rule, weighed, thresholds)
   if strict is not none or forgiveness is none | some(:every_path) { return strict }
 
   // Many small leaks mustn't hide a whole one.
-  again = survey.weigh(rule, candidates, thresholds, :every_path)
+  again = survey.weigh(rule, candidates, thresholds, :every_path, places)
   Habit.of(type_name, rule, again, thresholds, is_on_some_path: true)
 }
 
@@ -95,6 +96,7 @@ fn api_of(survey: Survey, places: Members, codebase: Codebase) -> Set<Method> {
     is_inside =
       codebase.variables[place.object.variable].is_receiver and place.object.path.is_empty()
     for call in place.calls {
+      if member.interface is not none and not places.answers_for(id, call.method) { continue }
       if not is_inside and call.within is none { used.add(call.method) }
     }
   }
@@ -117,7 +119,7 @@ fn Usage.of(survey: Survey, places: Members, api: Set<Method>) -> Usage {
   for id, member in places.places {
     place = survey.places[id]
     for call in place.calls {
-      if not member.answers_for(call.method) { continue }
+      if not places.answers_for(id, call.method) { continue }
       if not place.is_remote(call) { usage.callers.get_or_insert(call.method, Set()).add(id) }
       if not member.is_telling { continue }
       if call.within is some(outer) { usage.nested.add((outer, call.method)) }

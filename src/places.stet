@@ -16,6 +16,10 @@ pub data Place {
   // The calls that it would make too, if it ran the function values that it throws away.
   skipped: List<Call> = [],
 
+  // For a step and its helper, the helper's methods whose calls go to another object. An interface
+  // may have them from several.
+  lost: Map<(Size, PlaceId), List<Method>> = Map(),
+
   // How many helpers down the object is first named. It's 0 if this function calls it or passes it.
   distance: Size = 0,
 
@@ -43,6 +47,11 @@ fn Place.add_type(edit self, type_name: Str, is_seen: Bool) {
   if type_name == @object.type_name { return }
   edit was_seen = @other_types.get_or_insert(type_name, false)
   if is_seen { was_seen = true }
+}
+
+pub fn Place.lost_by(self, call: Call) -> [Method] {
+  if @lost.is_empty() { return [] }
+  @lost.get((call.step, call.helper else return [])) else return []
 }
 
 pub fn Place.timing_of(self, call: Call) -> Timing {
@@ -187,14 +196,24 @@ fn Finder.places_in(self, function: Size) -> Map<ObjectKey, Place> {
       views = @seen_by_caller(helper, @places[id].object)
       for object, methods in views.methods {
         var calls = @calls_through(id, helper.parts, steps, at, object)
-        if not methods.has(none) { calls.retain(call => methods.has(call.method)) }
+        var lost = Map<(Size, PlaceId), List<Method>>()
+        if not methods.has(none) {
+          calls.retain(call => methods.has(call.method))
+          others = @outlines[id].map(call => call.method).filter(method => not methods.has(method))
+          if not others.is_empty() { lost[(at, id)] = others }
+        }
+
         if calls.is_empty() { continue }
 
         is_passed =
           helper.bindings.any(binding => binding.outer == object and not binding.is_implied)
         distance = if is_passed { 0 } else { @places[id].distance + 1 }
         other_types = @types_through(@places[id], object, views.is_bound)
-        merge(edit found, Place { function, object, calls, other_types, distance }, step.is_skipped)
+        merge(
+          edit found,
+          Place { function, object, calls, other_types, lost, distance },
+          step.is_skipped,
+        )
       }
     }
   }
@@ -252,6 +271,7 @@ fn merge(edit found: Map<ObjectKey, Place>, take later: Place, is_skipped: Bool)
     place.calls.extend(later.calls)
     place.skipped.extend(later.skipped)
     place.distance = min(place.distance, later.distance)
+    for run, methods in later.lost { place.lost[run] = methods }
     place.add_type(later.object.type_name, true)
     for type_name, is_seen in later.other_types { place.add_type(type_name, is_seen) }
   } else {
