@@ -38,6 +38,8 @@ Objects and calls:
 - An object is judged, with all its calls, by the habits of each type that it's declared as, asserted to or called as.
   If it's known only as an interface, it also has the types that a helper asserts it to or made it as, where those fit.
   It suggests rules and closers only for a type that one of its calls sees it as, so `any` gets no habits.
+- An interface that's given a value with no name, as in `var r Rig = &Fixture{}`, has that value's type too, wherever a struct's
+  fields would be followed. Such an argument gives a helper its type, but its caller isn't judged for it.
 - In a generic helper's list or struct, each object keeps the type that the caller has for it.
 - An object is a variable or a helper's result, or a field or an element of one. A variable that's
   assigned just once, from another object, is a second name for it, and so is a field of a struct

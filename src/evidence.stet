@@ -94,8 +94,8 @@ pub type Survey {
   positions: List<Map<Method, List<Size>>>,
   callers: List<List<PlaceId>>,
 
-  // A place that makes only remote calls. It excuses nobody.
-  is_remote: List<Bool>,
+  // A temporary, or a place that makes only remote calls. It isn't judged, so it excuses nobody.
+  is_aloof: List<Bool>,
 
   // Pairs of a caller and a function value that it only throws away.
   thrown_away: Set<(PlaceId, PlaceId)>,
@@ -116,8 +116,9 @@ pub fn Survey.new(take places: List<Place>) -> Survey {
     }
   }
 
-  is_remote = places.map(
-    place => not place.calls.is_empty() and place.calls.all(call => place.is_remote(call))
+  is_aloof = places.map(
+    place => place.is_temporary
+      or (not place.calls.is_empty() and place.calls.all(call => place.is_remote(call)))
   )
   var thrown_away = Set<(PlaceId, PlaceId)>()
   for id, place in places {
@@ -128,7 +129,7 @@ pub fn Survey.new(take places: List<Place>) -> Survey {
 
   var never_run = Set.of(thrown_away.map(((_, helper)) => helper))
   never_run.retain(helper => callers[helper].all(caller => thrown_away.has((caller, helper))))
-  Survey { places, positions, callers, is_remote, thrown_away, never_run }
+  Survey { places, positions, callers, is_aloof, thrown_away, never_run }
 }
 
 // Returns a place's calls of these methods, in order.
@@ -497,7 +498,7 @@ fn Survey.fragments(self, rule: Rule, demands: Demands, members: Members) -> Set
   var callers = Set<PlaceId>()
   for place in broken {
     callers.extend(
-      @callers[place].filter(caller => not @is_remote[caller] and members.may_excuse(caller, place))
+      @callers[place].filter(caller => not @is_aloof[caller] and members.may_excuse(caller, place))
     )
   }
 

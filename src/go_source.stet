@@ -9,6 +9,9 @@ pub data Variable {
   name: Text,
   function: Size?,  // the function that declares it, unless its package does
   is_receiver: Bool,
+
+  // It stands for an argument such as &Fixture{}, only to tell the helper's interface its type.
+  is_temporary: Bool,
 }
 
 // A variable, or something inside one, whose path is then like ".slots[0].fixture". If a

@@ -168,29 +168,39 @@ test "what's done to another type excuses no helper for what it does to a fixtur
 }
 
 // Where a check gets a fixture that it has no variable of that type for, and gives it to H.
-table Origin | code: Str {
-  literal    | `H(&Fixture{})`
-  outside    | `H(maker.New())`
-  variable   | `var r T = &Fixture{}; H(r)`
-  assigned   | `var r T = fresh(); H(r)`
-  result     | `H(open())`
-  field      | `s := Rack{&Fixture{}}; H(s.rig)`
-  set        | `s := new(Rack); s.rig = new(Fixture); s.run()`
-  built      | `rack().run()`
-  struct     | `Rack{&Fixture{}}.run()`
-  variadic   | `all(&Fixture{})`
-  wrapped    | `with(&Fixture{}, H)`
+table Origin | code: Str                                       | declaration: Str {
+  literal    | `H(&Fixture{})`                                 | ""
+  outside    | `H(maker.New())`                                | ""
+  variable   | `var r T = &Fixture{}; H(r)`                    | ""
+  called     | `var r T = &Fixture{}; r.p(); H(r)`             | ""
+  assigned   | `var r T = fresh(); H(r)`                       | `func fresh() *Fixture { return new(Fixture) }`
+  result     | `H(open())`                                     | `func open() T { return new(Fixture) }`
+  named      | `r := open(); H(r); r.o()`                      | `func open() (r T) { r = new(Fixture); return }`
+  field      | `s := Rack{&Fixture{}}; H(s.rig)`               | ""
+  set        | `s := new(Rack); s.rig = new(Fixture); s.run()` | `func (s *Rack) run() { H(s.rig) }`
+  attached   | `s := new(Rack); s.put(new(Fixture)); H(s.rig)` | `func (s *Rack) put(r T) { s.rig = r }`
+  built      | `H(rack().rig)`                                 | `func rack() *Rack { f := new(Fixture); return &Rack{f} }`
+  receiver   | `Rack{&Fixture{}}.run()`                        | `func (s Rack) run() { H(s.rig) }`
+  variadic   | `all(&Fixture{})`                               | `func all(rigs ...T) { for _, r := range rigs { H(r) } }`
+  listed     | `all([]*Fixture{{}})`                           | `func all[E T](rigs []E) { H(rigs[0]) }`
+  wrapped    | `with(&Fixture{}, H)`                           | `func with(r T, work func(T)) { r.p(); work(r) }`
+  made       | `with(H)`                                       | `func with(work func(T)) { work(&Fixture{}) }`
 }
 
-test "that's so however the fixture gets into the interface" (origin: Origin, word: [Letter?; 4]) {
+test "that's so however the fixture gets into the interface" (word: [Letter?; 4]) {
+  origin = each(Origin.all)
   calls = word.filter_map(letter => letter).map(letter => "x.{letter.name}()")
   source = """
-    func H(x T) \{ {calls.join("; ")} }
+    func H(x T) \{ {calls.join("; ")} }; type Rack struct\{ rig T }
     func Check(maker interface\{ New() *Fixture }) \{ {origin.code} }
-    func fresh() *Fixture \{ return new(Fixture) }; func open() T \{ return new(Fixture) }
-    type Rack struct\{ rig T }; func (s Rack) run() \{ H(s.rig) }
-    func rack() *Rack \{ f := new(Fixture); return &Rack\{f} }
-    func all(rigs ...T) \{ for _, r := range rigs \{ H(r) } }; func with(r T, work func(T)) \{ work(r) }
+    {origin.declaration}
     """
-  expect mined([source, "type T = Rig"]) == mined([source, "type T = *Fixture"])
+  plain = source.replace("[E T](rigs []E)", "(rigs []T)")
+  expect mined([source, "type T = Rig"]) == mined([plain, "type T = *Fixture"])
+}
+
+test "an argument that has no variable doesn't excuse its helper" {
+  rule = Rule { expected: letters.settle, trigger: :before(letters.measure) }
+  found = mined([`func H(x Rig) { x.m(); x.s(); x.m() }`, `func Check() { H(&Fixture{}) }`])
+  expect found[rule].breaking == ["H"]
 }

@@ -41,7 +41,7 @@ pub fn survey_of(words: [Text]) -> Survey {
 pub fn lettered_codebase() -> Codebase {
   Codebase {
     functions: [],
-    variables: [Variable { name: "f", function: none, is_receiver: false }],
+    variables: [Variable { name: "f", function: none, is_receiver: false, is_temporary: false }],
     methods: List.filled_by(128, code => "{Char(u8(code))}"),
     test_methods: [],
     types: [],

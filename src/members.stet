@@ -9,6 +9,9 @@ pub data Member {
   // Its calls suggest rules and closers. Otherwise it's only judged by those that others suggest.
   is_telling: Bool,
 
+  // It only gives its helpers their types, and isn't judged.
+  is_temporary: Bool = false,
+
   // If it's only passed the type, these are the methods of its own interfaces.
   interface: Frozen<Set<Method>>? = none,
 
@@ -26,7 +29,7 @@ pub data Members {
 // Whether a place may be judged by a rule that names a method.
 pub fn Members.answers_for(self, place: PlaceId, method: Method) -> Bool {
   member = @places.get(place) else return false
-  if member.left_out.has(method) { return false }
+  if member.is_temporary or member.left_out.has(method) { return false }
   interface = member.interface else return true
   interface.has(method) and @methods.has(method)
 }
@@ -62,7 +65,7 @@ pub fn by_type(all: [Place], codebase: Codebase) -> Map<Text, Members> {
         is_interface: kinds.is_interface(type_name),
       })
 
-      members.places[id] = Member { is_telling, left_out }
+      members.places[id] = Member { is_telling, is_temporary: place.is_temporary, left_out }
     }
   }
 

@@ -20,6 +20,9 @@ pub data Place {
   // may have them from several.
   lost: Map<(Size, PlaceId), List<Method>> = Map(),
 
+  // The object is an argument that has no variable.
+  is_temporary: Bool = false,
+
   // How many helpers down the object is first named. It's 0 if this function calls it or passes it.
   distance: Size = 0,
 
@@ -143,7 +146,8 @@ fn Finder.update(edit self, function: Size) -> Bool {
   helper_parts = timings.map(_ => Frozen.of(steps.map(step => step.helper?.parts)))
   paths = branching_paths(@codebase.functions[function])
   for (key, found) in take @places_in(function).into_list() {
-    var place = Place { ..found, timings, helper_parts, paths }
+    is_temporary = @codebase.variables[key.variable].is_temporary
+    var place = Place { ..found, is_temporary, timings, helper_parts, paths }
     for type_name in @kinds.guises_of(place.object) { place.add_type(type_name, false) }
     summary = place.summary(place.calls)
     id = @by_function[function].get(key) else @places.size

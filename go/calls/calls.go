@@ -33,9 +33,10 @@ type Nickname struct {
 }
 
 type Variable struct {
-	Name       string
-	Function   *int
-	IsReceiver bool
+	Name        string
+	Function    *int
+	IsReceiver  bool
+	IsTemporary bool
 }
 
 type Object struct {
@@ -178,6 +179,10 @@ type collector struct {
 	typesByName map[string][]types.Type
 	isGuise     map[Object]bool
 
+	// The parts that say which type an interface holds, and those types by the parts' variables.
+	markers     map[types.Type]*Object
+	markedTypes map[int]types.Type
+
 	// Answers that have been worked out already.
 	slots      map[Object][]string
 	methodSets map[types.Type][]*types.Selection
@@ -256,6 +261,8 @@ func surveyed(program *load.Program) *collector {
 		typesByName:     map[string][]types.Type{},
 		isGuise:         map[Object]bool{},
 		slots:           map[Object][]string{},
+		markers:         map[types.Type]*Object{},
+		markedTypes:     map[int]types.Type{},
 		methodSets:      map[types.Type][]*types.Selection{},
 		named:           map[*types.Var]*Object{},
 		results:         map[result]*Object{},

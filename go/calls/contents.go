@@ -91,8 +91,13 @@ func (c *collector) builtInto(variable int) map[string]*Object {
 		return parts
 	}
 	c.built[variable] = nil // A literal that's built from its own fields ends the search.
+	v := c.variables[variable]
+	return c.build(variable, c.partsBoxed(c.onlyValue(v), v.Type()))
+}
+
+func (c *collector) build(variable int, given []part) map[string]*Object {
 	parts := map[string]*Object{}
-	for _, p := range c.partsBuilt(c.onlyValue(c.variables[variable])) {
+	for _, p := range given {
 		if _, isGiven := parts[p.path]; !isGiven {
 			parts[p.path] = p.object
 			c.noteField(Object{Variable: variable, Path: p.path})

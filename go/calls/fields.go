@@ -212,7 +212,7 @@ func (r fieldReader) readAssignment(a assignment, now moment) {
 	}
 	r.give(g)
 	if !r.isJoined[a.target] && !isRepeated {
-		for _, p := range r.partsBuilt(a.value) {
+		for _, p := range r.partsBoxed(a.value, r.Info.TypeOf(a.target)) {
 			if p.object != nil {
 				r.give(gift{field: field{r.contentOf(given, now), p.path}, object: p.object, done: now})
 			}

@@ -36,7 +36,7 @@ type view struct {
 
 // bind pairs a helper's objects with its caller's.
 func (c *collector) bind(f *frame, t target, call *ast.CallExpr, args, receiver view) {
-	for _, same := range byVariable(c.arguments(t)) {
+	for _, same := range byVariable(c.bindInputs(c.withTemporaries(c.inputsOf(t), args.body, receiver.body))) {
 		in, v := args, c.variables[same[0].Inner.Variable]
 		if v == f.body.signature.Recv() {
 			in = receiver
@@ -100,18 +100,22 @@ func (c *collector) bindParts(bindings []Binding, in view) (all []Binding) {
 		}
 	}
 	for _, inner := range inners {
-		isBound := map[string]bool{}
+		isBound := map[string]bool{inner.Path: true}
 		for _, holder := range outers[inner] {
 			for _, p := range c.partsUnder([]part{{inner.Path, &holder}}, in.moment) {
+				path, isBox := strings.CutSuffix(p.path, markerPath) // An interface is bound in place of its marker.
 				for _, sibling := range outers[inner] {
-					if !isBound[p.path] {
-						object := c.follow(sibling, p.path[len(inner.Path):], in.moment)
+					if !isBound[path] {
+						object := c.follow(sibling, path[len(inner.Path):], in.moment)
+						if isBox && object.TypeName == "" {
+							object.TypeName = typeName(cmp.Or(c.declaredType(object), c.markedTypes[p.object.Variable]))
+						}
 						object.TypeName = cmp.Or(object.TypeName, p.object.TypeName)
-						b := Binding{Inner: Object{Variable: inner.Variable, Path: p.path}, Outer: object, IsImplied: in.body.implies(object)}
-						all = append(all, c.bindingsIn(in.scope, b)...)
+						b := Binding{Inner: Object{Variable: inner.Variable, Path: path}, Outer: object, IsImplied: isBox || in.body.implies(object)}
+						all = append(all, c.bindingsIn(in.scope, c.seen(b, in.moment))...)
 					}
 				}
-				isBound[p.path] = true
+				isBound[path] = true
 			}
 		}
 	}
@@ -204,7 +208,7 @@ func (c *collector) findCaptured(b *body) {
 func (c *collector) bindingsAt(in view, b Binding) (bindings []Binding) {
 	elements, isReplaced := c.throughList(b, in.moment)
 	if !isReplaced {
-		return c.bindingsIn(in.scope, b)
+		return c.bindingsIn(in.scope, c.seen(b, in.moment))
 	}
 	for _, element := range elements {
 		bindings = append(bindings, c.bindingsAt(in, element)...)
@@ -281,6 +285,11 @@ func (c *collector) translate(b Binding, f *frame) []Binding {
 		c.makeUpVariable(v, f)
 		return c.translate(b, f)
 	}
+	for _, next := range whole { // A wrapper's caller is judged for what the wrapper hands to its work.
+		if outer := &c.Variables[next.Outer.Variable]; outer.IsTemporary && !c.Variables[b.Outer.Variable].IsTemporary {
+			outer.Name, outer.IsTemporary = v.Name()+b.Outer.Path[:longest], false
+		}
+	}
 	return append(whole, fields...)
 }
 
@@ -289,6 +298,7 @@ func (c *collector) makeUpVariable(inner *types.Var, f *frame) {
 	outer := types.NewVar(inner.Pos(), inner.Pkg(), inner.Name(), inner.Type())
 	c.owners[outer] = f.caller
 	object := Object{Variable: c.variableID(outer), TypeName: typeName(outer.Type())}
+	c.Variables[object.Variable].IsTemporary = c.Variables[c.variableID(inner)].IsTemporary
 	f.madeUp = append(f.madeUp, object.Variable)
 	f.bindings = append(f.bindings, Binding{Inner: Object{Variable: c.variableID(inner)}, Outer: object})
 }

@@ -33,37 +33,44 @@ func (c *collector) bodyNamed(fun ast.Expr) *body {
 }
 
 // arguments pairs a helper's receiver and parameters with the objects that a call passes for them.
-func (c *collector) arguments(t target) []Binding {
-	var bindings []Binding
-	bind := func(v *types.Var, path string, outer *Object) {
-		if outer != nil {
-			inner := Object{Variable: c.variableID(v), Path: path}
-			bindings = append(bindings, Binding{Inner: inner, Outer: *outer})
-		}
-	}
+func (c *collector) arguments(t target) []Binding { return c.bindInputs(c.inputsOf(t)) }
+
+func (c *collector) inputsOf(t target) (inputs []input) {
 	signature := t.body.signature
-	bind(signature.Recv(), "", t.receiver)
-	for _, p := range t.receiverParts {
-		bind(signature.Recv(), p.path, p.object)
+	if receiver := signature.Recv(); t.receiver != nil || t.receiverParts != nil {
+		inputs = append(inputs, input{inner: Object{Variable: c.variableID(receiver)}, object: t.receiver, parts: t.receiverParts})
 	}
 	last := signature.Params().Len() - 1
 	for i, arg := range t.args {
 		if i > last && !signature.Variadic() {
 			break // The type checker has reported this call.
 		}
+		add := func(v *types.Var, path string) {
+			if object, parts := c.objectOf(arg), c.partsOfTemporary(arg, typeAt(v.Type(), path)); object != nil || parts != nil || isGeneric(v.Type()) {
+				inputs = append(inputs, input{Object{Variable: c.variableID(v), Path: path}, arg, object, parts})
+			}
+		}
 		parameter, path := signature.Params().At(min(i, last)), ""
 		if i >= last && signature.Variadic() && !t.isSpread {
 			path = "[]"
-			bind(parameter, "["+strconv.Itoa(i-last)+"]", c.objectOf(arg))
+			add(parameter, "["+strconv.Itoa(i-last)+"]")
 		}
 		for _, name := range c.namesFor(parameter, arg) {
-			if promoted := c.promotedBindings(name, c.unboxed(arg)); promoted != nil {
-				bindings = append(bindings, promoted...)
-			} else {
-				bind(name, path, c.objectOf(arg))
-			}
-			for _, p := range c.partsOfTemporary(arg) {
-				bind(name, path+p.path, p.object)
+			add(name, path)
+		}
+	}
+	return inputs
+}
+
+func (c *collector) bindInputs(inputs []input) (bindings []Binding) {
+	for _, in := range inputs {
+		parts := append([]part{{"", in.object}}, in.parts...)
+		if promoted := c.promotedBindings(c.variables[in.inner.Variable], c.unboxed(in.expr)); promoted != nil {
+			bindings, parts = append(bindings, promoted...), in.parts
+		}
+		for _, p := range parts {
+			if p.object != nil {
+				bindings = append(bindings, Binding{Inner: Object{Variable: in.inner.Variable, Path: in.inner.Path + p.path}, Outer: *p.object})
 			}
 		}
 	}

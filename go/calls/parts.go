@@ -48,18 +48,18 @@ func (c *collector) partsBuilt(v value) []part {
 	return c.parts[v]
 }
 
-// partsOfTemporary is like partsBuilt, but gives nothing for a struct that's an object.
-func (c *collector) partsOfTemporary(expr ast.Expr) []part {
+// partsOfTemporary is like partsBoxed, but gives nothing for a struct that's an object.
+func (c *collector) partsOfTemporary(expr ast.Expr, slot types.Type) []part {
 	if c.objectIn(value{expr: expr}, nil) != nil {
 		return nil
 	}
-	return c.partsBuilt(value{expr: expr})
+	return c.partsBoxed(value{expr: expr}, slot)
 }
 
 // partsInField lists the parts of what some field numbers lead to, in a struct that isn't an object.
 func (c *collector) partsInField(expr ast.Expr, indexes []int) (parts []part) {
 	path, _ := spellFields(c.Info.TypeOf(expr), indexes)
-	for _, p := range c.partsOfTemporary(expr) {
+	for _, p := range c.partsOfTemporary(expr, nil) {
 		if rest, ok := cutPath(p.path, path); ok && rest != "" {
 			parts = append(parts, part{rest, p.object})
 		}
@@ -86,9 +86,7 @@ func (c *collector) partsOfLiteral(literal *ast.CompositeLit) []part {
 		}
 		if name != "" && !c.Info.Types[element].IsNil() {
 			parts = append(parts, part{"." + name, c.objectIn(value{expr: element}, nil)})
-			for _, p := range c.partsOfTemporary(element) {
-				parts = append(parts, part{"." + name + p.path, p.object})
-			}
+			parts = append(parts, partsAt("."+name, c.partsOfTemporary(element, typeInside(t, "."+name)))...)
 		}
 	}
 	return parts
@@ -96,7 +94,7 @@ func (c *collector) partsOfLiteral(literal *ast.CompositeLit) []part {
 
 func (c *collector) partsOfResult(call *ast.CallExpr, index int) []part {
 	b := c.bodyOf(call.Fun)
-	if b == nil {
+	if b == nil || index >= b.signature.Results().Len() {
 		return nil
 	}
 	var parts []part // those that all its returns agree on
@@ -124,6 +122,8 @@ func (c *collector) partsReturned(call *ast.CallExpr, r result, returned value) 
 	homes := homesOf(all)
 	keeper := c.newResult(call, r.index)
 	isNamed := map[string]bool{}
+	whole := r.body.signature.Results().At(r.index).Type()
+	parts = c.markerFor(c.typeGiven(returned), whole)
 	for _, p := range all[1:] {
 		if slices.ContainsFunc(pathsTo(p.path), func(path string) bool { return isNamed[path] }) {
 			continue
@@ -135,6 +135,9 @@ func (c *collector) partsReturned(call *ast.CallExpr, r result, returned value) 
 			}
 		}
 		parts, isNamed[p.path] = append(parts, part{p.path, object}), object != nil
+		if object == nil && p.object != nil {
+			parts = append(parts, partsAt(p.path, c.markerFor(c.declaredType(*p.object), typeAt(whole, p.path)))...)
+		}
 	}
 
 	// A temporary that the helper is passed keeps its parts.
@@ -142,6 +145,14 @@ func (c *collector) partsReturned(call *ast.CallExpr, r result, returned value) 
 		if home, isInside := homes.pathOf(input.Inner); isInside && strings.HasPrefix(input.Inner.Path, ".") && !isNamed[home] {
 			parts = append(parts, part{home, &input.Outer})
 		}
+	}
+	return parts
+}
+
+// partsAt returns a part's own parts as those of its struct.
+func partsAt(path string, inner []part) (parts []part) {
+	for _, p := range inner {
+		parts = append(parts, part{path + p.path, p.object})
 	}
 	return parts
 }

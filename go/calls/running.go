@@ -218,7 +218,7 @@ func (r *runner) isLoop(f *frame) bool {
 	}
 	return !slices.ContainsFunc(f.bindings, func(b Binding) bool {
 		isSame := b.Inner.Variable == b.Outer.Variable && b.Inner.Path == b.Outer.Path
-		return !isSame && f.body.takesObject(r.variables[b.Inner.Variable])
+		return !isSame && !r.Variables[b.Outer.Variable].IsTemporary && f.body.takesObject(r.variables[b.Inner.Variable])
 	})
 }
 
