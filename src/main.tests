@@ -2152,3 +2152,25 @@ test "such a helper is blamed once, unless its interface lacks one of the rule's
     """
   expect run_on_rig("--min-confidence 0.8", checks) == CommandResult { exit_code: 1, stdout }
 }
+
+test "a fixture that a bench embeds gets the calls on an interface that holds the bench"
+    with scenarios {
+  checks = """
+    type Bench struct\{ *Fixture }
+    type Station struct\{ rig Rig }
+    func settle(all ...Rig) \{ for _, r := range all \{ r.Settle() } }
+    func open(f *Fixture) Rig \{ f.PowerOn(); return &Bench\{f} }
+    func Kept(f *Fixture) \{ b := &Bench\{f}; var r Rig = b; b.PowerOn(); defer b.PowerOff(); r.Settle(); b.Measure() }
+    func Passed(f *Fixture) \{ b := &Bench\{f}; b.PowerOn(); defer b.PowerOff(); settle(b); b.Measure() }
+    func Held(f *Fixture) \{ b := &Bench\{f}; s := Station\{b}; b.PowerOn(); defer b.PowerOff(); s.rig.Settle(); b.Measure() }
+    func Opened(f *Fixture) \{ r := open(f); defer r.PowerOff(); r.Settle(); r.Measure() }
+    func Leaks(f *Fixture) \{ var r Rig = &Bench\{f}; r.PowerOn(); r.Settle(); r.Measure() }
+    """
+  stdout = """
+    a.go:27: Leaks: missing f.PowerOff after Measure
+      {custom("Fixture", 13, 1)}
+    1 exception to 8 habits in 21 functions
+
+    """
+  expect run_on_rig("--min-support 8", checks) == CommandResult { exit_code: 1, stdout }
+}
