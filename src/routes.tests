@@ -390,3 +390,85 @@ test "a struct keeps its fixture inside any nest of others, however each is buil
     other_types,
   ]) == ["f: On Settle", "g: On Off"]
 }
+
+// A value that goes into an interface, and has its methods from the fixture X. With its type's own
+// Settle, that method isn't the fixture's.
+table Wrapping | code: Str           | settles: Bool {
+  bare         | `X`                 | true
+  pointer      | `&Bench{X}`         | true
+  value        | `Bench{Fixture: X}` | true
+  named        | `benchX`            | true
+  built        | `bench(X)`          | true
+  nested       | `&Rack{Bench{X}}`   | true
+  boxed        | `Shell{X}`          | true
+  boxed_twice  | `&Shell{&Bench{X}}` | true
+  own          | `&Quick{X}`         | false
+  own_named    | `quickX`            | false
+  own_inside   | `Shell{Quick{X}}`   | false
+}
+
+// How a check calls On and Settle on an interface that holds $A, and only On on one that holds $B.
+table Carrier | code: Str {
+  variable    | `var r, q Rig = $A, $B; r.On(); r.Settle(); q.On()`
+  converted   | `Rig($A).On(); Rig($A).Settle(); Rig($B).On()`
+  asserted    | `var x, y any = $A, $B; x.(Rig).On(); x.(Rig).Settle(); y.(Rig).On()`
+  value       | `var r, q Rig = $A, $B; wait := r.Settle; defer wait(); r.On(); q.On()`
+  captured    | `var r, q Rig = $A, $B; func() { r.On(); r.Settle(); q.On() }()`
+  field       | `s, t := Cell{$A}, &Cell{rig: $B}; s.rig.On(); s.wait(); t.rig.On()`
+  assigned    | `s, t := new(Cell), given; s.rig = $A; t.rig = $B; on(s.rig, t.rig); s.wait()`
+  attached    | `s, t := new(Cell), given; s.put($A); t.put($B); on(s.rig, t.rig); s.wait()`
+  receiver    | `on($A, $B); Cell{$A}.wait()`
+  constructed | `s := cell($A); on(s.rig, cell($B).rig); s.wait()`
+  result      | `r := open(f); r.On(); r.Settle(); other(g).On()`
+  handed_back | `r := same($A); r.On(); r.Settle(); same($B).On()`
+  generic     | `on($B, $A); waitFor($A)`
+  switched    | `on($A, $B); waitIf($A)`
+  variadic    | `on($A, $B); waitAll($A)`
+  first       | `on($A, $B); waitFirst($A, $B)`
+  cells       | `onCells(&Cell{$A}, &Cell{$B}); Cell{$A}.wait()`
+  listed      | `all := []Rig{$A, $B}; for _, r := range all { r.On() }; all[0].Settle()`
+  spread      | `all := []Rig{$A, $B}; on(all...); waitFirst(all...)`
+  work        | `on($A, $B); with($A, func(r Rig) { r.Settle() })`
+  returned    | `on($A, $B); defer waiter($A)()`
+}
+
+const carriers = """
+  type Rig interface\{ On() error; Settle() }; type Cell struct\{ rig Rig }
+  type Bench struct\{ *Fixture }; type Rack struct\{ Bench }; type Shell struct\{ Rig }
+  type Quick struct\{ *Fixture }; func (Quick) Settle() \{}
+  func bench(f *Fixture) *Bench \{ return &Bench\{f} }; func cell(r Rig) *Cell \{ return &Cell\{r} }
+  func (s Cell) wait() \{ s.rig.Settle() }; func (s *Cell) put(r Rig) \{ s.rig = r }
+  func same(r Rig) Rig \{ return r }; func waiter(r Rig) func() \{ return r.Settle }
+  func on(all ...Rig) \{ for _, r := range all \{ r.On() } }
+  func onCells(all ...*Cell) \{ for _, s := range all \{ s.rig.On() } }
+  func waitAll(all ...Rig) \{ for i := range all \{ all[i].Settle() } }
+  func waitFirst(all ...Rig) \{ all[0].Settle() }; func waitFor[T Rig](r T) \{ r.Settle() }
+  func waitIf(x any) \{ switch r := x.(type) \{ case Rig: r.Settle() } }
+  func with(r Rig, work func(Rig)) \{ work(r) }
+  """
+
+fn carried(route: Str, one: Wrapping, other: Wrapping) -> List<Text> {
+  (a, b) = (one.code.replace("X", "f"), other.code.replace("X", "g"))
+  code = route.replace("$A", a).replace("$B", b)
+  benches = "benchX, quickX := &Bench\{X}, &Quick\{X}; _, _ = benchX, quickX"
+  (for_f, for_g) = (benches.replace("X", "f"), benches.replace("X", "g"))
+  calls_in([
+    "func Check(f, g *Fixture, given *Cell) \{ {for_f}; {for_g}; {code} }",
+    "func open(f *Fixture) Rig \{ {for_f}; return {a} }",
+    "func other(g *Fixture) Rig \{ {for_g}; return {b} }",
+    carriers,
+  ]).filter(line => line.starts_with("f: ") or line.starts_with("g: "))
+}
+
+test "an interface's calls count for the fixture that provides them, wherever it's held" {
+  (carrier, one) = (each(Carrier.all), each(Wrapping.all))
+  other = each(Wrapping.bare, Wrapping.pointer, Wrapping.own)
+  expect carried(carrier.code, one, other)
+    == [if one.settles { "f: On Settle" } else { "f: On" }, "g: On"]
+}
+
+test "so they do where all of a list's interfaces are called at once" {
+  (one, other) = (each(Wrapping.all), each(Wrapping.all))
+  found = carried(`on($A, $B); waitAll($A, $B)`, one, other)
+  expect found.map(line => line.ends_with(" Settle")) == [one.settles, other.settles]
+}
