@@ -40,6 +40,9 @@ Objects and calls:
   It suggests rules and closers only for a type that one of its calls sees it as, so `any` gets no habits.
 - An interface that's given a value with no name, as in `var r Rig = &Fixture{}`, has that value's type too, wherever a struct's
   fields would be followed. Such an argument gives a helper its type, but its caller isn't judged for it.
+- Where an interface is known to hold a struct, a call of a method that the struct has from an embedded field is made on that
+  field's object. If one such object provides all of the interface's methods, it's judged by the interface's habits in its
+  place. Otherwise the interface keeps all its calls as well.
 - In a generic helper's list or struct, each object keeps the type that the caller has for it.
 - An object is a variable or a helper's result, or a field or an element of one. A variable that's
   assigned just once, from another object, is a second name for it, and so is a field of a struct

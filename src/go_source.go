@@ -67,7 +67,7 @@ func convertStep(step calls.Step) Step {
 }
 
 func convertBinding(b calls.Binding) Binding {
-	return Binding{Inner: Object(b.Inner), Outer: Object(b.Outer), Method: b.Method, IsImplied: b.IsImplied}
+	return Binding{Inner: Object(b.Inner), Outer: Object(b.Outer), Methods: Methods(b.Methods), IsImplied: b.IsImplied}
 }
 
 func convertAll[From, To any](items []From, convert func(From) To) []To {

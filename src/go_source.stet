@@ -24,12 +24,18 @@ pub data Nickname { object: Object, name: Text }
 
 pub data MethodCall { object: Object, method: Size }
 
-// What a helper knows as `inner` is what its caller knows as `outer`. That may hold for just one
-// method, since an interface's methods may come from different embedded objects.
+// Some methods: only those that are listed, or else all but those.
+pub data Methods { listed: List<Size> = [], is_only: Bool = false }
+
+pub fn Methods.has(self, method: Size) -> Bool { @listed.has(method) == @is_only }
+
+// What a helper knows as `inner` is what its caller knows as `outer`, for the calls of some
+// methods. An interface may have the others from embedded objects. Each of those has a binding for
+// only its own methods, which says nothing of the fields inside `inner`.
 pub data Binding {
   inner: Object,
   outer: Object,
-  method: Size?,
+  methods: Methods,
   is_implied: Bool,  // The caller gets the object deep inside another, and doesn't name it by that.
 }
 

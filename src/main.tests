@@ -2174,3 +2174,38 @@ test "a fixture that a bench embeds gets the calls on an interface that holds th
     """
   expect run_on_rig("--min-support 8", checks) == CommandResult { exit_code: 1, stdout }
 }
+
+const quick = `type Quick struct{ *Fixture }; func (Quick) PowerOff() {}`
+
+test "a bench's own method doesn't power its fixture off, even in a helper that's right for others"
+    with scenarios {
+  checks = """
+    {quick}; func run(f Rig) \{ {whole_check} }
+    func Plain(f *Fixture) \{ run(f) }
+    func Leaks(f *Fixture) \{ run(Quick\{f}) }
+    """
+  stdout = """
+    a.go:21: Leaks: missing f.PowerOff after Measure (through run)
+      {custom("Fixture", 10, 1)}
+    1 exception to 8 habits in 18 functions
+
+    """
+  expect run_on_rig("", checks) == CommandResult { exit_code: 1, stdout }
+}
+
+test "an interface's habits still judge one that holds a bench" with scenarios {
+  (literal, name) = each(("&Bench", "f"), ("Quick", "r"))
+  checks = """
+    {quick}; type Bench struct\{ *Fixture }
+    func Whole(f *Fixture) \{ var r Rig = {literal}\{f}; r.PowerOn(); r.Settle(); r.Measure(); r.PowerOff() }
+    func Leaks(f *Fixture) \{ var r Rig = {literal}\{f}; r.PowerOn(); r.Settle(); r.Measure() }
+    """
+  stdout = """
+    a.go:21: Leaks: missing {name}.PowerOff after Measure
+      {custom("Rig", 10, 1)}
+    1 exception to 8 habits in 17 functions
+
+    """
+  expect run_on_rig("", checks, "(f Rig) \{ {whole_check} }")
+    == CommandResult { exit_code: 1, stdout }
+}

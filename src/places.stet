@@ -1,6 +1,8 @@
 // Works out all the calls that each function makes on each object, including through its helpers.
 import graph
-import ./go_source { Binding, Codebase, Function, HelperCall, Object, Paths, Range, Step, Timing }
+import ./go_source {
+  Binding, Codebase, Function, HelperCall, Methods, Object, Paths, Range, Step, Timing,
+}
 import ./kinds { Kinds }
 import ./rules { Call, Method, PlaceId }
 
@@ -201,10 +203,15 @@ fn Finder.places_in(self, function: Size) -> Map<ObjectKey, Place> {
       for object, methods in views.methods {
         var calls = @calls_through(id, helper.parts, steps, at, object)
         var lost = Map<(Size, PlaceId), List<Method>>()
-        if not methods.has(none) {
-          calls.retain(call => methods.has(call.method))
-          others = @outlines[id].map(call => call.method).filter(method => not methods.has(method))
-          if not others.is_empty() { lost[(at, id)] = others }
+        others = @outlines[id].filter_map(call => if methods.any(one => one.has(call.method)) {
+          none
+        } else {
+          some(call.method)
+        })
+
+        if not others.is_empty() {
+          calls.retain(call => not others.has(call.method))
+          lost[(at, id)] = others
         }
 
         if calls.is_empty() { continue }
@@ -284,8 +291,8 @@ fn merge(edit found: Map<ObjectKey, Place>, take later: Place, is_skipped: Bool)
 }
 
 data Views {
-  // Objects, each with the methods whose calls go to it, where none stands for every method.
-  methods: Map<Object, List<Method?>> = Map(),
+  // Objects, each with the methods whose calls go to it.
+  methods: Map<Object, List<Methods>> = Map(),
 
   // The helper's object has a binding of its own, and isn't just inside one that does.
   is_bound: Bool = false,
@@ -296,7 +303,7 @@ data Views {
 fn Finder.seen_by_caller(self, helper: HelperCall, object: Object) -> Views {
   is_own = @codebase.variables[object.variable].function == helper.function
   if not is_own and helper.captured.all(binding => binding.inner.variable != object.variable) {
-    return Views { methods: Map.of_pairs([(object, [none])]) }
+    return Views { methods: Map.of_pairs([(object, [Methods {}])]) }
   }
 
   // A binding for a field wins over one for the struct that holds it.
@@ -304,6 +311,7 @@ fn Finder.seen_by_caller(self, helper: HelperCall, object: Object) -> Views {
   matching = bindings.filter(
     binding => binding.inner.variable == object.variable
       and leads_through(object.path, binding.inner.path)
+      and (not binding.methods.is_only or binding.inner.path == object.path)
   )
   longest = matching.map(binding => binding.inner.path.size).max() else return Views {}
   rest = object.path[longest..]
@@ -315,7 +323,8 @@ fn Finder.seen_by_caller(self, helper: HelperCall, object: Object) -> Views {
 
     type_name = if rest.is_empty() { binding.outer.type_name } else { object.type_name }
     outer = Object { variable: binding.outer.variable, path: binding.outer.path + rest, type_name }
-    seen.methods.get_or_insert(outer, []).push(binding.method)
+    seen.methods.get_or_insert(outer, [])
+      .push(if rest.is_empty() { binding.methods } else { Methods {} })
   }
 
   seen

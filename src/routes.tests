@@ -472,3 +472,19 @@ test "so they do where all of a list's interfaces are called at once" {
   found = carried(`on($A, $B); waitAll($A, $B)`, one, other)
   expect found.map(line => line.ends_with(" Settle")) == [one.settles, other.settles]
 }
+
+test "a generic helper's list of benches, or a bench that embeds itself, is followed too" {
+  expect calls_in([
+    `func Check(all []*Bench) { waitEach(all); s := new(Shell); s.Rig = s; on(s) }`,
+    `func waitEach[T Rig](all []T) { for _, r := range all { r.Settle() } }`,
+    carriers,
+  ]) == ["all[].Fixture: Settle", "s: On"]
+}
+
+test "a helper that asserts its interface to a bench reaches that bench's fixture" {
+  expect calls_in([
+    `func Check(f *Fixture) { use(&Bench{f}) }`,
+    `func use(r Rig) { r.On(); r.(interface{ Off() }).Off(); r.(*Bench).Settle() }`,
+    carriers,
+  ]) == ["f: On Off Settle"]
+}

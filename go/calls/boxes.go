@@ -1,6 +1,7 @@
 package calls
 
 import (
+	"cmp"
 	"go/ast"
 	"go/token"
 	"go/types"
@@ -56,12 +57,6 @@ func (c *collector) heldType(object Object, now moment) types.Type {
 	return c.markedTypes[marker.Variable]
 }
 
-// seen notes the type that a bound object holds.
-func (c *collector) seen(b Binding, now moment) Binding {
-	c.noteGuise(c.underName(b.Outer), c.heldType(b.Outer, now))
-	return b
-}
-
 // An input is what a call passes for one of a helper's variables, or for an element of it.
 type input struct {
 	inner  Object
@@ -83,22 +78,19 @@ func (c *collector) withTemporaries(inputs []input, argsOwner, receiverOwner *bo
 			owner = receiverOwner
 		}
 		if made[in.expr] == nil {
-			made[in.expr] = c.makeUpTemporary(in, owner)
+			made[in.expr] = c.makeUpTemporary(c.typeOf(value{expr: in.expr}), c.declaredType(in.inner), in.parts, owner)
 		}
 		inputs[i].object, inputs[i].parts = made[in.expr], nil
 	}
 	return inputs
 }
 
-func (c *collector) makeUpTemporary(in input, owner *body) *Object {
-	t, slot := c.typeOf(value{expr: in.expr}), c.declaredType(in.inner)
-	if t == nil {
-		t = slot
-	}
-	v := types.NewVar(token.NoPos, nil, "", t)
+// makeUpTemporary is for a value that's put in a slot. Its own type t may be nil.
+func (c *collector) makeUpTemporary(t, slot types.Type, parts []part, owner *body) *Object {
+	v := types.NewVar(token.NoPos, nil, "", cmp.Or(t, slot))
 	c.owners[v] = owner
 	id := c.variableID(v)
 	c.Variables[id].IsTemporary = true
-	c.build(id, in.parts)
+	c.build(id, parts)
 	return &Object{Variable: id, TypeName: typeName(slot)}
 }

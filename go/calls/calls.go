@@ -72,7 +72,7 @@ type HelperCall struct {
 
 type Binding struct {
 	Inner, Outer Object
-	Method       *int
+	Methods      Methods
 	IsImplied    bool
 }
 
@@ -165,6 +165,7 @@ type collector struct {
 	// The variables that are made up for the lists that are joined with their elements.
 	listHolders     map[*ast.CompositeLit]*Object
 	listsByVariable map[int]*list
+	benches         map[ast.Expr]*Object // for their elements that are temporaries
 
 	// The variables that keep what a getter fetches, each with that object.
 	sameAs map[*types.Var]Object
@@ -177,6 +178,7 @@ type collector struct {
 	everHeld map[*types.Var][]function
 
 	typesByName map[string][]types.Type
+	onlyTypes   map[string]types.Type
 	isGuise     map[Object]bool
 
 	// The parts that say which type an interface holds, and those types by the parts' variables.
@@ -185,6 +187,7 @@ type collector struct {
 
 	// Answers that have been worked out already.
 	slots      map[Object][]string
+	promotions map[types.Type][]promotion
 	methodSets map[types.Type][]*types.Selection
 	named      map[*types.Var]*Object
 	results    map[result]*Object
@@ -259,10 +262,13 @@ func surveyed(program *load.Program) *collector {
 		spareHolders:    map[*body]*types.Var{},
 		everHeld:        map[*types.Var][]function{},
 		typesByName:     map[string][]types.Type{},
+		onlyTypes:       map[string]types.Type{},
 		isGuise:         map[Object]bool{},
 		slots:           map[Object][]string{},
 		markers:         map[types.Type]*Object{},
 		markedTypes:     map[int]types.Type{},
+		promotions:      map[types.Type][]promotion{},
+		benches:         map[ast.Expr]*Object{},
 		methodSets:      map[types.Type][]*types.Selection{},
 		named:           map[*types.Var]*Object{},
 		results:         map[result]*Object{},

@@ -78,7 +78,7 @@ func (r *runner) testIn(f *frame, test *Object) *Object {
 	if test == nil {
 		return nil
 	}
-	return &r.objectsIn(view{scope: scope{f}}, *test, nil)[0]
+	return &r.objectsIn(view{scope: scope{f}}, *test, only(r.methodID("Cleanup")))[0]
 }
 
 // markCleanups notes that a function may register a cleanup, and so may all that use it.

@@ -36,7 +36,7 @@ type view struct {
 
 // bind pairs a helper's objects with its caller's.
 func (c *collector) bind(f *frame, t target, call *ast.CallExpr, args, receiver view) {
-	for _, same := range byVariable(c.bindInputs(c.withTemporaries(c.inputsOf(t), args.body, receiver.body))) {
+	for _, same := range byVariable(bindInputs(c.withTemporaries(c.inputsOf(t), args.body, receiver.body))) {
 		in, v := args, c.variables[same[0].Inner.Variable]
 		if v == f.body.signature.Recv() {
 			in = receiver
@@ -92,7 +92,7 @@ func (c *collector) bindParts(bindings []Binding, in view) (all []Binding) {
 	for pending := slices.Clone(bindings); len(pending) > 0; pending = pending[1:] {
 		b := pending[0]
 		elements, isReplaced := c.throughList(b, in.moment)
-		if pending = append(pending, elements...); !isReplaced && b.Method == nil {
+		if pending = append(pending, elements...); !isReplaced {
 			if outers[b.Inner] == nil {
 				inners = append(inners, b.Inner)
 			}
@@ -112,7 +112,7 @@ func (c *collector) bindParts(bindings []Binding, in view) (all []Binding) {
 						}
 						object.TypeName = cmp.Or(object.TypeName, p.object.TypeName)
 						b := Binding{Inner: Object{Variable: inner.Variable, Path: path}, Outer: object, IsImplied: isBox || in.body.implies(object)}
-						all = append(all, c.bindingsIn(in.scope, c.seen(b, in.moment))...)
+						all = append(all, c.bindingsAt(in, b)...)
 					}
 				}
 				isBound[path] = true
@@ -204,11 +204,15 @@ func (c *collector) findCaptured(b *body) {
 	}
 }
 
-// bindingsAt is like bindingsIn, but looks into a list's elements as they are at a moment.
+// bindingsAt is like bindingsIn, but looks into lists and interfaces as they are at a moment.
 func (c *collector) bindingsAt(in view, b Binding) (bindings []Binding) {
 	elements, isReplaced := c.throughList(b, in.moment)
-	if !isReplaced {
-		return c.bindingsIn(in.scope, c.seen(b, in.moment))
+	if elements == nil {
+		for _, provided := range c.dispatched(b, in.moment) {
+			bindings = append(bindings, c.bindingsIn(in.scope, provided)...)
+		}
+	} else if !isReplaced {
+		bindings = c.bindingsOutside(in.scope, b)
 	}
 	for _, element := range elements {
 		bindings = append(bindings, c.bindingsAt(in, element)...)
@@ -216,11 +220,14 @@ func (c *collector) bindingsAt(in view, b Binding) (bindings []Binding) {
 	return bindings
 }
 
-// objectsIn returns the objects that one of a scope stands for, at least as far as a method goes.
-func (c *collector) objectsIn(in view, object Object, method *int) []Object {
+// noVariable is for the inner side of a binding that's only used to look something up.
+const noVariable = -1
+
+// objectsIn returns the objects that one of a scope stands for, or with only one method, those that get its calls.
+func (c *collector) objectsIn(in view, object Object, methods Methods) []Object {
 	var objects []Object
-	for _, b := range c.bindingsAt(in, Binding{Outer: object, Method: method}) {
-		if b.Inner.Path == "" {
+	for _, b := range c.bindingsAt(in, Binding{Inner: Object{Variable: noVariable}, Outer: object, Methods: methods}) {
+		if b.Inner.Path == "" && b.Methods.IsOnly == methods.IsOnly {
 			objects = append(objects, b.Outer)
 		}
 	}
@@ -237,20 +244,29 @@ func (c *collector) bindingsIn(in scope, b Binding) []Binding {
 	var bindings []Binding
 	for _, name := range c.namesIn(b.Outer) {
 		named := b.to(*name.object)
-		named.Inner.Path += name.path
+		if name.path != "" && b.Methods.IsOnly {
+			continue
+		} else if name.path != "" {
+			named.Inner.Path, named.Methods = b.Inner.Path+name.path, Methods{}
+		}
 		elements, isReplaced := c.throughList(named, moment{})
-		switch {
-		case isReplaced:
-		case len(in) == 0:
-			bindings = append(bindings, named)
-		default:
-			for _, outer := range c.translate(named, in[0]) {
-				bindings = append(bindings, c.bindingsIn(in[1:], outer)...)
-			}
+		if !isReplaced {
+			bindings = append(bindings, c.bindingsOutside(in, named)...)
 		}
 		for _, element := range elements {
 			bindings = append(bindings, c.bindingsIn(in, element)...)
 		}
+	}
+	return bindings
+}
+
+// bindingsOutside is the same, for an object that has no other name in the innermost scope.
+func (c *collector) bindingsOutside(in scope, b Binding) (bindings []Binding) {
+	if len(in) == 0 {
+		return []Binding{b}
+	}
+	for _, outer := range c.translate(b, in[0]) {
+		bindings = append(bindings, c.bindingsIn(in[1:], outer)...)
 	}
 	return bindings
 }
@@ -264,20 +280,25 @@ func (c *collector) translate(b Binding, f *frame) []Binding {
 	var whole, fields []Binding
 	longest := 0
 	for _, link := range f.bindings {
-		if link.Inner.Variable != b.Outer.Variable || b.Method != nil && link.Method != nil && *b.Method != *link.Method {
+		if link.Inner.Variable != b.Outer.Variable {
 			continue
 		}
-		next := Binding{b.Inner, link.Outer, cmp.Or(b.Method, link.Method), b.IsImplied || link.IsImplied}
+		next := Binding{b.Inner, link.Outer, b.Methods, b.IsImplied || link.IsImplied}
 		if rest, ok := cutPath(b.Outer.Path, link.Inner.Path); ok && len(link.Inner.Path) >= longest {
+			if rest == "" {
+				next.Methods = b.Methods.and(link.Methods)
+			} else {
+				next.Outer.Path, next.Outer.TypeName = link.Outer.Path+rest, b.Outer.TypeName
+			}
+			if next.Methods.isEmpty() || rest != "" && link.Methods.IsOnly {
+				continue
+			}
 			if len(link.Inner.Path) > longest { // A binding for a field wins over one for its struct.
 				whole, longest = nil, len(link.Inner.Path)
 			}
-			if rest != "" {
-				next.Outer.Path, next.Outer.TypeName = link.Outer.Path+rest, b.Outer.TypeName
-			}
 			whole = append(whole, next)
-		} else if rest, ok := cutPath(link.Inner.Path, b.Outer.Path); ok && rest != "" {
-			next.Inner.Path += rest
+		} else if rest, ok := cutPath(link.Inner.Path, b.Outer.Path); ok && rest != "" && !b.Methods.IsOnly {
+			next.Inner.Path, next.Methods = b.Inner.Path+rest, link.Methods
 			fields = append(fields, next)
 		}
 	}

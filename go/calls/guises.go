@@ -162,11 +162,14 @@ func (c *collector) findTypes() {
 
 // typeCalled returns nil if two functions each declare a struct of that name.
 func (c *collector) typeCalled(name string) types.Type {
-	all := c.typesByName[name]
-	if len(all) == 0 || slices.ContainsFunc(all, func(t types.Type) bool { return !c.isSameKind(t, all[0]) }) {
-		return nil
+	t, known := c.onlyTypes[name]
+	if all := c.typesByName[name]; !known && len(all) > 0 {
+		if !slices.ContainsFunc(all, func(t types.Type) bool { return !c.isSameKind(t, all[0]) }) {
+			t = all[0]
+		}
+		c.onlyTypes[name] = t
 	}
-	return all[0]
+	return t
 }
 
 func (c *collector) isSameKind(a, b types.Type) bool {

@@ -33,7 +33,7 @@ func (c *collector) bodyNamed(fun ast.Expr) *body {
 }
 
 // arguments pairs a helper's receiver and parameters with the objects that a call passes for them.
-func (c *collector) arguments(t target) []Binding { return c.bindInputs(c.inputsOf(t)) }
+func (c *collector) arguments(t target) []Binding { return bindInputs(c.inputsOf(t)) }
 
 func (c *collector) inputsOf(t target) (inputs []input) {
 	signature := t.body.signature
@@ -62,44 +62,13 @@ func (c *collector) inputsOf(t target) (inputs []input) {
 	return inputs
 }
 
-func (c *collector) bindInputs(inputs []input) (bindings []Binding) {
+func bindInputs(inputs []input) (bindings []Binding) {
 	for _, in := range inputs {
-		parts := append([]part{{"", in.object}}, in.parts...)
-		if promoted := c.promotedBindings(c.variables[in.inner.Variable], c.unboxed(in.expr)); promoted != nil {
-			bindings, parts = append(bindings, promoted...), in.parts
-		}
-		for _, p := range parts {
+		for _, p := range append([]part{{"", in.object}}, in.parts...) {
 			if p.object != nil {
 				bindings = append(bindings, Binding{Inner: Object{Variable: in.inner.Variable, Path: in.inner.Path + p.path}, Outer: *p.object})
 			}
 		}
-	}
-	return bindings
-}
-
-// promotedBindings binds each method of an interface parameter to the object in arg that provides it.
-// It returns nil unless one of those is embedded.
-func (c *collector) promotedBindings(parameter *types.Var, arg ast.Expr) []Binding {
-	methods, ok := parameter.Type().Underlying().(*types.Interface)
-	if !ok || c.Info.TypeOf(arg) == nil {
-		return nil
-	}
-	var bindings []Binding
-	isAnyPromoted := false
-	for i := range methods.NumMethods() {
-		method := methods.Method(i)
-		found, path, _ := types.LookupFieldOrMethod(c.Info.TypeOf(arg), true, method.Pkg(), method.Name())
-		if found == nil {
-			return nil
-		}
-		isAnyPromoted = isAnyPromoted || len(path) > 1
-		if provider := c.fieldOf(arg, path[:len(path)-1]); provider != nil {
-			id := c.methodID(method.Name())
-			bindings = append(bindings, Binding{Inner: Object{Variable: c.variableID(parameter)}, Outer: *provider, Method: &id})
-		}
-	}
-	if !isAnyPromoted {
-		return nil
 	}
 	return bindings
 }

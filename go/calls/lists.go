@@ -36,7 +36,7 @@ func (c *collector) joinLists() {
 			names[ast.Unparen(a.value.expr)] = name.Name
 		}
 	}
-	lists := slices.DeleteFunc(c.lists, func(l *list) bool { return c.elementsOf(l.literal) == nil })
+	lists := slices.DeleteFunc(c.lists, func(l *list) bool { return c.elementsOf(l) == nil })
 	for _, l := range lists {
 		holder := types.NewVar(l.literal.Pos(), nil, cmp.Or(names[l.literal], "list"), c.Info.TypeOf(l.literal))
 		c.owners[holder] = l.owner
@@ -48,7 +48,7 @@ func (c *collector) joinLists() {
 	c.forgetAnswers()
 	for _, l := range lists {
 		if c.listHolders[l.literal] != nil {
-			l.elements = c.elementsOf(l.literal)
+			l.elements = c.elementsOf(l)
 			c.nameElements(l, names[l.literal])
 		}
 	}
@@ -64,7 +64,7 @@ func (c *collector) dropUnsettledLists(lists []*list) {
 		}
 	}
 	for _, l := range lists {
-		holdsLater := slices.ContainsFunc(c.elementsOf(l.literal), func(p part) bool {
+		holdsLater := slices.ContainsFunc(c.elementsOf(l), func(p part) bool {
 			inner := c.listOf(p.object)
 			return inner != nil && inner.literal.End() >= l.literal.End()
 		})
@@ -82,7 +82,7 @@ func (c *collector) dropUnsettledLists(lists []*list) {
 // isInList reports whether a variable is a list that may be joined, or goes through one's elements.
 func (c *collector) isInList(v *types.Var) bool {
 	literal, ok := c.definitionOf(c.onlyValue(v).expr).(*ast.CompositeLit)
-	return ok && !is[*types.Struct](c.Info.TypeOf(literal)) && c.elementsOf(literal) != nil
+	return ok && !is[*types.Struct](c.Info.TypeOf(literal)) && c.elementsOf(&list{literal: literal, owner: c.bodyAt(literal.Pos())}) != nil
 }
 
 // listOf returns the list that an object is, or is inside, or else nil.
@@ -94,15 +94,18 @@ func (c *collector) listOf(object *Object) *list {
 }
 
 // elementsOf returns nil unless each of a literal's elements is an object.
-func (c *collector) elementsOf(literal *ast.CompositeLit) (elements []part) {
+func (c *collector) elementsOf(l *list) (elements []part) {
 	isSeen := map[Object]bool{}
 	next := constant.MakeInt64(0)
-	for _, element := range literal.Elts {
+	for _, element := range l.literal.Elts {
 		index := next
 		if keyed, ok := element.(*ast.KeyValueExpr); ok {
 			index, element = c.Info.Types[keyed.Key].Value, keyed.Value
 		}
 		object := c.objectOf(element)
+		if object == nil {
+			object = c.benchIn(l, element)
+		}
 		if object == nil || index == nil {
 			return nil
 		}

@@ -107,7 +107,7 @@ func (c *collector) loansOf(f field, in view) (loans []loan) {
 		return nil
 	}
 	for _, field := range c.fieldsIn(in.scope, f.object()) {
-		loans = append(loans, loan{field, c.withParts(Binding{Outer: *object, IsImplied: true}, in)})
+		loans = append(loans, loan{field, c.withParts(Binding{Inner: Object{Variable: noVariable}, Outer: *object, IsImplied: true}, in)})
 	}
 	return loans
 }
@@ -115,7 +115,7 @@ func (c *collector) loansOf(f field, in view) (loans []loan) {
 // fieldsIn is like objectsIn, but gives the field itself and not what it holds.
 func (c *collector) fieldsIn(in scope, f Object) (fields []Object) {
 	holder := holderOf(f)
-	for _, outer := range c.objectsIn(view{scope: in}, holder, nil) {
+	for _, outer := range c.objectsIn(view{scope: in}, holder, Methods{}) {
 		fields = append(fields, field{outer, f.Path[len(holder.Path):]}.object())
 	}
 	return fields

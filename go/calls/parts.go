@@ -59,7 +59,7 @@ func (c *collector) partsOfTemporary(expr ast.Expr, slot types.Type) []part {
 // partsInField lists the parts of what some field numbers lead to, in a struct that isn't an object.
 func (c *collector) partsInField(expr ast.Expr, indexes []int) (parts []part) {
 	path, _ := spellFields(c.Info.TypeOf(expr), indexes)
-	for _, p := range c.partsOfTemporary(expr, nil) {
+	for _, p := range c.partsOfTemporary(expr, c.Info.TypeOf(expr)) {
 		if rest, ok := cutPath(p.path, path); ok && rest != "" {
 			parts = append(parts, part{rest, p.object})
 		}

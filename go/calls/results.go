@@ -112,7 +112,11 @@ func (c *collector) outside(b *body, object Object, arguments []Binding, now mom
 // outputs pairs the objects that a helper makes and returns with the names that its caller gives them.
 func (c *collector) outputs(call *ast.CallExpr, b *body) []Binding {
 	var bindings []Binding
-	isBound := map[Binding]bool{}
+	type pairing struct {
+		inner, outer Object
+		isImplied    bool
+	}
+	isBound := map[pairing]bool{}
 	for index := range b.signature.Results().Len() {
 		if c.resultOf(call, index) != nil {
 			continue // It's one of the inputs.
@@ -138,8 +142,8 @@ func (c *collector) outputs(call *ast.CallExpr, b *body) []Binding {
 					if path := p.path + named.path; path != "" {
 						binding.Outer = Object{outer.Variable, outer.Path + path, named.object.TypeName}
 					}
-					if !isBound[binding] {
-						bindings, isBound[binding] = append(bindings, binding), true
+					if key := (pairing{binding.Inner, binding.Outer, binding.IsImplied}); !isBound[key] {
+						bindings, isBound[key] = append(bindings, binding), true
 					}
 				}
 			}

@@ -151,11 +151,14 @@ func (r *runner) run(callee function, s *site, in scope) (results [][]function) 
 	if len(t.args) < len(r.argsOf(s.call)) { // The first argument is the receiver.
 		args, receiverView = args[1:], argsView
 	}
+	if t.body == nil && slices.ContainsFunc(t.receiverParts, isMarker) { // It's called as soon as it's converted.
+		t.receiver = r.makeUpTemporary(nil, types.NewInterfaceType(nil, nil), t.receiverParts, receiverView.body)
+	}
 	var methods []*MethodCall
 	var receiver *Object
 	if t.receiver != nil {
 		method := r.methodID(t.method)
-		for _, object := range r.objectsIn(receiverView, *t.receiver, &method) {
+		for _, object := range r.objectsIn(receiverView, *t.receiver, only(method)) {
 			methods, receiver = append(methods, &MethodCall{object, method}), &object
 		}
 	}

@@ -203,7 +203,7 @@ func (c *collector) bindSettings(f *frame, call *ast.CallExpr, in scope) {
 		if outer := names.nameFor(*s.object); outer != nil {
 			f.bindings = append(f.bindings, c.bindingsIn(in, Binding{Inner: inner, Outer: *outer, IsImplied: true})...)
 		} else {
-			for _, holder := range c.objectsIn(view{scope: scope{f}}, s.holder, nil) {
+			for _, holder := range c.objectsIn(view{scope: scope{f}}, s.holder, Methods{}) {
 				outer := field{holder, s.name}.object()
 				if f.body.isRecursing() { // It does its caller's job.
 					outer = c.underName(c.contentOf(field{holder, s.name}, f.caller.exit()))
