@@ -415,12 +415,15 @@ table Carrier | code: Str {
   value       | `var r, q Rig = $A, $B; wait := r.Settle; defer wait(); r.On(); q.On()`
   captured    | `var r, q Rig = $A, $B; func() { r.On(); r.Settle(); q.On() }()`
   field       | `s, t := Cell{$A}, &Cell{rig: $B}; s.rig.On(); s.wait(); t.rig.On()`
+  in_branch   | `s := new(Cell); if s.rig == nil { s.rig = $A }; on(s.rig, $B); s.wait()`
   assigned    | `s, t := new(Cell), given; s.rig = $A; t.rig = $B; on(s.rig, t.rig); s.wait()`
   attached    | `s, t := new(Cell), given; s.put($A); t.put($B); on(s.rig, t.rig); s.wait()`
+  if_needed   | `s := new(Cell); s.fill($A); on(s.rig, $B); s.wait()`
   receiver    | `on($A, $B); Cell{$A}.wait()`
   constructed | `s := cell($A); on(s.rig, cell($B).rig); s.wait()`
   result      | `r := open(f); r.On(); r.Settle(); other(g).On()`
   handed_back | `r := same($A); r.On(); r.Settle(); same($B).On()`
+  picked      | `r := pick($A, $B); r.On(); r.Settle(); pick($B).On()`
   generic     | `on($B, $A); waitFor($A)`
   switched    | `on($A, $B); waitIf($A)`
   variadic    | `on($A, $B); waitAll($A)`
@@ -444,6 +447,7 @@ const carriers = """
   func waitAll(all ...Rig) \{ for i := range all \{ all[i].Settle() } }
   func waitFirst(all ...Rig) \{ all[0].Settle() }; func waitFor[T Rig](r T) \{ r.Settle() }
   func waitIf(x any) \{ switch r := x.(type) \{ case Rig: r.Settle() } }
+  func (s *Cell) fill(r Rig) \{ if s.rig == nil \{ s.rig = r } }; func pick(all ...Rig) Rig \{ return all[0] }
   func with(r Rig, work func(Rig)) \{ work(r) }
   """
 

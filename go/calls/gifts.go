@@ -45,12 +45,17 @@ func (c *collector) give(g gift) {
 		c.sameAs[c.variables[g.object.Variable]] = g.field.object()
 		b.lastGift[g.field.object()].object = nil
 		return
-	case g.certainty != ifNeeded || g.object.Path == "" && c.owners[c.variables[g.object.Variable]] != nil: // It's no default.
+	case g.certainty != ifNeeded || !c.isDefault(*g.object):
 		c.hold(g.field.object(), holding{g.object, g.certainty, g.done, b.reachOf(at)})
 	}
 	if isMade {
 		c.hold(g.field.object(), holding{g.object, g.certainty, g.done, branch})
 	}
+}
+
+// isDefault reports whether an object comes from a field or a package's variable.
+func (c *collector) isDefault(object Object) bool {
+	return object.Path != "" || c.owners[c.variables[object.Variable]] == nil && c.markedTypes[object.Variable] == nil
 }
 
 func (c *collector) record(g gift) {

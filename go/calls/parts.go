@@ -142,7 +142,8 @@ func (c *collector) partsReturned(call *ast.CallExpr, r result, returned value) 
 
 	// A temporary that the helper is passed keeps its parts.
 	for _, input := range c.arguments(c.targetOf(call)) {
-		if home, isInside := homes.pathOf(input.Inner); isInside && strings.HasPrefix(input.Inner.Path, ".") && !isNamed[home] {
+		isPart := strings.Contains(input.Inner.Path, ".") && !hasAnyIndex(input.Inner)
+		if home, isInside := homes.pathOf(input.Inner); isInside && isPart && !isNamed[home] {
 			parts = append(parts, part{home, &input.Outer})
 		}
 	}

@@ -72,11 +72,12 @@ func (c *collector) realType(object Object, now moment) types.Type {
 // dispatched splits a binding for an interface among the objects that provide its methods. The trail has the structs
 // that embed this one, in case it embeds one of them.
 func (c *collector) dispatched(b Binding, now moment, trail ...Object) (bindings []Binding) {
-	whole := b.Outer
-	if kept := c.underKeeper(whole); c.joined(kept) != kept {
-		whole = c.joined(kept)
+	whole, t := b.Outer, c.realType(b.Outer, now)
+	if t == nil { // A getter may have fetched one that's known.
+		whole = c.underName(whole)
+		t = c.realType(whole, now)
 	}
-	promotions := c.promotionsOf(c.realType(whole, now))
+	promotions := c.promotionsOf(t)
 	if promotions == nil || slices.Contains(trail, untyped(whole)) || b.Inner.Variable != noVariable && isConcrete(c.declaredType(b.Inner)) {
 		return []Binding{b}
 	}
