@@ -2209,3 +2209,33 @@ test "an interface's habits still judge one that holds a bench" with scenarios {
   expect run_on_rig("", checks, "(f Rig) \{ {whole_check} }")
     == CommandResult { exit_code: 1, stdout }
 }
+
+test "a state machine whose states form a cycle meets no limit" with scenarios {
+  machine = """
+    type state func() state
+    func idle() state \{ if bad \{ return nil }; return busy }
+    func busy() state \{ return idle }
+    func Spins() \{ for s := state(idle); s != nil; \{ s = s() } }
+    """
+  expect run_on_rig("", machine)
+    == CommandResult { stdout: "0 exceptions to 8 habits in 17 functions\n" }
+}
+
+test "a check that's written as steps is judged by all that its loop can reach" with scenarios {
+  machine = """
+    type step func(*Fixture) step
+    func on(f *Fixture) step \{ f.PowerOn(); if bad \{ return off }; return wait }
+    func wait(f *Fixture) step \{ f.Settle(); return read }
+    func read(f *Fixture) step \{ f.Measure(); if bad \{ return wait }; return off }
+    func off(f *Fixture) step \{ f.PowerOff(); return nil }
+    func Whole(f *Fixture) \{ for s := step(on); s != nil; \{ s = s(f) } }
+    func Cold(f *Fixture) \{ for s := step(wait); s != nil; \{ s = s(f) } }
+    """
+  stdout = """
+    a.go:25: Cold: missing f.PowerOn before Settle (through wait)
+      {custom("Fixture", 10, 1)}
+    1 exception to 8 habits in 20 functions
+
+    """
+  expect run_on_rig("", machine) == CommandResult { exit_code: 1, stdout }
+}
