@@ -105,6 +105,14 @@ Objects and calls:
   that's handed to the iterator. It's shown as `Check.loop`, and counts as a function in the totals.
 - A function that a helper returns runs where the caller calls, defers or registers it. If the helper
   has several `return`s, each one's function runs, in source order.
+- A loop that calls a variable and gives it the result, as in `s = s(f)`, is a state machine, even if a caller hands it the first
+  state. Each state that it can reach runs once there, as a helper with the loop's arguments, and that meets no limit. A state
+  runs before those that it leads to, unless they lead back to it. Otherwise they run in the order first reached, following
+  each return, in source order, as far as it goes. Whatever else the loop gives the variable is reached after those.
+- A method value or a closure is one state for each set of objects and functions that it's bound to. One that leads back to
+  itself with others, as along a linked list, is read once.
+- A state that's handed to code that isn't followed, or returned where nothing runs it, is read there with all that it leads to,
+  once each and with no arguments.
 - A local variable holds the function that it was last given. One that's given in a branch or a loop is
   added to what it held, and a closure that captures the variable sees all that it's ever given.
 - If a function goes to a dependency's method, that method's call counts both before and after it.

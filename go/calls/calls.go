@@ -88,6 +88,7 @@ type body struct {
 	calls       []*ast.CallExpr
 	deferred    []*ast.CallExpr
 	rangeLoops  []*ast.RangeStmt
+	loops       []stretch // what each of its loops repeats
 	ifs         []*ast.IfStmt
 	branches    []stretch
 	assignments []assignment

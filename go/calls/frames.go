@@ -18,6 +18,7 @@ type frame struct {
 	madeUp       []int     // the caller's variables for objects that only the helper names
 	calledAt     moment    // in the caller: when it, or else the helper that made it, is called
 	loans        []loan    // those of the wrappers that run it
+	isState      bool      // A machine has run it, so it's over before the state that it returns begins.
 	span         *Range    // the caller's steps, from the helper's first to the last of its work
 }
 

@@ -14,12 +14,13 @@ type runner struct {
 	skipped []event
 
 	// Where it has got to.
-	site     *site
-	line     int
-	now      moment
-	isPutOff bool // The work was deferred or left to a cleanup.
-	followed int
-	running  []function // from the outermost
+	site        *site
+	line        int
+	now         moment
+	isPutOff    bool // The work was deferred or left to a cleanup.
+	followed    int
+	running     []function // from the outermost
+	isInMachine bool
 }
 
 // expand gives a function its steps and stages. It has none yet if this comes from a recursive call.
@@ -72,24 +73,40 @@ func (r *runner) call(callee []function, s *site, in scope) [][]function {
 	if found == nil {
 		r.runUnseen(seenThrough(slices.Concat(s.args...), in))
 	}
+	if s.isMachine {
+		return r.runMachine(found, s, in)
+	}
 	results := make([][]function, len(s.results))
 	for _, f := range found {
-		var returned [][]function
-		if f.cell != nil {
-			returned = r.pause(f.cell, s, in)
-		} else if r.mayRun(f, s) {
-			r.running = append(r.running, f)
-			returned = r.run(f, s, in)
-			if s.call == unseen {
-				r.runUnseen(slices.Concat(returned...))
-			}
-			r.running = r.running[:len(r.running)-1]
+		if s.call == unseen && nextIn(r.Info.TypeOf(f.expr)) >= 0 { // Whatever runs a state may run those that it leads to.
+			r.runMachine([]function{f}, s, in)
+			continue
 		}
+		returned := r.callOne(f, s, in)
 		for i := range min(len(results), len(returned)) {
 			results[i] = append(results[i], returned[i]...)
 		}
 	}
 	return results
+}
+
+func (r *runner) callOne(f function, s *site, in scope) (returned [][]function) {
+	if f.cell != nil {
+		return r.pause(f.cell, s, in)
+	}
+	if r.mayRun(f, s) {
+		r.running = append(r.running, f)
+		returned = r.run(f, s, in)
+		if s.call == unseen {
+			others := slices.Clone(returned)
+			if at := nextIn(r.Info.TypeOf(f.expr)); 0 <= at && at < len(others) {
+				others[at] = nil // That's for the machine to run.
+			}
+			r.runUnseen(slices.Concat(others...))
+		}
+		r.running = r.running[:len(r.running)-1]
+	}
+	return returned
 }
 
 // mayRun ends a recursion. A function that hands itself on comes back in a new scope each time, so only
@@ -306,7 +323,7 @@ func (r *runner) replay(f *frame, stages []stage, method *MethodCall) {
 func (r *runner) add(s step) {
 	s.site, s.line, s.now, s.isPutOff = r.site, r.line, r.now, r.isPutOff
 	for _, f := range r.running {
-		if n := len(f.scope); n > 0 {
+		if n := len(f.scope); n > 0 && !f.scope[n-1].isState {
 			s.makers = append(s.makers, f.scope[n-1])
 		}
 	}

@@ -16,7 +16,8 @@ type site struct {
 	args    [][]function
 	results []*cell // nil for those that aren't functions
 
-	isReturn bool // It stands for the functions that a return statement gives.
+	isMachine bool // It's in a loop that goes on to call what it returns.
+	isReturn  bool // It stands for the functions that a return statement gives.
 }
 
 // unseen stands for a call that's made by code that we can't see or follow.
@@ -27,12 +28,13 @@ type walker struct {
 	*collector
 	body            *body
 	sites, deferred []*site
-	holdings        map[*types.Var]*cell // what each variable holds at this point
+	holdings        map[*types.Var]*cell    // what each variable holds at this point
+	given           map[ast.Expr][]function // to each assignment's target
 }
 
 // sitesOf lists a function's sites in source order, except that the deferred ones come last.
 func (c *collector) sitesOf(b *body) []*site {
-	w := &walker{collector: c, body: b, holdings: map[*types.Var]*cell{}}
+	w := &walker{collector: c, body: b, holdings: map[*types.Var]*cell{}, given: map[ast.Expr][]function{}}
 	b.parameters = make([]*cell, b.signature.Params().Len())
 	for i := range b.parameters {
 		if takesFunctions(b.signature, i) {
@@ -43,6 +45,7 @@ func (c *collector) sitesOf(b *body) []*site {
 	b.results = make([][]function, b.signature.Results().Len())
 	b.returnedAt = make([][]*site, len(b.results))
 	w.walk(b.block)
+	w.findMachines()
 	slices.Reverse(w.deferred)
 	return append(w.sites, w.deferred...)
 }
@@ -224,6 +227,7 @@ func (w *walker) assignFunctions(target ast.Expr, functions []function) {
 	if name != nil && name.Name == "_" {
 		return
 	}
+	w.given[target] = functions
 	v, _ := w.Info.ObjectOf(name).(*types.Var)
 	if w.owners[v] != w.body {
 		w.store(functions, target)

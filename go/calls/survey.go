@@ -106,9 +106,16 @@ func (c *collector) survey(root ast.Node, owner *body) {
 			}
 		case *ast.GoStmt:
 			c.keepers[node.Call] = nil
+		case *ast.ForStmt:
+			if repeated := stretchOf(node); owner != nil {
+				if node.Init != nil {
+					repeated.from = node.Init.End()
+				}
+				owner.loops = append(owner.loops, repeated)
+			}
 		case *ast.RangeStmt:
 			if owner != nil {
-				owner.rangeLoops = append(owner.rangeLoops, node)
+				owner.rangeLoops, owner.loops = append(owner.rangeLoops, node), append(owner.loops, stretchOf(node))
 			}
 			c.assign(node.Key, value{}, owner)
 			c.assign(node.Value, value{expr: node.X, isElement: true}, owner)
