@@ -204,3 +204,42 @@ test "an argument that has no variable doesn't excuse its helper" {
   found = mined([`func H(x Rig) { x.m(); x.s(); x.m() }`, `func Check() { H(&Fixture{}) }`])
   expect found[rule].breaking == ["H"]
 }
+
+// A way for r to be either A or B, which the source doesn't settle.
+table Choice | code: Str                                      | declaration: Str {
+  branch     | `var r Rig = A; if bad { r = B }`              | ""
+  result     | `r := pick(f)`                                 | `func pick(f *Fixture) Rig { if bad { return B }; return A }`
+  literal    | `for _, r := range []Rig{A, &Other{}} { USE }` | ""
+  appended   | `var all []Rig; all = append(all, B, A); for _, r := range all[1:] { USE }` | ""
+  stored     | `all := map[int]Rig{}; all[1] = A; for i := range all { r := all[i]; USE }` | ""
+}
+
+const other = `type Other struct{}; func (Other) p() {}; func (Other) s() {}; func (Other) m() {}; func (Other) o() {}`
+
+// Names those that are blamed for leaving a fixture on, beside a helper H that does so.
+fn leaks_after(choice: Choice, fixture: Str, use: Str) -> List<Text> {
+  code = if choice.code.contains("USE") {
+    choice.code.replace("USE", use)
+  } else {
+    "{choice.code}; {use}"
+  }
+
+  source = "func Check(f *Fixture) \{ {code} }; {choice.declaration}"
+  found = mined([
+    source.replace("A", fixture).replace("B", "Other\{}"),
+    `func H(x Rig) { x.p(); x.s(); x.m() }`,
+    other,
+  ])
+  found[Rule { expected: letters.off, trigger: :after(letters.measure) }].breaking
+}
+
+test "a leak is reported where an interface may hold a fixture or something else" {
+  choice = each(Choice.all)
+  expect leaks_after(choice, each("&Fixture\{}", "f"), "H(r)") == ["H"]
+  expect leaks_after(choice, each("&Fixture\{}", "f"), "H(r); r.o()") == []
+  expect leaks_after(choice, "&Fixture\{}", "r.p(); r.s(); r.m()") == ["Check"]
+  expect leaks_after(choice, "&Other\{}", "H(r); r.m()") == []
+
+  // Its other name may have the call.
+  expect leaks_after(choice, "f", "defer f.o(); r.p(); r.s(); r.m()") == []
+}
