@@ -40,6 +40,8 @@ Objects and calls:
   It suggests rules and closers only for a type that one of its calls sees it as, so `any` gets no habits.
 - An interface that's given a value with no name, as in `var r Rig = &Fixture{}`, has that value's type too, wherever a struct's
   fields would be followed. Such an argument gives a helper its type, but its caller isn't judged for it.
+- A variable, a result or a list of an interface type that may be given values of several types is judged as each, as a helper is
+  that's passed them, but suggests no rules. If one of those values has another name, only its helpers are judged that way.
 - Where an interface is known to hold a struct, a call of a method that the struct has from an embedded field is made on that
   field's object. If one such object provides all of the interface's methods, it's judged by the interface's habits in its
   place. Otherwise the interface keeps all its calls as well.

@@ -16,13 +16,14 @@ func Analyze(files []SourceFile, tags []string, goRoot, moduleCache string, with
 	)
 	found := calls.Collect(program, withPaths)
 	return Codebase{
-		Functions:   convertAll(found.Functions, convertFunction),
-		Variables:   convertAll(found.Variables, func(v calls.Variable) Variable { return Variable(v) }),
-		Methods:     found.Methods,
-		TestMethods: convertAll(found.TestMethods, func(m calls.TypedMethod) TypedMethod { return TypedMethod(m) }),
-		Types:       convertAll(found.Types, func(t calls.Type) Type { return Type(t) }),
-		Guises:      convertAll(found.Guises, func(object calls.Object) Object { return Object(object) }),
-		Problems:    convertAll(program.Problems, validText),
+		Functions:     convertAll(found.Functions, convertFunction),
+		Variables:     convertAll(found.Variables, func(v calls.Variable) Variable { return Variable(v) }),
+		Methods:       found.Methods,
+		TestMethods:   convertAll(found.TestMethods, func(m calls.TypedMethod) TypedMethod { return TypedMethod(m) }),
+		Types:         convertAll(found.Types, func(t calls.Type) Type { return Type(t) }),
+		Guises:        convertAll(found.Guises, func(object calls.Object) Object { return Object(object) }),
+		Possibilities: convertAll(found.Possibilities, convertPossibility),
+		Problems:      convertAll(program.Problems, validText),
 	}
 }
 
@@ -68,6 +69,10 @@ func convertStep(step calls.Step) Step {
 
 func convertBinding(b calls.Binding) Binding {
 	return Binding{Inner: Object(b.Inner), Outer: Object(b.Outer), Methods: Methods(b.Methods), IsImplied: b.IsImplied}
+}
+
+func convertPossibility(p calls.Possibility) Possibility {
+	return Possibility{Object: Object(p.Object), HasOtherName: p.HasOtherName}
 }
 
 func convertAll[From, To any](items []From, convert func(From) To) []To {

@@ -123,6 +123,10 @@ pub data TypedMethod { type_name: Text, method: Size }
 // A type parameter is taken for the interface that constrains it.
 pub data Type { name: Text, is_interface: Bool, methods: List<Size> }
 
+// An interface, with one of the types that it may be given. If it may be given an object that has
+// another name, some of that one's calls may be missing from it.
+pub data Possibility { object: Object, has_other_name: Bool }
+
 // Functions, variables and methods are numbered by their positions in these lists.
 pub data Codebase {
   functions: List<Function>,
@@ -137,6 +141,7 @@ pub data Codebase {
 
   // Objects with types that they're declared or asserted to have, though no call may see them so.
   guises: List<Object>,
+  possibilities: List<Possibility>,
 
   // What couldn't be parsed, type-checked or followed to its end. Calls in that code may be left
   // out.

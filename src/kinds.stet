@@ -1,19 +1,42 @@
 // Answers questions about the codebase's types.
-import ./go_source { Codebase, Object }
+import ./go_source { Codebase, Object, Possibility, TypedMethod }
 import ./rules { Method }
 
 data Kind { is_interface: Bool, methods: Set<Method> }
 
-pub type Kinds { by_name: Map<Text, Kind>, guises: Map<Size, List<Object>> }
+pub type Kinds {
+  by_name: Map<Text, Kind>,
+  test_methods: Map<Text, List<TypedMethod>>,
+
+  // These are by variable.
+  guises: Map<Size, List<Object>>,
+  possibilities: Map<Size, List<Possibility>>,
+}
 
 pub fn Kinds.new(codebase: Codebase) -> Kinds {
-  var guises = Map<Size, List<Object>>()
-  for guise in codebase.guises { guises.get_or_insert(guise.variable, []).push(guise) }
-  by_name = Map.of(
-    codebase.types,
-    one => (copy one.name, Kind { is_interface: one.is_interface, methods: Set.of(one.methods) }),
-  )
-  Kinds { by_name, guises }
+  Kinds {
+    by_name: Map.of(
+      codebase.types,
+      one => (copy one.name, Kind { is_interface: one.is_interface, methods: Set.of(one.methods) }),
+    ),
+    test_methods: codebase.test_methods.group_by(typed => copy typed.type_name),
+    guises: codebase.guises.group_by(guise => guise.variable),
+    possibilities: codebase.possibilities.group_by(possible => possible.object.variable),
+  }
+}
+
+pub fn Kinds.test_methods_of(self, names: [Text]) -> Set<Method> {
+  var found = Set<Method>()
+  for name in names {
+    if @test_methods.get(name) is some(all) { found.extend(all.map(typed => typed.method)) }
+  }
+
+  found
+}
+
+pub fn Kinds.possibilities_of(self, object: Object) -> List<Possibility> {
+  all = @possibilities.get(object.variable) else return []
+  all.filter(possible => possible.object.path == object.path)
 }
 
 pub fn Kinds.guises_of(self, object: Object) -> List<Text> {

@@ -46,6 +46,7 @@ pub fn lettered_codebase() -> Codebase {
     test_methods: [],
     types: [],
     guises: [],
+    possibilities: [],
     problems: [],
   }
 }

@@ -1,5 +1,5 @@
 // Says which places each type's habits are about. A place has its own types, and if one of those is
-// an interface, it also has the types that its callers pass for it.
+// an interface, it also has the types that it may be assigned, or that its callers pass for it.
 import ./go_source { Codebase }
 import ./kinds { Kinds }
 import ./places { Place }
@@ -9,10 +9,10 @@ pub data Member {
   // Its calls suggest rules and closers. Otherwise it's only judged by those that others suggest.
   is_telling: Bool,
 
-  // It only gives its helpers their types, and isn't judged.
-  is_temporary: Bool = false,
+  // Otherwise it only gives its helpers the type.
+  is_judged: Bool = true,
 
-  // If it's only passed the type, these are the methods of its own interfaces.
+  // If the type is only one that it may be given, these are the methods of its own interfaces.
   interface: Frozen<Set<Method>>? = none,
 
   // Methods that are a test's own, or whose calls go to another object.
@@ -29,7 +29,7 @@ pub data Members {
 // Whether a place may be judged by a rule that names a method.
 pub fn Members.answers_for(self, place: PlaceId, method: Method) -> Bool {
   member = @places.get(place) else return false
-  if member.is_temporary or member.left_out.has(method) { return false }
+  if not member.is_judged or member.left_out.has(method) { return false }
   interface = member.interface else return true
   interface.has(method) and @methods.has(method)
 }
@@ -46,33 +46,48 @@ pub fn Members.may_excuse(self, caller: PlaceId, helper: PlaceId) -> Bool {
 
 pub fn by_type(all: [Place], codebase: Codebase) -> Map<Text, Members> {
   kinds = Kinds(codebase)
-  var test_methods = Map<Text, Set<Method>>(), found = Map<Text, Members>()
-  for typed in codebase.test_methods {
-    test_methods.get_or_insert(typed.type_name, Set()).add(typed.method)
-  }
+  interfaces =
+    all.map(place => kinds.interface_among(place.types().keys()).map(set => Frozen.of(copy set)))
 
+  var found = Map<Text, Members>()
   for id, place in all {
-    // Most tests use their own handle, each in its own way, and findings about that would bury the
-    // rest.
-    var left_out = Set<Method>()
-    for type_name, _ in place.types() {
-      if test_methods.get(type_name) is some(methods) { left_out.add_all(methods) }
-    }
-
-    for type_name, is_telling in place.types() {
+    for type_name, member in memberships(place, interfaces[id], kinds) {
       edit members = found.get_or_insert_by(type_name, () => Members {
         methods: kinds.methods_of(type_name),
         is_interface: kinds.is_interface(type_name),
       })
 
-      members.places[id] = Member { is_telling, is_temporary: place.is_temporary, left_out }
+      members.places[id] = member
     }
   }
 
-  interfaces =
-    all.map(place => kinds.interface_among(place.types().keys()).map(set => Frozen.of(copy set)))
   passings = all.map(place => passings_by(place, interfaces))
   for _, edit members in found { members.pass_down(passings, interfaces) }
+  found
+}
+
+// Returns a place's own types, and those that its interface may be given.
+fn memberships(place: Place, interface: Frozen<Set<Method>>?, kinds: Kinds) -> Map<Text, Member> {
+  // Most tests use their own handle, each in its own way, and findings about that would bury the
+  // rest.
+  left_out = kinds.test_methods_of(place.types().keys())
+
+  var found = Map<Text, Member>()
+  for type_name, is_telling in place.types() {
+    found[type_name] = Member { is_telling, is_judged: not place.is_temporary, left_out }
+  }
+
+  for possible in kinds.possibilities_of(place.object) {
+    type_name = possible.object.type_name
+    if interface is none or found.has(type_name) { continue }
+    found[type_name] = Member {
+      is_telling: false,
+      is_judged: not possible.has_other_name,
+      interface,
+      left_out: left_out.union(kinds.test_methods_of([type_name])),
+    }
+  }
+
   found
 }
 
@@ -99,7 +114,8 @@ fn Members.pass_down(edit self, passings: [Set<Passing>], interfaces: [Frozen<Se
     for passing in passings[caller] {
       var left_out = @places[caller].left_out.union(Set.of(passing.lost))
       if @places.get(passing.helper) is some(known) {
-        if known.interface is none or left_out.has_all(known.left_out) { continue }
+        if known.interface is none { continue }
+        if known.is_telling and left_out.has_all(known.left_out) { continue }
         left_out = left_out.intersection(known.left_out)
       }
 

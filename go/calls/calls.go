@@ -12,12 +12,13 @@ import (
 )
 
 type Codebase struct {
-	Functions   []Function
-	Variables   []Variable
-	Methods     []string
-	TestMethods []TypedMethod
-	Types       []Type
-	Guises      []Object
+	Functions     []Function
+	Variables     []Variable
+	Methods       []string
+	TestMethods   []TypedMethod
+	Types         []Type
+	Guises        []Object
+	Possibilities []Possibility
 }
 
 type Function struct {
@@ -231,6 +232,7 @@ func Collect(program *load.Program, withPaths bool) Codebase {
 		c.reportLimits(b, file)
 	}
 	c.noteAssertedTypes()
+	c.Possibilities = c.possibilities()
 	c.TestMethods = c.testMethods()
 	c.Types = c.exportedTypes()
 	return c.Codebase

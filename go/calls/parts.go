@@ -97,8 +97,12 @@ func (c *collector) partsOfResult(call *ast.CallExpr, index int) []part {
 	if b == nil || index >= b.signature.Results().Len() {
 		return nil
 	}
+	values := c.returned(b, index)
+	if !isAbstract(b.signature.Results().At(index).Type()) { // An interface would be nil.
+		values = slices.DeleteFunc(values, isEmptyLiteral)
+	}
 	var parts []part // those that all its returns agree on
-	for i, returned := range slices.DeleteFunc(c.returned(b, index), isEmptyLiteral) {
+	for i, returned := range values {
 		given := c.partsReturned(call, result{b, index}, returned)
 		if i == 0 {
 			parts = given
