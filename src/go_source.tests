@@ -77,7 +77,12 @@ const varied: List<Str> = [
   `func ( s * S ) set ( r ... * F ) { for _ , f := range r { s . F = f } ; if s . n == nil { n := & S { } ; s . n = n } } ;`,
   `func ( s * S ) lend ( f * F , w func ( ) ) func ( ) { o := * s ; s . set ( f ) ; s . n = new ( S ) ; w ( ) ;`,
   `defer func ( ) { * s = o } ( ) ; return func ( ) { s . F , o . n = o . F , s } } ; var z S ; func ( s S ) v ( ) { z = s } ;`,
-  `func k ( f * F ) { z . F = f ; defer z . v ( ) ; defer z . lend ( f , func ( ) { z . n . set ( z . On ( ) ) } ) ( ) }`,
+  `func k ( f * F ) { z . F = f ; defer z . v ( ) ; defer z . lend ( f , func ( ) { z . n . set ( z . On ( ) ) } ) ( ) } ;`,
+  `type W struct { I ; l [ ] I } ; func box ( f * F ) ( i I , e error ) { if f == nil { i = f } ; return & W { I : S { F : f } } , e } ;`,
+  `func each [ T I , L ~ [ ] T ] ( l L , r ... I ) { l [ 0 ] . On ( ) ; for _ , i := range append ( r , l [ 1 ] ) { i . On ( ) } } ;`,
+  `func m ( f * F ) { i , _ := box ( f ) ; each ( [ ] I { S { F : f } } , i , & S { } ) ; I ( W { I : i } ) . On ( ) ; i . ( * W ) . On ( ) } ;`,
+  `type N func ( I ) ( N , error ) ; func ( s * S ) st ( i I ) ( N , error ) { return func ( I ) ( N , error ) { return s . n . st , nil } , nil } ;`,
+  `func p ( n N , s * S ) { for n != nil { n , _ = n ( & S { F : s . F } ) } } ; func q ( s * S ) { p ( s . st , s ) }`,
 ]
 
 test "code with mistakes in it is read as far as it goes" (position: u16) {
