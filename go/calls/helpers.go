@@ -46,7 +46,8 @@ func (c *collector) inputsOf(t target) (inputs []input) {
 			break // The type checker has reported this call.
 		}
 		add := func(v *types.Var, path string) {
-			if object, parts := c.objectOf(arg), c.partsOfTemporary(arg, typeAt(v.Type(), path)); object != nil || parts != nil || isGeneric(v.Type()) {
+			object, parts := c.objectOf(arg), c.partsOfTemporary(arg, typeAt(v.Type(), path))
+			if object != nil || parts != nil || isGeneric(v.Type()) {
 				inputs = append(inputs, input{Object{Variable: c.variableID(v), Path: path}, arg, object, parts})
 			}
 		}

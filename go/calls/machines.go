@@ -48,7 +48,9 @@ func resultsOf(t types.Type) []types.Type {
 
 // repeats reports whether one loop has both nodes, and keeps a variable from each pass to the next.
 func (b *body) repeats(v *types.Var, one, other ast.Node) bool {
-	return slices.ContainsFunc(b.loops, func(loop stretch) bool { return loop.has(one.Pos()) && loop.has(other.Pos()) && !loop.has(v.Pos()) })
+	return slices.ContainsFunc(b.loops, func(loop stretch) bool {
+		return loop.has(one.Pos()) && loop.has(other.Pos()) && !loop.has(v.Pos())
+	})
 }
 
 func holds(functions []function, wanted *cell, isSeen map[*cell]bool) bool {
@@ -76,7 +78,7 @@ type machine struct {
 	groups   []*group
 
 	isOutermost bool
-	spent       int
+	spent       int // of the limit on function values, before any one state's own
 }
 
 type state struct {
@@ -95,13 +97,14 @@ type group struct {
 
 // runMachine returns the functions in the site's other results.
 func (r *runner) runMachine(starts []function, s *site, in scope) [][]function {
-	if at := slices.IndexFunc(starts, func(f function) bool { return f.cell != nil }); at >= 0 { // Only a caller can tell.
+	if slices.ContainsFunc(starts, func(f function) bool { return f.cell != nil }) { // Only a caller can tell.
 		if len(starts) == 1 {
-			return r.pause(starts[at].cell, s, in)
+			return r.pause(starts[0].cell, s, in)
 		}
 		return r.pause(&cell{owner: r.body, functions: starts}, s, in)
 	}
-	m := &machine{runner: r, site: s, in: in, results: make([][]function, len(s.results)), states: map[string]*state{}, hasRun: map[ast.Expr]bool{}}
+	m := &machine{runner: r, site: s, in: in, results: make([][]function, len(s.results))}
+	m.states, m.hasRun = map[string]*state{}, map[ast.Expr]bool{}
 	m.isOutermost, m.spent, r.isInMachine = !r.isInMachine, r.followed, true
 	for _, f := range starts {
 		m.reach(f)

@@ -78,7 +78,7 @@ func (c *collector) dispatched(b Binding, now moment, trail ...Object) (bindings
 		t = c.realType(whole, now)
 	}
 	promotions := c.promotionsOf(t)
-	if promotions == nil || slices.Contains(trail, untyped(whole)) || b.Inner.Variable != noVariable && isConcrete(c.declaredType(b.Inner)) {
+	if promotions == nil || slices.Contains(trail, untyped(whole)) || !c.mayBeInterface(b.Inner) {
 		return []Binding{b}
 	}
 	own, seen := b, c.typeCalled(whole.TypeName)
@@ -104,6 +104,11 @@ func (c *collector) dispatched(b Binding, now moment, trail ...Object) (bindings
 	return append([]Binding{own}, bindings...)
 }
 
+func (c *collector) mayBeInterface(inner Object) bool {
+	return inner.Variable == noVariable || !isConcrete(c.declaredType(inner))
+}
+
+// provides reports whether one embedded field has all of an interface's methods.
 func (c *collector) provides(p promotion, t types.Type) bool {
 	return !slices.ContainsFunc(c.methodNames(t), func(name string) bool { return !p.methods.has(c.methodID(name)) })
 }
