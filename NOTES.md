@@ -1,9 +1,8 @@
 # Notes
 
 ## Open questions
-- May `--ignore` bring back a habit that's dropped today? You said that it only trims the report, but that can clash with
-  rule 5. If checks go `Measure, Log, PowerOff`, then `PowerOff after Measure` is dropped because `PowerOff after Log` implies
-  it, and ignoring `Log` would let a check that never powers off pass. Rule 5 wins, so that habit comes back, and only then.
+- Does "the order first reached" follow each of a state's returns as far as it goes, or take all its returns first? I took the
+  first, which keeps each chain of steps together. If `a` returns `b` or `c`, and `b` returns `d`, they run as `a b d c`.
 
 ## Rules that must always hold
 1. A rule's supporting and breaking counts match the places listed for it, and no place is listed
@@ -28,6 +27,7 @@
 14. Code that runs straight through gets the same findings with `--paths` as without.
 15. No finding or habit that's shown names an ignored method in its rule.
 16. Ignoring a method never changes the places or the counts of a habit that's still shown.
+17. Reaching my fixture through an interface or a type parameter never hides a leak, within README.md's limits.
 
 ## Other rules
 Objects and calls:
@@ -80,8 +80,8 @@ Objects and calls:
   It's then another object, whose fields start with the same objects.
 - A struct literal's fields are followed through constructors, getters and helpers that hand the struct
   back, and inside other structs, to eight fields down. A constructor's returns have to agree on the field, apart
-  from those that give `nil` or an empty literal. An object that it makes and puts in several fields is shown by
-  the nearest.
+  from those that give `nil`, or an empty literal that isn't for an interface. An object that it makes and puts in several
+  fields is shown by the nearest.
 - A variable or a field that's assigned a helper's new result keeps it and gives it its name, even if it
   comes through other helpers or is a field of the result, as in `s.fx = settled(cold(t))`.
 - A getter whose every path gives one object, or makes it and stores it there, gives that object under the

@@ -1,4 +1,5 @@
 # Reviews
+Bugs 1 and 2 of each review below are fixed, and so is the gap about state machines. README.md gives the rest as limits.
 
 ## 2027-01-09, at 3e3a995
 I tried about 140 hand-written checks, most with and without `--paths`: error handling, helpers, wrappers, interfaces, generics,
