@@ -1,8 +1,7 @@
 # Notes
 
 ## Open questions
-- Does "the order first reached" follow each of a state's returns as far as it goes, or take all its returns first? I took the
-  first, which keeps each chain of steps together. If `a` returns `b` or `c`, and `b` returns `d`, they run as `a b d c`.
+None.
 
 ## Rules that must always hold
 1. A rule's supporting and breaking counts match the places listed for it, and no place is listed
