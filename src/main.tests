@@ -2239,3 +2239,83 @@ test "a check that's written as steps is judged by all that its loop can reach" 
     """
   expect run_on_rig("", machine) == CommandResult { exit_code: 1, stdout }
 }
+
+const cycling =
+  `f.PowerOn(); f.Settle(); f.Measure(); f.PowerOff(); f.PowerOn(); f.Settle(); f.Measure()`
+
+test "a check that power-cycles the fixture is blamed once, whatever runs it" with scenarios {
+  (type_name, runners, functions) = each(
+    ("*Fixture", `func All(f *Fixture) { Good1(f); Cycle(f); Good2(f) }`, 16),
+    ("*Fixture", `func Board1(f *Fixture) { Cycle(f) }`, 16),
+    (
+      "*Fixture",
+      `func Board1(f *Fixture) { Cycle(f) }; func Board2(f *Fixture) { Cycle(f) }; func Board3(f *Fixture) { Cycle(f) }`,
+      18,
+    ),
+    (
+      "*Fixture",
+      `func Suite(f *Fixture) { Good1(f); Cycle(f); Cycle(f) }; func All(f *Fixture) { Suite(f); Good2(f) }`,
+      17,
+    ),
+    ("Rig", `func All(f *Fixture) { Good1(f); if bad { Cycle(f) }; Good2(f) }`, 16),
+  )
+  stdout = """
+    a.go:19: Cycle: missing f.PowerOff after Measure
+      {custom("Fixture", 9, 1)}
+    1 exception to 8 habits in {functions} functions
+
+    """
+  expect run_on_rig(each("", "--paths"), "func Cycle(f {type_name}) \{ {cycling} }\n{runners}")
+    == CommandResult { exit_code: 1, stdout }
+}
+
+test "a check that measures too early is blamed in a runner, though it measures again"
+    with scenarios {
+  checks = """
+    func Early(f *Fixture) \{ f.Measure(); {whole_check} }
+    func All(f *Fixture) \{ Good1(f); Early(f); Good2(f) }
+    """
+  stdout = """
+    a.go:19: Early: missing f.PowerOn before Measure
+      {custom("Fixture", 9, 1)}
+    a.go:19: Early: missing f.Settle before Measure
+      {custom("Fixture", 9, 1)}
+    2 exceptions to 9 habits in 16 functions
+
+    """
+  expect run_on_rig("", checks) == CommandResult { exit_code: 1, stdout }
+}
+
+test "a good check that goes on to run a power-cycling one is followed apart from it"
+    with scenarios {
+  checks = """
+    func Cycle(f *Fixture) \{ {cycling} }
+    func Both(f *Fixture) \{ f.PowerOn(); f.Settle(); f.Measure(); f.PowerOff(); Cycle(f) }
+    """
+  good = List.filled_by(9, n => "  follows a.go:{n + 10}: Good{n + 1}: f").join("\n")
+  stdout = """
+    a.go:19: Cycle: missing f.PowerOff after Measure
+      habit of Fixture: 10 supporting, 1 breaking (90%)
+    {good}
+      follows a.go:20: Both: f (apart from Cycle)
+
+    1 exception to 8 habits in 16 functions
+
+    """
+  expect run_on_rig("--examples 10", checks) == CommandResult { exit_code: 1, stdout }
+}
+
+test "a caller that really powers off excuses a power-cycling helper" with scenarios {
+  checks = """
+    func Cycle(f *Fixture) \{ {cycling} }
+    func Guarded(f *Fixture) \{ defer f.PowerOff(); Cycle(f) }
+    func Bare(f *Fixture) \{ Cycle(f) }
+    """
+  stdout = """
+    a.go:21: Bare: missing f.PowerOff after Measure (through Cycle)
+      {custom("Fixture", 10, 1)}
+    1 exception to 8 habits in 17 functions
+
+    """
+  expect run_on_rig("", checks) == CommandResult { exit_code: 1, stdout }
+}
