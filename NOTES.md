@@ -27,6 +27,8 @@ None.
 15. No finding or habit that's shown names an ignored method in its rule.
 16. Ignoring a method never changes the places or the counts of a habit that's still shown.
 17. Reaching my fixture through an interface or a type parameter never hides a leak, within README.md's limits.
+18. A faulty check is never excused by its own calls, however often or from however far up it's run.
+19. One slip is counted once, however many functions run it, unless a caller supplies the missing call.
 
 ## Other rules
 Objects and calls:
@@ -142,7 +144,14 @@ Who is counted:
 - Under a type's habits, only a caller whose object has that type excuses a helper. Under an interface's own, any caller does.
 - If some caller supplies what a helper lacks, the helper is excused and its callers are judged
   instead. Another helper that follows the rule by itself excuses nobody, unless the two are under
-  way at once, as a wrapper and its work are, and as a helper is until its cleanups have run.
+  way at once, as a wrapper and its work are, and as a helper is until its cleanups have run. Nor does it from
+  inside a suite that breaks the rule.
+- A call that a helper makes, itself or through its own helpers, supplies nothing to it in any run. Nor does it to a
+  function whose lacking calls all come through that helper. A caller may still supply the call by a helper that they both use.
+- A different helper that breaks the rule may supply the call. But one that breaks it only through a third, which isn't
+  excused, supplies nothing to that third.
+- The broken helpers of an excused helper are excused with it, apart from one whose own calls are all that was supplied.
+  A suite that follows the rule as a whole lacks nothing, so its callers excuse none of its checks.
 - A caller that throws away a returned function is blamed for what that would have supplied, and the
   helper is excused. A function value that every caller throws away isn't counted for their objects.
 - An object that a helper makes, and hands to its work or keeps in a function that it returns, belongs
@@ -188,8 +197,7 @@ Paths, with `--paths`:
 - A helper or closure is judged on its own paths. For its caller all its calls count, in source order, but what it's
   forgiven isn't held against the caller. The exception is a closer that those calls lack, for an object that the caller
   has opened (rules 8 and 13).
-- A helper with several paths is excused only by what a caller supplies, at any depth, and never by its own call. If it
-  lacks a call only on some paths, that has to be supplied on a path that runs it, and it excuses no other helper.
+- If a helper lacks a call only on some paths, that has to be supplied on a path that runs it, and it excuses no other helper.
 - A type's closer is a method that at least `--min-support` places defer or leave to a cleanup, themselves or through
   helpers. Its opener is the method most often called last on the object before it's so registered, on a path that
   leads there. A place that has called nothing by then counts for `any call`, which wins a tie, while other ties go by name.

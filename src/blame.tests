@@ -49,8 +49,9 @@ data User { function: Size, side: Side }
 
 fn User.name(self) -> Text { "F{@function}.{@side.name}" }
 
-// A call, the statement that leads to it, and the helper that this runs.
-data Event { letter: u8, statement: Size, helper: User? }
+// A call, the statement that leads to it, the helper that this runs, and all those that it comes
+// through, including that one.
+data Event { letter: u8, statement: Size, helper: User?, through: List<User> = [] }
 
 // Everything that each user does when it runs. Helpers come before their callers.
 type Runs = Map<User, List<Event>>
@@ -72,7 +73,12 @@ fn runs_of(program: Program, set_aside: [User] = []) -> Runs {
             helper = User { function: function + ahead, side: if first == side { :a } else { :b } }
             inside = runs.get(helper) else continue
             if set_aside.has(helper) { continue }
-            events.extend(inside.map(event => Event { letter: event.letter, statement, helper }))
+            events.extend(inside.map(event => Event {
+              letter: event.letter,
+              statement,
+              helper,
+              through: event.through + [helper],
+            }))
           }
         }
       }
@@ -124,25 +130,71 @@ fn wants(rule: Rule, events: [Event]) -> List<Want> {
   found
 }
 
+fn in_all(sets: [Set<User>]) -> Set<User>? {
+  (try sets.first()).filter(user => sets.all(set => set.has(user)))
+}
+
+// A user that breaks a rule, and the helpers that break it too and that all its slips come through.
+fn culprits_of(rule: Rule, runs: Runs, user: User, alone: Map<User, Bool?>) -> Set<User> {
+  (events, expected) = (runs[user], u8(rule.expected))
+  word = word_of(events)
+  bare = match rule.trigger {
+    :before(_) => events[..word.find(expected) else word.size]
+    :after(_) => events[(word.find_last(expected) else 0)..]
+    else => events[..]
+  }
+
+  slips = bare.filter(event => rule.trigger.methods().has(Int(event.letter)))
+  behind = in_all(slips.map(slip => Set.of(slip.through + [user]))) else panic("it has a slip")
+  behind.filter(culprit => alone[culprit] == false)
+}
+
+// A call is no help to the helpers that it comes through, or to their culprits that aren't excused.
+fn unhelped_by(event: Event, culprits: Map<User, Set<User>>, fragments: Set<User>) -> Set<User> {
+  behind = event.through.flat_map(helper => culprits.get(helper)?.keys() else [])
+  Set.of(event.through + behind.filter(culprit => not fragments.has(culprit)))
+}
+
+fn is_in_place(rule: Rule, answer: Event, slip: Event) -> Bool {
+  Int(answer.letter) == rule.expected and match rule.trigger {
+    :before(_) => answer.statement < slip.statement
+    :after(_) => answer.statement > slip.statement
+    else => true
+  }
+}
+
 // The helpers that break a rule by themselves, and that some caller completes or that are part of
 // one such. Those that were excused before some calls were set aside still are.
 fn excused(rule: Rule, runs: Runs, before: Set<User> = Set()) -> Set<User> {
+  // These helpers have no gap that a caller could fill.
+  if rule.trigger is :between(_, _) { return Set() }
+
   alone = Map.of(runs.keys(), user => (user, follows(rule, word_of(runs[user]))))
+  broken = runs.keys().filter(user => alone[user] == false)
+  culprits = Map.of(broken, user => (user, culprits_of(rule, runs, user, alone)))
   var found = before.filter(user => alone[user] == false)
-  for caller in runs.keys().reversed() {
-    // A helper that follows the rule by itself excuses nobody.
-    others =
-      runs[caller].filter(event => not (event.helper is some(helper) and alone[helper] == true))
-    completed = if found.has(caller) {
-      wants(rule, runs[caller])
-    } else {
-      wants(rule, others).filter(want => want.is_met)
+  loop {
+    // For each helper that's completed, the users that nothing it's supplied is any help to.
+    var completed = Map.of(broken.filter(user => before.has(user)), user => (user, Set<User>()))
+    for caller in runs.keys().reversed() {
+      // A helper that follows the rule by itself excuses nobody, at any depth.
+      others = runs[caller].filter(event => event.through.all(helper => alone[helper] != true))
+      for run in runs[caller].chunks_by(event => event.statement) {
+        helper = run[0].helper else continue
+        behind = culprits.get(helper) else continue
+        answers = others.filter(event => is_in_place(rule, event, run[0]))
+        own = in_all(answers.map(event => unhelped_by(event, culprits, found)))
+        for supply in [own, copy completed.get(caller)] {
+          if supply is some(unhelped) and not unhelped.has_any(behind) {
+            completed[helper] = unhelped.intersection(completed.get(helper) else unhelped)
+          }
+        }
+      }
     }
 
-    found.extend(completed.filter_map(want => want.helper).filter(helper => alone[helper] == false))
+    if completed.size == found.size { return found }
+    found = Set.of(completed.keys())
   }
-
-  found
 }
 
 // The users that are counted, and whether each follows the rule.

@@ -6,6 +6,7 @@
 // A wrapper leaves them the gap in which it runs their work.
 import graph
 import ./aside { Blame, CallsByPlace }
+import ./bottlenecks { Bottlenecks, Places }
 import ./go_source { Range }
 import ./habits { Thresholds }
 import ./members { Members }
@@ -443,9 +444,7 @@ fn Survey.verdicts_apart(
   changed = candidates.filter(id => left.has(id))
   for id in changed { @note_demands(edit demands, id, rule, forgiveness, left[id]) }
 
-  broken = broken_in(demands)
-  completed = changed.flat_map(caller => @completed_by(caller, left[caller], rule, demands, broken))
-  fragments = fragments_from(excused.intersection(broken).keys() + completed, demands, broken)
+  fragments = @completed(rule, demands, changed, Members {}, left, excused)
   @verdicts_on(changed, demands, fragments)
 }
 
@@ -494,9 +493,8 @@ fn judge(demands: [Demand]) -> Verdict? {
 }
 
 fn Survey.fragments(self, rule: Rule, demands: Demands, members: Members) -> Set<PlaceId> {
-  broken = broken_in(demands)
   var callers = Set<PlaceId>()
-  for place in broken {
+  for place in broken_in(demands) {
     callers.extend(
       @callers[place].filter(caller => not @is_aloof[caller] and members.may_excuse(caller, place))
     )
@@ -505,14 +503,8 @@ fn Survey.fragments(self, rule: Rule, demands: Demands, members: Members) -> Set
   callers.retain(
     caller => @positions[caller].has(rule.expected) or not @places[caller].skipped.is_empty()
   )
-
-  methods = rule.methods()
-  completed = callers.keys().flat_map(caller => {
-    @completed_by(caller, @calls_of(caller, methods), rule, demands, broken)
-      .filter(helper => members.may_excuse(caller, helper))
-  })
-
-  fragments_from(completed, demands, broken)
+  if callers.is_empty() { return Set() }
+  @completed(rule, demands, callers.keys(), members, CallsByPlace(), Set())
 }
 
 // Returns the places that lack something that a caller could supply, or whose helpers do.
@@ -524,25 +516,133 @@ fn broken_in(demands: Demands) -> Set<PlaceId> {
   }))
 }
 
-// The fragments are the helpers that a caller completes, and the broken helpers of those.
-fn fragments_from(completed: [PlaceId], demands: Demands, broken: Set<PlaceId>) -> Set<PlaceId> {
-  var found = graph.reachable(
-    completed,
-    fragment => helpers_among(demands[fragment].all.filter(demand => demand.is_open), broken),
+// Returns the fragments: the helpers that are already excused or that one of these callers
+// completes, and the broken helpers of those. A place that's in `left` makes only the calls there.
+fn Survey.completed(
+  self,
+  rule: Rule,
+  demands: Demands,
+  callers: [PlaceId],
+  members: Members,
+  left: CallsByPlace,
+  excused: Places,
+) -> Places {
+  broken = broken_in(demands)
+  culprits = culprits_of(broken, demands)
+  suppliers = callers.flat_map(caller => {
+    skipped = @places[caller].skipped.filter(call => call.method == rule.expected)
+    (@calls_left(caller, [rule.expected], left) + skipped).filter_map(call => call.helper)
+  })
+
+  // Each helper that's excused may free more calls to excuse others.
+  var found = excused.intersection(broken), tried: Bottlenecks? = none
+  loop {
+    unhelped_by = bottlenecks.below(
+      suppliers,
+      id => @sources_in(id, rule, demands, left),
+      id => unhelped_through(id, culprits, found),
+    )
+    if tried is some(earlier) and earlier == unhelped_by { return found }
+
+    var supplies = excused.intersection(broken).map(helper => (helper, Places()))
+    for caller in callers {
+      calls = @calls_left(caller, rule.methods(), left)
+      for (call, unhelped) in @supplies_by(caller, calls, rule, demands, unhelped_by) {
+        helper = call.helper else panic("a helper lacks it")
+
+        // In a recursion, the caller is among its helper's helpers, and mustn't excuse itself.
+        if members.may_excuse(caller, helper) {
+          supplies.push((helper, unhelped.union(Set.of([caller]))))
+        }
+      }
+    }
+
+    found.add_all(fragments_from(supplies, demands, culprits))
+    tried = unhelped_by
+  }
+}
+
+// A call is no help to a broken helper that it comes through, or to that one's culprits until
+// they're excused. So a good check that goes on to run a faulty one doesn't make up for it.
+fn unhelped_through(helper: PlaceId, culprits: Bottlenecks, excused: Places) -> Places {
+  behind = culprits.get(helper) else return Set()
+  behind.filter(place => place == helper or not excused.has(place))
+}
+
+fn Survey.calls_left(self, place: PlaceId, methods: [Method], left: CallsByPlace) -> List<Call> {
+  calls = left.get(place) else return @calls_of(place, methods)
+  calls.filter(call => methods.has(call.method))
+}
+
+// A broken place's culprits are itself, and the helpers that all its lacking calls come through.
+fn culprits_of(broken: Places, demands: Demands) -> Bottlenecks {
+  var found = bottlenecks.below(
+    broken.keys(),
+    id => demands[id].all
+      .filter(demand => demand.is_lacking() and not demand.is_forgiven)
+      .map(demand => if demand.source is some(helper) and broken.has(helper) {
+        some(helper)
+      } else {
+        none
+      }),
+    id => Set.of([id]),
   )
-  found.retain(place => demands[place].is_broken())
+  for id in broken { _ = found.get_or_insert_by(id, () => Set.of([id])) }
   found
 }
 
-// Returns the broken helpers to which a caller supplies what they lack.
-fn Survey.completed_by(
+// Returns the helper that each of a place's expected calls comes from, or none for one of its own.
+fn Survey.sources_in(
+  self,
+  place: PlaceId,
+  rule: Rule,
+  demands: Demands,
+  left: CallsByPlace,
+) -> List<PlaceId?> {
+  // It runs no broken helper, so there's no need to look inside.
+  if not rule.trigger.methods().all(method => @positions[place].has(method)) { return [none] }
+
+  // A good test supplies no more from inside a broken suite than it does in the runner itself.
+  is_broken = demands.get(place)?.standing == :broken
+  @calls_left(place, [rule.expected], left)
+    .filter(call => not (is_broken and is_self_contained(call, rule, demands)))
+    .map(call => call.helper)
+}
+
+// Hands each supply down from its helper to the broken helpers of that. It comes with the places
+// that it's no help to, and stops at any place that has one of those as a culprit.
+fn fragments_from(
+  supplies: [(PlaceId, Places)],
+  demands: Demands,
+  culprits: Bottlenecks,
+) -> Places {
+  reached = bottlenecks.spread(helpful(supplies, culprits), (id, unhelped) => {
+    open = demands[id].all.filter(demand => demand.is_open)
+    helpers = Set.of(open.filter_map(demand => demand.call.helper))
+    helpful(helpers.map(helper => (helper, copy unhelped)), culprits)
+  })
+
+  Set.of(reached.keys().filter(place => demands[place].is_broken()))
+}
+
+fn helpful(supplies: [(PlaceId, Places)], culprits: Bottlenecks) -> List<(PlaceId, Places)> {
+  supplies.filter(
+    ((helper, unhelped)) => culprits.get(helper) is some(behind) and not behind.has_any(unhelped)
+  )
+}
+
+// A helper's call that lacks something, which its caller has. With it are the places that the
+// caller's calls are all no help to.
+type Supply = (Call, Places)
+
+fn Survey.supplies_by(
   self,
   caller: PlaceId,
   take calls: List<Call>,
   rule: Rule,
   demands: Demands,
-  broken: Set<PlaceId>,
-) -> List<PlaceId> {
+  unhelped_by: Bottlenecks,
+) -> List<Supply> {
   place = @places[caller]
   methods = rule.methods()
 
@@ -552,24 +652,29 @@ fn Survey.completed_by(
   // A helper that follows the rule by itself is left out. Otherwise a function that runs one test
   // after another would let each good test excuse the bad ones.
   others = calls.filter(call => not is_self_contained(call, rule, demands))
-  var answered = supplied(rule, place, others, demands)
+  var found = supplied(rule, place, others, demands, unhelped_by)
 
   // But it does count for a helper that's under way at the same time.
   if place.timings is not none and others.size < calls.size {
-    wanting = others.filter(call => call.helper is some(helper) and broken.has(helper))
+    wanting = others.filter(call => may_lack(call, demands))
     for span in Set.of(wanting.map(call => place.timing_of(call).span)) {
       together = calls.filter(
         call => is_beside(call, place.timing_of(call).span, span, demands)
           or not is_self_contained(call, rule, demands)
       )
-      answered.extend(
-        supplied(rule, place, together, demands)
-          .filter(demand => place.timing_of(demand.call).span == span)
+      found.extend(
+        supplied(rule, place, together, demands, unhelped_by)
+          .filter(((call, _)) => place.timing_of(call).span == span)
       )
     }
   }
 
-  helpers_among(answered, broken)
+  found
+}
+
+fn may_lack(call: Call, demands: Demands) -> Bool {
+  helper = demands.get(call.helper else return false) else return false
+  helper.is_broken() or helper.hides_paths
 }
 
 // A helper that lacks the expected call only on some paths still wants it, but supplies it to
@@ -585,24 +690,77 @@ fn is_beside(call: Call, run: Range, wanting: Range, demands: Demands) -> Bool {
   not (call.helper is some(helper) and demands.get(helper)?.hides_paths == true)
 }
 
-// Returns the demands that some calls answer. A helper's own call may be on another of its paths,
-// so that doesn't count. And since a caller would never be blamed for a path that it can't see, it
-// has to supply that on a path that runs the helper.
-fn supplied(rule: Rule, place: Place, calls: [Call], demands: Demands) -> List<Demand> {
-  demands_of(rule, place, calls).filter(demand => {
-    answer = demand.answer else return false
-    helper = demands.get(demand.call.helper else return true) else return true
-    if not helper.hides_paths { return true }
-    if answer.helper == demand.call.helper { return false }
-    if helper.standing is :broken { return true }
+// Returns what some calls supply to the helpers among them. Since a caller would never be blamed
+// for a path that it can't see, it has to supply that on a path that runs the helper.
+fn supplied(
+  rule: Rule,
+  place: Place,
+  calls: [Call],
+  demands: Demands,
+  unhelped_by: Bottlenecks,
+) -> List<Supply> {
+  lacking = lacking_in_helpers(rule, place, calls, demands)
+  if lacking.is_empty() { return [] }
 
-    all = place.paths else return true
-    sites = sites_along(all, all.sources[demand.call.step].site)
-    demands_of(rule, place, calls.filter(call => sites.has(all.sources[call.step].site)))
-      .any(other => other.call == demand.call and other.answer is not none)
+  // In this order, each answer comes before the calls that it's for.
+  var order = List<Size>.filled_by(calls.size, at => at)
+  if rule.trigger is :after(_) { order.reverse() }
+  if rule.trigger is :together(_) { order.sort_by(at => calls[at].method != rule.expected) }
+
+  answered(rule, calls, order, unhelped_by, at => lacking.has(at)).flat_map(supply => {
+    call = supply.0
+    helper = demands[call.helper else panic("a helper lacks it")]
+    if helper.standing is :broken { return [copy supply] }
+
+    all = place.paths else return [copy supply]
+    sites = sites_along(all, all.sources[call.step].site)
+    along = order.filter(at => sites.has(all.sources[calls[at].step].site))
+    answered(rule, calls, along, unhelped_by, at => calls[at] == call and lacking.has(at))
   })
 }
 
-fn helpers_among(demands: [Demand], places: Set<PlaceId>) -> List<PlaceId> {
-  demands.filter_map(demand => demand.call.helper).filter(helper => places.has(helper))
+// Goes through some of the calls, and returns the lacking ones that have been answered by then.
+fn answered(
+  rule: Rule,
+  calls: [Call],
+  order: [Size],
+  unhelped_by: Bottlenecks,
+  is_lacking: fn(Size) -> Bool,
+) -> List<Supply> {
+  var found = List<Supply>(), unhelped: Places? = none
+  for at in order {
+    call = calls[at]
+    if rule.trigger is :between(first, _) and call.method == first { unhelped = none }
+    if unhelped is some(places) and is_lacking(at) { found.push((call, copy places)) }
+    if call.method != rule.expected { continue }
+
+    unhelped = match call.helper {
+      some(helper) => bottlenecks.common(unhelped, unhelped_by.get(helper) else continue)
+      none => Places()
+    }
+  }
+
+  found
+}
+
+// Returns the positions of the calls that lack something in their own run of a helper. If it lacks
+// that only on some paths, they may be any that the rule applies to.
+fn lacking_in_helpers(rule: Rule, place: Place, calls: [Call], demands: Demands) -> Set<Size> {
+  var runs = Map<(PlaceId, Range), List<Size>>()
+  for at, call in calls {
+    if call.helper is some(helper) and may_lack(call, demands) {
+      runs.get_or_insert((helper, place.timing_of(call).span), []).push(at)
+    }
+  }
+
+  var found = Set<Size>()
+  for (helper, _), run in runs {
+    for occasion in rule.occasions(run.map(at => calls[at])) {
+      if occasion.answer is none or demands[helper].standing is not :broken {
+        found.add(run[occasion.at])
+      }
+    }
+  }
+
+  found
 }

@@ -344,3 +344,82 @@ test "a helper that never leaves its loop gets nobody blamed for what should com
   expect leaking(`func poll(f *Fixture) { for { f.On() } }; func a(f *Fixture) { poll(f) }`)
     == ("", "leaks")
 }
+
+// Weighs turning off after powering on, beside a check that turns off only the first time.
+fn cycling(lines: Str, forgiveness: Forgiveness?) -> (Text, Text) {
+  cycle = `func cycle(f *Fixture) { f.On(); f.Off(); f.On() }`
+  weighed(:off_after, [cycle, `var x bool`, lines], forgiveness)
+}
+
+test "a check's own calls don't excuse it by way of any other function" {
+  (lines, expected) = each(
+    (
+      `func all(f *Fixture) { suite(f); cycle(f) }; func suite(f *Fixture) { cycle(f) }`,
+      ("", "cycle"),
+    ),
+    (
+      `func all(f *Fixture) { cycle(f); both(f); both(f) }; func both(f *Fixture) { f.On(); f.Off(); cycle(f) }`,
+      ("both-cycle", "cycle"),
+    ),
+    // It does make up for the suite's own slip, but isn't excused along with the suite.
+    (
+      `func all(f *Fixture) { suite(f); cycle(f) }; func suite(f *Fixture) { cycle(f); f.On() }`,
+      ("", "cycle"),
+    ),
+    (`func all(f *Fixture) { cycle(f); if x { all(f) } }`, ("", "cycle")),
+  )
+  expect cycling(lines, each(none, some(:no_path))) == (copy expected.0, copy expected.1)
+}
+
+test "once a check is excused, its own calls still excuse none of those that run it" {
+  expect cycling(
+    `func guarded(f *Fixture) { defer f.Off(); cycle(f) }; func all(f *Fixture) { a(f); b(f) }`
+      + `; func a(f *Fixture) { cycle(f) }; func b(f *Fixture) { cycle(f) }`,
+    each(none, some(:no_path)),
+  ) == ("guarded", "a b")
+}
+
+test "a caller may supply the call through a helper that the check uses too" {
+  expect weighed(:off_after, [
+    `func cycle(f *Fixture) { f.On(); off(f); f.On() }; func off(f *Fixture) { f.Off() }`,
+    `func guarded(f *Fixture) { defer off(f); cycle(f) }; func bare(f *Fixture) { cycle(f) }`,
+  ]) == ("guarded", "bare")
+}
+
+test "another faulty check may supply the call, but not a good one in its suite" {
+  (other, expected) = each(
+    (`func other(f *Fixture) { on(f); f.Off(); on(f) }`, "other"),
+    (`func other(f *Fixture) { good(f); f.On() }`, "check other"),
+  )
+  expect weighed(:off_after, [
+    `func check(f *Fixture) { on(f); f.Off(); on(f) }; func on(f *Fixture) { f.On() }`,
+    `func good(f *Fixture) { f.On(); f.Off() }; func all(f *Fixture) { check(f); other(f) }`,
+    other,
+  ]) == ("good", copy expected)
+}
+
+test "a wrapper is excused only by work that comes where it lacks the call" {
+  (with_work, expected) = each(
+    (`w(); f.Measure(); f.Settle(); f.Measure()`, ("a", "")),
+    (`f.Measure(); w(); f.Settle(); f.Measure()`, ("", "with")),
+  )
+  expect weighed(:settle_before, [
+    "func with(f *Fixture, w func()) \{ {with_work} }",
+    `func a(f *Fixture) { with(f, f.Settle) }`,
+  ]) == (copy expected.0, copy expected.1)
+}
+
+test "a wrapper isn't excused by work that runs it again" {
+  (kind, body, forgiveness) = each<(Kind, Str, Forgiveness?)>(
+    (Kind.settle_between, `f.On(); w(); f.Measure(); f.Settle()`, none),
+    (Kind.off_after, `f.On(); w(); if x { return }; f.Off()`, some(:no_path)),
+  )
+  expect weighed(
+    kind,
+    [
+      "var x bool; func with(f *Fixture, w func()) \{ {body} }",
+      `func a(f *Fixture) { with(f, func() { with(f, nil) }) }`,
+    ],
+    forgiveness,
+  ) == ("", "with")
+}

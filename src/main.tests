@@ -1778,9 +1778,11 @@ test "a leak that's reported without paths still is, if its helper is forgiven" 
     func finish(f *Fixture) \{ if c \{ f.Measure(); f.PowerOff(); return }; f.Measure() }
     func Check(f *Fixture) \{ f.PowerOn(); f.Settle(); f.Measure(); finish(f) }
     """
-  expect run_after_good(30, each("", "--paths"), checks).stdout.starts_with(
-    "a.go:42: Check: missing f.PowerOff after Measure (through finish)\n  habit of Fixture: "
+  (options, finding) = each(
+    ("", "a.go:41: finish: missing f.PowerOff after Measure"),
+    ("--paths", "a.go:42: Check: missing f.PowerOff after Measure (through finish)"),
   )
+  expect run_after_good(30, options, checks).stdout.starts_with("{finding}\n  habit of Fixture: ")
 }
 
 test "a check needn't power off where its test for no error doesn't hold" with scenarios {
