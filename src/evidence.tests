@@ -423,3 +423,16 @@ test "a wrapper isn't excused by work that runs it again" {
     forgiveness,
   ) == ("", "with")
 }
+
+test "a check that tries again by calling itself isn't answered by its own calls" {
+  (kind, check) = each(
+    (Kind.off_after, `f.On(); f.Off(); f.On(); if x { AGAIN(f) }`),
+    (Kind.off_after, `f.On(); off(f); f.On(); if x { AGAIN(f) }`),
+    (Kind.settle_before, `if x { AGAIN(f) }; f.Measure(); f.Settle(); f.Measure()`),
+  )
+  expect weighed(kind, [
+    "var x bool; func check(f *Fixture) \{ {check.replace("AGAIN", each("check", "retry"))} }",
+    `func retry(f *Fixture) { f.Log(0); check(f) }; func off(f *Fixture) { f.Off() }`,
+    each("", `func all(f *Fixture) { check(f); retry(f) }`),
+  ]) == ("", "check")
+}
