@@ -11,7 +11,7 @@ import ./snippets
 // The check makes some of its calls through helpers of its own.
 data Step { letter: Letter, is_helped: Bool }
 
-fn check_source(steps: [Step], may_stop_at: u8?) -> Text {
+fn check_source(steps: [Step], may_stop_at: u8?, first: Str = "", last: Str = "") -> Text {
   var source = `import "testing"; var t *testing.T; var x bool; func with(work func()) { work() }`
   for letter in Letter.all {
     source.add("\nfunc (*Fixture) {letter.name}() \{}")
@@ -27,7 +27,7 @@ fn check_source(steps: [Step], may_stop_at: u8?) -> Text {
   })
 
   if may_stop_at is some(at) { body.insert(Int(at) % body.size, `if x { return }`) }
-  source.add("\nfunc check(f *Fixture) \{ {body.join("; ")} }")
+  source.add("\nfunc check(f *Fixture) \{ {first}; {body.join("; ")}; {last} }")
   source + "\nfunc good(f *Fixture) \{ {own_check_first} }"
 }
 
@@ -103,4 +103,22 @@ test "a check is blamed just as if nothing called it, however often and from how
   layers = runners_source(runners, if is_after { own_check_first } else { own_check_last })
   check = check_source(steps, may_stop_at)
   expect blamed_in([check, layers], is_after) == blamed_in([check], is_after)
+}
+
+test "a check that's blamed still is if it may try again, however it comes to call itself" (
+  steps: [Step; 6],
+  ways: [Way; 2],
+  is_direct: Bool,
+  is_after: Bool,
+) {
+  // It does that on the side where the other run has what the rule expects.
+  again = "if x \{ {ways[0].code.replace("X", if is_direct { "check(f)" } else { "retry(f)" })} }"
+  retry = "func retry(f *Fixture) \{ {ways[1].code.replace("X", "check(f)")} }"
+  (first, last) = if is_after { (copy "", again) } else { (again, copy "") }
+  with_retry = blamed_in([check_source(steps, none, first, last), retry], is_after)
+  for at, names in blamed_in([check_source(steps, none)], is_after) {
+    if names.has("check") { expect with_retry[at].has("check") }
+    expect with_retry[at].all(name => name == "check" or names.has(name))
+    expect names.is_empty() == with_retry[at].is_empty()
+  }
 }
