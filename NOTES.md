@@ -1,7 +1,9 @@
 # Notes
 
 ## Open questions
-None.
+- Should a check that calls itself be answered by that run's calls? I took "whether in that run or in another" to say no, so a
+  power-cycling check that retries is blamed. Without `--paths` that can't be told from a correct soak that powers off in its base
+  case, measures and calls itself. That's now blamed too, as the same loop already is, though rule 4 would rather it weren't.
 
 ## Rules that must always hold
 1. A rule's supporting and breaking counts match the places listed for it, and no place is listed
@@ -148,6 +150,8 @@ Who is counted:
   inside a suite that breaks the rule.
 - A call that a helper makes, itself or through its own helpers, supplies nothing to it in any run. Nor does it to a
   function whose lacking calls all come through that helper. A caller may still supply the call by a helper that they both use.
+- If all that a function lacks under a "before" or "after" rule comes from running itself again, that run's calls don't answer
+  its own, since a check that retries would never be blamed (rule 18). With `--paths` they do, unless a path lacks the call even so.
 - A different helper that breaks the rule may supply the call. But one that breaks it only through a third, which isn't
   excused, supplies nothing to that third.
 - The broken helpers of an excused helper are excused with it, apart from one whose own calls are all that was supplied.

@@ -290,6 +290,10 @@ pub fn Survey.weigh(
     @note_demands(edit demands, id, rule, forgiveness, @calls_of(id, methods))
   }
 
+  for id, calls in take @retrying(rule, demands, methods) {
+    @note_demands(edit demands, id, rule, forgiveness, calls)
+  }
+
   fragments = @fragments(rule, demands, members)
   verdicts = @verdicts_on(demands.keys(), demands, fragments)
   breaking = verdicts.filter((_, verdict) => not verdict.follows)
@@ -351,6 +355,50 @@ fn Survey.note_demands(
   }
 
   demands[id] = wants
+}
+
+// A check that tries again by calling itself has its answers from that run, so its slip would
+// always be another run's. This returns the calls of each such place, without those answers.
+fn Survey.retrying(self, rule: Rule, demands: Demands, methods: [Method]) -> CallsByPlace {
+  if rule.trigger is not :before(_) | :after(_) { return CallsByPlace() }
+
+  lacking = Map.of_pairs(demands.filter_map((id, wants) => {
+    calls = wants.all.filter(demand => demand.is_lacking()).map(demand => demand.call)
+    if wants.standing is :broken and calls.all(call => call.is_via_recursion) {
+      some((id, calls))
+    } else {
+      none
+    }
+  }))
+
+  passed = bottlenecks.below(
+    lacking.values().flat_map(calls => calls.filter_map(call => call.helper)),
+    id => @calls_of(id, [rule.expected]).map(call => call.helper),
+    id => if lacking.has(id) { Set.of([id]) } else { Set() },
+  )
+
+  var found = CallsByPlace()
+  for id, calls in lacking {
+    if not calls.all(call => comes_back(call, id, passed)) { continue }
+
+    // Its paths may show that each run either closes or hands on to the next, as a loop would.
+    wants = demands[id]
+    if wants.course is some(course) {
+      strict = Course { ..course, calls: copy course.calls, forgiveness: :no_path }
+      ruling = wants.on_paths(strict, demand => not comes_back(demand.call, id, passed)).0
+      if ruling is not :breaks(_, _) { continue }
+    }
+
+    found[id] = @calls_of(id, methods)
+      .filter(call => call.method != rule.expected or not comes_back(call, id, passed))
+  }
+
+  found
+}
+
+// Whether a call's helper has the expected call only by running its caller again.
+fn comes_back(call: Call, caller: PlaceId, passed: Bottlenecks) -> Bool {
+  call.helper is some(helper) and passed.get(helper)?.has(caller) == true
 }
 
 fn has_opened(step: Size, calls: [Call], opener: Method, closer: Method) -> Bool {

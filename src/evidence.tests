@@ -436,3 +436,11 @@ test "a check that tries again by calling itself isn't answered by its own calls
     each("", `func all(f *Fixture) { check(f); retry(f) }`),
   ]) == ("", "check")
 }
+
+test "with its paths, a check that either powers off or goes round again isn't blamed" {
+  expect weighed(
+    :off_after,
+    [`var x bool; func soak(f *Fixture) { if x { f.Off(); return }; f.On(); soak(f) }`],
+    :no_path,
+  ).1 == ""
+}
